@@ -1,0 +1,25 @@
+// Where things are. y points up, and the ground is cut into chunks of 16 by 16 columns.
+
+pub const chunk_side = 16
+pub const chunk_columns = chunk_side * chunk_side
+
+// A column's number within its chunk, which is 16 * z + x.
+pub type Column = Int where 0 <= it < chunk_columns
+
+// A length in cells. Levels are stored in 16 bits.
+pub type Extent = Int where 1 <= it <= 0xffff
+
+pub data Cell { x: Int, y: Int, z: Int }
+
+pub fn Cell.new(x: Int, y: Int, z: Int) -> Cell { Cell { x, y, z } }
+
+// A chunk's position, counted in chunks.
+pub data ChunkKey { x: Int, z: Int }
+
+pub inline fn chunk_of(x: Int, z: Int) -> ChunkKey { ChunkKey { x: x >> 4, z: z >> 4 } }
+
+pub inline fn column_of(x: Int, z: Int) -> Column { chunk_side * (z & 15) + (x & 15) }
+
+pub inline fn ChunkKey.cell(self, column: Column, y: Int) -> Cell {
+  Cell { x: chunk_side * @x + column % chunk_side, y, z: chunk_side * @z + column / chunk_side }
+}
