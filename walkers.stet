@@ -3,6 +3,7 @@
 pub module
 
 import ./src/geometry { ChunkKey, chunk_columns }
+import ./src/movement
 import ./src/terrain { Terrain, slab_levels }
 
 // A cell of the world, where y points up. Make one with Cell(x, y, z).
@@ -11,11 +12,24 @@ pub type Cell = geometry.Cell
 // A length in cells, from 1 to 65,535.
 pub type Extent = geometry.Extent
 
+// A difference in levels, from 0 to 65,535.
+pub type Reach = movement.Reach
+
 // 64 levels of a chunk. The column at (x, z) within the chunk is word 16 * z + x, and its lowest
 // level is bit 0.
 pub type Slab = terrain.Slab
 
 pub type TerrainError = terrain.TerrainError
+
+// A body of width by height by width cells, which can jump up by max_jump levels and drop by
+// max_drop. Its position, or "spot", is its cell with the lowest x, y and z.
+pub type Creature = movement.Creature
+
+// The index of a spot in a route, and why a creature can't get there: :blocked, :no_floor or
+// :out_of_reach.
+pub type Fault = movement.Fault
+
+pub type FaultReason = movement.FaultReason
 
 // Chunk (x, z) has the 16 by 16 columns that start at (16 * x, 16 * z). The range keeps distances
 // far from overflow.
@@ -68,4 +82,15 @@ pub fn World.is_solid(self, cell: Cell) -> Bool? { @terrain.is_solid(cell) }
 // Places a block, or digs one out. It fails if the cell is outside the loaded world.
 pub fn World.set_solid(edit self, cell: Cell, is_solid: Bool) fails TerrainError {
   _ = @terrain.set_solid(cell, is_solid)
+}
+
+// Whether the creature's whole body has room at a spot, with a block under some part of it.
+pub fn World.can_stand(self, creature: Creature, spot: Cell) -> Bool {
+  movement.standing_fault(@terrain, creature, spot) is none
+}
+
+// Checks a route against the world as it is now. It returns the first spot that the creature can't
+// stand on or can't reach from the one before, or none if the whole route is good.
+pub fn World.first_fault(self, creature: Creature, route: [Cell]) -> Fault? {
+  movement.first_fault(@terrain, creature, route)
 }

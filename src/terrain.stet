@@ -51,6 +51,22 @@ pub fn Terrain.is_solid(self, cell: Cell) -> Bool? {
   (slabs[cell.y / slab_levels][column_of(cell.x, cell.z)] >> (cell.y % slab_levels)) & 1 == 0
 }
 
+// Whether the levels low..high of a column are all loaded and open. It tests a slab at a time.
+pub fn Terrain.is_open(self, x: Int, z: Int, low: Int, high: Int) -> Bool {
+  require 0 <= low < high <= @height
+
+  slabs = @chunks.get(chunk_of(x, z)) else return false
+  var y = low
+  while y < high {
+    count = min(high - y, slab_levels - y % slab_levels)
+    word = slabs[y / slab_levels][column_of(x, z)]
+    if ~(word >> (y % slab_levels)) & low_bits(count) != 0 { return false }
+    y += count
+  }
+
+  true
+}
+
 // Returns whether the cell changed.
 pub fn Terrain.set_solid(edit self, cell: Cell, is_solid: Bool) -> Bool fails TerrainError {
   was_solid = @is_solid(cell) else fail :not_loaded

@@ -1,0 +1,66 @@
+// The rules of standing and stepping, read straight from the cells. Nothing here is cached.
+import ./geometry { Cell, Extent }
+import ./terrain { Terrain }
+
+// A difference in levels.
+pub type Reach = Int where 0 <= it <= 0xffff
+
+pub data Creature { width: Extent, height: Extent, max_jump: Reach, max_drop: Reach }
+
+pub type FaultReason =
+  | blocked  // The body would touch a solid cell, or leave the loaded world.
+  | no_floor
+  | out_of_reach  // It isn't in the next column, or it's too far up or down.
+
+pub data Fault { index: Size, reason: FaultReason }
+
+// Whether one step may change the creature's level by this much. A drop is a negative rise.
+pub inline fn Creature.can_rise(self, rise: Int) -> Bool { -@max_drop <= rise <= @max_jump }
+
+pub fn first_fault(terrain: Terrain, creature: Creature, route: [Cell]) -> Fault? {
+  for index, spot in route {
+    if standing_fault(terrain, creature, spot) is some(reason) { return Fault { index, reason } }
+    if index > 0 and step_fault(terrain, creature, route[index - 1], spot) is some(reason) {
+      return Fault { index, reason }
+    }
+  }
+
+  none
+}
+
+pub fn standing_fault(terrain: Terrain, creature: Creature, spot: Cell) -> FaultReason? {
+  if not has_room(terrain, creature, spot, spot.y) { return :blocked }
+
+  // If the body wouldn't fit one level lower, then a block under it is in the way.
+  is_supported =
+    spot.y > 0 and not has_room(terrain, creature, Cell { ..spot, y: spot.y - 1 }, spot.y - 1)
+  if is_supported { none } else { :no_floor }
+}
+
+// The creature has to be able to stand at both ends. It moves sideways at the higher of the two
+// levels, so the lower end needs room all the way up to that, whether it's a jump or a drop.
+fn step_fault(terrain: Terrain, creature: Creature, from: Cell, to: Cell) -> FaultReason? {
+  is_beside = (to.x - from.x).abs() + (to.z - from.z).abs() == 1
+  if not is_beside or not creature.can_rise(to.y - from.y) { return :out_of_reach }
+  if from.y < to.y and not has_room(terrain, creature, from, to.y) { return :blocked }
+  if to.y < from.y and not has_room(terrain, creature, to, from.y) { return :blocked }
+  none
+}
+
+// Whether the body fits at a spot, and at each level above it until its feet are at top.
+fn has_room(terrain: Terrain, creature: Creature, spot: Cell, top: Int) -> Bool {
+  require spot.y <= top
+
+  if spot.y < 0 or top > terrain.height - creature.height { return false }
+
+  // A spot that's near the limit of an Int isn't loaded, so this returns before a sum can overflow.
+  for dz in 0..creature.width {
+    for dx in 0..creature.width {
+      if not terrain.is_open(spot.x + dx, spot.z + dz, spot.y, top + creature.height) {
+        return false
+      }
+    }
+  }
+
+  true
+}

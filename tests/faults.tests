@@ -1,0 +1,90 @@
+import random
+import walkers { Cell, Creature, Fault, World }
+import ./model { directions }
+import ./scenes { Scene, person, random_creature, side_view }
+
+const stairs = """
+  ....
+  ....
+  ....
+  ..##
+  ####
+  """
+
+const climb = [Cell(0, 1, 0), Cell(1, 1, 0), Cell(2, 2, 0), Cell(3, 2, 0)]
+
+test "a block on a route flags it, until it's dug out again" {
+  var world = side_view(stairs)
+  cell = each(Cell(3, 2, 0), Cell(3, 3, 0))
+  world.set_solid(cell, true)
+  expect world.first_fault(person, climb) == Fault { index: 3, reason: :blocked }
+  world.set_solid(cell, false)
+  expect world.first_fault(person, climb) is none
+}
+
+test "a block in the headroom flags a jump and a drop, though both ends have standing room" {
+  var world = side_view(stairs)
+  world.set_solid(Cell(1, 3, 0), true)
+  expect climb.all(spot => world.can_stand(person, spot))
+  expect world.first_fault(person, climb) == Fault { index: 2, reason: :blocked }
+  expect world.first_fault(person, climb.reversed()) == Fault { index: 2, reason: :blocked }
+}
+
+test "a block that the body never touches flags nothing" {
+  var world = side_view(stairs)
+  world.set_solid(each(Cell(0, 3, 0), Cell(1, 4, 0), Cell(2, 4, 0)), true)
+  expect world.first_fault(person, climb) is none
+}
+
+test "digging away the floor flags a route, and so does unloading it" {
+  var world = side_view(stairs)
+  world.set_solid(Cell(1, 0, 0), false)
+  expect world.first_fault(person, climb) == Fault { index: 1, reason: :no_floor }
+  world.unload(0, 0)
+  expect world.first_fault(person, climb) == Fault { index: 0, reason: :blocked }
+}
+
+test "a step that's too long or too high is flagged" {
+  world = side_view(stairs)
+  too_far = Fault { index: 1, reason: :out_of_reach }
+  expect world.first_fault(person, [climb[0], climb[2]]) == too_far
+  expect world.first_fault(person, [climb[0], climb[0]]) == too_far
+  expect world.first_fault(Creature { ..person, max_jump: 0 }, climb[1..]) == too_far
+  expect world.first_fault(person, []) is none
+}
+
+test "a spot at the limits of an Int is only outside the world" {
+  far = each(Int.min_value(), Int.max_value())
+  spot = each(Cell(far, 1, 0), Cell(0, far, 0), Cell(0, 1, far))
+  fault = side_view(stairs, depth: 2).first_fault(Creature { ..person, width: 2 }, [climb[0], spot])
+  expect fault == Fault { index: 1, reason: :blocked }
+}
+
+test "a body that's taller than a slab needs room in each" {
+  var world = World(200)
+  world.load(0, 0, cell => cell.y == 9)
+  giant = Creature { ..person, height: 190 }
+  expect world.can_stand(giant, Cell(0, 10, 0))
+  world.set_solid(Cell(0, each(10, 63, 64, 127, 128, 199), 0), true)
+  expect not world.can_stand(giant, Cell(0, 10, 0))
+}
+
+test "standing and stepping agree with the model" (seed: u64) {
+  var rng = random.new(seed)
+  scene = Scene(edit rng, radius: 3)
+  creature = random_creature(edit rng)
+  for _ in 0..100 {
+    spot = scene.random_cell(edit rng)
+    expect scene.world.can_stand(creature, spot) == scene.model.can_stand(creature, spot)
+  }
+
+  for from in scene.model.spots(creature) {
+    landings = scene.model.steps_from(creature, from)
+    for (dx, dz) in directions {
+      for y in scene.bottom..scene.model.height {
+        to = Cell(from.x + dx, y, from.z + dz)
+        expect (scene.world.first_fault(creature, [from, to]) is none) == landings.has(to)
+      }
+    }
+  }
+}

@@ -1,0 +1,83 @@
+// A plain version of the rules, which looks at one cell at a time and uses none of the package's
+// code.
+import walkers { Cell, Creature }
+
+// In a loaded chunk, each cell that isn't listed as open is solid.
+pub data Model { height: Int, chunks: Set<(Int, Int)> = Set(), open: Set<Cell> = Set() }
+
+pub const directions = [(1, 0), (-1, 0), (0, 1), (0, -1)]
+
+pub fn Model.is_loaded(self, cell: Cell) -> Bool {
+  0 <= cell.y < @height and @chunks.has((cell.x.floor_div(16), cell.z.floor_div(16)))
+}
+
+pub fn Model.fits(self, creature: Creature, spot: Cell) -> Bool {
+  for x in spot.x..spot.x + creature.width {
+    for y in spot.y..spot.y + creature.height {
+      for z in spot.z..spot.z + creature.width {
+        cell = Cell { x, y, z }
+        if not (@open.has(cell) and @is_loaded(cell)) { return false }
+      }
+    }
+  }
+
+  true
+}
+
+pub fn Model.can_stand(self, creature: Creature, spot: Cell) -> Bool {
+  if not @fits(creature, spot) { return false }
+  for x in spot.x..spot.x + creature.width {
+    for z in spot.z..spot.z + creature.width {
+      below = Cell { x, y: spot.y - 1, z }
+      if @is_loaded(below) and not @open.has(below) { return true }
+    }
+  }
+
+  false
+}
+
+// Acts out each step from a spot: the creature jumps as high as it likes, moves one cell sideways,
+// and falls until it lands.
+pub fn Model.steps_from(self, creature: Creature, from: Cell) -> Set<Cell> {
+  var landings = Set<Cell>()
+  if not @can_stand(creature, from) { return landings }
+  for y in from.y..=from.y + creature.max_jump {
+    if not @fits(creature, Cell { ..from, y }) { break }
+    for (dx, dz) in directions {
+      var at = Cell { x: from.x + dx, y, z: from.z + dz }
+      while @fits(creature, at) and not @can_stand(creature, at) { at.y -= 1 }
+      if @fits(creature, at) and from.y - at.y <= creature.max_drop { landings.add(at) }
+    }
+  }
+
+  landings
+}
+
+pub fn Model.spots(self, creature: Creature) -> List<Cell> {
+  @open.keys().filter(cell => @can_stand(creature, cell))
+}
+
+// Returns the fewest steps to each spot that can be reached.
+pub fn Model.distances(self, creature: Creature, from: Cell) -> Map<Cell, Int> {
+  var distances = Map.of_pairs([(from, 0)]), queue = Deque<Cell>()
+  queue.push_back(from)
+  while queue.pop_front() is some(spot) {
+    for next in @steps_from(creature, spot) {
+      if distances.has(next) { continue }
+      distances[next] = distances[spot] + 1
+      queue.push_back(next)
+    }
+  }
+
+  distances
+}
+
+// Returns the index of the first spot in a route that the creature can't get to.
+pub fn Model.first_fault(self, creature: Creature, route: [Cell]) -> Int? {
+  for index, spot in route {
+    if not @can_stand(creature, spot) { return index }
+    if index > 0 and not @steps_from(creature, route[index - 1]).has(spot) { return index }
+  }
+
+  none
+}

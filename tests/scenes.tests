@@ -1,0 +1,94 @@
+// Worlds for the tests, either drawn by hand or made at random beside a model.
+import random { Rng }
+import walkers { Cell, Creature, World }
+import ./model { Model }
+
+pub const person = Creature { width: 1, height: 2, max_jump: 1, max_drop: 3 }
+
+// Builds a world from a side view in which # is a block. The bottom row is y = 0, the first column
+// is x = left, and the view fills z = 0..depth. The rest of its chunks is solid.
+pub fn side_view(drawing: Str, left: Int = 0, depth: Int = 1) -> World {
+  rows = drawing.lines().reversed()
+  var world = World(rows.size)
+  for chunk_x in left.floor_div(16)..=(left + rows[0].size - 1).floor_div(16) {
+    world.load(chunk_x, 0, cell => cell.z >= depth or rows[cell.y].get(cell.x - left) != '.')
+  }
+
+  world
+}
+
+// A cave in solid rock. It lies around the corner where four chunks meet, and its levels are either
+// the whole of a low world or on both sides of the line between two slabs.
+pub data Scene { model: Model, world: World, radius: Int, bottom: Int }
+
+const cave_levels = 10
+
+pub fn Scene.new(edit rng: Rng, radius: Int = 5) -> Scene {
+  bottom = if rng.chance(0.5) { 0 } else { rng.between(54, 63) }
+  height = bottom + cave_levels
+  var scene = Scene { model: Model { height }, world: World(height), radius, bottom }
+  roughness = rng.between(1, 4)
+  clutter = 0.2 * rng.float() * rng.float()
+  for x in -radius..radius {
+    for z in -radius..radius {
+      ground = if rng.chance(0.05) { 0 } else { rng.between(1, roughness) }
+      for y in bottom + ground..height {
+        if not rng.chance(clutter) { scene.model.open.add(Cell(x, y, z)) }
+      }
+    }
+  }
+
+  chunks = (-radius).floor_div(16)
+  for chunk_x in chunks..-chunks {
+    for chunk_z in chunks..-chunks {
+      if rng.chance(0.9) { scene.load(chunk_x, chunk_z) }
+    }
+  }
+
+  scene
+}
+
+pub fn Scene.load(edit self, chunk_x: Int, chunk_z: Int) {
+  height = @model.height
+  var slabs = List.filled_by(
+    height.ceil_div(64),
+    index => [u64.max_value() >> max(64 * (index + 1) - height, 0); 256],
+  )
+  for cell in @model.open {
+    x = cell.x - 16 * chunk_x
+    z = cell.z - 16 * chunk_z
+    if 0 <= x < 16 and 0 <= z < 16 { slabs[cell.y / 64][16 * z + x] ^= u64(1) << (cell.y % 64) }
+  }
+
+  @world.load_packed(chunk_x, chunk_z, slabs)
+  @model.chunks.add((chunk_x, chunk_z))
+}
+
+pub fn Scene.unload(edit self, chunk_x: Int, chunk_z: Int) {
+  @world.unload(chunk_x, chunk_z)
+  _ = @model.chunks.swap_remove((chunk_x, chunk_z))
+}
+
+// Turns a loaded cell from solid to open, or back.
+pub fn Scene.flip(edit self, cell: Cell) {
+  if not @model.is_loaded(cell) { return }
+  was_open = @model.open.has(cell)
+  @world.set_solid(cell, was_open)
+  if was_open { _ = @model.open.swap_remove(cell) } else { @model.open.add(cell) }
+}
+
+// Returns a cell in the cave or just outside it.
+pub fn Scene.random_cell(self, edit rng: Rng) -> Cell {
+  x = rng.between(-@radius - 1, @radius)
+  z = rng.between(-@radius - 1, @radius)
+  Cell(x, rng.between(@bottom - 1, @model.height), z)
+}
+
+pub fn random_creature(edit rng: Rng) -> Creature {
+  Creature {
+    width: [1, 1, 1, 2, 2, 3][rng.below(6)],
+    height: rng.between(1, 4),
+    max_jump: [0, 1, 1, 2, 3, 9][rng.below(6)],
+    max_drop: [0, 1, 2, 3, 3, 9][rng.below(6)],
+  }
+}
