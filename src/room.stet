@@ -28,6 +28,27 @@ pub inline fn Room.column(self, column: Column) -> [Span] {
   @spans[@starts[column]..@starts[column + 1]]
 }
 
+// Whether the body fits over both spots at the higher of their floors, where it would step across.
+pub inline fn Span.meets(self, other: Span) -> Bool { @floor <= other.top and other.floor <= @top }
+
+// Visits each pair of spots in two neighboring columns whose spans meet, with the rise from the
+// first to the second.
+pub inline fn each_contact(
+  here: Room,
+  column: Column,
+  there: Room,
+  next_column: Column,
+  visit: fn(u32, u32, Int),
+) {
+  var spot = here.starts[column], next = there.starts[next_column]
+  while spot < here.starts[column + 1] and next < there.starts[next_column + 1] {
+    a = here.spans[spot]
+    b = there.spans[next]
+    if a.meets(b) { visit(spot, next, Int(b.floor) - Int(a.floor)) }
+    if a.top < b.top { spot += 1 } else { next += 1 }
+  }
+}
+
 const closed_slab = [u64(0); chunk_columns]
 
 // Sets the bit of each cell that's the low corner of an open square of width by width cells. Such a
