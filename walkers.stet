@@ -3,6 +3,7 @@
 pub module
 
 import ./src/geometry { ChunkKey, chunk_columns }
+import ./src/layer { Layer }
 import ./src/movement
 import ./src/terrain { Terrain, slab_levels }
 
@@ -35,10 +36,12 @@ pub type FaultReason = movement.FaultReason
 // far from overflow.
 pub type ChunkCoordinate = Int where -(1 << 31) <= it < 1 << 31
 
-pub type World { terrain: Terrain }
+// The loaded cells, and what's been worked out from them for each creature that's been asked about.
+// A question about a creature first rebuilds whatever edits have spoiled, so it takes `edit self`.
+pub type World { terrain: Terrain, layers: Map<Creature, Layer> }
 
 // Makes a world with no chunks loaded. Its levels are 0..height.
-pub fn World.new(height: Extent) -> World { World { terrain: Terrain.new(height) } }
+pub fn World.new(height: Extent) -> World { World { terrain: Terrain.new(height), layers: Map() } }
 
 // Adds or replaces a chunk. It takes a slab for every 64 levels, lowest first, with a set bit for
 // each solid cell. A failure changes nothing.
@@ -48,7 +51,9 @@ pub fn World.load_packed(
   chunk_z: ChunkCoordinate,
   solid: [Slab],
 ) fails TerrainError {
-  @terrain.load(ChunkKey { x: chunk_x, z: chunk_z }, solid)
+  key = ChunkKey { x: chunk_x, z: chunk_z }
+  @terrain.load(key, solid)
+  @invalidate(key.cell(0, 0))
 }
 
 // Adds or replaces a chunk, by asking about each of its cells.
@@ -73,7 +78,10 @@ pub fn World.load(
 
 // Removes a chunk, if it's loaded.
 pub fn World.unload(edit self, chunk_x: ChunkCoordinate, chunk_z: ChunkCoordinate) {
-  _ = @terrain.unload(ChunkKey { x: chunk_x, z: chunk_z })
+  key = ChunkKey { x: chunk_x, z: chunk_z }
+  if not @terrain.unload(key) { return }
+  for _, edit layer in @layers { layer.remove(key) }
+  @invalidate(key.cell(0, 0))
 }
 
 // Returns none for a cell that's outside the loaded world.
@@ -81,7 +89,7 @@ pub fn World.is_solid(self, cell: Cell) -> Bool? { @terrain.is_solid(cell) }
 
 // Places a block, or digs one out. It fails if the cell is outside the loaded world.
 pub fn World.set_solid(edit self, cell: Cell, is_solid: Bool) fails TerrainError {
-  _ = @terrain.set_solid(cell, is_solid)
+  if @terrain.set_solid(cell, is_solid) { @invalidate(cell) }
 }
 
 // Whether the creature's whole body has room at a spot, with a block under some part of it.
@@ -93,4 +101,30 @@ pub fn World.can_stand(self, creature: Creature, spot: Cell) -> Bool {
 // stand on or can't reach from the one before, or none if the whole route is good.
 pub fn World.first_fault(self, creature: Creature, route: [Cell]) -> Fault? {
   movement.first_fault(@terrain, creature, route)
+}
+
+// Returns the spots at (x, z) where the creature can stand, lowest first.
+pub fn World.spots_in_column(edit self, creature: Creature, x: Int, z: Int) -> List<Cell> {
+  @prepare(creature)
+  @layers[creature].spots_in_column(x, z)
+}
+
+// Returns the spots that the creature can walk, jump or drop to in one step. There are none if it
+// can't stand where it starts.
+pub fn World.steps_from(edit self, creature: Creature, from: Cell) -> List<Cell> {
+  @prepare(creature)
+  @layers[creature].steps_from(from)
+}
+
+// Does now the work that the next question about this creature would start with, and returns how
+// many chunks it rebuilt. The first time, that's all of them.
+pub fn World.prepare(edit self, creature: Creature) -> ignorable Size {
+  @layers.get_or_insert_by(creature, () => Layer(@terrain, creature)).refresh(@terrain)
+}
+
+// Frees what's been worked out for a kind of creature.
+pub fn World.forget(edit self, creature: Creature) { @layers.swap_remove(creature) }
+
+fn World.invalidate(edit self, cell: Cell) {
+  for _, edit layer in @layers { layer.invalidate(@terrain, cell.x, cell.z) }
 }

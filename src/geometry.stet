@@ -23,3 +23,21 @@ pub inline fn column_of(x: Int, z: Int) -> Column { chunk_side * (z & 15) + (x &
 pub inline fn ChunkKey.cell(self, column: Column, y: Int) -> Cell {
   Cell { x: chunk_side * @x + column % chunk_side, y, z: chunk_side * @z + column / chunk_side }
 }
+
+pub table Side | dx: Int | dz: Int {
+  west         | -1      | 0
+  east         | 1       | 0
+  north        | 0       | -1
+  south        | 0       | 1
+}
+
+pub inline fn ChunkKey.beside(self, side: Side) -> ChunkKey {
+  ChunkKey { x: @x + side.dx, z: @z + side.dz }
+}
+
+// Returns the next column on one side, and whether that's in the next chunk.
+pub inline fn column_beside(column: Column, side: Side) -> (Column, Bool) {
+  x = column % chunk_side + side.dx
+  z = column / chunk_side + side.dz
+  (column_of(x, z), (x | z) & ~15 != 0)
+}

@@ -28,6 +28,28 @@ pub inline fn Room.column(self, column: Column) -> [Span] {
   @spans[@starts[column]..@starts[column + 1]]
 }
 
+// Returns the number of the spot at a level, if there's one.
+pub fn Room.find(self, column: Column, level: Int) -> u32? {
+  @starts[column] + u32(try @column(column).find_where(span => span.floor == level))
+}
+
+// Visits each spot in a column that the creature can step to from a spot beside it. There can be
+// several, since it can jump onto any shelf that's within its reach.
+pub inline fn Room.each_landing(
+  self,
+  column: Column,
+  from: Span,
+  creature: Creature,
+  visit: fn(u32),
+) {
+  first = @starts[column] + u32(@column(column).partition_point(span => span.top < from.floor))
+  for spot in first..@starts[column + 1] {
+    span = @spans[spot]
+    if not from.meets(span) { break }
+    if creature.can_rise(Int(span.floor) - Int(from.floor)) { visit(spot) }
+  }
+}
+
 // Whether the body fits over both spots at the higher of their floors, where it would step across.
 pub inline fn Span.meets(self, other: Span) -> Bool { @floor <= other.top and other.floor <= @top }
 

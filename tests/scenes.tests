@@ -77,6 +77,16 @@ pub fn Scene.flip(edit self, cell: Cell) {
   if was_open { _ = @model.open.swap_remove(cell) } else { @model.open.add(cell) }
 }
 
+// Flips a few cells, or sometimes loads or unloads a chunk.
+pub fn Scene.change(edit self, edit rng: Rng) {
+  cell = @random_cell(edit rng)
+  match rng.below(8) {
+    0 => @unload(cell.x.floor_div(16), cell.z.floor_div(16))
+    1 | 2 => @load(cell.x.floor_div(16), cell.z.floor_div(16))
+    else => for _ in 0..rng.between(1, 12) { @flip(@random_cell(edit rng)) }
+  }
+}
+
 // Returns a cell in the cave or just outside it.
 pub fn Scene.random_cell(self, edit rng: Rng) -> Cell {
   x = rng.between(-@radius - 1, @radius)

@@ -1,0 +1,90 @@
+import random
+import walkers { Cell, Creature, World }
+import ./scenes { Scene, person, random_creature, side_view }
+
+const ogre = Creature { ..person, width: 2, height: 3 }
+
+test "a column has a spot under an overhang only for those who fit" {
+  var world = side_view(
+    """
+      ..
+      ..
+      ..
+      #.
+      ..
+      ..
+      ##
+      """,
+    depth: 2,
+  )
+
+  expect world.spots_in_column(person, 0, 0) == [Cell(0, 1, 0), Cell(0, 4, 0)]
+  expect world.spots_in_column(ogre, 0, 0) == [Cell(0, 4, 0)]
+  expect world.spots_in_column(person, Int.max_value(), 0).is_empty()
+}
+
+test "a good jumper can choose a shelf" {
+  var world = side_view("..\n.#\n..\n.#\n..\n##")
+  frog = Creature { width: 1, height: 1, max_jump: 3, max_drop: 3 }
+  expect world.steps_from(frog, Cell(0, 1, 0)) == [Cell(1, 1, 0), Cell(1, 3, 0)]
+  expect world.steps_from(frog, Cell(0, 2, 0)).is_empty()
+}
+
+test "spots and steps agree with the model as the world changes" (seed: u64) {
+  var rng = random.new(seed)
+  var scene = Scene(edit rng, radius: 3)
+  creatures = [random_creature(edit rng), random_creature(edit rng)]
+  for _ in 0..8 {
+    creature = creatures[rng.below(2)]
+    var spots = List<Cell>()
+    for x in -4..4 {
+      for z in -4..4 { spots.append(scene.world.spots_in_column(creature, x, z)) }
+    }
+
+    expect Set.of(spots) == Set.of(scene.model.spots(creature))
+    for spot in spots {
+      steps = scene.world.steps_from(creature, spot)
+      expect Set.of(steps) == scene.model.steps_from(creature, spot)
+    }
+
+    scene.change(edit rng)
+  }
+}
+
+fn plain(chunks: Int) -> World {
+  var world = World(8)
+  for x in 0..chunks {
+    for z in 0..chunks { world.load_packed(x, z, [[u64(0b11); 256]]) }
+  }
+
+  world
+}
+
+test "digging rebuilds only the chunks from which a body can cover the hole" {
+  var world = plain(6)
+  expect world.prepare(person) == 36 and world.prepare(ogre) == 36
+  (x, z, for_ogre) =
+    each((40, 40, 1), (47, 47, 1), (33, 33, 1), (32, 40, 2), (32, 32, 4), (0, 0, 1))
+  world.set_solid(Cell(x, 1, z), false)
+  expect world.prepare(person) == 1 and world.prepare(ogre) == for_ogre
+
+  world.set_solid(Cell(x, 1, z), false)
+  expect world.prepare(person) == 0
+}
+
+test "a creature that's wider than a chunk notices a change two chunks away" {
+  var world = plain(3)
+  titan = Creature { ..person, width: 18 }
+  expect world.spots_in_column(titan, 15, 15) == [Cell(15, 2, 15)]
+  world.set_solid(Cell(32, 2, 32), true)
+  expect world.spots_in_column(titan, 15, 15) == [Cell(15, 3, 15)]
+  world.unload(2, 2)
+  expect world.spots_in_column(titan, 15, 15).is_empty()
+}
+
+test "a creature that's been forgotten is worked out again" {
+  var world = plain(2)
+  world.prepare(person)
+  world.forget(person)
+  expect world.prepare(person) == 4
+}
