@@ -41,3 +41,13 @@ pub inline fn column_beside(column: Column, side: Side) -> (Column, Bool) {
   z = column / chunk_side + side.dz
   (column_of(x, z), (x | z) & ~15 != 0)
 }
+
+// Returns one of the 16 columns along a side of a chunk.
+pub inline fn Side.border_column(self, along: Int) -> Column {
+  match self {
+    :west => column_of(0, along)
+    :east => column_of(chunk_side - 1, along)
+    :north => column_of(along, 0)
+    :south => column_of(along, chunk_side - 1)
+  }
+}

@@ -1,23 +1,27 @@
 // What the world looks like to one kind of creature. It's kept up to date a chunk at a time.
-import ./geometry { Cell, ChunkKey, Side, chunk_of, column_beside, column_of }
+import ./geometry { Cell, ChunkKey, Side, chunk_of, chunk_side, column_beside, column_of }
 import ./groups { Groups }
+import ./links { LinkBuilder, Links, inside }
 import ./movement { Creature }
-import ./room { Room }
+import ./room { Room, each_contact }
 import ./terrain { Terrain }
 
-// What's been worked out for one chunk.
-pub data Area { room: Room, groups: Groups }
+// What's been worked out for one chunk. For each Place, nearby has the position of that area in the
+// layer's map, if it's loaded.
+pub data Area { room: Room, groups: Groups, links: Links, nearby: [u32?; inside + 1] }
 
-// The stale chunks are the loaded ones whose areas are missing or out of date. The methods that
-// read areas need a layer that has been refreshed.
+// The stale chunks are the loaded ones whose areas are missing or out of date, and the unlinked
+// ones have a good area whose neighbors have changed. The methods that read areas need a layer that
+// has been refreshed.
 pub type Layer {
   pub readonly creature: Creature,
   pub readonly areas: Map<ChunkKey, Area>,
   stale: Set<ChunkKey>,
+  unlinked: Set<ChunkKey>,
 }
 
 pub fn Layer.new(terrain: Terrain, creature: Creature) -> Layer {
-  Layer { creature, areas: Map(), stale: Set.of(terrain.chunks.keys()) }
+  Layer { creature, areas: Map(), stale: Set.of(terrain.chunks.keys()), unlinked: Set() }
 }
 
 // Notes that a column has changed. That affects each chunk where the creature's low corner could be
@@ -36,7 +40,13 @@ pub fn Layer.invalidate(edit self, terrain: Terrain, x: Int, z: Int) {
 // Drops the area of a chunk that has been unloaded.
 pub fn Layer.remove(edit self, key: ChunkKey) {
   @stale.swap_remove(key)
+  @unlinked.swap_remove(key)
+  position = @areas.position(key) else return
   @areas.swap_remove(key)
+  @unlink_around(key)
+
+  // The last area has moved into the gap, so its position has to be looked up again.
+  if position < @areas.size { @unlink_around(@areas.key_at(position)) }
 }
 
 // Rebuilds the stale chunks, and returns how many there were.
@@ -45,10 +55,46 @@ pub fn Layer.refresh(edit self, terrain: Terrain) -> Size {
   for key in stale {
     room = Room(terrain, @creature, key)
     groups = Groups(room, @creature)
-    @areas[key] = Area { room, groups }
+    @areas[key] = Area { room, groups, links: Links.empty(), nearby: [none; inside + 1] }
+    @unlink_around(key)
   }
 
+  var builder = LinkBuilder.new()
+  for key in replace(edit @unlinked, Set()) { @link(key, edit builder) }
   stale.size
+}
+
+fn Layer.unlink_around(edit self, key: ChunkKey) {
+  if @areas.has(key) { @unlinked.add(key) }
+  for side in Side.all {
+    if @areas.has(key.beside(side)) { @unlinked.add(key.beside(side)) }
+  }
+}
+
+// Finds an area's links, from its own ledges and the columns along its borders.
+fn Layer.link(edit self, key: ChunkKey, edit builder: LinkBuilder) {
+  position = @areas.position(key) else panic("only a chunk with an area is unlinked")
+  here = @areas.value_at(position)
+  var nearby = [some(u32(position)); inside + 1]
+  for ledge in here.groups.ledges { builder.add_exit(ledge.from, inside, ledge.to, ledge.column) }
+  for place, side in Side.all {
+    nearby[place] = @areas.position(key.beside(side)).map(found => u32(found))
+    there = @areas.value_at(nearby[place] else continue)
+    for along in 0..chunk_side {
+      column = side.border_column(along)
+      (next_column, _) = column_beside(column, side)
+      each_contact(here.room, column, there.room, next_column, (spot, next, rise) => {
+        ours = here.groups.of_spot[spot]
+        theirs = there.groups.of_spot[next]
+        if @creature.can_rise(rise) { builder.add_exit(ours, place, theirs, next_column) }
+      })
+    }
+  }
+
+  links = builder.finish(here.groups.count)
+  edit area = @areas.value_at(position)
+  area.links = links
+  area.nearby = nearby
 }
 
 pub fn Layer.spots_in_column(self, x: Int, z: Int) -> List<Cell> {

@@ -1,0 +1,75 @@
+import random { Rng }
+import ./links { Bounds }
+
+// Hills whose steps are of every kind: level, two-way, one-way and impassable.
+fn load_hills(edit terrain: Terrain, edit layer: Layer, key: ChunkKey, edit rng: Rng) {
+  var slab = [u64(0); 256]
+  for edit word in slab { word = (u64(1) << rng.between(1, 6)) - 1 }
+  terrain.load(key, [slab])
+  layer.invalidate(terrain, 16 * key.x, 16 * key.z)
+}
+
+// Names a link by the chunk and the group at each end.
+type Ends = (ChunkKey, u32, ChunkKey, u32)
+
+fn Layer.group_at(self, cell: Cell) -> u32 {
+  area = @areas[chunk_of(cell.x, cell.z)]
+  area.groups.of_spot[area.room.find(column_of(cell.x, cell.z), cell.y) else panic("not a spot")]
+}
+
+// Finds the links by trying every step from every spot.
+fn Layer.plain_exits(self) -> Map<Ends, Bounds> {
+  var landings = Map<Ends, List<(i8, i8)>>()
+  for key, _ in @areas {
+    for column in 0..256 {
+      corner = key.cell(column, 0)
+      for from in @spots_in_column(corner.x, corner.z) {
+        for to in @steps_from(from) {
+          ends = (key, @group_at(from), chunk_of(to.x, to.z), @group_at(to))
+          if ends.0 == ends.2 and ends.1 == ends.3 { continue }
+          landings.get_or_insert(ends, []).push((i8(to.x - 16 * key.x), i8(to.z - 16 * key.z)))
+        }
+      }
+    }
+  }
+
+  Map.of_pairs(landings.map((ends, cells) => {
+    xs = cells.map(cell => cell.0).sorted()
+    zs = cells.map(cell => cell.1).sorted()
+    (ends, Bounds { low_x: xs[0], high_x: xs[xs.size - 1], low_z: zs[0], high_z: zs[zs.size - 1] })
+  }))
+}
+
+fn Layer.stored_exits(self) -> Map<Ends, Bounds> {
+  var exits = Map<Ends, Bounds>()
+  for key, area in @areas {
+    for group in 0..area.groups.count {
+      for link in area.links.exits(u32(group)) {
+        there = area.nearby[link.place] else panic("a link leads to a missing area")
+        exits[(key, u32(group), @areas.key_at(there), link.group)] = link.landings
+      }
+    }
+  }
+
+  exits
+}
+
+test "the links are exactly the steps between groups, as chunks come and go" (seed: u64) {
+  var rng = random.new(seed), terrain = Terrain.new(10)
+  creature = Creature { width: rng.between(1, 2), height: 2, max_jump: 1, max_drop: rng.below(4) }
+  var layer = Layer(terrain, creature)
+  for _ in 0..3 {
+    for _ in 0..4 {
+      key = ChunkKey { x: rng.between(-1, 1), z: rng.between(-1, 0) }
+      if rng.chance(0.7) {
+        load_hills(edit terrain, edit layer, key, edit rng)
+      } else if terrain.unload(key) {
+        layer.remove(key)
+        layer.invalidate(terrain, 16 * key.x, 16 * key.z)
+      }
+    }
+
+    _ = layer.refresh(terrain)
+    expect layer.stored_exits() == layer.plain_exits()
+  }
+}
