@@ -2,6 +2,7 @@
 
 pub module
 
+import ./src/corridor { CorridorSearch }
 import ./src/geometry { ChunkKey, chunk_columns }
 import ./src/layer { Layer }
 import ./src/movement
@@ -38,10 +39,12 @@ pub type ChunkCoordinate = Int where -(1 << 31) <= it < 1 << 31
 
 // The loaded cells, and what's been worked out from them for each creature that's been asked about.
 // A question about a creature first rebuilds whatever edits have spoiled, so it takes `edit self`.
-pub type World { terrain: Terrain, layers: Map<Creature, Layer> }
+pub type World { terrain: Terrain, layers: Map<Creature, Layer>, corridors: CorridorSearch }
 
 // Makes a world with no chunks loaded. Its levels are 0..height.
-pub fn World.new(height: Extent) -> World { World { terrain: Terrain.new(height), layers: Map() } }
+pub fn World.new(height: Extent) -> World {
+  World { terrain: Terrain.new(height), layers: Map(), corridors: CorridorSearch.new() }
+}
 
 // Adds or replaces a chunk. It takes a slab for every 64 levels, lowest first, with a set bit for
 // each solid cell. A failure changes nothing.
@@ -114,6 +117,15 @@ pub fn World.spots_in_column(edit self, creature: Creature, x: Int, z: Int) -> L
 pub fn World.steps_from(edit self, creature: Creature, from: Cell) -> List<Cell> {
   @prepare(creature)
   @layers[creature].steps_from(from)
+}
+
+// Whether the creature can stand at both spots, and get from the first to the second.
+pub fn World.can_reach(edit self, creature: Creature, from: Cell, to: Cell) -> Bool {
+  @prepare(creature)
+  layer = @layers[creature]
+  start = layer.find(from) else return false
+  goal = layer.find(to) else return false
+  @corridors.find(layer, layer.group_of(start), from, layer.group_of(goal), to) is not none
 }
 
 // Does now the work that the next question about this creature would start with, and returns how

@@ -1,7 +1,7 @@
 // What the world looks like to one kind of creature. It's kept up to date a chunk at a time.
 import ./geometry { Cell, ChunkKey, Side, chunk_of, chunk_side, column_beside, column_of }
 import ./groups { Groups }
-import ./links { LinkBuilder, Links, inside }
+import ./links { Link, LinkBuilder, Links, inside }
 import ./movement { Creature }
 import ./room { Room, each_contact }
 import ./terrain { Terrain }
@@ -9,6 +9,15 @@ import ./terrain { Terrain }
 // What's been worked out for one chunk. For each Place, nearby has the position of that area in the
 // layer's map, if it's loaded.
 pub data Area { room: Room, groups: Groups, links: Links, nearby: [u32?; inside + 1] }
+
+// These name an area by its position in the layer's map, so they last only until the next change.
+pub data GroupId { area: u32, group: u32 }
+pub data SpotId { area: u32, spot: u32, column: u8 }
+
+pub inline fn Area.follow(self, link: Link) -> GroupId {
+  area = @nearby[link.place] else panic("a link leads to a loaded chunk")
+  GroupId { area, group: link.group }
+}
 
 // The stale chunks are the loaded ones whose areas are missing or out of date, and the unlinked
 // ones have a good area whose neighbors have changed. The methods that read areas need a layer that
@@ -103,20 +112,34 @@ pub fn Layer.spots_in_column(self, x: Int, z: Int) -> List<Cell> {
 }
 
 pub fn Layer.steps_from(self, from: Cell) -> List<Cell> {
-  key = chunk_of(from.x, from.z)
-  column = column_of(from.x, from.z)
-  here = @areas.get(key) else return []
-  spot = here.room.find(column, from.y) else return []
-
+  id = @find(from) else return []
   var landings = List<Cell>()
-  for side in Side.all {
-    (next_column, is_outside) = column_beside(column, side)
-    next_key = if is_outside { key.beside(side) } else { key }
-    there = @areas.get(next_key) else continue
-    there.room.each_landing(next_column, here.room.spans[spot], @creature, next => {
-      landings.push(next_key.cell(next_column, there.room.spans[next].floor))
-    })
-  }
-
+  for side in Side.all { @each_step(id, side, next => landings.push(@cell_of(next))) }
   landings
+}
+
+// Returns none if the creature can't stand there.
+pub fn Layer.find(self, cell: Cell) -> SpotId? {
+  area = try @areas.position(chunk_of(cell.x, cell.z))
+  column = column_of(cell.x, cell.z)
+  spot = try @areas.value_at(area).room.find(column, cell.y)
+  SpotId { area: u32(area), spot, column: u8(column) }
+}
+
+pub inline fn Layer.cell_of(self, id: SpotId) -> Cell {
+  @areas.key_at(id.area).cell(id.column, @areas.value_at(id.area).room.spans[id.spot].floor)
+}
+
+pub inline fn Layer.group_of(self, id: SpotId) -> GroupId {
+  GroupId { area: id.area, group: @areas.value_at(id.area).groups.of_spot[id.spot] }
+}
+
+// Visits each spot that one step to a side can land on.
+pub inline fn Layer.each_step(self, from: SpotId, side: Side, visit: fn(SpotId)) {
+  here = @areas.value_at(from.area)
+  (column, is_outside) = column_beside(from.column, side)
+  area = if is_outside { here.nearby[Int(side)] else return } else { from.area }
+  @areas.value_at(area).room.each_landing(column, here.room.spans[from.spot], @creature, spot => {
+    visit(SpotId { area, spot, column: u8(column) })
+  })
 }

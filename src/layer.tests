@@ -12,10 +12,7 @@ fn load_hills(edit terrain: Terrain, edit layer: Layer, key: ChunkKey, edit rng:
 // Names a link by the chunk and the group at each end.
 type Ends = (ChunkKey, u32, ChunkKey, u32)
 
-fn Layer.group_at(self, cell: Cell) -> u32 {
-  area = @areas[chunk_of(cell.x, cell.z)]
-  area.groups.of_spot[area.room.find(column_of(cell.x, cell.z), cell.y) else panic("not a spot")]
-}
+fn Layer.group_at(self, cell: Cell) -> u32 { @group_of(@find(cell) else panic("not a spot")).group }
 
 // Finds the links by trying every step from every spot.
 fn Layer.plain_exits(self) -> Map<Ends, Bounds> {
@@ -45,8 +42,8 @@ fn Layer.stored_exits(self) -> Map<Ends, Bounds> {
   for key, area in @areas {
     for group in 0..area.groups.count {
       for link in area.links.exits(u32(group)) {
-        there = area.nearby[link.place] else panic("a link leads to a missing area")
-        exits[(key, u32(group), @areas.key_at(there), link.group)] = link.landings
+        there = area.follow(link)
+        exits[(key, u32(group), @areas.key_at(there.area), there.group)] = link.landings
       }
     }
   }
