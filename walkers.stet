@@ -6,6 +6,7 @@ import ./src/corridor { CorridorSearch }
 import ./src/geometry { ChunkKey, chunk_columns }
 import ./src/layer { Layer }
 import ./src/movement
+import ./src/steps { StepSearch }
 import ./src/terrain { Terrain, slab_levels }
 
 // A cell of the world, where y points up. Make one with Cell(x, y, z).
@@ -33,17 +34,39 @@ pub type Fault = movement.Fault
 
 pub type FaultReason = movement.FaultReason
 
+pub type NoRoute = cannot_stand_at_start | cannot_stand_at_goal | unreachable
+
+NoRoute is Shown {
+  fn text(self) -> Text {
+    match self {
+      :cannot_stand_at_start => "the creature can't stand at the start"
+      :cannot_stand_at_goal => "the creature can't stand at the goal"
+      :unreachable => "the creature has no way to the goal through the loaded world"
+    }
+  }
+}
+
 // Chunk (x, z) has the 16 by 16 columns that start at (16 * x, 16 * z). The range keeps distances
 // far from overflow.
 pub type ChunkCoordinate = Int where -(1 << 31) <= it < 1 << 31
 
 // The loaded cells, and what's been worked out from them for each creature that's been asked about.
 // A question about a creature first rebuilds whatever edits have spoiled, so it takes `edit self`.
-pub type World { terrain: Terrain, layers: Map<Creature, Layer>, corridors: CorridorSearch }
+pub type World {
+  terrain: Terrain,
+  layers: Map<Creature, Layer>,
+  corridors: CorridorSearch,
+  steps: StepSearch,
+}
 
 // Makes a world with no chunks loaded. Its levels are 0..height.
 pub fn World.new(height: Extent) -> World {
-  World { terrain: Terrain.new(height), layers: Map(), corridors: CorridorSearch.new() }
+  World {
+    terrain: Terrain.new(height),
+    layers: Map(),
+    corridors: CorridorSearch.new(),
+    steps: StepSearch.new(),
+  }
 }
 
 // Adds or replaces a chunk. It takes a slab for every 64 levels, lowest first, with a set bit for
@@ -119,7 +142,22 @@ pub fn World.steps_from(edit self, creature: Creature, from: Cell) -> List<Cell>
   @layers[creature].steps_from(from)
 }
 
-// Whether the creature can stand at both spots, and get from the first to the second.
+// Returns each spot along a route, including both ends. It's short, but may not be the shortest.
+pub fn World.route(edit self, creature: Creature, from: Cell, to: Cell) -> List<Cell>
+    fails NoRoute {
+  tested claim if succeeds {
+    result.first() == from and result.last() == to and @first_fault(creature, result) is none
+  }
+
+  @prepare(creature)
+  layer = @layers[creature]
+  start = layer.find(from) else fail :cannot_stand_at_start
+  goal = layer.find(to) else fail :cannot_stand_at_goal
+  corridor = @corridors.find(layer, layer.group_of(start), from, layer.group_of(goal), to)
+  @steps.find(layer, corridor else fail :unreachable, start, goal)
+}
+
+// Whether there's a route. This is quicker than finding it, since it doesn't fill in the steps.
 pub fn World.can_reach(edit self, creature: Creature, from: Cell, to: Cell) -> Bool {
   @prepare(creature)
   layer = @layers[creature]
