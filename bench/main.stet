@@ -1,0 +1,143 @@
+// bench [CHUNKS]
+//
+// Times the package on a square landscape that's CHUNKS chunks on a side. It also checks each
+// route, and compares some with a breadth-first search. It panics if they disagree.
+import random { Rng }
+import walkers { Cell, Creature, World }
+import ./landscape
+
+const queries = 1000
+const compared = 3
+
+const creatures = [
+  ("person", Creature { width: 1, height: 2, max_jump: 1, max_drop: 3 }),
+  ("ogre", Creature { width: 2, height: 3, max_jump: 1, max_drop: 4 }),
+]
+
+fn main() -> u8 {
+  chunks = chunks_asked() else {
+    Log.line("usage: bench [CHUNKS], where CHUNKS is at least 2")
+    return 2
+  }
+
+  var world = World(landscape.height), rng = random.new(1)
+  for x in 0..chunks {
+    for z in 0..chunks { world.load_packed(x, z, landscape.chunk(x, z)) }
+  }
+
+  side = 16 * chunks
+  Console.print("{side} by {landscape.height} by {side} cells")
+  for (name, creature) in creatures {
+    start = Clock.monotonic()
+    world.prepare(creature)
+    Console.print("{name}: prepared in {(Clock.monotonic() - start).ms()} ms")
+    time_routes(edit world, creature, side, reach: 24, edit rng)
+    time_routes(edit world, creature, side, reach: side, edit rng)
+    time_digging(edit world, creature, side, edit rng)
+    compare_lengths(edit world, creature, side, edit rng)
+  }
+
+  0
+}
+
+fn chunks_asked() -> Int? {
+  [word] = Env.args() else return if Env.args().is_empty() { 128 } else { none }
+  count = try word.to_int()
+  if count >= 2 { count } else { none }
+}
+
+// Picks a spot that's at most reach columns from a center, on the surface or in a tunnel.
+fn spot_near(
+  edit world: World,
+  creature: Creature,
+  center: Cell,
+  reach: Int,
+  edit rng: Rng,
+) -> Cell {
+  loop {
+    x = center.x + rng.between(-reach, reach)
+    z = center.z + rng.between(-reach, reach)
+    if rng.choice(world.spots_in_column(creature, x, z)) is some(spot) { return spot }
+  }
+}
+
+fn time_routes(edit world: World, creature: Creature, side: Int, reach: Int, edit rng: Rng) {
+  var found = List<Duration>(), refused = List<Duration>(), checks = List<Duration>(), steps = 0
+  for _ in 0..queries {
+    from = spot_near(edit world, creature, Cell(0, 0, 0), side, edit rng)
+    to = spot_near(edit world, creature, from, reach, edit rng)
+    start = Clock.monotonic()
+    route = world.route(creature, from, to) catch :unreachable {
+      refused.push(Clock.monotonic() - start)
+      continue
+    }
+
+    end = Clock.monotonic()
+    if world.first_fault(creature, route) is not none { panic("a route has a fault") }
+    checks.push(Clock.monotonic() - end)
+    found.push(end - start)
+    steps += route.size - 1
+  }
+
+  Console.print("  goals within {reach} columns, at {steps / max(found.size, 1)} steps a route")
+  report("    route", found)
+  report("    no route", refused)
+  report("    check", checks)
+}
+
+fn time_digging(edit world: World, creature: Creature, side: Int, edit rng: Rng) {
+  var times = List<Duration>()
+  for _ in 0..queries {
+    spot = spot_near(edit world, creature, Cell(0, 0, 0), side, edit rng)
+    start = Clock.monotonic()
+    world.set_solid(Cell(spot.x, spot.y - 1, spot.z), false)
+    if world.prepare(creature) > 4 { panic("digging rebuilt a distant chunk") }
+    times.push(Clock.monotonic() - start)
+  }
+
+  report("  dig and rebuild", times)
+}
+
+fn compare_lengths(edit world: World, creature: Creature, side: Int, edit rng: Rng) {
+  var taken = 0, needed = 0, worst = 100
+  for _ in 0..compared {
+    from = spot_near(edit world, creature, Cell(0, 0, 0), side, edit rng)
+    distances = plain_distances(edit world, creature, from)
+    for _ in 0..queries / compared {
+      to = spot_near(edit world, creature, from, side, edit rng)
+      if world.can_reach(creature, from, to) != distances.has(to) { panic("a wrong answer") }
+      shortest = distances.get(to) else continue
+      steps = world.route(creature, from, to).size - 1
+      taken += steps
+      needed += shortest
+      worst = max(worst, 100 * steps / max(shortest, 1))
+    }
+  }
+
+  if needed == 0 { return }
+  excess = 100.0 * F64(taken - needed) / F64(needed)
+  Console.print("  longer than the shortest by {excess.to_fixed(1)}%, and at worst {worst - 100}%")
+}
+
+fn plain_distances(edit world: World, creature: Creature, from: Cell) -> Map<Cell, Int> {
+  var distances = Map.of_pairs([(from, 0)]), done = 0
+  while done < distances.size {
+    steps = distances.value_at(done) + 1
+    for next in world.steps_from(creature, distances.key_at(done)) {
+      if not distances.has(next) { distances[next] = steps }
+    }
+
+    done += 1
+  }
+
+  distances
+}
+
+fn report(label: Str, times: [Duration]) {
+  if times.is_empty() { return }
+  micros = times.map(time => time.micros()).sorted()
+  Console.print(
+    "{label.pad_end(18)}{micros.size} times, median {micros[micros.size / 2]} us, "
+      + "mean {micros.sum() / micros.size} us, slowest {micros[micros.size - 1]} us"
+  )
+}
