@@ -1,4 +1,5 @@
 // The first half of a search, which finds a chain of groups from the start to the goal by A*.
+import ./catchment { Catchment }
 import ./geometry { Cell, chunk_side }
 import ./layer { GroupId, Layer }
 import ./marks { Marks }
@@ -15,6 +16,7 @@ pub type CorridorSearch {
   marks: Marks = Marks.new(),
   nodes: List<Node> = [],
   open: Heap<Candidate> = Heap(),
+  catchment: Catchment = Catchment.new(),
 }
 
 pub fn CorridorSearch.new() -> CorridorSearch { CorridorSearch {} }
@@ -31,20 +33,22 @@ pub fn CorridorSearch.find(
   @marks.reset(layer.areas.size)
   @nodes.clear()
   @open.clear()
+  @catchment.reset(layer, goal)
   @offer(layer, Node { id: start, x: from.x, z: from.z, cost: 0, parent: 0 }, to)
   while @open.pop(is_sooner) is some(candidate) {
     node = @nodes[candidate.node]
     if node.id == goal { return @chain_to(candidate.node) }
     if node.is_expanded { continue }
     @nodes[candidate.node].is_expanded = true
+    if @catchment.rules_out(layer, @marks) { return none }
 
     key = layer.areas.key_at(node.id.area)
     area = layer.areas.value_at(node.id.area)
     left = chunk_side * key.x
     back = chunk_side * key.z
-    for link in area.links.exits(node.id.group) {
-      x = node.x.clamp(left + link.landings.low_x, left + link.landings.high_x)
-      z = node.z.clamp(back + link.landings.low_z, back + link.landings.high_z)
+    for link in area.links.of(node.id.group, :exit) {
+      x = node.x.clamp(left + link.ends.low_x, left + link.ends.high_x)
+      z = node.z.clamp(back + link.ends.low_z, back + link.ends.high_z)
       cost = node.cost + max((x - node.x).abs() + (z - node.z).abs(), 1)
       @offer(layer, Node { id: area.follow(link), x, z, cost, parent: candidate.node }, to)
     }

@@ -5,8 +5,8 @@ import ./geometry { Column, chunk_columns, chunk_side }
 import ./movement { Creature }
 import ./room { Room, each_contact }
 
-// A step that can't be taken back, and the column that it lands in.
-pub data Ledge { from: u32, to: u32, column: u8 }
+// A step that can't be taken back.
+pub data Ledge { from: u32, to: u32, from_column: u8, to_column: u8 }
 
 // of_spot has each spot's group. The ledges are all the steps that lead from one group to another.
 pub data Groups { count: Size, of_spot: List<u32>, ledges: List<Ledge> }
@@ -19,8 +19,18 @@ pub fn Groups.new(room: Room, creature: Creature) -> Groups {
     each_contact(room, column, room, next_column, (spot, next, rise) => {
       match (creature.can_rise(rise), creature.can_rise(-rise)) {
         (true, true) => _ = patches.union(spot, next)
-        (true, false) => ledges.push(Ledge { from: spot, to: next, column: u8(next_column) })
-        (false, true) => ledges.push(Ledge { from: next, to: spot, column: u8(column) })
+        (true, false) => ledges.push(Ledge {
+          from: spot,
+          to: next,
+          from_column: u8(column),
+          to_column: u8(next_column),
+        })
+        (false, true) => ledges.push(Ledge {
+          from: next,
+          to: spot,
+          from_column: u8(next_column),
+          to_column: u8(column),
+        })
         (false, false) => {}
       }
     })

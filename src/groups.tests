@@ -22,7 +22,7 @@ test "a ledge that can't be climbed divides two groups" {
   groups = groups_of([[3, 3, 1, 1]])
   [top, _, bottom, _] = groups.of_spot else panic("each column has a spot")
   expect groups.count == 2 and groups.of_spot == [top, top, bottom, bottom]
-  expect groups.ledges == [Ledge { from: top, to: bottom, column: 2 }]
+  expect groups.ledges == [Ledge { from: top, to: bottom, from_column: 1, to_column: 2 }]
 }
 
 test "a ledge with stairs beside it doesn't" {
@@ -68,8 +68,9 @@ test "spots share a group exactly when each can be reached from the other" (seed
   for a, from in groups.of_spot {
     for b, to in groups.of_spot {
       expect (from == to) == (reaches[a][b] and reaches[b][a])
-      column = u8(16 * spots[b].z + spots[b].x)
-      if from != to and can_step[a][b] { ledges.add(Ledge { from, to, column }) }
+      from_column = u8(16 * spots[a].z + spots[a].x)
+      to_column = u8(16 * spots[b].z + spots[b].x)
+      if from != to and can_step[a][b] { ledges.add(Ledge { from, to, from_column, to_column }) }
     }
   }
 

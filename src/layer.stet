@@ -85,7 +85,11 @@ fn Layer.link(edit self, key: ChunkKey, edit builder: LinkBuilder) {
   position = @areas.position(key) else panic("only a chunk with an area is unlinked")
   here = @areas.value_at(position)
   var nearby = [some(u32(position)); inside + 1]
-  for ledge in here.groups.ledges { builder.add_exit(ledge.from, inside, ledge.to, ledge.column) }
+  for ledge in here.groups.ledges {
+    builder.add(ledge.from, :exit, inside, ledge.to, ledge.to_column)
+    builder.add(ledge.to, :entrance, inside, ledge.from, ledge.from_column)
+  }
+
   for place, side in Side.all {
     nearby[place] = @areas.position(key.beside(side)).map(found => u32(found))
     there = @areas.value_at(nearby[place] else continue)
@@ -95,7 +99,8 @@ fn Layer.link(edit self, key: ChunkKey, edit builder: LinkBuilder) {
       each_contact(here.room, column, there.room, next_column, (spot, next, rise) => {
         ours = here.groups.of_spot[spot]
         theirs = there.groups.of_spot[next]
-        if @creature.can_rise(rise) { builder.add_exit(ours, place, theirs, next_column) }
+        if @creature.can_rise(rise) { builder.add(ours, :exit, place, theirs, next_column) }
+        if @creature.can_rise(-rise) { builder.add(ours, :entrance, place, theirs, next_column) }
       })
     }
   }

@@ -1,5 +1,5 @@
 import random { Rng }
-import ./links { Bounds }
+import ./links { Bounds, Direction }
 
 // Hills whose steps are of every kind: level, two-way, one-way and impassable.
 fn load_hills(edit terrain: Terrain, edit layer: Layer, key: ChunkKey, edit rng: Rng) {
@@ -15,40 +15,42 @@ type Ends = (ChunkKey, u32, ChunkKey, u32)
 fn Layer.group_at(self, cell: Cell) -> u32 { @group_of(@find(cell) else panic("not a spot")).group }
 
 // Finds the links by trying every step from every spot.
-fn Layer.plain_exits(self) -> Map<Ends, Bounds> {
-  var landings = Map<Ends, List<(i8, i8)>>()
+fn Layer.plain_links(self, direction: Direction) -> Map<Ends, Bounds> {
+  var far_ends = Map<Ends, List<(i8, i8)>>()
   for key, _ in @areas {
     for column in 0..256 {
       corner = key.cell(column, 0)
       for from in @spots_in_column(corner.x, corner.z) {
         for to in @steps_from(from) {
-          ends = (key, @group_at(from), chunk_of(to.x, to.z), @group_at(to))
+          (near, far) = if direction == :exit { (from, to) } else { (to, from) }
+          home = chunk_of(near.x, near.z)
+          ends = (home, @group_at(near), chunk_of(far.x, far.z), @group_at(far))
           if ends.0 == ends.2 and ends.1 == ends.3 { continue }
-          landings.get_or_insert(ends, []).push((i8(to.x - 16 * key.x), i8(to.z - 16 * key.z)))
+          far_ends.get_or_insert(ends, []).push((i8(far.x - 16 * home.x), i8(far.z - 16 * home.z)))
         }
       }
     }
   }
 
-  Map.of_pairs(landings.map((ends, cells) => {
+  Map.of_pairs(far_ends.map((ends, cells) => {
     xs = cells.map(cell => cell.0).sorted()
     zs = cells.map(cell => cell.1).sorted()
     (ends, Bounds { low_x: xs[0], high_x: xs[xs.size - 1], low_z: zs[0], high_z: zs[zs.size - 1] })
   }))
 }
 
-fn Layer.stored_exits(self) -> Map<Ends, Bounds> {
-  var exits = Map<Ends, Bounds>()
+fn Layer.stored_links(self, direction: Direction) -> Map<Ends, Bounds> {
+  var stored = Map<Ends, Bounds>()
   for key, area in @areas {
     for group in 0..area.groups.count {
-      for link in area.links.exits(u32(group)) {
+      for link in area.links.of(u32(group), direction) {
         there = area.follow(link)
-        exits[(key, u32(group), @areas.key_at(there.area), there.group)] = link.landings
+        stored[(key, u32(group), @areas.key_at(there.area), there.group)] = link.ends
       }
     }
   }
 
-  exits
+  stored
 }
 
 test "the links are exactly the steps between groups, as chunks come and go" (seed: u64) {
@@ -67,6 +69,8 @@ test "the links are exactly the steps between groups, as chunks come and go" (se
     }
 
     _ = layer.refresh(terrain)
-    expect layer.stored_exits() == layer.plain_exits()
+    for direction in Direction.all {
+      expect layer.stored_links(direction) == layer.plain_links(direction)
+    }
   }
 }

@@ -11,31 +11,49 @@ pub type Place = Int where 0 <= it <= inside
 // A box of columns, measured from a chunk's low corner. It includes both of its ends.
 pub data Bounds { low_x: i8, high_x: i8, low_z: i8, high_z: i8 }
 
-// All the steps from one group into another. They land within the bounds.
-pub data Link { group: u32, place: u8, landings: Bounds }
+// An exit is a step out of a group, and an entrance is a step into it. Each step between groups is
+// stored as both, so that the graph can be searched backward too.
+pub type Direction = exit | entrance
 
-// The exits of group g are links[starts[g]..starts[g + 1]].
+// All the steps in one direction between a group and another. Their far ends are within the bounds.
+pub data Link { group: u32, place: u8, ends: Bounds }
+
+// Each group has two rows, for its exits and its entrances. Row r is links[starts[r]..starts[r +
+// 1]].
 pub type Links { starts: List<u32> = [], links: List<Link> = [] }
 
 pub fn Links.empty() -> Links { Links {} }
 
-pub inline fn Links.exits(self, group: u32) -> [Link] { @links[@starts[group]..@starts[group + 1]] }
+pub inline fn Links.of(self, group: u32, direction: Direction) -> [Link] {
+  row = row_of(group, direction)
+  @links[@starts[row]..@starts[row + 1]]
+}
+
+inline fn row_of(group: u32, direction: Direction) -> Size { 2 * Int(group) + Int(direction) }
 
 // Collects single steps between groups, and merges them into links. Each step is packed in a word,
 // so that a plain sort brings together those of one link. From the top, it has 24 bits for the
-// group, 8 for the place, 24 for the other group and 8 for the column.
+// row, 8 for the place, 24 for the other group and 8 for the column.
 pub type LinkBuilder { steps: List<u64> = [] }
 
 // A chunk has at most one spot, and so one group, for every two of its cells.
-const group_limit = 1 << 24
+const group_limit = 1 << 23
 
 pub fn LinkBuilder.new() -> LinkBuilder { LinkBuilder {} }
 
-// The column is the one that the step lands in, within its own chunk.
-pub inline fn LinkBuilder.add_exit(edit self, from: u32, place: Place, to: u32, column: Column) {
-  require from < group_limit, to < group_limit
+// The place, the other group and the column are those of the step's far end.
+pub inline fn LinkBuilder.add(
+  edit self,
+  group: u32,
+  direction: Direction,
+  place: Place,
+  other: u32,
+  column: Column,
+) {
+  require group < group_limit, other < group_limit
 
-  @steps.push(u64(from) << 40 | u64(place) << 32 | u64(to) << 8 | u64(column))
+  row = u64(row_of(group, direction))
+  @steps.push(row << 40 | u64(place) << 32 | u64(other) << 8 | u64(column))
 }
 
 // Leaves the builder empty, and ready for another chunk.
@@ -45,21 +63,21 @@ pub fn LinkBuilder.finish(edit self, group_count: Size) -> Links {
   var starts = List<u32>(), links = List<Link>()
   for index, step in @steps {
     place = u8.wrap(step >> 32)
-    landing = landing_bounds(place, u8.wrap(step))
+    end = column_bounds(place, u8.wrap(step))
     if index > 0 and step >> 8 == @steps[index - 1] >> 8 {
-      links[links.size - 1].landings.include(landing)
+      links[links.size - 1].ends.include(end)
     } else {
       starts.grow_to(Int(step >> 40) + 1, u32(links.size))
-      links.push(Link { group: u32((step >> 8) % group_limit), place, landings: landing })
+      links.push(Link { group: u32((step >> 8) % group_limit), place, ends: end })
     }
   }
 
-  starts.grow_to(group_count + 1, u32(links.size))
+  starts.grow_to(2 * group_count + 1, u32(links.size))
   @steps.clear()
   Links { starts, links }
 }
 
-inline fn landing_bounds(place: Place, column: Column) -> Bounds {
+inline fn column_bounds(place: Place, column: Column) -> Bounds {
   var x = column % chunk_side, z = column / chunk_side
   if place != inside {
     x += chunk_side * Side.all[place].dx
