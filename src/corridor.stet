@@ -74,13 +74,13 @@ inline fn CorridorSearch.offer(edit self, layer: Layer, node: Node, to: Cell) {
   @open.push(Candidate { priority: node.priority(to), node: mark - 1 }, is_sooner)
 }
 
-// The distance that's left counts for a little more than the distance so far. Otherwise, one small
-// detour would make the search try every other way that's as short. The longer of the two axes
-// counts for more again, which breaks ties toward the diagonal, where the most choices stay open.
+// The usual sum of the distance so far and the distance that's left, plus an eighth of what's left
+// along the longer axis. Without that, one small detour would make the search try every other way
+// that's as short. It also steers toward the diagonal, where the most choices stay open.
 inline fn Node.priority(self, to: Cell) -> Int {
   dx = (to.x - @x).abs()
   dz = (to.z - @z).abs()
-  8 * @cost + 9 * (dx + dz) + max(dx, dz)
+  8 * (@cost + dx + dz) + max(dx, dz)
 }
 
 fn is_sooner(a: Candidate, b: Candidate) -> Bool { a.priority < b.priority }
