@@ -1,0 +1,53 @@
+// Runs the largest sizes that the types allow.
+import walkers { Cell, Creature, World }
+
+const most = 0xffff
+
+fn main() {
+  climb_the_tallest_tower()
+  stand_the_largest_creatures()
+}
+
+// Every other level is a floor, and neighboring columns take turns, so the chunk has as many spots
+// as one can. A mouse has no headroom for a jump there, so each spot is a group of its own.
+fn climb_the_tallest_tower() {
+  var slab = [u64(0); 256]
+  for column in 0..256 {
+    slab[column] = u64(0x5555_5555_5555_5555) << ((column + column / 16) % 2)
+  }
+
+  var slabs = List.filled(1024, slab), world = World(most)
+  for edit word in slabs[1023] { word &= u64.max_value() >> 1 }
+  world.load_packed(0, 0, slabs)
+
+  mouse = Creature { width: 1, height: 1, max_jump: most, max_drop: most }
+  bottom = Cell(0, 1, 0)
+  top = Cell(1, most - 1, 0)
+  if world.can_reach(mouse, bottom, top) { panic("the mouse got out of its cell") }
+
+  // From the bottom of a shaft, it can jump to any floor.
+  for y in 1..most { world.set_solid(Cell(0, y, 0), false) }
+  if world.route(mouse, bottom, top) != [bottom, top] { panic("the mouse didn't jump") }
+  if world.route(mouse, top, bottom) != [top, bottom] { panic("the mouse didn't drop") }
+}
+
+fn stand_the_largest_creatures() {
+  var slabs = List.filled(1024, [u64(0); 256]), world = World(most)
+  slabs[0].fill(1)
+  for x in 0..2 {
+    for z in 0..2 { world.load_packed(x, z, slabs) }
+  }
+
+  giant = Creature { width: 30, height: most - 1, max_jump: 0, max_drop: 0 }
+  route = world.route(giant, Cell(0, 1, 0), Cell(2, 1, 2))
+  if route.size != 5 or world.first_fault(giant, route) is not none { panic("the giant is stuck") }
+
+  widest = Creature { ..giant, width: most }
+  if world.can_reach(widest, route[0], route[0]) { panic("the widest creature found room") }
+  world.set_solid(Cell(31, most - 1, 31), true)
+  if world.prepare(widest) != 4 {
+    panic("the widest creature could cover that cell from any chunk")
+  }
+
+  if world.can_reach(giant, route[0], route[4]) { panic("the giant's head went through a block") }
+}
