@@ -142,6 +142,9 @@ inline fn and_shifted(edit slab: Slab, above: Slab, shift: Int) {
 // Moves a column down, and fills the top of its word from the word above.
 inline fn shifted_down(word: u64, above: u64, shift: Int) -> u64 {
   require 0 < shift < slab_levels
+  claim every bit in 0..64 {
+    has_bit(result, bit) == (has_bit(word, bit + shift) or has_bit(above, bit + shift - 64))
+  } by bits
 
   (word >> shift) | (above <<% (slab_levels - shift))
 }
@@ -175,5 +178,10 @@ inline fn add_spans(edit spans: List<Span>, fits: [Slab], column: Column) {
 
 // Sets each bit that differs from the one a level lower.
 inline fn changed_levels(word: u64, below: u64) -> u64 {
+  claim every bit in 0..64 {
+    has_bit(result, bit)
+      == (has_bit(word, bit) != if bit == 0 { has_bit(below, 63) } else { has_bit(word, bit - 1) })
+  } by bits
+
   word ^ ((word <<% 1) | (below >> (slab_levels - 1)))
 }

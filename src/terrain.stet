@@ -22,6 +22,7 @@ TerrainError is Shown {
 // A bit is set where a cell is open, and not where it's solid. That way, the zeros that a shift
 // brings in close off the top of the world.
 pub type Terrain { pub readonly height: Extent, pub readonly chunks: Map<ChunkKey, List<Slab>> }
+  claim every _, slabs in @chunks { slabs.size == @height.ceil_div(slab_levels) }
 
 pub fn Terrain.new(height: Extent) -> Terrain { Terrain { height, chunks: Map() } }
 
@@ -54,14 +55,19 @@ pub fn Terrain.is_solid(self, cell: Cell) -> Bool? {
 // Whether the levels low..high of a column are all loaded and open. It tests a slab at a time.
 pub fn Terrain.is_open(self, x: Int, z: Int, low: Int, high: Int) -> Bool {
   require 0 <= low < high <= @height
+  claim result == every y in low..high { @is_solid(Cell { x, y, z }) == false }
 
+  prove @chunks.has(chunk_of(x, z)) or @is_solid(Cell { x, y: low, z }) is none
   slabs = @chunks.get(chunk_of(x, z)) else return false
   var y = low
   while y < high {
-    count = min(high - y, slab_levels - y % slab_levels)
-    word = slabs[y / slab_levels][column_of(x, z)]
-    if ~(word >> (y % slab_levels)) & low_bits(count) != 0 { return false }
-    y += count
+    invariant low <= y
+    invariant every done in low..min(y, high) { @is_solid(Cell { x, y: done, z }) == false }
+
+    run = run_length(slabs[y / slab_levels][column_of(x, z)], y % slab_levels)
+    prove (run > 0) == (@is_solid(Cell { x, y, z }) == false)
+    if run == 0 { return false }
+    y += run
   }
 
   true
@@ -69,12 +75,34 @@ pub fn Terrain.is_open(self, x: Int, z: Int, low: Int, high: Int) -> Bool {
 
 // Returns whether the cell changed.
 pub fn Terrain.set_solid(edit self, cell: Cell, is_solid: Bool) -> Bool fails TerrainError {
+  claim fails == ((old self).is_solid(cell) is none)
+  claim if succeeds {
+    @is_solid(cell) == is_solid and result == ((old self).is_solid(cell) != is_solid)
+  }
+
+  claim every other: Cell {
+    other == cell or @is_solid(other) == (old self).is_solid(other)
+  }
+
+  claim if fails { identical(self, old self) }
+
   was_solid = @is_solid(cell) else fail :not_loaded
   if was_solid == is_solid { return false }
 
   edit slab = @chunks[chunk_of(cell.x, cell.z)][cell.y / slab_levels]
   slab[column_of(cell.x, cell.z)] ^= u64(1) << (cell.y % slab_levels)
   true
+}
+
+// Counts the set bits from first upward, as far as the next clear one.
+inline fn run_length(word: u64, first: Int) -> Int {
+  require 0 <= first < slab_levels
+  claim 0 <= result <= slab_levels - first and not has_bit(word, first + result) by bits
+  claim every bit in 0..64 {
+    if first <= bit < first + result { has_bit(word, bit) }
+  } by bits
+
+  (~(word >> first)).trailing_zeros()
 }
 
 inline fn low_bits(count: Int) -> u64 {
