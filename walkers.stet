@@ -6,6 +6,7 @@ import ./src/corridor { CorridorSearch }
 import ./src/geometry { ChunkKey, chunk_columns }
 import ./src/layer { Layer }
 import ./src/movement
+import ./src/rules
 import ./src/steps { StepSearch }
 import ./src/terrain { Terrain, slab_levels }
 
@@ -115,17 +116,27 @@ pub fn World.is_solid(self, cell: Cell) -> Bool? { @terrain.is_solid(cell) }
 
 // Places a block, or digs one out. It fails if the cell is outside the loaded world.
 pub fn World.set_solid(edit self, cell: Cell, is_solid: Bool) fails TerrainError {
+  claim fails == ((old self).is_solid(cell) is none)
+  claim if succeeds { @is_solid(cell) == is_solid }
+  claim every other: Cell {
+    other == cell or @is_solid(other) == (old self).is_solid(other)
+  }
+
   if @terrain.set_solid(cell, is_solid) { @invalidate(cell) }
 }
 
 // Whether the creature's whole body has room at a spot, with a block under some part of it.
 pub fn World.can_stand(self, creature: Creature, spot: Cell) -> Bool {
+  claim result == rules.can_stand(@terrain, creature, spot)
+
   movement.standing_fault(@terrain, creature, spot) is none
 }
 
 // Checks a route against the world as it is now. It returns the first spot that the creature can't
 // stand on or can't reach from the one before, or none if the whole route is good.
 pub fn World.first_fault(self, creature: Creature, route: [Cell]) -> Fault? {
+  claim rules.is_first_fault(@terrain, creature, route, result)
+
   movement.first_fault(@terrain, creature, route)
 }
 

@@ -1,5 +1,8 @@
 // The rules of standing and stepping, read straight from the cells. Nothing here is cached.
 import ./geometry { Cell, Extent }
+import ./rules {
+  can_get_to, can_stand, can_step, is_clear, is_first_fault, is_supported, is_swept, is_under,
+}
 import ./terrain { Terrain }
 
 // A difference in levels.
@@ -18,7 +21,11 @@ pub data Fault { index: Size, reason: FaultReason }
 pub inline fn Creature.can_rise(self, rise: Int) -> Bool { -@max_drop <= rise <= @max_jump }
 
 pub fn first_fault(terrain: Terrain, creature: Creature, route: [Cell]) -> Fault? {
+  claim is_first_fault(terrain, creature, route, result)
+
   for index, spot in route {
+    invariant every earlier in 0..index { can_get_to(terrain, creature, route, earlier) }
+
     if standing_fault(terrain, creature, spot) is some(reason) { return Fault { index, reason } }
     if index > 0 and step_fault(terrain, creature, route[index - 1], spot) is some(reason) {
       return Fault { index, reason }
@@ -29,17 +36,18 @@ pub fn first_fault(terrain: Terrain, creature: Creature, route: [Cell]) -> Fault
 }
 
 pub fn standing_fault(terrain: Terrain, creature: Creature, spot: Cell) -> FaultReason? {
-  if not has_room(terrain, creature, spot, spot.y) { return :blocked }
+  claim (result is none) == can_stand(terrain, creature, spot)
 
-  // If the body wouldn't fit one level lower, then a block under it is in the way.
-  is_supported =
-    spot.y > 0 and not has_room(terrain, creature, Cell { ..spot, y: spot.y - 1 }, spot.y - 1)
-  if is_supported { none } else { :no_floor }
+  if not has_room(terrain, creature, spot, spot.y) { return :blocked }
+  if has_floor(terrain, creature, spot) { none } else { :no_floor }
 }
 
 // The creature has to be able to stand at both ends. It moves sideways at the higher of the two
 // levels, so the lower end needs room all the way up to that, whether it's a jump or a drop.
 fn step_fault(terrain: Terrain, creature: Creature, from: Cell, to: Cell) -> FaultReason? {
+  proved require can_stand(terrain, creature, from), can_stand(terrain, creature, to)
+  claim (result is none) == can_step(terrain, creature, from, to)
+
   is_beside = (to.x - from.x).abs() + (to.z - from.z).abs() == 1
   if not is_beside or not creature.can_rise(to.y - from.y) { return :out_of_reach }
   if from.y < to.y and not has_room(terrain, creature, from, to.y) { return :blocked }
@@ -50,12 +58,28 @@ fn step_fault(terrain: Terrain, creature: Creature, from: Cell, to: Cell) -> Fau
 // Whether the body fits at a spot, and at each level above it until its feet are at top.
 fn has_room(terrain: Terrain, creature: Creature, spot: Cell, top: Int) -> Bool {
   require spot.y <= top
+  claim result == is_clear(terrain, creature, spot, top)
 
+  // A body that's too low or too high covers one of these two cells, which aren't in the world.
+  prove spot.y >= 0 or terrain.is_solid(spot) is none
+  prove terrain.is_solid(Cell { ..spot, y: max(spot.y, terrain.height) }) is none
   if spot.y < 0 or top > terrain.height - creature.height { return false }
 
   // A spot that's near the limit of an Int isn't loaded, so this returns before a sum can overflow.
   for dz in 0..creature.width {
+    invariant every cell: Cell {
+      if is_swept(creature, spot, top, cell) and cell.z < spot.z + dz {
+        terrain.is_solid(cell) == false
+      }
+    }
+
     for dx in 0..creature.width {
+      invariant every cell: Cell {
+        if is_swept(creature, spot, top, cell) and cell.z == spot.z + dz and cell.x < spot.x + dx {
+          terrain.is_solid(cell) == false
+        }
+      }
+
       if not terrain.is_open(spot.x + dx, spot.z + dz, spot.y, top + creature.height) {
         return false
       }
@@ -63,4 +87,26 @@ fn has_room(terrain: Terrain, creature: Creature, spot: Cell, top: Int) -> Bool 
   }
 
   true
+}
+
+fn has_floor(terrain: Terrain, creature: Creature, spot: Cell) -> Bool {
+  claim result == is_supported(terrain, creature, spot)
+
+  for dz in 0..creature.width {
+    invariant every cell: Cell {
+      if is_under(creature, spot, cell) and cell.z < spot.z + dz { terrain.is_solid(cell) != true }
+    }
+
+    for dx in 0..creature.width {
+      invariant every cell: Cell {
+        if is_under(creature, spot, cell) and cell.z == spot.z + dz and cell.x < spot.x + dx {
+          terrain.is_solid(cell) != true
+        }
+      }
+
+      if terrain.is_solid(Cell(spot.x + dx, spot.y - 1, spot.z + dz)) == true { return true }
+    }
+  }
+
+  false
 }

@@ -1,0 +1,64 @@
+// The rules of movement, in terms of single cells. Claims use these, and they're never compiled.
+import ./geometry { Cell }
+import ./movement { Creature, Fault }
+import ./terrain { Terrain }
+
+// Whether the body covers a cell at some time, as its feet move between a spot and the level top.
+pub spec fn is_swept(creature: Creature, spot: Cell, top: Int, cell: Cell) -> Bool {
+  is_in_footprint(creature, spot, cell) and spot.y <= cell.y < top + creature.height
+}
+
+pub spec fn is_under(creature: Creature, spot: Cell, cell: Cell) -> Bool {
+  is_in_footprint(creature, spot, cell) and cell.y == spot.y - 1
+}
+
+spec fn is_in_footprint(creature: Creature, spot: Cell, cell: Cell) -> Bool {
+  spot.x <= cell.x < spot.x + creature.width and spot.z <= cell.z < spot.z + creature.width
+}
+
+// Every cell that the body sweeps is loaded, and none is solid.
+pub spec fn is_clear(terrain: Terrain, creature: Creature, spot: Cell, top: Int) -> Bool {
+  every cell: Cell {
+    if is_swept(creature, spot, top, cell) { terrain.is_solid(cell) == false }
+  }
+}
+
+pub spec fn is_supported(terrain: Terrain, creature: Creature, spot: Cell) -> Bool {
+  any cell: Cell {
+    is_under(creature, spot, cell) and terrain.is_solid(cell) == true
+  }
+}
+
+pub spec fn can_stand(terrain: Terrain, creature: Creature, spot: Cell) -> Bool {
+  is_clear(terrain, creature, spot, spot.y) and is_supported(terrain, creature, spot)
+}
+
+// A step goes straight up, one column across, and straight down.
+pub spec fn can_step(terrain: Terrain, creature: Creature, from: Cell, to: Cell) -> Bool {
+  is_beside = (to.x == from.x and (to.z == from.z + 1 or to.z == from.z - 1))
+    or (to.z == from.z and (to.x == from.x + 1 or to.x == from.x - 1))
+  top = max(from.y, to.y)
+  is_beside
+    and top - from.y <= creature.max_jump
+    and top - to.y <= creature.max_drop
+    and is_clear(terrain, creature, from, top)
+    and is_clear(terrain, creature, to, top)
+}
+
+// Whether the creature can stand at one spot of a route, and step there from the spot before.
+pub spec fn can_get_to(terrain: Terrain, creature: Creature, route: [Cell], index: Int) -> Bool {
+  0 <= index < route.size
+    and can_stand(terrain, creature, route[index])
+    and (index == 0 or can_step(terrain, creature, route[index - 1], route[index]))
+}
+
+pub spec fn is_first_fault(
+  terrain: Terrain,
+  creature: Creature,
+  route: [Cell],
+  fault: Fault?,
+) -> Bool {
+  end = if fault is some(found) { found.index } else { route.size }
+  (every index in 0..end { can_get_to(terrain, creature, route, index) })
+    and (fault is none or end < route.size and not can_get_to(terrain, creature, route, end))
+}
