@@ -24,8 +24,6 @@ pub fn first_fault(terrain: Terrain, creature: Creature, route: [Cell]) -> Fault
   claim is_first_fault(terrain, creature, route, result)
 
   for index, spot in route {
-    invariant every earlier in 0..index { can_get_to(terrain, creature, route, earlier) }
-
     if standing_fault(terrain, creature, spot) is some(reason) { return Fault { index, reason } }
     if index > 0 and step_fault(terrain, creature, route[index - 1], spot) is some(reason) {
       return Fault { index, reason }

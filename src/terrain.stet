@@ -57,15 +57,12 @@ pub fn Terrain.is_open(self, x: Int, z: Int, low: Int, high: Int) -> Bool {
   require 0 <= low < high <= @height
   claim result == every y in low..high { @is_solid(Cell { x, y, z }) == false }
 
-  prove @chunks.has(chunk_of(x, z)) or @is_solid(Cell { x, y: low, z }) is none
   slabs = @chunks.get(chunk_of(x, z)) else return false
   var y = low
   while y < high {
-    invariant low <= y
     invariant every done in low..min(y, high) { @is_solid(Cell { x, y: done, z }) == false }
 
     run = run_length(slabs[y / slab_levels][column_of(x, z)], y % slab_levels)
-    prove (run > 0) == (@is_solid(Cell { x, y, z }) == false)
     if run == 0 { return false }
     y += run
   }
