@@ -20,3 +20,11 @@
 5. An answer is never out of date. After any edits, loads and unloads, it's as if the world had been
    built that way from the start.
 6. Digging rebuilds only the chunks near the hole, however large the world is.
+
+## Other rules
+- A packed chunk with the wrong number of slabs, or a solid bit above the world's height, is refused
+  and changes nothing.
+- Unloading a chunk that isn't loaded does nothing, and so does setting a cell to what it already is.
+- A route from a spot to itself is that one spot. An empty route has no fault.
+- A route's length is its number of steps. A jump or a drop costs no more than a level step.
+- Chunk coordinates fit in 32 bits with a sign. A cell can have any coordinates.

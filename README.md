@@ -1,2 +1,107 @@
 # walkers
-Routes for creatures of different sizes through an editable world of blocks.
+A Stet package that routes creatures of different sizes through an editable world of blocks: through
+caves, under overhangs, and down ledges that they can't climb back. You supply the solid cells and
+each creature's size and limits.
+
+Add it to a project with `stet add PATH/TO/THIS/FOLDER game/walkers`.
+
+```stet
+import game/walkers { Cell, Creature, World }
+
+fn main() {
+  // Two chunks of ground, with a ledge at x = 20 that's two blocks high.
+  var world = World(64)
+  for chunk_x in 0..2 { world.load(chunk_x, 0, cell => cell.y < if cell.x < 20 { 12 } else { 10 }) }
+
+  zombie = Creature { width: 1, height: 2, max_jump: 1, max_drop: 3 }
+  top = Cell(2, 12, 5)
+  bottom = Cell(30, 10, 5)
+  route = world.route(zombie, top, bottom)
+  Console.print("{route.size - 1} steps")  // 28 steps
+  Console.print("way back: {world.can_reach(zombie, bottom, top)}")  // way back: false
+
+  world.set_solid(Cell(10, 13, 5), true)
+  if world.first_fault(zombie, route) is some(fault) {
+    Console.print("step {fault.index} is {fault.reason.name}")  // step 8 is blocked
+  }
+}
+```
+
+demo/main.stet draws some routes through a cave. Build it with `stet build demo/main.stet -o tmp/demo`.
+
+## How creatures move
+- y points up. A world has levels `0..height`, and chunks of 16 by 16 columns that you load and
+  unload anywhere. The top of the world is a ceiling, so leave some air over the highest block.
+- A body is `width` by `height` by `width` cells. Its *spot* is its cell with the lowest x, y and z.
+  It can stand where all its cells are loaded and open, and at least one block is right under it.
+- A step goes to the next column along x or z, and up by at most `max_jump` or down by at most
+  `max_drop`. The creature goes straight up, then across, then straight down, and its whole body
+  needs room all the way.
+- Heights, widths and limits go up to 65,535.
+
+## Calls
+| On a `World` | What it does |
+|-|-|
+| `load(x, z, is_solid)` | Adds or replaces a chunk, by asking about each cell. |
+| `load_packed(x, z, slabs)` | The same, from 256 words for each 64 levels. This is the fast way. |
+| `unload(x, z)` | Removes a chunk. |
+| `set_solid(cell, is_solid)`, `is_solid(cell)` | Places, digs or reads a block. |
+| `route(creature, from, to)` | Returns each spot from start to goal, or fails with `:cannot_stand_at_start`, `:cannot_stand_at_goal` or `:unreachable`. |
+| `can_reach(creature, from, to)` | Says whether there's a route, without filling in its steps. |
+| `first_fault(creature, route)` | Flags the first spot that's now `:blocked`, has `:no_floor` or is `:out_of_reach`. Call it after edits, on the part of the route that's left. |
+| `can_stand(creature, spot)` | Says whether it can stand there. |
+| `spots_in_column(creature, x, z)` | Lists where it can stand, as for choosing a goal. |
+| `steps_from(creature, spot)` | Lists where it can walk, jump or drop next. |
+| `prepare(creature)` | Rebuilds now what the next question would have to. The first time, that's every chunk. |
+| `forget(creature)` | Frees what's kept for that kind of creature. |
+
+The world keeps a graph for each distinct `Creature` value that it has routed or prepared, so give
+creatures of one kind the same numbers.
+
+## How it works
+| In src/ | Its job |
+|-|-|
+| terrain | Stores each column as bits. |
+| room | Finds spots and their headroom, by shifting and ANDing columns. |
+| groups | Groups the spots of a chunk that can all reach each other. |
+| links, layer | Keep the directed graph of groups. An edit rebuilds just the chunks from which a body could cover the cell, and relinks those beside them. |
+| corridor, catchment | Search that graph from the start, and backward from the goal in case it's cut off. |
+| steps | Fills in the steps through the groups that were chosen. |
+| movement, rules | Check a route against the cells, and state what that check means. |
+
+These are median times on one core, for a creature of 1 by 2 in a landscape of 2048 by 128 by 2048
+cells with hills, trees and tunnels. To measure your own, run what
+`stet build bench/main.stet -o tmp/bench` builds.
+
+| Job | Time |
+|-|-|
+| Preparing all 16,384 chunks | 0.23 s |
+| A route to a goal within 24 columns | 9 µs |
+| A route to anywhere, of 1,500 steps on average | 0.5 ms, and 9 ms for the slowest of 1,000 |
+| Checking such a route | 0.1 ms |
+| Refusing a goal in a sealed cave or up a tree | 2 µs |
+| Digging a block and rebuilding | 32 µs |
+
+Routes sampled there are 1% longer than the shortest, and 8% at worst, but no bound is promised. If
+the start and the goal are in two large regions that aren't joined, a refusal searches all of the
+smaller one.
+
+## What's proved and what's tested
+Proved, for every call that returns:
+- `first_fault` passes a route exactly when every spot and step follows the rules above, and
+  otherwise names the first spot that doesn't. So a block anywhere in the body's way is flagged,
+  including the headroom for a jump. The reason that it gives is only tested.
+- `can_stand` is true exactly where the whole body has room and a block is under it.
+- `set_solid` sets the cell that you name and no other, and fails exactly when it isn't loaded.
+
+Those proofs take the cells to be what `is_solid` says. That loading stores the right ones is only
+tested.
+
+Only tested, against a model that acts out each step cell by cell, on random caves that are dug,
+filled, loaded and unloaded between questions:
+- `route` returns only steps that follow the rules, and finds a route whenever there is one.
+- `can_reach`, `spots_in_column` and `steps_from` give the model's answers, however the world got
+  that way.
+
+Examples test that digging rebuilds only nearby chunks. The scripts in test/ run the landscape above
+and the largest sizes. Indexes and sums that aren't proved safe are checked at run time.

@@ -18,8 +18,8 @@ pub type Direction = exit | entrance
 // All the steps in one direction between a group and another. Their far ends are within the bounds.
 pub data Link { group: u32, place: u8, ends: Bounds }
 
-// Each group has two rows, for its exits and its entrances. Row r is links[starts[r]..starts[r +
-// 1]].
+// Each group has two rows, for its exits and its entrances. Row r is the links from starts[r] up to
+// the start of the next row.
 pub type Links { starts: List<u32> = [], links: List<Link> = [] }
 
 pub fn Links.empty() -> Links { Links {} }
