@@ -1,0 +1,43 @@
+// Of all the good routes, the package has to choose the one that the plain version does.
+import random { Rng }
+import walkers { Cell, Creature, World }
+import /bench/landscape
+import ./plain
+import ./scenes { Scene, random_creature }
+
+fn compare(edit world: World, creature: Creature, spots: [Cell], routes: Int, edit rng: Rng) {
+  for _ in 0..routes {
+    from = rng.choice(spots) else return
+    to = rng.choice(spots) else return
+    if plain.route(edit world, creature, from, to) is some(route) {
+      expect world.route(creature, from, to) == route
+    } else {
+      expect world.route(creature, from, to) fails :unreachable
+    }
+  }
+}
+
+test "routes through changing caves are the plain version's" (seed: u64) {
+  var rng = random.new(seed)
+  var scene = Scene(edit rng, radius: [4, 6, 10][rng.below(3)])
+  creature = random_creature(edit rng)
+  for _ in 0..3 {
+    compare(edit scene.world, creature, scene.model.spots(creature), routes: 3, edit rng)
+    scene.change(edit rng)
+  }
+}
+
+test "routes over the landscape are the plain version's" {
+  (width, height, max_jump, max_drop) = each((1, 2, 1, 3), (1, 1, 1, 3), (2, 1, 3, 8), (3, 4, 1, 4))
+  creature = Creature { width, height, max_jump, max_drop }
+  var world = World(landscape.height), rng = random.new(width + height), spots = List<Cell>()
+  for x in 0..8 {
+    for z in 0..6 { world.load_packed(x, z, landscape.chunk(x, z)) }
+  }
+
+  for _ in 0..100 {
+    spots.append(world.spots_in_column(creature, rng.below(128), rng.below(96)))
+  }
+
+  compare(edit world, creature, spots, routes: 12, edit rng)
+}
