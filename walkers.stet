@@ -164,7 +164,7 @@ pub fn World.route(edit self, creature: Creature, from: Cell, to: Cell) -> List<
   layer = @layers[creature]
   start = layer.find(from) else fail :cannot_stand_at_start
   goal = layer.find(to) else fail :cannot_stand_at_goal
-  corridor = @corridors.find(layer, layer.group_of(start), from, layer.group_of(goal), to)
+  corridor = @corridors.find(layer, layer.node_of(start), from, layer.node_of(goal), to)
   @steps.find(layer, corridor else fail :unreachable, start, goal)
 }
 
@@ -174,7 +174,7 @@ pub fn World.can_reach(edit self, creature: Creature, from: Cell, to: Cell) -> B
   layer = @layers[creature]
   start = layer.find(from) else return false
   goal = layer.find(to) else return false
-  @corridors.find(layer, layer.group_of(start), from, layer.group_of(goal), to) is not none
+  @corridors.find(layer, layer.node_of(start), from, layer.node_of(goal), to) is not none
 }
 
 // Does now the work that the next question about this creature would start with, and returns how

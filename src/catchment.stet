@@ -1,44 +1,95 @@
-// Finds the groups that lead to a goal, by following links backward from it.
+// Finds the groups that lead to a goal, by working backward from it.
 //
 // A goal that can't be reached is usually somewhere small, such as a sealed cave or a treetop. A
 // forward search would have to visit the whole world to learn that, but this runs out of groups at
-// once. The two take turns, so a refusal costs about as much as the smaller of them.
-import ./layer { GroupId, Layer }
-import ./marks { Marks }
+// once. Links are only stored forward, so it scans each area beside one where it has found a group.
+import hint
+import ./layer { Layer }
+import ./links { inside }
 
-// The first `expanded` of the groups that it has found have had their entrances followed.
+// Most searches succeed, and never need this one. So it waits for the forward search to expand a
+// few groups, scans enough nodes for a small pocket, and then takes only a share of the time.
+const head_start = 8
+const first_nodes = 64
+const turns_per_node = 4
+
+// The first `scanned` areas of the queue are done. `turns` counts the forward search's expansions,
+// and the next scan is due when that reaches `due`.
 pub type Catchment {
-  marks: Marks = Marks.new(),
-  found: List<GroupId> = [],
-  expanded: Size = 0,
-  has_met_start: Bool = false,
+  goal: u32 = 0,
+  is_found: List<Bool> = [],
+  found: List<u32> = [],
+  is_queued: List<Bool> = [],
+  queue: List<u32> = [],
+  scanned: Size = 0,
+  turns: Int = 0,
+  due: Int = 0,
 }
 
 pub fn Catchment.new() -> Catchment { Catchment {} }
 
-pub fn Catchment.reset(edit self, layer: Layer, goal: GroupId) {
-  @marks.reset(layer.areas.size)
+pub fn Catchment.reset(edit self, layer: Layer, goal: u32) {
+  for node in @found { @is_found[node] = false }
+  for area in @queue[@scanned..] { @is_queued[area] = false }
+  @is_found.grow_to(layer.network.nodes.size, false)
+  @is_queued.grow_to(layer.areas.size, false)
   @found.clear()
-  @expanded = 0
-  @has_met_start = false
-  @add(layer, goal)
+  @queue.clear()
+  @goal = goal
+  @scanned = 0
+  @turns = 0
+  @due = head_start
 }
 
-// Looks behind one more group, and returns true once it's certain that there's no route. `reached`
-// marks the start, and any groups that it's known to lead to.
-pub fn Catchment.rules_out(edit self, layer: Layer, reached: Marks) -> Bool {
-  if @has_met_start { return false }
-  id = @found.get(@expanded) else return true
-  @expanded += 1
-  @has_met_start = reached.get(id.area, id.group) != 0
+// Takes a turn, and returns true once it's certain that there's no route. `reached` isn't 0 for the
+// start, or for any node that it's known to lead to.
+pub inline fn Catchment.rules_out(edit self, layer: Layer, reached: [u32]) -> Bool {
+  @turns += 1
+  @turns >= @due and @scan(layer, reached)
+}
 
-  area = layer.areas.value_at(id.area)
-  for link in area.links.of(id.group, :entrance) { @add(layer, area.follow(link)) }
+fn Catchment.scan(edit self, layer: Layer, reached: [u32]) -> Bool {
+  hint.no_inline()
+  if @found.is_empty() {
+    @due -= first_nodes * turns_per_node
+    @add(@goal, reached)
+    @enqueue(layer.areas.value_at(layer.network.nodes[@goal].area).nearby)
+  }
+
+  while @turns >= @due {
+    position = @queue.get(@scanned) else return true
+    @scanned += 1
+    @is_queued[position] = false
+    area = layer.areas.value_at(position)
+    @due += turns_per_node * area.groups.count
+
+    // A link inside an area leads to a lower node, so one pass finds whole chains of them.
+    before = @found.size
+    for node in area.first_node..area.first_node + u32(area.groups.count) {
+      if not @is_found[node] and layer.network.links(node).any(link => @is_found[link.to]) {
+        @add(node, reached)
+      }
+    }
+
+    if @found.size > before { @enqueue(area.nearby[..inside]) }
+  }
+
   false
 }
 
-inline fn Catchment.add(edit self, layer: Layer, id: GroupId) {
-  if @marks.get(id.area, id.group) != 0 { return }
-  @marks.set(id.area, layer.areas.value_at(id.area).groups.count, id.group, 1)
-  @found.push(id)
+inline fn Catchment.add(edit self, node: u32, reached: [u32]) {
+  @is_found[node] = true
+  @found.push(node)
+
+  // There's a route, so there's nothing more to do here.
+  if reached[node] != 0 { @due = Int.max_value() }
+}
+
+inline fn Catchment.enqueue(edit self, areas: [u32?]) {
+  for nearby in areas {
+    if nearby is some(area) and not @is_queued[area] {
+      @is_queued[area] = true
+      @queue.push(area)
+    }
+  }
 }

@@ -1,95 +1,101 @@
 // The first half of a search, which finds a chain of groups from the start to the goal by A*.
 import ./catchment { Catchment }
 import ./geometry { Cell, chunk_side }
-import ./layer { GroupId, Layer }
-import ./marks { Marks }
+import ./layer { Layer }
+import ./queue { Queue }
 
-// A group that's been reached. A group can be as wide as its chunk, so distances are measured from
-// the column (x, z) where the creature would enter it. The start is its own parent.
-type Node { id: GroupId, x: Int, z: Int, cost: Int, parent: u32, is_expanded: Bool = false }
+// The best way into a group so far. A group can be as wide as its chunk, so distances are measured
+// from the column (x, z) where the creature would enter it. The parent is an index into the
+// entries.
+type Entry { priority: Int, x: Int, z: Int, cost: Int, node: u32, parent: u32 }
 
-type Candidate { priority: Int, node: u32 }
+// No way in is better than this priority. So an expanded group is never reopened, and the parents
+// can't form a cycle.
+const expanded = Int.min_value()
 
-// Its lists are kept between searches, to save allocating them. A group's mark is its node's index
-// plus 1.
+// The first entry stands for every group that hasn't been reached, and any way in is better.
+const unreached = Entry { priority: Int.max_value(), x: 0, z: 0, cost: 0, node: 0, parent: 0 }
+
+// Its lists are kept between searches, to save allocating them. A node's mark is its entry's index.
 pub type CorridorSearch {
-  marks: Marks = Marks.new(),
-  nodes: List<Node> = [],
-  open: Heap<Candidate> = Heap(),
+  marks: List<u32> = [],
+  entries: List<Entry> = [unreached],
+  open: Queue = Queue.new(),
   catchment: Catchment = Catchment.new(),
 }
 
 pub fn CorridorSearch.new() -> CorridorSearch { CorridorSearch {} }
 
-// Returns groups that each have a link to the next, or none if there's no such chain.
+// Returns nodes that each have a link to the next, or none if there's no such chain.
 pub fn CorridorSearch.find(
   edit self,
   layer: Layer,
-  start: GroupId,
+  start: u32,
   from: Cell,
-  goal: GroupId,
+  goal: u32,
   to: Cell,
-) -> List<GroupId>? {
-  @marks.reset(layer.areas.size)
-  @nodes.clear()
+) -> List<u32>? {
+  for entry in @entries[1..] { @marks[entry.node] = 0 }
+  @marks.grow_to(layer.network.nodes.size, 0)
+  @entries.truncate(1)
   @open.clear()
   @catchment.reset(layer, goal)
-  @offer(layer, Node { id: start, x: from.x, z: from.z, cost: 0, parent: 0 }, to)
-  while @open.pop(is_sooner) is some(candidate) {
-    node = @nodes[candidate.node]
-    if node.id == goal { return @chain_to(candidate.node) }
-    if node.is_expanded { continue }
-    @nodes[candidate.node].is_expanded = true
+  @offer(layer, Entry { priority: 0, x: from.x, z: from.z, cost: 0, node: start, parent: 0 })
+  while @open.peek() is some(mark) {
+    here = @entries[mark]
+    if here.node == goal { return @chain_to(mark) }
+    @open.remove_first()
+    if here.priority == expanded { continue }
+    @entries[mark].priority = expanded
     if @catchment.rules_out(layer, @marks) { return none }
-
-    key = layer.areas.key_at(node.id.area)
-    area = layer.areas.value_at(node.id.area)
-    left = chunk_side * key.x
-    back = chunk_side * key.z
-    for link in area.links.of(node.id.group, :exit) {
-      x = node.x.clamp(left + link.ends.low_x, left + link.ends.high_x)
-      z = node.z.clamp(back + link.ends.low_z, back + link.ends.high_z)
-      cost = node.cost + max((x - node.x).abs() + (z - node.z).abs(), 1)
-      @offer(layer, Node { id: area.follow(link), x, z, cost, parent: candidate.node }, to)
-    }
+    @expand(layer, here, mark, to)
   }
 
   none
 }
 
-// Records a way into a group, unless a better one is known. An expanded group is never reopened, so
-// the parents can't form a cycle.
-inline fn CorridorSearch.offer(edit self, layer: Layer, node: Node, to: Cell) {
-  var mark = @marks.get(node.id.area, node.id.group)
+inline fn CorridorSearch.expand(edit self, layer: Layer, here: Entry, mark: u32, to: Cell) {
+  x = here.x & (chunk_side - 1)
+  z = here.z & (chunk_side - 1)
+  for link in layer.network.links(here.node) {
+    dx = min(max(x, link.ends.low_x), link.ends.high_x) - x
+    dz = min(max(z, link.ends.low_z), link.ends.high_z) - z
+    cost = here.cost + max(dx.abs() + dz.abs(), 1)
+    next_x = here.x + dx
+    next_z = here.z + dz
+    priority = priority_of(cost, (to.x - next_x).abs(), (to.z - next_z).abs())
+    @offer(layer, Entry { priority, x: next_x, z: next_z, cost, node: link.to, parent: mark })
+  }
+}
+
+// Records a way into a group, unless one that's as good is known.
+inline fn CorridorSearch.offer(edit self, layer: Layer, entry: Entry) {
+  var mark = @marks[entry.node]
+  if @entries[mark].priority <= entry.priority { return }
   if mark == 0 {
-    @nodes.push(node)
-    mark = u32(@nodes.size)
-    @marks.set(node.id.area, layer.areas.value_at(node.id.area).groups.count, node.id.group, mark)
+    layer.network.nodes.prefetch(entry.node)
+    mark = u32(@entries.size)
+    @marks[entry.node] = mark
+    @entries.push(entry)
   } else {
-    known = @nodes[mark - 1]
-    if known.is_expanded or known.priority(to) <= node.priority(to) { return }
-    @nodes[mark - 1] = node
+    @entries[mark] = entry
   }
 
-  @open.push(Candidate { priority: node.priority(to), node: mark - 1 }, is_sooner)
+  @open.push(entry.priority, mark)
 }
 
 // The usual sum of the distance so far and the distance that's left, plus an eighth of what's left
 // along the longer axis. Without that, one small detour would make the search try every other way
 // that's as short. It also steers toward the diagonal, where the most choices stay open.
-inline fn Node.priority(self, to: Cell) -> Int {
-  dx = (to.x - @x).abs()
-  dz = (to.z - @z).abs()
-  8 * (@cost + dx + dz) + max(dx, dz)
+inline fn priority_of(cost: Int, left_x: Int, left_z: Int) -> Int {
+  8 * (cost + left_x + left_z) + max(left_x, left_z)
 }
 
-fn is_sooner(a: Candidate, b: Candidate) -> Bool { a.priority < b.priority }
-
-fn CorridorSearch.chain_to(self, last: u32) -> List<GroupId> {
-  var index = last, chain: List<GroupId> = [@nodes[last].id]
-  while index != 0 {
-    index = @nodes[index].parent
-    chain.push(@nodes[index].id)
+fn CorridorSearch.chain_to(self, last: u32) -> List<u32> {
+  var mark = last, chain = List<u32>()
+  while mark != 0 {
+    chain.push(@entries[mark].node)
+    mark = @entries[mark].parent
   }
 
   chain.reverse()

@@ -2,8 +2,7 @@ import ./geometry { ChunkKey }
 import ./movement { Creature }
 import ./terrain { Terrain }
 
-// Searches a plain of 400 chunks, with a pillar in the far corner that's too high to climb. It
-// returns the corridor's length, and how many groups the search reached.
+// Searches a plain of 400 chunks, with a pillar in the far corner that's too high to climb.
 fn search_plain(from: Cell, to: Cell) -> (Size?, Size) {
   var terrain = Terrain.new(8)
   for x in 0..20 {
@@ -11,22 +10,40 @@ fn search_plain(from: Cell, to: Cell) -> (Size?, Size) {
   }
 
   for y in 1..3 { _ = terrain.set_solid(Cell(310, y, 310), true) }
+  search(terrain, from, to)
+}
+
+// Returns the corridor's length, and how many groups the search reached.
+fn search(terrain: Terrain, from: Cell, to: Cell) -> (Size?, Size) {
   var layer = Layer(terrain, Creature { width: 1, height: 2, max_jump: 1, max_drop: 3 })
   _ = layer.refresh(terrain)
 
-  start = layer.group_of(layer.find(from) else panic("not a spot"))
-  goal = layer.group_of(layer.find(to) else panic("not a spot"))
-  var search = CorridorSearch.new()
-  corridor = search.find(layer, start, from, goal, to)
-  (corridor?.size, search.nodes.size)
+  start = layer.node_of(layer.find(from) else panic("not a spot"))
+  goal = layer.node_of(layer.find(to) else panic("not a spot"))
+  var corridors = CorridorSearch.new()
+  corridor = corridors.find(layer, start, from, goal, to)
+  (corridor?.size, corridors.entries.size - 1)
 }
 
 test "a goal on top of a pillar is refused without searching the world" {
   (length, reached) = search_plain(Cell(5, 1, 5), Cell(310, 3, 310))
-  expect length is none and reached < 10
+  expect length is none and reached < 30
 }
 
 test "the way down from the pillar is found by heading straight for the goal" {
   (length, reached) = search_plain(Cell(310, 3, 310), Cell(5, 1, 5))
   expect length == 40 and reached < 120
+}
+
+test "a goal in a walled yard of nine chunks is refused without searching the world" {
+  var terrain = Terrain.new(8)
+  for x in 0..40 {
+    for z in 0..40 {
+      is_wall = max((x - 35).abs(), (z - 35).abs()) == 2
+      terrain.load(ChunkKey { x, z }, [[u64(if is_wall { 0xff } else { 1 }); 256]])
+    }
+  }
+
+  (length, reached) = search(terrain, Cell(5, 1, 5), Cell(560, 1, 560))
+  expect length is none and reached < 30
 }

@@ -1,23 +1,18 @@
 // What the world looks like to one kind of creature. It's kept up to date a chunk at a time.
 import ./geometry { Cell, ChunkKey, Side, chunk_of, chunk_side, column_beside, column_of }
 import ./groups { Groups }
-import ./links { Link, LinkBuilder, Links, inside }
+import ./links { Exit, Link, Network, add_step, inside, merge }
 import ./movement { Creature }
 import ./room { Room, each_contact }
 import ./terrain { Terrain }
 
 // What's been worked out for one chunk. For each Place, nearby has the position of that area in the
 // layer's map, if it's loaded.
-pub data Area { room: Room, groups: Groups, links: Links, nearby: [u32?; inside + 1] }
+pub data Area { room: Room, groups: Groups, first_node: u32, nearby: [u32?; inside + 1] }
 
 // These name an area by its position in the layer's map, so they last only until the next change.
 pub data GroupId { area: u32, group: u32 }
 pub data SpotId { area: u32, spot: u32, column: u8 }
-
-pub inline fn Area.follow(self, link: Link) -> GroupId {
-  area = @nearby[link.place] else panic("a link leads to a loaded chunk")
-  GroupId { area, group: link.group }
-}
 
 // The stale chunks are the loaded ones whose areas are missing or out of date, and the unlinked
 // ones have a good area whose neighbors have changed. The methods that read areas need a layer that
@@ -25,12 +20,19 @@ pub inline fn Area.follow(self, link: Link) -> GroupId {
 pub type Layer {
   pub readonly creature: Creature,
   pub readonly areas: Map<ChunkKey, Area>,
+  pub readonly network: Network,
   stale: Set<ChunkKey>,
   unlinked: Set<ChunkKey>,
 }
 
 pub fn Layer.new(terrain: Terrain, creature: Creature) -> Layer {
-  Layer { creature, areas: Map(), stale: Set.of(terrain.chunks.keys()), unlinked: Set() }
+  Layer {
+    creature,
+    areas: Map(),
+    network: Network.new(),
+    stale: Set.of(terrain.chunks.keys()),
+    unlinked: Set(),
+  }
 }
 
 // Notes that a column has changed. That affects each chunk where the creature's low corner could be
@@ -51,7 +53,7 @@ pub fn Layer.remove(edit self, key: ChunkKey) {
   @stale.swap_remove(key)
   @unlinked.swap_remove(key)
   position = @areas.position(key) else return
-  @areas.swap_remove(key)
+  if @areas.swap_remove(key) is some(area) { @network.release(area.first_node, area.groups.count) }
   @unlink_around(key)
 
   // The last area has moved into the gap, so its position has to be looked up again.
@@ -64,12 +66,14 @@ pub fn Layer.refresh(edit self, terrain: Terrain) -> Size {
   for key in stale {
     room = Room(terrain, @creature, key)
     groups = Groups(room, @creature)
-    @areas[key] = Area { room, groups, links: Links.empty(), nearby: [none; inside + 1] }
+    if @areas.get(key) is some(area) { @network.release(area.first_node, area.groups.count) }
+    first_node = @network.allocate(groups.count)
+    @areas[key] = Area { room, groups, first_node, nearby: [none; inside + 1] }
     @unlink_around(key)
   }
 
-  var builder = LinkBuilder.new()
-  for key in replace(edit @unlinked, Set()) { @link(key, edit builder) }
+  var exits = List<Exit>()
+  for key in replace(edit @unlinked, Set()) { @link(key, edit exits) }
   stale.size
 }
 
@@ -81,13 +85,13 @@ fn Layer.unlink_around(edit self, key: ChunkKey) {
 }
 
 // Finds an area's links, from its own ledges and the columns along its borders.
-fn Layer.link(edit self, key: ChunkKey, edit builder: LinkBuilder) {
+fn Layer.link(edit self, key: ChunkKey, edit exits: List<Exit>) {
   position = @areas.position(key) else panic("only a chunk with an area is unlinked")
   here = @areas.value_at(position)
   var nearby = [some(u32(position)); inside + 1]
+  exits.clear()
   for ledge in here.groups.ledges {
-    builder.add(ledge.from, :exit, inside, ledge.to, ledge.to_column)
-    builder.add(ledge.to, :entrance, inside, ledge.from, ledge.from_column)
+    add_step(edit exits, ledge.from, inside, ledge.to, ledge.to_column)
   }
 
   for place, side in Side.all {
@@ -99,16 +103,25 @@ fn Layer.link(edit self, key: ChunkKey, edit builder: LinkBuilder) {
       each_contact(here.room, column, there.room, next_column, (spot, next, rise) => {
         ours = here.groups.of_spot[spot]
         theirs = there.groups.of_spot[next]
-        if @creature.can_rise(rise) { builder.add(ours, :exit, place, theirs, next_column) }
-        if @creature.can_rise(-rise) { builder.add(ours, :entrance, place, theirs, next_column) }
+        if @creature.can_rise(rise) { add_step(edit exits, ours, place, theirs, next_column) }
       })
     }
   }
 
-  links = builder.finish(here.groups.count)
-  edit area = @areas.value_at(position)
-  area.links = links
-  area.nearby = nearby
+  merge(edit exits)
+  var links = List<Link>(), done = 0
+  for group in 0..u32(here.groups.count) {
+    links.clear()
+    while exits.get(done) is some(exit) and exit.group() == group {
+      there = @areas.value_at(nearby[exit.place()] else panic("an exit leads to a loaded chunk"))
+      links.push(Link { to: there.first_node + exit.other(), ends: exit.ends })
+      done += 1
+    }
+
+    @network.set_links(here.first_node + group, u32(position), links)
+  }
+
+  @areas.value_at(position).nearby = nearby
 }
 
 pub fn Layer.spots_in_column(self, x: Int, z: Int) -> List<Cell> {
@@ -137,6 +150,15 @@ pub inline fn Layer.cell_of(self, id: SpotId) -> Cell {
 
 pub inline fn Layer.group_of(self, id: SpotId) -> GroupId {
   GroupId { area: id.area, group: @areas.value_at(id.area).groups.of_spot[id.spot] }
+}
+
+pub fn Layer.node_of(self, id: SpotId) -> u32 {
+  @areas.value_at(id.area).first_node + @group_of(id).group
+}
+
+pub fn Layer.group_at(self, node: u32) -> GroupId {
+  area = @network.nodes[node].area
+  GroupId { area, group: node - @areas.value_at(area).first_node }
 }
 
 // Visits each spot that one step to a side can land on.

@@ -1,5 +1,5 @@
 import random { Rng }
-import ./links { Bounds, Direction }
+import ./links { Bounds }
 
 // Hills whose steps are of every kind: level, two-way, one-way and impassable.
 fn load_hills(edit terrain: Terrain, edit layer: Layer, key: ChunkKey, edit rng: Rng) {
@@ -12,21 +12,22 @@ fn load_hills(edit terrain: Terrain, edit layer: Layer, key: ChunkKey, edit rng:
 // Names a link by the chunk and the group at each end.
 type Ends = (ChunkKey, u32, ChunkKey, u32)
 
-fn Layer.group_at(self, cell: Cell) -> u32 { @group_of(@find(cell) else panic("not a spot")).group }
+fn Layer.group_under(self, cell: Cell) -> u32 {
+  @group_of(@find(cell) else panic("not a spot")).group
+}
 
 // Finds the links by trying every step from every spot.
-fn Layer.plain_links(self, direction: Direction) -> Map<Ends, Bounds> {
+fn Layer.plain_links(self) -> Map<Ends, Bounds> {
   var far_ends = Map<Ends, List<(i8, i8)>>()
   for key, _ in @areas {
     for column in 0..256 {
       corner = key.cell(column, 0)
       for from in @spots_in_column(corner.x, corner.z) {
         for to in @steps_from(from) {
-          (near, far) = if direction == :exit { (from, to) } else { (to, from) }
-          home = chunk_of(near.x, near.z)
-          ends = (home, @group_at(near), chunk_of(far.x, far.z), @group_at(far))
+          home = chunk_of(from.x, from.z)
+          ends = (home, @group_under(from), chunk_of(to.x, to.z), @group_under(to))
           if ends.0 == ends.2 and ends.1 == ends.3 { continue }
-          far_ends.get_or_insert(ends, []).push((i8(far.x - 16 * home.x), i8(far.z - 16 * home.z)))
+          far_ends.get_or_insert(ends, []).push((i8(to.x - 16 * home.x), i8(to.z - 16 * home.z)))
         }
       }
     }
@@ -39,12 +40,12 @@ fn Layer.plain_links(self, direction: Direction) -> Map<Ends, Bounds> {
   }))
 }
 
-fn Layer.stored_links(self, direction: Direction) -> Map<Ends, Bounds> {
+fn Layer.stored_links(self) -> Map<Ends, Bounds> {
   var stored = Map<Ends, Bounds>()
   for key, area in @areas {
     for group in 0..area.groups.count {
-      for link in area.links.of(u32(group), direction) {
-        there = area.follow(link)
+      for link in @network.links(area.first_node + u32(group)) {
+        there = @group_at(link.to)
         stored[(key, u32(group), @areas.key_at(there.area), there.group)] = link.ends
       }
     }
@@ -69,8 +70,6 @@ test "the links are exactly the steps between groups, as chunks come and go" (se
     }
 
     _ = layer.refresh(terrain)
-    for direction in Direction.all {
-      expect layer.stored_links(direction) == layer.plain_links(direction)
-    }
+    expect layer.stored_links() == layer.plain_links()
   }
 }

@@ -1,5 +1,4 @@
-// The directed edges of the graph of groups. Each chunk holds those of its own groups.
-import sorted/numbers
+// The directed graph of groups. A chunk's groups are consecutive nodes.
 import ./geometry { Column, Side, chunk_side }
 
 // Stands for the chunk itself, after the numbers of its four sides.
@@ -11,70 +10,108 @@ pub type Place = Int where 0 <= it <= inside
 // A box of columns, measured from a chunk's low corner. It includes both of its ends.
 pub data Bounds { low_x: i8, high_x: i8, low_z: i8, high_z: i8 }
 
-// An exit is a step out of a group, and an entrance is a step into it. Each step between groups is
-// stored as both, so that the graph can be searched backward too.
-pub type Direction = exit | entrance
+// All the steps from a group to another node. They land within the bounds.
+pub data Link { to: u32, ends: Bounds }
 
-// All the steps in one direction between a group and another. Their far ends are within the bounds.
-pub data Link { group: u32, place: u8, ends: Bounds }
+// With this many, a node is 64 bytes, so a search waits for memory only once for each group.
+const inline_links = 7
 
-// Each group has two rows, for its exits and its entrances. Row r is the links from starts[r] up to
-// the start of the next row.
-pub type Links { starts: List<u32> = [], links: List<Link> = [] }
+pub data Node { area: u32, link_count: u32, links: [Link; inline_links] }
 
-pub fn Links.empty() -> Links { Links {} }
+const no_link = Link { to: 0, ends: Bounds { low_x: 0, high_x: 0, low_z: 0, high_z: 0 } }
+const unused_node = Node { area: 0, link_count: 0, links: [no_link; inline_links] }
 
-pub inline fn Links.of(self, group: u32, direction: Direction) -> [Link] {
-  row = row_of(group, direction)
-  @links[@starts[row]..@starts[row + 1]]
+// The few nodes with more links than fit have all of theirs in `spilled`. `free` has the first node
+// of each unused block, by the block's size.
+pub type Network {
+  pub readonly nodes: List<Node> = [],
+  spilled: Map<u32, List<Link>> = Map(),
+  free: Map<Size, List<u32>> = Map(),
 }
 
-inline fn row_of(group: u32, direction: Direction) -> Size { 2 * Int(group) + Int(direction) }
+pub fn Network.new() -> Network { Network {} }
 
-// Collects single steps between groups, and merges them into links. Each step is packed in a word,
-// so that a plain sort brings together those of one link. From the top, it has 24 bits for the
-// row, 8 for the place, 24 for the other group and 8 for the column.
-pub type LinkBuilder { steps: List<u64> = [] }
+pub inline fn Network.links(self, node: u32) -> [Link] {
+  count = @nodes[node].link_count
+  if count <= inline_links { @nodes[node].links[..count] } else { @spilled[node][..] }
+}
+
+// Returns the first of some consecutive nodes, which have no links yet.
+pub fn Network.allocate(edit self, count: Size) -> u32 {
+  size = block_size(count)
+  if edit @free.get(size) is some(blocks) and blocks.pop() is some(first) { return first }
+  @nodes.grow_by(size, unused_node)
+  u32(@nodes.size - size)
+}
+
+pub fn Network.release(edit self, first: u32, count: Size) {
+  if count == 0 { return }
+  for node in first..first + u32(count) { @set_links(node, 0, []) }
+  @free.get_or_insert(block_size(count), []).push(first)
+}
+
+// Large blocks come in few sizes, so that a chunk that keeps changing reuses them.
+fn block_size(count: Size) -> Size {
+  if count <= 16 { count } else { 1 << u64(count - 1).bit_width() }
+}
+
+pub fn Network.set_links(edit self, node: u32, area: u32, links: [Link]) {
+  edit stored = @nodes[node]
+  if stored.link_count > inline_links { @spilled.swap_remove(node) }
+  stored.area = area
+  stored.link_count = u32(links.size)
+  if links.size <= inline_links {
+    for index, link in links { stored.links[index] = link }
+  } else {
+    @spilled[node] = copy links
+  }
+}
+
+// A link in a chunk's own terms. From the top, its key has 24 bits for the group that it leaves, 8
+// for the place that it leads to and 24 for the group there. A search tries links in that order.
+pub type Exit { key: u64, pub readonly ends: Bounds }
 
 // A chunk has at most one spot, and so one group, for every two of its cells.
 const group_limit = 1 << 23
 
-pub fn LinkBuilder.new() -> LinkBuilder { LinkBuilder {} }
+pub inline fn Exit.group(self) -> u32 { u32(@key >> 32) }
+pub inline fn Exit.place(self) -> Place { Int((@key >> 24) & 0xff) }
+pub inline fn Exit.other(self) -> u32 { u32(@key % group_limit) }
 
-// The place, the other group and the column are those of the step's far end.
-pub inline fn LinkBuilder.add(
-  edit self,
+// Adds one step to a list of exits. The place, the other group and the column are where it lands.
+pub inline fn add_step(
+  edit exits: List<Exit>,
   group: u32,
-  direction: Direction,
   place: Place,
   other: u32,
   column: Column,
 ) {
   require group < group_limit, other < group_limit
 
-  row = u64(row_of(group, direction))
-  @steps.push(row << 40 | u64(place) << 32 | u64(other) << 8 | u64(column))
+  key = u64(group) << 32 | u64(place) << 24 | u64(other)
+  ends = column_bounds(place, column)
+  if edit exits.last() is some(last) and last.key == key {
+    last.ends.include(ends)
+  } else {
+    exits.push(Exit { key, ends })
+  }
 }
 
-// Leaves the builder empty, and ready for another chunk.
-pub fn LinkBuilder.finish(edit self, group_count: Size) -> Links {
-  numbers.sort_u64s(edit @steps)
-
-  var starts = List<u32>(), links = List<Link>()
-  for index, step in @steps {
-    place = u8.wrap(step >> 32)
-    end = column_bounds(place, u8.wrap(step))
-    if index > 0 and step >> 8 == @steps[index - 1] >> 8 {
-      links[links.size - 1].ends.include(end)
+// Sorts exits, and leaves one for each pair of groups.
+pub fn merge(edit exits: List<Exit>) {
+  exits.sort_with((a, b) => a.key < b.key)
+  var kept = 0
+  for index in 0..exits.size {
+    exit = exits[index]
+    if kept > 0 and exits[kept - 1].key == exit.key {
+      exits[kept - 1].ends.include(exit.ends)
     } else {
-      starts.grow_to(Int(step >> 40) + 1, u32(links.size))
-      links.push(Link { group: u32((step >> 8) % group_limit), place, ends: end })
+      exits[kept] = exit
+      kept += 1
     }
   }
 
-  starts.grow_to(2 * group_count + 1, u32(links.size))
-  @steps.clear()
-  Links { starts, links }
+  exits.truncate(kept)
 }
 
 inline fn column_bounds(place: Place, column: Column) -> Bounds {

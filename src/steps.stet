@@ -4,7 +4,7 @@
 // with the fewest steps away. That needs no heap. It follows steps toward the goal depth first, and
 // puts off the others until there are none of those left (Hadlock's algorithm).
 import ./geometry { Cell, Side }
-import ./layer { GroupId, Layer, SpotId }
+import ./layer { Layer, SpotId }
 import ./marks { Marks }
 
 // A spot is dropped once the search is this many groups past it, so that an obstacle near the end
@@ -30,7 +30,7 @@ pub fn StepSearch.new() -> StepSearch { StepSearch {} }
 pub fn StepSearch.find(
   edit self,
   layer: Layer,
-  corridor: [GroupId],
+  corridor: [u32],
   start: SpotId,
   goal: SpotId,
 ) -> List<Cell> {
@@ -60,13 +60,14 @@ pub fn StepSearch.find(
   }
 }
 
-fn StepSearch.reset(edit self, layer: Layer, corridor: [GroupId]) {
+fn StepSearch.reset(edit self, layer: Layer, corridor: [u32]) {
   @stages.reset(layer.areas.size)
   @seen.reset(layer.areas.size)
   @trail.clear()
   @toward.clear()
   @away.clear()
-  for index, id in corridor {
+  for index, node in corridor {
+    id = layer.group_at(node)
     @stages.set(id.area, layer.areas.value_at(id.area).groups.count, id.group, u32(index + 1))
   }
 }
