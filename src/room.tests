@@ -1,5 +1,5 @@
 import random { Rng }
-import ./geometry { Cell }
+import ./geometry { Cell, Extent }
 
 const origin = ChunkKey { x: 0, z: 0 }
 

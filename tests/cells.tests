@@ -52,3 +52,17 @@ test "a cell outside the loaded world can't be edited" {
   cell = each(Cell(16, 0, 0), Cell(0, -1, 0), Cell(0, 8, 0), Cell(Int.min_value(), 0, 0))
   expect world.set_solid(cell, true) fails :not_loaded
 }
+
+test "digging deep in the rock or building high in the sky changes just that cell" {
+  ground = each(0, 48, 50, 100)
+  var world = World(100)
+  world.load(0, 0, cell => cell.y < ground)
+  edited = [Cell(3, each(0, 31, 47, 48), 9), Cell(3, each(49, 64, 99), 9)]
+  for cell in edited { world.set_solid(cell, cell.y >= ground) }
+  for x in 2..=3 {
+    for y in 0..100 {
+      cell = Cell(x, y, 9)
+      expect world.is_solid(cell) == ((y < ground) != edited.has(cell))
+    }
+  }
+}
