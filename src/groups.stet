@@ -1,50 +1,58 @@
 // Sorts a chunk's spots into groups. Two spots are in the same group exactly when a creature can
 // get from each to the other without leaving the chunk.
 import graph { Graph, UnionFind }
-import ./geometry { Column, chunk_columns, chunk_side }
+import ./geometry { Column, Side, chunk_columns, chunk_side, column_beside }
 import ./movement { Creature }
-import ./room { Room, each_contact }
+import ./moves { each_landing }
+import ./room { Room }
 
 // A step that can't be taken back.
 pub data Ledge { from: u32, to: u32, from_column: u8, to_column: u8 }
 
-// of_spot has each spot's group. The ledges are all the steps that lead from one group to another.
-pub data Groups { count: Size, of_spot: List<u32>, ledges: List<Ledge> }
+// of_spot has each spot's group, by its column and then its rank, from starts[column]. The ledges
+// are all the steps that lead from one group to another.
+pub data Groups {
+  count: Size,
+  starts: [u32; chunk_columns + 1],
+  of_spot: List<u32>,
+  ledges: List<Ledge>,
+}
 
 // Nearly all steps go both ways, so union-find first joins those into patches. The slower search
 // for cycles, such as a drop with stairs back up, then has only a few patches to look at.
 pub fn Groups.new(room: Room, creature: Creature) -> Groups {
   var patches = UnionFind.new(), ledges = List<Ledge>()
-  each_neighboring_pair((column, next_column) => {
-    each_contact(room, column, room, next_column, (spot, next, rise) => {
-      match (creature.can_rise(rise), creature.can_rise(-rise)) {
-        (true, true) => _ = patches.union(spot, next)
-        (true, false) => ledges.push(Ledge {
-          from: spot,
-          to: next,
-          from_column: u8(column),
-          to_column: u8(next_column),
-        })
-        (false, true) => ledges.push(Ledge {
-          from: next,
-          to: spot,
-          from_column: u8(next_column),
-          to_column: u8(column),
-        })
-        (false, false) => {}
-      }
-    })
+  var starts = [u32(0); chunk_columns + 1]
+  for column in 0..chunk_columns {
+    starts[column + 1] = starts[column] + u32(room.count(column))
+  }
+
+  each_inner_step((column, side, next_column) => {
+    for rank in 0..room.count(column) {
+      floor = room.span(column, rank)?.floor else panic("it was counted")
+      each_landing(room, room, column, rank, side, creature, landing => {
+        from = starts[column] + u32(rank)
+        to = starts[next_column] + u32(landing)
+        if creature.can_rise(
+          floor - (room.span(next_column, landing)?.floor else panic("no spot"))
+        ) {
+          _ = patches.union(from, to)
+        } else {
+          ledges.push(Ledge { from, to, from_column: u8(column), to_column: u8(next_column) })
+        }
+      })
+    }
   })
 
   // A patch's root is its lowest spot, so it's numbered before the others need it.
-  var count = 0, of_spot = List.filled(room.spans.size, u32(0))
-  for spot, root in patches.labels(room.spans.size) {
+  var count = 0, of_spot = List.filled(starts[chunk_columns], u32(0))
+  for spot, root in patches.labels(starts[chunk_columns]) {
     of_spot[spot] = if root == spot { u32(count) } else { of_spot[root] }
     count += Int(root == spot)
   }
 
   relabel(edit ledges, of_spot)
-  var groups = Groups { count, of_spot, ledges }
+  var groups = Groups { count, starts, of_spot, ledges }
   if not groups.ledges.is_empty() { groups.merge_cycles() }
   groups
 }
@@ -68,9 +76,15 @@ fn relabel(edit ledges: List<Ledge>, labels: [u32]) {
   ledges.retain(ledge => ledge.from != ledge.to)
 }
 
-inline fn each_neighboring_pair(visit: fn(Column, Column)) {
+inline fn each_inner_step(visit: fn(Column, Side, Column)) {
   for column in 0..chunk_columns {
-    if column % chunk_side > 0 { visit(column - 1, column) }
-    if column >= chunk_side { visit(column - chunk_side, column) }
+    for (side, back) in [(Side.west, Side.east), (Side.north, Side.south)] {
+      (next_column, is_outside) = column_beside(column, side)
+      if is_outside { continue }
+      visit(column, side, next_column)
+      visit(next_column, back, column)
+    }
   }
 }
+
+pub inline fn Groups.of(self, column: Column, rank: Int) -> u32 { @of_spot[@starts[column] + rank] }

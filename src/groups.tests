@@ -1,5 +1,7 @@
 import random
 import ./geometry { Cell, ChunkKey }
+import ./moves { find_inner_moves }
+import ./survey { Survey }
 import ./terrain { Terrain }
 
 const origin = ChunkKey { x: 0, z: 0 }
@@ -16,7 +18,15 @@ fn dug(floors: [List<Int>]) -> Terrain {
   terrain
 }
 
-fn groups_of(floors: [List<Int>]) -> Groups { Groups(Room(dug(floors), person, origin), person) }
+fn room_of(terrain: Terrain, creature: Creature) -> Room {
+  var survey = Survey.new()
+  survey.run(terrain, creature, origin, 0, 16)
+  var room = Room(survey, terrain.height)
+  find_inner_moves(edit room, creature)
+  room
+}
+
+fn groups_of(floors: [List<Int>]) -> Groups { Groups(room_of(dug(floors), person), person) }
 
 test "a ledge that can't be climbed divides two groups" {
   groups = groups_of([[3, 3, 1, 1]])
@@ -45,12 +55,14 @@ test "spots share a group exactly when each can be reached from the other" (seed
   }
 
   creature = Creature { ..person, max_jump: rng.below(4), max_drop: rng.below(4) }
-  room = Room(terrain, creature, origin)
+  room = room_of(terrain, creature)
   groups = Groups(room, creature)
 
   var spots = List<Cell>()
   for column in 0..256 {
-    for span in room.column(column) { spots.push(origin.cell(column, span.floor)) }
+    for rank in 0..room.depth(column / 16) {
+      if room.span(column, rank) is some(span) { spots.push(origin.cell(column, span.floor)) }
+    }
   }
 
   can_step = spots.map(a => spots.map(b => movement.first_fault(terrain, creature, [a, b]) is none))

@@ -3,7 +3,9 @@ import ./geometry { Cell, ChunkKey, Side, chunk_of, chunk_side, column_beside, c
 import ./groups { Groups }
 import ./links { Exit, Link, Network, add_step, inside, merge }
 import ./movement { Creature }
-import ./room { Room, each_contact }
+import ./moves { each_landing, find_border_moves, find_inner_moves }
+import ./room { Room }
+import ./survey { Survey }
 import ./terrain { Terrain }
 
 // What's been worked out for one chunk. For each Place, nearby has the position of that area in the
@@ -12,7 +14,7 @@ pub data Area { room: Room, groups: Groups, first_node: u32, nearby: [u32?; insi
 
 // These name an area by its position in the layer's map, so they last only until the next change.
 pub data GroupId { area: u32, group: u32 }
-pub data SpotId { area: u32, spot: u32, column: u8 }
+pub data SpotId { area: u32, column: u8, rank: u16 }
 
 // The stale chunks are the loaded ones whose areas are missing or out of date, and the unlinked
 // ones have a good area whose neighbors have changed. The methods that read areas need a layer that
@@ -63,8 +65,11 @@ pub fn Layer.remove(edit self, key: ChunkKey) {
 // Rebuilds the stale chunks, and returns how many there were.
 pub fn Layer.refresh(edit self, terrain: Terrain) -> Size {
   stale = replace(edit @stale, Set())
+  var survey = Survey.new()
   for key in stale {
-    room = Room(terrain, @creature, key)
+    survey.run(terrain, @creature, key, 0, chunk_side)
+    var room = Room(survey, terrain.height)
+    find_inner_moves(edit room, @creature)
     groups = Groups(room, @creature)
     if @areas.get(key) is some(area) { @network.release(area.first_node, area.groups.count) }
     first_node = @network.allocate(groups.count)
@@ -87,24 +92,36 @@ fn Layer.unlink_around(edit self, key: ChunkKey) {
 // Finds an area's links, from its own ledges and the columns along its borders.
 fn Layer.link(edit self, key: ChunkKey, edit exits: List<Exit>) {
   position = @areas.position(key) else panic("only a chunk with an area is unlinked")
-  here = @areas.value_at(position)
   var nearby = [some(u32(position)); inside + 1]
+  for place, side in Side.all {
+    nearby[place] = @areas.position(key.beside(side)).map(found => u32(found))
+    if nearby[place] is none {
+      find_border_moves(edit @areas.value_at(position).room, Room.empty(), side, @creature)
+    } else {
+      creature = @creature
+      @areas.edit_two(key, key.beside(side), (edit here, edit there) => {
+        find_border_moves(edit here.room, there.room, side, creature)
+      })
+    }
+  }
+
+  here = @areas.value_at(position)
   exits.clear()
   for ledge in here.groups.ledges {
     add_step(edit exits, ledge.from, inside, ledge.to, ledge.to_column)
   }
 
   for place, side in Side.all {
-    nearby[place] = @areas.position(key.beside(side)).map(found => u32(found))
     there = @areas.value_at(nearby[place] else continue)
     for along in 0..chunk_side {
       column = side.border_column(along)
       (next_column, _) = column_beside(column, side)
-      each_contact(here.room, column, there.room, next_column, (spot, next, rise) => {
-        ours = here.groups.of_spot[spot]
-        theirs = there.groups.of_spot[next]
-        if @creature.can_rise(rise) { add_step(edit exits, ours, place, theirs, next_column) }
-      })
+      for rank in 0..here.room.count(column) {
+        each_landing(here.room, there.room, column, rank, side, @creature, landing => {
+          theirs = there.groups.of(next_column, landing)
+          add_step(edit exits, here.groups.of(column, rank), place, theirs, next_column)
+        })
+      }
     }
   }
 
@@ -126,7 +143,12 @@ fn Layer.link(edit self, key: ChunkKey, edit exits: List<Exit>) {
 
 pub fn Layer.spots_in_column(self, x: Int, z: Int) -> List<Cell> {
   area = @areas.get(chunk_of(x, z)) else return []
-  area.room.column(column_of(x, z)).map(span => Cell { x, y: span.floor, z })
+  var spots = List<Cell>()
+  while area.room.span(column_of(x, z), spots.size) is some(span) {
+    spots.push(Cell { x, y: span.floor, z })
+  }
+
+  spots
 }
 
 pub fn Layer.steps_from(self, from: Cell) -> List<Cell> {
@@ -140,16 +162,18 @@ pub fn Layer.steps_from(self, from: Cell) -> List<Cell> {
 pub fn Layer.find(self, cell: Cell) -> SpotId? {
   area = try @areas.position(chunk_of(cell.x, cell.z))
   column = column_of(cell.x, cell.z)
-  spot = try @areas.value_at(area).room.find(column, cell.y)
-  SpotId { area: u32(area), spot, column: u8(column) }
+  rank = try @areas.value_at(area).room.find(column, cell.y)
+  SpotId { area: u32(area), column: u8(column), rank: u16(rank) }
 }
 
 pub inline fn Layer.cell_of(self, id: SpotId) -> Cell {
-  @areas.key_at(id.area).cell(id.column, @areas.value_at(id.area).room.spans[id.spot].floor)
+  room = @areas.value_at(id.area).room
+  floor = room.floor(room.tier_of(id.column, id.rank), id.column % chunk_side)
+  @areas.key_at(id.area).cell(id.column, floor)
 }
 
 pub inline fn Layer.group_of(self, id: SpotId) -> GroupId {
-  GroupId { area: id.area, group: @areas.value_at(id.area).groups.of_spot[id.spot] }
+  GroupId { area: id.area, group: @areas.value_at(id.area).groups.of(id.column, id.rank) }
 }
 
 pub fn Layer.node_of(self, id: SpotId) -> u32 {
@@ -166,7 +190,13 @@ pub inline fn Layer.each_step(self, from: SpotId, side: Side, visit: fn(SpotId))
   here = @areas.value_at(from.area)
   (column, is_outside) = column_beside(from.column, side)
   area = if is_outside { here.nearby[Int(side)] else return } else { from.area }
-  @areas.value_at(area).room.each_landing(column, here.room.spans[from.spot], @creature, spot => {
-    visit(SpotId { area, spot, column: u8(column) })
+  there = @areas.value_at(area)
+  each_landing(here.room, there.room, from.column, from.rank, side, @creature, rank => {
+    visit(SpotId { area, column: u8(column), rank: u16(rank) })
   })
+}
+
+// Numbers the spots of an area.
+pub inline fn Layer.number_of(self, id: SpotId) -> u32 {
+  @areas.value_at(id.area).groups.starts[id.column] + id.rank
 }

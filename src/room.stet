@@ -1,77 +1,122 @@
-// A creature's standing room in one chunk.
-import ./geometry { ChunkKey, Column, chunk_columns, chunk_side }
+// A creature's standing room in one chunk. A spot is named by its column and its rank, which counts
+// the spots under it in that column.
+import ./geometry { Column, Extent, chunk_side }
+import ./lanes { Lane, Lanes, lanes }
 import ./movement { Creature }
-import ./survey { Survey }
-import ./terrain { Terrain }
+import ./survey { Spans, Survey }
 
 // A spot and the headroom over it. The body fits with its feet at any level from floor to top.
-pub data Span { floor: u16, top: u16 }
+pub data Span { floor: Int, top: Int }
 
-// A chunk's spots, numbered column by column and from the bottom up. Those of column c are
-// starts[c]..starts[c + 1].
-pub data Room { starts: [u32; chunk_columns + 1], spans: List<Span> }
+// One byte of each level in some Spans.
+pub data Bytes { floors: [u8; chunk_side], tops: [u8; chunk_side] }
 
-// The chunk has to be loaded.
-pub fn Room.new(terrain: Terrain, creature: Creature, key: ChunkKey) -> Room {
-  var survey = Survey.new(), room = Room { starts: [0; chunk_columns + 1], spans: [] }
-  survey.run(terrain, creature, key, 0, chunk_side)
-  for column in 0..chunk_columns {
-    x = column % chunk_side
-    for spans in survey.line(column / chunk_side) {
-      if spans.tops[x] != 0 {
-        room.spans.push(Span { floor: spans.floors[x], top: spans.tops[x] })
-      }
+// The spots of one rank along one line, in 64 bytes. Each has a word for its moves and its group.
+pub data Tier { low: Bytes, words: Lanes }
+
+// Line z is tiers[starts[z]..starts[z + 1]], from the bottom up. Only a world whose levels don't
+// fit in a byte has high bytes, and then it has them for every tier.
+pub type Room {
+  pub readonly starts: [u32; chunk_side + 1] = [0; chunk_side + 1],
+  pub tiers: List<Tier> = [],
+  pub readonly high: List<Bytes> = [],
+}
+
+pub fn Room.empty() -> Room { Room {} }
+
+// The survey has to be of the whole chunk.
+pub simd fn Room.new(survey: Survey, world_height: Extent) -> Room {
+  var room = Room {}
+  for z in 0..chunk_side {
+    room.starts[z + 1] = room.starts[z] + u32(survey.line(z).size)
+  }
+
+  room.tiers.reserve_exact(room.starts[chunk_side])
+  for z in 0..chunk_side {
+    for spans in survey.line(z) {
+      room.tiers.push(Tier { low: bytes_of(spans, 0), words: [0; chunk_side] })
+      if world_height > 256 { room.high.push(bytes_of(spans, 8)) }
     }
-
-    room.starts[column + 1] = u32(room.spans.size)
   }
 
   room
 }
 
-pub inline fn Room.column(self, column: Column) -> [Span] {
-  @spans[@starts[column]..@starts[column + 1]]
+inline fn bytes_of(spans: Spans, shift: Lane) -> Bytes {
+  var bytes = Bytes { floors: [0; chunk_side], tops: [0; chunk_side] }
+  for x in 0..chunk_side { bytes.floors[x] = u8.wrap(spans.floors[x] >> shift) }
+  for x in 0..chunk_side { bytes.tops[x] = u8.wrap(spans.tops[x] >> shift) }
+  bytes
 }
 
-// Returns the number of the spot at a level, if there's one.
-pub fn Room.find(self, column: Column, level: Int) -> u32? {
-  @starts[column] + u32(try @column(column).find_where(span => span.floor == level))
+// The most spots that a column of this line has.
+pub inline fn Room.depth(self, z: Lane) -> Int { Int(@starts[z + 1]) - Int(@starts[z]) }
+
+pub inline fn Room.tier_of(self, column: Column, rank: Int) -> Int {
+  Int(@starts[column / chunk_side]) + rank
 }
 
-// Visits each spot in a column that the creature can step to from a spot beside it. There can be
-// several, since it can jump onto any shelf that's within its reach.
-pub inline fn Room.each_landing(
-  self,
-  column: Column,
-  from: Span,
-  creature: Creature,
-  visit: fn(u32),
-) {
-  first = @starts[column] + u32(@column(column).partition_point(span => span.top < from.floor))
-  for spot in first..@starts[column + 1] {
-    span = @spans[spot]
-    if not from.meets(span) { break }
-    if creature.can_rise(Int(span.floor) - Int(from.floor)) { visit(spot) }
+pub inline fn Room.spans(self, tier: Int) -> Spans {
+  var floors = lanes(x => @tiers[tier].low.floors[x]), tops = lanes(x => @tiers[tier].low.tops[x])
+  if not @high.is_empty() {
+    floors = lanes(x => floors[x] | u16(@high[tier].floors[x]) << 8)
+    tops = lanes(x => tops[x] | u16(@high[tier].tops[x]) << 8)
   }
+
+  Spans { floors, tops }
 }
 
-// Whether the body fits over both spots at the higher of their floors, where it would step across.
-pub inline fn Span.meets(self, other: Span) -> Bool { @floor <= other.top and other.floor <= @top }
+pub inline fn Room.floor(self, tier: Int, x: Lane) -> Int {
+  Int(@tiers[tier].low.floors[x])
+    + if @high.is_empty() { 0 } else { Int(@high[tier].floors[x]) << 8 }
+}
 
-// Visits each pair of spots in two neighboring columns whose spans meet, with the rise from the
-// first to the second.
-pub inline fn each_contact(
-  here: Room,
-  column: Column,
-  there: Room,
-  next_column: Column,
-  visit: fn(u32, u32, Int),
-) {
-  var spot = here.starts[column], next = there.starts[next_column]
-  while spot < here.starts[column + 1] and next < there.starts[next_column + 1] {
-    a = here.spans[spot]
-    b = there.spans[next]
-    if a.meets(b) { visit(spot, next, Int(b.floor) - Int(a.floor)) }
-    if a.top < b.top { spot += 1 } else { next += 1 }
+inline fn Room.top(self, tier: Int, x: Lane) -> Int {
+  Int(@tiers[tier].low.tops[x]) + if @high.is_empty() { 0 } else { Int(@high[tier].tops[x]) << 8 }
+}
+
+// Returns none if the column has no spot of that rank.
+pub inline fn Room.span(self, column: Column, rank: Int) -> Span? {
+  if rank >= @depth(column / chunk_side) { return none }
+  tier = @tier_of(column, rank)
+  top = @top(tier, column % chunk_side)
+  if top == 0 { none } else { Span { floor: @floor(tier, column % chunk_side), top } }
+}
+
+// Counts the spots at the bottom of a column that are too low, by a binary search.
+inline fn Room.count_low(self, column: Column, is_low: fn(Span) -> Bool) -> Int {
+  var low = 0, high = @depth(column / chunk_side)
+  while low < high {
+    middle = (low + high) >> 1
+    if @span(column, middle) is some(span) and is_low(span) {
+      low = middle + 1
+    } else {
+      high = middle
+    }
   }
+
+  low
+}
+
+pub fn Room.count(self, column: Column) -> Int { @count_low(column, _ => true) }
+
+// Returns the rank of the spot at a level, if there's one.
+pub inline fn Room.find(self, column: Column, level: Int) -> Int? {
+  rank = @count_low(column, span => span.floor < level)
+  if @span(column, rank)?.floor == level { rank } else { none }
+}
+
+// Returns the ranks first..end of the spots in a column that the creature can step to from a spot
+// beside it. There can be several, since it can jump onto any shelf that's within its reach. The
+// body has to fit over both spots at the higher of their floors, where it steps across.
+pub fn Room.landings(self, column: Column, from: Span, creature: Creature) -> (Int, Int) {
+  first =
+    @count_low(column, span => span.top < from.floor or span.floor < from.floor - creature.max_drop)
+  var end = first
+  while @span(column, end) is some(span)
+      and span.floor <= min(from.top, from.floor + creature.max_jump) {
+    end += 1
+  }
+
+  (first, end)
 }

@@ -1,7 +1,18 @@
 import random { Rng }
-import ./geometry { Cell, Extent }
+import ./geometry { Cell, ChunkKey }
+import ./terrain { Terrain }
 
 const origin = ChunkKey { x: 0, z: 0 }
+
+fn room_of(terrain: Terrain, creature: Creature) -> Room {
+  var survey = Survey.new()
+  survey.run(terrain, creature, origin, 0, 16)
+  Room(survey, terrain.height)
+}
+
+fn spans_in(room: Room, column: Column) -> List<Span> {
+  List.filled_by(room.depth(column / 16), rank => room.span(column, rank)).filter_map(span => span)
+}
 
 // Loads some of the 4 by 4 chunks from the origin, and scatters blocks in them.
 fn scattered(edit rng: Rng, height: Extent, blocks: Int) -> (Terrain, List<Cell>) {
@@ -40,7 +51,7 @@ fn plain_spans(terrain: Terrain, solid: [Cell], creature: Creature, x: Int, z: I
   for i in 1..levels.size {
     floor = levels[i - 1] + 1
     top = levels[i] - creature.height
-    if floor <= top { spans.push(Span { floor: u16(floor), top: u16(top) }) }
+    if floor <= top { spans.push(Span { floor, top }) }
   }
 
   spans
@@ -55,11 +66,11 @@ test "the shifts find the same spots and headroom as the plain version" (seed: u
     max_drop: 1,
   }
 
-  height = [1, 64, 65, 128, 200, 256][rng.below(6)]
+  height = [1, 64, 65, 128, 200, 256, 257, 600][rng.below(8)]
   (terrain, solid) = scattered(edit rng, height, blocks: 20 + 2000 / creature.width.pow(2))
-  room = Room(terrain, creature, origin)
+  room = room_of(terrain, creature)
   for column in 0..256 {
-    expect room.column(column) == plain_spans(terrain, solid, creature, column % 16, column / 16)
+    expect spans_in(room, column) == plain_spans(terrain, solid, creature, column % 16, column / 16)
   }
 }
 
@@ -68,16 +79,15 @@ test "the tallest world has a spot at its very top" {
   terrain.load(origin, List.filled(1024, [u64(0); 256]))
   _ = terrain.set_solid(Cell(0, 0xfffd, 0), true)
   mouse = Creature { width: 1, height: 1, max_jump: 1, max_drop: 1 }
-  expect Room(terrain, mouse, origin).spans == [Span { floor: 0xfffe, top: 0xfffe }]
-  expect Room(terrain, Creature { ..mouse, height: 2 }, origin).spans.is_empty()
+  room = room_of(terrain, mouse)
+  expect List.filled_by(256, column => spans_in(room, column)).flatten()
+    == [Span { floor: 0xfffe, top: 0xfffe }]
+  expect room_of(terrain, Creature { ..mouse, height: 2 }).tiers.is_empty()
 }
 
 test "the widest creature has no room in a small world" {
   var terrain = Terrain.new(8)
   terrain.load(origin, [[u64(1); 256]])
-  expect Room(
-    terrain,
-    Creature { width: 0xffff, height: 1, max_jump: 1, max_drop: 1 },
-    origin,
-  ).spans.is_empty()
+  widest = Creature { width: 0xffff, height: 1, max_jump: 1, max_drop: 1 }
+  expect room_of(terrain, widest).tiers.is_empty()
 }

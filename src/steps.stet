@@ -42,8 +42,11 @@ pub fn StepSearch.find(
     if @toward.is_empty() { swap(edit @toward, edit @away) }
     visit = @toward.pop() else panic("each group of a corridor leads to the next")
     id = visit.id
-    if visit.stage + look_back < furthest or @seen.get(id.area, id.spot) != 0 { continue }
-    @seen.set(id.area, layer.areas.value_at(id.area).room.spans.size, id.spot, 1)
+    if visit.stage + look_back < furthest or @seen.get(id.area, layer.number_of(id)) != 0 {
+      continue
+    }
+
+    @seen.set(id.area, layer.areas.value_at(id.area).groups.of_spot.size, layer.number_of(id), 1)
     @trail.push(visit)
     if id == goal { return @route(layer) }
     furthest = max(furthest, visit.stage)
@@ -80,7 +83,7 @@ inline fn StepSearch.expand_z(edit self, layer: Layer, from: SpotId, dz: Int) {
 // Queues the steps to one side from the last spot of the trail, if they stay in the corridor.
 inline fn StepSearch.expand(edit self, layer: Layer, from: SpotId, side: Side, is_toward: Bool) {
   layer.each_step(from, side, id => {
-    if @seen.get(id.area, id.spot) != 0 { return }
+    if @seen.get(id.area, layer.number_of(id)) != 0 { return }
     stage = @stages.get(id.area, layer.group_of(id).group)
     if stage == 0 { return }
     visit = Visit { id, stage, parent: u32(@trail.size - 1) }

@@ -1,6 +1,6 @@
 // Finds a creature's standing room, by shifting and ORing the masks of 16 columns at a time.
 import ./geometry { ChunkKey, Extent, chunk_side }
-import ./lanes { Lane, Lanes, from_east, is_zero, lanes }
+import ./lanes { Lane, Lanes, from_east, is_zero, lanes, zeros }
 import ./movement { Creature }
 import ./terrain { Terrain, all_solid, band_levels }
 
@@ -21,7 +21,6 @@ pub type Survey {
   changes: List<Lanes> = [],
 }
 
-const clear = [u16(0); chunk_side]
 const solid = [all_solid; chunk_side]
 
 pub fn Survey.new() -> Survey { Survey {} }
@@ -48,13 +47,13 @@ pub simd fn Survey.run(
   own = @sources[0] else panic("the chunk is loaded")
   first = terrain.chunks.value_at(own).first
   count = terrain.height / band_levels + 1 - first
-  @blocked.grow_to(count, clear)
-  @near.grow_to(count, clear)
-  @far.grow_to(count, clear)
+  @blocked.grow_to(count, zeros)
+  @near.grow_to(count, zeros)
+  @far.grow_to(count, zeros)
   for z in low..high {
     edit blocked = @blocked[..count]
     if creature.width == 1 {
-      blocked.fill(clear)
+      blocked.fill(zeros)
       add_line(edit blocked, first, terrain, own, z)
     } else {
       widen(
@@ -123,7 +122,7 @@ inline fn widen(
 
   across = chunks_across(width)
   for dx in 0..=width.ceil_div(chunk_side) {
-    far.fill(clear)
+    far.fill(zeros)
     if dx < across {
       for line in z..z + width {
         add_line(
@@ -140,12 +139,12 @@ inline fn widen(
     for band in 0..blocked.size {
       var here = near[band], next = far[band], covered = blocked[band]
       if dx == 0 {
-        covered = clear
+        covered = zeros
       } else {
         for _ in 0..min(chunk_side, width - chunk_side * (dx - 1)) {
           covered = lanes(x => covered[x] | here[x])
           here = from_east(here, next)
-          next = from_east(next, clear)
+          next = from_east(next, zeros)
         }
       }
 
@@ -202,7 +201,7 @@ inline fn add_spans(
   blocked: [Lanes],
   first: Size,
 ) {
-  var below = solid, counts = clear, rounds = 0
+  var below = solid, counts = zeros, rounds = 0
   for index, words in blocked {
     base = u16(band_levels * (first + index))
     var changed = lanes(x => changed_levels(words[x], below[x]))
@@ -210,7 +209,7 @@ inline fn add_spans(
       // A column that has no change left writes a level too, but doesn't count it.
       levels = lanes(x => base +% u16(changed[x].trailing_zeros()))
       rounds += 1
-      if changes.size < rounds { changes.push(clear) }
+      if changes.size < rounds { changes.push(zeros) }
       for x in 0..chunk_side { changes[counts[x]][x] = levels[x] }
       counts = lanes(x => counts[x] +% u16(Int(changed[x] != 0)))
       changed = lanes(x => changed[x] & (changed[x] -% 1))

@@ -27,6 +27,16 @@ test "routes through changing caves are the plain version's" (seed: u64) {
   }
 }
 
+test "routes up and down a tower of shelves are the plain version's" (seed: u64) {
+  var rng = random.new(seed)
+  var scene = Scene.tower(edit rng)
+  creature = Creature { ..random_creature(edit rng), width: 1, max_jump: rng.between(3, 40) }
+  for _ in 0..2 {
+    compare(edit scene.world, creature, scene.model.spots(creature), routes: 2, edit rng)
+    scene.change(edit rng)
+  }
+}
+
 test "routes over the landscape are the plain version's" {
   (width, height, max_jump, max_drop) = each((1, 2, 1, 3), (1, 1, 1, 3), (2, 1, 3, 8), (3, 4, 1, 4))
   creature = Creature { width, height, max_jump, max_drop }

@@ -48,6 +48,28 @@ pub fn Scene.new(edit rng: Rng, radius: Int = 5) -> Scene {
   scene
 }
 
+// A tall, narrow shaft around the same corner. Some of its columns are nearly empty and others are
+// full of shelves, so a step can have many landings, with very different numbers of spots under
+// them.
+pub fn Scene.tower(edit rng: Rng) -> Scene {
+  height = [30, 120, 256, 300][rng.below(4)]
+  var scene = Scene { model: Model { height }, world: World(height), radius: 2, bottom: 0 }
+  for x in -2..2 {
+    for z in -2..2 {
+      clutter = [0.02, 0.05, 0.3][rng.below(3)]
+      for y in 0..height {
+        if not rng.chance(clutter) { scene.model.open.add(Cell(x, y, z)) }
+      }
+    }
+  }
+
+  for chunk_x in -1..1 {
+    for chunk_z in -1..1 { scene.load(chunk_x, chunk_z) }
+  }
+
+  scene
+}
+
 pub fn Scene.load(edit self, chunk_x: Int, chunk_z: Int) {
   height = @model.height
   var slabs = List.filled_by(

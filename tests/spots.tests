@@ -1,4 +1,4 @@
-import random
+import random { Rng }
 import walkers { Cell, Creature, World }
 import ./scenes { Scene, person, random_creature, side_view }
 
@@ -32,9 +32,17 @@ test "a good jumper can choose a shelf" {
 
 test "spots and steps agree with the model as the world changes" (seed: u64) {
   var rng = random.new(seed)
-  var scene = Scene(edit rng, radius: 3)
+  compare_steps(Scene(edit rng, radius: 3), rounds: 8, edit rng)
+}
+
+test "they agree in a tower of shelves too" (seed: u64) {
+  var rng = random.new(seed)
+  compare_steps(Scene.tower(edit rng), rounds: 2, edit rng)
+}
+
+fn compare_steps(take scene: Scene, rounds: Int, edit rng: Rng) {
   creatures = [random_creature(edit rng), random_creature(edit rng)]
-  for _ in 0..8 {
+  for _ in 0..rounds {
     creature = creatures[rng.below(2)]
     var spots = List<Cell>()
     for x in -4..4 {
