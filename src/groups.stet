@@ -1,90 +1,141 @@
 // Sorts a chunk's spots into groups. Two spots are in the same group exactly when a creature can
 // get from each to the other without leaving the chunk.
-import graph { Graph, UnionFind }
-import ./geometry { Column, Side, chunk_columns, chunk_side, column_beside }
+//
+// A search breaks ties by the groups' numbers, so those mustn't depend on how they were worked out.
+// Patches are numbered by their first spots, and a depth-first search of the ledges in the order of
+// their keys numbers the groups. So a ledge always leads to a lower number.
+import graph { Graph }
+import ./geometry { chunk_side }
+import ./lanes { Lane, Lanes, lanes, zeros }
+import ./links { Exit, add_step, inside, merge }
 import ./movement { Creature }
-import ./moves { each_landing }
+import ./moves { move_bits }
+import ./patches { Ledge, Patches }
 import ./room { Room }
 
-// A step that can't be taken back.
-pub data Ledge { from: u32, to: u32, from_column: u8, to_column: u8 }
+// Up to this many groups, each spot's is in the four spare bits of its word.
+pub const few_groups = 16
 
-// of_spot has each spot's group, by its column and then its rank, from starts[column]. The ledges
-// are all the steps that lead from one group to another.
-pub data Groups {
-  count: Size,
-  starts: [u32; chunk_columns + 1],
-  of_spot: List<u32>,
-  ledges: List<Ledge>,
+// The exits are those from one group to another. With more than a few groups, `numbers` has those
+// of each tier's spots.
+pub type Groups {
+  pub readonly count: Size = 0,
+  pub readonly exits: List<Exit> = [],
+  numbers: List<[u32; chunk_side]> = [],
 }
 
-// Nearly all steps go both ways, so union-find first joins those into patches. The slower search
-// for cycles, such as a drop with stairs back up, then has only a few patches to look at.
-pub fn Groups.new(room: Room, creature: Creature) -> Groups {
-  var patches = UnionFind.new(), ledges = List<Ledge>()
-  var starts = [u32(0); chunk_columns + 1]
-  for column in 0..chunk_columns {
-    starts[column + 1] = starts[column] + u32(room.count(column))
+pub fn Groups.empty() -> Groups { Groups {} }
+
+// Spreads a group's number over the bits of a word that moves don't use.
+pub inline fn group_bits(group: Int) -> u16 {
+  require 0 <= group < few_groups
+  claim result & move_bits == 0 and group_in(result) == group by { cases group }
+
+  u16((group & 1) << 3 | (group & 2) << 6 | (group & 4) << 9 | (group & 8) << 12)
+}
+
+inline fn group_in(word: u16) -> Int { (((Int(word) & 0x8888) * 0x249) >> 12) & 15 }
+
+pub inline fn Groups.of(self, room: Room, tier: Int, x: Lane) -> u32 {
+  if @count <= few_groups { u32(group_in(room.tiers[tier].words[x])) } else { @numbers[tier][x] }
+}
+
+// Its lists are kept from chunk to chunk. `labels` has each run's patch, and later its group.
+pub type Grouper {
+  patches: Patches = Patches.new(),
+  labels: List<u32> = [],
+  firsts: List<u64> = [],
+  renamed: List<u32> = [],
+  ledges: List<Ledge> = [],
+  exits: List<Exit> = [],
+  bits: List<Lanes> = [],
+}
+
+pub fn Grouper.new() -> Grouper { Grouper {} }
+
+// Nearly all steps go both ways, so the search for cycles, such as a drop with stairs back up, has
+// only a few patches to look at.
+pub fn Grouper.group(edit self, edit room: Room, creature: Creature) -> Groups {
+  @patches.find(room, creature)
+  var count = @label_patches()
+  @ledges.clear()
+  for ledge in @patches.ledges {
+    if @labels[ledge.from] != @labels[ledge.to] { @ledges.push(ledge) }
   }
 
-  each_inner_step((column, side, next_column) => {
-    for rank in 0..room.count(column) {
-      floor = room.span(column, rank)?.floor else panic("it was counted")
-      each_landing(room, room, column, rank, side, creature, landing => {
-        from = starts[column] + u32(rank)
-        to = starts[next_column] + u32(landing)
-        if creature.can_rise(
-          floor - (room.span(next_column, landing)?.floor else panic("no spot"))
-        ) {
-          _ = patches.union(from, to)
-        } else {
-          ledges.push(Ledge { from, to, from_column: u8(column), to_column: u8(next_column) })
-        }
-      })
-    }
-  })
+  @exits.clear()
+  if not @ledges.is_empty() { count = @merge_cycles(count) }
 
-  // A patch's root is its lowest spot, so it's numbered before the others need it.
-  var count = 0, of_spot = List.filled(starts[chunk_columns], u32(0))
-  for spot, root in patches.labels(starts[chunk_columns]) {
-    of_spot[spot] = if root == spot { u32(count) } else { of_spot[root] }
-    count += Int(root == spot)
-  }
-
-  relabel(edit ledges, of_spot)
-  var groups = Groups { count, starts, of_spot, ledges }
-  if not groups.ledges.is_empty() { groups.merge_cycles() }
+  var groups = Groups { count, exits: copy @exits }
+  if count <= few_groups { @mark_spots(edit room) } else { groups.numbers = @list_spots(room) }
   groups
 }
 
-fn Groups.merge_cycles(edit self) {
-  edges = @ledges.map(ledge => (Int(ledge.from), Int(ledge.to)))
-  drops = Graph.from_edges(@count, edges) else panic("a chunk has fewer than 2^30 steps")
+// Returns how many patches there are.
+fn Grouper.label_patches(edit self) -> Size {
+  // Each of these has a patch's lowest key, over the number that it was found as.
+  @firsts.clear()
+  @labels.clear()
+  for index, run in @patches.runs {
+    parent = @patches.parents[index]
+    if parent == index { @firsts.push(u64.max_value()) }
+    patch = if parent == index { u32(@firsts.size - 1) } else { @labels[parent] }
+    @labels.push(patch)
+    @firsts[patch] = min(@firsts[patch], u64(run.key) << 32 | u64(patch))
+  }
+
+  @firsts.sort()
+  @renamed.grow_to(@firsts.size, 0)
+  for number, first in @firsts { @renamed[u32.wrap(first)] = u32(number) }
+  for edit label in @labels { label = @renamed[label] }
+  @firsts.size
+}
+
+// Labels the runs by group, finds the exits, and returns how many groups there are.
+fn Grouper.merge_cycles(edit self, patch_count: Size) -> Size {
+  @ledges.sort_with((a, b) => a.key < b.key)
+  edges = @ledges.map(ledge => (Int(@labels[ledge.from]), Int(@labels[ledge.to])))
+  drops = Graph.from_edges(patch_count, edges) else panic("a chunk has fewer than 2^30 steps")
   components = drops.strongly_connected_components()
-  @count = components.count
-  for edit group in @of_spot { group = components.labels[group] }
-  relabel(edit @ledges, components.labels)
-}
-
-// Renames both ends of each ledge, and drops those that then lead nowhere new.
-fn relabel(edit ledges: List<Ledge>, labels: [u32]) {
-  for edit ledge in ledges {
-    ledge.from = labels[ledge.from]
-    ledge.to = labels[ledge.to]
+  for edit label in @labels { label = components.labels[label] }
+  for ledge in @ledges {
+    from = @labels[ledge.from]
+    to = @labels[ledge.to]
+    if from != to { add_step(edit @exits, from, inside, to, ledge.to_column) }
   }
 
-  ledges.retain(ledge => ledge.from != ledge.to)
+  merge(edit @exits)
+  components.count
 }
 
-inline fn each_inner_step(visit: fn(Column, Side, Column)) {
-  for column in 0..chunk_columns {
-    for (side, back) in [(Side.west, Side.east), (Side.north, Side.south)] {
-      (next_column, is_outside) = column_beside(column, side)
-      if is_outside { continue }
-      visit(column, side, next_column)
-      visit(next_column, back, column)
-    }
+const lane_numbers = lanes(x => u16(x))
+
+simd fn Grouper.mark_spots(edit self, edit room: Room) {
+  @bits.clear()
+  @bits.grow_by(room.tiers.size, zeros)
+  for index, run in @patches.runs {
+    bits = group_bits(@labels[index])
+    others = @bits[run.tier]
+    @bits[run.tier] = lanes(x => {
+      if (u16(run.first) <= lane_numbers[x]) & (lane_numbers[x] <= u16(run.last)) {
+        bits
+      } else {
+        others[x]
+      }
+    })
+  }
+
+  for tier, bits in @bits {
+    words = room.tiers[tier].words
+    room.tiers[tier].words = lanes(x => words[x] & move_bits | bits[x])
   }
 }
 
-pub inline fn Groups.of(self, column: Column, rank: Int) -> u32 { @of_spot[@starts[column] + rank] }
+fn Grouper.list_spots(self, room: Room) -> List<[u32; chunk_side]> {
+  var numbers = List.filled(room.tiers.size, [u32(0); chunk_side])
+  for index, run in @patches.runs {
+    numbers[run.tier][run.first..run.last + 1].fill(@labels[index])
+  }
+
+  numbers
+}

@@ -1,5 +1,6 @@
 import random
 import ./geometry { Cell, ChunkKey }
+import ./links { Bounds }
 import ./moves { find_inner_moves }
 import ./survey { Survey }
 import ./terrain { Terrain }
@@ -18,31 +19,42 @@ fn dug(floors: [List<Int>]) -> Terrain {
   terrain
 }
 
-fn room_of(terrain: Terrain, creature: Creature) -> Room {
-  var survey = Survey.new()
+// Returns the groups, and each spot's group.
+fn group(terrain: Terrain, creature: Creature) -> (Groups, Map<Cell, u32>) {
+  var survey = Survey.new(), grouper = Grouper.new(), of_spot = Map<Cell, u32>()
   survey.run(terrain, creature, origin, 0, 16)
   var room = Room(survey, terrain.height)
   find_inner_moves(edit room, creature)
-  room
+  groups = grouper.group(edit room, creature)
+  for column in 0..256 {
+    for rank in 0..room.depth(column / 16) {
+      span = room.span(column, rank) else break
+      of_spot[origin.cell(column, span.floor)] =
+        groups.of(room, room.tier_of(column, rank), column % 16)
+    }
+  }
+
+  (groups, of_spot)
 }
 
-fn groups_of(floors: [List<Int>]) -> Groups { Groups(room_of(dug(floors), person), person) }
+fn groups_of(floors: [List<Int>]) -> Groups { group(dug(floors), person).0 }
 
 test "a ledge that can't be climbed divides two groups" {
-  groups = groups_of([[3, 3, 1, 1]])
-  [top, _, bottom, _] = groups.of_spot else panic("each column has a spot")
-  expect groups.count == 2 and groups.of_spot == [top, top, bottom, bottom]
-  expect groups.ledges == [Ledge { from: top, to: bottom, from_column: 1, to_column: 2 }]
+  (groups, of_spot) = group(dug([[3, 3, 1, 1]]), person)
+  [top, _, bottom, _] = of_spot.values() else panic("each column has a spot")
+  expect groups.count == 2 and of_spot.values() == [top, top, bottom, bottom]
+  expect groups.exits.map(exit => (exit.group(), exit.other(), exit.ends))
+    == [(top, bottom, Bounds { low_x: 2, high_x: 2, low_z: 0, high_z: 0 })]
 }
 
 test "a ledge with stairs beside it doesn't" {
   groups = groups_of([[3, 1], [3, 2]])
-  expect groups.count == 1 and groups.ledges.is_empty()
+  expect groups.count == 1 and groups.exits.is_empty()
 }
 
 test "a cliff that's too high to drop from has no ledge" {
   groups = groups_of([[5, 1]])
-  expect groups.count == 2 and groups.ledges.is_empty()
+  expect groups.count == 2 and groups.exits.is_empty()
 }
 
 test "a chunk with no spots has no groups" { expect groups_of([]).count == 0 }
@@ -55,16 +67,8 @@ test "spots share a group exactly when each can be reached from the other" (seed
   }
 
   creature = Creature { ..person, max_jump: rng.below(4), max_drop: rng.below(4) }
-  room = room_of(terrain, creature)
-  groups = Groups(room, creature)
-
-  var spots = List<Cell>()
-  for column in 0..256 {
-    for rank in 0..room.depth(column / 16) {
-      if room.span(column, rank) is some(span) { spots.push(origin.cell(column, span.floor)) }
-    }
-  }
-
+  (groups, of_spot) = group(terrain, creature)
+  spots = of_spot.keys()
   can_step = spots.map(a => spots.map(b => movement.first_fault(terrain, creature, [a, b]) is none))
   var reaches = copy can_step
   for via in 0..spots.size {
@@ -76,16 +80,18 @@ test "spots share a group exactly when each can be reached from the other" (seed
     }
   }
 
-  var ledges = Set<Ledge>()
-  for a, from in groups.of_spot {
-    for b, to in groups.of_spot {
+  var exits = List<Exit>()
+  for a, from in of_spot.values() {
+    for b, to in of_spot.values() {
       expect (from == to) == (reaches[a][b] and reaches[b][a])
-      from_column = u8(16 * spots[a].z + spots[a].x)
-      to_column = u8(16 * spots[b].z + spots[b].x)
-      if from != to and can_step[a][b] { ledges.add(Ledge { from, to, from_column, to_column }) }
+      if from != to and can_step[a][b] {
+        expect to < from
+        add_step(edit exits, from, inside, to, 16 * spots[b].z + spots[b].x)
+      }
     }
   }
 
-  expect Set.of(groups.ledges) == ledges
-  expect Set.of(groups.of_spot) == Set.of(List.filled_by(groups.count, group => u32(group)))
+  merge(edit exits)
+  expect groups.exits == exits
+  expect Set.of(of_spot.values()) == Set.of(List.filled_by(groups.count, number => u32(number)))
 }

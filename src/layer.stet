@@ -1,6 +1,6 @@
 // What the world looks like to one kind of creature. It's kept up to date a chunk at a time.
-import ./geometry { Cell, ChunkKey, Side, chunk_of, chunk_side, column_beside, column_of }
-import ./groups { Groups }
+import ./geometry { Cell, ChunkKey, Column, Side, chunk_of, chunk_side, column_beside, column_of }
+import ./groups { Grouper, Groups }
 import ./links { Exit, Link, Network, add_step, inside, merge }
 import ./movement { Creature }
 import ./moves { each_landing, find_border_moves, find_inner_moves }
@@ -11,6 +11,10 @@ import ./terrain { Terrain }
 // What's been worked out for one chunk. For each Place, nearby has the position of that area in the
 // layer's map, if it's loaded.
 pub data Area { room: Room, groups: Groups, first_node: u32, nearby: [u32?; inside + 1] }
+
+pub inline fn Area.group_of(self, column: Column, rank: Int) -> u32 {
+  @groups.of(@room, @room.tier_of(column, rank), column % chunk_side)
+}
 
 // These name an area by its position in the layer's map, so they last only until the next change.
 pub data GroupId { area: u32, group: u32 }
@@ -65,12 +69,12 @@ pub fn Layer.remove(edit self, key: ChunkKey) {
 // Rebuilds the stale chunks, and returns how many there were.
 pub fn Layer.refresh(edit self, terrain: Terrain) -> Size {
   stale = replace(edit @stale, Set())
-  var survey = Survey.new()
+  var survey = Survey.new(), grouper = Grouper.new()
   for key in stale {
     survey.run(terrain, @creature, key, 0, chunk_side)
     var room = Room(survey, terrain.height)
     find_inner_moves(edit room, @creature)
-    groups = Groups(room, @creature)
+    groups = grouper.group(edit room, @creature)
     if @areas.get(key) is some(area) { @network.release(area.first_node, area.groups.count) }
     first_node = @network.allocate(groups.count)
     @areas[key] = Area { room, groups, first_node, nearby: [none; inside + 1] }
@@ -107,10 +111,7 @@ fn Layer.link(edit self, key: ChunkKey, edit exits: List<Exit>) {
 
   here = @areas.value_at(position)
   exits.clear()
-  for ledge in here.groups.ledges {
-    add_step(edit exits, ledge.from, inside, ledge.to, ledge.to_column)
-  }
-
+  exits.extend(here.groups.exits)
   for place, side in Side.all {
     there = @areas.value_at(nearby[place] else continue)
     for along in 0..chunk_side {
@@ -118,8 +119,8 @@ fn Layer.link(edit self, key: ChunkKey, edit exits: List<Exit>) {
       (next_column, _) = column_beside(column, side)
       for rank in 0..here.room.count(column) {
         each_landing(here.room, there.room, column, rank, side, @creature, landing => {
-          theirs = there.groups.of(next_column, landing)
-          add_step(edit exits, here.groups.of(column, rank), place, theirs, next_column)
+          theirs = there.group_of(next_column, landing)
+          add_step(edit exits, here.group_of(column, rank), place, theirs, next_column)
         })
       }
     }
@@ -173,7 +174,7 @@ pub inline fn Layer.cell_of(self, id: SpotId) -> Cell {
 }
 
 pub inline fn Layer.group_of(self, id: SpotId) -> GroupId {
-  GroupId { area: id.area, group: @areas.value_at(id.area).groups.of(id.column, id.rank) }
+  GroupId { area: id.area, group: @areas.value_at(id.area).group_of(id.column, id.rank) }
 }
 
 pub fn Layer.node_of(self, id: SpotId) -> u32 {
@@ -198,5 +199,7 @@ pub inline fn Layer.each_step(self, from: SpotId, side: Side, visit: fn(SpotId))
 
 // Numbers the spots of an area.
 pub inline fn Layer.number_of(self, id: SpotId) -> u32 {
-  @areas.value_at(id.area).groups.starts[id.column] + id.rank
+  u32(
+    chunk_side * @areas.value_at(id.area).room.tier_of(id.column, id.rank) + id.column % chunk_side
+  )
 }

@@ -46,7 +46,7 @@ pub fn StepSearch.find(
       continue
     }
 
-    @seen.set(id.area, layer.areas.value_at(id.area).groups.of_spot.size, layer.number_of(id), 1)
+    @seen.set(id.area, layer.areas.value_at(id.area).room.tiers.size * 16, layer.number_of(id), 1)
     @trail.push(visit)
     if id == goal { return @route(layer) }
     furthest = max(furthest, visit.stage)
