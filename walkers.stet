@@ -80,7 +80,7 @@ pub fn World.load_packed(
 ) fails TerrainError {
   key = ChunkKey { x: chunk_x, z: chunk_z }
   @terrain.load(key, solid)
-  @invalidate(key.cell(0, 0))
+  for _, edit layer in @layers { layer.load(@terrain, key) }
 }
 
 // Adds or replaces a chunk, by asking about each of its cells.
@@ -106,9 +106,8 @@ pub fn World.load(
 // Removes a chunk, if it's loaded.
 pub fn World.unload(edit self, chunk_x: ChunkCoordinate, chunk_z: ChunkCoordinate) {
   key = ChunkKey { x: chunk_x, z: chunk_z }
-  if not @terrain.unload(key) { return }
-  for _, edit layer in @layers { layer.remove(key) }
-  @invalidate(key.cell(0, 0))
+  position = @terrain.unload(key) else return
+  for _, edit layer in @layers { layer.unload(@terrain, key, position) }
 }
 
 // Returns none for a cell that's outside the loaded world.
@@ -143,14 +142,14 @@ pub fn World.first_fault(self, creature: Creature, route: [Cell]) -> Fault? {
 // Returns the spots at (x, z) where the creature can stand, lowest first.
 pub fn World.spots_in_column(edit self, creature: Creature, x: Int, z: Int) -> List<Cell> {
   @prepare(creature)
-  @layers[creature].spots_in_column(x, z)
+  @layers[creature].spots_in_column(@terrain, x, z)
 }
 
 // Returns the spots that the creature can walk, jump or drop to in one step. There are none if it
 // can't stand where it starts.
 pub fn World.steps_from(edit self, creature: Creature, from: Cell) -> List<Cell> {
   @prepare(creature)
-  @layers[creature].steps_from(from)
+  @layers[creature].steps_from(@terrain, from)
 }
 
 // Returns each spot along a route, including both ends. It's short, but may not be the shortest.
@@ -162,18 +161,18 @@ pub fn World.route(edit self, creature: Creature, from: Cell, to: Cell) -> List<
 
   @prepare(creature)
   layer = @layers[creature]
-  start = layer.find(from) else fail :cannot_stand_at_start
-  goal = layer.find(to) else fail :cannot_stand_at_goal
+  start = layer.find(@terrain, from) else fail :cannot_stand_at_start
+  goal = layer.find(@terrain, to) else fail :cannot_stand_at_goal
   corridor = @corridors.find(layer, layer.node_of(start), from, layer.node_of(goal), to)
-  @steps.find(layer, corridor else fail :unreachable, start, goal)
+  @steps.find(@terrain, layer, corridor else fail :unreachable, start, goal)
 }
 
 // Whether there's a route. This is quicker than finding it, since it doesn't fill in the steps.
 pub fn World.can_reach(edit self, creature: Creature, from: Cell, to: Cell) -> Bool {
   @prepare(creature)
   layer = @layers[creature]
-  start = layer.find(from) else return false
-  goal = layer.find(to) else return false
+  start = layer.find(@terrain, from) else return false
+  goal = layer.find(@terrain, to) else return false
   @corridors.find(layer, layer.node_of(start), from, layer.node_of(goal), to) is not none
 }
 
@@ -187,5 +186,5 @@ pub fn World.prepare(edit self, creature: Creature) -> ignorable Size {
 pub fn World.forget(edit self, creature: Creature) { @layers.swap_remove(creature) }
 
 fn World.invalidate(edit self, cell: Cell) {
-  for _, edit layer in @layers { layer.invalidate(@terrain, cell.x, cell.z) }
+  for _, edit layer in @layers { layer.invalidate(@terrain, cell, lines: 1) }
 }

@@ -4,8 +4,8 @@
 // forward search would have to visit the whole world to learn that, but this runs out of groups at
 // once. Links are only stored forward, so it scans each area beside one where it has found a group.
 import hint
+import ./area { nowhere }
 import ./layer { Layer }
-import ./links { inside }
 
 // Most searches succeed, and never need this one. So it waits for the forward search to expand a
 // few groups, scans enough nodes for a small pocket, and then takes only a share of the time.
@@ -53,25 +53,27 @@ fn Catchment.scan(edit self, layer: Layer, reached: [u32]) -> Bool {
   if @found.is_empty() {
     @due -= first_nodes * turns_per_node
     @add(@goal, reached)
-    @enqueue(layer.areas.value_at(layer.network.nodes[@goal].area).nearby)
+    home = layer.network.nodes[@goal].area
+    @enqueue([home])
+    @enqueue(layer.areas[home].nearby)
   }
 
   while @turns >= @due {
     position = @queue.get(@scanned) else return true
     @scanned += 1
     @is_queued[position] = false
-    area = layer.areas.value_at(position)
-    @due += turns_per_node * area.groups.count
+    area = layer.areas[position]
+    @due += turns_per_node * Int(area.node_count)
 
     // A link inside an area leads to a lower node, so one pass finds whole chains of them.
     before = @found.size
-    for node in area.first_node..area.first_node + u32(area.groups.count) {
+    for node in area.first_node..area.first_node + area.node_count {
       if not @is_found[node] and layer.network.links(node).any(link => @is_found[link.to]) {
         @add(node, reached)
       }
     }
 
-    if @found.size > before { @enqueue(area.nearby[..inside]) }
+    if @found.size > before { @enqueue(area.nearby) }
   }
 
   false
@@ -85,9 +87,9 @@ inline fn Catchment.add(edit self, node: u32, reached: [u32]) {
   if reached[node] != 0 { @due = Int.max_value() }
 }
 
-inline fn Catchment.enqueue(edit self, areas: [u32?]) {
-  for nearby in areas {
-    if nearby is some(area) and not @is_queued[area] {
+inline fn Catchment.enqueue(edit self, areas: [u32]) {
+  for area in areas {
+    if area != nowhere and not @is_queued[area] {
       @is_queued[area] = true
       @queue.push(area)
     }

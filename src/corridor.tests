@@ -18,8 +18,8 @@ fn search(terrain: Terrain, from: Cell, to: Cell) -> (Size?, Size) {
   var layer = Layer(terrain, Creature { width: 1, height: 2, max_jump: 1, max_drop: 3 })
   _ = layer.refresh(terrain)
 
-  start = layer.node_of(layer.find(from) else panic("not a spot"))
-  goal = layer.node_of(layer.find(to) else panic("not a spot"))
+  start = layer.node_of(layer.find(terrain, from) else panic("not a spot"))
+  goal = layer.node_of(layer.find(terrain, to) else panic("not a spot"))
   var corridors = CorridorSearch.new()
   corridor = corridors.find(layer, start, from, goal, to)
   (corridor?.size, corridors.entries.size - 1)

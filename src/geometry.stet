@@ -31,6 +31,8 @@ pub table Side | dx: Int | dz: Int {
   south        | 0       | 1
 }
 
+pub inline fn Side.opposite(self) -> Side { Side.all[Int(self) ^ 1] }
+
 pub inline fn ChunkKey.beside(self, side: Side) -> ChunkKey {
   ChunkKey { x: @x + side.dx, z: @z + side.dz }
 }

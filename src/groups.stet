@@ -5,9 +5,10 @@
 // Patches are numbered by their first spots, and a depth-first search of the ledges in the order of
 // their keys numbers the groups. So a ledge always leads to a lower number.
 import graph { Graph }
+import masks { bitmask_x16 }
 import ./geometry { chunk_side }
 import ./lanes { Lane, Lanes, lanes, zeros }
-import ./links { Exit, add_step, inside, merge }
+import ./links { Exit, Places, add_step, every_place, inside, merge, place_bit, sides_touching }
 import ./movement { Creature }
 import ./moves { move_bits }
 import ./patches { Ledge, Patches }
@@ -54,8 +55,13 @@ pub type Grouper {
 pub fn Grouper.new() -> Grouper { Grouper {} }
 
 // Nearly all steps go both ways, so the search for cycles, such as a drop with stairs back up, has
-// only a few patches to look at.
-pub fn Grouper.group(edit self, edit room: Room, creature: Creature) -> Groups {
+// only a few patches to look at. It returns the places whose links could have changed.
+pub fn Grouper.regroup(
+  edit self,
+  edit groups: Groups,
+  edit room: Room,
+  creature: Creature,
+) -> Places {
   @patches.find(room, creature)
   var count = @label_patches()
   @ledges.clear()
@@ -66,9 +72,20 @@ pub fn Grouper.group(edit self, edit room: Room, creature: Creature) -> Groups {
   @exits.clear()
   if not @ledges.is_empty() { count = @merge_cycles(count) }
 
-  var groups = Groups { count, exits: copy @exits }
-  if count <= few_groups { @mark_spots(edit room) } else { groups.numbers = @list_spots(room) }
-  groups
+  var changed = if count == groups.count { 0 } else { every_place }
+  groups.count = count
+  if @exits != groups.exits {
+    groups.exits = copy @exits
+    changed |= place_bit(inside)
+  }
+
+  if count <= few_groups {
+    groups.numbers = []
+    return changed | @mark_spots(edit room)
+  }
+
+  groups.numbers = @list_spots(edit room)
+  every_place
 }
 
 // Returns how many patches there are.
@@ -110,7 +127,8 @@ fn Grouper.merge_cycles(edit self, patch_count: Size) -> Size {
 
 const lane_numbers = lanes(x => u16(x))
 
-simd fn Grouper.mark_spots(edit self, edit room: Room) {
+// Returns the sides along which a spot's group has changed.
+simd fn Grouper.mark_spots(edit self, edit room: Room) -> Places {
   @bits.clear()
   @bits.grow_by(room.tiers.size, zeros)
   for index, run in @patches.runs {
@@ -125,13 +143,21 @@ simd fn Grouper.mark_spots(edit self, edit room: Room) {
     })
   }
 
-  for tier, bits in @bits {
-    words = room.tiers[tier].words
-    room.tiers[tier].words = lanes(x => words[x] & move_bits | bits[x])
+  var sides: Places = 0
+  for z in 0..chunk_side {
+    for tier in room.starts[z]..room.starts[z + 1] {
+      before = room.tiers[tier].words
+      words = lanes(x => before[x] & move_bits | @bits[tier][x])
+      room.tiers[tier].words = words
+      sides |= sides_touching(bitmask_x16(x => words[x] != before[x]), z)
+    }
   }
+
+  sides
 }
 
-fn Grouper.list_spots(self, room: Room) -> List<[u32; chunk_side]> {
+fn Grouper.list_spots(self, edit room: Room) -> List<[u32; chunk_side]> {
+  for edit tier in room.tiers { tier.words = lanes(x => tier.words[x] & move_bits) }
   var numbers = List.filled(room.tiers.size, [u32(0); chunk_side])
   for index, run in @patches.runs {
     numbers[run.tier][run.first..run.last + 1].fill(@labels[index])

@@ -1,8 +1,7 @@
 import random
+import ./area { Area, Workshop }
 import ./geometry { Cell, ChunkKey }
 import ./links { Bounds }
-import ./moves { find_inner_moves }
-import ./survey { Survey }
 import ./terrain { Terrain }
 
 const origin = ChunkKey { x: 0, z: 0 }
@@ -21,11 +20,11 @@ fn dug(floors: [List<Int>]) -> Terrain {
 
 // Returns the groups, and each spot's group.
 fn group(terrain: Terrain, creature: Creature) -> (Groups, Map<Cell, u32>) {
-  var survey = Survey.new(), grouper = Grouper.new(), of_spot = Map<Cell, u32>()
-  survey.run(terrain, creature, origin, 0, 16)
-  var room = Room(survey, terrain.height)
-  find_inner_moves(edit room, creature)
-  groups = grouper.group(edit room, creature)
+  var area = Area { stale_low: 0, stale_high: 16 }
+  var workshop = Workshop {}
+  var of_spot = Map<Cell, u32>()
+  area.rebuild(terrain, origin, creature, edit workshop)
+  Area { room, groups, .. } = take area
   for column in 0..256 {
     for rank in 0..room.depth(column / 16) {
       span = room.span(column, rank) else break
@@ -43,7 +42,7 @@ test "a ledge that can't be climbed divides two groups" {
   (groups, of_spot) = group(dug([[3, 3, 1, 1]]), person)
   [top, _, bottom, _] = of_spot.values() else panic("each column has a spot")
   expect groups.count == 2 and of_spot.values() == [top, top, bottom, bottom]
-  expect groups.exits.map(exit => (exit.group(), exit.other(), exit.ends))
+  expect groups.exits.map(exit => (exit.group(), exit.link().to, exit.link().ends))
     == [(top, bottom, Bounds { low_x: 2, high_x: 2, low_z: 0, high_z: 0 })]
 }
 

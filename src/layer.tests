@@ -1,31 +1,34 @@
 import random { Rng }
 import ./links { Bounds }
+import ./room { Tier }
 
 // Hills whose steps are of every kind: level, two-way, one-way and impassable.
 fn load_hills(edit terrain: Terrain, edit layer: Layer, key: ChunkKey, edit rng: Rng) {
   var slab = [u64(0); 256]
   for edit word in slab { word = (u64(1) << rng.between(1, 6)) - 1 }
   terrain.load(key, [slab])
-  layer.invalidate(terrain, 16 * key.x, 16 * key.z)
+  layer.load(terrain, key)
 }
 
 // Names a link by the chunk and the group at each end.
 type Ends = (ChunkKey, u32, ChunkKey, u32)
 
-fn Layer.group_under(self, cell: Cell) -> u32 {
-  @group_of(@find(cell) else panic("not a spot")).group
+fn Layer.group_under(self, terrain: Terrain, cell: Cell) -> u32 {
+  spot = @find(terrain, cell) else panic("not a spot")
+  @node_of(spot) - @areas[spot.area].first_node
 }
 
 // Finds the links by trying every step from every spot.
-fn Layer.plain_links(self) -> Map<Ends, Bounds> {
+fn Layer.plain_links(self, terrain: Terrain) -> Map<Ends, Bounds> {
   var far_ends = Map<Ends, List<(i8, i8)>>()
-  for key, _ in @areas {
+  for key, _ in terrain.chunks {
     for column in 0..256 {
       corner = key.cell(column, 0)
-      for from in @spots_in_column(corner.x, corner.z) {
-        for to in @steps_from(from) {
+      for from in @spots_in_column(terrain, corner.x, corner.z) {
+        for to in @steps_from(terrain, from) {
           home = chunk_of(from.x, from.z)
-          ends = (home, @group_under(from), chunk_of(to.x, to.z), @group_under(to))
+          ends =
+            (home, @group_under(terrain, from), chunk_of(to.x, to.z), @group_under(terrain, to))
           if ends.0 == ends.2 and ends.1 == ends.3 { continue }
           far_ends.get_or_insert(ends, []).push((i8(to.x - 16 * home.x), i8(to.z - 16 * home.z)))
         }
@@ -40,13 +43,16 @@ fn Layer.plain_links(self) -> Map<Ends, Bounds> {
   }))
 }
 
-fn Layer.stored_links(self) -> Map<Ends, Bounds> {
+fn Layer.stored_links(self, terrain: Terrain) -> Map<Ends, Bounds> {
   var stored = Map<Ends, Bounds>()
-  for key, area in @areas {
+  for position, area in @areas {
+    key = terrain.chunks.key_at(position)
     for group in 0..area.groups.count {
       for link in @network.links(area.first_node + u32(group)) {
-        there = @group_at(link.to)
-        stored[(key, u32(group), @areas.key_at(there.area), there.group)] = link.ends
+        there = @network.nodes[link.to].area
+        stored[
+          (key, u32(group), terrain.chunks.key_at(there), link.to - @areas[there].first_node)
+        ] = link.ends
       }
     }
   }
@@ -63,13 +69,53 @@ test "the links are exactly the steps between groups, as chunks come and go" (se
       key = ChunkKey { x: rng.between(-1, 1), z: rng.between(-1, 0) }
       if rng.chance(0.7) {
         load_hills(edit terrain, edit layer, key, edit rng)
-      } else if terrain.unload(key) {
-        layer.remove(key)
-        layer.invalidate(terrain, 16 * key.x, 16 * key.z)
+      } else if terrain.unload(key) is some(position) {
+        layer.unload(terrain, key, position)
       }
     }
 
     _ = layer.refresh(terrain)
-    expect layer.stored_links() == layer.plain_links()
+    expect layer.stored_links(terrain) == layer.plain_links(terrain)
+  }
+}
+
+// Everything that an answer could depend on, apart from which nodes the areas were given.
+fn Layer.contents(self, terrain: Terrain) -> (List<List<Tier>>, List<(Ends, Bounds)>) {
+  (@areas.map(area => area.room.tiers), @stored_links(terrain).into_list())
+}
+
+test "after any edits, a layer is as it would be if it were built afresh" (seed: u64) {
+  var rng = random.new(seed), terrain = Terrain.new(12)
+  creature = Creature {
+    width: rng.between(1, 3),
+    height: rng.between(1, 2),
+    max_jump: rng.between(1, 3),
+    max_drop: 3,
+  }
+
+  var layer = Layer(terrain, creature)
+  for column in 0..4 {
+    key = ChunkKey { x: column % 2 - 1, z: column / 2 - 1 }
+    terrain.load(key, [[u64(0b1111); 256]])
+    layer.load(terrain, key)
+  }
+
+  // The edits pile up near the corner where the chunks meet, as towers, pits and shelves.
+  for _ in 0..25 {
+    for _ in 0..rng.between(1, 3) {
+      x = rng.between(-3, 2)
+      z = rng.between(-3, 2)
+      bottom = rng.below(9)
+      is_solid = rng.chance(0.5)
+      for y in bottom..bottom + rng.between(1, 3) {
+        cell = Cell(x, y, z)
+        if terrain.set_solid(cell, is_solid) { layer.invalidate(terrain, cell, lines: 1) }
+      }
+    }
+
+    _ = layer.refresh(terrain)
+    var fresh = Layer(terrain, creature)
+    _ = fresh.refresh(terrain)
+    expect layer.contents(terrain) == fresh.contents(terrain)
   }
 }

@@ -3,7 +3,7 @@
 // A spot's word has four bits for each Side. Three of them are its move to that side, and the
 // fourth is left for its group.
 import ./geometry { Column, Side, chunk_side, column_beside }
-import ./lanes { Lane, Lanes, from_east, from_west, lanes, zeros }
+import ./lanes { Lane, Lanes, from_east, from_west, is_zero, lanes, zeros }
 import ./movement { Creature }
 import ./room { Room }
 import ./survey { Spans }
@@ -46,9 +46,11 @@ pub inline fn each_landing(
   for landing in first..end { visit(landing) }
 }
 
-// Finds the moves that stay inside the chunk, in a room that has none yet.
-pub simd fn find_inner_moves(edit room: Room, creature: Creature) {
-  for z in 0..chunk_side {
+// Finds the moves that stay inside the chunk, from the lines low..high. It returns false if they
+// all lead to the same ranks as before.
+pub simd fn find_inner_moves(edit room: Room, low: Lane, high: Int, creature: Creature) -> Bool {
+  var news = zeros
+  for z in low..high {
     first = Int(room.starts[z])
     depth = room.depth(z)
     north_depth = if z > 0 { room.depth(z - 1) } else { 0 }
@@ -71,11 +73,18 @@ pub simd fn find_inner_moves(edit room: Room, creature: Creature) {
       south =
         moves_onto(here, rank, creature, south_depth, other => room.spans(first + depth + other))
       inner = inner_bits(z)
-      room.tiers[first + rank].words =
-        lanes(x => (west[x] | east[x] <<% 4 | north[x] <<% 8 | south[x] <<% 12) & inner[x])
+      moves = lanes(x => (west[x] | east[x] <<% 4 | north[x] <<% 8 | south[x] <<% 12) & inner[x])
+      words = room.tiers[first + rank].words
+      room.tiers[first + rank].words = lanes(x => words[x] & ~inner[x] | moves[x])
+      news = lanes(x => news[x] | (words[x] & inner[x] ^ moves[x]) | unusual_bits(moves[x]))
     }
   }
+
+  not is_zero(news)
 }
+
+// This isn't 0 if any of a word's moves is unusual.
+pub inline fn unusual_bits(word: u16) -> u16 { word & word >> 1 & 0x2222 }
 
 // The bits of a line's words that are moves within the chunk.
 inline fn inner_bits(z: Lane) -> Lanes {

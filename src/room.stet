@@ -1,7 +1,9 @@
 // A creature's standing room in one chunk. A spot is named by its column and its rank, which counts
 // the spots under it in that column.
+import masks { bitmask_x16 }
 import ./geometry { Column, Extent, chunk_side }
-import ./lanes { Lane, Lanes, lanes }
+import ./lanes { Lane, Lanes, lanes, zeros }
+import ./links { Places, every_place, inside, place_bit, sides_touching }
 import ./movement { Creature }
 import ./survey { Spans, Survey }
 
@@ -24,22 +26,62 @@ pub type Room {
 
 pub fn Room.empty() -> Room { Room {} }
 
-// The survey has to be of the whole chunk.
-pub simd fn Room.new(survey: Survey, world_height: Extent) -> Room {
-  var room = Room {}
-  for z in 0..chunk_side {
-    room.starts[z + 1] = room.starts[z] + u32(survey.line(z).size)
+// Takes the lines low..high from a survey of them, and keeps the words of the tiers that stay. It
+// returns the sides along which a spot has changed, and also `inside` if one has come or gone.
+pub simd fn Room.update(
+  edit self,
+  survey: Survey,
+  low: Lane,
+  high: Int,
+  world_height: Extent,
+) -> Places {
+  var changed: Places = 0
+  for z in low..high {
+    if survey.line(z).size != @depth(z) { changed = every_place }
   }
 
-  room.tiers.reserve_exact(room.starts[chunk_side])
-  for z in 0..chunk_side {
-    for spans in survey.line(z) {
-      room.tiers.push(Tier { low: bytes_of(spans, 0), words: [0; chunk_side] })
-      if world_height > 256 { room.high.push(bytes_of(spans, 8)) }
+  if changed != 0 { @resize(survey, low, high, world_height > 256) }
+  for z in low..high {
+    for rank, spans in survey.line(z) {
+      tier = @starts[z] + rank
+      before = @spans(tier)
+      moved =
+        bitmask_x16(x => (before.floors[x] != spans.floors[x]) | (before.tops[x] != spans.tops[x]))
+      came_or_went = bitmask_x16(x => (before.tops[x] == 0) != (spans.tops[x] == 0))
+      changed |= sides_touching(moved, z) | if came_or_went == 0 { 0 } else { place_bit(inside) }
+      @tiers[tier].low = bytes_of(spans, 0)
+      if not @high.is_empty() { @high[tier] = bytes_of(spans, 8) }
     }
   }
 
-  room
+  changed
+}
+
+const no_bytes = Bytes { floors: [0; chunk_side], tops: [0; chunk_side] }
+
+// Gives the lines low..high as many blank tiers as the survey found.
+fn Room.resize(edit self, survey: Survey, low: Lane, high: Int, is_tall: Bool) {
+  before = @starts
+  for z in low..chunk_side {
+    depth = if z < high { u32(survey.line(z).size) } else { before[z + 1] - before[z] }
+    @starts[z + 1] = @starts[z] + depth
+  }
+
+  count = @starts[high] - @starts[low]
+  @tiers = spliced(@tiers, before[low], before[high], count, Tier { low: no_bytes, words: zeros })
+  if is_tall {
+    @high = spliced(@high, before[low], before[high], count, no_bytes)
+  }
+}
+
+// Replaces items[start..end] by some blanks, in a list with no capacity to spare.
+inline fn spliced<T: Plain>(items: [T], start: Size, end: Size, count: Size, blank: T) -> List<T> {
+  var all = List<T>()
+  all.reserve_exact(items.size - (end - start) + count)
+  all.extend(items[..start])
+  all.grow_by(count, blank)
+  all.extend(items[end..])
+  all
 }
 
 inline fn bytes_of(spans: Spans, shift: Lane) -> Bytes {
@@ -97,8 +139,6 @@ inline fn Room.count_low(self, column: Column, is_low: fn(Span) -> Bool) -> Int 
 
   low
 }
-
-pub fn Room.count(self, column: Column) -> Int { @count_low(column, _ => true) }
 
 // Returns the rank of the spot at a level, if there's one.
 pub inline fn Room.find(self, column: Column, level: Int) -> Int? {

@@ -7,7 +7,9 @@ const origin = ChunkKey { x: 0, z: 0 }
 fn room_of(terrain: Terrain, creature: Creature) -> Room {
   var survey = Survey.new()
   survey.run(terrain, creature, origin, 0, 16)
-  Room(survey, terrain.height)
+  var room = Room.empty()
+  _ = room.update(survey, 0, 16, terrain.height)
+  room
 }
 
 fn spans_in(room: Room, column: Column) -> List<Span> {

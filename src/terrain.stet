@@ -94,8 +94,12 @@ fn Chunk.include(edit self, band: Size) {
   self = Chunk { first, bands }
 }
 
-// Returns false if the chunk wasn't loaded.
-pub fn Terrain.unload(edit self, key: ChunkKey) -> Bool { @chunks.swap_remove(key) is not none }
+// Returns the position that the chunk had, if it was loaded. The last chunk moves there.
+pub fn Terrain.unload(edit self, key: ChunkKey) -> u32? {
+  position = try @chunks.position(key)
+  @chunks.swap_remove(key)
+  u32(position)
+}
 
 // Returns none for a cell that's outside the loaded world.
 pub fn Terrain.is_solid(self, cell: Cell) -> Bool? {

@@ -1,0 +1,93 @@
+// What's been worked out for one kind of creature in one chunk. A rebuild redoes only the lines
+// that edits have touched, and goes on to groups and links only if those could have changed.
+import ./geometry { ChunkKey, Column, Side, chunk_side, column_beside }
+import ./groups { Grouper, Groups }
+import ./links { Exit, Places, add_step, inside, place_bit }
+import ./movement { Creature }
+import ./moves { each_landing, find_border_moves, find_inner_moves }
+import ./room { Room }
+import ./survey { Survey }
+import ./terrain { Terrain }
+
+// Stands for a neighbor that isn't loaded.
+pub const nowhere: u32 = 0xffff_ffff
+
+// An area has its chunk's position in the terrain's map, and `nearby` has that of the one on each
+// Side. The lines stale_low..stale_high are out of date. `changed` has the places that the last
+// rebuild affected, and `unlinked` has those whose moves and links have to be found again.
+pub data Area {
+  room: Room = Room.empty(),
+  groups: Groups = Groups.empty(),
+  nearby: [u32; 4] = [nowhere; 4],
+  first_node: u32 = 0,
+  node_count: u32 = 0,
+  stale_low: u8 = chunk_side,
+  stale_high: u8 = 0,
+  changed: Places = 0,
+  unlinked: Places = 0,
+}
+
+// Scratch space, which is kept from chunk to chunk.
+pub data Workshop { survey: Survey = Survey.new(), grouper: Grouper = Grouper.new() }
+
+pub inline fn Area.is_stale(self) -> Bool { @stale_high != 0 }
+
+pub inline fn Area.group_of(self, column: Column, rank: Int) -> u32 {
+  @groups.of(@room, @room.tier_of(column, rank), column % chunk_side)
+}
+
+// Brings the spots and the groups of a stale area up to date.
+pub fn Area.rebuild(
+  edit self,
+  terrain: Terrain,
+  key: ChunkKey,
+  creature: Creature,
+  edit workshop: Workshop,
+) {
+  low = Int(replace(edit @stale_low, chunk_side))
+  high = Int(replace(edit @stale_high, 0))
+  workshop.survey.run(terrain, creature, key, low, high)
+  @changed = @room.update(workshop.survey, low, high, terrain.height)
+  has_new_moves = find_inner_moves(edit @room, max(low - 1, 0), min(high + 1, chunk_side), creature)
+  if has_new_moves or @changed & place_bit(inside) != 0 {
+    sides = @changed & ~place_bit(inside)
+    @changed = sides | workshop.grouper.regroup(edit @groups, edit @room, creature)
+  }
+}
+
+// Finds the moves across each unlinked side, and lists the exits to each unlinked place. `areas`
+// has to have the neighbors, but needn't have this one.
+pub fn Area.link(edit self, areas: [Area], creature: Creature, edit exits: List<Exit>) {
+  for place, side in Side.all {
+    if @unlinked & place_bit(place) == 0 { continue }
+    if @nearby[place] == nowhere {
+      find_border_moves(edit @room, Room.empty(), side, creature)
+    } else {
+      find_border_moves(edit @room, areas[@nearby[place]].room, side, creature)
+      @add_exits(areas[@nearby[place]], side, creature, edit exits)
+    }
+  }
+
+  if @unlinked & place_bit(inside) != 0 {
+    for exit in @groups.exits { exits.push(exit.offset_by(@first_node)) }
+  }
+}
+
+// It goes along the border once for each rank, since those steps mostly belong to the same exit.
+fn Area.add_exits(self, there: Area, side: Side, creature: Creature, edit exits: List<Exit>) {
+  var rank = 0, depth = 1
+  while rank < depth {
+    for along in 0..chunk_side {
+      column = side.border_column(along)
+      depth = max(depth, @room.depth(column / chunk_side))
+      if rank >= @room.depth(column / chunk_side) { continue }
+      (next_column, _) = column_beside(column, side)
+      each_landing(@room, there.room, column, rank, side, creature, landing => {
+        node = there.first_node + there.group_of(next_column, landing)
+        add_step(edit exits, @group_of(column, rank), Int(side), node, next_column)
+      })
+    }
+
+    rank += 1
+  }
+}
