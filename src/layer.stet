@@ -197,10 +197,3 @@ pub inline fn Layer.each_step(self, from: Spot, side: Side, visit: fn(Spot)) {
     visit(Spot { area, column: u8(column), rank: u16(rank) })
   })
 }
-
-// Numbers the spots of an area.
-pub inline fn Layer.number_of(self, spot: Spot) -> u32 {
-  u32(
-    chunk_side * @areas[spot.area].room.tier_of(spot.column, spot.rank) + spot.column % chunk_side
-  )
-}

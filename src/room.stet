@@ -94,6 +94,13 @@ inline fn bytes_of(spans: Spans, shift: Lane) -> Bytes {
 // The most spots that a column of this line has.
 pub inline fn Room.depth(self, z: Lane) -> Int { Int(@starts[z + 1]) - Int(@starts[z]) }
 
+// The most spots that any column has.
+pub fn Room.deepest(self) -> Size {
+  var most: u32 = 0
+  for z in 0..chunk_side { most = max(most, @starts[z + 1] - @starts[z]) }
+  most
+}
+
 pub inline fn Room.tier_of(self, column: Column, rank: Int) -> Int {
   Int(@starts[column / chunk_side]) + rank
 }
