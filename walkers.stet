@@ -3,6 +3,7 @@
 pub module
 
 import ./src/corridor { CorridorSearch }
+import ./src/faults
 import ./src/geometry { ChunkKey, chunk_columns }
 import ./src/layer { Layer }
 import ./src/movement
@@ -134,9 +135,10 @@ pub fn World.can_stand(self, creature: Creature, spot: Cell) -> Bool {
 // Checks a route against the world as it is now. It returns the first spot that the creature can't
 // stand on or can't reach from the one before, or none if the whole route is good.
 pub fn World.first_fault(self, creature: Creature, route: [Cell]) -> Fault? {
-  claim rules.is_first_fault(@terrain, creature, route, result)
+  tested claim result == movement.first_fault(@terrain, creature, route)
 
-  movement.first_fault(@terrain, creature, route)
+  layer = @layers.get(creature) else return movement.first_fault(@terrain, creature, route)
+  faults.first_fault(@terrain, layer, route)
 }
 
 // Returns the spots at (x, z) where the creature can stand, lowest first.

@@ -23,14 +23,27 @@ pub inline fn Creature.can_rise(self, rise: Int) -> Bool { -@max_drop <= rise <=
 pub fn first_fault(terrain: Terrain, creature: Creature, route: [Cell]) -> Fault? {
   claim is_first_fault(terrain, creature, route, result)
 
-  for index, spot in route {
-    if standing_fault(terrain, creature, spot) is some(reason) { return Fault { index, reason } }
-    if index > 0 and step_fault(terrain, creature, route[index - 1], spot) is some(reason) {
-      return Fault { index, reason }
-    }
+  for index in 0..route.size {
+    if fault_at(terrain, creature, route, index) is some(reason) { return Fault { index, reason } }
   }
 
   none
+}
+
+// Checks one spot of a route, and the step to it. The creature has to be able to stand at the spot
+// before.
+pub fn fault_at(terrain: Terrain, creature: Creature, route: [Cell], index: Size) -> FaultReason? {
+  require index < route.size
+  claim if index == 0 or can_stand(terrain, creature, route[index - 1]) {
+    (result is none) == can_get_to(terrain, creature, route, index)
+  }
+
+  if standing_fault(terrain, creature, route[index]) is some(reason) { return reason }
+  if index == 0 {
+    none
+  } else {
+    step_fault(terrain, creature, route[index - 1], route[index])
+  }
 }
 
 pub fn standing_fault(terrain: Terrain, creature: Creature, spot: Cell) -> FaultReason? {
@@ -43,8 +56,9 @@ pub fn standing_fault(terrain: Terrain, creature: Creature, spot: Cell) -> Fault
 // The creature has to be able to stand at both ends. It moves sideways at the higher of the two
 // levels, so the lower end needs room all the way up to that, whether it's a jump or a drop.
 fn step_fault(terrain: Terrain, creature: Creature, from: Cell, to: Cell) -> FaultReason? {
-  proved require can_stand(terrain, creature, from), can_stand(terrain, creature, to)
-  claim (result is none) == can_step(terrain, creature, from, to)
+  claim if can_stand(terrain, creature, from) and can_stand(terrain, creature, to) {
+    (result is none) == can_step(terrain, creature, from, to)
+  }
 
   is_beside = (to.x - from.x).abs() + (to.z - from.z).abs() == 1
   if not is_beside or not creature.can_rise(to.y - from.y) { return :out_of_reach }

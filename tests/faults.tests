@@ -1,4 +1,4 @@
-import random
+import random { Rng }
 import walkers { Cell, Creature, Fault, World }
 import ./model { directions }
 import ./scenes { Scene, person, random_creature, side_view }
@@ -11,10 +11,17 @@ const stairs = """
   ####
   """
 
+// Runs a test with the creature prepared, and without.
+fn staircase(depth: Int = 1, creature: Creature = person) -> World {
+  var world = side_view(stairs, depth: depth)
+  if each(false, true) { world.prepare(creature) }
+  world
+}
+
 const climb = [Cell(0, 1, 0), Cell(1, 1, 0), Cell(2, 2, 0), Cell(3, 2, 0)]
 
 test "a block on a route flags it, until it's dug out again" {
-  var world = side_view(stairs)
+  var world = staircase()
   cell = each(Cell(3, 2, 0), Cell(3, 3, 0))
   world.set_solid(cell, true)
   expect world.first_fault(person, climb) == Fault { index: 3, reason: :blocked }
@@ -23,7 +30,7 @@ test "a block on a route flags it, until it's dug out again" {
 }
 
 test "a block in the headroom flags a jump and a drop, though both ends have standing room" {
-  var world = side_view(stairs)
+  var world = staircase()
   world.set_solid(Cell(1, 3, 0), true)
   expect climb.all(spot => world.can_stand(person, spot))
   expect world.first_fault(person, climb) == Fault { index: 2, reason: :blocked }
@@ -31,13 +38,13 @@ test "a block in the headroom flags a jump and a drop, though both ends have sta
 }
 
 test "a block that the body never touches flags nothing" {
-  var world = side_view(stairs)
+  var world = staircase()
   world.set_solid(each(Cell(0, 3, 0), Cell(1, 4, 0), Cell(2, 4, 0)), true)
   expect world.first_fault(person, climb) is none
 }
 
 test "digging away the floor flags a route, and so does unloading it" {
-  var world = side_view(stairs)
+  var world = staircase()
   world.set_solid(Cell(1, 0, 0), false)
   expect world.first_fault(person, climb) == Fault { index: 1, reason: :no_floor }
   world.unload(0, 0)
@@ -45,7 +52,7 @@ test "digging away the floor flags a route, and so does unloading it" {
 }
 
 test "a step that's too long or too high is flagged" {
-  world = side_view(stairs)
+  world = staircase()
   too_far = Fault { index: 1, reason: :out_of_reach }
   expect world.first_fault(person, [climb[0], climb[2]]) == too_far
   expect world.first_fault(person, [climb[0], climb[0]]) == too_far
@@ -56,7 +63,8 @@ test "a step that's too long or too high is flagged" {
 test "a spot at the limits of an Int is only outside the world" {
   far = each(Int.min_value(), Int.max_value())
   spot = each(Cell(far, 1, 0), Cell(0, far, 0), Cell(0, 1, far))
-  fault = side_view(stairs, depth: 2).first_fault(Creature { ..person, width: 2 }, [climb[0], spot])
+  wide = Creature { ..person, width: 2 }
+  fault = staircase(depth: 2, creature: wide).first_fault(wide, [climb[0], spot])
   expect fault == Fault { index: 1, reason: :blocked }
 }
 
@@ -87,4 +95,40 @@ test "standing and stepping agree with the model" (seed: u64) {
       }
     }
   }
+}
+
+// A world that has prepared a creature checks its routes by other means, unless edits are in the
+// way.
+test "a route has the same fault whether or not its creature was prepared" (seed: u64) {
+  var rng = random.new(seed)
+  var scene = if rng.chance(0.2) { Scene.tower(edit rng) } else { Scene(edit rng, radius: 3) }
+  creature = random_creature(edit rng)
+  for _ in 0..4 {
+    spots = scene.model.spots(creature)
+    routes = List.filled_by(if spots.is_empty() { 0 } else { 8 }, _ => {
+      wander(edit scene.world, creature, spots[rng.below(spots.size)], edit rng)
+    })
+
+    for _ in 0..rng.below(3) { scene.change(edit rng) }
+    if rng.chance(0.5) { scene.world.prepare(creature) }
+    var unprepared = copy scene.world
+    unprepared.forget(creature)
+    for route in routes {
+      expect scene.world.first_fault(creature, route) == unprepared.first_fault(creature, route)
+    }
+  }
+}
+
+// Takes steps at random, and now and then misplaces one.
+fn wander(edit world: World, creature: Creature, from: Cell, edit rng: Rng) -> List<Cell> {
+  var route: List<Cell> = [from]
+  while route.size < 20
+      and rng.choice(world.steps_from(creature, route[route.size - 1])) is some(next) {
+    slip = if rng.chance(0.05) { 1 } else { 0 }
+    x = next.x + slip * rng.between(-2, 2)
+    z = next.z + slip * rng.between(-2, 2)
+    route.push(Cell(x, next.y + slip * [0, 1, -1, 256][rng.below(4)], z))
+  }
+
+  route
 }
