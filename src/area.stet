@@ -16,15 +16,15 @@ pub const nowhere: u32 = 0xffff_ffff
 // Side. The lines stale_low..stale_high are out of date. `changed` has the places that the last
 // rebuild affected, and `unlinked` has those whose moves and links have to be found again.
 pub data Area {
-  room: Room = Room.empty(),
-  groups: Groups = Groups.empty(),
-  nearby: [u32; 4] = [nowhere; 4],
-  first_node: u32 = 0,
-  node_count: u32 = 0,
   stale_low: u8 = chunk_side,
   stale_high: u8 = 0,
   changed: Places = 0,
   unlinked: Places = 0,
+  nearby: [u32; 4] = [nowhere; 4],
+  first_node: u32 = 0,
+  node_count: u32 = 0,
+  room: Room = Room.empty(),
+  groups: Groups = Groups.empty(),
 }
 
 // Scratch space, which is kept from chunk to chunk.

@@ -67,7 +67,7 @@ simd fn Board.fill_tiles(edit self, areas: [Area]) {
     area = areas[@tiles[index].area]
     first = @tiles[index].first
     if @tiles.get(index + 1) is some(next) {
-      for tier in 0..areas[next.area].room.tiers.size { areas[next.area].room.tiers.prefetch(tier) }
+      for tier in 0..areas[next.area].room.words.size { areas[next.area].room.words.prefetch(tier) }
     }
 
     for side in Side.all {
@@ -110,7 +110,7 @@ const leaving: [Lanes; chunk_side] = arrays.filled_by(z => lanes(x => {
 inline fn fill_tile(edit words: [u16], edit stages: [u32], area: Area, stage_of_group: [u32]) {
   if stage_of_group.size > few_groups {
     each_tier(area, (tier, square, z) => {
-      put(edit words, square, area.room.tiers[tier].words, leaving[z])
+      put(edit words, square, area.room.words[tier], leaving[z])
       for x in 0..chunk_side {
         stages[square + x] = stage_of_group[area.groups.of(area.room, tier, x)]
       }
@@ -125,7 +125,7 @@ inline fn fill_tile(edit words: [u16], edit stages: [u32], area: Area, stage_of_
     if stage == 0 { continue }
     bits = group_bits(group)
     each_tier(area, (tier, square, z) => {
-      stored = area.room.tiers[tier].words
+      stored = area.room.words[tier]
       put(edit words, square, stored, leaving[z])
       edit line = stages[square..square + chunk_side]
       for x in 0..chunk_side {

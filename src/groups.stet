@@ -38,7 +38,7 @@ pub inline fn group_bits(group: Int) -> u16 {
 inline fn group_in(word: u16) -> Int { (((Int(word) & 0x8888) * 0x249) >> 12) & 15 }
 
 pub inline fn Groups.of(self, room: Room, tier: Int, x: Lane) -> u32 {
-  if @count <= few_groups { u32(group_in(room.tiers[tier].words[x])) } else { @numbers[tier][x] }
+  if @count <= few_groups { u32(group_in(room.words[tier][x])) } else { @numbers[tier][x] }
 }
 
 // Its lists are kept from chunk to chunk. `labels` has each run's patch, and later its group.
@@ -130,7 +130,7 @@ const lane_numbers = lanes(x => u16(x))
 // Returns the sides along which a spot's group has changed.
 simd fn Grouper.mark_spots(edit self, edit room: Room) -> Places {
   @bits.clear()
-  @bits.grow_by(room.tiers.size, zeros)
+  @bits.grow_by(room.words.size, zeros)
   for index, run in @patches.runs {
     bits = group_bits(@labels[index])
     others = @bits[run.tier]
@@ -146,9 +146,9 @@ simd fn Grouper.mark_spots(edit self, edit room: Room) -> Places {
   var sides: Places = 0
   for z in 0..chunk_side {
     for tier in room.starts[z]..room.starts[z + 1] {
-      before = room.tiers[tier].words
+      before = room.words[tier]
       words = lanes(x => before[x] & move_bits | @bits[tier][x])
-      room.tiers[tier].words = words
+      room.words[tier] = words
       sides |= sides_touching(bitmask_x16(x => words[x] != before[x]), z)
     }
   }
@@ -157,8 +157,8 @@ simd fn Grouper.mark_spots(edit self, edit room: Room) -> Places {
 }
 
 fn Grouper.list_spots(self, edit room: Room) -> List<[u32; chunk_side]> {
-  for edit tier in room.tiers { tier.words = lanes(x => tier.words[x] & move_bits) }
-  var numbers = List.filled(room.tiers.size, [u32(0); chunk_side])
+  for edit words in room.words { words = lanes(x => words[x] & move_bits) }
+  var numbers = List.filled(room.words.size, [u32(0); chunk_side])
   for index, run in @patches.runs {
     numbers[run.tier][run.first..run.last + 1].fill(@labels[index])
   }

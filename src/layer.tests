@@ -1,6 +1,6 @@
 import random { Rng }
 import ./links { Bounds }
-import ./room { Tier }
+import ./room { Room }
 
 // Hills whose steps are of every kind: level, two-way, one-way and impassable.
 fn load_hills(edit terrain: Terrain, edit layer: Layer, key: ChunkKey, edit rng: Rng) {
@@ -80,8 +80,8 @@ test "the links are exactly the steps between groups, as chunks come and go" (se
 }
 
 // Everything that an answer could depend on, apart from which nodes the areas were given.
-fn Layer.contents(self, terrain: Terrain) -> (List<List<Tier>>, List<(Ends, Bounds)>) {
-  (@areas.map(area => area.room.tiers), @stored_links(terrain).into_list())
+fn Layer.contents(self, terrain: Terrain) -> (List<Room>, List<(Ends, Bounds)>) {
+  (@areas.map(area => area.room), @stored_links(terrain).into_list())
 }
 
 test "after any edits, a layer is as it would be if it were built afresh" (seed: u64) {

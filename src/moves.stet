@@ -35,7 +35,7 @@ pub inline fn each_landing(
   creature: Creature,
   visit: fn(Int),
 ) {
-  move = move_in(here.tiers[here.tier_of(column, rank)].words[column % chunk_side], side)
+  move = move_in(here.words[here.tier_of(column, rank)][column % chunk_side], side)
   if move == blocked { return }
   var first = rank + move - level, end = first + 1
   if move == unusual {
@@ -74,8 +74,8 @@ pub simd fn find_inner_moves(edit room: Room, low: Lane, high: Int, creature: Cr
         moves_onto(here, rank, creature, south_depth, other => room.spans(first + depth + other))
       inner = inner_bits(z)
       moves = lanes(x => (west[x] | east[x] <<% 4 | north[x] <<% 8 | south[x] <<% 12) & inner[x])
-      words = room.tiers[first + rank].words
-      room.tiers[first + rank].words = lanes(x => words[x] & ~inner[x] | moves[x])
+      words = room.words[first + rank]
+      room.words[first + rank] = lanes(x => words[x] & ~inner[x] | moves[x])
       news = lanes(x => news[x] | (words[x] & inner[x] ^ moves[x]) | unusual_bits(moves[x]))
     }
   }
@@ -137,8 +137,8 @@ inline fn set_moves(
       align(there.spans(Int(there.starts[far_z]) + other))
     })
 
-    words = here.tiers[tier].words
-    here.tiers[tier].words =
+    words = here.words[tier]
+    here.words[tier] =
       lanes(x => words[x] & ~(chosen[x] <<% shift) | (moves[x] & chosen[x]) <<% shift)
   }
 }

@@ -54,7 +54,7 @@ pub simd fn Patches.find(edit self, room: Room, creature: Creature) {
 // The spots of a tier whose move to one side is, or isn't, a given one.
 inline fn with_move(room: Room, tier: Int, side: Side, move: u16) -> u16 {
   shift = 4 * Int(side)
-  bitmask_x16(x => room.tiers[tier].words[x] & (7 <<% shift) == move <<% shift)
+  bitmask_x16(x => room.words[tier][x] & (7 <<% shift) == move <<% shift)
 }
 
 // Visits the set bits of two masks, in one loop.
@@ -109,11 +109,10 @@ inline fn Patches.join_back(edit self, room: Room, z: Lane, rank: Int, creature:
 
   each_bit(west, north, (x, is_north) => {
     shift = 8 * Int(is_north)
-    move = Int(room.tiers[tier].words[x] >> shift) & 7
+    move = Int(room.words[tier][x] >> shift) & 7
     next_x = x - 1 + Int(is_north)
     next = (if is_north { north_start + rank } else { tier }) + move - level
-    if move != unusual
-        and Int(room.tiers[next].words[next_x] >> (shift + 4)) & 7 == 2 * level - move {
+    if move != unusual and Int(room.words[next][next_x] >> (shift + 4)) & 7 == 2 * level - move {
       @join(@run_at(tier, x), @run_at(next, next_x))
       bit = u32(1) << (next_x + chunk_side * Int(is_north))
       @cuts[next].east &= ~u16.wrap(bit)

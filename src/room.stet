@@ -13,18 +13,18 @@ pub data Span { floor: Int, top: Int }
 // One byte of each level in some Spans.
 pub data Bytes { floors: [u8; chunk_side], tops: [u8; chunk_side] }
 
-// The spots of one rank along one line, in 64 bytes. Each has a word for its moves and its group.
-pub data Tier { low: Bytes, words: Lanes }
-
-// Line z is tiers[starts[z]..starts[z + 1]], from the bottom up. Only a world whose levels don't
-// fit in a byte has high bytes, and then it has them for every tier.
+// A tier is the spots of one rank along one line, and line z has the tiers starts[z]..starts[z +
+// 1], from the bottom up. Each spot has a word for its moves and its group. `levels` has the low
+// bytes of every tier, and then their high bytes if the world's levels need those.
 pub type Room {
   pub readonly starts: [u32; chunk_side + 1] = [0; chunk_side + 1],
-  pub tiers: List<Tier> = [],
-  pub readonly high: List<Bytes> = [],
+  pub readonly levels: List<Bytes> = [],
+  pub words: List<Lanes> = [],
 }
 
 pub fn Room.empty() -> Room { Room {} }
+
+inline fn Room.is_tall(self) -> Bool { @levels.size > @words.size }
 
 // Takes the lines low..high from a survey of them, and keeps the words of the tiers that stay. It
 // returns the sides along which a spot has changed, and also `inside` if one has come or gone.
@@ -49,8 +49,8 @@ pub simd fn Room.update(
         bitmask_x16(x => (before.floors[x] != spans.floors[x]) | (before.tops[x] != spans.tops[x]))
       came_or_went = bitmask_x16(x => (before.tops[x] == 0) != (spans.tops[x] == 0))
       changed |= sides_touching(moved, z) | if came_or_went == 0 { 0 } else { place_bit(inside) }
-      @tiers[tier].low = bytes_of(spans, 0)
-      if not @high.is_empty() { @high[tier] = bytes_of(spans, 8) }
+      @levels[tier] = bytes_of(spans, 0)
+      if @is_tall() { @levels[@words.size + tier] = bytes_of(spans, 8) }
     }
   }
 
@@ -67,21 +67,33 @@ fn Room.resize(edit self, survey: Survey, low: Lane, high: Int, is_tall: Bool) {
     @starts[z + 1] = @starts[z] + depth
   }
 
-  count = @starts[high] - @starts[low]
-  @tiers = spliced(@tiers, before[low], before[high], count, Tier { low: no_bytes, words: zeros })
-  if is_tall {
-    @high = spliced(@high, before[low], before[high], count, no_bytes)
+  start = Int(before[low])
+  end = Int(before[high])
+  count = Int(@starts[high]) - start
+  var levels = List<Bytes>(), words = List<Lanes>()
+  halves = if is_tall { 2 } else { 1 }
+  levels.reserve_exact(halves * @starts[chunk_side])
+  for half in 0..halves {
+    splice(edit levels, @levels.chunk(half, @words.size), start, end, count, no_bytes)
   }
+
+  words.reserve_exact(@starts[chunk_side])
+  splice(edit words, @words, start, end, count, zeros)
+  (@levels, @words) = (levels, words)
 }
 
-// Replaces items[start..end] by some blanks, in a list with no capacity to spare.
-inline fn spliced<T: Plain>(items: [T], start: Size, end: Size, count: Size, blank: T) -> List<T> {
-  var all = List<T>()
-  all.reserve_exact(items.size - (end - start) + count)
+// Appends some items, with a number of blanks in place of those from start to end.
+inline fn splice<T: Plain>(
+  edit all: List<T>,
+  items: [T],
+  start: Size,
+  end: Size,
+  count: Size,
+  blank: T,
+) {
   all.extend(items[..start])
   all.grow_by(count, blank)
   all.extend(items[end..])
-  all
 }
 
 inline fn bytes_of(spans: Spans, shift: Lane) -> Bytes {
@@ -106,22 +118,23 @@ pub inline fn Room.tier_of(self, column: Column, rank: Int) -> Int {
 }
 
 pub inline fn Room.spans(self, tier: Int) -> Spans {
-  var floors = lanes(x => @tiers[tier].low.floors[x]), tops = lanes(x => @tiers[tier].low.tops[x])
-  if not @high.is_empty() {
-    floors = lanes(x => floors[x] | u16(@high[tier].floors[x]) << 8)
-    tops = lanes(x => tops[x] | u16(@high[tier].tops[x]) << 8)
+  var floors = lanes(x => @levels[tier].floors[x]), tops = lanes(x => @levels[tier].tops[x])
+  if @is_tall() {
+    floors = lanes(x => floors[x] | u16(@levels[@words.size + tier].floors[x]) << 8)
+    tops = lanes(x => tops[x] | u16(@levels[@words.size + tier].tops[x]) << 8)
   }
 
   Spans { floors, tops }
 }
 
 pub inline fn Room.floor(self, tier: Int, x: Lane) -> Int {
-  Int(@tiers[tier].low.floors[x])
-    + if @high.is_empty() { 0 } else { Int(@high[tier].floors[x]) << 8 }
+  Int(@levels[tier].floors[x])
+    + if not @is_tall() { 0 } else { Int(@levels[@words.size + tier].floors[x]) << 8 }
 }
 
-inline fn Room.top(self, tier: Int, x: Lane) -> Int {
-  Int(@tiers[tier].low.tops[x]) + if @high.is_empty() { 0 } else { Int(@high[tier].tops[x]) << 8 }
+pub inline fn Room.top(self, tier: Int, x: Lane) -> Int {
+  Int(@levels[tier].tops[x])
+    + if not @is_tall() { 0 } else { Int(@levels[@words.size + tier].tops[x]) << 8 }
 }
 
 // Returns none if the column has no spot of that rank.

@@ -84,12 +84,12 @@ test "the tallest world has a spot at its very top" {
   room = room_of(terrain, mouse)
   expect List.filled_by(256, column => spans_in(room, column)).flatten()
     == [Span { floor: 0xfffe, top: 0xfffe }]
-  expect room_of(terrain, Creature { ..mouse, height: 2 }).tiers.is_empty()
+  expect room_of(terrain, Creature { ..mouse, height: 2 }).words.is_empty()
 }
 
 test "the widest creature has no room in a small world" {
   var terrain = Terrain.new(8)
   terrain.load(origin, [[u64(1); 256]])
   widest = Creature { width: 0xffff, height: 1, max_jump: 1, max_drop: 1 }
-  expect room_of(terrain, widest).tiers.is_empty()
+  expect room_of(terrain, widest).words.is_empty()
 }
