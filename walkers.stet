@@ -166,7 +166,7 @@ pub fn World.route(edit self, creature: Creature, from: Cell, to: Cell) -> List<
   start = layer.find(@terrain, from) else fail :cannot_stand_at_start
   goal = layer.find(@terrain, to) else fail :cannot_stand_at_goal
   corridor = @corridors.find(layer, layer.node_of(start), from, layer.node_of(goal), to)
-  @steps.find(@terrain, layer, corridor else fail :unreachable, start, goal)
+  @steps.find(layer, corridor else fail :unreachable, start, goal, to)
 }
 
 // Whether there's a route. This is quicker than finding it, since it doesn't fill in the steps.

@@ -2,91 +2,215 @@
 // index.
 //
 // Each chunk is a tile, which has a plane of 256 squares for each rank. So the square of a spot is
-// its tile's first, plus 256 times its rank, plus its column. A square with no spot holds
-// leftovers, but no move leads there.
+// its tile's first, plus 256 times its rank, plus its column. No move leads to a square with no
+// spot.
+//
+// A group's words are copied in only when the search comes to it. By then they've had time to
+// arrive from memory, since they're asked for a few groups earlier.
 import arrays
 import ./area { Area, nowhere }
+import ./corridor { Stage }
 import ./geometry { Cell, Side, chunk_columns, chunk_side }
 import ./groups { few_groups, group_bits }
 import ./lanes { Lane, Lanes, lanes }
 import ./layer { Layer, Spot }
 import ./moves { level, most_change, move_bits }
-import ./terrain { Terrain }
 
-// On the board, the spare bit beside each move says whether it leaves the tile. A tile has an
-// offset for each side and each value of those four bits, which is 0 if the move leads nowhere.
-pub type Offsets = [i32; 64]
+// A square's word is one of these, or else has its spot's moves. The spare bit beside each of those
+// says whether it leaves the tile. A pending square has to be looked up in its area, as one with an
+// unusual move does.
+pub const pending: u16 = 0x7777
+pub const closed: u16 = 0x6666
 
-// `left` and `back` are how far the goal is from the chunk's low corner, along x and z.
-pub data Tile { offsets: Offsets, left: Int, back: Int, area: u32, first: u32 }
+// `left` and `back` are how far the goal is from the chunk's low corner, along x and z. `stages`
+// counts the chunk's groups that are in the corridor.
+pub data Tile {
+  left: Int,
+  back: Int,
+  area: u32,
+  first: u32,
+  end: u32,
+  stages: u32 = 0,
+  has_guide: Bool = false,
+}
 
-// A stage is a group's place in the corridor, from 1, and a square's is 0 if a search can't go
-// there. The lists are kept between searches, to save allocating them.
+// How to step from a tile's squares. There's an offset for each side and each value of its four
+// bits, which is 0 if the move leads nowhere. A column's order has 4 times the Side that faces the
+// goal along the longer axis, 64 times that along the shorter, and 1 if the shorter distance is 0.
+pub data Guide { offsets: [i32; 64], orders: [u8; chunk_columns] }
+
+// A group of the corridor, whose words are on the board if it's open.
+type Slot { tile: u32, node: u32, is_open: Bool = false }
+
+// A stage is a group's place in the corridor, from 1, and other nodes have 0. Each tile has the
+// guide with its index. The lists are kept between searches, to save allocating them.
 pub type Board {
-  pub readonly tiles: List<Tile> = [],
+  pub words: List<u16> = [],
   pub readonly tile_of_plane: List<u32> = [],
-  pub readonly words: List<u16> = [],
-  pub stages: List<u32> = [],
+  pub readonly guides: List<Guide> = [],
+  tiles: List<Tile> = [],
+  slots: List<Slot> = [],
   tile_of_area: List<u32> = [],
   stage_of_node: List<u32> = [],
 }
 
 pub fn Board.new() -> Board { Board {} }
 
-pub fn Board.lay_out(edit self, terrain: Terrain, layer: Layer, corridor: [u32], goal: Cell) {
+// Leaves every square pending.
+pub fn Board.lay_out(edit self, layer: Layer, corridor: [Stage], goal: Cell) {
+  for stage in corridor { layer.areas.prefetch(layer.network.nodes[stage.node].area) }
   for tile in @tiles { @tile_of_area[tile.area] = nowhere }
+  for slot in @slots { @stage_of_node[slot.node] = 0 }
   @tiles.clear()
+  @slots.clear()
   @tile_of_plane.clear()
   @tile_of_area.grow_to(layer.areas.size, nowhere)
   @stage_of_node.grow_to(layer.network.nodes.size, 0)
-  for index, node in corridor {
-    @stage_of_node[node] = u32(index + 1)
-    area = layer.network.nodes[node].area
-    if @tile_of_area[area] != nowhere { continue }
-    corner = terrain.chunks.key_at(area).cell(0, 0)
-    first = u32(chunk_columns * @tile_of_plane.size)
-    @tile_of_area[area] = u32(@tiles.size)
-    @tile_of_plane.grow_by(layer.areas[area].room.deepest(), u32(@tiles.size))
-    @tiles.push(Tile {
-      offsets: [0; 64],
-      left: goal.x - corner.x,
-      back: goal.z - corner.z,
-      area,
-      first,
-    })
-  }
-
-  @words.grow_to(chunk_columns * @tile_of_plane.size, 0)
-  @stages.grow_to(chunk_columns * @tile_of_plane.size, 0)
-  @fill_tiles(layer.areas)
-  for node in corridor { @stage_of_node[node] = 0 }
-}
-
-simd fn Board.fill_tiles(edit self, areas: [Area]) {
-  for index in 0..@tiles.size {
-    area = areas[@tiles[index].area]
-    first = @tiles[index].first
-    if @tiles.get(index + 1) is some(next) {
-      for tier in 0..areas[next.area].room.words.size { areas[next.area].room.words.prefetch(tier) }
+  for stage in corridor {
+    area = layer.network.nodes[stage.node].area
+    if @tile_of_area[area] == nowhere {
+      corner = stage.chunk.cell(0, 0)
+      first = u32(chunk_columns * @tile_of_plane.size)
+      @tile_of_area[area] = u32(@tiles.size)
+      @tile_of_plane.grow_by(layer.areas[area].room.deepest(), u32(@tiles.size))
+      end = u32(chunk_columns * @tile_of_plane.size)
+      @tiles.push(Tile { left: goal.x - corner.x, back: goal.z - corner.z, area, first, end })
     }
 
-    for side in Side.all {
-      beside = area.nearby[Int(side)]
-      other = if beside == nowhere { nowhere } else { @tile_of_area[beside] }
-      gap = if other == nowhere { none } else { some(i32(Int(@tiles[other].first) - Int(first))) }
-      set_offsets(edit @tiles[index].offsets, side, gap)
-    }
+    @tiles[@tile_of_area[area]].stages += 1
+    @slots.push(Slot { tile: @tile_of_area[area], node: stage.node })
+    @stage_of_node[stage.node] = u32(@slots.size)
+  }
 
-    stages = @stage_of_node[area.first_node..area.first_node + area.node_count]
-    fill_tile(edit @words[first..], edit @stages[first..], area, stages)
+  for stage in 1..=lead { @prefetch(layer.areas, stage) }
+  @guides.grow_to(@tiles.size, Guide { offsets: [0; 64], orders: [0; chunk_columns] })
+  @words.clear()
+  @words.grow_by(chunk_columns * @tile_of_plane.size, pending)
+}
+
+const lead = 2
+
+inline fn Board.prefetch(self, areas: [Area], stage: Int) {
+  slot = @slots.get(stage - 1) else return
+  words = areas[@tiles[slot.tile].area].room.words[..]
+  for tier in 0..min(words.size, 64) by 2 { words.prefetch(tier) }
+}
+
+pub inline fn Board.stage_of(self, node: u32) -> Int { @stage_of_node[node] }
+
+// Copies in a stage's words, and returns false if it doesn't. A chunk with many groups stays
+// pending, since each of them would take a pass over all of it.
+pub simd fn Board.open(edit self, areas: [Area], stage: Int) -> Bool {
+  slot = @slots[stage - 1]
+  tile = @tiles[slot.tile]
+  area = areas[tile.area]
+  if slot.is_open or area.node_count > few_groups { return false }
+  @slots[stage - 1].is_open = true
+  @prefetch(areas, stage + lead)
+  if not tile.has_guide { @make_guide(slot.tile, area) }
+
+  edit words = @words[tile.first..tile.end]
+  others = if tile.stages == 1 { closed } else { 0 }
+  paint(edit words, area, slot.node, others, (stored, z) => {
+    lanes(x => stored[x] & move_bits | leaving[z][x])
+  })
+
+  // There's no step toward the goal from its own column.
+  if 0 <= tile.left < chunk_side and 0 <= tile.back < chunk_side {
+    for square in chunk_side * tile.back + tile.left..words.size by chunk_columns {
+      if words[square] != closed { words[square] = pending }
+    }
+  }
+
+  true
+}
+
+// Closes a stage's squares, if it's open.
+pub simd fn Board.close(edit self, areas: [Area], stage: Int) {
+  slot = @slots[stage - 1]
+  tile = @tiles[slot.tile]
+  if not slot.is_open { return }
+  edit words = @words[tile.first..tile.end]
+  if tile.stages == 1 {
+    words.fill(closed)
+  } else {
+    paint(edit words, areas[tile.area], slot.node, 0, (_, _) => [closed; chunk_side])
   }
 }
 
-// The gap is from this tile's first square to that of the one beside it, if there's one.
-inline fn set_offsets(edit offsets: Offsets, side: Side, gap: i32?) {
+// For each line, the spare bits of the moves that leave the chunk.
+const leaving: [Lanes; chunk_side] = arrays.filled_by(z => lanes(x => {
+  last = chunk_side - 1
+  u16(Int(x == 0) << 3 | Int(x == last) << 7 | Int(z == 0) << 11 | Int(z == last) << 15)
+}))
+
+// Sets the squares of one group, from each tier's stored words and its line. It sets the tile's
+// other squares to `others`, unless that's 0.
+inline fn paint(
+  edit words: [u16],
+  area: Area,
+  node: u32,
+  others: u16,
+  word: fn(Lanes, Lane) -> Lanes,
+) {
+  bits = group_bits(node - area.first_node)
+  var z = 0, square = 0
+  for tier, stored in area.room.words {
+    while tier == area.room.starts[z + 1] {
+      z += 1
+      square = chunk_side * z
+    }
+
+    edit line = words[square..square + chunk_side]
+    painted = word(stored, z)
+    for x in 0..chunk_side {
+      line[x] = if stored[x] & ~move_bits == bits {
+        painted[x]
+      } else if others == 0 {
+        line[x]
+      } else {
+        others
+      }
+    }
+
+    square += chunk_columns
+  }
+}
+
+inline fn Board.make_guide(edit self, index: u32, area: Area) {
+  @tiles[index].has_guide = true
+  tile = @tiles[index]
+  edit guide = @guides[index]
+  for side in Side.all {
+    beside = area.nearby[Int(side)]
+    other = if beside == nowhere { nowhere } else { @tile_of_area[beside] }
+    gap = Int(@tiles[if other == nowhere { index } else { other }].first) - Int(tile.first)
+    set_offsets(edit guide.offsets, side, i32(gap))
+  }
+
+  // Only the signs matter, and which distance is longer, so they can be shortened to fit a byte.
+  excess = max(min(tile.left.abs(), tile.back.abs()) - 2 * chunk_side, 0)
+  left = i8((tile.left - tile.left.sign() * excess).clamp(-96, 96))
+  back = i8((tile.back - tile.back.sign() * excess).clamp(-96, 96))
+  for column in 0..chunk_columns {
+    dx = left -% column_x[column]
+    dz = back -% column_z[column]
+    along_x: u8 = if dx > 0 { 4 } else { 0 }
+    along_z: u8 = if dz > 0 { 12 } else { 8 }
+    is_x_longer = max(dx, 0 -% dx) > max(dz, 0 -% dz)
+    sides = if is_x_longer { along_x | along_z <<% 4 } else { along_z | along_x <<% 4 }
+    guide.orders[column] = sides | if (dx == 0) | (dz == 0) { 1 } else { 0 }
+  }
+}
+
+const column_x: [i8; chunk_columns] = arrays.filled_by(column => i8(column % chunk_side))
+const column_z: [i8; chunk_columns] = arrays.filled_by(column => i8(column / chunk_side))
+
+// The gap is from this tile's first square to that of the one beside it, or 0 if there's none.
+inline fn set_offsets(edit offsets: [i32; 64], side: Side, gap: i32) {
   step = i32(side.dx + chunk_side * side.dz)
-  across = (gap else 0) - (chunk_side - 1) * step
-  kept: i32 = if gap is none { 0 } else { -1 }
+  across = gap - (chunk_side - 1) * step
+  kept: i32 = if gap == 0 { 0 } else { -1 }
   for move in 0..8 {
     offsets[16 * Int(side) + move] = (rises[move] +% step) & is_usual[move]
   }
@@ -100,60 +224,6 @@ const rises: [i32; 8] = arrays.filled_by(move => i32(chunk_columns * (move - lev
 
 const is_usual: [i32; 8] =
   arrays.filled_by(move => i32(if (move - level).abs() <= most_change { -1 } else { 0 }))
-
-// For each line, the spare bits of the moves that leave the chunk.
-const leaving: [Lanes; chunk_side] = arrays.filled_by(z => lanes(x => {
-  last = chunk_side - 1
-  u16(Int(x == 0) << 3 | Int(x == last) << 7 | Int(z == 0) << 11 | Int(z == last) << 15)
-}))
-
-inline fn fill_tile(edit words: [u16], edit stages: [u32], area: Area, stage_of_group: [u32]) {
-  if stage_of_group.size > few_groups {
-    each_tier(area, (tier, square, z) => {
-      put(edit words, square, area.room.words[tier], leaving[z])
-      for x in 0..chunk_side {
-        stages[square + x] = stage_of_group[area.groups.of(area.room, tier, x)]
-      }
-    })
-
-    return
-  }
-
-  // There's nearly always just one group of the corridor in a chunk.
-  var kept: u32 = 0
-  for group, stage in stage_of_group {
-    if stage == 0 { continue }
-    bits = group_bits(group)
-    each_tier(area, (tier, square, z) => {
-      stored = area.room.words[tier]
-      put(edit words, square, stored, leaving[z])
-      edit line = stages[square..square + chunk_side]
-      for x in 0..chunk_side {
-        line[x] = if stored[x] & ~move_bits == bits { stage } else { line[x] & kept }
-      }
-    })
-
-    kept = u32.max_value()
-  }
-}
-
-inline fn put(edit words: [u16], square: Int, stored: Lanes, spare: Lanes) {
-  edit line = words[square..square + chunk_side]
-  for x in 0..chunk_side { line[x] = stored[x] & move_bits | spare[x] }
-}
-
-// Visits each tier, with its first square within the tile and its line.
-inline fn each_tier(area: Area, visit: fn(Int, Int, Lane)) {
-  var tier = 0
-  for z in 0..chunk_side {
-    var square = chunk_side * z
-    while tier < area.room.starts[z + 1] {
-      visit(tier, square, z)
-      tier += 1
-      square += chunk_columns
-    }
-  }
-}
 
 // Returns none if the spot's chunk isn't on the board.
 pub fn Board.square_of(self, spot: Spot) -> u32? {

@@ -1,8 +1,11 @@
 // The first half of a search, which finds a chain of groups from the start to the goal by A*.
 import ./catchment { Catchment }
-import ./geometry { Cell, chunk_side }
+import ./geometry { Cell, ChunkKey, chunk_of, chunk_side }
 import ./layer { Layer }
 import ./queue { Queue }
+
+// A group of a corridor.
+pub data Stage { node: u32, chunk: ChunkKey }
 
 // The best way into a group so far. A group can be as wide as its chunk, so distances are measured
 // from the column (x, z) where the creature would enter it. The parent is an index into the
@@ -26,7 +29,7 @@ pub type CorridorSearch {
 
 pub fn CorridorSearch.new() -> CorridorSearch { CorridorSearch {} }
 
-// Returns nodes that each have a link to the next, or none if there's no such chain.
+// Returns groups that each have a link to the next, or none if there's no such chain.
 pub fn CorridorSearch.find(
   edit self,
   layer: Layer,
@@ -34,7 +37,7 @@ pub fn CorridorSearch.find(
   from: Cell,
   goal: u32,
   to: Cell,
-) -> List<u32>? {
+) -> List<Stage>? {
   for entry in @entries[1..] { @marks[entry.node] = 0 }
   @marks.grow_to(layer.network.nodes.size, 0)
   @entries.truncate(1)
@@ -91,11 +94,12 @@ inline fn priority_of(cost: Int, left_x: Int, left_z: Int) -> Int {
   8 * (cost + left_x + left_z) + max(left_x, left_z)
 }
 
-fn CorridorSearch.chain_to(self, last: u32) -> List<u32> {
-  var mark = last, chain = List<u32>()
+fn CorridorSearch.chain_to(self, last: u32) -> List<Stage> {
+  var mark = last, chain = List<Stage>()
   while mark != 0 {
-    chain.push(@entries[mark].node)
-    mark = @entries[mark].parent
+    entry = @entries[mark]
+    chain.push(Stage { node: entry.node, chunk: chunk_of(entry.x, entry.z) })
+    mark = entry.parent
   }
 
   chain.reverse()

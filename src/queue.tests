@@ -1,3 +1,5 @@
+type Entry { priority: Int, item: u32 }
+
 fn is_sooner(a: Entry, b: Entry) -> Bool { a.priority < b.priority }
 
 test "items come out as they do from the standard heap, even on ties" (steps: List<u8>) {

@@ -3,11 +3,11 @@
 // Each step goes either one column toward the goal or one away, so the shortest route is the one
 // with the fewest steps away. That needs no heap. It follows steps toward the goal depth first, and
 // puts off the others until there are none of those left (Hadlock's algorithm).
-import ./board { Board, Tile }
-import ./geometry { Cell, Side, chunk_columns, chunk_side }
+import ./board { Board, Guide, closed }
+import ./corridor { Stage }
+import ./geometry { Cell, Side, chunk_side }
 import ./layer { Layer, Spot }
 import ./moves { unusual_bits }
-import ./terrain { Terrain }
 
 // A spot is dropped once the search is this many groups past it, so that an obstacle near the end
 // of a long corridor doesn't flood all of it. No route is lost, since the furthest group's spots
@@ -21,8 +21,8 @@ type Visit { square: u32, parent: u32 }
 // before it's known whether it counts, which saves a branch that's hard to predict.
 type Stack { visits: List<Visit> = [], size: Size = 0 }
 
-// A square is open if its stage is at least `oldest`, and visiting it sets its stage to 0. The
-// lists are kept between searches, to save allocating them.
+// Visiting a square closes it, and the stages before `oldest` have been dropped. The lists are kept
+// between searches, to save allocating them.
 pub type StepSearch {
   board: Board = Board.new(),
   trail: Stack = Stack {},
@@ -37,105 +37,110 @@ pub fn StepSearch.new() -> StepSearch { StepSearch {} }
 // The corridor has to lead from the start's node to the goal's.
 pub fn StepSearch.find(
   edit self,
-  terrain: Terrain,
   layer: Layer,
-  corridor: [u32],
+  corridor: [Stage],
   start: Spot,
   goal: Spot,
+  to: Cell,
 ) -> List<Cell> {
-  to = layer.cell_of(terrain, goal)
-  @board.lay_out(terrain, layer, corridor, to)
+  @board.lay_out(layer, corridor, to)
   (@trail.size, @toward.size, @away.size, @oldest) = (0, 0, 0, 1)
   @toward.push(@board.square_of(start) else panic("the corridor has the start"), 0)
   last = @board.square_of(goal) else panic("the corridor has the goal")
   loop {
-    if @toward.size == 0 { swap(edit @toward, edit @away) }
-    if @toward.size == 0 { panic("each group of a corridor leads to the next") }
-    square = @advance() else continue
-    if square == last { return @route(layer, to) }
-    @expand(layer, square)
+    visit = @advance() else {
+      if @away.size == 0 { panic("each group of a corridor leads to the next") }
+      swap(edit @toward, edit @away)
+      continue
+    }
+
+    stage = @board.stage_of(layer.node_of(@board.spot_at(visit.square)))
+    while @oldest + look_back < stage {
+      @board.close(layer.areas, @oldest)
+      @oldest += 1
+    }
+
+    if stage >= @oldest and @board.open(layer.areas, stage) {
+      @toward.push(visit.square, visit.parent)
+      continue
+    }
+
+    @board.words[visit.square] = closed
+    if stage < @oldest { continue }
+    @trail.push(visit.square, visit.parent)
+    if visit.square == last { return @route(layer, to) }
+    @expand(layer, visit.square)
   }
 }
 
-// How many visits `advance` makes before it looks at the room in the stacks again.
-const stint = 256
+// Visits squares until there's no step toward the goal left. If a square is pending or has an
+// unusual move, or a stack is full, it returns that visit instead of making it.
+simd fn StepSearch.advance(edit self) -> Visit? {
+  require @board.words.size < 1 << 32, @trail.visits.size < 1 << 32
 
-// Visits squares until there's no step toward the goal left, or for a stint. If it comes to a
-// square that has an unusual move or is in the goal's column, it returns that without queuing its
-// steps.
-simd fn StepSearch.advance(edit self) -> u32? {
-  @trail.make_room(stint)
-  @toward.make_room(2 * stint)
-  @away.make_room(3 * stint)
-  edit stages = @board.stages[..]
+  edit words = @board.words[..]
   edit trail = @trail.visits[..]
   edit toward = @toward.visits[..]
   edit away = @away.visits[..]
-  words = @board.words[..stages.size]
-  var visited = @trail.size, towards = @toward.size, aways = @away.size, oldest = @oldest
-  var stopped_at: u32? = none
-  end = visited + stint
-  while towards > 0 and visited < end {
+  var visited = @trail.size, towards = @toward.size, aways = @away.size
+  while towards > 0 {
     towards -= 1
     var square = Int(toward[towards].square), parent = toward[towards].parent
-    while stages[square] >= oldest {
-      oldest = max(oldest, Int(stages[square]) - look_back)
-      stages[square] = 0
-      trail[visited] = Visit { square: u32.wrap(square), parent }
+    var word = words[square]
+    while word != closed {
+      if unusual_bits(word) != 0
+          or visited >= trail.size
+          or towards >= toward.size
+          or aways > away.size - 3 {
+        (@trail.size, @toward.size, @away.size) = (visited, towards, aways)
+        return Visit { square: u32(square), parent }
+      }
+
+      words[square] = closed
+      trail[visited] = Visit { square: u32(square), parent }
       parent = u32(visited)
       visited += 1
 
-      word = words[square]
-      tile = @board.tiles[@board.tile_of_plane[square >> 8]]
-      dx = tile.left - (square & 15)
-      dz = tile.back - ((square >> 4) & 15)
-      if unusual_bits(word) != 0 or dx | dz == 0 {
-        stopped_at = u32.wrap(square)
-        break
-      }
+      guide = @board.guides[@board.tile_of_plane[square >> 8]]
+      order = Int(guide.orders[square & 255])
+      long = order & 12
+      short = (order >> 4) & 12
+      ahead = beside(guide, square, word, long)
+      sidestep = beside(guide, square, word, short)
+      aside = beside(guide, square, word, short ^ 4)
+      behind = beside(guide, square, word, long ^ 4)
 
-      // These are the sides that face the goal, along the shorter axis and the longer.
-      along_x = Int(dx > 0)
-      along_z = 2 + Int(dz > 0)
-      swapped = (along_x ^ along_z) & -Int(dx.abs() > dz.abs())
-      short = along_x ^ swapped
-      long = along_z ^ swapped
-
-      sidestep = beside(tile, square, word, short)
-      if (dx == 0) | (dz == 0) {
-        away[aways] = Visit { square: u32.wrap(sidestep), parent }
-        aways += Int(stages[sidestep] >= oldest)
+      // These loads come before the stores, or each would wait to learn where the last store went.
+      word = words[ahead]
+      has_sidestep = Int(words[sidestep] != closed)
+      has_aside = Int(words[aside] != closed)
+      has_behind = Int(words[behind] != closed)
+      if order & 1 == 0 {
+        toward[towards] = Visit { square: u32(sidestep), parent }
+        towards += has_sidestep
       } else {
-        toward[towards] = Visit { square: u32.wrap(sidestep), parent }
-        towards += Int(stages[sidestep] >= oldest)
+        away[aways] = Visit { square: u32(sidestep), parent }
+        aways += has_sidestep
       }
 
-      for side in [short ^ 1, long ^ 1] {
-        back = beside(tile, square, word, side)
-        away[aways] = Visit { square: u32.wrap(back), parent }
-        aways += Int(stages[back] >= oldest)
-      }
-
-      square = beside(tile, square, word, long)
-      if visited == end {
-        toward[towards] = Visit { square: u32.wrap(square), parent }
-        towards += 1
-        break
-      }
+      away[aways] = Visit { square: u32(aside), parent }
+      aways += has_aside
+      away[aways] = Visit { square: u32(behind), parent }
+      aways += has_behind
+      square = ahead
     }
-
-    if stopped_at is not none { break }
   }
 
-  (@trail.size, @toward.size, @away.size, @oldest) = (visited, towards, aways, oldest)
-  stopped_at
+  (@trail.size, @toward.size, @away.size) = (visited, 0, aways)
+  none
 }
 
-// Returns the square that a usual move leads to, which is the same square if it leads nowhere.
-inline fn beside(tile: Tile, square: Int, word: u16, side: Int) -> Int {
-  require 0 <= side < 4
+// Returns the square that a usual move leads to, which is the same square if it leads nowhere. The
+// shift is 4 times its Side.
+inline fn beside(guide: Guide, square: Int, word: u16, shift: Int) -> Int {
+  require 0 <= shift <= 12
 
-  square + tile.offsets[16 * side + ((Int(word) >> (4 * side)) & 15)]
+  square + guide.offsets[4 * shift + ((Int(word) >> shift) & 15)]
 }
 
 // Queues the steps from the last square of the trail, whatever its moves are. The last step to be
@@ -184,14 +189,12 @@ fn StepSearch.route(edit self, layer: Layer, to: Cell) -> List<Cell> {
   })
 }
 
-inline fn Stack.make_room(edit self, count: Size) {
-  if @visits.size < @size + count {
-    @visits.grow_to(@size + 2 * count, Visit { square: 0, parent: 0 })
+// This leaves room for `advance` to go on.
+inline fn Stack.push(edit self, square: u32, parent: u32) {
+  if @visits.size < @size + 8 {
+    @visits.grow_to(2 * @size + 64, Visit { square: 0, parent: 0 })
   }
-}
 
-fn Stack.push(edit self, square: u32, parent: u32) {
-  @make_room(1)
   @visits[@size] = Visit { square, parent }
   @size += 1
 }
