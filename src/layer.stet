@@ -1,7 +1,7 @@
 // What the world looks like to one kind of creature. It's kept up to date a chunk at a time.
 import ./area { Area, Workshop, nowhere }
 import ./geometry { Cell, ChunkKey, Side, chunk_of, chunk_side, column_beside, column_of }
-import ./links { Exit, Network, Places, every_place, place_bit }
+import ./links { Exit, Network, Places, every_place, merge, place_bit }
 import ./movement { Creature }
 import ./moves { each_landing }
 import ./terrain { Terrain }
@@ -103,20 +103,81 @@ fn Layer.spoil(edit self, position: Size, low: Int, high: Int) {
 pub fn Layer.refresh(edit self, terrain: Terrain) -> Size {
   if @stale.is_empty() and @unlinked.is_empty() { return 0 }
   stale = replace(edit @stale, Set()).keys()
-  for position in stale {
-    @areas[position].rebuild(terrain, terrain.chunks.key_at(position), @creature, edit @workshop)
+  if stale.size < max(least_shared, @areas.size / 64) {
+    for position in stale {
+      @areas[position].rebuild(terrain, terrain.chunks.key_at(position), @creature, edit @workshop)
+    }
+  } else {
+    @rebuild_together(terrain)
   }
 
   for position in stale { @settle(position) }
-  for position in replace(edit @unlinked, Set()) {
-    var area = replace(edit @areas[position], Area {})
-    area.link(@areas, @creature, edit @exits)
-    @network.relink(position, area.first_node, area.node_count, area.unlinked, edit @exits)
-    area.unlinked = 0
-    @areas[position] = area
+  unlinked = replace(edit @unlinked, Set()).keys()
+  if unlinked.size < least_shared {
+    for position in unlinked {
+      var area = replace(edit @areas[position], Area {})
+      area.link(@areas, @creature, edit @exits)
+      @put_back(position, area)
+    }
+  } else {
+    for wave in unlinked.chunks(wave_size) { @link_together(terrain, wave) }
   }
 
   stale.size
+}
+
+// With this many areas to work on, the work is shared among cores, in batches. Linking goes in
+// waves, to limit the memory that its results take.
+const least_shared = 128
+const batch_size = 32
+const wave_size = 2048
+
+// This looks at every area, so it suits a layer in which a fair share of them are stale.
+fn Layer.rebuild_together(edit self, terrain: Terrain) {
+  creature = @creature
+  @areas.parallel_chunks(batch_size, (start, edit batch) => {
+    var workshop = Workshop {}
+    for index, edit area in batch {
+      if not area.is_stale() { continue }
+      area.rebuild(terrain, terrain.chunks.key_at(start + index), creature, edit workshop)
+    }
+  })
+}
+
+// Linking edits an area and reads those beside it, so it takes the two colors of a checkerboard in
+// turn.
+fn Layer.link_together(edit self, terrain: Terrain, positions: [u32]) {
+  for color in 0..2 {
+    chosen = positions.filter(position => {
+      key = terrain.chunks.key_at(position)
+      (key.x ^ key.z) & 1 == color
+    })
+
+    var jobs = chosen.map(position => (replace(edit @areas[position], Area {}), List<Exit>()))
+    areas = @areas[..]
+    creature = @creature
+    jobs.parallel_chunks(batch_size, (_, edit batch) => {
+      var exits = List<Exit>()
+      for edit job in batch {
+        job.0.link(areas, creature, edit exits)
+        merge(edit exits)
+        job.1 = copy exits
+        exits.clear()
+      }
+    })
+
+    for index, (area, exits) in take jobs {
+      @exits.extend(exits)
+      @put_back(chosen[index], area)
+    }
+  }
+}
+
+// Returns an area that was taken out to be linked, and stores the exits that it found.
+fn Layer.put_back(edit self, position: u32, take area: Area) {
+  @network.relink(position, area.first_node, area.node_count, area.unlinked, edit @exits)
+  area.unlinked = 0
+  @areas[position] = area
 }
 
 // Gives a rebuilt area a node for each group, and unlinks both sides of each border that changed.

@@ -119,3 +119,22 @@ test "after any edits, a layer is as it would be if it were built afresh" (seed:
     expect layer.contents(terrain) == fresh.contents(terrain)
   }
 }
+
+test "a layer that's built in one go, on several cores, is as one that's built a chunk at a time" {
+  var rng = random.new(1), terrain = Terrain.new(10)
+  creature = Creature { width: 2, height: 2, max_jump: 1, max_drop: 2 }
+  var layer = Layer(terrain, creature)
+  for chunk in 0..least_shared + 20 {
+    load_hills(
+      edit terrain,
+      edit layer,
+      ChunkKey { x: chunk % 13 - 6, z: chunk / 13 - 6 },
+      edit rng,
+    )
+    _ = layer.refresh(terrain)
+  }
+
+  var fresh = Layer(terrain, creature)
+  expect fresh.refresh(terrain) == least_shared + 20
+  expect layer.contents(terrain) == fresh.contents(terrain)
+}
