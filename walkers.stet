@@ -165,8 +165,8 @@ pub fn World.route(edit self, creature: Creature, from: Cell, to: Cell) -> List<
   layer = @layers[creature]
   start = layer.find(@terrain, from) else fail :cannot_stand_at_start
   goal = layer.find(@terrain, to) else fail :cannot_stand_at_goal
-  corridor = @corridors.find(layer, layer.node_of(start), from, layer.node_of(goal), to)
-  @steps.find(layer, corridor else fail :unreachable, start, goal, to)
+  corridor = @corridors.find(@terrain, layer, layer.node_of(start), from, layer.node_of(goal), to)
+  @steps.find(@terrain, layer, corridor else fail :unreachable, start, goal, to)
 }
 
 // Whether there's a route. This is quicker than finding it, since it doesn't fill in the steps.
@@ -175,7 +175,7 @@ pub fn World.can_reach(edit self, creature: Creature, from: Cell, to: Cell) -> B
   layer = @layers[creature]
   start = layer.find(@terrain, from) else return false
   goal = layer.find(@terrain, to) else return false
-  @corridors.find(layer, layer.node_of(start), from, layer.node_of(goal), to) is not none
+  @corridors.find(@terrain, layer, layer.node_of(start), from, layer.node_of(goal), to) is not none
 }
 
 // Does now the work that the next question about this creature would start with, and returns how

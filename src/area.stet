@@ -7,20 +7,16 @@ import ./movement { Creature }
 import ./moves { each_landing, find_border_moves, find_inner_moves }
 import ./room { Room }
 import ./survey { Survey }
-import ./terrain { Terrain }
+import ./terrain { Neighbors, Terrain, nowhere }
 
-// Stands for a neighbor that isn't loaded.
-pub const nowhere: u32 = 0xffff_ffff
-
-// An area has its chunk's position in the terrain's map, and `nearby` has that of the one on each
-// Side. The lines stale_low..stale_high are out of date. `changed` has the places that the last
-// rebuild affected, and `unlinked` has those whose moves and links have to be found again.
+// An area has its chunk's position in the terrain's map. The lines stale_low..stale_high are out of
+// date. `changed` has the places that the last rebuild affected, and `unlinked` has those whose
+// moves and links have to be found again.
 pub data Area {
   stale_low: u8 = chunk_side,
   stale_high: u8 = 0,
   changed: Places = 0,
   unlinked: Places = 0,
-  nearby: [u32; 4] = [nowhere; 4],
   first_node: u32 = 0,
   node_count: u32 = 0,
   room: Room = Room.empty(),
@@ -57,14 +53,20 @@ pub fn Area.rebuild(
 
 // Finds the moves across each unlinked side, and lists the exits to each unlinked place. `areas`
 // has to have the neighbors, but needn't have this one.
-pub fn Area.link(edit self, areas: [Area], creature: Creature, edit exits: List<Exit>) {
+pub fn Area.link(
+  edit self,
+  areas: [Area],
+  nearby: Neighbors,
+  creature: Creature,
+  edit exits: List<Exit>,
+) {
   for place, side in Side.all {
     if @unlinked & place_bit(place) == 0 { continue }
-    if @nearby[place] == nowhere {
+    if nearby[place] == nowhere {
       find_border_moves(edit @room, Room.empty(), side, creature)
     } else {
-      find_border_moves(edit @room, areas[@nearby[place]].room, side, creature)
-      @add_exits(areas[@nearby[place]], side, creature, edit exits)
+      find_border_moves(edit @room, areas[nearby[place]].room, side, creature)
+      @add_exits(areas[nearby[place]], side, creature, edit exits)
     }
   }
 

@@ -8,13 +8,14 @@
 // A group's words are copied in only when the search comes to it. By then they've had time to
 // arrive from memory, since they're asked for a few groups earlier.
 import arrays
-import ./area { Area, nowhere }
+import ./area { Area }
 import ./corridor { Stage }
 import ./geometry { Cell, Side, chunk_columns, chunk_side }
 import ./groups { few_groups, group_bits }
 import ./lanes { Lane, Lanes, lanes }
 import ./layer { Layer, Spot }
 import ./moves { level, most_change, move_bits }
+import ./terrain { Neighbors, Terrain, nowhere }
 
 // A square's word is one of these, or else has its spot's moves. The spare bit beside each of those
 // says whether it leaves the tile. A pending square has to be looked up in its area, as one with an
@@ -100,14 +101,14 @@ pub inline fn Board.stage_of(self, node: u32) -> Int { @stage_of_node[node] }
 
 // Copies in a stage's words, and returns false if it doesn't. A chunk with many groups stays
 // pending, since each of them would take a pass over all of it.
-pub simd fn Board.open(edit self, areas: [Area], stage: Int) -> Bool {
+pub simd fn Board.open(edit self, terrain: Terrain, areas: [Area], stage: Int) -> Bool {
   slot = @slots[stage - 1]
   tile = @tiles[slot.tile]
   area = areas[tile.area]
   if slot.is_open or area.node_count > few_groups { return false }
   @slots[stage - 1].is_open = true
   @prefetch(areas, stage + lead)
-  if not tile.has_guide { @make_guide(slot.tile, area) }
+  if not tile.has_guide { @make_guide(slot.tile, terrain.neighbors[tile.area]) }
 
   edit words = @words[tile.first..tile.end]
   others = if tile.stages == 1 { closed } else { 0 }
@@ -177,12 +178,12 @@ inline fn paint(
   }
 }
 
-inline fn Board.make_guide(edit self, index: u32, area: Area) {
+inline fn Board.make_guide(edit self, index: u32, nearby: Neighbors) {
   @tiles[index].has_guide = true
   tile = @tiles[index]
   edit guide = @guides[index]
   for side in Side.all {
-    beside = area.nearby[Int(side)]
+    beside = nearby[Int(side)]
     other = if beside == nowhere { nowhere } else { @tile_of_area[beside] }
     gap = Int(@tiles[if other == nowhere { index } else { other }].first) - Int(tile.first)
     set_offsets(edit guide.offsets, side, i32(gap))

@@ -4,8 +4,8 @@
 // forward search would have to visit the whole world to learn that, but this runs out of groups at
 // once. Links are only stored forward, so it scans each area beside one where it has found a group.
 import hint
-import ./area { nowhere }
 import ./layer { Layer }
+import ./terrain { Terrain, nowhere }
 
 // Most searches succeed, and never need this one. So it waits for the forward search to expand a
 // few groups, scans enough nodes for a small pocket, and then takes only a share of the time.
@@ -43,19 +43,24 @@ pub fn Catchment.reset(edit self, layer: Layer, goal: u32) {
 
 // Takes a turn, and returns true once it's certain that there's no route. `reached` isn't 0 for the
 // start, or for any node that it's known to lead to.
-pub inline fn Catchment.rules_out(edit self, layer: Layer, reached: [u32]) -> Bool {
+pub inline fn Catchment.rules_out(
+  edit self,
+  terrain: Terrain,
+  layer: Layer,
+  reached: [u32],
+) -> Bool {
   @turns += 1
-  @turns >= @due and @scan(layer, reached)
+  @turns >= @due and @scan(terrain, layer, reached)
 }
 
-fn Catchment.scan(edit self, layer: Layer, reached: [u32]) -> Bool {
+fn Catchment.scan(edit self, terrain: Terrain, layer: Layer, reached: [u32]) -> Bool {
   hint.no_inline()
   if @found.is_empty() {
     @due -= first_nodes * turns_per_node
     @add(@goal, reached)
     home = layer.network.nodes[@goal].area
     @enqueue([home])
-    @enqueue(layer.areas[home].nearby)
+    @enqueue(terrain.neighbors[home])
   }
 
   while @turns >= @due {
@@ -73,7 +78,7 @@ fn Catchment.scan(edit self, layer: Layer, reached: [u32]) -> Bool {
       }
     }
 
-    if @found.size > before { @enqueue(area.nearby) }
+    if @found.size > before { @enqueue(terrain.neighbors[position]) }
   }
 
   false

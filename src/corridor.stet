@@ -3,6 +3,7 @@ import ./catchment { Catchment }
 import ./geometry { Cell, ChunkKey, chunk_of, chunk_side }
 import ./layer { Layer }
 import ./queue { Queue }
+import ./terrain { Terrain }
 
 // A group of a corridor.
 pub data Stage { node: u32, chunk: ChunkKey }
@@ -32,6 +33,7 @@ pub fn CorridorSearch.new() -> CorridorSearch { CorridorSearch {} }
 // Returns groups that each have a link to the next, or none if there's no such chain.
 pub fn CorridorSearch.find(
   edit self,
+  terrain: Terrain,
   layer: Layer,
   start: u32,
   from: Cell,
@@ -50,7 +52,7 @@ pub fn CorridorSearch.find(
     @open.remove_first()
     if here.priority == expanded { continue }
     @entries[mark].priority = expanded
-    if @catchment.rules_out(layer, @marks) { return none }
+    if @catchment.rules_out(terrain, layer, @marks) { return none }
     @expand(layer, here, mark, to)
   }
 

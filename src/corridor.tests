@@ -1,6 +1,5 @@
 import ./geometry { ChunkKey }
 import ./movement { Creature }
-import ./terrain { Terrain }
 
 // Searches a plain of 400 chunks, with a pillar in the far corner that's too high to climb.
 fn search_plain(from: Cell, to: Cell) -> (Size?, Size) {
@@ -21,7 +20,7 @@ fn search(terrain: Terrain, from: Cell, to: Cell) -> (Size?, Size) {
   start = layer.node_of(layer.find(terrain, from) else panic("not a spot"))
   goal = layer.node_of(layer.find(terrain, to) else panic("not a spot"))
   var corridors = CorridorSearch.new()
-  corridor = corridors.find(layer, start, from, goal, to)
+  corridor = corridors.find(terrain, layer, start, from, goal, to)
   (corridor?.size, corridors.entries.size - 1)
 }
 

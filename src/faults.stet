@@ -1,11 +1,14 @@
 // Checks a route quickly, against the spots and the headroom that a layer already has. The layer
 // only vouches for steps. Any that it can't, because an area is stale or the step is bad, is
 // checked against the cells.
-import ./area { Area, nowhere }
-import ./geometry { Cell, Side, chunk_of, chunk_side, column_of }
+import arrays
+import hint
+import ./area { Area }
+import ./geometry { Cell, ChunkKey, Side, chunk_of, chunk_side }
 import ./layer { Layer }
-import ./movement { Fault, fault_at }
-import ./terrain { Terrain }
+import ./movement { Creature, Fault, fault_at }
+import ./room { Room }
+import ./terrain { Neighbors, Terrain, nowhere }
 
 // The layer needn't have been refreshed.
 pub fn first_fault(terrain: Terrain, layer: Layer, route: [Cell]) -> Fault? {
@@ -24,76 +27,109 @@ pub fn first_fault(terrain: Terrain, layer: Layer, route: [Cell]) -> Fault? {
 // Returns how many spots at the start of a route the layer shows to be good.
 simd fn count_good(terrain: Terrain, layer: Layer, route: [Cell]) -> Size {
   start = route.first() else return 0
-  var position = terrain.chunks.position(chunk_of(start.x, start.z)) else return 0
-  var scout = Scout { position, x: start.x >> 4, z: start.z >> 4 }
-  var good = 0, x = start.x, y = start.y, z = start.z, rank = 0, below = y, roof = y
-  max_drop = layer.creature.max_drop
-  rises = u64(layer.creature.max_jump + max_drop)
+  var key = chunk_of(start.x, start.z)
+  var position = terrain.chunks.position(key) else return 0
+  var scout = Scout { position, key }, walk = Walk { good: 0, level: max(start.y, 1), top: start.y }
   loop {
-    // Each pass follows the route through one area. The step to (x, y, z) came from a spot at the
-    // level `below`, whose headroom goes up to `roof`.
-    scout.go_to(good + lead, layer.areas, route)
+    scout.keep_ahead(walk.good, terrain.neighbors, layer.areas, route)
     area = layer.areas[position]
-    if area.is_stale() { return good }
-    room = area.room
-    var dx = 0, dz = 0
-    loop {
-      var tier = room.starts[z & 15] + rank
-      if tier >= room.starts[(z & 15) + 1] or room.floor(tier, x & 15) != y {
-        rank = room.find(column_of(x, z), y) else return good
-        tier = room.starts[z & 15] + rank
-      }
-
-      top = room.top(tier, x & 15)
-      if max(y, below) > min(top, roof) { return good }
-      good += 1
-      next = route.get(good) else return good
-
-      // A difference that wraps is far from any that's allowed.
-      (dx, dz) = (next.x -% x, next.z -% z)
-      if not is_one_step(dx, dz) or u64.wrap(next.y -% y +% max_drop) > rises { return good }
-      is_leaving = u64.wrap((x ^ next.x) | (z ^ next.z)) >= chunk_side
-      (below, roof, x, y, z) = (y, top, next.x, next.y, next.z)
-      if is_leaving { break }
-    }
-
-    position = area.nearby[if dz == 0 { Int(dx > 0) } else { 2 + Int(dz > 0) }]
-    if position == nowhere { return good }
+    if area.is_stale() { return walk.good }
+    corner = key.cell(0, 0)
+    before = walk.good
+    walk = walk.through(area.room, corner, layer.creature, route)
+    if walk.good == before { return walk.good }
+    next = route.get(walk.good) else return walk.good
+    side = side_between(route[walk.good - 1], next) else return walk.good
+    key = key.beside(side)
+    position = terrain.neighbors[position][Int(side)]
+    if position == nowhere { return walk.good }
   }
 }
 
-inline fn is_one_step(dx: Int, dz: Int) -> Bool {
-  east = u64.wrap(dx +% 1)
-  south = u64.wrap(dz +% 1)
-  east | south <= 3 and (0x252 >> (east + 4 * south)) & 1 == 1
+// Returns none unless the second cell's column is next to the first's, which has to be loaded.
+inline fn side_between(from: Cell, to: Cell) -> Side? {
+  // A difference that wraps is far from any that's allowed.
+  east = u64.wrap(to.x -% from.x +% 1)
+  south = u64.wrap(to.z -% from.z +% 1)
+  if east | south > 3 { none } else { sides[east + 4 * south] }
 }
 
-// A long route is mostly waiting for memory, so a scout goes this many spots ahead to ask for what
-// the check will read. It looks at one spot in every `stride`, and a wrong guess only costs time.
-const lead = 48
+const sides: [Side?; 16] =
+  arrays.filled_by(index => Side.all.first_where(side => side.dx + 4 * side.dz + 5 == index))
+
+// The first `good` spots of a route are good. The last of them is at `level`, with room up to
+// `top`.
+type Walk { good: Size, level: Int, top: Int }
+
+// Goes on while the route is good and stays in one chunk, whose low corner is given. The next
+// spot's column has to be beside the last one's.
+fn Walk.through(self, room: Room, corner: Cell, creature: Creature, route: [Cell]) -> Walk {
+  hint.no_inline()
+  var good = @good, level = @level, roof = @top
+  rises = u64(creature.max_jump + creature.max_drop)
+
+  // Columns are numbered in lines of 17, so that only those side by side differ by 1 or 17.
+  var last = (route[good].x -% corner.x) +% 17 *% (route[good].z -% corner.z) +% 1
+  while good < route.size {
+    spot = route[good]
+    x = spot.x -% corner.x
+    z = spot.z -% corner.z
+    if u64.wrap(x | z) >= chunk_side { break }
+    column = (x & 15) + 17 * (z & 15)
+    if max(column -% last, last -% column) | 16 != 17 { break }
+    if u64.wrap(spot.y -% level +% creature.max_drop) > rises { break }
+    top = room.top_over(x & 15, z & 15, spot.y)
+    if max(spot.y, level) > min(top, roof) { break }
+    (good, level, roof, last) = (good + 1, spot.y, top, column)
+  }
+
+  Walk { good, level, top: roof }
+}
+
+// A long route is mostly waiting for memory, so a scout goes ahead to ask for what the check will
+// read. It looks at one spot in every `stride`, and a wrong guess only costs time.
+const least_lead = 24
+const most_lead = 80
 const stride = 4
 
-// It has dealt with the route up to `index`, and is in the chunk (x, z).
-type Scout { index: Int = 0, position: Int, x: Int, z: Int }
+// It has dealt with the route up to `index`, and has asked for the area of the chunk that it's in.
+type Scout { index: Int = 0, position: Int, key: ChunkKey }
 
-inline fn Scout.go_to(edit self, end: Int, areas: [Area], route: [Cell]) {
-  while @index < min(end, route.size) {
-    cell = route[@index]
-    key = chunk_of(cell.x, cell.z)
-    @index += stride
-    if key.x != @x { @position = areas[@position].nearby[Int(key.x > @x)] }
-    if key.z != @z and @position != nowhere {
-      @position = areas[@position].nearby[2 + Int(key.z > @z)]
-    }
-
-    if @position == nowhere {
-      @index = route.size
-      return
-    }
-
-    (@x, @z) = (key.x, key.z)
-    room = areas[@position].room
-    tier = Int(room.starts[cell.z & 15])
-    for near in [-2, 0, 2, 4] { room.levels.prefetch(tier + near) }
+// It takes one chunk at a time if it can, so that each area has time to arrive.
+inline fn Scout.keep_ahead(
+  edit self,
+  checked: Size,
+  neighbors: [Neighbors],
+  areas: [Area],
+  route: [Cell],
+) {
+  var lead = most_lead
+  while @index < min(checked + lead, route.size) {
+    @cross_chunk(neighbors, areas, route)
+    lead = least_lead
   }
+}
+
+inline fn Scout.cross_chunk(edit self, neighbors: [Neighbors], areas: [Area], route: [Cell]) {
+  room = areas[@position].room
+  back = chunk_side * @key.z
+  var low = route[max(@index - stride, 0)].z, high = low
+  while route.get(@index) is some(cell) {
+    (low, high) = (min(low, cell.z), max(high, cell.z))
+    key = chunk_of(cell.x, cell.z)
+    if (key.x ^ @key.x) | (key.z ^ @key.z) != 0 {
+      side = Side.all[if key.x != @key.x { Int(key.x > @key.x) } else { 2 + Int(key.z > @key.z) }]
+      @key = @key.beside(side)
+      @position = neighbors[@position][Int(side)]
+      areas.prefetch(@position)
+      if @position == nowhere { @index = route.size }
+      break
+    }
+
+    @index += stride
+  }
+
+  first = Int(room.starts[low.clamp(back, back + chunk_side - 1) - back])
+  end = Int(room.starts[high.clamp(back, back + chunk_side - 1) - back + 1])
+  for tier in first..min(end, first + 64) by 2 { room.levels.prefetch(tier) }
 }

@@ -1,10 +1,10 @@
 // What the world looks like to one kind of creature. It's kept up to date a chunk at a time.
-import ./area { Area, Workshop, nowhere }
+import ./area { Area, Workshop }
 import ./geometry { Cell, ChunkKey, Side, chunk_of, chunk_side, column_beside, column_of }
 import ./links { Exit, Network, Places, every_place, merge, place_bit }
 import ./movement { Creature }
 import ./moves { each_landing }
-import ./terrain { Terrain }
+import ./terrain { Terrain, nowhere }
 
 // This names an area by its position, so it lasts only until the next change.
 pub data Spot { area: u32, column: u8, rank: u16 }
@@ -25,56 +25,38 @@ pub type Layer {
 pub fn Layer.new(terrain: Terrain, creature: Creature) -> Layer {
   var layer = Layer { creature }
   layer.areas.reserve_exact(terrain.chunks.size)
-  for position in 0..terrain.chunks.size { layer.add(terrain, position) }
+  layer.areas.grow_by(terrain.chunks.size, Area {})
+  for position in 0..terrain.chunks.size { layer.spoil(position, 0, chunk_side) }
   layer
 }
 
 // Notes that a chunk has been loaded, or replaced.
 pub fn Layer.load(edit self, terrain: Terrain, key: ChunkKey) {
-  if @areas.size < terrain.chunks.size { @add(terrain, @areas.size) }
+  @areas.grow_to(terrain.chunks.size, Area {})
   @invalidate(terrain, key.cell(0, 0), chunk_side)
-}
-
-// Gives the next chunk a stale area, and introduces it to the neighbors that have theirs.
-fn Layer.add(edit self, terrain: Terrain, position: Size) {
-  @areas.push(Area {})
-  @spoil(position, 0, chunk_side)
-  for side in Side.all {
-    other = terrain.chunks.position(terrain.chunks.key_at(position).beside(side)) else continue
-    if other > position { continue }
-    @areas[position].nearby[Int(side)] = u32(other)
-    @areas[other].nearby[Int(side.opposite())] = u32(position)
-  }
 }
 
 // Notes that the chunk at a position has been unloaded, and that the last one has moved there.
 pub fn Layer.unload(edit self, terrain: Terrain, key: ChunkKey, position: u32) {
-  @network.release(@areas[position].first_node, @areas[position].node_count)
-  @point_neighbors(position, nowhere)
-  @unlink_neighbors(position, every_place)
-  last = u32(@areas.size - 1)
-  if last != position {
-    @point_neighbors(last, position)
-    @network.move_to(position, @areas[last].first_node, @areas[last].node_count)
+  gone = @areas.swap_remove(position)
+  @network.release(gone.first_node, gone.node_count)
+  if @areas.get(position) is some(moved) {
+    @network.move_to(position, moved.first_node, moved.node_count)
   }
 
-  @areas.swap_remove(position)
-  swap_remove(edit @stale, position, last)
-  swap_remove(edit @unlinked, position, last)
+  swap_remove(edit @stale, position, u32(@areas.size))
+  swap_remove(edit @unlinked, position, u32(@areas.size))
+  for side in Side.all {
+    other = terrain.chunks.position(key.beside(side)) else continue
+    @unlink(u32(other), place_bit(Int(side.opposite())))
+  }
+
   @invalidate(terrain, key.cell(0, 0), chunk_side)
 }
 
 fn swap_remove(edit positions: Set<u32>, gap: u32, last: u32) {
   positions.swap_remove(gap)
   if positions.swap_remove(last) { positions.add(gap) }
-}
-
-// Tells an area's neighbors where it is now.
-fn Layer.point_neighbors(edit self, position: u32, now: u32) {
-  for side in Side.all {
-    other = @areas[position].nearby[Int(side)]
-    if other != nowhere { @areas[other].nearby[Int(side.opposite())] = now }
-  }
 }
 
 // Notes that some lines of a chunk have changed, from a cell's on. That affects wherever the
@@ -111,12 +93,12 @@ pub fn Layer.refresh(edit self, terrain: Terrain) -> Size {
     @rebuild_together(terrain)
   }
 
-  for position in stale { @settle(position) }
+  for position in stale { @settle(terrain, position) }
   unlinked = replace(edit @unlinked, Set()).keys()
   if unlinked.size < least_shared {
     for position in unlinked {
       var area = replace(edit @areas[position], Area {})
-      area.link(@areas, @creature, edit @exits)
+      area.link(@areas, terrain.neighbors[position], @creature, edit @exits)
       @put_back(position, area)
     }
   } else {
@@ -156,10 +138,10 @@ fn Layer.link_together(edit self, terrain: Terrain, positions: [u32]) {
     var jobs = chosen.map(position => (replace(edit @areas[position], Area {}), List<Exit>()))
     areas = @areas[..]
     creature = @creature
-    jobs.parallel_chunks(batch_size, (_, edit batch) => {
+    jobs.parallel_chunks(batch_size, (start, edit batch) => {
       var exits = List<Exit>()
-      for edit job in batch {
-        job.0.link(areas, creature, edit exits)
+      for index, edit job in batch {
+        job.0.link(areas, terrain.neighbors[chosen[start + index]], creature, edit exits)
         merge(edit exits)
         job.1 = copy exits
         exits.clear()
@@ -181,7 +163,7 @@ fn Layer.put_back(edit self, position: u32, take area: Area) {
 }
 
 // Gives a rebuilt area a node for each group, and unlinks both sides of each border that changed.
-fn Layer.settle(edit self, position: u32) {
+fn Layer.settle(edit self, terrain: Terrain, position: u32) {
   edit area = @areas[position]
   if area.node_count != area.groups.count {
     @network.release(area.first_node, area.node_count)
@@ -193,13 +175,9 @@ fn Layer.settle(edit self, position: u32) {
   changed = area.changed
   if changed == 0 { return }
   @unlink(position, changed)
-  @unlink_neighbors(position, changed)
-}
-
-fn Layer.unlink_neighbors(edit self, position: u32, sides: Places) {
   for side in Side.all {
-    other = @areas[position].nearby[Int(side)]
-    if other != nowhere and sides & place_bit(Int(side)) != 0 {
+    other = terrain.neighbors[position][Int(side)]
+    if other != nowhere and changed & place_bit(Int(side)) != 0 {
       @unlink(other, place_bit(Int(side.opposite())))
     }
   }
@@ -224,7 +202,7 @@ pub fn Layer.steps_from(self, terrain: Terrain, from: Cell) -> List<Cell> {
   spot = @find(terrain, from) else return []
   var landings = List<Cell>()
   for side in Side.all {
-    @each_step(spot, side, next => landings.push(@cell_of(terrain, next)))
+    @each_step(terrain, spot, side, next => landings.push(@cell_of(terrain, next)))
   }
 
   landings
@@ -249,10 +227,10 @@ pub fn Layer.node_of(self, spot: Spot) -> u32 {
 }
 
 // Visits each spot that one step to a side can land on.
-pub inline fn Layer.each_step(self, from: Spot, side: Side, visit: fn(Spot)) {
+pub inline fn Layer.each_step(self, terrain: Terrain, from: Spot, side: Side, visit: fn(Spot)) {
   here = @areas[from.area]
   (column, is_outside) = column_beside(from.column, side)
-  area = if is_outside { here.nearby[Int(side)] } else { from.area }
+  area = if is_outside { terrain.neighbors[from.area][Int(side)] } else { from.area }
   if area == nowhere { return }
   each_landing(here.room, @areas[area].room, from.column, from.rank, side, @creature, rank => {
     visit(Spot { area, column: u8(column), rank: u16(rank) })

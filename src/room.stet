@@ -1,5 +1,6 @@
 // A creature's standing room in one chunk. A spot is named by its column and its rank, which counts
 // the spots under it in that column.
+import hint
 import masks { bitmask_x16 }
 import ./geometry { Column, Extent, chunk_side }
 import ./lanes { Lane, Lanes, lanes, zeros }
@@ -164,6 +165,26 @@ inline fn Room.count_low(self, column: Column, is_low: fn(Span) -> Bool) -> Int 
 pub inline fn Room.find(self, column: Column, level: Int) -> Int? {
   rank = @count_low(column, span => span.floor < level)
   if @span(column, rank)?.floor == level { rank } else { none }
+}
+
+// Returns the top of the span whose floor is at a level. If there's none, the result is 0, which is
+// lower than any floor. The first three ranks are tried without a branch, since a route changes
+// among them often.
+pub inline fn Room.top_over(self, x: Lane, z: Lane, level: Int) -> Int {
+  var tier = Int(@starts[z])
+  if tier + 2 < @levels.size and not @is_tall() {
+    tier += Int(@levels[tier].floors[x] != level)
+    tier += Int(@levels[tier].floors[x] != level)
+    if tier < @starts[z + 1] and @levels[tier].floors[x] == level { return @levels[tier].tops[x] }
+  }
+
+  @search_top(chunk_side * z + x, level)
+}
+
+fn Room.search_top(self, column: Column, level: Int) -> Int {
+  hint.no_inline()
+  rank = @find(column, level) else return 0
+  @top(@tier_of(column, rank), column % chunk_side)
 }
 
 // Returns the ranks first..end of the spots in a column that the creature can step to from a spot

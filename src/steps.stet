@@ -8,6 +8,7 @@ import ./corridor { Stage }
 import ./geometry { Cell, Side, chunk_side }
 import ./layer { Layer, Spot }
 import ./moves { unusual_bits }
+import ./terrain { Terrain }
 
 // A spot is dropped once the search is this many groups past it, so that an obstacle near the end
 // of a long corridor doesn't flood all of it. No route is lost, since the furthest group's spots
@@ -37,6 +38,7 @@ pub fn StepSearch.new() -> StepSearch { StepSearch {} }
 // The corridor has to lead from the start's node to the goal's.
 pub fn StepSearch.find(
   edit self,
+  terrain: Terrain,
   layer: Layer,
   corridor: [Stage],
   start: Spot,
@@ -60,7 +62,7 @@ pub fn StepSearch.find(
       @oldest += 1
     }
 
-    if stage >= @oldest and @board.open(layer.areas, stage) {
+    if stage >= @oldest and @board.open(terrain, layer.areas, stage) {
       @toward.push(visit.square, visit.parent)
       continue
     }
@@ -69,7 +71,7 @@ pub fn StepSearch.find(
     if stage < @oldest { continue }
     @trail.push(visit.square, visit.parent)
     if visit.square == last { return @route(layer, to) }
-    @expand(layer, visit.square)
+    @expand(terrain, layer, visit.square)
   }
 }
 
@@ -145,7 +147,7 @@ inline fn beside(guide: Guide, square: Int, word: u16, shift: Int) -> Int {
 
 // Queues the steps from the last square of the trail, whatever its moves are. The last step to be
 // pushed is the first to be tried, and that's along the longer axis.
-fn StepSearch.expand(edit self, layer: Layer, square: u32) {
+fn StepSearch.expand(edit self, terrain: Terrain, layer: Layer, square: u32) {
   spot = @board.spot_at(square)
   dx = @board.tile_at(square).left - spot.column % chunk_side
   dz = @board.tile_at(square).back - spot.column / chunk_side
@@ -157,7 +159,7 @@ fn StepSearch.expand(edit self, layer: Layer, square: u32) {
 
   parent = u32(@trail.size - 1)
   for side in sides {
-    layer.each_step(spot, side, landing => {
+    layer.each_step(terrain, spot, side, landing => {
       next = @board.square_of(landing) else return
       if side.dx * dx + side.dz * dz > 0 {
         @toward.push(next, parent)

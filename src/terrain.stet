@@ -1,5 +1,6 @@
 // The loaded cells, at one bit each.
-import ./geometry { Cell, ChunkKey, Column, Extent, chunk_columns, chunk_of, column_of }
+import arrays
+import ./geometry { Cell, ChunkKey, Column, Extent, Side, chunk_columns, chunk_of, column_of }
 
 pub const slab_levels = 64
 
@@ -30,9 +31,19 @@ TerrainError is Shown {
   }
 }
 
-pub type Terrain { pub readonly height: Extent, pub readonly chunks: Map<ChunkKey, Chunk> }
+// `neighbors` is in the order of the chunks' positions in the map.
+pub type Terrain {
+  pub readonly height: Extent,
+  pub readonly chunks: Map<ChunkKey, Chunk> = Map(),
+  pub readonly neighbors: List<Neighbors> = [],
+}
 
-pub fn Terrain.new(height: Extent) -> Terrain { Terrain { height, chunks: Map() } }
+// The position of the chunk on each Side of one, or `nowhere` if that isn't loaded.
+pub type Neighbors = [u32; 4]
+
+pub const nowhere: u32 = 0xffff_ffff
+
+pub fn Terrain.new(height: Extent) -> Terrain { Terrain { height } }
 
 pub fn Terrain.slab_count(self) -> Size { @height.ceil_div(slab_levels) }
 
@@ -42,6 +53,22 @@ pub fn Terrain.load(edit self, key: ChunkKey, solid: [Slab]) fails TerrainError 
   (rock, sky) = rock_and_sky(solid)
   if sky > @height { fail :solid_above_top }
   @chunks[key] = cut_bands(solid, rock / band_levels, sky.ceil_div(band_levels))
+  if @neighbors.size == @chunks.size { return }
+  @neighbors.push(
+    arrays.map(
+      Side.all,
+      side => @chunks.position(key.beside(side)).map(found => u32(found)) else nowhere,
+    )
+  )
+  point_back(edit @neighbors, @neighbors.size - 1, u32(@neighbors.size - 1))
+}
+
+// Tells a chunk's neighbors where it is now.
+fn point_back(edit neighbors: [Neighbors], position: Size, now: u32) {
+  for side in Side.all {
+    other = neighbors[position][Int(side)]
+    if other != nowhere { neighbors[other][Int(side.opposite())] = now }
+  }
 }
 
 // Returns the lowest level that has an open cell, and the level over the highest solid one.
@@ -98,6 +125,9 @@ fn Chunk.include(edit self, band: Size) {
 pub fn Terrain.unload(edit self, key: ChunkKey) -> u32? {
   position = try @chunks.position(key)
   @chunks.swap_remove(key)
+  point_back(edit @neighbors, position, nowhere)
+  @neighbors.swap_remove(position)
+  if position < @neighbors.size { point_back(edit @neighbors, position, u32(position)) }
   u32(position)
 }
 

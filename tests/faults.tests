@@ -68,6 +68,11 @@ test "a spot at the limits of an Int is only outside the world" {
   expect fault == Fault { index: 1, reason: :blocked }
 }
 
+test "so is a route's first spot, at any level that the world doesn't have" {
+  y = each(Int.min_value(), -255, -1, 5, 257, Int.max_value())
+  expect staircase().first_fault(person, [Cell(0, y, 0)]) == Fault { index: 0, reason: :blocked }
+}
+
 test "a body that's taller than a slab needs room in each" {
   var world = World(200)
   world.load(0, 0, cell => cell.y == 9)
