@@ -93,8 +93,7 @@ const lead = 2
 
 inline fn Board.prefetch(self, areas: [Area], stage: Int) {
   slot = @slots.get(stage - 1) else return
-  words = areas[@tiles[slot.tile].area].room.words[..]
-  for tier in 0..min(words.size, 64) by 2 { words.prefetch(tier) }
+  areas[@tiles[slot.tile].area].room.prefetch_moves()
 }
 
 pub inline fn Board.stage_of(self, node: u32) -> Int { @stage_of_node[node] }
@@ -107,7 +106,9 @@ pub simd fn Board.open(edit self, terrain: Terrain, areas: [Area], stage: Int) -
   area = areas[tile.area]
   if slot.is_open or area.node_count > few_groups { return false }
   @slots[stage - 1].is_open = true
-  @prefetch(areas, stage + lead)
+
+  // The route will need these levels.
+  area.room.prefetch_levels(0, area.room.tier_count())
   if not tile.has_guide { @make_guide(slot.tile, terrain.neighbors[tile.area]) }
 
   edit words = @words[tile.first..tile.end]
@@ -123,6 +124,7 @@ pub simd fn Board.open(edit self, terrain: Terrain, areas: [Area], stage: Int) -
     }
   }
 
+  @prefetch(areas, stage + lead)
   true
 }
 
@@ -156,7 +158,7 @@ inline fn paint(
 ) {
   bits = group_bits(node - area.first_node)
   var z = 0, square = 0
-  for tier, stored in area.room.words {
+  for tier, stored in area.room.words[..area.room.tier_count()] {
     while tier == area.room.starts[z + 1] {
       z += 1
       square = chunk_side * z

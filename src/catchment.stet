@@ -67,6 +67,7 @@ fn Catchment.scan(edit self, terrain: Terrain, layer: Layer, reached: [u32]) -> 
     position = @queue.get(@scanned) else return true
     @scanned += 1
     @is_queued[position] = false
+    @prefetch(layer)
     area = layer.areas[position]
     @due += turns_per_node * Int(area.node_count)
 
@@ -82,6 +83,15 @@ fn Catchment.scan(edit self, terrain: Terrain, layer: Layer, reached: [u32]) -> 
   }
 
   false
+}
+
+// Asks for the nodes of the next area, and for the area after that.
+inline fn Catchment.prefetch(self, layer: Layer) {
+  if @queue.get(@scanned + 1) is some(position) { layer.areas.prefetch(position) }
+  next = layer.areas[@queue.get(@scanned) else return]
+  for node in next.first_node..next.first_node + min(next.node_count, 8) {
+    layer.network.nodes.prefetch(node)
+  }
 }
 
 inline fn Catchment.add(edit self, node: u32, reached: [u32]) {

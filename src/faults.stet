@@ -131,5 +131,5 @@ inline fn Scout.cross_chunk(edit self, neighbors: [Neighbors], areas: [Area], ro
 
   first = Int(room.starts[low.clamp(back, back + chunk_side - 1) - back])
   end = Int(room.starts[high.clamp(back, back + chunk_side - 1) - back + 1])
-  for tier in first..min(end, first + 64) by 2 { room.levels.prefetch(tier) }
+  room.prefetch_levels(first, end)
 }

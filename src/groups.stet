@@ -130,7 +130,7 @@ const lane_numbers = lanes(x => u16(x))
 // Returns the sides along which a spot's group has changed.
 simd fn Grouper.mark_spots(edit self, edit room: Room) -> Places {
   @bits.clear()
-  @bits.grow_by(room.words.size, zeros)
+  @bits.grow_by(room.tier_count(), zeros)
   for index, run in @patches.runs {
     bits = group_bits(@labels[index])
     others = @bits[run.tier]
@@ -157,8 +157,8 @@ simd fn Grouper.mark_spots(edit self, edit room: Room) -> Places {
 }
 
 fn Grouper.list_spots(self, edit room: Room) -> List<[u32; chunk_side]> {
-  for edit words in room.words { words = lanes(x => words[x] & move_bits) }
-  var numbers = List.filled(room.words.size, [u32(0); chunk_side])
+  for edit words in room.words[..room.tier_count()] { words = lanes(x => words[x] & move_bits) }
+  var numbers = List.filled(room.tier_count(), [u32(0); chunk_side])
   for index, run in @patches.runs {
     numbers[run.tier][run.first..run.last + 1].fill(@labels[index])
   }

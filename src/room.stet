@@ -11,21 +11,38 @@ import ./survey { Spans, Survey }
 // A spot and the headroom over it. The body fits with its feet at any level from floor to top.
 pub data Span { floor: Int, top: Int }
 
-// One byte of each level in some Spans.
-pub data Bytes { floors: [u8; chunk_side], tops: [u8; chunk_side] }
-
 // A tier is the spots of one rank along one line, and line z has the tiers starts[z]..starts[z +
-// 1], from the bottom up. Each spot has a word for its moves and its group. `levels` has the low
-// bytes of every tier, and then their high bytes if the world's levels need those.
+// 1], from the bottom up. `words` is in parts, which each have an item for every tier, so that one
+// allocation holds all that a route needs from a chunk:
+// - each spot's moves and its group
+// - the low bytes of its floor and its top, in that order
+// - their high bytes, if the world's levels need those
 pub type Room {
   pub readonly starts: [u32; chunk_side + 1] = [0; chunk_side + 1],
-  pub readonly levels: List<Bytes> = [],
   pub words: List<Lanes> = [],
 }
 
 pub fn Room.empty() -> Room { Room {} }
 
-inline fn Room.is_tall(self) -> Bool { @levels.size > @words.size }
+pub inline fn Room.tier_count(self) -> Int { @starts[chunk_side] }
+
+inline fn Room.is_tall(self) -> Bool { @words.size > 2 * @tier_count() }
+
+inline fn Room.low_bytes(self, tier: Int) -> edit Lanes { @words[@tier_count() + tier] }
+
+inline fn Room.high_bytes(self, tier: Int) -> edit Lanes { @words[2 * @tier_count() + tier] }
+
+// Asks for the levels of some tiers, or for their moves, to be brought into the cache.
+pub inline fn Room.prefetch_levels(self, first: Int, end: Int) {
+  @prefetch(@tier_count() + first, @tier_count() + end)
+}
+
+pub inline fn Room.prefetch_moves(self) { @prefetch(0, @tier_count()) }
+
+// More than 2 KB would take longer than it saves.
+inline fn Room.prefetch(self, first: Int, end: Int) {
+  for index in first..min(end, first + 64) by 2 { @words.prefetch(index) }
+}
 
 // Takes the lines low..high from a survey of them, and keeps the words of the tiers that stay. It
 // returns the sides along which a spot has changed, and also `inside` if one has come or gone.
@@ -50,15 +67,15 @@ pub simd fn Room.update(
         bitmask_x16(x => (before.floors[x] != spans.floors[x]) | (before.tops[x] != spans.tops[x]))
       came_or_went = bitmask_x16(x => (before.tops[x] == 0) != (spans.tops[x] == 0))
       changed |= sides_touching(moved, z) | if came_or_went == 0 { 0 } else { place_bit(inside) }
-      @levels[tier] = bytes_of(spans, 0)
-      if @is_tall() { @levels[@words.size + tier] = bytes_of(spans, 8) }
+      @low_bytes(tier) = lanes(x => spans.floors[x] & 0xff | spans.tops[x] <<% 8)
+      if @is_tall() {
+        @high_bytes(tier) = lanes(x => spans.floors[x] >> 8 | spans.tops[x] & 0xff00)
+      }
     }
   }
 
   changed
 }
-
-const no_bytes = Bytes { floors: [0; chunk_side], tops: [0; chunk_side] }
 
 // Gives the lines low..high as many blank tiers as the survey found.
 fn Room.resize(edit self, survey: Survey, low: Lane, high: Int, is_tall: Bool) {
@@ -68,40 +85,17 @@ fn Room.resize(edit self, survey: Survey, low: Lane, high: Int, is_tall: Bool) {
     @starts[z + 1] = @starts[z] + depth
   }
 
-  start = Int(before[low])
-  end = Int(before[high])
-  count = Int(@starts[high]) - start
-  var levels = List<Bytes>(), words = List<Lanes>()
-  halves = if is_tall { 2 } else { 1 }
-  levels.reserve_exact(halves * @starts[chunk_side])
-  for half in 0..halves {
-    splice(edit levels, @levels.chunk(half, @words.size), start, end, count, no_bytes)
+  parts = if is_tall { 3 } else { 2 }
+  var words = List<Lanes>()
+  words.reserve_exact(parts * @tier_count())
+  for part in 0..parts {
+    kept = @words.chunk(part, before[chunk_side])
+    words.extend(kept[..before[low]])
+    words.grow_by(@starts[high] - @starts[low], zeros)
+    words.extend(kept[before[high]..])
   }
 
-  words.reserve_exact(@starts[chunk_side])
-  splice(edit words, @words, start, end, count, zeros)
-  (@levels, @words) = (levels, words)
-}
-
-// Appends some items, with a number of blanks in place of those from start to end.
-inline fn splice<T: Plain>(
-  edit all: List<T>,
-  items: [T],
-  start: Size,
-  end: Size,
-  count: Size,
-  blank: T,
-) {
-  all.extend(items[..start])
-  all.grow_by(count, blank)
-  all.extend(items[end..])
-}
-
-inline fn bytes_of(spans: Spans, shift: Lane) -> Bytes {
-  var bytes = Bytes { floors: [0; chunk_side], tops: [0; chunk_side] }
-  for x in 0..chunk_side { bytes.floors[x] = u8.wrap(spans.floors[x] >> shift) }
-  for x in 0..chunk_side { bytes.tops[x] = u8.wrap(spans.tops[x] >> shift) }
-  bytes
+  @words = words
 }
 
 // The most spots that a column of this line has.
@@ -119,23 +113,22 @@ pub inline fn Room.tier_of(self, column: Column, rank: Int) -> Int {
 }
 
 pub inline fn Room.spans(self, tier: Int) -> Spans {
-  var floors = lanes(x => @levels[tier].floors[x]), tops = lanes(x => @levels[tier].tops[x])
-  if @is_tall() {
-    floors = lanes(x => floors[x] | u16(@levels[@words.size + tier].floors[x]) << 8)
-    tops = lanes(x => tops[x] | u16(@levels[@words.size + tier].tops[x]) << 8)
+  low = @low_bytes(tier)
+  high = if @is_tall() { @high_bytes(tier) } else { zeros }
+  Spans {
+    floors: lanes(x => low[x] & 0xff | high[x] <<% 8),
+    tops: lanes(x => low[x] >> 8 | high[x] & 0xff00),
   }
-
-  Spans { floors, tops }
 }
 
 pub inline fn Room.floor(self, tier: Int, x: Lane) -> Int {
-  Int(@levels[tier].floors[x])
-    + if not @is_tall() { 0 } else { Int(@levels[@words.size + tier].floors[x]) << 8 }
+  low = @low_bytes(tier)[x] & 0xff
+  if @is_tall() { low | @high_bytes(tier)[x] <<% 8 } else { low }
 }
 
-pub inline fn Room.top(self, tier: Int, x: Lane) -> Int {
-  Int(@levels[tier].tops[x])
-    + if not @is_tall() { 0 } else { Int(@levels[@words.size + tier].tops[x]) << 8 }
+inline fn Room.top(self, tier: Int, x: Lane) -> Int {
+  low = @low_bytes(tier)[x] >> 8
+  if @is_tall() { low | @high_bytes(tier)[x] & 0xff00 } else { low }
 }
 
 // Returns none if the column has no spot of that rank.
@@ -172,10 +165,11 @@ pub inline fn Room.find(self, column: Column, level: Int) -> Int? {
 // among them often.
 pub inline fn Room.top_over(self, x: Lane, z: Lane, level: Int) -> Int {
   var tier = Int(@starts[z])
-  if tier + 2 < @levels.size and not @is_tall() {
-    tier += Int(@levels[tier].floors[x] != level)
-    tier += Int(@levels[tier].floors[x] != level)
-    if tier < @starts[z + 1] and @levels[tier].floors[x] == level { return @levels[tier].tops[x] }
+  if tier + 2 < @tier_count() and not @is_tall() {
+    tier += Int(@low_bytes(tier)[x] & 0xff != level)
+    tier += Int(@low_bytes(tier)[x] & 0xff != level)
+    bytes = @low_bytes(tier)[x]
+    if tier < @starts[z + 1] and bytes & 0xff == level { return bytes >> 8 }
   }
 
   @search_top(chunk_side * z + x, level)
