@@ -1,5 +1,6 @@
 // A chunk is worked on a line at a time. A line is the 16 columns with one z, and a number for each
 // of them fits in one vector.
+import masks { bitmask_x16 }
 import ./geometry { chunk_side }
 
 // A column's x within its chunk, or a line's z.
@@ -25,8 +26,4 @@ pub inline fn from_west(line: Lanes) -> Lanes {
   lanes(x => if x > 0 { line[x - 1] } else { 0 })
 }
 
-pub inline fn is_zero(line: Lanes) -> Bool {
-  var bits: u16 = 0
-  for x in 0..chunk_side { bits |= line[x] }
-  bits == 0
-}
+pub inline fn is_zero(line: Lanes) -> Bool { bitmask_x16(x => line[x] == 0) == 0xffff }

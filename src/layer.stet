@@ -86,6 +86,7 @@ pub fn Layer.refresh(edit self, terrain: Terrain) -> Size {
   if @stale.is_empty() and @unlinked.is_empty() { return 0 }
   stale = replace(edit @stale, Set()).keys()
   if stale.size < max(least_shared, @areas.size / 64) {
+    for position in stale { @areas[position].room.prefetch_all() }
     for position in stale {
       @areas[position].rebuild(terrain, terrain.chunks.key_at(position), @creature, edit @workshop)
     }

@@ -39,6 +39,8 @@ pub inline fn Room.prefetch_levels(self, first: Int, end: Int) {
 
 pub inline fn Room.prefetch_moves(self) { @prefetch(0, @tier_count()) }
 
+pub inline fn Room.prefetch_all(self) { @prefetch(0, @words.size) }
+
 // More than 2 KB would take longer than it saves.
 inline fn Room.prefetch(self, first: Int, end: Int) {
   for index in first..min(end, first + 64) by 2 { @words.prefetch(index) }

@@ -43,6 +43,14 @@ pub simd fn Survey.run(
   @starts.fill(0)
   if not @find_sources(terrain, key, creature.width) { return }
 
+  for position in @sources.first_items(4) {
+    for band in terrain.chunks.value_at(position else continue).bands.first_items(8) {
+      for z in low..min(high + creature.width - 1, chunk_side) by 2 {
+        band.prefetch(chunk_side * z)
+      }
+    }
+  }
+
   // The bands run from the chunk's first to the one that has the world's ceiling.
   own = @sources[0] else panic("the chunk is loaded")
   first = terrain.chunks.value_at(own).first
@@ -193,6 +201,9 @@ inline fn block_void(edit blocked: [Lanes]) {
   }
 }
 
+// While there are this few changes, blending into all of them beats storing a lane at a time.
+const most_blended = 12
+
 // Each run of levels where the body fits has one spot, at its bottom, since a block is what stops
 // the body from going lower. So the levels where a column changes are floors and ends, in turn.
 inline fn add_spans(
@@ -210,7 +221,14 @@ inline fn add_spans(
       levels = lanes(x => base +% u16(changed[x].trailing_zeros()))
       rounds += 1
       if changes.size < rounds { changes.push(zeros) }
-      for x in 0..chunk_side { changes[counts[x]][x] = levels[x] }
+      if rounds <= most_blended {
+        for at in 0..u16(rounds) {
+          changes[at] = lanes(x => if counts[x] == at { levels[x] } else { changes[at][x] })
+        }
+      } else {
+        for x in 0..chunk_side { changes[counts[x]][x] = levels[x] }
+      }
+
       counts = lanes(x => counts[x] +% u16(Int(changed[x] != 0)))
       changed = lanes(x => changed[x] & (changed[x] -% 1))
     }
