@@ -158,7 +158,9 @@ pub fn World.steps_from(edit self, creature: Creature, from: Cell) -> List<Cell>
 pub fn World.route(edit self, creature: Creature, from: Cell, to: Cell) -> List<Cell>
     fails NoRoute {
   tested claim if succeeds {
-    result.first() == from and result.last() == to and @first_fault(creature, result) is none
+    result.first() == from
+      and result.last() == to
+      and movement.first_fault(@terrain, creature, result) is none
   }
 
   @prepare(creature)
@@ -166,7 +168,9 @@ pub fn World.route(edit self, creature: Creature, from: Cell, to: Cell) -> List<
   start = layer.find(@terrain, from) else fail :cannot_stand_at_start
   goal = layer.find(@terrain, to) else fail :cannot_stand_at_goal
   corridor = @corridors.find(@terrain, layer, layer.node_of(start), from, layer.node_of(goal), to)
-  @steps.find(@terrain, layer, corridor else fail :unreachable, start, goal, to)
+  route = @steps.find(@terrain, layer, corridor else fail :unreachable, start, goal, to)
+  @layers[creature].traces.record(@terrain, route, start.area)
+  route
 }
 
 // Whether there's a route. This is quicker than finding it, since it doesn't fill in the steps.

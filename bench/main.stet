@@ -28,11 +28,16 @@ fn main() -> u8 {
   side = 16 * chunks
   Console.print("{side} by {landscape.height} by {side} cells")
   for (name, creature) in creatures {
+    // The world trusts the routes that it has just found, so they're also checked in one that has
+    // only its cells.
+    var cells = copy world
+    cells.forget(creature)
+
     start = Clock.monotonic()
     world.prepare(creature)
     Console.print("{name}: prepared in {(Clock.monotonic() - start).ms()} ms")
-    time_routes(edit world, creature, side, reach: 24, edit rng)
-    time_routes(edit world, creature, side, reach: side, edit rng)
+    time_routes(edit world, cells, creature, side, reach: 24, edit rng)
+    time_routes(edit world, cells, creature, side, reach: side, edit rng)
     time_digging(edit world, creature, side, edit rng)
     compare_lengths(edit world, creature, side, edit rng)
   }
@@ -61,7 +66,14 @@ fn spot_near(
   }
 }
 
-fn time_routes(edit world: World, creature: Creature, side: Int, reach: Int, edit rng: Rng) {
+fn time_routes(
+  edit world: World,
+  cells: World,
+  creature: Creature,
+  side: Int,
+  reach: Int,
+  edit rng: Rng,
+) {
   var found = List<Duration>(), refused = List<Duration>(), checks = List<Duration>(), steps = 0
   for _ in 0..queries {
     from = spot_near(edit world, creature, Cell(0, 0, 0), side, edit rng)
@@ -75,6 +87,7 @@ fn time_routes(edit world: World, creature: Creature, side: Int, reach: Int, edi
     end = Clock.monotonic()
     if world.first_fault(creature, route) is not none { panic("a route has a fault") }
     checks.push(Clock.monotonic() - end)
+    if cells.first_fault(creature, route) is not none { panic("a route breaks the rules") }
     found.push(end - start)
     steps += route.size - 1
   }

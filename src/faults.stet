@@ -12,6 +12,13 @@ import ./terrain { Neighbors, Terrain, nowhere }
 
 // The layer needn't have been refreshed.
 pub fn first_fault(terrain: Terrain, layer: Layer, route: [Cell]) -> Fault? {
+  layer.traces.check_doubtful(route, (start, end) => {
+    fault = try check(terrain, layer, route[start..end])
+    Fault { ..fault, index: start + fault.index }
+  })
+}
+
+fn check(terrain: Terrain, layer: Layer, route: [Cell]) -> Fault? {
   var index = count_good(terrain, layer, route)
   while index < route.size {
     if fault_at(terrain, layer.creature, route, index) is some(reason) {

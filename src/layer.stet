@@ -5,6 +5,7 @@ import ./links { Exit, Network, Places, every_place, merge, place_bit }
 import ./movement { Creature }
 import ./moves { each_landing }
 import ./terrain { Terrain, nowhere }
+import ./traces { Traces }
 
 // This names an area by its position, so it lasts only until the next change.
 pub data Spot { area: u32, column: u8, rank: u16 }
@@ -16,6 +17,7 @@ pub type Layer {
   pub readonly creature: Creature,
   pub readonly areas: List<Area> = [],
   pub readonly network: Network = Network.new(),
+  pub traces: Traces = Traces.new(),
   stale: Set<u32> = Set(),
   unlinked: Set<u32> = Set(),
   workshop: Workshop = Workshop {},
@@ -44,6 +46,8 @@ pub fn Layer.unload(edit self, terrain: Terrain, key: ChunkKey, position: u32) {
     @network.move_to(position, moved.first_node, moved.node_count)
   }
 
+  @traces.spoil(position)
+  @traces.spoil(@areas.size)
   swap_remove(edit @stale, position, u32(@areas.size))
   swap_remove(edit @unlinked, position, u32(@areas.size))
   for side in Side.all {
@@ -79,6 +83,7 @@ fn Layer.spoil(edit self, position: Size, low: Int, high: Int) {
   area.stale_low = min(area.stale_low, u8(low))
   area.stale_high = max(area.stale_high, u8(high))
   @stale.add(u32(position))
+  @traces.spoil(position)
 }
 
 // Rebuilds the stale areas, and returns how many there were.

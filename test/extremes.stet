@@ -39,8 +39,11 @@ fn stand_the_largest_creatures() {
   }
 
   giant = Creature { width: 30, height: most - 1, max_jump: 0, max_drop: 0 }
+  cells = copy world
   route = world.route(giant, Cell(0, 1, 0), Cell(2, 1, 2))
-  if route.size != 5 or world.first_fault(giant, route) is not none { panic("the giant is stuck") }
+  if route.size != 5 or [world, cells].any(each => each.first_fault(giant, route) is not none) {
+    panic("the giant is stuck")
+  }
 
   widest = Creature { ..giant, width: most }
   if world.can_reach(widest, route[0], route[0]) { panic("the widest creature found room") }

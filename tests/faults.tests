@@ -137,3 +137,42 @@ fn wander(edit world: World, creature: Creature, from: Cell, edit rng: Rng) -> L
 
   route
 }
+
+test "what's left of a long route is flagged as the cells say, as chunks change and move" (
+  seed: u64,
+) {
+  var rng = random.new(seed), world = World(8), routes = List<List<Cell>>()
+  creature = Creature { ..person, width: rng.between(1, 2) }
+  for chunk in 0..6 { load_bumps(edit world, chunk, edit rng) }
+  for _ in 0..12 {
+    from = rng.choice(world.spots_in_column(creature, rng.between(-16, -1), rng.between(-16, 14)))
+    to = rng.choice(world.spots_in_column(creature, rng.between(16, 30), rng.between(-16, 14)))
+    if from is some(start) and to is some(goal) and world.can_reach(creature, start, goal) {
+      routes.push(world.route(creature, start, goal))
+    }
+
+    chunk = rng.below(6)
+    match rng.below(10) {
+      0 => world.unload(chunk % 3 - 1, chunk / 3 - 1)
+      1 | 2 => load_bumps(edit world, chunk, edit rng)
+      else => if rng.choice(rng.choice(routes) else []) is some(spot) {
+        cell = Cell(spot.x + rng.below(2), spot.y + rng.between(-1, 2), spot.z + rng.below(2))
+        if world.is_solid(cell) is some(was_solid) { world.set_solid(cell, not was_solid) }
+      }
+    }
+
+    var unprepared = copy world
+    unprepared.forget(creature)
+    for route in routes.last_items(4) {
+      left = route[rng.below(route.size / 2)..]
+      expect world.first_fault(creature, left) == unprepared.first_fault(creature, left)
+    }
+  }
+}
+
+// Loads one of 3 by 2 chunks around the origin, whose ground is one or two blocks deep.
+fn load_bumps(edit world: World, chunk: Int, edit rng: Rng) {
+  var slab = [u64(1); 256]
+  for _ in 0..20 { slab[rng.below(256)] = 0b11 }
+  world.load_packed(chunk % 3 - 1, chunk / 3 - 1, [slab])
+}
