@@ -38,7 +38,7 @@ pub data Tile {
 // How to step from a tile's squares. There's an offset for each side and each value of its four
 // bits, which is 0 if the move leads nowhere. A column's order has 4 times the Side that faces the
 // goal along the longer axis, 64 times that along the shorter, and 1 if the shorter distance is 0.
-pub data Guide { offsets: [i32; 64], orders: [u8; chunk_columns] }
+pub data Guide { offsets: [i32; 64] }
 
 // A group of the corridor, whose words are on the board if it's open.
 type Slot { tile: u32, node: u32, is_open: Bool = false }
@@ -47,6 +47,7 @@ type Slot { tile: u32, node: u32, is_open: Bool = false }
 // guide with its index. The lists are kept between searches, to save allocating them.
 pub type Board {
   pub words: List<u16> = [],
+  pub readonly orders: List<u8> = [],
   pub readonly tile_of_plane: List<u32> = [],
   pub readonly guides: List<Guide> = [],
   tiles: List<Tile> = [],
@@ -84,7 +85,8 @@ pub fn Board.lay_out(edit self, layer: Layer, corridor: [Stage], goal: Cell) {
   }
 
   for stage in 1..=lead { @prefetch(layer.areas, stage) }
-  @guides.grow_to(@tiles.size, Guide { offsets: [0; 64], orders: [0; chunk_columns] })
+  @guides.grow_to(@tiles.size, Guide { offsets: [0; 64] })
+  @orders.grow_to(chunk_columns * @tile_of_plane.size, 0)
   @words.clear()
   @words.grow_by(chunk_columns * @tile_of_plane.size, pending)
 }
@@ -112,10 +114,23 @@ pub simd fn Board.open(edit self, terrain: Terrain, areas: [Area], stage: Int) -
   if not tile.has_guide { @make_guide(slot.tile, terrain.neighbors[tile.area]) }
 
   edit words = @words[tile.first..tile.end]
-  others = if tile.stages == 1 { closed } else { 0 }
-  paint(edit words, area, slot.node, others, (stored, z) => {
-    lanes(x => stored[x] & move_bits | leaving[z][x])
-  })
+  if tile.stages == 1 {
+    paint(
+      edit words,
+      area,
+      slot.node,
+      (stored, z, x) => stored & move_bits | leaving[z][x],
+      _ => closed,
+    )
+  } else {
+    paint(
+      edit words,
+      area,
+      slot.node,
+      (stored, z, x) => stored & move_bits | leaving[z][x],
+      word => word,
+    )
+  }
 
   // There's no step toward the goal from its own column.
   if 0 <= tile.left < chunk_side and 0 <= tile.back < chunk_side {
@@ -137,7 +152,7 @@ pub simd fn Board.close(edit self, areas: [Area], stage: Int) {
   if tile.stages == 1 {
     words.fill(closed)
   } else {
-    paint(edit words, areas[tile.area], slot.node, 0, (_, _) => [closed; chunk_side])
+    paint(edit words, areas[tile.area], slot.node, (_, _, _) => closed, word => word)
   }
 }
 
@@ -147,14 +162,14 @@ const leaving: [Lanes; chunk_side] = arrays.filled_by(z => lanes(x => {
   u16(Int(x == 0) << 3 | Int(x == last) << 7 | Int(z == 0) << 11 | Int(z == last) << 15)
 }))
 
-// Sets the squares of one group, from each tier's stored words and its line. It sets the tile's
-// other squares to `others`, unless that's 0.
+// Sets the squares of one group, from each spot's stored word and its z and x, and sets the tile's
+// other squares from what they are now.
 inline fn paint(
   edit words: [u16],
   area: Area,
   node: u32,
-  others: u16,
-  word: fn(Lanes, Lane) -> Lanes,
+  member: fn(u16, Lane, Lane) -> u16,
+  other: fn(u16) -> u16,
 ) {
   bits = group_bits(node - area.first_node)
   var z = 0, square = 0
@@ -165,14 +180,11 @@ inline fn paint(
     }
 
     edit line = words[square..square + chunk_side]
-    painted = word(stored, z)
     for x in 0..chunk_side {
       line[x] = if stored[x] & ~move_bits == bits {
-        painted[x]
-      } else if others == 0 {
-        line[x]
+        member(stored[x], z, x)
       } else {
-        others
+        other(line[x])
       }
     }
 
@@ -195,6 +207,8 @@ inline fn Board.make_guide(edit self, index: u32, nearby: Neighbors) {
   excess = max(min(tile.left.abs(), tile.back.abs()) - 2 * chunk_side, 0)
   left = i8((tile.left - tile.left.sign() * excess).clamp(-96, 96))
   back = i8((tile.back - tile.back.sign() * excess).clamp(-96, 96))
+  edit orders = @orders[tile.first..tile.end]
+  edit plane = orders[..chunk_columns]
   for column in 0..chunk_columns {
     dx = left -% column_x[column]
     dz = back -% column_z[column]
@@ -202,7 +216,11 @@ inline fn Board.make_guide(edit self, index: u32, nearby: Neighbors) {
     along_z: u8 = if dz > 0 { 12 } else { 8 }
     is_x_longer = max(dx, 0 -% dx) > max(dz, 0 -% dz)
     sides = if is_x_longer { along_x | along_z <<% 4 } else { along_z | along_x <<% 4 }
-    guide.orders[column] = sides | if (dx == 0) | (dz == 0) { 1 } else { 0 }
+    plane[column] = sides | if (dx == 0) | (dz == 0) { 1 } else { 0 }
+  }
+
+  for first in chunk_columns..orders.size by chunk_columns {
+    for column in 0..chunk_columns { orders[first + column] = orders[column] }
   }
 }
 

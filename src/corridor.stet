@@ -8,10 +8,14 @@ import ./terrain { Terrain }
 // A group of a corridor.
 pub data Stage { node: u32, chunk: ChunkKey }
 
+// Loaded cells are within 2^35 columns of the origin, and a chain has fewer than 2^32 groups, each
+// of which costs at most 31.
+type Distance = Int where -(1 << 37) < it < 1 << 37
+
 // The best way into a group so far. A group can be as wide as its chunk, so distances are measured
 // from the column (x, z) where the creature would enter it. The parent is an index into the
 // entries.
-type Entry { priority: Int, x: Int, z: Int, cost: Int, node: u32, parent: u32 }
+type Entry { priority: Int, x: Distance, z: Distance, cost: Distance, node: u32, parent: u32 }
 
 // No way in is better than this priority. So an expanded group is never reopened, and the parents
 // can't form a cycle.
@@ -45,21 +49,35 @@ pub fn CorridorSearch.find(
   @entries.truncate(1)
   @open.clear()
   @catchment.reset(layer, goal)
-  @offer(layer, Entry { priority: 0, x: from.x, z: from.z, cost: 0, node: start, parent: 0 })
+  @accept(layer, Entry { priority: 0, x: from.x, z: from.z, cost: 0, node: start, parent: 0 })
   while @open.peek() is some(mark) {
     here = @entries[mark]
     if here.node == goal { return @chain_to(mark) }
+
+    // Most groups have at most this many links, and the queue's work hides the wait for their ends.
+    for link in layer.network.nodes[here.node].links[..4] {
+      @marks.prefetch(link.to)
+      layer.network.nodes.prefetch(link.to)
+    }
+
     @open.remove_first()
     if here.priority == expanded { continue }
     @entries[mark].priority = expanded
     if @catchment.rules_out(terrain, layer, @marks) { return none }
-    @expand(layer, here, mark, to)
+    @expand(layer, here, mark, to.x, to.z)
   }
 
   none
 }
 
-inline fn CorridorSearch.expand(edit self, layer: Layer, here: Entry, mark: u32, to: Cell) {
+inline fn CorridorSearch.expand(
+  edit self,
+  layer: Layer,
+  here: Entry,
+  mark: u32,
+  to_x: Distance,
+  to_z: Distance,
+) {
   x = here.x & (chunk_side - 1)
   z = here.z & (chunk_side - 1)
   for link in layer.network.links(here.node) {
@@ -68,15 +86,15 @@ inline fn CorridorSearch.expand(edit self, layer: Layer, here: Entry, mark: u32,
     cost = here.cost + max(dx.abs() + dz.abs(), 1)
     next_x = here.x + dx
     next_z = here.z + dz
-    priority = priority_of(cost, (to.x - next_x).abs(), (to.z - next_z).abs())
-    @offer(layer, Entry { priority, x: next_x, z: next_z, cost, node: link.to, parent: mark })
+    priority = priority_of(cost, (to_x - next_x).abs(), (to_z - next_z).abs())
+    if @entries[@marks[link.to]].priority <= priority { continue }
+    @accept(layer, Entry { priority, x: next_x, z: next_z, cost, node: link.to, parent: mark })
   }
 }
 
-// Records a way into a group, unless one that's as good is known.
-inline fn CorridorSearch.offer(edit self, layer: Layer, entry: Entry) {
+// Records a way into a group that's better than any before.
+inline fn CorridorSearch.accept(edit self, layer: Layer, entry: Entry) {
   var mark = @marks[entry.node]
-  if @entries[mark].priority <= entry.priority { return }
   if mark == 0 {
     layer.network.nodes.prefetch(entry.node)
     mark = u32(@entries.size)

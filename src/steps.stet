@@ -81,6 +81,7 @@ simd fn StepSearch.advance(edit self) -> Visit? {
   require @board.words.size < 1 << 32, @trail.visits.size < 1 << 32
 
   edit words = @board.words[..]
+  orders = @board.orders[..words.size]
   edit trail = @trail.visits[..]
   edit toward = @toward.visits[..]
   edit away = @away.visits[..]
@@ -104,7 +105,7 @@ simd fn StepSearch.advance(edit self) -> Visit? {
       visited += 1
 
       guide = @board.guides[@board.tile_of_plane[square >> 8]]
-      order = Int(guide.orders[square & 255])
+      order = Int(orders[square])
       long = order & 12
       short = (order >> 4) & 12
       ahead = beside(guide, square, word, long)

@@ -109,6 +109,7 @@ simd fn has_steps(route: [Cell], traced: [u8]) -> Bool {
   if traced.size != route.size - 1 { return false }
   var wrong = 0
   for index, step in traced {
+    route.prefetch(index + 48)
     from = route[index]
     to = route[index + 1]
     wrong |= (from.x +% steps[step].x) ^ to.x
