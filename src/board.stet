@@ -11,7 +11,6 @@ import arrays
 import ./area { Area }
 import ./corridor { Stage }
 import ./geometry { Cell, Side, chunk_columns, chunk_side }
-import ./groups { few_groups, group_bits }
 import ./lanes { Lane, Lanes, lanes }
 import ./layer { Layer, Spot }
 import ./moves { level, most_change, move_bits }
@@ -100,13 +99,16 @@ inline fn Board.prefetch(self, areas: [Area], stage: Int) {
 
 pub inline fn Board.stage_of(self, node: u32) -> Int { @stage_of_node[node] }
 
-// Copies in a stage's words, and returns false if it doesn't. A chunk with many groups stays
-// pending, since each of them would take a pass over all of it.
+// Opening a group takes a pass over its whole chunk. So one that has more of the corridor's groups
+// than this stays pending.
+const most_opened = 16
+
+// Copies in a stage's words, and returns false if it doesn't.
 pub simd fn Board.open(edit self, terrain: Terrain, areas: [Area], stage: Int) -> Bool {
   slot = @slots[stage - 1]
   tile = @tiles[slot.tile]
   area = areas[tile.area]
-  if slot.is_open or area.node_count > few_groups { return false }
+  if slot.is_open or tile.stages > most_opened { return false }
   @slots[stage - 1].is_open = true
 
   // The route will need these levels.
@@ -171,7 +173,7 @@ inline fn paint(
   member: fn(u16, Lane, Lane) -> u16,
   other: fn(u16) -> u16,
 ) {
-  bits = group_bits(node - area.first_node)
+  group = node - area.first_node
   var z = 0, square = 0
   for tier, stored in area.room.words[..area.room.tier_count()] {
     while tier == area.room.starts[z + 1] {
@@ -179,13 +181,10 @@ inline fn paint(
       square = chunk_side * z
     }
 
+    members = area.groups.members(area.room, tier, group)
     edit line = words[square..square + chunk_side]
     for x in 0..chunk_side {
-      line[x] = if stored[x] & ~move_bits == bits {
-        member(stored[x], z, x)
-      } else {
-        other(line[x])
-      }
+      line[x] = member(stored[x], z, x) & members[x] | other(line[x]) & ~members[x]
     }
 
     square += chunk_columns

@@ -15,7 +15,7 @@ import ./patches { Ledge, Patches }
 import ./room { Room }
 
 // Up to this many groups, each spot's is in the four spare bits of its word.
-pub const few_groups = 16
+const few_groups = 16
 
 // The exits are those from one group to another. With more than a few groups, `numbers` has those
 // of each tier's spots.
@@ -28,7 +28,7 @@ pub type Groups {
 pub fn Groups.empty() -> Groups { Groups {} }
 
 // Spreads a group's number over the bits of a word that moves don't use.
-pub inline fn group_bits(group: Int) -> u16 {
+inline fn group_bits(group: Int) -> u16 {
   require 0 <= group < few_groups
   claim result & move_bits == 0 and group_in(result) == group by { cases group }
 
@@ -39,6 +39,17 @@ inline fn group_in(word: u16) -> Int { (((Int(word) & 0x8888) * 0x249) >> 12) & 
 
 pub inline fn Groups.of(self, room: Room, tier: Int, x: Lane) -> u32 {
   if @count <= few_groups { u32(group_in(room.words[tier][x])) } else { @numbers[tier][x] }
+}
+
+// Returns all ones in the lanes of a tier's spots that are in a group, and 0 in the others. A lane
+// with no spot may have either.
+pub inline fn Groups.members(self, room: Room, tier: Int, group: u32) -> Lanes {
+  if @count > few_groups {
+    return lanes(x => if @numbers[tier][x] == group { 0xffff } else { 0 })
+  }
+
+  bits = group_bits(group)
+  lanes(x => if room.words[tier][x] & ~move_bits == bits { 0xffff } else { 0 })
 }
 
 // Its lists are kept from chunk to chunk. `labels` has each run's patch, and later its group.

@@ -40,7 +40,7 @@ pub inline fn each_landing(
   var first = rank + move - level, end = first + 1
   if move == unusual {
     from = here.span(column, rank) else panic("only a spot has moves")
-    (first, end) = there.landings(column_beside(column, side).0, from, creature)
+    (first, end) = there.landings(column_beside(column, side).0, from, rank, creature)
   }
 
   for landing in first..end { visit(landing) }

@@ -141,16 +141,19 @@ pub inline fn Room.span(self, column: Column, rank: Int) -> Span? {
   if top == 0 { none } else { Span { floor: @floor(tier, column % chunk_side), top } }
 }
 
-// Counts the spots at the bottom of a column that are too low, by a binary search.
-inline fn Room.count_low(self, column: Column, is_low: fn(Span) -> Bool) -> Int {
-  var low = 0, high = @depth(column / chunk_side)
+// Counts the spots at the bottom of a column that are too low. It strides out from a guess, since
+// each spot that it tries is in another cache line, and then narrows down by halves.
+inline fn Room.count_low(self, column: Column, guess: Int, is_low: fn(Span) -> Bool) -> Int {
+  var low = 0, high = @depth(column / chunk_side), probe = guess, stride = 1
   while low < high {
-    middle = (low + high) >> 1
-    if @span(column, middle) is some(span) and is_low(span) {
-      low = middle + 1
+    if not low <= probe < high { (probe, stride) = ((low + high) >> 1, 0) }
+    if @span(column, probe) is some(span) and is_low(span) {
+      (low, probe) = (probe + 1, probe + stride)
     } else {
-      high = middle
+      (high, probe) = (probe, probe - stride)
     }
+
+    stride *= 2
   }
 
   low
@@ -158,7 +161,7 @@ inline fn Room.count_low(self, column: Column, is_low: fn(Span) -> Bool) -> Int 
 
 // Returns the rank of the spot at a level, if there's one.
 pub inline fn Room.find(self, column: Column, level: Int) -> Int? {
-  rank = @count_low(column, span => span.floor < level)
+  rank = @count_low(column, 0, span => span.floor < level)
   if @span(column, rank)?.floor == level { rank } else { none }
 }
 
@@ -184,11 +187,20 @@ fn Room.search_top(self, column: Column, level: Int) -> Int {
 }
 
 // Returns the ranks first..end of the spots in a column that the creature can step to from a spot
-// beside it. There can be several, since it can jump onto any shelf that's within its reach. The
-// body has to fit over both spots at the higher of their floors, where it steps across.
-pub fn Room.landings(self, column: Column, from: Span, creature: Creature) -> (Int, Int) {
-  first =
-    @count_low(column, span => span.top < from.floor or span.floor < from.floor - creature.max_drop)
+// of some rank beside it. There can be several, since it can jump onto any shelf that's within its
+// reach. The body has to fit over both spots at the higher of their floors, where it steps across.
+pub fn Room.landings(
+  self,
+  column: Column,
+  from: Span,
+  rank: Int,
+  creature: Creature,
+) -> (Int, Int) {
+  first = @count_low(
+    column,
+    rank,
+    span => span.top < from.floor or span.floor < from.floor - creature.max_drop,
+  )
   var end = first
   while @span(column, end) is some(span)
       and span.floor <= min(from.top, from.floor + creature.max_jump) {

@@ -162,6 +162,7 @@ fn StepSearch.expand(edit self, terrain: Terrain, layer: Layer, square: u32) {
   for side in sides {
     layer.each_step(terrain, spot, side, landing => {
       next = @board.square_of(landing) else return
+      if @board.words[next] == closed { return }
       if side.dx * dx + side.dz * dz > 0 {
         @toward.push(next, parent)
       } else {

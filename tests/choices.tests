@@ -51,3 +51,20 @@ test "routes over the landscape are the plain version's" {
 
   compare(edit world, creature, spots, routes: 12, edit rng)
 }
+
+test "routes down a hillside of one-way steps, each a group of its own, are the plain version's" {
+  // A terrace is `size` columns square, so a route crosses few of a chunk's groups, or many.
+  size = each(1, 2, 4)
+  var world = World(70), rng = random.new(size)
+  for x in 0..2 {
+    for z in 0..2 {
+      world.load(x, z, cell => cell.y < 64 - cell.x / size - cell.z / size)
+    }
+  }
+
+  slider = Creature { width: 1, height: 2, max_jump: 0, max_drop: 1 }
+  spots = [(0, 0), (1, 3), (15, 15), (20, 17), (31, 31)].flat_map(
+    ((x, z)) => world.spots_in_column(slider, x, z)
+  )
+  compare(edit world, slider, spots, routes: 12, edit rng)
+}
