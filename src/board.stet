@@ -7,13 +7,13 @@
 //
 // A group's words are copied in only when the search comes to it. By then they've had time to
 // arrive from memory, since they're asked for a few groups earlier.
-import arrays
 import ./area { Area }
 import ./corridor { Stage }
 import ./geometry { Cell, Side, chunk_columns, chunk_side }
 import ./lanes { Lane, Lanes, lanes }
 import ./layer { Layer, Spot }
 import ./moves { level, most_change, move_bits }
+import ./tables { tabulate }
 import ./terrain { Neighbors, Terrain, nowhere }
 
 // A square's word is one of these, or else has its spot's moves. The spare bit beside each of those
@@ -159,7 +159,7 @@ pub simd fn Board.close(edit self, areas: [Area], stage: Int) {
 }
 
 // For each line, the spare bits of the moves that leave the chunk.
-const leaving: [Lanes; chunk_side] = arrays.filled_by(z => lanes(x => {
+const leaving: [Lanes; chunk_side] = tabulate(z => lanes(x => {
   last = chunk_side - 1
   u16(Int(x == 0) << 3 | Int(x == last) << 7 | Int(z == 0) << 11 | Int(z == last) << 15)
 }))
@@ -209,12 +209,12 @@ inline fn Board.make_guide(edit self, index: u32, nearby: Neighbors) {
   edit orders = @orders[tile.first..tile.end]
   edit plane = orders[..chunk_columns]
   for column in 0..chunk_columns {
-    dx = left -% column_x[column]
-    dz = back -% column_z[column]
+    dx = left - column_x[column]
+    dz = back - column_z[column]
     along_x: u8 = if dx > 0 { 4 } else { 0 }
     along_z: u8 = if dz > 0 { 12 } else { 8 }
-    is_x_longer = max(dx, 0 -% dx) > max(dz, 0 -% dz)
-    sides = if is_x_longer { along_x | along_z <<% 4 } else { along_z | along_x <<% 4 }
+    is_x_longer = dx.abs() > dz.abs()
+    sides = if is_x_longer { along_x | along_z << 4 } else { along_z | along_x << 4 }
     plane[column] = sides | if (dx == 0) | (dz == 0) { 1 } else { 0 }
   }
 
@@ -223,8 +223,8 @@ inline fn Board.make_guide(edit self, index: u32, nearby: Neighbors) {
   }
 }
 
-const column_x: [i8; chunk_columns] = arrays.filled_by(column => i8(column % chunk_side))
-const column_z: [i8; chunk_columns] = arrays.filled_by(column => i8(column / chunk_side))
+const column_x: [i8; chunk_columns] = tabulate(column => i8(column % chunk_side))
+const column_z: [i8; chunk_columns] = tabulate(column => i8(column / chunk_side))
 
 // The gap is from this tile's first square to that of the one beside it, or 0 if there's none.
 inline fn set_offsets(edit offsets: [i32; 64], side: Side, gap: i32) {
@@ -232,18 +232,18 @@ inline fn set_offsets(edit offsets: [i32; 64], side: Side, gap: i32) {
   across = gap - (chunk_side - 1) * step
   kept: i32 = if gap == 0 { 0 } else { -1 }
   for move in 0..8 {
-    offsets[16 * Int(side) + move] = (rises[move] +% step) & is_usual[move]
+    offsets[16 * Int(side) + move] = (rises[move] + step) & is_usual[move]
   }
 
   for move in 0..8 {
-    offsets[16 * Int(side) + 8 + move] = (rises[move] +% across) & is_usual[move] & kept
+    offsets[16 * Int(side) + 8 + move] = (rises[move] + across) & is_usual[move] & kept
   }
 }
 
-const rises: [i32; 8] = arrays.filled_by(move => i32(chunk_columns * (move - level)))
+const rises: [i32; 8] = tabulate(move => i32(chunk_columns * (move - level)))
 
 const is_usual: [i32; 8] =
-  arrays.filled_by(move => i32(if (move - level).abs() <= most_change { -1 } else { 0 }))
+  tabulate(move => i32(if (move - level).abs() <= most_change { -1 } else { 0 }))
 
 // Returns none if the spot's chunk isn't on the board.
 pub fn Board.square_of(self, spot: Spot) -> u32? {

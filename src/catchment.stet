@@ -3,7 +3,6 @@
 // A goal that can't be reached is usually somewhere small, such as a sealed cave or a treetop. A
 // forward search would have to visit the whole world to learn that, but this runs out of groups at
 // once. Links are only stored forward, so it scans each area beside one where it has found a group.
-import hint
 import ./layer { Layer }
 import ./terrain { Terrain, nowhere }
 
@@ -54,7 +53,6 @@ pub inline fn Catchment.rules_out(
 }
 
 fn Catchment.scan(edit self, terrain: Terrain, layer: Layer, reached: [u32]) -> Bool {
-  hint.no_inline()
   if @found.is_empty() {
     @due -= first_nodes * turns_per_node
     @add(@goal, reached)

@@ -1,13 +1,12 @@
 // Checks a route quickly, against the spots and the headroom that a layer already has. The layer
 // only vouches for steps. Any that it can't, because an area is stale or the step is bad, is
 // checked against the cells.
-import arrays
-import hint
 import ./area { Area }
 import ./geometry { Cell, ChunkKey, Side, chunk_of, chunk_side }
 import ./layer { Layer }
 import ./movement { Creature, Fault, fault_at }
 import ./room { Room }
+import ./tables { tabulate }
 import ./terrain { Neighbors, Terrain, nowhere }
 
 // The layer needn't have been refreshed.
@@ -36,11 +35,14 @@ simd fn count_good(terrain: Terrain, layer: Layer, route: [Cell]) -> Size {
   start = route.first() else return 0
   var key = chunk_of(start.x, start.z)
   var position = terrain.chunks.position(key) else return 0
-  var scout = Scout { position, key }, walk = Walk { good: 0, level: max(start.y, 1), top: start.y }
+  var scout = Scout { position, key }
+
+  // The start has no step before it. No floor is under level 1, so a start that is won't pass.
+  var walk = Walk { good: 0, level: max(start.y, 1), top: start.y }
   loop {
-    scout.keep_ahead(walk.good, terrain.neighbors, layer.areas, route)
     area = layer.areas[position]
     if area.is_stale() { return walk.good }
+    scout.keep_ahead(walk.good, terrain.neighbors, layer.areas, route)
     corner = key.cell(0, 0)
     before = walk.good
     walk = walk.through(area.room, corner, layer.creature, route)
@@ -62,7 +64,7 @@ inline fn side_between(from: Cell, to: Cell) -> Side? {
 }
 
 const sides: [Side?; 16] =
-  arrays.filled_by(index => Side.all.first_where(side => side.dx + 4 * side.dz + 5 == index))
+  tabulate(index => Side.all.first_where(side => side.dx + 4 * side.dz + 5 == index))
 
 // The first `good` spots of a route are good. The last of them is at `level`, with room up to
 // `top`.
@@ -71,19 +73,20 @@ type Walk { good: Size, level: Int, top: Int }
 // Goes on while the route is good and stays in one chunk, whose low corner is given. The next
 // spot's column has to be beside the last one's.
 fn Walk.through(self, room: Room, corner: Cell, creature: Creature, route: [Cell]) -> Walk {
-  hint.no_inline()
   var good = @good, level = @level, roof = @top
   rises = u64(creature.max_jump + creature.max_drop)
 
-  // Columns are numbered in lines of 17, so that only those side by side differ by 1 or 17.
-  var last = (route[good].x -% corner.x) +% 17 *% (route[good].z -% corner.z) +% 1
+  // Columns are numbered in lines of 17, so that only those side by side differ by 1 or 17. The
+  // first spot's column passes.
+  var last = (route[good].x & 15) + 17 * (route[good].z & 15) + 1
   while good < route.size {
+    // A difference that wraps is far from any that's allowed.
     spot = route[good]
     x = spot.x -% corner.x
     z = spot.z -% corner.z
     if u64.wrap(x | z) >= chunk_side { break }
     column = (x & 15) + 17 * (z & 15)
-    if max(column -% last, last -% column) | 16 != 17 { break }
+    if (column - last).abs() | 16 != 17 { break }
     if u64.wrap(spot.y -% level +% creature.max_drop) > rises { break }
     top = room.top_over(x & 15, z & 15, spot.y)
     if max(spot.y, level) > min(top, roof) { break }

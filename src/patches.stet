@@ -2,7 +2,6 @@
 //
 // Most such steps are between neighbors in a tier, so masks first cut each tier into runs of those.
 // Union-find then joins the runs, and looks at a single step only where that could tell it more.
-import hint
 import masks { bitmask_x16 }
 import ./geometry { Column, Side, chunk_side }
 import ./lanes { Lane }
@@ -132,7 +131,6 @@ fn Patches.try_step(
   side: Side,
   creature: Creature,
 ) {
-  hint.no_inline()
   next_column = column + side.dx + chunk_side * side.dz
   tier = room.tier_of(column, rank)
   floor = room.floor(tier, column % chunk_side)

@@ -1,8 +1,6 @@
 // A binary heap of numbers by priority. The order in which it gives out equal priorities decides
 // which of two equally good routes is taken, so it must stay as it is.
 
-import hint
-
 // The heap is at the indexes 1..=size of both lists, where the children of n are 2n and 2n + 1. The
 // priority at 0 is a sentinel, as is the one after the heap during a removal.
 pub type Queue { priorities: List<Int> = [Int.min_value()], items: List<u32> = [0], size: Size = 0 }
@@ -19,7 +17,6 @@ pub inline fn Queue.push(edit self, priority: Int, item: u32) {
   end = @size + 1
   @size = end
   if end >= @items.size {
-    hint.cold_path()
     @priorities.push(0)
     @items.push(0)
   }

@@ -1,6 +1,5 @@
 // A creature's standing room in one chunk. A spot is named by its column and its rank, which counts
 // the spots under it in that column.
-import hint
 import masks { bitmask_x16 }
 import ./geometry { Column, Extent, chunk_side }
 import ./lanes { Lane, Lanes, lanes, zeros }
@@ -181,7 +180,6 @@ pub inline fn Room.top_over(self, x: Lane, z: Lane, level: Int) -> Int {
 }
 
 fn Room.search_top(self, column: Column, level: Int) -> Int {
-  hint.no_inline()
   rank = @find(column, level) else return 0
   @top(@tier_of(column, rank), column % chunk_side)
 }

@@ -229,7 +229,7 @@ inline fn add_spans(
         for x in 0..chunk_side { changes[counts[x]][x] = levels[x] }
       }
 
-      counts = lanes(x => counts[x] +% u16(Int(changed[x] != 0)))
+      counts = lanes(x => counts[x] + u16(Int(changed[x] != 0)))
       changed = lanes(x => changed[x] & (changed[x] -% 1))
     }
 

@@ -1,5 +1,4 @@
 // The loaded cells, at one bit each.
-import arrays
 import ./geometry { Cell, ChunkKey, Column, Extent, Side, chunk_columns, chunk_of, column_of }
 
 pub const slab_levels = 64
@@ -54,12 +53,12 @@ pub fn Terrain.load(edit self, key: ChunkKey, solid: [Slab]) fails TerrainError 
   if sky > @height { fail :solid_above_top }
   @chunks[key] = cut_bands(solid, rock / band_levels, sky.ceil_div(band_levels))
   if @neighbors.size == @chunks.size { return }
-  @neighbors.push(
-    arrays.map(
-      Side.all,
-      side => @chunks.position(key.beside(side)).map(found => u32(found)) else nowhere,
-    )
-  )
+  var nearby = [nowhere; 4]
+  for place, side in Side.all {
+    nearby[place] = u32(@chunks.position(key.beside(side)) else continue)
+  }
+
+  @neighbors.push(nearby)
   point_back(edit @neighbors, @neighbors.size - 1, u32(@neighbors.size - 1))
 }
 

@@ -3,8 +3,8 @@
 // A game checks what's left of each route again and again. Comparing that with its trace is much
 // quicker than looking up every spot, and shows that it's still good wherever nothing has changed
 // since it was found. A trace is only a shortcut, so losing one changes no answer.
-import arrays
 import ./geometry { Cell, Side, chunk_side }
+import ./tables { tabulate }
 import ./terrain { Terrain }
 
 // A shorter route is as quick to check as its trace is to find.
@@ -23,7 +23,7 @@ type Leg { position: u32, after: u32 }
 type Trace { steps: List<u8>, legs: List<Leg>, found: Int }
 
 const steps: [Cell; 256] =
-  arrays.filled_by(step => Cell(Side.all[step % 4].dx, step / 4 - 32, Side.all[step % 4].dz))
+  tabulate(step => Cell(Side.all[step % 4].dx, step / 4 - 32, Side.all[step % 4].dz))
 
 type Receipt { goal: Cell, found: Int, bytes: Size }
 
