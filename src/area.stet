@@ -60,14 +60,13 @@ pub fn Area.link(
   creature: Creature,
   edit exits: List<Exit>,
 ) {
-  // A border along z touches every line.
+  // The west and east borders touch every line, so those rooms are asked for all at once.
   for place in [Int(Side.west), Int(Side.east)] {
-    if @unlinked & place_bit(place) != 0 and nearby[place] != nowhere {
-      areas[nearby[place]].room.prefetch_all()
-    }
+    if @unlinked & place_bit(place) == 0 or nearby[place] == nowhere { continue }
+    @room.prefetch_all()
+    areas[nearby[place]].room.prefetch_all()
   }
 
-  if @unlinked & 3 != 0 { @room.prefetch_all() }
   for place, side in Side.all {
     if @unlinked & place_bit(place) == 0 { continue }
     if nearby[place] == nowhere {

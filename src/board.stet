@@ -35,15 +35,16 @@ pub data Tile {
 }
 
 // How to step from a tile's squares. There's an offset for each side and each value of its four
-// bits, which is 0 if the move leads nowhere. A column's order has 4 times the Side that faces the
-// goal along the longer axis, 64 times that along the shorter, and 1 if the shorter distance is 0.
+// bits, which is 0 if the move leads nowhere.
 pub data Guide { offsets: [i32; 64] }
 
 // A group of the corridor, whose words are on the board if it's open.
 type Slot { tile: u32, node: u32, is_open: Bool = false }
 
-// A stage is a group's place in the corridor, from 1, and other nodes have 0. Each tile has the
-// guide with its index. The lists are kept between searches, to save allocating them.
+// Each square has a word and an order. The order is 4 times the Side that faces the goal along the
+// longer axis, plus 64 times that along the shorter, plus 1 if the shorter distance is 0. Each tile
+// has the guide with its index. A stage is a group's place in the corridor, from 1, and other nodes
+// have 0. The lists are kept between searches, to save allocating them.
 pub type Board {
   pub words: List<u16> = [],
   pub readonly orders: List<u8> = [],
@@ -90,6 +91,7 @@ pub fn Board.lay_out(edit self, layer: Layer, corridor: [Stage], goal: Cell) {
   @words.grow_by(chunk_columns * @tile_of_plane.size, pending)
 }
 
+// How many stages ahead of the search their words are asked for.
 const lead = 2
 
 inline fn Board.prefetch(self, areas: [Area], stage: Int) {
@@ -191,6 +193,7 @@ inline fn paint(
   }
 }
 
+// Works out a tile's guide, and the orders of its squares.
 inline fn Board.make_guide(edit self, index: u32, nearby: Neighbors) {
   @tiles[index].has_guide = true
   tile = @tiles[index]

@@ -30,7 +30,7 @@ pub fn Groups.empty() -> Groups { Groups {} }
 // Spreads a group's number over the bits of a word that moves don't use.
 inline fn group_bits(group: Int) -> u16 {
   require 0 <= group < few_groups
-  claim result & move_bits == 0 and group_in(result) == group by { cases group }
+  claim result & move_bits == 0 and group_in(result) == group
 
   u16((group & 1) << 3 | (group & 2) << 6 | (group & 4) << 9 | (group & 8) << 12)
 }

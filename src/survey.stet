@@ -43,6 +43,7 @@ pub simd fn Survey.run(
   @starts.fill(0)
   if not @find_sources(terrain, key, creature.width) { return }
 
+  // Asking for all the lines at once lets the waits for memory overlap.
   for position in @sources.first_items(4) {
     for band in terrain.chunks.value_at(position else continue).bands.first_items(8) {
       for z in low..min(high + creature.width - 1, chunk_side) by 2 {
