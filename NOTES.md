@@ -3,10 +3,12 @@
 ## Open questions about the spec
 - **Which limits are "jumping limits"?** They're taken to be how far a creature can jump up and how
   far it will drop. Nothing leaps across a gap, and nothing moves diagonally.
-- **How is a route "flagged"?** The caller asks. The world keeps no list of routes, and says of any
-  route that it's shown which step is the first that can't be taken, and why.
+- **How is a route "flagged"?** The caller asks. The world never calls back, and says of any route
+  that it's shown which step is the first that can't be taken, and why. What it remembers of the
+  routes that it found only makes that quicker.
 - **Must a route be the shortest?** The spec asks for a quick answer and for a route whenever there
-  is one, so a route may be somewhat longer than the shortest.
+  is one, so a route may be somewhat longer than the shortest. Tuning has kept the choice among good
+  routes exactly as it was. If any good route would do, long queries could be quicker still.
 - **What's outside the loaded world?** It's taken to be unknown: no body goes there, and nothing
   stands on it. That includes all that's above the world's height and below its lowest level.
 
@@ -25,6 +27,7 @@
 - A packed chunk with the wrong number of slabs, or a solid bit above the world's height, is refused
   and changes nothing.
 - Unloading a chunk that isn't loaded does nothing, and so does setting a cell to what it already is.
+- The same question about the same cells always gets the same route, on any number of cores.
 - A route from a spot to itself is that one spot. An empty route has no fault.
 - A route's length is its number of steps. A jump or a drop costs no more than a level step.
 - Chunk coordinates fit in 32 bits with a sign. A cell can have any coordinates.

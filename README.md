@@ -48,11 +48,11 @@ demo/main.stet draws some routes through a cave. Build it with `stet build demo/
 | `set_solid(cell, is_solid)`, `is_solid(cell)` | Places, digs or reads a block. |
 | `route(creature, from, to)` | Returns each spot from start to goal, or fails with `:cannot_stand_at_start`, `:cannot_stand_at_goal` or `:unreachable`. |
 | `can_reach(creature, from, to)` | Says whether there's a route, without filling in its steps. |
-| `first_fault(creature, route)` | Flags the first spot that's now `:blocked`, has `:no_floor` or is `:out_of_reach`. Call it after edits, on the part of the route that's left. |
+| `first_fault(creature, route)` | Flags the first spot that's now `:blocked`, has `:no_floor` or is `:out_of_reach`. Call it after edits, on the part of the route that's left, which is the quickest to check. |
 | `can_stand(creature, spot)` | Says whether it can stand there. |
 | `spots_in_column(creature, x, z)` | Lists where it can stand, as for choosing a goal. |
 | `steps_from(creature, spot)` | Lists where it can walk, jump or drop next. |
-| `prepare(creature)` | Rebuilds now what the next question would have to. The first time, that's every chunk. |
+| `prepare(creature)` | Rebuilds now what the next question would have to. The first time, that's every chunk. A large rebuild uses all cores. |
 | `forget(creature)` | Frees what's kept for that kind of creature. |
 
 The world keeps a graph for each distinct `Creature` value that it has routed or prepared, so give
@@ -61,41 +61,56 @@ creatures of one kind the same numbers.
 ## How it works
 | In src/ | Its job |
 |-|-|
-| terrain | Stores each column as bits. |
-| room | Finds spots and their headroom, by shifting and ANDing columns. |
-| groups | Groups the spots of a chunk that can all reach each other. |
-| links, layer | Keep the directed graph of groups. An edit rebuilds just the chunks from which a body could cover the cell, and relinks those beside them. |
-| corridor, catchment | Search that graph from the start, and backward from the goal in case it's cut off. |
-| steps | Fills in the steps through the groups that were chosen. |
+| terrain | Stores each column as bits, leaving out the rock below a chunk and the sky above it. |
+| survey, room | Find spots and their headroom by shifting column masks, 16 columns at a time, and store them. |
+| moves | Works out where a step to each side leads from each spot. |
+| patches, groups | Group the spots of a chunk that can all reach each other. |
+| links, area, layer | Keep the directed graph of groups. An edit redoes just the lines from which a body could cover the cell. It regroups a chunk only if its moves change, and relinks only the borders that change. |
+| corridor, queue, catchment | Search that graph from the start, and backward from the goal in case it's cut off. |
+| board, steps | Fill in the steps through the groups that were chosen. |
 | movement, rules | Check a route against the cells, and state what that check means. |
+| faults, traces | Spare most of that check for a prepared creature. The latest long routes are remembered, and looked at again only in chunks that have changed. Other steps are checked against the stored spots. |
 
-These are median times on one core, for a creature of 1 by 2 in a landscape of 2048 by 128 by 2048
-cells with hills, trees and tunnels. To measure your own, run what
-`stet build bench/main.stet -o tmp/bench` builds.
+## Speed and memory
+These are median times for a creature of 1 by 2 in a landscape of 2048 by 128 by 2048 cells with
+hills, trees and tunnels. To measure your own, run what `stet build bench/main.stet -o tmp/bench`
+builds.
 
 | Job | Time |
 |-|-|
-| Preparing all 16,384 chunks | 0.23 s |
-| A route to a goal within 24 columns | 9 µs |
-| A route to anywhere, of 1,500 steps on average | 0.5 ms, and 9 ms for the slowest of 1,000 |
-| Checking such a route | 0.1 ms |
-| Refusing a goal in a sealed cave or up a tree | 2 µs |
-| Digging a block and rebuilding | 32 µs |
+| Preparing all 16,384 chunks | 0.05 s on four cores, and 0.15 s on one |
+| A route to a goal within 24 columns | 4 µs |
+| A route to anywhere, of 1,500 steps on average | 0.16 ms, and 2.5 ms for the slowest of 1,000 |
+| Checking such a route, where nothing has changed | 4 µs |
+| Refusing a goal in a sealed cave or up a tree | 2 to 4 µs |
+| Digging a block and rebuilding | 3 µs |
+
+That landscape takes 27 MB, and each kind of creature up to 45 MB more. Of that, about 64 bytes a
+chunk at most go to remembered routes, or 16 KB in a small world.
+
+bench/game.stet loads it, prepares four kinds of creature, and plays 2,000 ticks with 10,000 edits,
+24,000 requests for routes and 100,000 checks, in 1.5 s.
 
 Routes sampled there are 1% longer than the shortest, and 8% at worst, but no bound is promised. If
-the start and the goal are in two large regions that aren't joined, a refusal searches all of the
-smaller one.
+the start and the goal are in two large regions that aren't joined, a refusal may search all of the
+start's, unless the goal's is far smaller. The layout suits columns with a few floors. With dozens
+or more in each, steps take several times as long to find.
 
 ## What's proved and what's tested
 Proved, for every call that returns:
-- `first_fault` passes a route exactly when every spot and step follows the rules above, and
-  otherwise names the first spot that doesn't. So a block anywhere in the body's way is flagged,
-  including the headroom for a jump. The reason that it gives is only tested.
 - `can_stand` is true exactly where the whole body has room and a block is under it.
 - `set_solid` sets the cell that you name and no other, and fails exactly when it isn't loaded.
+- The check against the cells, in src/movement.stet, passes a route exactly when every spot and step
+  follows the rules above, and otherwise names the first spot that doesn't. So a block anywhere in
+  the body's way is flagged, including the headroom for a jump. The reason that it gives is only
+  tested.
 
 Those proofs take the cells to be what `is_solid` says. That loading stores the right ones is only
 tested.
+
+That `first_fault` gives that check's answer is only tested, since it takes shortcuts for a creature
+that has been routed or prepared. The tests compare the two on good and broken routes, as chunks are
+edited, loaded and unloaded.
 
 Only tested, against a model that acts out each step cell by cell, on random caves that are dug,
 filled, loaded and unloaded between questions:
@@ -103,5 +118,9 @@ filled, loaded and unloaded between questions:
 - `can_reach`, `spots_in_column` and `steps_from` give the model's answers, however the world got
   that way.
 
-Examples test that digging rebuilds only nearby chunks. The scripts in test/ run the landscape above
-and the largest sizes. Indexes and sums that aren't proved safe are checked at run time.
+It's also tested that `route` chooses the same route as a plain version that keeps nothing between
+questions, and that what's kept after edits is what a fresh build would have.
+
+Examples test that digging rebuilds only nearby chunks. The scripts in test/ run the landscape above,
+the game, whose answers are pinned by a digest, and the largest sizes. Indexes and sums that aren't
+proved safe are checked at run time.
