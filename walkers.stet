@@ -135,7 +135,10 @@ pub fn World.can_stand(self, creature: Creature, spot: Cell) -> Bool {
 // Checks a route against the world as it is now. It returns the first spot that the creature can't
 // stand on or can't reach from the one before, or none if the whole route is good.
 pub fn World.first_fault(self, creature: Creature, route: [Cell]) -> Fault? {
+  // No calls lead to a layer that's untrue, as src/layer.tests checks, but a generated World has
+  // them.
   tested claim result == movement.first_fault(@terrain, creature, route)
+    or not @layers[creature].is_true_to(@terrain, creature)
 
   layer = @layers.get(creature) else return movement.first_fault(@terrain, creature, route)
   faults.first_fault(@terrain, layer, route)

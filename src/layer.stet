@@ -194,6 +194,20 @@ fn Layer.unlink(edit self, position: u32, places: Places) {
   @areas[position].unlinked |= places
 }
 
+// Whether each chunk has an area that's either stale or has the spots that a rebuild would find.
+// It's slow, and only for claims.
+pub fn Layer.is_true_to(self, terrain: Terrain, creature: Creature) -> Bool {
+  if @creature != creature or @areas.size != terrain.chunks.size { return false }
+  for position, area in @areas {
+    if area.is_stale() { continue }
+    var fresh = Area { stale_low: 0, stale_high: chunk_side }, workshop = Workshop {}
+    fresh.rebuild(terrain, terrain.chunks.key_at(position), @creature, edit workshop)
+    if not area.room.has_same_spots(fresh.room) { return false }
+  }
+
+  true
+}
+
 pub fn Layer.spots_in_column(self, terrain: Terrain, x: Int, z: Int) -> List<Cell> {
   room = @areas[terrain.chunks.position(chunk_of(x, z)) else return []].room
   var spots = List<Cell>()

@@ -74,7 +74,9 @@ test "the links are exactly the steps between groups, as chunks come and go" (se
       }
     }
 
+    expect layer.is_true_to(terrain, creature)
     _ = layer.refresh(terrain)
+    expect layer.is_true_to(terrain, creature)
     expect layer.stored_links(terrain) == layer.plain_links(terrain)
   }
 }
@@ -113,6 +115,7 @@ test "after any edits, a layer is as it would be if it were built afresh" (seed:
       }
     }
 
+    expect layer.is_true_to(terrain, creature)
     _ = layer.refresh(terrain)
     var fresh = Layer(terrain, creature)
     _ = fresh.refresh(terrain)
