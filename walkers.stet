@@ -63,12 +63,18 @@ pub type World {
 
 // Makes a world with no chunks loaded. Its levels are 0..height.
 pub fn World.new(height: Extent) -> World {
+  claim every cell: Cell { result.is_solid(cell) is none }
+
   World {
     terrain: Terrain.new(height),
     layers: Map(),
     corridors: CorridorSearch.new(),
     steps: StepSearch.new(),
   }
+}
+
+spec fn is_in_chunk(cell: Cell, chunk_x: Int, chunk_z: Int) -> Bool {
+  16 * chunk_x <= cell.x < 16 * chunk_x + 16 and 16 * chunk_z <= cell.z < 16 * chunk_z + 16
 }
 
 // Adds or replaces a chunk. It takes a slab for every 64 levels, lowest first, with a set bit for
@@ -79,6 +85,27 @@ pub fn World.load_packed(
   chunk_z: ChunkCoordinate,
   solid: [Slab],
 ) fails TerrainError {
+  spec height = old @terrain.height
+  spec has_shape = 64 * (solid.size - 1) < height <= 64 * solid.size
+
+  claim fails == (not has_shape or terrain.is_packed_from(solid, height))
+  claim (fails :wrong_slab_count) == not has_shape
+  claim never fails :not_loaded
+  claim if fails { identical(self, old self) }
+  claim @terrain.height == height
+  claim if succeeds {
+    every cell: Cell {
+      @is_solid(cell)
+        == if is_in_chunk(cell, chunk_x, chunk_z) and 0 <= cell.y < height {
+          some(
+            terrain.is_packed(solid, 16 * (cell.z - 16 * chunk_z) + cell.x - 16 * chunk_x, cell.y)
+          )
+        } else {
+          (old self).is_solid(cell)
+        }
+    }
+  }
+
   key = ChunkKey { x: chunk_x, z: chunk_z }
   @terrain.load(key, solid)
   for _, edit layer in @layers { layer.load(@terrain, key) }
@@ -91,10 +118,36 @@ pub fn World.load(
   chunk_z: ChunkCoordinate,
   is_solid: fn(Cell) -> Bool,
 ) {
+  claim every cell: Cell {
+    @is_solid(cell)
+      == if is_in_chunk(cell, chunk_x, chunk_z) and 0 <= cell.y < @terrain.height {
+        some(is_solid(cell))
+      } else {
+        (old self).is_solid(cell)
+      }
+  }
+
   key = ChunkKey { x: chunk_x, z: chunk_z }
   var solid = List.filled(@terrain.slab_count(), [u64(0); chunk_columns])
   for column in 0..chunk_columns {
+    invariant solid.size == @terrain.slab_count()
+    invariant every other in 0..chunk_columns {
+      every level in 0..slab_levels * solid.size {
+        terrain.is_packed(solid, other, level)
+          == (other < column and level < @terrain.height and is_solid(key.cell(other, level)))
+      }
+    }
+
     for y in 0..@terrain.height {
+      invariant solid.size == @terrain.slab_count()
+      invariant every other in 0..chunk_columns {
+        every level in 0..slab_levels * solid.size {
+          terrain.is_packed(solid, other, level)
+            == ((other < column and level < @terrain.height or other == column and level < y)
+              and is_solid(key.cell(other, level)))
+        }
+      }
+
       if is_solid(key.cell(column, y)) {
         solid[y / slab_levels][column] |= u64(1) << (y % slab_levels)
       }
@@ -106,6 +159,11 @@ pub fn World.load(
 
 // Removes a chunk, if it's loaded.
 pub fn World.unload(edit self, chunk_x: ChunkCoordinate, chunk_z: ChunkCoordinate) {
+  claim every cell: Cell {
+    @is_solid(cell)
+      == if is_in_chunk(cell, chunk_x, chunk_z) { none } else { (old self).is_solid(cell) }
+  }
+
   key = ChunkKey { x: chunk_x, z: chunk_z }
   position = @terrain.unload(key) else return
   for _, edit layer in @layers { layer.unload(@terrain, key, position) }

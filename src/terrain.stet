@@ -18,6 +18,18 @@ pub const all_solid: u16 = 0xffff
 // band numbered `first` is solid, and all that's over the last one is open.
 pub data Chunk { first: Size, bands: List<Band> }
 
+// Whether packed slabs have a solid cell at a level of a column. They have none outside themselves.
+pub spec fn is_packed(solid: [Slab], column: Column, y: Int) -> Bool {
+  0 <= y < slab_levels * solid.size and has_bit(solid[y / slab_levels][column], y % slab_levels)
+}
+
+// Whether they have one at a level or over it.
+pub spec fn is_packed_from(solid: [Slab], level: Int) -> Bool {
+  any column in 0..chunk_columns {
+    any y in level..slab_levels * solid.size { is_packed(solid, column, y) }
+  }
+}
+
 pub type TerrainError = not_loaded | wrong_slab_count | solid_above_top
 
 TerrainError is Shown {
@@ -36,6 +48,11 @@ pub type Terrain {
   pub readonly chunks: Map<ChunkKey, Chunk> = Map(),
   pub readonly neighbors: List<Neighbors> = [],
 }
+  // A chunk's rock ends within the world, and none of its bands is wholly over the top.
+  claim every _, chunk in @chunks {
+    band_levels * chunk.first <= @height
+      and band_levels * (chunk.first + chunk.bands.size - 1) < @height
+  }
 
 // The position of the chunk on each Side of one, or `nowhere` if that isn't loaded.
 pub type Neighbors = [u32; 4]
@@ -48,6 +65,24 @@ pub fn Terrain.slab_count(self) -> Size { @height.ceil_div(slab_levels) }
 
 // Adds or replaces a chunk, given a set bit for each solid cell.
 pub fn Terrain.load(edit self, key: ChunkKey, solid: [Slab]) fails TerrainError {
+  spec has_shape = slab_levels * (solid.size - 1) < old @height <= slab_levels * solid.size
+
+  claim (fails :wrong_slab_count) == not has_shape
+  claim (fails :solid_above_top) == (has_shape and is_packed_from(solid, @height))
+  claim never fails :not_loaded
+  claim if fails { identical(self, old self) }
+  claim @height == old @height
+  claim if succeeds {
+    every cell: Cell {
+      @is_solid(cell)
+        == if chunk_of(cell.x, cell.z) == key and 0 <= cell.y < @height {
+          some(is_packed(solid, column_of(cell.x, cell.z), cell.y))
+        } else {
+          (old self).is_solid(cell)
+        }
+    }
+  }
+
   if solid.size != @slab_count() { fail :wrong_slab_count }
   (rock, sky) = rock_and_sky(solid)
   if sky > @height { fail :solid_above_top }
@@ -72,25 +107,99 @@ fn point_back(edit neighbors: [Neighbors], position: Size, now: u32) {
 
 // Returns the lowest level that has an open cell, and the level over the highest solid one.
 simd fn rock_and_sky(solid: [Slab]) -> (Size, Size) {
+  claim are_rock_and_sky(solid, solid.size, result.0, result.1)
+
   var rock = 0, sky = 0
   for index, slab in solid {
-    var everywhere = u64.max_value(), somewhere: u64 = 0
-    for word in slab {
-      everywhere &= word
-      somewhere |= word
+    invariant are_rock_and_sky(solid, index, rock, sky)
+
+    (everywhere, somewhere) = common_levels(slab)
+    if rock == slab_levels * index { rock += lowest_clear(everywhere) }
+    if somewhere != 0 { sky = slab_levels * index + over_highest_set(somewhere) }
+    prove every column in 0..chunk_columns {
+      every bit in 0..64 {
+        is_packed(solid, column, slab_levels * index + bit) == has_bit(slab[column], bit)
+      }
     }
 
-    if rock == slab_levels * index { rock += (~everywhere).trailing_zeros() }
-    if somewhere != 0 { sky = slab_levels * index + somewhere.bit_width() }
+    prove rock == 0 or is_packed(solid, 0, rock - 1)
   }
 
   (rock, sky)
 }
 
+// In the first `count` slabs, all is solid under `rock`, and the highest solid cell is under `sky`.
+spec fn are_rock_and_sky(solid: [Slab], count: Int, rock: Int, sky: Int) -> Bool {
+  0 <= rock <= sky <= slab_levels * count
+    and (sky == 0 or any column in 0..chunk_columns { is_packed(solid, column, sky - 1) })
+    and every column in 0..chunk_columns {
+      (every y in 0..rock { is_packed(solid, column, y) })
+        and every y in sky..slab_levels * count { not is_packed(solid, column, y) }
+    }
+}
+
+// Returns the levels that are solid in every column, and those that are in some column.
+inline fn common_levels(slab: Slab) -> (u64, u64) {
+  claim every bit in 0..64 {
+    has_bit(result.0, bit) == every column in 0..chunk_columns { has_bit(slab[column], bit) }
+  }
+
+  claim every bit in 0..64 {
+    has_bit(result.1, bit) == any column in 0..chunk_columns { has_bit(slab[column], bit) }
+  }
+
+  var everywhere = u64.max_value(), somewhere: u64 = 0
+  for done, word in slab {
+    invariant every bit in 0..64 {
+      has_bit(everywhere, bit) == every column in 0..done { has_bit(slab[column], bit) }
+    }
+
+    invariant every bit in 0..64 {
+      has_bit(somewhere, bit) == any column in 0..done { has_bit(slab[column], bit) }
+    }
+
+    everywhere &= word
+    somewhere |= word
+  }
+
+  (everywhere, somewhere)
+}
+
+inline fn lowest_clear(word: u64) -> Int {
+  claim 0 <= result <= 64 by bits
+  claim every bit in 0..64 { bit >= result or has_bit(word, bit) } by bits
+
+  (~word).trailing_zeros()
+}
+
+inline fn over_highest_set(word: u64) -> Int {
+  claim 0 <= result <= 64 and (word == 0 or has_bit(word, result - 1)) by bits
+  claim every bit in 0..64 { bit < result or not has_bit(word, bit) } by bits
+
+  word.bit_width()
+}
+
 simd fn cut_bands(solid: [Slab], first: Size, end: Size) -> Chunk {
+  require first <= end
+  claim result.first == first and result.bands.size == end - first
+  claim every column in 0..chunk_columns {
+    every y in band_levels * first..band_levels * end {
+      has_bit(result.bands[y / band_levels - first][column], y % band_levels)
+        == is_packed(solid, column, y)
+    }
+  }
+
   var bands = List<Band>()
   bands.reserve_exact(end - first)
   for number in first..end {
+    invariant bands.size == number - first
+    invariant every column in 0..chunk_columns {
+      every y in band_levels * first..band_levels * number {
+        has_bit(bands[y / band_levels - first][column], y % band_levels)
+          == is_packed(solid, column, y)
+      }
+    }
+
     var band = [u16(0); chunk_columns]
     slab = solid[number / slab_bands][..]
     shift = band_levels * (number % slab_bands)
@@ -122,6 +231,11 @@ fn Chunk.include(edit self, band: Size) {
 
 // Returns the position that the chunk had, if it was loaded. The last chunk moves there.
 pub fn Terrain.unload(edit self, key: ChunkKey) -> u32? {
+  claim every cell: Cell {
+    @is_solid(cell)
+      == if chunk_of(cell.x, cell.z) == key { none } else { (old self).is_solid(cell) }
+  }
+
   position = try @chunks.position(key)
   @chunks.swap_remove(key)
   point_back(edit @neighbors, position, nowhere)
