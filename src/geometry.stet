@@ -16,6 +16,11 @@ pub fn Cell.new(x: Int, y: Int, z: Int) -> Cell { Cell { x, y, z } }
 // A chunk's position, counted in chunks.
 pub data ChunkKey { x: Int, z: Int }
 
+// Only these chunks can be loaded.
+pub spec fn ChunkKey.is_in_range(self) -> Bool {
+  -(1 << 31) <= @x < 1 << 31 and -(1 << 31) <= @z < 1 << 31
+}
+
 pub inline fn chunk_of(x: Int, z: Int) -> ChunkKey { ChunkKey { x: x >> 4, z: z >> 4 } }
 
 pub inline fn column_of(x: Int, z: Int) -> Column { chunk_side * (z & 15) + (x & 15) }

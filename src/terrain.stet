@@ -53,6 +53,31 @@ pub type Terrain {
     band_levels * chunk.first <= @height
       and band_levels * (chunk.first + chunk.bands.size - 1) < @height
   }
+  claim every key, _ in @chunks { key.is_in_range() }
+  claim are_neighbors(@chunks, @neighbors)
+
+spec fn are_neighbors(chunks: Map<ChunkKey, Chunk>, neighbors: [Neighbors]) -> Bool {
+  opaque
+
+  neighbors.size == chunks.size and every position in 0..neighbors.size {
+    key = chunks.key_at(position)
+    every side in 0..4 {
+      neighbors[position][side] == (chunks.position(key.beside(Side.all[side])) else nowhere)
+    }
+  }
+}
+
+proof fn neighbors_are_mutual(chunks: Map<ChunkKey, Chunk>, neighbors: [Neighbors]) {
+  require are_neighbors(chunks, neighbors), every key, _ in chunks { key.is_in_range() }
+  claim neighbors.size == chunks.size
+  claim every position in 0..neighbors.size {
+    every side in 0..4 {
+      other = neighbors[position][side]
+      other == nowhere
+        or other < neighbors.size and other != position and neighbors[other][side ^ 1] == position
+    }
+  }
+}
 
 // The position of the chunk on each Side of one, or `nowhere` if that isn't loaded.
 pub type Neighbors = [u32; 4]
@@ -67,11 +92,20 @@ pub fn Terrain.slab_count(self) -> Size { @height.ceil_div(slab_levels) }
 pub fn Terrain.load(edit self, key: ChunkKey, solid: [Slab]) fails TerrainError {
   spec has_shape = slab_levels * (solid.size - 1) < old @height <= slab_levels * solid.size
 
+  proved require key.is_in_range()
   claim (fails :wrong_slab_count) == not has_shape
   claim (fails :solid_above_top) == (has_shape and is_packed_from(solid, @height))
   claim never fails :not_loaded
   claim if fails { identical(self, old self) }
   claim @height == old @height
+  claim if succeeds {
+    @chunks.has(key) and @chunks.size == old @chunks.size + Int(not (old @chunks).has(key))
+  }
+
+  claim every position in 0..old @chunks.size {
+    position < @chunks.size and @chunks.key_at(position) == (old @chunks).key_at(position)
+  }
+
   claim if succeeds {
     every cell: Cell {
       @is_solid(cell)
@@ -99,6 +133,19 @@ pub fn Terrain.load(edit self, key: ChunkKey, solid: [Slab]) fails TerrainError 
 
 // Tells a chunk's neighbors where it is now.
 fn point_back(edit neighbors: [Neighbors], position: Size, now: u32) {
+  proved require position < neighbors.size, every other in neighbors[position] { other != position }
+  claim neighbors.size == old neighbors.size
+  claim every other in 0..neighbors.size {
+    every side in 0..4 {
+      neighbors[other][side]
+        == if other != nowhere and (old neighbors)[position][side ^ 1] == other {
+          now
+        } else {
+          (old neighbors)[other][side]
+        }
+    }
+  }
+
   for side in Side.all {
     other = neighbors[position][Int(side)]
     if other != nowhere { neighbors[other][Int(side.opposite())] = now }
@@ -231,15 +278,39 @@ fn Chunk.include(edit self, band: Size) {
 
 // Returns the position that the chunk had, if it was loaded. The last chunk moves there.
 pub fn Terrain.unload(edit self, key: ChunkKey) -> u32? {
+  claim result == (old @chunks).position(key)
+  claim if result is some(gap) {
+    @chunks.size == old @chunks.size - 1 and every position in 0..@chunks.size {
+      @chunks.key_at(position)
+        == (old @chunks).key_at(if position == gap { @chunks.size } else { position })
+    }
+  } else {
+    identical(self, old self)
+  }
+
+  claim @height == old @height
   claim every cell: Cell {
     @is_solid(cell)
       == if chunk_of(cell.x, cell.z) == key { none } else { (old self).is_solid(cell) }
   }
 
   position = try @chunks.position(key)
+  spec before = @chunks
+  proof neighbors_are_mutual(@chunks, @neighbors)
   @chunks.swap_remove(key)
   point_back(edit @neighbors, position, nowhere)
   @neighbors.swap_remove(position)
+  prove every other: ChunkKey {
+    @chunks.position(other)
+      == if other == key {
+        none
+      } else if before.position(other) == @chunks.size {
+        some(position)
+      } else {
+        before.position(other)
+      }
+  }
+
   if position < @neighbors.size { point_back(edit @neighbors, position, u32(position)) }
   u32(position)
 }
@@ -280,7 +351,11 @@ pub fn Terrain.set_solid(edit self, cell: Cell, is_solid: Bool) -> Bool fails Te
     other == cell or @is_solid(other) == (old self).is_solid(other)
   }
 
-  claim if fails { identical(self, old self) }
+  claim if fails or result == false { identical(self, old self) }
+  claim @height == old @height and @chunks.size == old @chunks.size
+  claim every position in 0..@chunks.size {
+    @chunks.key_at(position) == (old @chunks).key_at(position)
+  }
 
   was_solid = @is_solid(cell) else fail :not_loaded
   if was_solid == is_solid { return false }
