@@ -1,7 +1,8 @@
 // The rules of standing and stepping, read straight from the cells. Nothing here is cached.
 import ./geometry { Cell, Extent }
 import ./rules {
-  can_get_to, can_stand, can_step, is_clear, is_first_fault, is_supported, is_swept, is_under,
+  can_get_to, can_stand, can_step, is_clear, is_first_fault, is_in_reach, is_supported, is_swept,
+  is_under, reason_at,
 }
 import ./terrain { Terrain }
 
@@ -38,6 +39,8 @@ pub fn fault_at(terrain: Terrain, creature: Creature, route: [Cell], index: Size
     (result is none) == can_get_to(terrain, creature, route, index)
   }
 
+  claim if result is some(reason) { reason == reason_at(terrain, creature, route, index) }
+
   if standing_fault(terrain, creature, route[index]) is some(reason) { return reason }
   if index == 0 {
     none
@@ -48,6 +51,10 @@ pub fn fault_at(terrain: Terrain, creature: Creature, route: [Cell], index: Size
 
 pub fn standing_fault(terrain: Terrain, creature: Creature, spot: Cell) -> FaultReason? {
   claim (result is none) == can_stand(terrain, creature, spot)
+  claim if result is some(reason) {
+    reason
+      == if is_clear(terrain, creature, spot, spot.y) { FaultReason.no_floor } else { :blocked }
+  }
 
   if not has_room(terrain, creature, spot, spot.y) { return :blocked }
   if has_floor(terrain, creature, spot) { none } else { :no_floor }
@@ -58,6 +65,10 @@ pub fn standing_fault(terrain: Terrain, creature: Creature, spot: Cell) -> Fault
 fn step_fault(terrain: Terrain, creature: Creature, from: Cell, to: Cell) -> FaultReason? {
   claim if can_stand(terrain, creature, from) and can_stand(terrain, creature, to) {
     (result is none) == can_step(terrain, creature, from, to)
+  }
+
+  claim if result is some(reason) {
+    reason == if is_in_reach(creature, from, to) { FaultReason.blocked } else { :out_of_reach }
   }
 
   is_beside = (to.x - from.x).abs() + (to.z - from.z).abs() == 1

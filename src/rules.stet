@@ -1,6 +1,6 @@
 // The rules of movement, in terms of single cells. Claims use these, and they're never compiled.
 import ./geometry { Cell }
-import ./movement { Creature, Fault }
+import ./movement { Creature, Fault, FaultReason }
 import ./terrain { Terrain }
 
 // Whether the body covers a cell at some time, as its feet move between a spot and the level top.
@@ -33,14 +33,17 @@ pub spec fn can_stand(terrain: Terrain, creature: Creature, spot: Cell) -> Bool 
   is_clear(terrain, creature, spot, spot.y) and is_supported(terrain, creature, spot)
 }
 
-// A step goes straight up, one column across, and straight down.
-pub spec fn can_step(terrain: Terrain, creature: Creature, from: Cell, to: Cell) -> Bool {
+// Whether a spot is in the next column, and not too far up or down.
+pub spec fn is_in_reach(creature: Creature, from: Cell, to: Cell) -> Bool {
   is_beside = (to.x == from.x and (to.z == from.z + 1 or to.z == from.z - 1))
     or (to.z == from.z and (to.x == from.x + 1 or to.x == from.x - 1))
+  is_beside and to.y - from.y <= creature.max_jump and from.y - to.y <= creature.max_drop
+}
+
+// A step goes straight up, one column across, and straight down.
+pub spec fn can_step(terrain: Terrain, creature: Creature, from: Cell, to: Cell) -> Bool {
   top = max(from.y, to.y)
-  is_beside
-    and top - from.y <= creature.max_jump
-    and top - to.y <= creature.max_drop
+  is_in_reach(creature, from, to)
     and is_clear(terrain, creature, from, top)
     and is_clear(terrain, creature, to, top)
 }
@@ -52,6 +55,27 @@ pub spec fn can_get_to(terrain: Terrain, creature: Creature, route: [Cell], inde
     and (index == 0 or can_step(terrain, creature, route[index - 1], route[index]))
 }
 
+// Why the creature can't get to a spot of a route, given that it can't. A fault in the spot itself
+// comes before one in the step to it.
+pub spec fn reason_at(
+  terrain: Terrain,
+  creature: Creature,
+  route: [Cell],
+  index: Int,
+) -> FaultReason {
+  require 0 <= index < route.size
+
+  spot = route[index]
+  if not is_clear(terrain, creature, spot, spot.y) { return :blocked }
+  if not is_supported(terrain, creature, spot) { return :no_floor }
+  if index > 0 and not is_in_reach(creature, route[index - 1], spot) {
+    :out_of_reach
+  } else {
+    :blocked
+  }
+}
+
+// Just one answer meets this, for any route.
 pub spec fn is_first_fault(
   terrain: Terrain,
   creature: Creature,
@@ -60,5 +84,11 @@ pub spec fn is_first_fault(
 ) -> Bool {
   end = if fault is some(found) { found.index } else { route.size }
   (every index in 0..end { can_get_to(terrain, creature, route, index) })
-    and (fault is none or end < route.size and not can_get_to(terrain, creature, route, end))
+    and if fault is some(found) {
+      end < route.size
+        and not can_get_to(terrain, creature, route, end)
+        and found.reason == reason_at(terrain, creature, route, end)
+    } else {
+      true
+    }
 }
