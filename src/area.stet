@@ -40,6 +40,8 @@ pub fn Area.rebuild(
   creature: Creature,
   edit workshop: Workshop,
 ) {
+  proved require terrain.chunks.has(key)
+
   low = Int(replace(edit @stale_low, chunk_side))
   high = Int(replace(edit @stale_high, 0))
   workshop.survey.run(terrain, creature, key, low, high)

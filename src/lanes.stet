@@ -26,4 +26,8 @@ pub inline fn from_west(line: Lanes) -> Lanes {
   lanes(x => if x > 0 { line[x - 1] } else { 0 })
 }
 
-pub inline fn is_zero(line: Lanes) -> Bool { bitmask_x16(x => line[x] == 0) == 0xffff }
+pub inline fn is_zero(line: Lanes) -> Bool {
+  claim result == every x in 0..chunk_side { line[x] == 0 }
+
+  bitmask_x16(x => line[x] == 0) == 0xffff
+}

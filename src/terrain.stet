@@ -263,6 +263,28 @@ inline fn Chunk.word(self, band: Size, column: Column) -> u16 {
   if band - @first < @bands.size { @bands[band - @first][column] } else { 0 }
 }
 
+// The position of the chunk that's some chunks along from a key, if it's loaded.
+pub spec fn Terrain.position_from(self, key: ChunkKey, dx: Int, dz: Int) -> Int? {
+  x = key.x + dx
+  z = key.z + dz
+  if min(x, z) < Int.min_value() or max(x, z) > Int.max_value() { return none }
+  @chunks.position(ChunkKey { x, z })
+}
+
+// A word of the chunk at a position. One that isn't loaded counts as solid.
+pub spec fn Terrain.word_in(self, position: Int?, x: Int, z: Int, band: Int) -> u16 {
+  at = position else return all_solid
+  if not (0 <= at < @chunks.size and 0 <= band < 4096) { return all_solid }
+  @chunks.value_at(at).word(band, 16 * (z & 15) + (x & 15))
+}
+
+// A word of the column that's (x, z) from a chunk's low corner, which may be in another chunk.
+pub spec fn Terrain.word_at(self, key: ChunkKey, x: Int, z: Int, band: Int) -> u16 {
+  opaque
+
+  @word_in(@position_from(key, x >> 4, z >> 4), x, z, band)
+}
+
 // Stores the bands as far as one that's about to be edited.
 fn Chunk.include(edit self, band: Size) {
   if @first <= band < @first + @bands.size { return }
