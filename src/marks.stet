@@ -9,7 +9,7 @@ pub const solid = [all_solid; chunk_side]
 
 // Whether a level of one lane is marked, counting from the first band's lowest. All the levels
 // under the bands are, and so are all those over them.
-spec fn is_marked(bands: [Lanes], x: Lane, level: Int) -> Bool {
+pub spec fn is_marked(bands: [Lanes], x: Lane, level: Int) -> Bool {
   opaque
 
   not 0 <= level < band_levels * bands.size
@@ -23,7 +23,7 @@ spec fn has_mark(bands: [Lanes], x: Lane, low: Int, high: Int) -> Bool {
 }
 
 // Whether the body fits at a level, and couldn't fall from there out of the bottom of the world.
-spec fn is_held(
+pub spec fn is_held(
   terrain: Terrain,
   creature: Creature,
   key: ChunkKey,
@@ -37,7 +37,24 @@ spec fn is_held(
     and any under in 0..y { not fits(terrain, creature, key, x, under, z) }
 }
 
-// Marks each level of line z, apart from those where the body is held.
+// Whether each level of line z is marked, apart from those where the body is held.
+pub spec fn are_marks(
+  terrain: Terrain,
+  creature: Creature,
+  key: ChunkKey,
+  z: Int,
+  blocked: [Lanes],
+  first: Int,
+) -> Bool {
+  opaque
+
+  first + blocked.size == terrain.height / band_levels + 1 and every x in 0..chunk_side {
+    every y in 0..1 << 17 {
+      is_marked(blocked, x, y - band_levels * first) != is_held(terrain, creature, key, x, y, z)
+    }
+  }
+}
+
 pub inline fn mark_line(
   edit blocked: [Lanes],
   edit near: [Lanes],
@@ -53,12 +70,7 @@ pub inline fn mark_line(
   proved require terrain.chunks.has(key), are_sources(terrain, key, creature.width, sources)
   proved require first == terrain.chunks[key].first,
     first + blocked.size == terrain.height / band_levels + 1
-  claim every x in 0..chunk_side {
-    every level in -1..band_levels * blocked.size + 1 {
-      is_marked(blocked, x, level)
-        != is_held(terrain, creature, key, x, band_levels * first + level, z)
-    }
-  }
+  claim are_marks(terrain, creature, key, z, blocked, first)
 
   spec base = band_levels * first
   if creature.width == 1 {
@@ -99,16 +111,18 @@ pub inline fn mark_line(
 
   heighten(edit blocked, creature.height)
   prove every x in 0..chunk_side {
-    every level in 0..band_levels * blocked.size + 1 {
-      is_marked(blocked, x, level) != fits(terrain, creature, key, x, base + level, z)
+    every y in 0..1 << 17 {
+      is_marked(blocked, x, y - base) != fits(terrain, creature, key, x, y, z)
     }
   } by {
-    fit.fits_by_levels(terrain, creature, key, x, base + level, z)
+    if y < base {
+      fit.none_fits_in_rock(terrain, creature, key, x, y, z)
+    } else {
+      fit.fits_by_levels(terrain, creature, key, x, y, z)
+    }
   }
 
-  prove every x in 0..chunk_side { not fits(terrain, creature, key, x, base - 1, z) } by {
-    fit.none_fits_in_rock(terrain, creature, key, x, base - 1, z)
-  }
+  prove first == 0 or every x in 0..chunk_side { not fits(terrain, creature, key, x, 0, z) }
 
   if first == 0 { block_void(edit blocked) }
 }
@@ -141,7 +155,7 @@ pub spec fn are_sources(terrain: Terrain, key: ChunkKey, width: Extent, sources:
   }
 }
 
-proof fn source_is_listed(
+pub proof fn source_is_listed(
   terrain: Terrain,
   key: ChunkKey,
   width: Extent,
@@ -449,7 +463,7 @@ proof fn marks_in_band(bands: [Lanes], x: Lane, band: Int, level: Int) {
     or is_marked(bands, x, band_levels * band + bands[band][x].trailing_zeros())
 }
 
-proof fn lowest_bit(word: u16) {
+pub proof fn lowest_bit(word: u16) {
   claim (word == 0) == (word.trailing_zeros() == 16) by bits
   claim word == 0 or has_bit(word, word.trailing_zeros()) by bits
   claim every bit in 0..16 { bit >= word.trailing_zeros() or not has_bit(word, bit) } by bits

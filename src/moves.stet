@@ -6,7 +6,7 @@ import ./geometry { Column, Side, chunk_side, column_beside }
 import ./lanes { Lane, Lanes, from_east, from_west, is_zero, lanes, zeros }
 import ./movement { Creature }
 import ./room { Room }
-import ./survey { Spans }
+import ./spans { Spans }
 
 // A move is `level` plus the change in rank, if there's one landing and that change is at most 2.
 // Otherwise it's `blocked`, or `unusual` if the next column has to be searched.

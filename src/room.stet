@@ -5,7 +5,8 @@ import ./geometry { Column, Extent, chunk_side }
 import ./lanes { Lane, Lanes, lanes, zeros }
 import ./links { Places, every_place, inside, place_bit, sides_touching }
 import ./movement { Creature }
-import ./survey { Spans, Survey }
+import ./spans { Spans }
+import ./survey { Survey }
 
 // A spot and the headroom over it. The body fits with its feet at any level from floor to top.
 pub data Span { floor: Int, top: Int }

@@ -1,0 +1,531 @@
+// Turns a line's marks into spots, and says what it means for those to be right.
+import ./fit { fits }
+import ./geometry { ChunkKey, chunk_side }
+import ./lanes { Lane, Lanes, is_zero, lanes, zeros }
+import ./marks { are_marks, is_held, is_marked, lowest_bit, solid }
+import ./movement { Creature }
+import ./terrain { Terrain, band_levels }
+
+// A spot for each column of a line, and the headroom over it. The body fits with its feet at any
+// level from the floor to the top. A column that has run out of spots has a floor of 1 and a top of
+// 0, which no step can land on or leave.
+pub data Spans { floors: Lanes, tops: Lanes }
+
+// Whether line z of a chunk has all of its spots and no others, each with all of its headroom.
+pub spec fn is_true_line(
+  terrain: Terrain,
+  creature: Creature,
+  key: ChunkKey,
+  z: Int,
+  line: [Spans],
+) -> Bool {
+  opaque
+
+  every x in 0..chunk_side { is_true_column(terrain, creature, key, x, z, line) }
+}
+
+pub spec fn is_true_column(
+  terrain: Terrain,
+  creature: Creature,
+  key: ChunkKey,
+  x: Lane,
+  z: Int,
+  line: [Spans],
+) -> Bool {
+  opaque
+
+  has_only_spots = every spans in line {
+    spans.floors[x] == 1 and spans.tops[x] == 0
+      or is_span(terrain, creature, key, x, z, spans.floors[x], spans.tops[x])
+  }
+
+  has_all_spots = every y in 1..terrain.height {
+    if is_spot(terrain, creature, key, x, y, z) {
+      any spans in line { spans.floors[x] == y and spans.tops[x] != 0 }
+    }
+  }
+
+  has_only_spots and has_all_spots and is_in_order(line, x)
+}
+
+// The spots go from the bottom up, and any blanks come after them.
+pub spec fn is_in_order(line: [Spans], x: Lane) -> Bool {
+  every upper in 0..line.size {
+    every lower in 0..upper {
+      line[upper].tops[x] == 0 or 0 < line[lower].tops[x] < line[upper].floors[x]
+    }
+  }
+}
+
+// Each run of levels where the body fits has one spot, at its bottom, since a block is what stops
+// the body from going lower.
+pub spec fn is_spot(
+  terrain: Terrain,
+  creature: Creature,
+  key: ChunkKey,
+  x: Int,
+  y: Int,
+  z: Int,
+) -> Bool {
+  y > 0 and fits(terrain, creature, key, x, y, z) and not fits(terrain, creature, key, x, y - 1, z)
+}
+
+pub spec fn is_span(
+  terrain: Terrain,
+  creature: Creature,
+  key: ChunkKey,
+  x: Int,
+  z: Int,
+  floor: Int,
+  top: Int,
+) -> Bool {
+  floor <= top < terrain.height
+    and is_spot(terrain, creature, key, x, floor, z)
+    and (every y in floor..top + 1 { fits(terrain, creature, key, x, y, z) })
+    and not fits(terrain, creature, key, x, top + 1, z)
+}
+
+// The levels where a column's marks change are floors and ends, in turn. `changes` is scratch
+// space.
+pub inline fn add_spans(
+  edit spans: List<Spans>,
+  edit changes: List<Lanes>,
+  blocked: [Lanes],
+  first: Size,
+) {
+  proved require first + blocked.size <= 4096
+  claim spans.size >= old spans.size and spans[..old spans.size] == old spans
+  claim are_runs(blocked, first, spans[old spans.size..])
+
+  counts = find_changes(edit changes, blocked, first)
+  var most: u16 = 0
+  for count in counts { most = max(most, count) }
+  spec start = spans.size
+  for pair in 0..(Int(most) + 1) / 2 {
+    invariant spans.size == start + pair and spans[..start] == old spans
+    invariant every x in 0..chunk_side { are_pairs(spans[start..], changes, x, counts[x]) }
+
+    at = u16(2 * pair)
+    floors = changes[at]
+    ends = changes[at + 1]
+    spans.push(Spans {
+      floors: lanes(x => if counts[x] > at { floors[x] } else { 1 }),
+      tops: lanes(x => if counts[x] > at { ends[x] -% 1 } else { 0 }),
+    })
+  }
+
+  prove every x in 0..chunk_side { are_runs_of(blocked, first, spans[start..], x) } by {
+    pairs_are_runs(blocked, first, spans[start..], changes, x, counts[x])
+  }
+}
+
+// While there are this few changes, blending into all of them beats storing a lane at a time.
+const most_blended = 12
+
+// Lists the levels where each lane changes, from the bottom up, and returns how many it has.
+inline fn find_changes(edit changes: List<Lanes>, blocked: [Lanes], first: Size) -> Lanes {
+  proved require first + blocked.size <= 4096
+  claim every x in 0..chunk_side {
+    is_partway(blocked, first, changes, x, result[x], blocked.size, 0)
+  }
+
+  var below = solid, counts = zeros, rounds = 0
+  for index, words in blocked {
+    invariant below == if index == 0 { solid } else { blocked[index - 1] }
+    invariant 0 <= rounds <= changes.size and every x in 0..chunk_side { counts[x] <= rounds }
+    invariant every x in 0..chunk_side {
+      is_partway(blocked, first, changes, x, counts[x], index, 0)
+    }
+
+    base = u16(band_levels * (first + index))
+    var changed = lanes(x => changed_levels(words[x], below[x]))
+    prove every x in 0..chunk_side {
+      is_partway(blocked, first, changes, x, counts[x], index + 1, changed[x])
+    } by {
+      begin_band(blocked, first, changes, x, counts[x], index, changed[x])
+    }
+
+    while not is_zero(changed) {
+      invariant 0 <= rounds <= changes.size and every x in 0..chunk_side { counts[x] <= rounds }
+      invariant every x in 0..chunk_side {
+        is_partway(blocked, first, changes, x, counts[x], index + 1, changed[x])
+      }
+
+      // A column that has no change left writes a level too, but doesn't count it.
+      levels = lanes(x => base +% u16(changed[x].trailing_zeros()))
+      rounds += 1
+      spec before = changes
+      write_levels(edit changes, rounds, counts, levels)
+      prove every x in 0..chunk_side {
+        is_partway(
+          blocked,
+          first,
+          changes,
+          x,
+          counts[x] + Int(changed[x] != 0),
+          index + 1,
+          changed[x] & (changed[x] -% 1),
+        )
+      } by {
+        take_change(blocked, first, before, changes, x, counts[x], index, changed[x])
+      }
+
+      counts = lanes(x => counts[x] + u16(Int(changed[x] != 0)))
+      changed = lanes(x => changed[x] & (changed[x] -% 1))
+    }
+
+    below = words
+  }
+
+  counts
+}
+
+// Writes each lane's level after the changes that it has.
+inline fn write_levels(edit changes: List<Lanes>, rounds: Int, counts: Lanes, levels: Lanes) {
+  proved require rounds <= changes.size + 1, every x in 0..chunk_side { counts[x] < rounds }
+  claim rounds <= changes.size and old changes.size <= changes.size
+  claim every x in 0..chunk_side {
+    changes[counts[x]][x] == levels[x]
+      and every at in 0..Int(counts[x]) { changes[at][x] == (old changes)[at][x] }
+  }
+
+  if changes.size < rounds { changes.push(zeros) }
+  if rounds <= most_blended {
+    for at in 0..u16(rounds) {
+      changes[at] = lanes(x => if counts[x] == at { levels[x] } else { changes[at][x] })
+    }
+  } else {
+    for x in 0..chunk_side { changes[counts[x]][x] = levels[x] }
+  }
+}
+
+// Sets each bit that differs from the one a level lower.
+inline fn changed_levels(word: u16, below: u16) -> u16 {
+  claim every bit in 0..16 {
+    has_bit(result, bit)
+      == (has_bit(word, bit) != if bit == 0 { has_bit(below, 15) } else { has_bit(word, bit - 1) })
+  } by bits
+
+  word ^ ((word <<% 1) | (below >> (band_levels - 1)))
+}
+
+// The rest is proof. Its levels are the world's, where the first band is numbered `first`.
+
+spec fn is_shut(blocked: [Lanes], first: Int, x: Lane, y: Int) -> Bool {
+  opaque
+
+  is_marked(blocked, x, y - band_levels * first)
+}
+
+spec fn is_change(blocked: [Lanes], first: Int, x: Lane, y: Int) -> Bool {
+  opaque
+
+  is_shut(blocked, first, x, y) != is_shut(blocked, first, x, y - 1)
+}
+
+spec fn is_steady(blocked: [Lanes], first: Int, x: Lane, low: Int, high: Int) -> Bool {
+  every y in low..high { not is_change(blocked, first, x, y) }
+}
+
+// The level over the first `count` changes.
+spec fn after(changes: [Lanes], x: Lane, count: Int) -> Int {
+  if 0 < count <= changes.size { changes[count - 1][x] + 1 } else { 0 }
+}
+
+spec fn are_changes(blocked: [Lanes], first: Int, changes: [Lanes], x: Lane, count: Int) -> Bool {
+  opaque
+
+  0 <= count <= changes.size and every at in 0..count {
+    low = after(changes, x, at)
+    low <= changes[at][x]
+      and is_steady(blocked, first, x, low, changes[at][x])
+      and is_change(blocked, first, x, changes[at][x])
+  }
+}
+
+// The first `count` changes are listed. `left` has the others in the first `bands` bands, which are
+// all in the last of those.
+spec fn is_partway(
+  blocked: [Lanes],
+  first: Int,
+  changes: [Lanes],
+  x: Lane,
+  count: Int,
+  bands: Int,
+  left: u16,
+) -> Bool {
+  opaque
+
+  low = after(changes, x, count)
+  base = band_levels * (first + bands - 1)
+  are_changes(blocked, first, changes, x, count)
+    and low <= base + band_levels
+    and is_steady(blocked, first, x, low, base)
+    and every y in base..base + band_levels {
+      has_bit(left, y - base) == (low <= y and is_change(blocked, first, x, y))
+    }
+}
+
+proof fn begin_band(
+  blocked: [Lanes],
+  first: Size,
+  changes: [Lanes],
+  x: Lane,
+  count: Int,
+  index: Size,
+  changed: u16,
+) {
+  require index < blocked.size, is_partway(blocked, first, changes, x, count, index, 0)
+  require changed
+    == changed_levels(blocked[index][x], if index == 0 { 0xffff } else { blocked[index - 1][x] })
+  claim is_partway(blocked, first, changes, x, count, index + 1, changed)
+
+  base = band_levels * (first + index)
+  prove every y in base..base + band_levels {
+    has_bit(changed, y - base) == is_change(blocked, first, x, y)
+  }
+}
+
+proof fn take_change(
+  blocked: [Lanes],
+  first: Size,
+  before: [Lanes],
+  changes: [Lanes],
+  x: Lane,
+  count: Int,
+  index: Size,
+  left: u16,
+) {
+  require first + index < 4096, is_partway(blocked, first, before, x, count, index + 1, left)
+  require 0 <= count < changes.size,
+    count <= before.size,
+    every at in 0..count { changes[at][x] == before[at][x] }
+  require left == 0 or changes[count][x] == band_levels * (first + index) + left.trailing_zeros()
+  claim is_partway(
+    blocked,
+    first,
+    changes,
+    x,
+    count + Int(left != 0),
+    index + 1,
+    left & (left -% 1),
+  )
+
+  lowest_bit(left)
+  clear_lowest(left)
+  prove every at in 0..count + 1 { after(changes, x, at) == after(before, x, at) }
+  prove are_changes(blocked, first, changes, x, count)
+  if left != 0 {
+    prove is_change(blocked, first, x, changes[count][x])
+    prove are_changes(blocked, first, changes, x, count + 1)
+  }
+}
+
+proof fn clear_lowest(word: u16) {
+  claim every bit in 0..16 {
+    has_bit(word & (word -% 1), bit) == (has_bit(word, bit) and bit > word.trailing_zeros())
+  } by bits
+}
+
+spec fn are_pairs(line: [Spans], changes: [Lanes], x: Lane, count: Int) -> Bool {
+  2 * line.size <= changes.size and every rank, spans in line {
+    if 2 * rank < count {
+      spans.floors[x] == changes[2 * rank][x] and spans.tops[x] == changes[2 * rank + 1][x] -% 1
+    } else {
+      spans.floors[x] == 1 and spans.tops[x] == 0
+    }
+  }
+}
+
+// Whether a line has the runs of unmarked levels. That takes a mark at the bottom and the top.
+pub spec fn are_runs(blocked: [Lanes], first: Int, line: [Spans]) -> Bool {
+  opaque
+
+  every x in 0..chunk_side { are_runs_of(blocked, first, line, x) }
+}
+
+spec fn are_runs_of(blocked: [Lanes], first: Int, line: [Spans], x: Lane) -> Bool {
+  opaque
+
+  end = band_levels * (first + blocked.size)
+  has_only_runs = every spans in line {
+    spans.floors[x] == 1 and spans.tops[x] == 0
+      or is_run(blocked, first, x, spans.floors[x], spans.tops[x])
+  }
+
+  has_all_runs = every y in 0..end {
+    if is_change(blocked, first, x, y) and not is_shut(blocked, first, x, y) {
+      any spans in line { spans.floors[x] == y and spans.tops[x] != 0 }
+    }
+  }
+
+  if is_shut(blocked, first, x, 0) and is_shut(blocked, first, x, end - 1) {
+    has_only_runs and has_all_runs and is_in_order(line, x)
+  } else {
+    true
+  }
+}
+
+spec fn is_run(blocked: [Lanes], first: Int, x: Lane, floor: Int, top: Int) -> Bool {
+  0 < floor <= top
+    and is_shut(blocked, first, x, floor - 1)
+    and (every y in floor..top + 1 { not is_shut(blocked, first, x, y) })
+    and is_shut(blocked, first, x, top + 1)
+}
+
+proof fn steady_is_same(blocked: [Lanes], first: Int, x: Lane, low: Int, high: Int) {
+  require is_steady(blocked, first, x, low, high)
+  decreases high - low
+  claim every y in low..high {
+    is_shut(blocked, first, x, y) == is_shut(blocked, first, x, low - 1)
+  }
+
+  if low < high {
+    steady_is_same(blocked, first, x, low, high - 1)
+    prove not is_change(blocked, first, x, high - 1)
+  }
+}
+
+proof fn changes_alternate(
+  blocked: [Lanes],
+  first: Size,
+  changes: [Lanes],
+  x: Lane,
+  count: Int,
+  at: Int,
+) {
+  require are_changes(blocked, first, changes, x, count), 0 <= at <= count <= changes.size
+  decreases at
+  claim is_shut(blocked, first, x, after(changes, x, at) - 1) == (at % 2 == 0)
+  claim every lower in 0..at { changes[lower][x] < after(changes, x, at) }
+  claim every y in 0..after(changes, x, at) {
+    if is_change(blocked, first, x, y) {
+      any lower in 0..at { changes[lower][x] == y }
+    }
+  }
+
+  if at > 0 {
+    changes_alternate(blocked, first, changes, x, count, at - 1)
+    steady_is_same(blocked, first, x, after(changes, x, at - 1), changes[at - 1][x])
+    prove is_change(blocked, first, x, changes[at - 1][x])
+  }
+}
+
+proof fn pair_is_run(
+  blocked: [Lanes],
+  first: Size,
+  changes: [Lanes],
+  x: Lane,
+  count: Int,
+  rank: Int,
+) {
+  require are_changes(blocked, first, changes, x, count),
+    0 <= rank,
+    2 * rank + 1 < count <= changes.size
+  require is_shut(blocked, first, x, 0)
+  claim is_run(blocked, first, x, changes[2 * rank][x], changes[2 * rank + 1][x] - 1)
+  claim every lower in 0..2 * rank { changes[lower][x] < changes[2 * rank][x] }
+
+  changes_alternate(blocked, first, changes, x, count, 2 * rank)
+  changes_alternate(blocked, first, changes, x, count, 2 * rank + 1)
+  changes_alternate(blocked, first, changes, x, count, 2 * rank + 2)
+  steady_is_same(blocked, first, x, after(changes, x, 2 * rank + 1), changes[2 * rank + 1][x])
+  prove is_change(blocked, first, x, changes[2 * rank][x])
+}
+
+proof fn pairs_are_runs(
+  blocked: [Lanes],
+  first: Size,
+  line: [Spans],
+  changes: [Lanes],
+  x: Lane,
+  count: Int,
+) {
+  require is_partway(blocked, first, changes, x, count, blocked.size, 0)
+  require are_pairs(line, changes, x, count), count <= 2 * line.size
+  claim are_runs_of(blocked, first, line, x)
+
+  end = band_levels * (first + blocked.size)
+  if is_shut(blocked, first, x, 0) and is_shut(blocked, first, x, end - 1) {
+    changes_alternate(blocked, first, changes, x, count, count)
+    prove is_steady(blocked, first, x, after(changes, x, count), end)
+    steady_is_same(blocked, first, x, after(changes, x, count), end)
+    prove count % 2 == 0
+    prove every rank in 0..count / 2 {
+      is_run(blocked, first, x, line[rank].floors[x], line[rank].tops[x])
+        and line[rank].tops[x] == changes[2 * rank + 1][x] - 1
+    } by {
+      pair_is_run(blocked, first, changes, x, count, rank)
+    }
+
+    prove every upper in 0..count / 2 {
+      every lower in 0..upper { 0 < line[lower].tops[x] < line[upper].floors[x] }
+    } by {
+      pair_is_run(blocked, first, changes, x, count, upper)
+    }
+
+    prove every at in 0..count {
+      is_shut(blocked, first, x, changes[at][x])
+        or line[at / 2].floors[x] == changes[at][x] and line[at / 2].tops[x] != 0
+    } by {
+      changes_alternate(blocked, first, changes, x, count, at + 1)
+    }
+  }
+}
+
+// The runs of a line's marks are its spots.
+pub proof fn runs_are_spots(
+  terrain: Terrain,
+  creature: Creature,
+  key: ChunkKey,
+  z: Lane,
+  blocked: [Lanes],
+  first: Size,
+  line: [Spans],
+) {
+  require are_marks(terrain, creature, key, z, blocked, first), are_runs(blocked, first, line)
+  claim is_true_line(terrain, creature, key, z, line)
+
+  prove every x in 0..chunk_side { is_true_column(terrain, creature, key, x, z, line) } by {
+    runs_are_column(terrain, creature, key, x, z, blocked, first, line)
+  }
+}
+
+proof fn runs_are_column(
+  terrain: Terrain,
+  creature: Creature,
+  key: ChunkKey,
+  x: Lane,
+  z: Lane,
+  blocked: [Lanes],
+  first: Size,
+  line: [Spans],
+) {
+  require are_marks(terrain, creature, key, z, blocked, first), are_runs_of(blocked, first, line, x)
+  claim is_true_column(terrain, creature, key, x, z, line)
+
+  end = band_levels * (first + blocked.size)
+  prove every y in 0..1 << 17 {
+    is_shut(blocked, first, x, y) != is_held(terrain, creature, key, x, y, z)
+  }
+
+  prove is_shut(blocked, first, x, 0) and is_shut(blocked, first, x, end - 1)
+  prove every spans in line {
+    if is_run(blocked, first, x, spans.floors[x], spans.tops[x]) {
+      is_span(terrain, creature, key, x, z, spans.floors[x], spans.tops[x])
+    }
+  } by {
+    prove every y in Int(spans.floors[x])..spans.tops[x] + 1 {
+      not is_shut(blocked, first, x, y) and is_held(terrain, creature, key, x, y, z)
+    }
+
+    prove not is_shut(blocked, first, x, spans.floors[x])
+      and not is_shut(blocked, first, x, spans.tops[x])
+  }
+
+  prove every y in 1..terrain.height {
+    if is_spot(terrain, creature, key, x, y, z) {
+      is_change(blocked, first, x, y) and not is_shut(blocked, first, x, y)
+    }
+  }
+}
