@@ -5,7 +5,8 @@ import ./groups { Grouper, Groups }
 import ./links { Exit, Places, add_step, inside, place_bit }
 import ./movement { Creature }
 import ./moves { each_landing, find_border_moves, find_inner_moves }
-import ./room { Room }
+import ./room { Room, are_bytes }
+import ./spans { Spans, is_true_line }
 import ./survey { Survey }
 import ./terrain { Neighbors, Terrain, nowhere }
 
@@ -28,6 +29,26 @@ pub data Workshop { survey: Survey = Survey.new(), grouper: Grouper = Grouper.ne
 
 pub inline fn Area.is_stale(self) -> Bool { @stale_high != 0 }
 
+// Whether each line that isn't stale has just the spots that the cells give it.
+pub spec fn Area.is_true_to(self, terrain: Terrain, creature: Creature, key: ChunkKey) -> Bool {
+  are_true(@room.spots(), @stale_low, @stale_high, terrain, creature, key)
+}
+
+pub spec fn are_true(
+  spots: [List<Spans>],
+  stale_low: Int,
+  stale_high: Int,
+  terrain: Terrain,
+  creature: Creature,
+  key: ChunkKey,
+) -> Bool {
+  opaque
+
+  every z, line in spots {
+    stale_low <= z < stale_high or is_true_line(terrain, creature, key, z, line)
+  }
+}
+
 pub inline fn Area.group_of(self, column: Column, rank: Int) -> u32 {
   @groups.of(@room, @room.tier_of(column, rank), column % chunk_side)
 }
@@ -41,10 +62,13 @@ pub fn Area.rebuild(
   edit workshop: Workshop,
 ) {
   proved require terrain.chunks.has(key)
+  claim not @is_stale()
+  claim if (old self).is_true_to(terrain, creature, key) { @is_true_to(terrain, creature, key) }
 
   low = Int(replace(edit @stale_low, chunk_side))
   high = Int(replace(edit @stale_high, 0))
   workshop.survey.run(terrain, creature, key, low, high)
+  prove every z in low..high { terrain.height > 256 or are_bytes(workshop.survey.line(z)) }
   @changed = @room.update(workshop.survey, low, high, terrain.height)
   has_new_moves = find_inner_moves(edit @room, max(low - 1, 0), min(high + 1, chunk_side), creature)
   if has_new_moves or @changed & place_bit(inside) != 0 {
@@ -62,6 +86,9 @@ pub fn Area.link(
   creature: Creature,
   edit exits: List<Exit>,
 ) {
+  claim identical(@room.spots(), (old @room).spots())
+  claim @stale_low == old @stale_low and @stale_high == old @stale_high
+
   // The west and east borders touch every line, so those rooms are asked for all at once.
   for place in [Int(Side.west), Int(Side.east)] {
     if @unlinked & place_bit(place) == 0 or nearby[place] == nowhere { continue }

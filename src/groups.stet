@@ -73,6 +73,8 @@ pub fn Grouper.regroup(
   edit room: Room,
   creature: Creature,
 ) -> Places {
+  claim identical(room.spots(), (old room).spots())
+
   @patches.find(room, creature)
   var count = @label_patches()
   @ledges.clear()
@@ -140,6 +142,8 @@ const lane_numbers = lanes(x => u16(x))
 
 // Returns the sides along which a spot's group has changed.
 simd fn Grouper.mark_spots(edit self, edit room: Room) -> Places {
+  claim identical(room.spots(), (old room).spots())
+
   @bits.clear()
   @bits.grow_by(room.tier_count(), zeros)
   for index, run in @patches.runs {
@@ -159,7 +163,7 @@ simd fn Grouper.mark_spots(edit self, edit room: Room) -> Places {
     for tier in room.starts[z]..room.starts[z + 1] {
       before = room.words[tier]
       words = lanes(x => before[x] & move_bits | @bits[tier][x])
-      room.words[tier] = words
+      room.set_words(tier, words)
       sides |= sides_touching(bitmask_x16(x => words[x] != before[x]), z)
     }
   }
@@ -168,7 +172,12 @@ simd fn Grouper.mark_spots(edit self, edit room: Room) -> Places {
 }
 
 fn Grouper.list_spots(self, edit room: Room) -> List<[u32; chunk_side]> {
-  for edit words in room.words[..room.tier_count()] { words = lanes(x => words[x] & move_bits) }
+  claim identical(room.spots(), (old room).spots())
+
+  for tier in 0..room.tier_count() {
+    room.set_words(tier, lanes(x => room.words[tier][x] & move_bits))
+  }
+
   var numbers = List.filled(room.tier_count(), [u32(0); chunk_side])
   for index, run in @patches.runs {
     numbers[run.tier][run.first..run.last + 1].fill(@labels[index])

@@ -49,6 +49,8 @@ pub inline fn each_landing(
 // Finds the moves that stay inside the chunk, from the lines low..high. It returns false if they
 // all lead to the same ranks as before.
 pub simd fn find_inner_moves(edit room: Room, low: Lane, high: Int, creature: Creature) -> Bool {
+  claim identical(room.spots(), (old room).spots())
+
   var news = zeros
   for z in low..high {
     first = Int(room.starts[z])
@@ -75,7 +77,7 @@ pub simd fn find_inner_moves(edit room: Room, low: Lane, high: Int, creature: Cr
       inner = inner_bits(z)
       moves = lanes(x => (west[x] | east[x] <<% 4 | north[x] <<% 8 | south[x] <<% 12) & inner[x])
       words = room.words[first + rank]
-      room.words[first + rank] = lanes(x => words[x] & ~inner[x] | moves[x])
+      room.set_words(first + rank, lanes(x => words[x] & ~inner[x] | moves[x]))
       news = lanes(x => news[x] | (words[x] & inner[x] ^ moves[x]) | unusual_bits(moves[x]))
     }
   }
@@ -98,6 +100,8 @@ const along_x =
 // Finds the moves that leave the chunk by one side. `there` is the room beyond it, which is empty
 // if that chunk isn't loaded.
 pub simd fn find_border_moves(edit here: Room, there: Room, side: Side, creature: Creature) {
+  claim identical(here.spots(), (old here).spots())
+
   last = chunk_side - 1
   match side {
     :west => for z in 0..chunk_side {
@@ -138,8 +142,10 @@ inline fn set_moves(
     })
 
     words = here.words[tier]
-    here.words[tier] =
-      lanes(x => words[x] & ~(chosen[x] <<% shift) | (moves[x] & chosen[x]) <<% shift)
+    here.set_words(
+      tier,
+      lanes(x => words[x] & ~(chosen[x] <<% shift) | (moves[x] & chosen[x]) <<% shift),
+    )
   }
 }
 
