@@ -3,6 +3,7 @@
 pub module
 
 import ./src/corridor { CorridorSearch }
+import ./src/edits { is_edit_of, is_load_of, is_unload_of }
 import ./src/faults
 import ./src/geometry { ChunkKey, chunk_columns }
 import ./src/layer { Layer }
@@ -60,6 +61,10 @@ pub type World {
   corridors: CorridorSearch,
   steps: StepSearch,
 }
+  // No edit, load or unload goes unnoticed by what's kept for any creature.
+  claim every creature, layer in @layers {
+    layer.creature == creature and layer.is_true_to(@terrain)
+  }
 
 // Makes a world with no chunks loaded. Its levels are 0..height.
 pub fn World.new(height: Extent) -> World {
@@ -108,7 +113,15 @@ pub fn World.load_packed(
 
   key = ChunkKey { x: chunk_x, z: chunk_z }
   @terrain.load(key, solid)
-  for _, edit layer in @layers { layer.load(@terrain, key) }
+  prove is_load_of(@terrain, old @terrain, key)
+  for _, edit layer in @layers {
+    invariant every kind, kept in @layers {
+      kept.creature == kind
+        and if _rest.has(kind) { kept.is_true_to(old @terrain) } else { kept.is_true_to(@terrain) }
+    }
+
+    layer.load(@terrain, key)
+  }
 }
 
 // Adds or replaces a chunk, by asking about each of its cells.
@@ -166,7 +179,15 @@ pub fn World.unload(edit self, chunk_x: ChunkCoordinate, chunk_z: ChunkCoordinat
 
   key = ChunkKey { x: chunk_x, z: chunk_z }
   position = @terrain.unload(key) else return
-  for _, edit layer in @layers { layer.unload(@terrain, key, position) }
+  prove is_unload_of(@terrain, old @terrain, key, position)
+  for _, edit layer in @layers {
+    invariant every kind, kept in @layers {
+      kept.creature == kind
+        and if _rest.has(kind) { kept.is_true_to(old @terrain) } else { kept.is_true_to(@terrain) }
+    }
+
+    layer.unload(@terrain, key, position)
+  }
 }
 
 // Returns none for a cell that's outside the loaded world.
@@ -180,7 +201,16 @@ pub fn World.set_solid(edit self, cell: Cell, is_solid: Bool) fails TerrainError
     other == cell or @is_solid(other) == (old self).is_solid(other)
   }
 
-  if @terrain.set_solid(cell, is_solid) { @invalidate(cell) }
+  if not @terrain.set_solid(cell, is_solid) { return }
+  prove is_edit_of(@terrain, old @terrain, cell)
+  for _, edit layer in @layers {
+    invariant every kind, kept in @layers {
+      kept.creature == kind
+        and if _rest.has(kind) { kept.is_true_to(old @terrain) } else { kept.is_true_to(@terrain) }
+    }
+
+    layer.set_cell(@terrain, cell)
+  }
 }
 
 // Whether the creature's whole body has room at a spot, with a block under some part of it.
@@ -196,7 +226,7 @@ pub fn World.first_fault(self, creature: Creature, route: [Cell]) -> Fault? {
   // No calls lead to a layer that's untrue, as src/layer.tests checks, but a generated World has
   // them.
   tested claim result == movement.first_fault(@terrain, creature, route)
-    or not @layers[creature].is_true_to(@terrain, creature)
+    or not @layers[creature].agrees_with_rebuild(@terrain, creature)
 
   layer = @layers.get(creature) else return movement.first_fault(@terrain, creature, route)
   faults.first_fault(@terrain, layer, route)
@@ -246,12 +276,11 @@ pub fn World.can_reach(edit self, creature: Creature, from: Cell, to: Cell) -> B
 // Does now the work that the next question about this creature would start with, and returns how
 // many chunks it rebuilt. The first time, that's all of them.
 pub fn World.prepare(edit self, creature: Creature) -> ignorable Size {
+  claim identical(@terrain, old @terrain)
+  claim @layers.get(creature) is some(layer) and layer.is_fresh()
+
   @layers.get_or_insert_by(creature, () => Layer(@terrain, creature)).refresh(@terrain)
 }
 
 // Frees what's been worked out for a kind of creature.
 pub fn World.forget(edit self, creature: Creature) { @layers.swap_remove(creature) }
-
-fn World.invalidate(edit self, cell: Cell) {
-  for _, edit layer in @layers { layer.invalidate(@terrain, cell, lines: 1) }
-}

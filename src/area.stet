@@ -1,6 +1,8 @@
 // What's been worked out for one kind of creature in one chunk. A rebuild redoes only the lines
 // that edits have touched, and goes on to groups and links only if those could have changed.
-import ./geometry { ChunkKey, Column, Side, chunk_side, column_beside }
+import ./edits { differ_only_in, is_touched }
+import ./fit { none_fits_beside_gap }
+import ./geometry { Cell, ChunkKey, Column, Side, chunk_side, column_beside }
 import ./groups { Grouper, Groups }
 import ./links { Exit, Places, add_step, inside, place_bit }
 import ./movement { Creature }
@@ -49,6 +51,63 @@ pub spec fn are_true(
   }
 }
 
+pub spec fn Area.has_spots_of(self, other: Area) -> Bool {
+  identical(@room.spots(), other.room.spots())
+    and @stale_low == other.stale_low
+    and @stale_high == other.stale_high
+}
+
+// Whether it's another area, with at least the same lines stale.
+pub spec fn Area.is_staler_than(self, other: Area) -> Bool {
+  identical(@room.spots(), other.room.spots())
+    and @stale_low <= other.stale_low
+    and @stale_high >= other.stale_high
+}
+
+// Whether each line that an edit could affect is stale.
+pub spec fn Area.has_noted(
+  self,
+  creature: Creature,
+  key: ChunkKey,
+  corner: Cell,
+  lines: Int,
+) -> Bool {
+  every z in 0..chunk_side {
+    if is_touched(creature, key, z, corner, lines) { @stale_low <= z < @stale_high }
+  }
+}
+
+pub proof fn area_stays_true(
+  before: Terrain,
+  after: Terrain,
+  corner: Cell,
+  lines: Int,
+  creature: Creature,
+  key: ChunkKey,
+  was: Area,
+  area: Area,
+) {
+  require differ_only_in(before, after, corner, lines), was.is_true_to(before, creature, key)
+  require area.is_staler_than(was), area.has_noted(creature, key, corner, lines)
+  claim area.is_true_to(after, creature, key)
+
+  spots = area.room.spots()
+  prove every z in 0..chunk_side {
+    if not area.stale_low <= z < area.stale_high { is_true_line(after, creature, key, z, spots[z]) }
+  } by {
+    edits.line_stays_true(before, after, corner, lines, creature, key, z, spots[z])
+  }
+}
+
+// A chunk that isn't loaded has no spots.
+pub proof fn blank_is_true(terrain: Terrain, creature: Creature, key: ChunkKey, area: Area) {
+  require key.is_in_range(), not terrain.chunks.has(key), area.room.tier_count() == 0
+  claim area.is_true_to(terrain, creature, key)
+
+  none_fits_beside_gap(terrain, creature, key, 0, 0)
+  prove every z in 0..chunk_side { is_true_line(terrain, creature, key, z, area.room.line(z)) }
+}
+
 pub inline fn Area.group_of(self, column: Column, rank: Int) -> u32 {
   @groups.of(@room, @room.tier_of(column, rank), column % chunk_side)
 }
@@ -86,8 +145,7 @@ pub fn Area.link(
   creature: Creature,
   edit exits: List<Exit>,
 ) {
-  claim identical(@room.spots(), (old @room).spots())
-  claim @stale_low == old @stale_low and @stale_high == old @stale_high
+  claim @has_spots_of(old self)
 
   // The west and east borders touch every line, so those rooms are asked for all at once.
   for place in [Int(Side.west), Int(Side.east)] {

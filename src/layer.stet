@@ -1,5 +1,6 @@
 // What the world looks like to one kind of creature. It's kept up to date a chunk at a time.
-import ./area { Area, Workshop }
+import ./area { Area, Workshop, area_stays_true, blank_is_true }
+import ./edits { differ_only_in, is_edit_of, is_load_of, is_unload_of }
 import ./geometry { Cell, ChunkKey, Side, chunk_of, chunk_side, column_beside, column_of }
 import ./links { Exit, Network, Places, every_place, merge, place_bit }
 import ./movement { Creature }
@@ -24,22 +25,111 @@ pub type Layer {
   exits: List<Exit> = [],
 }
 
+// Whether each chunk has an area that's true to its cells, apart from lines that are due to be
+// rebuilt.
+pub spec fn Layer.is_true_to(self, terrain: Terrain) -> Bool {
+  are_true_areas(@areas, terrain, @creature) and @lists_stale()
+}
+
+pub spec fn are_true_areas(areas: [Area], terrain: Terrain, creature: Creature) -> Bool {
+  opaque
+
+  areas.size == terrain.chunks.size and every position, area in areas {
+    area.is_true_to(terrain, creature, terrain.chunks.key_at(position))
+  }
+}
+
+pub spec fn Layer.lists_stale(self) -> Bool {
+  @areas.size < 1 << 32 and every position, area in @areas {
+    if area.is_stale() { @stale.has(u32(position)) }
+  }
+}
+
+pub spec fn Layer.is_fresh(self) -> Bool {
+  every area in @areas { not area.is_stale() }
+}
+
+spec fn have_spots_of(areas: [Area], others: [Area]) -> Bool {
+  areas.size == others.size
+    and every position, area in areas { area.has_spots_of(others[position]) }
+}
+
+spec fn are_staler(areas: [Area], others: [Area]) -> Bool {
+  areas.size == others.size
+    and every position, area in areas { area.is_staler_than(others[position]) }
+}
+
 pub fn Layer.new(terrain: Terrain, creature: Creature) -> Layer {
+  claim result.creature == creature and result.is_true_to(terrain)
+
   var layer = Layer { creature }
   layer.areas.reserve_exact(terrain.chunks.size)
   layer.areas.grow_by(terrain.chunks.size, Area {})
-  for position in 0..terrain.chunks.size { layer.spoil(position, 0, chunk_side) }
+  for position in 0..terrain.chunks.size {
+    invariant layer.creature == creature
+      and layer.areas.size == terrain.chunks.size
+      and layer.lists_stale()
+    invariant every area in layer.areas[..position] {
+      area.stale_low == 0 and area.stale_high >= chunk_side
+    }
+
+    layer.spoil(position, 0, chunk_side)
+  }
+
   layer
+}
+
+// Notes that a cell has been filled or dug out.
+pub fn Layer.set_cell(edit self, terrain: Terrain, cell: Cell) {
+  claim @creature == old @creature
+  claim every before: Terrain {
+    if (old self).is_true_to(before) and is_edit_of(terrain, before, cell) { @is_true_to(terrain) }
+  }
+
+  @invalidate(terrain, cell, lines: 1)
+  prove every before: Terrain {
+    if (old self).is_true_to(before) and is_edit_of(terrain, before, cell) {
+      are_true_areas(@areas, terrain, @creature)
+    }
+  } by {
+    areas_stay_true(before, terrain, cell, 1, @creature, old @areas, @areas)
+  }
 }
 
 // Notes that a chunk has been loaded, or replaced.
 pub fn Layer.load(edit self, terrain: Terrain, key: ChunkKey) {
+  proved require terrain.chunks.has(key)
+  claim @creature == old @creature
+  claim every before: Terrain {
+    if (old self).is_true_to(before) and is_load_of(terrain, before, key) { @is_true_to(terrain) }
+  }
+
   @areas.grow_to(terrain.chunks.size, Area {})
+  spec grown = @areas
   @invalidate(terrain, key.cell(0, 0), chunk_side)
+  prove every before: Terrain {
+    if (old self).is_true_to(before) and is_load_of(terrain, before, key) {
+      are_true_areas(@areas, terrain, @creature)
+    }
+  } by {
+    if not before.chunks.has(key) {
+      blank_is_true(before, @creature, key, grown[before.chunks.size])
+    }
+
+    areas_stay_true(before, terrain, key.cell(0, 0), chunk_side, @creature, grown, @areas)
+  }
 }
 
 // Notes that the chunk at a position has been unloaded, and that the last one has moved there.
 pub fn Layer.unload(edit self, terrain: Terrain, key: ChunkKey, position: u32) {
+  proved require key.is_in_range()
+  claim @creature == old @creature
+  claim every before: Terrain {
+    if (old self).is_true_to(before) and is_unload_of(terrain, before, key, position) {
+      @is_true_to(terrain)
+    }
+  }
+
   gone = @areas.swap_remove(position)
   @network.release(gone.first_node, gone.node_count)
   if @areas.get(position) is some(moved) {
@@ -50,12 +140,23 @@ pub fn Layer.unload(edit self, terrain: Terrain, key: ChunkKey, position: u32) {
   @traces.spoil(@areas.size)
   swap_remove(edit @stale, position, u32(@areas.size))
   swap_remove(edit @unlinked, position, u32(@areas.size))
+  spec left = self
+  prove if (old self).lists_stale() { left.lists_stale() }
   for side in Side.all {
+    invariant have_spots_of(@areas, left.areas)
+
     other = terrain.chunks.position(key.beside(side)) else continue
     @unlink(u32(other), place_bit(Int(side.opposite())))
   }
 
   @invalidate(terrain, key.cell(0, 0), chunk_side)
+  prove every before: Terrain {
+    if (old self).is_true_to(before) and is_unload_of(terrain, before, key, position) {
+      are_true_areas(@areas, terrain, @creature)
+    }
+  } by {
+    areas_stay_true(before, terrain, key.cell(0, 0), chunk_side, @creature, left.areas, @areas)
+  }
 }
 
 fn swap_remove(edit positions: Set<u32>, gap: u32, last: u32) {
@@ -65,20 +166,89 @@ fn swap_remove(edit positions: Set<u32>, gap: u32, last: u32) {
 
 // Notes that some lines of a chunk have changed, from a cell's on. That affects wherever the
 // creature's low corner could be while its body covers one of their cells.
-pub fn Layer.invalidate(edit self, terrain: Terrain, cell: Cell, lines: Int) {
+fn Layer.invalidate(edit self, terrain: Terrain, cell: Cell, lines: Int) {
+  proved require 0 < lines, (cell.z & 15) + lines <= chunk_side
+  claim @creature == old @creature and are_staler(@areas, old @areas)
+  claim if (old self).lists_stale() { @lists_stale() }
+  claim have_noted(@areas, terrain, @creature, cell, lines)
+
   low_z = cell.z - @creature.width + 1
   low = chunk_of(cell.x - @creature.width + 1, low_z)
   high = chunk_of(cell.x, cell.z)
-  for chunk_z in low.z..=high.z {
+  for chunk_z in low.z..high.z + 1 {
+    invariant are_staler(@areas, old @areas) and (@lists_stale() or not (old self).lists_stale())
+    invariant every position in 0..min(@areas.size, terrain.chunks.size) {
+      key = terrain.chunks.key_at(position)
+      key.z >= chunk_z or @areas[position].has_noted(@creature, key, cell, lines)
+    }
+
     back = chunk_side * chunk_z
-    for chunk_x in low.x..=high.x {
+    for chunk_x in low.x..high.x + 1 {
+      invariant are_staler(@areas, old @areas) and (@lists_stale() or not (old self).lists_stale())
+      invariant every position in 0..min(@areas.size, terrain.chunks.size) {
+        key = terrain.chunks.key_at(position)
+        key.z > chunk_z
+          or key.z == chunk_z and key.x >= chunk_x
+          or @areas[position].has_noted(@creature, key, cell, lines)
+      }
+
       position = terrain.chunks.position(ChunkKey { x: chunk_x, z: chunk_z }) else continue
       @spoil(position, max(low_z - back, 0), min(cell.z + lines - back, chunk_side))
     }
   }
 }
 
+spec fn have_noted(
+  areas: [Area],
+  terrain: Terrain,
+  creature: Creature,
+  corner: Cell,
+  lines: Int,
+) -> Bool {
+  every position in 0..min(areas.size, terrain.chunks.size) {
+    areas[position].has_noted(creature, terrain.chunks.key_at(position), corner, lines)
+  }
+}
+
+// Areas that were true to the old cells are true to the new ones, once they've noted the edit.
+proof fn areas_stay_true(
+  before: Terrain,
+  after: Terrain,
+  corner: Cell,
+  lines: Int,
+  creature: Creature,
+  were: [Area],
+  areas: [Area],
+) {
+  require differ_only_in(before, after, corner, lines), were.size == after.chunks.size
+  require every position, was in were {
+    was.is_true_to(before, creature, after.chunks.key_at(position))
+  }
+
+  require are_staler(areas, were), have_noted(areas, after, creature, corner, lines)
+  claim are_true_areas(areas, after, creature)
+
+  prove every position, area in areas {
+    area.is_true_to(after, creature, after.chunks.key_at(position))
+  } by {
+    area_stays_true(
+      before,
+      after,
+      corner,
+      lines,
+      creature,
+      after.chunks.key_at(position),
+      were[position],
+      area,
+    )
+  }
+}
+
 fn Layer.spoil(edit self, position: Size, low: Int, high: Int) {
+  claim are_staler(@areas, old @areas) and position < @areas.size
+  claim @areas[position].stale_low <= low and @areas[position].stale_high >= high
+  claim if (old self).lists_stale() { @lists_stale() }
+
   edit area = @areas[position]
   area.stale_low = min(area.stale_low, u8(low))
   area.stale_high = max(area.stale_high, u8(high))
@@ -88,27 +258,54 @@ fn Layer.spoil(edit self, position: Size, low: Int, high: Int) {
 
 // Rebuilds the stale areas, and returns how many there were.
 pub fn Layer.refresh(edit self, terrain: Terrain) -> Size {
+  claim @creature == old @creature
+  claim if (old self).is_true_to(terrain) { @is_true_to(terrain) and @is_fresh() }
+
   if @stale.is_empty() and @unlinked.is_empty() { return 0 }
   stale = replace(edit @stale, Set()).keys()
   if stale.size < max(least_shared, @areas.size / 64) {
     for position in stale { @areas[position].room.prefetch_all() }
-    for position in stale {
+    for done, position in stale {
+      invariant if (old self).is_true_to(terrain) {
+        are_true_areas(@areas, terrain, @creature) and every other, area in @areas {
+          if area.is_stale() {
+            any left in done..stale.size { stale[left] == other }
+          }
+        }
+      }
+
       @areas[position].rebuild(terrain, terrain.chunks.key_at(position), @creature, edit @workshop)
     }
   } else {
     @rebuild_together(terrain)
   }
 
-  for position in stale { @settle(terrain, position) }
+  spec rebuilt = @areas
+  prove if (old self).is_true_to(terrain) {
+    are_true_areas(rebuilt, terrain, @creature) and @is_fresh()
+  }
+
+  for position in stale {
+    invariant have_spots_of(@areas, rebuilt)
+
+    @settle(terrain, position)
+  }
+
   unlinked = replace(edit @unlinked, Set()).keys()
   if unlinked.size < least_shared {
     for position in unlinked {
+      invariant have_spots_of(@areas, rebuilt)
+
       var area = replace(edit @areas[position], Area {})
       area.link(@areas, terrain.neighbors[position], @creature, edit @exits)
       @put_back(position, area)
     }
   } else {
-    for wave in unlinked.chunks(wave_size) { @link_together(terrain, wave) }
+    for wave in 0..unlinked.size.ceil_div(wave_size) {
+      invariant have_spots_of(@areas, rebuilt)
+
+      @link_together(terrain, unlinked[wave_size * wave..].first_items(wave_size))
+    }
   }
 
   stale.size
@@ -122,47 +319,160 @@ const wave_size = 2048
 
 // This looks at every area, so it suits a layer in which a fair share of them are stale.
 fn Layer.rebuild_together(edit self, terrain: Terrain) {
+  claim @is_fresh()
+  claim if are_true_areas(old @areas, terrain, @creature) {
+    are_true_areas(@areas, terrain, @creature)
+  }
+
   creature = @creature
   @areas.parallel_chunks(batch_size, (start, edit batch) => {
-    var workshop = Workshop {}
-    for index, edit area in batch {
-      if not area.is_stale() { continue }
-      area.rebuild(terrain, terrain.chunks.key_at(start + index), creature, edit workshop)
+    invariant are_rebuilt(
+      @areas[..min(start, @areas.size)],
+      (old @areas)[..min(start, @areas.size)],
+      0,
+      terrain,
+      creature,
+    )
+    invariant every position in start..@areas.size {
+      identical(@areas[position], (old @areas)[position])
     }
+
+    rebuild_batch(edit batch, start, terrain, creature)
   })
+}
+
+fn rebuild_batch(edit batch: [Area], start: Size, terrain: Terrain, creature: Creature) {
+  claim are_rebuilt(batch, old batch, start, terrain, creature)
+
+  var workshop = Workshop {}
+  for index in 0..batch.size {
+    invariant are_rebuilt(batch[..index], (old batch)[..index], start, terrain, creature)
+    invariant every left in index..batch.size { identical(batch[left], (old batch)[left]) }
+
+    if not batch[index].is_stale() { continue }
+    batch[index].rebuild(terrain, terrain.chunks.key_at(start + index), creature, edit workshop)
+  }
+}
+
+// The first of these areas is at the position `start`.
+spec fn are_rebuilt(
+  areas: [Area],
+  were: [Area],
+  start: Size,
+  terrain: Terrain,
+  creature: Creature,
+) -> Bool {
+  areas.size == were.size and every index, area in areas {
+    not area.is_stale()
+      and if start + index < terrain.chunks.size {
+        key = terrain.chunks.key_at(start + index)
+        area.is_true_to(terrain, creature, key)
+          or not were[index].is_true_to(terrain, creature, key)
+      } else {
+        true
+      }
+  }
 }
 
 // Linking edits an area and reads those beside it, so it takes the two colors of a checkerboard in
 // turn.
 fn Layer.link_together(edit self, terrain: Terrain, positions: [u32]) {
+  proved require are_distinct(positions)
+  claim have_spots_of(@areas, old @areas)
+
   for color in 0..2 {
+    invariant have_spots_of(@areas, old @areas)
+
     chosen = positions.filter(position => {
       key = terrain.chunks.key_at(position)
       (key.x ^ key.z) & 1 == color
     })
 
-    var jobs = chosen.map(position => (replace(edit @areas[position], Area {}), List<Exit>()))
-    areas = @areas[..]
-    creature = @creature
-    jobs.parallel_chunks(batch_size, (start, edit batch) => {
-      var exits = List<Exit>()
-      for index, edit job in batch {
-        job.0.link(areas, terrain.neighbors[chosen[start + index]], creature, edit exits)
-        merge(edit exits)
-        job.1 = copy exits
-        exits.clear()
-      }
-    })
+    @link_apart(terrain, chosen)
+  }
+}
 
-    for index, (area, exits) in take jobs {
-      @exits.extend(exits)
-      @put_back(chosen[index], area)
+spec fn are_distinct(positions: [u32]) -> Bool {
+  every later in 0..positions.size {
+    every earlier in 0..later { positions[earlier] != positions[later] }
+  }
+}
+
+// An area that's been taken out to be linked, and the exits that it has found.
+type Job { area: Area, exits: List<Exit> = [] }
+
+// Links some areas at once, none of which is beside another.
+fn Layer.link_apart(edit self, terrain: Terrain, chosen: [u32]) {
+  proved require are_distinct(chosen)
+  claim have_spots_of(@areas, old @areas)
+
+  var jobs = List<Job>()
+  jobs.reserve_exact(chosen.size)
+  for done, position in chosen {
+    invariant jobs.size == done and are_lent(jobs, chosen, 0, @areas, old @areas)
+
+    jobs.push(Job { area: replace(edit @areas[position], Area {}) })
+  }
+
+  areas = @areas[..]
+  creature = @creature
+  spec lent = jobs
+  jobs.parallel_chunks(batch_size, (start, edit batch) => {
+    invariant every index, job in jobs { job.area.has_spots_of(lent[index].area) }
+
+    link_batch(edit batch, chosen[start..], areas, terrain, creature)
+  })
+
+  spec linked = jobs
+  for index, job in take jobs {
+    invariant are_lent(linked, chosen, index, @areas, old @areas)
+
+    Job { area, exits } = take job
+    @exits.extend(exits)
+    @put_back(chosen[index], area)
+  }
+}
+
+// Whether the jobs from `first` on hold their areas, and every other area is in its place.
+spec fn are_lent(jobs: [Job], chosen: [u32], first: Size, areas: [Area], were: [Area]) -> Bool {
+  areas.size == were.size
+    and jobs.size <= chosen.size
+    and (every index in first..jobs.size {
+      chosen[index] < were.size and jobs[index].area.has_spots_of(were[chosen[index]])
+    })
+    and every position, area in areas {
+      area.has_spots_of(were[position])
+        or any index in first..jobs.size { chosen[index] == position }
     }
+}
+
+fn link_batch(
+  edit batch: [Job],
+  positions: [u32],
+  areas: [Area],
+  terrain: Terrain,
+  creature: Creature,
+) {
+  claim every index, job in batch { job.area.has_spots_of((old batch)[index].area) }
+
+  var exits = List<Exit>()
+  for index in 0..batch.size {
+    invariant every other, job in batch { job.area.has_spots_of((old batch)[other].area) }
+
+    batch[index].area.link(areas, terrain.neighbors[positions[index]], creature, edit exits)
+    merge(edit exits)
+    batch[index].exits = copy exits
+    exits.clear()
   }
 }
 
 // Returns an area that was taken out to be linked, and stores the exits that it found.
 fn Layer.put_back(edit self, position: u32, take area: Area) {
+  claim @areas.size == old @areas.size and position < @areas.size
+  claim every other, stored in @areas {
+    stored.has_spots_of(if other == position { area } else { (old @areas)[other] })
+  }
+
   @network.relink(position, area.first_node, area.node_count, area.unlinked, edit @exits)
   area.unlinked = 0
   @areas[position] = area
@@ -170,6 +480,8 @@ fn Layer.put_back(edit self, position: u32, take area: Area) {
 
 // Gives a rebuilt area a node for each group, and unlinks both sides of each border that changed.
 fn Layer.settle(edit self, terrain: Terrain, position: u32) {
+  claim have_spots_of(@areas, old @areas)
+
   edit area = @areas[position]
   if area.node_count != area.groups.count {
     @network.release(area.first_node, area.node_count)
@@ -182,6 +494,8 @@ fn Layer.settle(edit self, terrain: Terrain, position: u32) {
   if changed == 0 { return }
   @unlink(position, changed)
   for side in Side.all {
+    invariant have_spots_of(@areas, old @areas)
+
     other = terrain.neighbors[position][Int(side)]
     if other != nowhere and changed & place_bit(Int(side)) != 0 {
       @unlink(other, place_bit(Int(side.opposite())))
@@ -190,13 +504,15 @@ fn Layer.settle(edit self, terrain: Terrain, position: u32) {
 }
 
 fn Layer.unlink(edit self, position: u32, places: Places) {
+  claim have_spots_of(@areas, old @areas)
+
   if @areas[position].unlinked == 0 { @unlinked.add(position) }
   @areas[position].unlinked |= places
 }
 
 // Whether each chunk has an area that's either stale or has the spots that a rebuild would find.
 // It's slow, and only for claims.
-pub fn Layer.is_true_to(self, terrain: Terrain, creature: Creature) -> Bool {
+pub fn Layer.agrees_with_rebuild(self, terrain: Terrain, creature: Creature) -> Bool {
   if @creature != creature or @areas.size != terrain.chunks.size { return false }
   for position, area in @areas {
     if area.is_stale() { continue }

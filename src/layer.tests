@@ -74,9 +74,9 @@ test "the links are exactly the steps between groups, as chunks come and go" (se
       }
     }
 
-    expect layer.is_true_to(terrain, creature)
+    expect layer.agrees_with_rebuild(terrain, creature)
     _ = layer.refresh(terrain)
-    expect layer.is_true_to(terrain, creature)
+    expect layer.agrees_with_rebuild(terrain, creature)
     expect layer.stored_links(terrain) == layer.plain_links(terrain)
   }
 }
@@ -111,11 +111,11 @@ test "after any edits, a layer is as it would be if it were built afresh" (seed:
       is_solid = rng.chance(0.5)
       for y in bottom..bottom + rng.between(1, 3) {
         cell = Cell(x, y, z)
-        if terrain.set_solid(cell, is_solid) { layer.invalidate(terrain, cell, lines: 1) }
+        if terrain.set_solid(cell, is_solid) { layer.set_cell(terrain, cell) }
       }
     }
 
-    expect layer.is_true_to(terrain, creature)
+    expect layer.agrees_with_rebuild(terrain, creature)
     _ = layer.refresh(terrain)
     var fresh = Layer(terrain, creature)
     _ = fresh.refresh(terrain)
