@@ -234,6 +234,13 @@ pub fn World.first_fault(self, creature: Creature, route: [Cell]) -> Fault? {
 
 // Returns the spots at (x, z) where the creature can stand, lowest first.
 pub fn World.spots_in_column(edit self, creature: Creature, x: Int, z: Int) -> List<Cell> {
+  claim identical(@terrain, old @terrain)
+  claim every cell: Cell {
+    result.has(cell) == (cell.x == x and cell.z == z and rules.can_stand(@terrain, creature, cell))
+  }
+
+  claim every index in 1..result.size { result[index - 1].y < result[index].y }
+
   @prepare(creature)
   @layers[creature].spots_in_column(@terrain, x, z)
 }
@@ -241,6 +248,8 @@ pub fn World.spots_in_column(edit self, creature: Creature, x: Int, z: Int) -> L
 // Returns the spots that the creature can walk, jump or drop to in one step. There are none if it
 // can't stand where it starts.
 pub fn World.steps_from(edit self, creature: Creature, from: Cell) -> List<Cell> {
+  claim identical(@terrain, old @terrain)
+
   @prepare(creature)
   @layers[creature].steps_from(@terrain, from)
 }
@@ -248,6 +257,12 @@ pub fn World.steps_from(edit self, creature: Creature, from: Cell) -> List<Cell>
 // Returns each spot along a route, including both ends. It's short, but may not be the shortest.
 pub fn World.route(edit self, creature: Creature, from: Cell, to: Cell) -> List<Cell>
     fails NoRoute {
+  spec has_start = rules.can_stand(old @terrain, creature, from)
+  spec has_goal = rules.can_stand(old @terrain, creature, to)
+
+  claim identical(@terrain, old @terrain)
+  claim (fails :cannot_stand_at_start) == not has_start
+  claim (fails :cannot_stand_at_goal) == (has_start and not has_goal)
   tested claim if succeeds {
     result.first() == from
       and result.last() == to
@@ -266,6 +281,8 @@ pub fn World.route(edit self, creature: Creature, from: Cell, to: Cell) -> List<
 
 // Whether there's a route. This is quicker than finding it, since it doesn't fill in the steps.
 pub fn World.can_reach(edit self, creature: Creature, from: Cell, to: Cell) -> Bool {
+  claim identical(@terrain, old @terrain)
+
   @prepare(creature)
   layer = @layers[creature]
   start = layer.find(@terrain, from) else return false
@@ -283,4 +300,8 @@ pub fn World.prepare(edit self, creature: Creature) -> ignorable Size {
 }
 
 // Frees what's been worked out for a kind of creature.
-pub fn World.forget(edit self, creature: Creature) { @layers.swap_remove(creature) }
+pub fn World.forget(edit self, creature: Creature) {
+  claim identical(@terrain, old @terrain)
+
+  @layers.swap_remove(creature)
+}

@@ -2,9 +2,12 @@
 import ./area { Area, Workshop, area_stays_true, blank_is_true }
 import ./edits { differ_only_in, is_edit_of, is_load_of, is_unload_of }
 import ./geometry { Cell, ChunkKey, Side, chunk_of, chunk_side, column_beside, column_of }
+import ./lanes { Lane }
 import ./links { Exit, Network, Places, every_place, merge, place_bit }
 import ./movement { Creature }
 import ./moves { each_landing }
+import ./rules { can_stand }
+import ./spans { is_true_line, line_has_standing_room }
 import ./terrain { Terrain, nowhere }
 import ./traces { Traces }
 
@@ -47,6 +50,19 @@ pub spec fn Layer.lists_stale(self) -> Bool {
 
 pub spec fn Layer.is_fresh(self) -> Bool {
   every area in @areas { not area.is_stale() }
+}
+
+pub proof fn fresh_line_is_true(layer: Layer, terrain: Terrain, position: Int, z: Lane) {
+  require layer.is_true_to(terrain), 0 <= position < terrain.chunks.size
+  require position >= layer.areas.size or not layer.areas[position].is_stale()
+  claim position < layer.areas.size
+    and is_true_line(
+      terrain,
+      layer.creature,
+      terrain.chunks.key_at(position),
+      z,
+      layer.areas[position].room.line(z),
+    )
 }
 
 spec fn have_spots_of(areas: [Area], others: [Area]) -> Bool {
@@ -525,16 +541,43 @@ pub fn Layer.agrees_with_rebuild(self, terrain: Terrain, creature: Creature) -> 
 }
 
 pub fn Layer.spots_in_column(self, terrain: Terrain, x: Int, z: Int) -> List<Cell> {
-  room = @areas[terrain.chunks.position(chunk_of(x, z)) else return []].room
+  proved require @is_true_to(terrain), @is_fresh()
+  claim every cell: Cell {
+    result.has(cell) == (cell.x == x and cell.z == z and can_stand(terrain, @creature, cell))
+  }
+
+  claim every index in 1..result.size { result[index - 1].y < result[index].y }
+
+  prove every cell: Cell {
+    terrain.is_solid(cell) == false or not can_stand(terrain, @creature, cell)
+  }
+
+  position = terrain.chunks.position(chunk_of(x, z)) else return []
+  room = @areas[position].room
+  spec line = room.line(z & 15)
+  proof fresh_line_is_true(self, terrain, position, z & 15)
   var spots = List<Cell>()
   while room.span(column_of(x, z), spots.size) is some(span) {
+    invariant spots.size <= line.size and every rank, spot in spots {
+      spot == Cell(x, line[rank].floors[x & 15], z) and line[rank].tops[x & 15] != 0
+    }
+
     spots.push(Cell { x, y: span.floor, z })
+  }
+
+  proof line_has_standing_room(terrain, @creature, Cell(x, 0, z), line)
+  prove every cell: Cell {
+    if cell.x == x and cell.z == z { spots.has(cell) == can_stand(terrain, @creature, cell) }
+  } by {
+    line_has_standing_room(terrain, @creature, cell, line)
   }
 
   spots
 }
 
 pub fn Layer.steps_from(self, terrain: Terrain, from: Cell) -> List<Cell> {
+  proved require @is_true_to(terrain), @is_fresh()
+
   spot = @find(terrain, from) else return []
   var landings = List<Cell>()
   for side in Side.all {
@@ -546,8 +589,17 @@ pub fn Layer.steps_from(self, terrain: Terrain, from: Cell) -> List<Cell> {
 
 // Returns none if the creature can't stand there.
 pub fn Layer.find(self, terrain: Terrain, cell: Cell) -> Spot? {
+  proved require @is_true_to(terrain), @is_fresh()
+  claim (result is not none) == can_stand(terrain, @creature, cell)
+  claim if result is some(spot) {
+    terrain.chunks.position(chunk_of(cell.x, cell.z)) == Int(spot.area)
+  }
+
+  prove terrain.is_solid(cell) == false or not can_stand(terrain, @creature, cell)
   area = try terrain.chunks.position(chunk_of(cell.x, cell.z))
   column = column_of(cell.x, cell.z)
+  proof fresh_line_is_true(self, terrain, area, cell.z & 15)
+  proof line_has_standing_room(terrain, @creature, cell, @areas[area].room.line(cell.z & 15))
   rank = try @areas[area].room.find(column, cell.y)
   Spot { area: u32(area), column: u8(column), rank: u16(rank) }
 }

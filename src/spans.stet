@@ -1,9 +1,10 @@
 // Turns a line's marks into spots, and says what it means for those to be right.
-import ./fit { fits }
-import ./geometry { ChunkKey, chunk_side }
+import ./fit { fits, is_open_box }
+import ./geometry { Cell, ChunkKey, chunk_of, chunk_side }
 import ./lanes { Lane, Lanes, is_zero, lanes, zeros }
 import ./marks { are_marks, is_held, is_marked, lowest_bit, solid }
 import ./movement { Creature }
+import ./rules { can_stand, is_clear, is_swept, is_under }
 import ./terrain { Terrain, band_levels }
 
 // A spot for each column of a line, and the headroom over it. The body fits with its feet at any
@@ -83,6 +84,78 @@ pub spec fn is_span(
     and is_spot(terrain, creature, key, x, floor, z)
     and (every y in floor..top + 1 { fits(terrain, creature, key, x, y, z) })
     and not fits(terrain, creature, key, x, top + 1, z)
+}
+
+// The spots of a true line are just where the rules let the creature stand.
+pub proof fn line_has_standing_room(
+  terrain: Terrain,
+  creature: Creature,
+  spot: Cell,
+  line: [Spans],
+) {
+  spec key = chunk_of(spot.x, spot.z)
+  spec x = spot.x & 15
+
+  require key.is_in_range(), is_true_line(terrain, creature, key, spot.z & 15, line)
+
+  claim is_in_order(line, x)
+  claim every spans in line { spans.tops[x] == 0 or 0 < spans.floors[x] <= spans.tops[x] }
+  claim can_stand(terrain, creature, spot)
+    == any spans in line { spans.floors[x] == spot.y and spans.tops[x] != 0 }
+  claim every spans in line {
+    if spans.floors[x] == spot.y and spans.tops[x] != 0 {
+      is_clear(terrain, creature, spot, spans.tops[x])
+    }
+  }
+
+  prove is_true_column(terrain, creature, key, x, spot.z & 15, line)
+  spot_is_standing(terrain, creature, spot)
+  prove every spans in line {
+    if spans.floors[x] == spot.y and spans.tops[x] != 0 {
+      is_clear(terrain, creature, spot, spans.tops[x])
+    }
+  } by {
+    span_is_clear(terrain, creature, spot, spans.tops[x])
+  }
+}
+
+proof fn spot_is_standing(terrain: Terrain, creature: Creature, spot: Cell) {
+  spec key = chunk_of(spot.x, spot.z)
+
+  require key.is_in_range()
+
+  claim can_stand(terrain, creature, spot)
+    == is_spot(terrain, creature, key, spot.x & 15, spot.y, spot.z & 15)
+  claim if can_stand(terrain, creature, spot) { spot.y < terrain.height }
+
+  prove is_swept(creature, spot, spot.y, spot)
+  prove is_clear(terrain, creature, spot, spot.y)
+    == fits(terrain, creature, key, spot.x & 15, spot.y, spot.z & 15)
+  if 0 < spot.y < terrain.height and is_clear(terrain, creature, spot, spot.y) {
+    prove every cell: Cell {
+      if is_under(creature, spot, cell) { terrain.is_solid(cell) is not none }
+    } by {
+      prove terrain.is_solid(Cell { ..cell, y: spot.y }) == false
+    }
+
+    prove can_stand(terrain, creature, spot)
+      != is_open_box(terrain, spot.x, spot.y - 1, spot.z, creature.width, creature.height)
+  }
+}
+
+proof fn span_is_clear(terrain: Terrain, creature: Creature, spot: Cell, top: Int) {
+  spec key = chunk_of(spot.x, spot.z)
+
+  require is_span(terrain, creature, key, spot.x & 15, spot.z & 15, spot.y, top)
+
+  claim is_clear(terrain, creature, spot, top)
+
+  prove every cell: Cell {
+    if is_swept(creature, spot, top, cell) { terrain.is_solid(cell) == false }
+  } by {
+    prove fits(terrain, creature, key, spot.x & 15, min(cell.y, top), spot.z & 15)
+    prove is_open_box(terrain, spot.x, min(cell.y, top), spot.z, creature.width, creature.height)
+  }
 }
 
 // The levels where a column's marks change are floors and ends, in turn. `changes` is scratch
