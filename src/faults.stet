@@ -3,11 +3,16 @@
 // checked against the cells.
 import ./area { Area }
 import ./geometry { Cell, ChunkKey, Side, chunk_of, chunk_side }
-import ./layer { Layer }
+import ./layer { Layer, fresh_line_is_true }
 import ./movement { Creature, Fault, fault_at }
 import ./room { Room }
+import ./rules {
+  are_good, are_side_by_side, can_get_to, can_stand, can_step, is_clear, is_first_fault,
+  is_in_reach,
+}
+import ./spans { is_true_line, line_has_standing_room }
 import ./tables { tabulate }
-import ./terrain { Neighbors, Terrain, nowhere }
+import ./terrain { Neighbors, Terrain, neighbor_is_beside, nowhere }
 
 // The layer needn't have been refreshed.
 pub fn first_fault(terrain: Terrain, layer: Layer, route: [Cell]) -> Fault? {
@@ -18,20 +23,39 @@ pub fn first_fault(terrain: Terrain, layer: Layer, route: [Cell]) -> Fault? {
 }
 
 fn check(terrain: Terrain, layer: Layer, route: [Cell]) -> Fault? {
+  claim if layer.is_true_to(terrain) { is_first_fault(terrain, layer.creature, route, result) }
+
   var index = count_good(terrain, layer, route)
   while index < route.size {
+    invariant if layer.is_true_to(terrain) {
+      index <= route.size and are_good(terrain, layer.creature, route, 0, index)
+    }
+
     if fault_at(terrain, layer.creature, route, index) is some(reason) {
       return Fault { index, reason }
     }
 
+    proof part_is_alike(terrain, layer.creature, route, index, route.size)
     index += max(count_good(terrain, layer, route[index..]), 1)
   }
 
   none
 }
 
+// After its first spot, a part of a route is good just where the whole is.
+proof fn part_is_alike(terrain: Terrain, creature: Creature, route: [Cell], start: Int, end: Int) {
+  require 0 <= start <= end <= route.size
+  claim every index in start + 1..end {
+    can_get_to(terrain, creature, route, index)
+      == can_get_to(terrain, creature, route[start..end], index - start)
+  }
+}
+
 // Returns how many spots at the start of a route the layer shows to be good.
 simd fn count_good(terrain: Terrain, layer: Layer, route: [Cell]) -> Size {
+  claim result <= route.size
+  claim if layer.is_true_to(terrain) { are_good(terrain, layer.creature, route, 0, result) }
+
   start = route.first() else return 0
   var key = chunk_of(start.x, start.z)
   var position = terrain.chunks.position(key) else return 0
@@ -40,15 +64,32 @@ simd fn count_good(terrain: Terrain, layer: Layer, route: [Cell]) -> Size {
   // The start has no step before it. No floor is under level 1, so a start that is won't pass.
   var walk = Walk { good: 0, level: max(start.y, 1), top: start.y }
   loop {
+    invariant walk.good < route.size
+      and 0 <= position < terrain.chunks.size
+      and terrain.chunks.key_at(position) == key
+    invariant if layer.is_true_to(terrain) {
+      walk.is_true(terrain, layer.creature, route) and walk.is_beside_next(route)
+    }
+
     area = layer.areas[position]
     if area.is_stale() { return walk.good }
+    prove if layer.is_true_to(terrain) {
+      is_true_room(area.room, terrain, layer.creature, key)
+    } by {
+      prove every z in 0..chunk_side {
+        is_true_line(terrain, layer.creature, key, z, area.room.line(z))
+      } by {
+        fresh_line_is_true(layer, terrain, position, z)
+      }
+    }
+
     scout.keep_ahead(walk.good, terrain.neighbors, layer.areas, route)
-    corner = key.cell(0, 0)
     before = walk.good
-    walk = walk.through(area.room, corner, layer.creature, route)
+    walk = walk.through(area.room, key, layer.creature, route, proof_only(terrain))
     if walk.good == before { return walk.good }
     next = route.get(walk.good) else return walk.good
     side = side_between(route[walk.good - 1], next) else return walk.good
+    proof neighbor_is_beside(terrain, position, side)
     key = key.beside(side)
     position = terrain.neighbors[position][Int(side)]
     if position == nowhere { return walk.good }
@@ -57,6 +98,10 @@ simd fn count_good(terrain: Terrain, layer: Layer, route: [Cell]) -> Size {
 
 // Returns none unless the second cell's column is next to the first's, which has to be loaded.
 inline fn side_between(from: Cell, to: Cell) -> Side? {
+  claim if result is some(side) and chunk_of(from.x, from.z).is_in_range() {
+    to.x == from.x + side.dx and to.z == from.z + side.dz
+  }
+
   // A difference that wraps is far from any that's allowed.
   east = u64.wrap(to.x -% from.x +% 1)
   south = u64.wrap(to.z -% from.z +% 1)
@@ -70,9 +115,49 @@ const sides: [Side?; 16] =
 // `top`.
 type Walk { good: Size, level: Int, top: Int }
 
-// Goes on while the route is good and stays in one chunk, whose low corner is given. The next
-// spot's column has to be beside the last one's.
-fn Walk.through(self, room: Room, corner: Cell, creature: Creature, route: [Cell]) -> Walk {
+spec fn Walk.is_true(self, terrain: Terrain, creature: Creature, route: [Cell]) -> Bool {
+  @good <= route.size
+    and 0 < route.size
+    and are_good(terrain, creature, route, 0, @good)
+    and 0 < @level
+    and if @good == 0 {
+      true
+    } else {
+      last = route[@good - 1]
+      @level == last.y and @level < terrain.height and is_clear(terrain, creature, last, @top)
+    }
+}
+
+spec fn Walk.is_beside_next(self, route: [Cell]) -> Bool {
+  not 0 < @good < route.size or are_side_by_side(route[@good - 1], route[@good])
+}
+
+spec fn is_true_room(room: Room, terrain: Terrain, creature: Creature, key: ChunkKey) -> Bool {
+  opaque
+
+  every z in 0..chunk_side { is_true_line(terrain, creature, key, z, room.line(z)) }
+}
+
+// Goes on while the route is good and stays in one chunk. The next spot's column has to be beside
+// the last one's.
+fn Walk.through(
+  self,
+  room: Room,
+  key: ChunkKey,
+  creature: Creature,
+  route: [Cell],
+  terrain: ProofOnly<Terrain>,
+) -> Walk {
+  spec is_ready = is_true_room(room, terrain, creature, key)
+    and @is_true(terrain, creature, route)
+    and @is_beside_next(route)
+
+  proved require key.is_in_range(), @good < route.size
+  claim @good <= result.good <= route.size
+  claim result.good == @good or chunk_of(route[result.good - 1].x, route[result.good - 1].z) == key
+  claim if is_ready { result.is_true(terrain, creature, route) }
+
+  corner = key.cell(0, 0)
   var good = @good, level = @level, roof = @top
   rises = u64(creature.max_jump + creature.max_drop)
 
@@ -80,16 +165,39 @@ fn Walk.through(self, room: Room, corner: Cell, creature: Creature, route: [Cell
   // first spot's column passes.
   var last = (route[good].x & 15) + 17 * (route[good].z & 15) + 1
   while good < route.size {
+    invariant @good <= good <= route.size
+    invariant good == @good
+      or chunk_of(route[good - 1].x, route[good - 1].z) == key
+        and last == (route[good - 1].x & 15) + 17 * (route[good - 1].z & 15)
+    invariant if is_ready {
+      Walk { good, level, top: roof }.is_true(terrain, creature, route)
+    }
+
     // A difference that wraps is far from any that's allowed.
     spot = route[good]
     x = spot.x -% corner.x
     z = spot.z -% corner.z
     if u64.wrap(x | z) >= chunk_side { break }
+    prove spot.x == corner.x + (x & 15) and spot.z == corner.z + (z & 15)
     column = (x & 15) + 17 * (z & 15)
     if (column - last).abs() | 16 != 17 { break }
     if u64.wrap(spot.y -% level +% creature.max_drop) > rises { break }
     top = room.top_over(x & 15, z & 15, spot.y)
     if max(spot.y, level) > min(top, roof) { break }
+    prove if is_ready {
+      0 < spot.y < terrain.height
+        and is_clear(terrain, creature, spot, top)
+        and can_get_to(terrain, creature, route, good)
+    } by {
+      line_has_standing_room(terrain, creature, spot, room.line(z & 15))
+      prove can_stand(terrain, creature, spot) and is_clear(terrain, creature, spot, top)
+      prove terrain.is_solid(spot) == false
+      if good > 0 {
+        prove is_in_reach(creature, route[good - 1], spot)
+        prove can_step(terrain, creature, route[good - 1], spot)
+      }
+    }
+
     (good, level, roof, last) = (good + 1, spot.y, top, column)
   }
 

@@ -33,11 +33,16 @@ pub spec fn can_stand(terrain: Terrain, creature: Creature, spot: Cell) -> Bool 
   is_clear(terrain, creature, spot, spot.y) and is_supported(terrain, creature, spot)
 }
 
+pub spec fn are_side_by_side(from: Cell, to: Cell) -> Bool {
+  (to.x == from.x and (to.z == from.z + 1 or to.z == from.z - 1))
+    or (to.z == from.z and (to.x == from.x + 1 or to.x == from.x - 1))
+}
+
 // Whether a spot is in the next column, and not too far up or down.
 pub spec fn is_in_reach(creature: Creature, from: Cell, to: Cell) -> Bool {
-  is_beside = (to.x == from.x and (to.z == from.z + 1 or to.z == from.z - 1))
-    or (to.z == from.z and (to.x == from.x + 1 or to.x == from.x - 1))
-  is_beside and to.y - from.y <= creature.max_jump and from.y - to.y <= creature.max_drop
+  are_side_by_side(from, to)
+    and to.y - from.y <= creature.max_jump
+    and from.y - to.y <= creature.max_drop
 }
 
 // A step goes straight up, one column across, and straight down.
@@ -50,9 +55,22 @@ pub spec fn can_step(terrain: Terrain, creature: Creature, from: Cell, to: Cell)
 
 // Whether the creature can stand at one spot of a route, and step there from the spot before.
 pub spec fn can_get_to(terrain: Terrain, creature: Creature, route: [Cell], index: Int) -> Bool {
+  opaque
+
   0 <= index < route.size
     and can_stand(terrain, creature, route[index])
     and (index == 0 or can_step(terrain, creature, route[index - 1], route[index]))
+}
+
+// Whether it can get to each of the spots start..end, from the one before.
+pub spec fn are_good(
+  terrain: Terrain,
+  creature: Creature,
+  route: [Cell],
+  start: Int,
+  end: Int,
+) -> Bool {
+  every index in start..end { can_get_to(terrain, creature, route, index) }
 }
 
 // Why the creature can't get to a spot of a route, given that it can't. A fault in the spot itself
@@ -83,7 +101,7 @@ pub spec fn is_first_fault(
   fault: Fault?,
 ) -> Bool {
   end = if fault is some(found) { found.index } else { route.size }
-  (every index in 0..end { can_get_to(terrain, creature, route, index) })
+  are_good(terrain, creature, route, 0, end)
     and if fault is some(found) {
       end < route.size
         and not can_get_to(terrain, creature, route, end)

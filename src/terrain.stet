@@ -79,6 +79,15 @@ proof fn neighbors_are_mutual(chunks: Map<ChunkKey, Chunk>, neighbors: [Neighbor
   }
 }
 
+pub proof fn neighbor_is_beside(terrain: Terrain, position: Int, side: Side) {
+  require 0 <= position < terrain.chunks.size
+  claim terrain.neighbors.size == terrain.chunks.size
+  claim terrain.neighbors[position][Int(side)]
+    == (terrain.position_from(terrain.chunks.key_at(position), side.dx, side.dz) else nowhere)
+
+  prove Side.all[Int(side)] == side
+}
+
 // The position of the chunk on each Side of one, or `nowhere` if that isn't loaded.
 pub type Neighbors = [u32; 4]
 
