@@ -263,10 +263,10 @@ pub fn World.route(edit self, creature: Creature, from: Cell, to: Cell) -> List<
   claim identical(@terrain, old @terrain)
   claim (fails :cannot_stand_at_start) == not has_start
   claim (fails :cannot_stand_at_goal) == (has_start and not has_goal)
-  tested claim if succeeds {
+  claim if succeeds {
     result.first() == from
       and result.last() == to
-      and movement.first_fault(@terrain, creature, result) is none
+      and rules.are_good(@terrain, creature, result, 0, result.size)
   }
 
   @prepare(creature)
@@ -275,6 +275,10 @@ pub fn World.route(edit self, creature: Creature, from: Cell, to: Cell) -> List<
   goal = layer.find(@terrain, to) else fail :cannot_stand_at_goal
   corridor = @corridors.find(@terrain, layer, layer.node_of(start), from, layer.node_of(goal), to)
   route = @steps.find(@terrain, layer, corridor else fail :unreachable, start, goal, to)
+  if route.first() != from or route.last() != to {
+    panic("the steps lead from the start to the goal")
+  }
+
   @layers[creature].traces.record(@terrain, route, start.area)
   route
 }

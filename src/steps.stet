@@ -5,10 +5,13 @@
 // puts off the others until there are none of those left (Hadlock's algorithm).
 import ./board { Board, Guide, closed }
 import ./corridor { Stage }
-import ./geometry { Cell, Side, chunk_side }
-import ./layer { Layer, Spot }
+import ./geometry { Cell, Side, chunk_columns, chunk_side }
+import ./layer { Layer, Spot, fresh_line_is_true }
+import ./movement { Creature }
 import ./moves { unusual_bits }
-import ./terrain { Terrain }
+import ./rules { are_good, can_get_to, is_clear }
+import ./spans { line_has_standing_room }
+import ./terrain { Terrain, neighbor_is_beside }
 
 // A spot is dropped once the search is this many groups past it, so that an obstacle near the end
 // of a long corridor doesn't flood all of it. No route is lost, since the furthest group's spots
@@ -45,6 +48,9 @@ pub fn StepSearch.find(
   goal: Spot,
   to: Cell,
 ) -> List<Cell> {
+  proved require layer.is_true_to(terrain), layer.is_fresh()
+  claim are_good(terrain, layer.creature, result, 0, result.size)
+
   @board.lay_out(layer, corridor, to)
   (@trail.size, @toward.size, @away.size, @oldest) = (0, 0, 0, 1)
   @toward.push(@board.square_of(start) else panic("the corridor has the start"), 0)
@@ -70,7 +76,7 @@ pub fn StepSearch.find(
     @board.words[visit.square] = closed
     if stage < @oldest { continue }
     @trail.push(visit.square, visit.parent)
-    if visit.square == last { return @route(layer, to) }
+    if visit.square == last { return @route(terrain, layer) }
     @expand(terrain, layer, visit.square)
   }
 }
@@ -172,8 +178,11 @@ fn StepSearch.expand(edit self, terrain: Terrain, layer: Layer, square: u32) {
   }
 }
 
-// Follows the parents back from the last square of the trail, which is at `to`.
-fn StepSearch.route(edit self, layer: Layer, to: Cell) -> List<Cell> {
+// Follows the parents back from the last square of the trail.
+fn StepSearch.route(edit self, terrain: Terrain, layer: Layer) -> List<Cell> {
+  proved require layer.is_true_to(terrain), layer.is_fresh()
+  claim are_good(terrain, layer.creature, result, 0, result.size)
+
   @squares.clear()
   var index = @trail.size - 1
   loop {
@@ -182,15 +191,79 @@ fn StepSearch.route(edit self, layer: Layer, to: Cell) -> List<Cell> {
     index = @trail.visits[index].parent
   }
 
-  List.filled_by(@squares.size, step => {
-    square = @squares[@squares.size - 1 - step]
-    tile = @board.tile_at(square)
-    spot = @board.spot_at(square)
-    room = layer.areas[spot.area].room
-    x = Int(spot.column) % chunk_side
-    y = room.floor(room.tier_of(spot.column, spot.rank), x)
-    Cell { x: to.x - tile.left + x, y, z: to.z - tile.back + spot.column / chunk_side }
-  })
+  @squares.reverse()
+  checked_route(terrain, layer, @board, @squares)
+}
+
+// Returns the cells of some squares, and panics if a step between them breaks the rules. Nothing is
+// proved of the search or the board, so this is all that the claims about a route rest on. It costs
+// little, since a spot's headroom is stored in the same word as its level.
+fn checked_route(terrain: Terrain, layer: Layer, board: Board, squares: [u32]) -> List<Cell> {
+  spec creature = layer.creature
+
+  proved require layer.is_true_to(terrain), layer.is_fresh()
+  claim are_good(terrain, creature, result, 0, result.size)
+
+  var route = List<Cell>(), last = Cell(0, 0, 0), roof = 0
+  route.reserve_exact(squares.size)
+  var area = board.tile_at(squares[0]).area, key = terrain.chunks.key_at(area)
+  while route.size < squares.size {
+    invariant is_good_so_far(terrain, creature, route, last, roof)
+    invariant area < terrain.chunks.size and key == terrain.chunks.key_at(area)
+
+    // The search has just read each chunk's neighbors, but looking up its key would wait for
+    // memory.
+    tile = board.tile_at(squares[route.size])
+    room = layer.areas[tile.area].room
+    if tile.area != area {
+      side =
+        Side.all[terrain.neighbors[area].find(tile.area) else panic("a step crosses one border")]
+      proof neighbor_is_beside(terrain, area, side)
+      (area, key) = (tile.area, key.beside(side))
+    }
+
+    for square in squares[route.size..] {
+      invariant is_good_so_far(terrain, creature, route, last, roof)
+
+      if not tile.first <= square < tile.end { break }
+      column = Int(square) % chunk_columns
+      span = room.span(column, (square - tile.first) / chunk_columns)
+        else panic("a route has only spots")
+      cell = key.cell(column, span.floor)
+      is_good = ((cell.x - last.x).abs() + (cell.z - last.z).abs() == 1)
+        and layer.creature.can_rise(cell.y - last.y)
+        and max(cell.y, last.y) <= min(span.top, roof)
+      if not is_good and not route.is_empty() {
+        panic("the search takes only steps that follow the rules")
+      }
+
+      proof fresh_line_is_true(layer, terrain, tile.area, column / chunk_side)
+      proof line_has_standing_room(terrain, creature, cell, room.line(column / chunk_side))
+      spec before = route
+      route.push(cell)
+      prove can_get_to(terrain, creature, route, before.size)
+      prove are_good(terrain, creature, route, 0, before.size) by {
+        prove are_good(terrain, creature, before, 0, before.size)
+      }
+
+      (last, roof) = (cell, span.top)
+    }
+  }
+
+  route
+}
+
+// The body has room over the last spot, up to the level `roof`.
+spec fn is_good_so_far(
+  terrain: Terrain,
+  creature: Creature,
+  route: [Cell],
+  last: Cell,
+  roof: Int,
+) -> Bool {
+  are_good(terrain, creature, route, 0, route.size)
+    and (route.size == 0
+      or last == route[route.size - 1] and is_clear(terrain, creature, last, roof))
 }
 
 // This leaves room for `advance` to go on.
