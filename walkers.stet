@@ -223,10 +223,7 @@ pub fn World.can_stand(self, creature: Creature, spot: Cell) -> Bool {
 // Checks a route against the world as it is now. It returns the first spot that the creature can't
 // stand on or can't reach from the one before, or none if the whole route is good.
 pub fn World.first_fault(self, creature: Creature, route: [Cell]) -> Fault? {
-  // No calls lead to a layer that's untrue, as src/layer.tests checks, but a generated World has
-  // them.
-  tested claim result == movement.first_fault(@terrain, creature, route)
-    or not @layers[creature].agrees_with_rebuild(@terrain, creature)
+  claim rules.is_first_fault(@terrain, creature, route, result)
 
   layer = @layers.get(creature) else return movement.first_fault(@terrain, creature, route)
   faults.first_fault(@terrain, layer, route)
@@ -279,7 +276,7 @@ pub fn World.route(edit self, creature: Creature, from: Cell, to: Cell) -> List<
     panic("the steps lead from the start to the goal")
   }
 
-  @layers[creature].traces.record(@terrain, route, start.area)
+  @layers[creature].remember(@terrain, route, start.area)
   route
 }
 

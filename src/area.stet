@@ -64,19 +64,6 @@ pub spec fn Area.is_staler_than(self, other: Area) -> Bool {
     and @stale_high >= other.stale_high
 }
 
-// Whether each line that an edit could affect is stale.
-pub spec fn Area.has_noted(
-  self,
-  creature: Creature,
-  key: ChunkKey,
-  corner: Cell,
-  lines: Int,
-) -> Bool {
-  every z in 0..chunk_side {
-    if is_touched(creature, key, z, corner, lines) { @stale_low <= z < @stale_high }
-  }
-}
-
 pub proof fn area_stays_true(
   before: Terrain,
   after: Terrain,
@@ -88,7 +75,11 @@ pub proof fn area_stays_true(
   area: Area,
 ) {
   require differ_only_in(before, after, corner, lines), was.is_true_to(before, creature, key)
-  require area.is_staler_than(was), area.has_noted(creature, key, corner, lines)
+  require area.is_staler_than(was)
+  require every z in 0..chunk_side {
+    if is_touched(creature, key, z, corner, lines) { area.stale_low <= z < area.stale_high }
+  }
+
   claim area.is_true_to(after, creature, key)
 
   spots = area.room.spots()

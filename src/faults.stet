@@ -13,13 +13,34 @@ import ./rules {
 import ./spans { is_true_line, line_has_standing_room }
 import ./tables { tabulate }
 import ./terrain { Neighbors, Terrain, neighbor_is_beside, nowhere }
+import ./traces { end_of, vouched_is_good }
 
 // The layer needn't have been refreshed.
 pub fn first_fault(terrain: Terrain, layer: Layer, route: [Cell]) -> Fault? {
-  layer.traces.check_doubtful(route, (start, end) => {
-    fault = try check(terrain, layer, route[start..end])
-    Fault { ..fault, index: start + fault.index }
-  })
+  spec creature = layer.creature
+
+  proved require layer.is_true_to(terrain)
+  claim is_first_fault(terrain, creature, route, result)
+
+  parts = layer.traces.doubts(route)
+  prove every index in 0..route.size {
+    if layer.traces.vouch_for(route, index) { can_get_to(terrain, creature, route, index) }
+  } by {
+    vouched_is_good(layer.traces, terrain, creature, route, index)
+  }
+
+  for number, part in parts {
+    invariant are_good(terrain, creature, route, 0, end_of(parts, number))
+
+    prove layer.traces.vouch_for_gap(route, parts, number)
+    proof part_is_alike(terrain, creature, route, part.start, part.end)
+    if check(terrain, layer, route[part.start..part.end]) is some(fault) {
+      return Fault { ..fault, index: part.start + fault.index }
+    }
+  }
+
+  prove layer.traces.vouch_for_gap(route, parts, parts.size)
+  none
 }
 
 fn check(terrain: Terrain, layer: Layer, route: [Cell]) -> Fault? {
@@ -49,6 +70,11 @@ proof fn part_is_alike(terrain: Terrain, creature: Creature, route: [Cell], star
     can_get_to(terrain, creature, route, index)
       == can_get_to(terrain, creature, route[start..end], index - start)
   }
+
+  claim start == end
+    or can_get_to(terrain, creature, route[start..end], 0)
+      == (can_get_to(terrain, creature, route, start)
+        or start > 0 and can_stand(terrain, creature, route[start]))
 }
 
 // Returns how many spots at the start of a route the layer shows to be good.

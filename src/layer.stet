@@ -1,15 +1,15 @@
 // What the world looks like to one kind of creature. It's kept up to date a chunk at a time.
 import ./area { Area, Workshop, area_stays_true, blank_is_true }
-import ./edits { differ_only_in, is_edit_of, is_load_of, is_unload_of }
+import ./edits { differ_only_in, is_edit_of, is_load_of, is_touched, is_unload_of }
 import ./geometry { Cell, ChunkKey, Side, chunk_of, chunk_side, column_beside, column_of }
 import ./lanes { Lane }
 import ./links { Exit, Network, Places, every_place, merge, place_bit }
 import ./movement { Creature }
 import ./moves { each_landing }
-import ./rules { can_stand }
+import ./rules { are_good, can_stand }
 import ./spans { is_true_line, line_has_standing_room }
 import ./terrain { Terrain, nowhere }
-import ./traces { Traces }
+import ./traces { Traces, good_route_is_walk, traces_stay_true }
 
 // This names an area by its position, so it lasts only until the next change.
 pub data Spot { area: u32, column: u8, rank: u16 }
@@ -21,7 +21,7 @@ pub type Layer {
   pub readonly creature: Creature,
   pub readonly areas: List<Area> = [],
   pub readonly network: Network = Network.new(),
-  pub traces: Traces = Traces.new(),
+  pub readonly traces: Traces = Traces.new(),
   stale: Set<u32> = Set(),
   unlinked: Set<u32> = Set(),
   workshop: Workshop = Workshop {},
@@ -31,7 +31,9 @@ pub type Layer {
 // Whether each chunk has an area that's true to its cells, apart from lines that are due to be
 // rebuilt.
 pub spec fn Layer.is_true_to(self, terrain: Terrain) -> Bool {
-  are_true_areas(@areas, terrain, @creature) and @lists_stale()
+  are_true_areas(@areas, terrain, @creature)
+    and @lists_stale()
+    and @traces.are_true_to(terrain, @creature)
 }
 
 pub spec fn are_true_areas(areas: [Area], terrain: Terrain, creature: Creature) -> Bool {
@@ -70,9 +72,14 @@ spec fn have_spots_of(areas: [Area], others: [Area]) -> Bool {
     and every position, area in areas { area.has_spots_of(others[position]) }
 }
 
-spec fn are_staler(areas: [Area], others: [Area]) -> Bool {
-  areas.size == others.size
-    and every position, area in areas { area.is_staler_than(others[position]) }
+// Whether it's another layer, with at least the same lines stale and the same traces in doubt.
+spec fn Layer.is_staler_than(self, other: Layer) -> Bool {
+  @creature == other.creature
+    and @areas.size == other.areas.size
+    and (every position, area in @areas { area.is_staler_than(other.areas[position]) })
+    and (@lists_stale() or not other.lists_stale())
+    and @traces.are_staler_than(other.traces)
+    and every position: Int { @traces.doubt(position) or not other.traces.doubt(position) }
 }
 
 pub fn Layer.new(terrain: Terrain, creature: Creature) -> Layer {
@@ -85,11 +92,14 @@ pub fn Layer.new(terrain: Terrain, creature: Creature) -> Layer {
     invariant layer.creature == creature
       and layer.areas.size == terrain.chunks.size
       and layer.lists_stale()
+    invariant layer.traces.are_true_to(terrain, creature)
     invariant every area in layer.areas[..position] {
       area.stale_low == 0 and area.stale_high >= chunk_side
     }
 
+    spec before = layer.traces
     layer.spoil(position, 0, chunk_side)
+    proof traces.staler_is_true(before, layer.traces, terrain, creature)
   }
 
   layer
@@ -104,11 +114,9 @@ pub fn Layer.set_cell(edit self, terrain: Terrain, cell: Cell) {
 
   @invalidate(terrain, cell, lines: 1)
   prove every before: Terrain {
-    if (old self).is_true_to(before) and is_edit_of(terrain, before, cell) {
-      are_true_areas(@areas, terrain, @creature)
-    }
+    if (old self).is_true_to(before) and is_edit_of(terrain, before, cell) { @is_true_to(terrain) }
   } by {
-    areas_stay_true(before, terrain, cell, 1, @creature, old @areas, @areas)
+    layer_stays_true(before, terrain, cell, 1, old self, self)
   }
 }
 
@@ -121,18 +129,16 @@ pub fn Layer.load(edit self, terrain: Terrain, key: ChunkKey) {
   }
 
   @areas.grow_to(terrain.chunks.size, Area {})
-  spec grown = @areas
+  spec grown = self
   @invalidate(terrain, key.cell(0, 0), chunk_side)
   prove every before: Terrain {
-    if (old self).is_true_to(before) and is_load_of(terrain, before, key) {
-      are_true_areas(@areas, terrain, @creature)
-    }
+    if (old self).is_true_to(before) and is_load_of(terrain, before, key) { @is_true_to(terrain) }
   } by {
     if not before.chunks.has(key) {
-      blank_is_true(before, @creature, key, grown[before.chunks.size])
+      blank_is_true(before, @creature, key, grown.areas[before.chunks.size])
     }
 
-    areas_stay_true(before, terrain, key.cell(0, 0), chunk_side, @creature, grown, @areas)
+    layer_stays_true(before, terrain, key.cell(0, 0), chunk_side, grown, self)
   }
 }
 
@@ -168,10 +174,11 @@ pub fn Layer.unload(edit self, terrain: Terrain, key: ChunkKey, position: u32) {
   @invalidate(terrain, key.cell(0, 0), chunk_side)
   prove every before: Terrain {
     if (old self).is_true_to(before) and is_unload_of(terrain, before, key, position) {
-      are_true_areas(@areas, terrain, @creature)
+      @is_true_to(terrain)
     }
   } by {
-    areas_stay_true(before, terrain, key.cell(0, 0), chunk_side, @creature, left.areas, @areas)
+    traces.staler_is_true(old @traces, left.traces, before, @creature)
+    layer_stays_true(before, terrain, key.cell(0, 0), chunk_side, left, self)
   }
 }
 
@@ -184,28 +191,26 @@ fn swap_remove(edit positions: Set<u32>, gap: u32, last: u32) {
 // creature's low corner could be while its body covers one of their cells.
 fn Layer.invalidate(edit self, terrain: Terrain, cell: Cell, lines: Int) {
   proved require 0 < lines, (cell.z & 15) + lines <= chunk_side
-  claim @creature == old @creature and are_staler(@areas, old @areas)
-  claim if (old self).lists_stale() { @lists_stale() }
-  claim have_noted(@areas, terrain, @creature, cell, lines)
+  claim @is_staler_than(old self)
+  claim every position in 0..terrain.chunks.size { @has_noted(terrain, position, cell, lines) }
 
   low_z = cell.z - @creature.width + 1
   low = chunk_of(cell.x - @creature.width + 1, low_z)
   high = chunk_of(cell.x, cell.z)
   for chunk_z in low.z..high.z + 1 {
-    invariant are_staler(@areas, old @areas) and (@lists_stale() or not (old self).lists_stale())
-    invariant every position in 0..min(@areas.size, terrain.chunks.size) {
-      key = terrain.chunks.key_at(position)
-      key.z >= chunk_z or @areas[position].has_noted(@creature, key, cell, lines)
+    invariant @is_staler_than(old self)
+    invariant every position in 0..terrain.chunks.size {
+      terrain.chunks.key_at(position).z >= chunk_z or @has_noted(terrain, position, cell, lines)
     }
 
     back = chunk_side * chunk_z
     for chunk_x in low.x..high.x + 1 {
-      invariant are_staler(@areas, old @areas) and (@lists_stale() or not (old self).lists_stale())
-      invariant every position in 0..min(@areas.size, terrain.chunks.size) {
+      invariant @is_staler_than(old self)
+      invariant every position in 0..terrain.chunks.size {
         key = terrain.chunks.key_at(position)
         key.z > chunk_z
           or key.z == chunk_z and key.x >= chunk_x
-          or @areas[position].has_noted(@creature, key, cell, lines)
+          or @has_noted(terrain, position, cell, lines)
       }
 
       position = terrain.chunks.position(ChunkKey { x: chunk_x, z: chunk_z }) else continue
@@ -214,37 +219,48 @@ fn Layer.invalidate(edit self, terrain: Terrain, cell: Cell, lines: Int) {
   }
 }
 
-spec fn have_noted(
-  areas: [Area],
-  terrain: Terrain,
-  creature: Creature,
-  corner: Cell,
-  lines: Int,
-) -> Bool {
-  every position in 0..min(areas.size, terrain.chunks.size) {
-    areas[position].has_noted(creature, terrain.chunks.key_at(position), corner, lines)
+// Whether all that an edit could affect in one chunk is stale or in doubt.
+spec fn Layer.has_noted(self, terrain: Terrain, position: Int, corner: Cell, lines: Int) -> Bool {
+  require 0 <= position < terrain.chunks.size
+
+  position >= @areas.size or every z in 0..chunk_side {
+    if is_touched(@creature, terrain.chunks.key_at(position), z, corner, lines) {
+      @areas[position].stale_low <= z < @areas[position].stale_high and @traces.doubt(position)
+    }
   }
 }
 
-// Areas that were true to the old cells are true to the new ones, once they've noted the edit.
-proof fn areas_stay_true(
+// A layer that was true to the old cells is true to the new ones, once it has noted the edit. Its
+// areas have already been put in the new order.
+proof fn layer_stays_true(
   before: Terrain,
   after: Terrain,
   corner: Cell,
   lines: Int,
-  creature: Creature,
-  were: [Area],
-  areas: [Area],
+  was: Layer,
+  layer: Layer,
 ) {
-  require differ_only_in(before, after, corner, lines), were.size == after.chunks.size
-  require every position, was in were {
-    was.is_true_to(before, creature, after.chunks.key_at(position))
+  spec creature = was.creature
+
+  require differ_only_in(before, after, corner, lines), was.areas.size == after.chunks.size
+  require was.lists_stale(), was.traces.are_true_to(before, creature)
+  require every position, area in was.areas {
+    area.is_true_to(before, creature, after.chunks.key_at(position))
   }
 
-  require are_staler(areas, were), have_noted(areas, after, creature, corner, lines)
-  claim are_true_areas(areas, after, creature)
+  require every position in 0..before.chunks.size {
+    was.traces.doubt(position)
+      or position < after.chunks.size
+        and after.chunks.key_at(position) == before.chunks.key_at(position)
+  }
 
-  prove every position, area in areas {
+  require layer.is_staler_than(was)
+  require every position in 0..after.chunks.size { layer.has_noted(after, position, corner, lines) }
+
+  claim layer.is_true_to(after)
+
+  traces_stay_true(before, after, corner, lines, creature, was.traces, layer.traces)
+  prove every position, area in layer.areas {
     area.is_true_to(after, creature, after.chunks.key_at(position))
   } by {
     area_stays_true(
@@ -254,16 +270,15 @@ proof fn areas_stay_true(
       lines,
       creature,
       after.chunks.key_at(position),
-      were[position],
+      was.areas[position],
       area,
     )
   }
 }
 
 fn Layer.spoil(edit self, position: Size, low: Int, high: Int) {
-  claim are_staler(@areas, old @areas) and position < @areas.size
+  claim @is_staler_than(old self) and position < @areas.size and @traces.doubt(position)
   claim @areas[position].stale_low <= low and @areas[position].stale_high >= high
-  claim if (old self).lists_stale() { @lists_stale() }
 
   edit area = @areas[position]
   area.stale_low = min(area.stale_low, u8(low))
@@ -526,18 +541,16 @@ fn Layer.unlink(edit self, position: u32, places: Places) {
   @areas[position].unlinked |= places
 }
 
-// Whether each chunk has an area that's either stale or has the spots that a rebuild would find.
-// It's slow, and only for claims.
-pub fn Layer.agrees_with_rebuild(self, terrain: Terrain, creature: Creature) -> Bool {
-  if @creature != creature or @areas.size != terrain.chunks.size { return false }
-  for position, area in @areas {
-    if area.is_stale() { continue }
-    var fresh = Area { stale_low: 0, stale_high: chunk_side }, workshop = Workshop {}
-    fresh.rebuild(terrain, terrain.chunks.key_at(position), @creature, edit workshop)
-    if not area.room.has_same_spots(fresh.room) { return false }
-  }
+// Remembers a good route, whose first spot is in the chunk at a position, so that it's quick to
+// check.
+pub fn Layer.remember(edit self, terrain: Terrain, route: [Cell], position: u32) {
+  proved require route.size > 0,
+    terrain.chunks.position(chunk_of(route[0].x, route[0].z)) == Int(position)
+  proved require @is_true_to(terrain), are_good(terrain, @creature, route, 0, route.size)
+  claim @creature == old @creature and @is_true_to(terrain)
 
-  true
+  proof good_route_is_walk(terrain, @creature, route)
+  @traces.record(terrain, route, position)
 }
 
 pub fn Layer.spots_in_column(self, terrain: Terrain, x: Int, z: Int) -> List<Cell> {

@@ -1,4 +1,5 @@
 import random { Rng }
+import ./lanes { Lanes }
 import ./links { Bounds }
 import ./room { Room }
 
@@ -8,6 +9,19 @@ fn load_hills(edit terrain: Terrain, edit layer: Layer, key: ChunkKey, edit rng:
   for edit word in slab { word = (u64(1) << rng.between(1, 6)) - 1 }
   terrain.load(key, [slab])
   layer.load(terrain, key)
+}
+
+// Whether each chunk has an area that's either stale or has the spots that a rebuild would find.
+fn Layer.agrees_with_rebuild(self, terrain: Terrain) -> Bool {
+  var fresh = Layer(terrain, @creature)
+  _ = fresh.refresh(terrain)
+  @areas.size == fresh.areas.size and every position, area in @areas {
+    area.is_stale() or levels_of(area.room) == levels_of(fresh.areas[position].room)
+  }
+}
+
+fn levels_of(room: Room) -> ([u32; 17], List<Lanes>) {
+  (room.starts, room.words[room.tier_count()..])
 }
 
 // Names a link by the chunk and the group at each end.
@@ -74,9 +88,9 @@ test "the links are exactly the steps between groups, as chunks come and go" (se
       }
     }
 
-    expect layer.agrees_with_rebuild(terrain, creature)
+    expect layer.agrees_with_rebuild(terrain)
     _ = layer.refresh(terrain)
-    expect layer.agrees_with_rebuild(terrain, creature)
+    expect layer.agrees_with_rebuild(terrain)
     expect layer.stored_links(terrain) == layer.plain_links(terrain)
   }
 }
@@ -115,7 +129,7 @@ test "after any edits, a layer is as it would be if it were built afresh" (seed:
       }
     }
 
-    expect layer.agrees_with_rebuild(terrain, creature)
+    expect layer.agrees_with_rebuild(terrain)
     _ = layer.refresh(terrain)
     var fresh = Layer(terrain, creature)
     _ = fresh.refresh(terrain)

@@ -234,12 +234,6 @@ fn Room.resize(edit self, survey: Survey, low: Lane, high: Int, is_tall: Bool) {
   }
 }
 
-pub fn Room.has_same_spots(self, other: Room) -> Bool {
-  @starts == other.starts
-    and @words.size == other.words.size
-    and @words[@tier_count()..] == other.words[@tier_count()..]
-}
-
 // The most spots that a column of this line has.
 pub inline fn Room.depth(self, z: Lane) -> Int { Int(@starts[z + 1]) - Int(@starts[z]) }
 

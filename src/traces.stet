@@ -3,9 +3,14 @@
 // A game checks what's left of each route again and again. Comparing that with its trace is much
 // quicker than looking up every spot, and shows that it's still good wherever nothing has changed
 // since it was found. A trace is only a shortcut, so losing one changes no answer.
-import ./geometry { Cell, Side, chunk_side }
+import ./edits { differ_only_in, is_touched }
+import ./geometry { Cell, Side, chunk_of, chunk_side }
+import ./movement { Creature }
+import ./rules {
+  are_good, are_side_by_side, can_get_to, can_stand, is_clear, is_in_reach, is_supported,
+}
 import ./tables { tabulate }
-import ./terrain { Terrain }
+import ./terrain { Terrain, neighbor_is_beside }
 
 // A shorter route is as quick to check as its trace is to find.
 const shortest_traced = 24
@@ -20,7 +25,41 @@ const bytes_per_trace = 160
 type Leg { position: u32, after: u32 }
 
 // A step is 4 * (its rise + 32) + its Side. The route was good at the time `found`.
-type Trace { steps: List<u8>, legs: List<Leg>, found: Int }
+type Trace { steps: List<u8>, legs: List<Leg>, found: Int, path: ProofOnly<Path> }
+  claim @steps.size == @path.spots.size - 1 and @path.homes.size == @path.spots.size
+  claim are_steps_of(@steps, @path.spots)
+  claim are_legs_of(@legs, @path.homes) and @legs.size > 0 and @legs[@legs.size - 1].after == 0
+
+// The route that a trace was made from, and the position that each spot's chunk had then.
+spec data Path { spots: List<Cell>, homes: List<Int> }
+
+spec fn is_step(step: u8, from: Cell, to: Cell) -> Bool {
+  to.x == from.x +% steps[step].x
+    and to.y == from.y +% steps[step].y
+    and to.z == from.z +% steps[step].z
+}
+
+spec fn are_steps_of(traced: [u8], route: [Cell]) -> Bool {
+  opaque
+
+  traced.size < route.size
+    and every index, step in traced { is_step(step, route[index], route[index + 1]) }
+}
+
+// Where a leg starts, in a route of some size.
+spec fn start_of(legs: [Leg], number: Int, size: Int) -> Int {
+  if 0 < number <= legs.size { size - legs[number - 1].after } else { 0 }
+}
+
+spec fn are_legs_of(legs: [Leg], homes: [Int]) -> Bool {
+  opaque
+
+  every number, leg in legs {
+    start = start_of(legs, number, homes.size)
+    0 <= start < homes.size - leg.after
+      and every index in start..homes.size - leg.after { homes[index] == leg.position }
+  }
+}
 
 const steps: [Cell; 256] =
   tabulate(step => Cell(Side.all[step % 4].dx, step / 4 - 32, Side.all[step % 4].dz))
@@ -36,11 +75,151 @@ pub type Traces {
   changed: List<Int> = [],
   now: Int = 0,
 }
+  claim @now >= 0 and every time in @changed { time <= @now }
+  claim every goal, trace in @by_goal { trace.found <= @now and trace.path.spots.last() == goal }
 
-pub fn Traces.new() -> Traces { Traces {} }
+// Whether each remembered route is still good in the chunks that haven't changed since it was
+// found.
+pub spec fn Traces.are_true_to(self, terrain: Terrain, creature: Creature) -> Bool {
+  opaque
+
+  every _, trace in @by_goal {
+    is_true_path(trace.path, trace.found, @changed, terrain, creature)
+  }
+}
+
+spec fn is_true_path(
+  path: Path,
+  found: Int,
+  changed: [Int],
+  terrain: Terrain,
+  creature: Creature,
+) -> Bool {
+  opaque
+
+  path.homes.size == path.spots.size and every index, spot in path.spots {
+    home = path.homes[index]
+    (index == 0 or is_in_reach(creature, path.spots[index - 1], spot))
+      and (has_changed(changed, home, found)
+        or 0 <= home < terrain.chunks.size
+          and terrain.chunks.key_at(home) == chunk_of(spot.x, spot.z)
+          and can_pass(terrain, creature, spot, peak(path.spots, index)))
+  }
+}
+
+spec fn has_changed(changed: [Int], position: Int, since: Int) -> Bool {
+  0 <= position < changed.size and changed[position] > since
+}
+
+// The highest that the feet go over a spot, on the way in or the way out.
+spec fn peak(route: [Cell], index: Int) -> Int {
+  require 0 <= index < route.size
+
+  max(route[index].y, max(route[max(index - 1, 0)].y, route[min(index + 1, route.size - 1)].y))
+}
+
+spec fn can_pass(terrain: Terrain, creature: Creature, spot: Cell, top: Int) -> Bool {
+  opaque
+
+  is_clear(terrain, creature, spot, top) and is_supported(terrain, creature, spot)
+}
+
+// Whether no trace vouches for the chunk at a position.
+pub spec fn Traces.doubt(self, position: Int) -> Bool {
+  opaque
+
+  every _, trace in @by_goal { has_changed(@changed, position, trace.found) }
+}
+
+// Whether these are some other traces, with at least the same chunks in doubt.
+pub spec fn Traces.are_staler_than(self, others: Traces) -> Bool {
+  identical(@by_goal, others.by_goal)
+    and others.changed.size <= @changed.size
+    and every position, time in others.changed { time <= @changed[position] }
+}
+
+// Traces stay true through an edit, if they doubt each position where it could affect a spot, and
+// each that has another chunk or none.
+pub proof fn traces_stay_true(
+  before: Terrain,
+  after: Terrain,
+  corner: Cell,
+  lines: Int,
+  creature: Creature,
+  were: Traces,
+  traces: Traces,
+) {
+  require differ_only_in(before, after, corner, lines),
+    were.are_true_to(before, creature),
+    traces.are_staler_than(were)
+  require every position in 0..before.chunks.size {
+    key = before.chunks.key_at(position)
+    traces.doubt(position)
+      or position < after.chunks.size
+        and after.chunks.key_at(position) == key
+        and every z in 0..chunk_side { not is_touched(creature, key, z, corner, lines) }
+  }
+
+  claim traces.are_true_to(after, creature)
+
+  prove every _, trace in traces.by_goal {
+    is_true_path(trace.path, trace.found, traces.changed, after, creature)
+  } by {
+    prove is_true_path(trace.path, trace.found, were.changed, before, creature)
+    prove every index, spot in trace.path.spots {
+      home = trace.path.homes[index]
+      has_changed(traces.changed, home, trace.found)
+        or 0 <= home < after.chunks.size
+          and after.chunks.key_at(home) == chunk_of(spot.x, spot.z)
+          and can_pass(after, creature, spot, peak(trace.path.spots, index))
+    } by {
+      prove not has_changed(were.changed, trace.path.homes[index], trace.found)
+      prove not traces.doubt(trace.path.homes[index])
+      still_passes(before, after, corner, lines, creature, spot, peak(trace.path.spots, index))
+    }
+  }
+}
+
+pub proof fn staler_is_true(were: Traces, traces: Traces, terrain: Terrain, creature: Creature) {
+  require were.are_true_to(terrain, creature), traces.are_staler_than(were)
+  claim traces.are_true_to(terrain, creature)
+
+  prove every _, trace in traces.by_goal {
+    is_true_path(trace.path, trace.found, traces.changed, terrain, creature)
+  } by {
+    prove is_true_path(trace.path, trace.found, were.changed, terrain, creature)
+  }
+}
+
+proof fn still_passes(
+  before: Terrain,
+  after: Terrain,
+  corner: Cell,
+  lines: Int,
+  creature: Creature,
+  spot: Cell,
+  top: Int,
+) {
+  require differ_only_in(before, after, corner, lines), can_pass(before, creature, spot, top)
+  require not is_touched(creature, chunk_of(spot.x, spot.z), spot.z & 15, corner, lines)
+  claim can_pass(after, creature, spot, top)
+}
+
+pub fn Traces.new() -> Traces {
+  claim every terrain: Terrain {
+    every creature: Creature { result.are_true_to(terrain, creature) }
+  }
+
+  Traces {}
+}
 
 // Notes that the spots at a position may have changed, or that another chunk or none is there now.
 pub fn Traces.spoil(edit self, position: Size) {
+  claim @are_staler_than(old self) and @doubt(position)
+  claim every other: Int {
+    if (old self).doubt(other) { @doubt(other) }
+  }
+
   @now += 1
   @changed.grow_to(position + 1, 0)
   @changed[position] = @now
@@ -48,74 +227,275 @@ pub fn Traces.spoil(edit self, position: Size) {
 
 // The route has to be good now, and its first spot has to be in the chunk at this position.
 pub fn Traces.record(edit self, terrain: Terrain, route: [Cell], position: u32) {
+  proved require route.size == 0
+    or terrain.chunks.position(chunk_of(route[0].x, route[0].z)) == Int(position)
+  proved require is_walk(terrain, route)
+  claim every creature: Creature {
+    if (old self).are_true_to(terrain, creature)
+        and are_good(terrain, creature, route, 0, route.size) {
+      @are_true_to(terrain, creature)
+    }
+  }
+
   if route.size < shortest_traced { return }
   @now += 1
   trace = trace_of(terrain, route, position, @now) else return
   bytes = bytes_per_trace + trace.steps.size + 8 * trace.legs.size
   @receipts.push_back(Receipt { goal: route[route.size - 1], found: @now, bytes })
+  prove every creature: Creature {
+    if are_good(terrain, creature, route, 0, route.size) {
+      is_true_path(trace.path, trace.found, @changed, terrain, creature)
+    }
+  } by {
+    good_path_is_true(trace.path, trace.found, @changed, terrain, creature)
+  }
+
   @by_goal[route[route.size - 1]] = trace
+  spec added = @by_goal
   @bytes += bytes
   while @bytes > bytes_per_chunk * max(terrain.chunks.size, least_chunks) {
+    invariant every goal, kept in @by_goal { added.has(goal) and identical(added[goal], kept) }
+
     oldest = @receipts.pop_front() else panic("the receipts add up to the bytes")
     @bytes -= oldest.bytes
     if @by_goal.get(oldest.goal)?.found == oldest.found { @by_goal.swap_remove(oldest.goal) }
   }
 }
 
+// Whether a route goes from column to column, in loaded chunks.
+pub spec fn is_walk(terrain: Terrain, route: [Cell]) -> Bool {
+  every index, spot in route {
+    terrain.chunks.has(chunk_of(spot.x, spot.z))
+      and (index == 0 or are_side_by_side(route[index - 1], spot))
+  }
+}
+
+pub proof fn good_route_is_walk(terrain: Terrain, creature: Creature, route: [Cell]) {
+  require are_good(terrain, creature, route, 0, route.size)
+  claim is_walk(terrain, route)
+
+  prove every index, spot in route {
+    terrain.is_solid(spot) == false and (index == 0 or are_side_by_side(route[index - 1], spot))
+  } by {
+    prove can_get_to(terrain, creature, route, index)
+  }
+}
+
+spec fn path_of(terrain: Terrain, route: [Cell]) -> Path {
+  Path {
+    spots: route,
+    homes: route.map(spot => terrain.chunks.position(chunk_of(spot.x, spot.z)) else -1),
+  }
+}
+
+proof fn good_path_is_true(
+  path: Path,
+  found: Int,
+  changed: [Int],
+  terrain: Terrain,
+  creature: Creature,
+) {
+  require are_good(terrain, creature, path.spots, 0, path.spots.size),
+    identical(path, path_of(terrain, path.spots))
+  claim is_true_path(path, found, changed, terrain, creature)
+
+  good_route_is_walk(terrain, creature, path.spots)
+  prove every index, spot in path.spots {
+    can_pass(terrain, creature, spot, peak(path.spots, index))
+      and (index == 0 or is_in_reach(creature, path.spots[index - 1], spot))
+  } by {
+    prove can_get_to(terrain, creature, path.spots, index)
+    prove index + 1 == path.spots.size or can_get_to(terrain, creature, path.spots, index + 1)
+  }
+}
+
 // Returns none if a jump or a drop is too long for its byte.
 fn trace_of(terrain: Terrain, route: [Cell], start: u32, found: Int) -> Trace? {
-  var trace = Trace { steps: List.filled(route.size - 1, 0), legs: [], found }, position = start
-  trace.legs.reserve(route.size / 12)
-  for index, edit step in trace.steps {
+  spec path = path_of(terrain, route)
+
+  proved require route.size > 0, is_walk(terrain, route), path.homes[0] == start
+  claim if result is some(trace) { trace.found == found and identical(trace.path, path) }
+
+  var traced = List.filled(route.size - 1, u8(0)), legs = List<Leg>(), position = start
+  legs.reserve(route.size / 12)
+  for index in 0..route.size - 1 {
+    invariant traced.size == route.size - 1
+      and every done in 0..index { is_step(traced[done], route[done], route[done + 1]) }
+    invariant are_legs_of(legs, path.homes) and 0 <= start_of(legs, legs.size, route.size) <= index
+    invariant every done in start_of(legs, legs.size, route.size)..index + 1 {
+      path.homes[done] == position
+    }
+
     from = route[index]
     to = route[index + 1]
     side = 2 * Int(to.x == from.x) + Int(to.x + to.z > from.x + from.z)
-    step = try u8.of(4 * (to.y - from.y + 32) + side)
-    if u64.wrap((from.x ^ to.x) | (from.z ^ to.z)) >= chunk_side {
-      trace.legs.push(Leg { position, after: u32(route.size - 1 - index) })
+    prove to.x == from.x + Side.all[side].dx and to.z == from.z + Side.all[side].dz
+    traced[index] = try u8.of(4 * (to.y - from.y + 32) + side)
+    prove is_step(traced[index], from, to)
+    prove path.homes[index] == position
+    if leaves_chunk(from, to) {
+      legs.push(Leg { position, after: u32(route.size - 1 - index) })
+      proof neighbor_is_beside(terrain, position, Side.all[side])
       position = terrain.neighbors[position][side]
     }
   }
 
-  trace.legs.push(Leg { position, after: 0 })
-  trace.legs.shrink_to_fit()
-  trace
+  legs.push(Leg { position, after: 0 })
+  legs.shrink_to_fit()
+  Trace { steps: traced, legs, found, path: proof_only(path) }
 }
 
-// Checks just the parts of a route that could have gone bad, in order, and returns the first thing
-// that `check` finds. That's given the indexes start..end of each part. It has the spots on both
-// sides of any that changed, and is the whole route unless that's the end of a traced one.
-pub inline fn Traces.check_doubtful<T>(self, route: [Cell], check: fn(Size, Size) -> T?) -> T? {
-  if route.size < shortest_traced { return check(0, route.size) }
-  trace = @by_goal.get(route[route.size - 1]) else return check(0, route.size)
-  if not has_steps(route, trace.steps.last_items(route.size - 1)) { return check(0, route.size) }
+inline fn leaves_chunk(from: Cell, to: Cell) -> Bool {
+  claim result == (from.x >> 4 != to.x >> 4 or from.z >> 4 != to.z >> 4) by bits
 
-  var start = 0
-  for leg in trace.legs[trace.legs.partition_point(leg => leg.after >= route.size)..] {
+  u64.wrap((from.x ^ to.x) | (from.z ^ to.z)) >= chunk_side
+}
+
+// The spots start..end of a route.
+pub data Part { start: Size, end: Size }
+
+// Returns the parts of a route that could have gone bad, in order. Each has the spots on both sides
+// of any that changed. There's one, which is the whole route, unless that's the end of a traced
+// one.
+pub fn Traces.doubts(self, route: [Cell]) -> List<Part> {
+  claim every part in result { part.start <= part.end <= route.size }
+  claim every number in 0..result.size + 1 { @vouch_for_gap(route, result, number) }
+
+  whole = Part { start: 0, end: route.size }
+  if route.size < shortest_traced { return [whole] }
+  trace = @by_goal.get(route[route.size - 1]) else return [whole]
+  if not has_steps(route, trace.steps.last_items(route.size - 1)) { return [whole] }
+
+  spec skipped = trace.path.spots.size - route.size
+  proof same_steps_same_spots(route, trace.steps, trace.path.spots, 0)
+  first = trace.legs.partition_point(leg => leg.after >= route.size)
+  var start = 0, parts = List<Part>()
+  for number in first..trace.legs.size {
+    invariant start == max(start_of(trace.legs, number, trace.path.spots.size) - skipped, 0)
+      and start <= route.size
+    invariant number == first or start > 0
+    invariant every part in parts { part.start <= part.end <= route.size }
+    invariant every done in 0..parts.size { @vouch_for_gap(route, parts, done) }
+    invariant every index in end_of(parts, parts.size)..start { @vouch_for(route, index) }
+    invariant start == 0
+      or start == route.size
+      or start < end_of(parts, parts.size)
+      or not has_changed(@changed, trace.path.homes[skipped + start - 1], trace.found)
+
+    leg = trace.legs[number]
     end = route.size - leg.after
-    if @changed[leg.position] > trace.found
-        and check(max(start - 1, 0), min(end + 1, route.size)) is some(found) {
-      return found
+    prove start < end
+      and every index in start..end { trace.path.homes[skipped + index] == leg.position }
+    if @changed[leg.position] > trace.found {
+      parts.push(Part { start: max(start - 1, 0), end: min(end + 1, route.size) })
     }
 
     start = end
   }
 
-  none
+  parts
 }
 
-// The route's last spot has to be a real one. Then a difference can't match by wrapping around.
+pub spec fn end_of(parts: [Part], count: Int) -> Int {
+  if 0 < count <= parts.size { parts[count - 1].end } else { 0 }
+}
+
+// Whether they vouch for the spots between a part and the one before. Checking a part doesn't check
+// the step to its first spot, so that's included. The last gap runs to the route's end.
+pub spec fn Traces.vouch_for_gap(self, route: [Cell], parts: [Part], number: Int) -> Bool {
+  end = if not 0 <= number < parts.size {
+    route.size
+  } else if parts[number].start == 0 {
+    0
+  } else {
+    parts[number].start + 1
+  }
+
+  every index in end_of(parts, number)..end { @vouch_for(route, index) }
+}
+
+// Whether a route is the end of a traced one, and nothing has changed at a spot or the one before.
+pub spec fn Traces.vouch_for(self, route: [Cell], index: Int) -> Bool {
+  opaque
+
+  goal = route.last() else return false
+  trace = @by_goal.get(goal) else return false
+  skipped = trace.path.spots.size - route.size
+  0 <= index < route.size
+    and skipped >= 0
+    and trace.path.homes.size == trace.path.spots.size
+    and every at in max(index - 1, 0)..index + 1 {
+      route[at] == trace.path.spots[skipped + at]
+        and not has_changed(@changed, trace.path.homes[skipped + at], trace.found)
+    }
+}
+
+pub proof fn vouched_is_good(
+  traces: Traces,
+  terrain: Terrain,
+  creature: Creature,
+  route: [Cell],
+  index: Int,
+) {
+  require traces.are_true_to(terrain, creature), traces.vouch_for(route, index)
+  claim can_get_to(terrain, creature, route, index)
+
+  trace = traces.by_goal[route[route.size - 1]]
+  at = trace.path.spots.size - route.size + index
+  prove is_true_path(trace.path, trace.found, traces.changed, terrain, creature)
+  prove route[index] == trace.path.spots[at]
+    and can_pass(terrain, creature, route[index], peak(trace.path.spots, at))
+  if index > 0 {
+    prove route[index - 1] == trace.path.spots[at - 1]
+      and can_pass(terrain, creature, route[index - 1], peak(trace.path.spots, at - 1))
+  }
+}
+
+// A route that has the same goal and the same last steps as another is the end of it.
+proof fn same_steps_same_spots(route: [Cell], traced: [u8], spots: [Cell], from: Int) {
+  spec skipped = spots.size - route.size
+
+  require 0 <= from < route.size <= spots.size,
+    traced.size == spots.size - 1,
+    route[route.size - 1] == spots[spots.size - 1]
+  require are_steps_of(traced, spots), are_steps_of(traced[skipped..], route)
+  decreases route.size - from
+
+  claim every index in from..route.size { route[index] == spots[skipped + index] }
+
+  if from < route.size - 1 {
+    same_steps_same_spots(route, traced, spots, from + 1)
+    prove is_step(traced[skipped + from], route[from], route[from + 1])
+    prove is_step(traced[skipped + from], spots[skipped + from], spots[skipped + from + 1])
+    prove route[from] == spots[skipped + from]
+  }
+}
+
 simd fn has_steps(route: [Cell], traced: [u8]) -> Bool {
+  claim if result {
+    traced.size == route.size - 1 and are_steps_of(traced, route)
+  }
+
   if traced.size != route.size - 1 { return false }
   var wrong = 0
   for index, step in traced {
+    invariant wrong != 0
+      or every done in 0..index { is_step(traced[done], route[done], route[done + 1]) }
+
     route.prefetch(index + 48)
     from = route[index]
     to = route[index + 1]
-    wrong |= (from.x +% steps[step].x) ^ to.x
-    wrong |= (from.y +% steps[step].y) ^ to.y
-    wrong |= (from.z +% steps[step].z) ^ to.z
+    wrong = add_difference(wrong, from.x +% steps[step].x, to.x)
+    wrong = add_difference(wrong, from.y +% steps[step].y, to.y)
+    wrong = add_difference(wrong, from.z +% steps[step].z, to.z)
   }
 
   wrong == 0
+}
+
+// This does without a branch.
+inline fn add_difference(wrong: Int, a: Int, b: Int) -> Int {
+  claim (result == 0) == (wrong == 0 and a == b) by bits
+
+  wrong | (a ^ b)
 }

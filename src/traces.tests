@@ -9,13 +9,7 @@ fn strip() -> Terrain {
 fn line(size: Int, z: Int = 0) -> List<Cell> { List.filled_by(size, x => Cell(x, 1, z)) }
 
 fn doubts(traces: Traces, route: [Cell]) -> List<(Size, Size)> {
-  var parts = List<(Size, Size)>()
-  _ = traces.check_doubtful<Bool>(route, (start, end) => {
-    parts.push((start, end))
-    none
-  })
-
-  parts
+  traces.doubts(route).map(part => (part.start, part.end))
 }
 
 fn fresh_traces() -> Traces {
