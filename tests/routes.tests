@@ -1,4 +1,4 @@
-import random
+import random { Rng }
 import walkers { Cell, Creature, World }
 import ./scenes { Scene, person, random_creature, side_view }
 
@@ -82,29 +82,59 @@ test "a route may wind through the same chunks many times" {
   expect world.route(person, Cell(0, 1, 0), Cell(0, 1, 14)).size == 8 * 47 + 14 + 1
 }
 
+// Asks for routes from one spot to some others.
+fn compare_routes(edit scene: Scene, creature: Creature, edit rng: Rng) {
+  spots = scene.model.spots(creature)
+  from = rng.choice(spots) else return
+  distances = scene.model.distances(creature, from)
+  for to in rng.sample(spots, min(spots.size, 40)) {
+    expect scene.world.can_reach(creature, from, to) == distances.has(to)
+    if distances.has(to) {
+      route = scene.world.route(creature, from, to)
+      expect route.first() == from and route.last() == to
+      expect scene.model.first_fault(creature, route) is none
+      expect Set.of(route).size == route.size
+    } else {
+      expect scene.world.route(creature, from, to) fails :unreachable
+    }
+  }
+}
+
 test "a good route is found exactly when the model has one, as the world changes" (seed: u64) {
   var rng = random.new(seed)
   var scene = Scene(edit rng, radius: [4, 6, 18][rng.below(3)])
   creature = random_creature(edit rng)
   for _ in 0..4 {
-    spots = scene.model.spots(creature)
-    if rng.choice(spots) is some(from) {
-      distances = scene.model.distances(creature, from)
-      for to in rng.sample(spots, min(spots.size, 40)) {
-        expect scene.world.can_reach(creature, from, to) == distances.has(to)
-        if distances.has(to) {
-          route = scene.world.route(creature, from, to)
-          expect route.first() == from and route.last() == to
-          expect scene.model.first_fault(creature, route) is none
-          expect Set.of(route).size == route.size
-        } else {
-          expect scene.world.route(creature, from, to) fails :unreachable
-        }
-      }
-    }
-
+    compare_routes(edit scene, creature, edit rng)
     scene.change(edit rng)
   }
+}
+
+fn compare_in_warren(creature: Creature, rounds: Int, edit rng: Rng) {
+  var scene = Scene.warren(edit rng, creature)
+  for _ in 0..rounds {
+    compare_routes(edit scene, creature, edit rng)
+    scene.change_tunnels(creature, edit rng)
+  }
+}
+
+test "so it is in tunnels that run through dozens of chunks" (seed: u64) {
+  set_time_limit(120s)
+  var rng = random.new(seed)
+  creature = Creature {
+    ..random_creature(edit rng),
+    max_jump: rng.between(1, 2),
+    max_drop: rng.between(1, 4),
+  }
+
+  compare_in_warren(creature, rounds: 3, edit rng)
+}
+
+test "so it is for wide creatures, and those that are wider than a chunk" {
+  set_time_limit(120s)
+  width = each(4, 5, 7, 8, 15, 16, 17, 18)
+  var rng = random.new(100 * width + each(0..3))
+  compare_in_warren(Creature { ..person, width, height: 1 }, rounds: 3, edit rng)
 }
 
 test "after a change, an old route is flagged just where the model says it breaks" (seed: u64) {

@@ -1,7 +1,7 @@
 // Worlds for the tests, either drawn by hand or made at random beside a model.
 import random { Rng }
 import walkers { Cell, Creature, World }
-import ./model { Model }
+import ./model { Model, directions }
 
 pub const person = Creature { width: 1, height: 2, max_jump: 1, max_drop: 3 }
 
@@ -68,6 +68,71 @@ pub fn Scene.tower(edit rng: Rng) -> Scene {
   }
 
   scene
+}
+
+// Tunnels that a creature fits in, through up to 20 by 20 chunks of rock. They cross, climb and
+// drop, and some are joined to no other. A wider creature gets shorter ones, to spare the model.
+pub fn Scene.warren(edit rng: Rng, creature: Creature) -> Scene {
+  height = creature.height + 12
+  var scene = Scene { model: Model { height }, world: World(height), radius: 160, bottom: 0 }
+  for _ in 0..12 {
+    for cell in scene.tunnel(creature, max(200 / creature.width, 25), edit rng) {
+      scene.model.open.add(cell)
+    }
+  }
+
+  for (x, z) in Set.of(scene.model.open.map(cell => chunk_of(cell))) { scene.load(x, z) }
+  scene
+}
+
+fn chunk_of(cell: Cell) -> (Int, Int) { (cell.x.floor_div(16), cell.z.floor_div(16)) }
+
+// Returns the cells of a new tunnel, which usually branches off from one that's there.
+fn Scene.tunnel(self, creature: Creature, length: Int, edit rng: Rng) -> List<Cell> {
+  var at = if @model.open.is_empty() or rng.chance(0.1) {
+    @random_cell(edit rng)
+  } else {
+    @open_cell(edit rng)
+  }
+
+  var cells = List<Cell>(), heading = directions[rng.below(4)]
+  bore = creature.width + rng.below(2)
+  at.y = at.y.clamp(1, 9)
+  while at.y > 1 and @model.open.has(Cell { ..at, y: at.y - 1 }) { at.y -= 1 }
+  for _ in 0..length {
+    if rng.chance(0.06) { heading = directions[rng.below(4)] }
+    rise = if rng.chance(0.08) { [1, 1, 1, -1, -1, -2][rng.below(6)] } else { 0 }
+    at = Cell(
+      (at.x + heading.0).clamp(-@radius, @radius - bore),
+      (at.y + rise).clamp(1, 9),
+      (at.z + heading.1).clamp(-@radius, @radius - bore),
+    )
+    for dy in 0..creature.height + 2 {
+      for column in 0..bore * bore {
+        cells.push(Cell(at.x + column % bore, at.y + dy, at.z + column / bore))
+      }
+    }
+  }
+
+  cells
+}
+
+fn Scene.open_cell(self, edit rng: Rng) -> Cell { @model.open.key_at(rng.below(@model.open.size)) }
+
+// Changes a warren where it matters: it blocks or digs a tunnel, or unloads or loads some of one.
+pub fn Scene.change_tunnels(edit self, creature: Creature, edit rng: Rng) {
+  for _ in 0..rng.between(1, 6) {
+    cell = @open_cell(edit rng)
+    (x, z) = chunk_of(cell)
+    match rng.below(6) {
+      0 => @unload(x, z)
+      1 => for near in 0..9 { @load(x + near % 3 - 1, z + near / 3 - 1) }
+      2 => for dug in @tunnel(creature, max(40 / creature.width, 10), edit rng) {
+        if not @model.open.has(dug) { @flip(dug) }
+      }
+      else => @flip(Cell { ..cell, y: cell.y - rng.below(2) })
+    }
+  }
 }
 
 pub fn Scene.load(edit self, chunk_x: Int, chunk_z: Int) {
