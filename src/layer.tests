@@ -1,4 +1,5 @@
 import random { Rng }
+import ./groups { Groups }
 import ./lanes { Lanes }
 import ./links { Bounds }
 import ./room { Room }
@@ -96,8 +97,8 @@ test "the links are exactly the steps between groups, as chunks come and go" (se
 }
 
 // Everything that an answer could depend on, apart from which nodes the areas were given.
-fn Layer.contents(self, terrain: Terrain) -> (List<Room>, List<(Ends, Bounds)>) {
-  (@areas.map(area => area.room), @stored_links(terrain).into_list())
+fn Layer.contents(self, terrain: Terrain) -> (List<(Room, Groups)>, List<(Ends, Bounds)>) {
+  (@areas.map(area => (area.room, area.groups)), @stored_links(terrain).into_list())
 }
 
 test "after any edits, a layer is as it would be if it were built afresh" (seed: u64) {
@@ -154,4 +155,87 @@ test "a layer that's built in one go, on several cores, is as one that's built a
   var fresh = Layer(terrain, creature)
   expect fresh.refresh(terrain) == least_shared + 20
   expect layer.contents(terrain) == fresh.contents(terrain)
+}
+
+// Loads, unloads or edits a chunk.
+fn change_chunk(edit terrain: Terrain, edit layer: Layer, key: ChunkKey, edit rng: Rng) {
+  if not terrain.chunks.has(key) or rng.chance(0.2) {
+    return load_terraces(edit terrain, edit layer, key, edit rng)
+  }
+
+  if rng.chance(0.1) {
+    position = terrain.unload(key) else panic("it's loaded")
+    return layer.unload(terrain, key, position)
+  }
+
+  // Half of the columns are on a border.
+  for _ in 0..rng.between(1, 4) {
+    column = if rng.chance(0.5) {
+      rng.below(256)
+    } else {
+      Side.all[rng.below(4)].border_column(rng.below(16))
+    }
+
+    cell = key.cell(column, rng.between(1, 5))
+    _ = terrain.set_solid(cell, terrain.is_solid(cell) == false)
+    layer.set_cell(terrain, cell)
+  }
+}
+
+// These have only a few groups, so that a change often leaves their number as it was.
+fn load_terraces(edit terrain: Terrain, edit layer: Layer, key: ChunkKey, edit rng: Rng) {
+  heights = List.filled_by(4, _ => rng.between(1, 5))
+  var slab = [u64(0); 256]
+  for column, edit word in slab {
+    word = (u64(1) << heights[column % 16 / 8 + column / 128 * 2]) - 1
+  }
+
+  terrain.load(key, [slab])
+  layer.load(terrain, key)
+}
+
+// Changes many chunks of a square world between refreshes, and compares the layer with one that's
+// refreshed after each change, and so only ever uses one core.
+fn change_at_once(side: Int, counts: [Int], edit rng: Rng) {
+  var terrain = Terrain.new(10)
+  creature = Creature {
+    width: rng.between(1, 3),
+    height: 2,
+    max_jump: 1,
+    max_drop: rng.between(1, 3),
+  }
+
+  var layer = Layer(terrain, creature)
+  var keys = List.filled_by(side * side, n => ChunkKey { x: n % side - 5, z: n / side - 5 })
+  for key in keys { load_terraces(edit terrain, edit layer, key, edit rng) }
+  _ = layer.refresh(terrain)
+
+  var other_terrain = copy terrain, steady = copy layer
+  for count in counts {
+    rng.shuffle(edit keys)
+    for key in keys[..count] {
+      var same_rng = copy rng
+      change_chunk(edit terrain, edit layer, key, edit rng)
+      change_chunk(edit other_terrain, edit steady, key, edit same_rng)
+      expect steady.refresh(other_terrain) < least_shared
+    }
+
+    rebuilt = layer.refresh(terrain)
+    expect count < least_shared or rebuilt >= least_shared
+    expect layer.contents(terrain) == steady.contents(terrain)
+  }
+}
+
+test "when many chunks of a prepared layer change at once, sharing the rebuild changes nothing" (
+  seed: u64,
+) {
+  // With 70, it's usually only the linking that's shared.
+  var rng = random.new(seed)
+  change_at_once(side: 16, [170, 70, 256], edit rng)
+}
+
+test "nor does it when the linking takes several waves" {
+  set_time_limit(120s)
+  var rng = random.new(1)
+  change_at_once(side: 50, [wave_size + 300], edit rng)
 }
