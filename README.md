@@ -91,10 +91,16 @@ chunk at most go to remembered routes, or 16 KB in a small world.
 bench/game.stet loads it, prepares four kinds of creature, and plays 2,000 ticks with 10,000 edits,
 24,000 requests for routes and 100,000 checks, in 1.5 s.
 
-Routes sampled there are 1% longer than the shortest, and 8% at worst, but no bound is promised. If
-the start and the goal are in two large regions that aren't joined, a refusal may search all of the
-start's, unless the goal's is far smaller. The layout suits columns with a few floors. With dozens
-or more in each, steps take several times as long to find.
+No bound is promised on a route's length. Long routes sampled there are 1% longer than the shortest,
+and under 10% at worst. A short route can be far worse, since one detour counts for more. Of 100,000
+goals within 24 steps, 99.5% got a shortest route and about 1 in 1,000 got one that's over 25%
+longer, and wider creatures fare a little worse. The worst that we've seen are about four times as
+long. For instance, a creature of 1 by 2 that jumps 1 and drops 3 takes 52 steps from
+(420, 73, 1188) to (413, 75, 1181), where 14 do.
+
+If the start and the goal are in two large regions that aren't joined, a refusal may search all of
+the start's, unless the goal's is far smaller. The layout suits columns with a few floors. With
+dozens or more in each, steps take several times as long to find.
 
 ## What's proved and what's tested
 Proved, for every call that returns:

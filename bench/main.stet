@@ -8,6 +8,7 @@ import ./landscape
 
 const queries = 1000
 const compared = 3
+const near = 24
 
 const creatures = [
   ("person", Creature { width: 1, height: 2, max_jump: 1, max_drop: 3 }),
@@ -36,10 +37,11 @@ fn main() -> u8 {
     start = Clock.monotonic()
     world.prepare(creature)
     Console.print("{name}: prepared in {(Clock.monotonic() - start).ms()} ms")
-    time_routes(edit world, cells, creature, side, reach: 24, edit rng)
+    time_routes(edit world, cells, creature, side, reach: near, edit rng)
     time_routes(edit world, cells, creature, side, reach: side, edit rng)
     time_digging(edit world, creature, side, edit rng)
     compare_lengths(edit world, creature, side, edit rng)
+    compare_near_lengths(edit world, creature, side, edit rng)
   }
 
   0
@@ -112,29 +114,65 @@ fn time_digging(edit world: World, creature: Creature, side: Int, edit rng: Rng)
 }
 
 fn compare_lengths(edit world: World, creature: Creature, side: Int, edit rng: Rng) {
-  var taken = 0, needed = 0, worst = 100
+  var lengths = List<Length>()
   for _ in 0..compared {
     from = spot_near(edit world, creature, Cell(0, 0, 0), side, edit rng)
-    distances = plain_distances(edit world, creature, from)
+    distances = plain_distances(edit world, creature, from, limit: Int.max_value())
     for _ in 0..queries / compared {
       to = spot_near(edit world, creature, from, side, edit rng)
       if world.can_reach(creature, from, to) != distances.has(to) { panic("a wrong answer") }
       shortest = distances.get(to) else continue
-      steps = world.route(creature, from, to).size - 1
-      taken += steps
-      needed += shortest
-      worst = max(worst, 100 * steps / max(shortest, 1))
+      lengths.push(Length { taken: world.route(creature, from, to).size - 1, shortest })
     }
   }
 
-  if needed == 0 { return }
-  excess = 100.0 * F64(taken - needed) / F64(needed)
-  Console.print("  longer than the shortest by {excess.to_fixed(1)}%, and at worst {worst - 100}%")
+  report_lengths("anywhere", lengths)
 }
 
-fn plain_distances(edit world: World, creature: Creature, from: Cell) -> Map<Cell, Int> {
+// One detour matters far more to a short route. Bad ones are rare, so this takes a larger sample.
+fn compare_near_lengths(edit world: World, creature: Creature, side: Int, edit rng: Rng) {
+  var lengths = List<Length>()
+  for _ in 0..queries {
+    from = spot_near(edit world, creature, Cell(0, 0, 0), side, edit rng)
+    distances = plain_distances(edit world, creature, from, limit: near)
+    for _ in 0..100 {
+      index = rng.below(distances.size)
+      taken = world.route(creature, from, distances.key_at(index)).size - 1
+      lengths.push(Length { taken, shortest: distances.value_at(index) })
+    }
+  }
+
+  report_lengths("within {near} steps", lengths)
+}
+
+// The steps of a route, and of the shortest one between its ends.
+type Length { taken: Int, shortest: Int }
+
+fn Length.excess_percent(self) -> Int { 100 * (@taken - @shortest) / max(@shortest, 1) }
+
+fn report_lengths(goals: Str, lengths: [Length]) {
+  worst = lengths.max_by(length => length.excess_percent()) else return
+  extra = lengths.sum(length => length.taken - length.shortest)
+  excess = 100.0 * F64(extra) / F64(max(lengths.sum(length => length.shortest), 1))
+  Console.print(
+    "  {lengths.size} routes to goals {goals} are {excess.to_fixed(1)}% longer than the shortest"
+  )
+  Console.print(
+    "    {lengths.count(length => length.taken == length.shortest)} are as short, "
+      + "{lengths.count(length => length.excess_percent() > 25)} are over 25% longer, "
+      + "and the worst has {worst.taken} steps where {worst.shortest} do"
+  )
+}
+
+// Returns the fewest steps to each spot that's within a limit.
+fn plain_distances(
+  edit world: World,
+  creature: Creature,
+  from: Cell,
+  limit: Int,
+) -> Map<Cell, Int> {
   var distances = Map.of_pairs([(from, 0)]), done = 0
-  while done < distances.size {
+  while done < distances.size and distances.value_at(done) < limit {
     steps = distances.value_at(done) + 1
     for next in world.steps_from(creature, distances.key_at(done)) {
       if not distances.has(next) { distances[next] = steps }
