@@ -138,6 +138,35 @@ test "after any edits, a layer is as it would be if it were built afresh" (seed:
   }
 }
 
+// Such a column is too deep for its moves to be stored, so the steps can change while no word does.
+test "so it is where a column has dozens of floors" (seed: u64) {
+  var rng = random.new(seed), terrain = Terrain.new(256)
+  creature = Creature {
+    width: 1,
+    height: 1,
+    max_jump: rng.between(1, 2),
+    max_drop: rng.between(1, 4),
+  }
+
+  var layer = Layer(terrain, creature)
+  for x in -1..1 {
+    terrain.load(ChunkKey { x, z: 0 }, [[u64.max_value(); 256]; 4])
+    layer.load(terrain, ChunkKey { x, z: 0 })
+  }
+
+  for round in 0..12 {
+    for _ in 0..if round == 0 { 4000 } else { 1 } {
+      cell = Cell(rng.between(-2, 1), rng.below(256), rng.below(2))
+      if terrain.set_solid(cell, rng.chance(0.4)) { layer.set_cell(terrain, cell) }
+    }
+
+    _ = layer.refresh(terrain)
+    var fresh = Layer(terrain, creature)
+    _ = fresh.refresh(terrain)
+    expect layer.contents(terrain) == fresh.contents(terrain)
+  }
+}
+
 test "a layer that's built in one go, on several cores, is as one that's built a chunk at a time" {
   var rng = random.new(1), terrain = Terrain.new(10)
   creature = Creature { width: 2, height: 2, max_jump: 1, max_drop: 2 }

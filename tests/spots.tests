@@ -30,6 +30,13 @@ test "a good jumper can choose a shelf" {
   expect world.steps_from(frog, Cell(0, 2, 0)).is_empty()
 }
 
+test "so can one with the largest limits" {
+  var world = side_view("..\n.#\n..\n.#\n..\n##")
+  flea = Creature { width: 1, height: 1, max_jump: 0xffff, max_drop: 0xffff }
+  expect world.steps_from(flea, Cell(0, 1, 0)) == [Cell(1, 1, 0), Cell(1, 3, 0), Cell(1, 5, 0)]
+  expect world.steps_from(flea, Cell(1, 5, 0)) == [Cell(0, 1, 0)]
+}
+
 test "spots and steps agree with the model as the world changes" (seed: u64) {
   var rng = random.new(seed)
   compare_steps(Scene(edit rng, radius: 3), rounds: 8, edit rng)
