@@ -1,5 +1,6 @@
-// Rules that take a closure or several calls to state. Nothing calls these.
-import ./walkers { Cell, ChunkCoordinate, World }
+// What a caller relies on, in terms of the public calls alone and not of src/rules.stet. Nothing
+// calls these.
+import ./walkers { Cell, ChunkCoordinate, Creature, Fault, World }
 
 // A claim on a function that takes a closure is proved only for those that the package passes. This
 // one can stand for any contents of a chunk.
@@ -18,4 +19,49 @@ pub fn load_any_cells(
   }
 
   world.load(chunk_x, chunk_z, cell => solid.has(cell))
+}
+
+spec fn is_in_body(creature: Creature, spot: Cell, cell: Cell) -> Bool {
+  spot.x <= cell.x < spot.x + creature.width
+    and spot.y <= cell.y < spot.y + creature.height
+    and spot.z <= cell.z < spot.z + creature.width
+}
+
+// A creature that follows a route is never in a block or on air, and never climbs or falls too far.
+pub fn follow_route(edit world: World, creature: Creature, from: Cell, to: Cell) -> List<Cell>? {
+  claim if result is some(route) {
+    every index, spot in route {
+      is_safe(world, creature, spot)
+        and (index == 0 or -creature.max_drop <= spot.y - route[index - 1].y <= creature.max_jump)
+    }
+  }
+
+  // Nor is a route flagged as soon as it's found.
+  claim if result is some(route) { world.first_fault(creature, route) is none }
+
+  world.route(creature, from, to) catch _ { return none }
+}
+
+spec fn is_safe(world: World, creature: Creature, spot: Cell) -> Bool {
+  (every cell: Cell {
+    not is_in_body(creature, spot, cell) or world.is_solid(cell) == false
+  })
+    and any cell: Cell {
+      cell.y == spot.y - 1
+        and is_in_body(creature, spot, Cell { ..cell, y: spot.y })
+        and world.is_solid(cell) == true
+    }
+}
+
+// A block that's placed in the body's way is flagged before the creature gets to it, whatever the
+// world has been through.
+pub fn block_route(edit world: World, creature: Creature, route: [Cell], block: Cell) -> Fault? {
+  claim if succeeds {
+    every index, spot in route {
+      if is_in_body(creature, spot, block) { result is some(fault) and fault.index <= index }
+    }
+  }
+
+  world.set_solid(block, true)
+  world.first_fault(creature, route)
 }

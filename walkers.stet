@@ -283,6 +283,7 @@ pub fn World.route(edit self, creature: Creature, from: Cell, to: Cell) -> List<
 // Whether there's a route. This is quicker than finding it, since it doesn't fill in the steps.
 pub fn World.can_reach(edit self, creature: Creature, from: Cell, to: Cell) -> Bool {
   claim identical(@terrain, old @terrain)
+  claim if result { @can_stand(creature, from) and @can_stand(creature, to) }
 
   @prepare(creature)
   layer = @layers[creature]
