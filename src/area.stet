@@ -96,7 +96,6 @@ pub proof fn blank_is_true(terrain: Terrain, creature: Creature, key: ChunkKey, 
   claim area.is_true_to(terrain, creature, key)
 
   none_fits_beside_gap(terrain, creature, key, 0, 0)
-  prove every z in 0..chunk_side { is_true_line(terrain, creature, key, z, area.room.line(z)) }
 }
 
 pub inline fn Area.group_of(self, column: Column, rank: Int) -> u32 {
@@ -118,7 +117,6 @@ pub fn Area.rebuild(
   low = Int(replace(edit @stale_low, chunk_side))
   high = Int(replace(edit @stale_high, 0))
   workshop.survey.run(terrain, creature, key, low, high)
-  prove every z in low..high { terrain.height > 256 or are_bytes(workshop.survey.line(z)) }
   @changed = @room.update(workshop.survey, low, high, terrain.height)
   has_new_moves = find_inner_moves(edit @room, max(low - 1, 0), min(high + 1, chunk_side), creature)
   if has_new_moves or @changed & place_bit(inside) != 0 {

@@ -48,13 +48,6 @@ pub proof fn line_stays_true(
     every y in -1..1 << 17 {
       fits(after, creature, key, x, y, z) == fits(before, creature, key, x, y, z)
     }
-  } by {
-    prove is_open_box(after, 16 * key.x + x, y, 16 * key.z + z, creature.width, creature.height)
-      == is_open_box(before, 16 * key.x + x, y, 16 * key.z + z, creature.width, creature.height)
-  }
-
-  prove every x in 0..chunk_side { is_true_column(after, creature, key, x, z, line) } by {
-    prove is_true_column(before, creature, key, x, z, line)
   }
 }
 

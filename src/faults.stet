@@ -32,14 +32,12 @@ pub fn first_fault(terrain: Terrain, layer: Layer, route: [Cell]) -> Fault? {
   for number, part in parts {
     invariant are_good(terrain, creature, route, 0, end_of(parts, number))
 
-    prove layer.traces.vouch_for_gap(route, parts, number)
     proof part_is_alike(terrain, creature, route, part.start, part.end)
     if check(terrain, layer, route[part.start..part.end]) is some(fault) {
       return Fault { ..fault, index: part.start + fault.index }
     }
   }
 
-  prove layer.traces.vouch_for_gap(route, parts, parts.size)
   none
 }
 
@@ -104,8 +102,6 @@ simd fn count_good(terrain: Terrain, layer: Layer, route: [Cell]) -> Size {
     } by {
       prove every z in 0..chunk_side {
         is_true_line(terrain, layer.creature, key, z, area.room.line(z))
-      } by {
-        fresh_line_is_true(layer, terrain, position, z)
       }
     }
 
@@ -218,10 +214,7 @@ fn Walk.through(
       line_has_standing_room(terrain, creature, spot, room.line(z & 15))
       prove can_stand(terrain, creature, spot) and is_clear(terrain, creature, spot, top)
       prove terrain.is_solid(spot) == false
-      if good > 0 {
-        prove is_in_reach(creature, route[good - 1], spot)
-        prove can_step(terrain, creature, route[good - 1], spot)
-      }
+      if good > 0 { prove is_in_reach(creature, route[good - 1], spot) }
     }
 
     (good, level, roof, last) = (good + 1, spot.y, top, column)

@@ -135,9 +135,7 @@ pub proof fn fits_by_levels(
 
   prove terrain.is_solid(Cell(16 * key.x + x, terrain.height, 16 * key.z + z)) is none
 
-  if fits(terrain, creature, key, x, y, z) {
-    prove y + creature.height <= terrain.height
-  } else if y < terrain.height {
+  if not fits(terrain, creature, key, x, y, z) and y < terrain.height {
     prove every cell: Cell {
       if 16 * key.x + x <= cell.x < 16 * key.x + x + creature.width
           and 16 * key.z + z <= cell.z < 16 * key.z + z + creature.width

@@ -198,14 +198,13 @@ fn Layer.invalidate(edit self, terrain: Terrain, cell: Cell, lines: Int) {
   low = chunk_of(cell.x - @creature.width + 1, low_z)
   high = chunk_of(cell.x, cell.z)
   for chunk_z in low.z..high.z + 1 {
-    invariant @is_staler_than(old self)
+    // A chunk that the loops pass over is one from which no body could cover a changed cell.
     invariant every position in 0..terrain.chunks.size {
       terrain.chunks.key_at(position).z >= chunk_z or @has_noted(terrain, position, cell, lines)
     }
 
     back = chunk_side * chunk_z
     for chunk_x in low.x..high.x + 1 {
-      invariant @is_staler_than(old self)
       invariant every position in 0..terrain.chunks.size {
         key = terrain.chunks.key_at(position)
         key.z > chunk_z
@@ -316,11 +315,7 @@ pub fn Layer.refresh(edit self, terrain: Terrain) -> Size {
     are_true_areas(rebuilt, terrain, @creature) and @is_fresh()
   }
 
-  for position in stale {
-    invariant have_spots_of(@areas, rebuilt)
-
-    @settle(terrain, position)
-  }
+  for position in stale { @settle(terrain, position) }
 
   unlinked = replace(edit @unlinked, Set()).keys()
   if unlinked.size < least_shared {
@@ -357,13 +352,6 @@ fn Layer.rebuild_together(edit self, terrain: Terrain) {
 
   creature = @creature
   @areas.parallel_chunks(batch_size, (start, edit batch) => {
-    invariant are_rebuilt(
-      @areas[..min(start, @areas.size)],
-      (old @areas)[..min(start, @areas.size)],
-      0,
-      terrain,
-      creature,
-    )
     invariant every position in start..@areas.size {
       identical(@areas[position], (old @areas)[position])
     }
@@ -377,7 +365,6 @@ fn rebuild_batch(edit batch: [Area], start: Size, terrain: Terrain, creature: Cr
 
   var workshop = Workshop {}
   for index in 0..batch.size {
-    invariant are_rebuilt(batch[..index], (old batch)[..index], start, terrain, creature)
     invariant every left in index..batch.size { identical(batch[left], (old batch)[left]) }
 
     if not batch[index].is_stale() { continue }
@@ -412,8 +399,6 @@ fn Layer.link_together(edit self, terrain: Terrain, positions: [u32]) {
   claim have_spots_of(@areas, old @areas)
 
   for color in 0..2 {
-    invariant have_spots_of(@areas, old @areas)
-
     chosen = positions.filter(position => {
       key = terrain.chunks.key_at(position)
       (key.x ^ key.z) & 1 == color
@@ -447,10 +432,7 @@ fn Layer.link_apart(edit self, terrain: Terrain, chosen: [u32]) {
 
   areas = @areas[..]
   creature = @creature
-  spec lent = jobs
   jobs.parallel_chunks(batch_size, (start, edit batch) => {
-    invariant every index, job in jobs { job.area.has_spots_of(lent[index].area) }
-
     link_batch(edit batch, chosen[start..], areas, terrain, creature)
   })
 
@@ -488,8 +470,6 @@ fn link_batch(
 
   var exits = List<Exit>()
   for index in 0..batch.size {
-    invariant every other, job in batch { job.area.has_spots_of((old batch)[other].area) }
-
     batch[index].area.link(areas, terrain.neighbors[positions[index]], creature, edit exits)
     merge(edit exits)
     batch[index].exits = copy exits
@@ -525,8 +505,6 @@ fn Layer.settle(edit self, terrain: Terrain, position: u32) {
   if changed == 0 { return }
   @unlink(position, changed)
   for side in Side.all {
-    invariant have_spots_of(@areas, old @areas)
-
     other = terrain.neighbors[position][Int(side)]
     if other != nowhere and changed & place_bit(Int(side)) != 0 {
       @unlink(other, place_bit(Int(side.opposite())))
@@ -561,14 +539,9 @@ pub fn Layer.spots_in_column(self, terrain: Terrain, x: Int, z: Int) -> List<Cel
 
   claim every index in 1..result.size { result[index - 1].y < result[index].y }
 
-  prove every cell: Cell {
-    terrain.is_solid(cell) == false or not can_stand(terrain, @creature, cell)
-  }
-
   position = terrain.chunks.position(chunk_of(x, z)) else return []
   room = @areas[position].room
   spec line = room.line(z & 15)
-  proof fresh_line_is_true(self, terrain, position, z & 15)
   var spots = List<Cell>()
   while room.span(column_of(x, z), spots.size) is some(span) {
     invariant spots.size <= line.size and every rank, spot in spots {
@@ -608,7 +581,6 @@ pub fn Layer.find(self, terrain: Terrain, cell: Cell) -> Spot? {
     terrain.chunks.position(chunk_of(cell.x, cell.z)) == Int(spot.area)
   }
 
-  prove terrain.is_solid(cell) == false or not can_stand(terrain, @creature, cell)
   area = try terrain.chunks.position(chunk_of(cell.x, cell.z))
   column = column_of(cell.x, cell.z)
   proof fresh_line_is_true(self, terrain, area, cell.z & 15)

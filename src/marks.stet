@@ -75,16 +75,11 @@ pub inline fn mark_line(
   spec base = band_levels * first
   if creature.width == 1 {
     blocked.fill(zeros)
-    proof source_is_listed(terrain, key, 1, sources, 0, 0)
     add_line(edit blocked, first, terrain, sources[0], z)
     prove every band in 0..blocked.size {
       every x in 0..chunk_side {
         blocked[band][x] == strips(terrain, key, x, z, first + band, 1, 1)
       }
-    } by {
-      prove terrain.word_at(key, x, z, first + band)
-        == terrain.word_in(sources[0], x, z, first + band)
-      prove strip(terrain, key, x, z, first + band, 1) == terrain.word_at(key, x, z, first + band)
     }
   } else {
     widen(edit blocked, edit near, edit far, first, terrain, key, sources, z, creature.width)
@@ -230,8 +225,6 @@ inline fn widen(
     }
 
     // Slides the columns of this chunk and the one before it westward, one at a time.
-    spec before = blocked
-    spec west = near
     for band in 0..blocked.size {
       invariant every done in 0..band {
         near[done] == far[done] and every x in 0..chunk_side {
@@ -240,24 +233,11 @@ inline fn widen(
         }
       }
 
-      invariant every left in band..blocked.size {
-        blocked[left] == before[left] and near[left] == west[left]
-      }
-
       var here = near[band], next = far[band], covered = blocked[band]
       if dx == 0 {
         covered = zeros
       } else {
         for slid in 0..min(chunk_side, width - chunk_side * (dx - 1)) {
-          invariant every x in 0..chunk_side {
-            here[x]
-              == if x + slid < chunk_side {
-                near[band][x + slid]
-              } else {
-                far[band][x + slid - chunk_side]
-              }
-          }
-
           invariant every x in 0..chunk_side - slid { next[x] == far[band][x + slid] }
           invariant every x in 0..chunk_side {
             covered[x]
@@ -306,14 +286,7 @@ inline fn add_strips(
       }
     }
 
-    proof source_is_listed(terrain, key, width, sources, dx, line / chunk_side)
     position = sources[chunks_across(width) * (line / chunk_side) + dx]
-    prove every band in 0..far.size {
-      every x in 0..chunk_side {
-        terrain.word_at(key, chunk_side * dx + x, line, first + band)
-          == terrain.word_in(position, x, line % chunk_side, first + band)
-      }
-    }
 
     add_line(edit far, first, terrain, position, line % chunk_side)
   }
@@ -330,7 +303,6 @@ inline fn heighten(edit blocked: [Lanes], height: Extent) {
 
   var checked = 1
   while checked < height {
-    invariant 1 <= checked <= height
     invariant every x in 0..chunk_side {
       every level in 0..(1 << 19) - checked {
         is_marked(blocked, x, level) == has_mark(old blocked, x, level, level + checked)
@@ -355,7 +327,6 @@ inline fn block_under(edit blocked: [Lanes], shift: Size) {
   bands = shift / band_levels
   bits = shift % band_levels
   for band in 0..blocked.size {
-    invariant every left in band..blocked.size { blocked[left] == (old blocked)[left] }
     invariant every x in 0..chunk_side {
       every level in 0..band_levels * band {
         is_marked(blocked, x, level)
@@ -429,22 +400,13 @@ inline fn block_void(edit blocked: [Lanes]) {
     } by {
       if level < band_levels * band {
         prove is_marked(blocked, x, level) == is_marked(before, x, level)
-      } else {
-        lowest_bit(words[x])
       }
     }
 
     is_void = lanes(x => if words[x] == 0 { is_void[x] } else { 0 })
     if is_zero(is_void) {
-      prove every x in 0..chunk_side { is_void[x] == 0 }
       prove every x in 0..chunk_side {
         has_mark(old blocked, x, 0, band_levels * band + band_levels)
-      }
-
-      prove every x in 0..chunk_side {
-        every level in band_levels * band + band_levels..band_levels * blocked.size {
-          has_mark(old blocked, x, 0, level)
-        }
       }
 
       return
@@ -458,7 +420,6 @@ proof fn marks_in_band(bands: [Lanes], x: Lane, band: Int, level: Int) {
     == (has_mark(bands, x, 0, band_levels * band)
       or bands[band][x].trailing_zeros() < level - band_levels * band)
 
-  lowest_bit(bands[band][x])
   prove bands[band][x] == 0
     or is_marked(bands, x, band_levels * band + bands[band][x].trailing_zeros())
 }

@@ -54,8 +54,6 @@ pub inline fn Room.set_words(edit self, tier: Int, words: Lanes) {
   claim identical(@spots(), (old self).spots())
 
   @words[tier] = words
-  prove every other in 0..@tier_count() { @spans(other) == (old self).spans(other) }
-  prove every z in 0..chunk_side { identical(@line(z), (old self).line(z)) }
 }
 
 pub inline fn Room.tier_count(self) -> Int { @starts[chunk_side] }
@@ -101,7 +99,6 @@ pub simd fn Room.update(
   var changed: Places = 0
   for z in low..high {
     invariant changed != 0 or every done in low..z { survey.line(done).size == @depth(done) }
-    invariant changed == 0 or low < high
 
     if survey.line(z).size != @depth(z) { changed = every_place }
   }
@@ -109,7 +106,6 @@ pub simd fn Room.update(
   if changed != 0 { @resize(survey, low, high, world_height > 256) }
   spec sized = self
   for z in low..high {
-    invariant @has_shape_of(sized)
     invariant every tier in 0..@tier_count() {
       @starts[low] <= tier < @starts[z] or @spans(tier) == sized.spans(tier)
     }
@@ -120,7 +116,6 @@ pub simd fn Room.update(
 
     spec earlier = self
     for rank, spans in survey.line(z) {
-      invariant @has_shape_of(sized)
       invariant every tier in 0..@tier_count() {
         @spans(tier)
           == if @starts[z] <= tier < @starts[z] + rank {
@@ -297,8 +292,6 @@ inline fn Room.count_low(self, column: Column, guess: Int, is_low: fn(Span) -> B
 
   var low = 0, high = @depth(column / chunk_side), probe = guess, stride = 1
   while low < high {
-    invariant 0 <= low <= high <= @depth(column / chunk_side)
-    invariant low == 0 or @span(column, low - 1) is some(span) and is_low(span)
     invariant not (@span(column, high) is some(span) and is_low(span))
 
     if not low <= probe < high { (probe, stride) = ((low + high) >> 1, 0) }

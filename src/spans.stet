@@ -108,7 +108,6 @@ pub proof fn line_has_standing_room(
     }
   }
 
-  prove is_true_column(terrain, creature, key, x, spot.z & 15, line)
   spot_is_standing(terrain, creature, spot)
   prove every spans in line {
     if spans.floors[x] == spot.y and spans.tops[x] != 0 {
@@ -128,18 +127,12 @@ proof fn spot_is_standing(terrain: Terrain, creature: Creature, spot: Cell) {
     == is_spot(terrain, creature, key, spot.x & 15, spot.y, spot.z & 15)
   claim if can_stand(terrain, creature, spot) { spot.y < terrain.height }
 
-  prove is_swept(creature, spot, spot.y, spot)
-  prove is_clear(terrain, creature, spot, spot.y)
-    == fits(terrain, creature, key, spot.x & 15, spot.y, spot.z & 15)
   if 0 < spot.y < terrain.height and is_clear(terrain, creature, spot, spot.y) {
     prove every cell: Cell {
       if is_under(creature, spot, cell) { terrain.is_solid(cell) is not none }
     } by {
       prove terrain.is_solid(Cell { ..cell, y: spot.y }) == false
     }
-
-    prove can_stand(terrain, creature, spot)
-      != is_open_box(terrain, spot.x, spot.y - 1, spot.z, creature.width, creature.height)
   }
 }
 
@@ -154,7 +147,6 @@ proof fn span_is_clear(terrain: Terrain, creature: Creature, spot: Cell, top: In
     if is_swept(creature, spot, top, cell) { terrain.is_solid(cell) == false }
   } by {
     prove fits(terrain, creature, key, spot.x & 15, min(cell.y, top), spot.z & 15)
-    prove is_open_box(terrain, spot.x, min(cell.y, top), spot.z, creature.width, creature.height)
   }
 }
 
@@ -220,6 +212,8 @@ inline fn find_changes(edit changes: List<Lanes>, blocked: [Lanes], first: Size)
 
     while not is_zero(changed) {
       invariant 0 <= rounds <= changes.size and every x in 0..chunk_side { counts[x] <= rounds }
+
+      // Each of this band's changes is either listed or still in `changed`.
       invariant every x in 0..chunk_side {
         is_partway(blocked, first, changes, x, counts[x], index + 1, changed[x])
       }
@@ -384,20 +378,7 @@ proof fn take_change(
     left & (left -% 1),
   )
 
-  lowest_bit(left)
-  clear_lowest(left)
-  prove every at in 0..count + 1 { after(changes, x, at) == after(before, x, at) }
-  prove are_changes(blocked, first, changes, x, count)
-  if left != 0 {
-    prove is_change(blocked, first, x, changes[count][x])
-    prove are_changes(blocked, first, changes, x, count + 1)
-  }
-}
-
-proof fn clear_lowest(word: u16) {
-  claim every bit in 0..16 {
-    has_bit(word & (word -% 1), bit) == (has_bit(word, bit) and bit > word.trailing_zeros())
-  } by bits
+  if left != 0 { prove are_changes(blocked, first, changes, x, count + 1) }
 }
 
 spec fn are_pairs(line: [Spans], changes: [Lanes], x: Lane, count: Int) -> Bool {
@@ -453,10 +434,7 @@ proof fn steady_is_same(blocked: [Lanes], first: Int, x: Lane, low: Int, high: I
     is_shut(blocked, first, x, y) == is_shut(blocked, first, x, low - 1)
   }
 
-  if low < high {
-    steady_is_same(blocked, first, x, low, high - 1)
-    prove not is_change(blocked, first, x, high - 1)
-  }
+  if low < high { steady_is_same(blocked, first, x, low, high - 1) }
 }
 
 proof fn changes_alternate(
@@ -480,7 +458,6 @@ proof fn changes_alternate(
   if at > 0 {
     changes_alternate(blocked, first, changes, x, count, at - 1)
     steady_is_same(blocked, first, x, after(changes, x, at - 1), changes[at - 1][x])
-    prove is_change(blocked, first, x, changes[at - 1][x])
   }
 }
 
@@ -499,11 +476,8 @@ proof fn pair_is_run(
   claim is_run(blocked, first, x, changes[2 * rank][x], changes[2 * rank + 1][x] - 1)
   claim every lower in 0..2 * rank { changes[lower][x] < changes[2 * rank][x] }
 
-  changes_alternate(blocked, first, changes, x, count, 2 * rank)
   changes_alternate(blocked, first, changes, x, count, 2 * rank + 1)
-  changes_alternate(blocked, first, changes, x, count, 2 * rank + 2)
   steady_is_same(blocked, first, x, after(changes, x, 2 * rank + 1), changes[2 * rank + 1][x])
-  prove is_change(blocked, first, x, changes[2 * rank][x])
 }
 
 proof fn pairs_are_runs(
@@ -521,9 +495,7 @@ proof fn pairs_are_runs(
   end = band_levels * (first + blocked.size)
   if is_shut(blocked, first, x, 0) and is_shut(blocked, first, x, end - 1) {
     changes_alternate(blocked, first, changes, x, count, count)
-    prove is_steady(blocked, first, x, after(changes, x, count), end)
     steady_is_same(blocked, first, x, after(changes, x, count), end)
-    prove count % 2 == 0
     prove every rank in 0..count / 2 {
       is_run(blocked, first, x, line[rank].floors[x], line[rank].tops[x])
         and line[rank].tops[x] == changes[2 * rank + 1][x] - 1
@@ -533,15 +505,11 @@ proof fn pairs_are_runs(
 
     prove every upper in 0..count / 2 {
       every lower in 0..upper { 0 < line[lower].tops[x] < line[upper].floors[x] }
-    } by {
-      pair_is_run(blocked, first, changes, x, count, upper)
     }
 
     prove every at in 0..count {
       is_shut(blocked, first, x, changes[at][x])
         or line[at / 2].floors[x] == changes[at][x] and line[at / 2].tops[x] != 0
-    } by {
-      changes_alternate(blocked, first, changes, x, count, at + 1)
     }
   }
 }
@@ -577,12 +545,10 @@ proof fn runs_are_column(
   require are_marks(terrain, creature, key, z, blocked, first), are_runs_of(blocked, first, line, x)
   claim is_true_column(terrain, creature, key, x, z, line)
 
-  end = band_levels * (first + blocked.size)
   prove every y in 0..1 << 17 {
     is_shut(blocked, first, x, y) != is_held(terrain, creature, key, x, y, z)
   }
 
-  prove is_shut(blocked, first, x, 0) and is_shut(blocked, first, x, end - 1)
   prove every spans in line {
     if is_run(blocked, first, x, spans.floors[x], spans.tops[x]) {
       is_span(terrain, creature, key, x, z, spans.floors[x], spans.tops[x])
@@ -590,15 +556,6 @@ proof fn runs_are_column(
   } by {
     prove every y in Int(spans.floors[x])..spans.tops[x] + 1 {
       not is_shut(blocked, first, x, y) and is_held(terrain, creature, key, x, y, z)
-    }
-
-    prove not is_shut(blocked, first, x, spans.floors[x])
-      and not is_shut(blocked, first, x, spans.tops[x])
-  }
-
-  prove every y in 1..terrain.height {
-    if is_spot(terrain, creature, key, x, y, z) {
-      is_change(blocked, first, x, y) and not is_shut(blocked, first, x, y)
     }
   }
 }

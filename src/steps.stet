@@ -223,8 +223,6 @@ fn checked_route(terrain: Terrain, layer: Layer, board: Board, squares: [u32]) -
     }
 
     for square in squares[route.size..] {
-      invariant is_good_so_far(terrain, creature, route, last, roof)
-
       if not tile.first <= square < tile.end { break }
       column = Int(square) % chunk_columns
       span = room.span(column, (square - tile.first) / chunk_columns)
@@ -242,9 +240,7 @@ fn checked_route(terrain: Terrain, layer: Layer, board: Board, squares: [u32]) -
       spec before = route
       route.push(cell)
       prove can_get_to(terrain, creature, route, before.size)
-      prove are_good(terrain, creature, route, 0, before.size) by {
-        prove are_good(terrain, creature, before, 0, before.size)
-      }
+      prove are_good(terrain, creature, route, 0, before.size)
 
       (last, roof) = (cell, span.top)
     }

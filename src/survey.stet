@@ -43,10 +43,7 @@ pub simd fn Survey.run(
 
   @spans.clear()
   @starts.fill(0)
-  if not @find_sources(terrain, key, creature) {
-    prove every z in low..high { is_true_line(terrain, creature, key, z, @line(z)) }
-    return
-  }
+  if not @find_sources(terrain, key, creature) { return }
 
   // Asking for all the lines at once lets the waits for memory overlap.
   for position in @sources.first_items(4) {
@@ -71,7 +68,6 @@ pub simd fn Survey.run(
       @has_line(done) and is_true_line(terrain, creature, key, done, @line(done))
     }
 
-    spec before = self
     edit blocked = @blocked[..count]
     mark_line(
       edit blocked,
@@ -87,7 +83,6 @@ pub simd fn Survey.run(
     add_spans(edit @spans, edit @changes, blocked, first)
     proof spans.runs_are_spots(terrain, creature, key, z, blocked, first, @spans[@starts[z]..])
     @starts[z + 1] = u32(@spans.size)
-    prove every done in low..z { @line(done) == before.line(done) }
   }
 }
 
@@ -112,11 +107,6 @@ fn Survey.find_sources(edit self, terrain: Terrain, key: ChunkKey, creature: Cre
     }
 
     for dx in 0..chunks_across(width) {
-      invariant @sources.size == across * dz + dx
-      invariant every index, listed in @sources {
-        listed == terrain.position_from(key, index % across, index / across)
-      }
-
       position = terrain.chunks.position(ChunkKey { x: key.x + dx, z: key.z + dz })
       if position is none and chunk_side * max(dx, dz) < width {
         proof fit.none_fits_beside_gap(terrain, creature, key, dx, dz)

@@ -84,8 +84,6 @@ pub proof fn neighbor_is_beside(terrain: Terrain, position: Int, side: Side) {
   claim terrain.neighbors.size == terrain.chunks.size
   claim terrain.neighbors[position][Int(side)]
     == (terrain.position_from(terrain.chunks.key_at(position), side.dx, side.dz) else nowhere)
-
-  prove Side.all[Int(side)] == side
 }
 
 // The position of the chunk on each Side of one, or `nowhere` if that isn't loaded.
@@ -172,11 +170,6 @@ simd fn rock_and_sky(solid: [Slab]) -> (Size, Size) {
     (everywhere, somewhere) = common_levels(slab)
     if rock == slab_levels * index { rock += lowest_clear(everywhere) }
     if somewhere != 0 { sky = slab_levels * index + over_highest_set(somewhere) }
-    prove every column in 0..chunk_columns {
-      every bit in 0..64 {
-        is_packed(solid, column, slab_levels * index + bit) == has_bit(slab[column], bit)
-      }
-    }
 
     prove rock == 0 or is_packed(solid, 0, rock - 1)
   }
@@ -208,10 +201,6 @@ inline fn common_levels(slab: Slab) -> (u64, u64) {
   for done, word in slab {
     invariant every bit in 0..64 {
       has_bit(everywhere, bit) == every column in 0..done { has_bit(slab[column], bit) }
-    }
-
-    invariant every bit in 0..64 {
-      has_bit(somewhere, bit) == any column in 0..done { has_bit(slab[column], bit) }
     }
 
     everywhere &= word

@@ -173,7 +173,6 @@ pub proof fn traces_stay_true(
           and after.chunks.key_at(home) == chunk_of(spot.x, spot.z)
           and can_pass(after, creature, spot, peak(trace.path.spots, index))
     } by {
-      prove not has_changed(were.changed, trace.path.homes[index], trace.found)
       prove not traces.doubt(trace.path.homes[index])
       still_passes(before, after, corner, lines, creature, spot, peak(trace.path.spots, index))
     }
@@ -183,12 +182,6 @@ pub proof fn traces_stay_true(
 pub proof fn staler_is_true(were: Traces, traces: Traces, terrain: Terrain, creature: Creature) {
   require were.are_true_to(terrain, creature), traces.are_staler_than(were)
   claim traces.are_true_to(terrain, creature)
-
-  prove every _, trace in traces.by_goal {
-    is_true_path(trace.path, trace.found, traces.changed, terrain, creature)
-  } by {
-    prove is_true_path(trace.path, trace.found, were.changed, terrain, creature)
-  }
 }
 
 proof fn still_passes(
@@ -273,12 +266,6 @@ pub spec fn is_walk(terrain: Terrain, route: [Cell]) -> Bool {
 pub proof fn good_route_is_walk(terrain: Terrain, creature: Creature, route: [Cell]) {
   require are_good(terrain, creature, route, 0, route.size)
   claim is_walk(terrain, route)
-
-  prove every index, spot in route {
-    terrain.is_solid(spot) == false and (index == 0 or are_side_by_side(route[index - 1], spot))
-  } by {
-    prove can_get_to(terrain, creature, route, index)
-  }
 }
 
 spec fn path_of(terrain: Terrain, route: [Cell]) -> Path {
@@ -300,13 +287,6 @@ proof fn good_path_is_true(
   claim is_true_path(path, found, changed, terrain, creature)
 
   good_route_is_walk(terrain, creature, path.spots)
-  prove every index, spot in path.spots {
-    can_pass(terrain, creature, spot, peak(path.spots, index))
-      and (index == 0 or is_in_reach(creature, path.spots[index - 1], spot))
-  } by {
-    prove can_get_to(terrain, creature, path.spots, index)
-    prove index + 1 == path.spots.size or can_get_to(terrain, creature, path.spots, index + 1)
-  }
 }
 
 // Returns none if a jump or a drop is too long for its byte.
@@ -332,10 +312,8 @@ fn trace_of(terrain: Terrain, route: [Cell], start: u32, found: Int) -> Trace? {
     prove to.x == from.x + Side.all[side].dx and to.z == from.z + Side.all[side].dz
     traced[index] = try u8.of(4 * (to.y - from.y + 32) + side)
     prove is_step(traced[index], from, to)
-    prove path.homes[index] == position
     if leaves_chunk(from, to) {
       legs.push(Leg { position, after: u32(route.size - 1 - index) })
-      proof neighbor_is_beside(terrain, position, Side.all[side])
       position = terrain.neighbors[position][side]
     }
   }
@@ -373,8 +351,6 @@ pub fn Traces.doubts(self, route: [Cell]) -> List<Part> {
   for number in first..trace.legs.size {
     invariant start == max(start_of(trace.legs, number, trace.path.spots.size) - skipped, 0)
       and start <= route.size
-    invariant number == first or start > 0
-    invariant every part in parts { part.start <= part.end <= route.size }
     invariant every done in 0..parts.size { @vouch_for_gap(route, parts, done) }
     invariant every index in end_of(parts, parts.size)..start { @vouch_for(route, index) }
     invariant start == 0
@@ -463,12 +439,7 @@ proof fn same_steps_same_spots(route: [Cell], traced: [u8], spots: [Cell], from:
 
   claim every index in from..route.size { route[index] == spots[skipped + index] }
 
-  if from < route.size - 1 {
-    same_steps_same_spots(route, traced, spots, from + 1)
-    prove is_step(traced[skipped + from], route[from], route[from + 1])
-    prove is_step(traced[skipped + from], spots[skipped + from], spots[skipped + from + 1])
-    prove route[from] == spots[skipped + from]
-  }
+  if from < route.size - 1 { same_steps_same_spots(route, traced, spots, from + 1) }
 }
 
 simd fn has_steps(route: [Cell], traced: [u8]) -> Bool {
@@ -479,9 +450,6 @@ simd fn has_steps(route: [Cell], traced: [u8]) -> Bool {
   if traced.size != route.size - 1 { return false }
   var wrong = 0
   for index, step in traced {
-    invariant wrong != 0
-      or every done in 0..index { is_step(traced[done], route[done], route[done + 1]) }
-
     route.prefetch(index + 48)
     from = route[index]
     to = route[index + 1]
