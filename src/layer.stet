@@ -1,4 +1,6 @@
 // What the world looks like to one kind of creature. It's kept up to date a chunk at a time.
+part proofs/layer
+
 import ./area { Area, Workshop, area_stays_true, blank_is_true }
 import ./edits { differ_only_in, is_edit_of, is_load_of, is_touched, is_unload_of }
 import ./geometry { Cell, ChunkKey, Side, chunk_of, chunk_side, column_beside, column_of }
@@ -52,34 +54,6 @@ pub spec fn Layer.lists_stale(self) -> Bool {
 
 pub spec fn Layer.is_fresh(self) -> Bool {
   every area in @areas { not area.is_stale() }
-}
-
-pub proof fn fresh_line_is_true(layer: Layer, terrain: Terrain, position: Int, z: Lane) {
-  require layer.is_true_to(terrain), 0 <= position < terrain.chunks.size
-  require position >= layer.areas.size or not layer.areas[position].is_stale()
-  claim position < layer.areas.size
-    and is_true_line(
-      terrain,
-      layer.creature,
-      terrain.chunks.key_at(position),
-      z,
-      layer.areas[position].room.line(z),
-    )
-}
-
-spec fn have_spots_of(areas: [Area], others: [Area]) -> Bool {
-  areas.size == others.size
-    and every position, area in areas { area.has_spots_of(others[position]) }
-}
-
-// Whether it's another layer, with at least the same lines stale and the same traces in doubt.
-spec fn Layer.is_staler_than(self, other: Layer) -> Bool {
-  @creature == other.creature
-    and @areas.size == other.areas.size
-    and (every position, area in @areas { area.is_staler_than(other.areas[position]) })
-    and (@lists_stale() or not other.lists_stale())
-    and @traces.are_staler_than(other.traces)
-    and every position: Int { @traces.doubt(position) or not other.traces.doubt(position) }
 }
 
 pub fn Layer.new(terrain: Terrain, creature: Creature) -> Layer {
@@ -218,63 +192,6 @@ fn Layer.invalidate(edit self, terrain: Terrain, cell: Cell, lines: Int) {
   }
 }
 
-// Whether all that an edit could affect in one chunk is stale or in doubt.
-spec fn Layer.has_noted(self, terrain: Terrain, position: Int, corner: Cell, lines: Int) -> Bool {
-  require 0 <= position < terrain.chunks.size
-
-  position >= @areas.size or every z in 0..chunk_side {
-    if is_touched(@creature, terrain.chunks.key_at(position), z, corner, lines) {
-      @areas[position].stale_low <= z < @areas[position].stale_high and @traces.doubt(position)
-    }
-  }
-}
-
-// A layer that was true to the old cells is true to the new ones, once it has noted the edit. Its
-// areas have already been put in the new order.
-proof fn layer_stays_true(
-  before: Terrain,
-  after: Terrain,
-  corner: Cell,
-  lines: Int,
-  was: Layer,
-  layer: Layer,
-) {
-  spec creature = was.creature
-
-  require differ_only_in(before, after, corner, lines), was.areas.size == after.chunks.size
-  require was.lists_stale(), was.traces.are_true_to(before, creature)
-  require every position, area in was.areas {
-    area.is_true_to(before, creature, after.chunks.key_at(position))
-  }
-
-  require every position in 0..before.chunks.size {
-    was.traces.doubt(position)
-      or position < after.chunks.size
-        and after.chunks.key_at(position) == before.chunks.key_at(position)
-  }
-
-  require layer.is_staler_than(was)
-  require every position in 0..after.chunks.size { layer.has_noted(after, position, corner, lines) }
-
-  claim layer.is_true_to(after)
-
-  traces_stay_true(before, after, corner, lines, creature, was.traces, layer.traces)
-  prove every position, area in layer.areas {
-    area.is_true_to(after, creature, after.chunks.key_at(position))
-  } by {
-    area_stays_true(
-      before,
-      after,
-      corner,
-      lines,
-      creature,
-      after.chunks.key_at(position),
-      was.areas[position],
-      area,
-    )
-  }
-}
-
 fn Layer.spoil(edit self, position: Size, low: Int, high: Int) {
   claim @is_staler_than(old self) and position < @areas.size and @traces.doubt(position)
   claim @areas[position].stale_low <= low and @areas[position].stale_high >= high
@@ -372,26 +289,6 @@ fn rebuild_batch(edit batch: [Area], start: Size, terrain: Terrain, creature: Cr
   }
 }
 
-// The first of these areas is at the position `start`.
-spec fn are_rebuilt(
-  areas: [Area],
-  were: [Area],
-  start: Size,
-  terrain: Terrain,
-  creature: Creature,
-) -> Bool {
-  areas.size == were.size and every index, area in areas {
-    not area.is_stale()
-      and if start + index < terrain.chunks.size {
-        key = terrain.chunks.key_at(start + index)
-        area.is_true_to(terrain, creature, key)
-          or not were[index].is_true_to(terrain, creature, key)
-      } else {
-        true
-      }
-  }
-}
-
 // Linking edits an area and reads those beside it, so it takes the two colors of a checkerboard in
 // turn.
 fn Layer.link_together(edit self, terrain: Terrain, positions: [u32]) {
@@ -405,12 +302,6 @@ fn Layer.link_together(edit self, terrain: Terrain, positions: [u32]) {
     })
 
     @link_apart(terrain, chosen)
-  }
-}
-
-spec fn are_distinct(positions: [u32]) -> Bool {
-  every later in 0..positions.size {
-    every earlier in 0..later { positions[earlier] != positions[later] }
   }
 }
 
@@ -444,19 +335,6 @@ fn Layer.link_apart(edit self, terrain: Terrain, chosen: [u32]) {
     @exits.extend(exits)
     @put_back(chosen[index], area)
   }
-}
-
-// Whether the jobs from `first` on hold their areas, and every other area is in its place.
-spec fn are_lent(jobs: [Job], chosen: [u32], first: Size, areas: [Area], were: [Area]) -> Bool {
-  areas.size == were.size
-    and jobs.size <= chosen.size
-    and (every index in first..jobs.size {
-      chosen[index] < were.size and jobs[index].area.has_spots_of(were[chosen[index]])
-    })
-    and every position, area in areas {
-      area.has_spots_of(were[position])
-        or any index in first..jobs.size { chosen[index] == position }
-    }
 }
 
 fn link_batch(
