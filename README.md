@@ -62,14 +62,15 @@ creatures of one kind the same numbers.
 | In src/ | Its job |
 |-|-|
 | terrain | Stores each column as bits, leaving out the rock below a chunk and the sky above it. |
-| survey, room | Find spots and their headroom by shifting column masks, 16 columns at a time, and store them. |
+| survey, marks, spans, room | Find spots and their headroom by shifting column masks, 16 columns at a time, and store them. |
 | moves | Works out where a step to each side leads from each spot. |
 | patches, groups | Group the spots of a chunk that can all reach each other. |
 | links, area, layer | Keep the directed graph of groups. An edit redoes just the lines from which a body could cover the cell. It regroups a chunk only if its moves change, and relinks only the borders that change. |
 | corridor, queue, catchment | Search that graph from the start, and backward from the goal in case it's cut off. |
-| board, steps | Fill in the steps through the groups that were chosen. |
+| board, steps | Fill in the steps through the groups that were chosen, and check each one. |
 | movement, rules | Check a route against the cells, and state what that check means. |
 | faults, traces | Spare most of that check for a prepared creature. The latest long routes are remembered, and looked at again only in chunks that have changed. Other steps are checked against the stored spots. |
+| fit, edits, proofs/ | Hold the terms and lemmas that only proofs use. |
 
 ## Speed and memory
 These are median times for a creature of 1 by 2 in a landscape of 2048 by 128 by 2048 cells with
@@ -103,30 +104,51 @@ the start's, unless the goal's is far smaller. The layout suits columns with a f
 dozens or more in each, steps take several times as long to find.
 
 ## What's proved and what's tested
-Proved, for every call that returns:
-- `can_stand` is true exactly where the whole body has room and a block is under it.
+src/rules.stet states the rules of movement, in terms of what `is_solid` says of single cells.
+proved.stet restates the harms that they rule out, in terms of the public calls.
+
+### Proved
+These hold for every call that returns, after any edits, loads and unloads.
+- `load_packed` stores exactly the cells that you give it. It's refused exactly when it has the wrong
+  number of slabs or a solid cell above the top, and then changes nothing. `load` stores what its
+  function says, which is proved for a function that looks in any set of cells.
+- Loading or unloading a chunk leaves the other chunks' cells alone, and an unloaded chunk's cells
+  are outside the world. No question changes a cell.
 - `set_solid` sets the cell that you name and no other, and fails exactly when it isn't loaded.
-- The check against the cells, in src/movement.stet, passes a route exactly when every spot and step
-  follows the rules above, and otherwise names the first spot that doesn't. So a block anywhere in
-  the body's way is flagged, including the headroom for a jump. The reason that it gives is only
-  tested.
+- `can_stand` is true exactly where the whole body has room and a block is under it, and
+  `spots_in_column` lists exactly those spots, lowest first.
+- `first_fault` passes a route exactly when every spot and step follows the rules. Otherwise it names
+  the first spot that doesn't, with the right reason. So a block anywhere in the body's way is
+  flagged, including the headroom for a jump. That covers a creature that has been routed or
+  prepared, a route that the world remembers, and edits that haven't been rebuilt yet.
+- `route` says that the creature can't stand at the start, or else at the goal, exactly when that's
+  so.
 
-Those proofs take the cells to be what `is_solid` says. That loading stores the right ones is only
-tested.
+So none of those answers is ever out of date. They rest on a claim that every call has to keep:
+each stored spot and remembered route is either true to the cells or marked as out of date. The
+proofs cover the rebuild of spots on several cores, and stop short of the stored moves, groups and
+links, and of the searches that use them.
 
-That `first_fault` gives that check's answer is only tested, since it takes shortcuts for a creature
-that has been routed or prepared. The tests compare the two on good and broken routes, as chunks are
-edited, loaded and unloaded.
+### Checked on every call
+`route` checks each step as it fills it in, and would panic rather than return a bad one. That check
+is proved, so a route that's returned goes from the start to the goal and follows the rules. That the
+search never trips it is only tested.
 
-Only tested, against a model that acts out each step cell by cell, on random caves that are dug,
-filled, loaded and unloaded between questions:
-- `route` returns only steps that follow the rules, and finds a route whenever there is one.
-- `can_reach`, `spots_in_column` and `steps_from` give the model's answers, however the world got
-  that way.
+Indexes and sums that aren't proved safe are checked at run time too. No call is proved not to panic.
 
-It's also tested that `route` chooses the same route as a plain version that keeps nothing between
-questions, and that what's kept after edits is what a fresh build would have.
+### Only tested
+- `route` finds a route whenever there is one, `can_reach` agrees with it, and `steps_from` lists
+  just the steps that the rules allow. So it's only tested that those answers are never out of date.
+  They're compared with a model that acts out each step cell by cell, in random worlds that are dug,
+  filled, loaded and unloaded between questions. Those are small caves, towers of shelves (for
+  `steps_from`) and tunnels through dozens of chunks (for the other two), with widths up to 18 in the
+  tunnels.
+- `route` chooses the same route as a plain version that keeps nothing between questions.
+- The moves, groups and links that are kept after edits are those of a fresh build. A rebuild on
+  several cores gives the same ones as rebuilding after each change, with up to 2,300 chunks of a
+  prepared world changed at once.
+- Digging rebuilds only nearby chunks, in some examples and throughout the benchmark.
 
-Examples test that digging rebuilds only nearby chunks. The scripts in test/ run the landscape above,
-the game, whose answers are pinned by a digest, and the largest sizes. Indexes and sums that aren't
-proved safe are checked at run time.
+The scripts in test/ run the landscape above, the game, whose answers are pinned by a digest on one
+core and on four, and the largest sizes. Another makes thousands of changes to a prepared landscape
+of 56 by 56 chunks, and compares its answers with a fresh world's and a breadth-first search's.
