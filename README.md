@@ -93,7 +93,7 @@ bench/game.stet loads it, prepares four kinds of creature, and plays 2,000 ticks
 24,000 requests for routes and 100,000 checks, in 1.5 s.
 
 No bound is promised on a route's length. Long routes sampled there are 1% longer than the shortest,
-and under 10% at worst. A short route can be far worse, since one detour counts for more. Of 100,000
+and about 10% at worst. A short route can be far worse, since one detour counts for more. Of 100,000
 goals within 24 steps, 99.5% got a shortest route and about 1 in 1,000 got one that's over 25%
 longer, and wider creatures fare a little worse. The worst that we've seen are about four times as
 long. For instance, a creature of 1 by 2 that jumps 1 and drops 3 takes 52 steps from
@@ -145,8 +145,8 @@ Indexes and sums that aren't proved safe are checked at run time too. No call is
   tunnels.
 - `route` chooses the same route as a plain version that keeps nothing between questions.
 - The moves, groups and links that are kept after edits are those of a fresh build. A rebuild on
-  several cores gives the same ones as rebuilding after each change, with up to 2,300 chunks of a
-  prepared world changed at once.
+  several cores gives the same ones as rebuilding after each change, with tens to thousands of chunks
+  of a prepared world changed at once.
 - Digging rebuilds only nearby chunks, in some examples and throughout the benchmark.
 
 The scripts in test/ run the landscape above, the game, whose answers are pinned by a digest on one
