@@ -97,6 +97,15 @@ test "a creature that's wider than a chunk notices a change two chunks away" {
   expect world.spots_in_column(titan, 15, 15).is_empty()
 }
 
+// At a few microseconds an edit, this is far inside a test's time limit.
+test "a question about the widest creature doesn't slow the edits after it" {
+  var world = plain(2)
+  widest = Creature { ..person, width: 0xffff }
+  expect not world.can_reach(widest, Cell(0, 2, 0), Cell(1, 2, 0))
+  for edits in 0..5000 { world.set_solid(Cell(20, 5, 20), edits % 2 == 0) }
+  expect world.prepare(widest) == 4
+}
+
 test "a creature that's been forgotten is worked out again" {
   var world = plain(2)
   world.prepare(person)
