@@ -106,6 +106,43 @@ test "a question about the widest creature doesn't slow the edits after it" {
   expect world.prepare(widest) == 4
 }
 
+// Each power of two is tried as a limit on the width, so there are bodies that could reach over
+// fewer chunks than are loaded, and over far more.
+test "for any creature, changes are quick and rebuild just the chunks within its reach" (
+  shape: Creature,
+  seed: u64,
+) {
+  var rng = random.new(seed), world = World(8), chunks = Set<(Int, Int)>()
+  for _ in 0..40 { chunks.add((rng.between(-4, 4), rng.between(-4, 4))) }
+  chunks.add((-rng.below(5000), -rng.below(5000)))
+  for (x, z) in chunks { world.load_packed(x, z, [[u64(0b11); 256]]) }
+
+  for bits in 1..=16 {
+    creature = Creature { ..shape, width: rng.between(1 << (bits - 1), (1 << bits) - 1) }
+    world.prepare(creature)
+    (x, z) = chunks.key_at(rng.below(chunks.size))
+    cell = Cell(16 * x + rng.below(16), 5, 16 * z + rng.below(16))
+    for edits in 0..200 { world.set_solid(cell, edits % 2 == 0) }
+    expect world.prepare(creature) == count_in_reach(chunks, creature, cell)
+
+    for _ in 0..100 {
+      world.unload(x, z)
+      world.load_packed(x, z, [[u64(0b11); 256]])
+    }
+
+    expect world.prepare(creature) == count_in_reach(chunks, creature, Cell(16 * x, 0, 16 * z))
+    world.forget(creature)
+  }
+}
+
+// Counts the chunks that have a column from which the body covers a cell's.
+fn count_in_reach(chunks: Set<(Int, Int)>, creature: Creature, cell: Cell) -> Int {
+  chunks.count(((x, z)) => {
+    16 * x <= cell.x < 16 * x + 15 + creature.width
+      and 16 * z <= cell.z < 16 * z + 15 + creature.width
+  })
+}
+
 test "a creature that's been forgotten is worked out again" {
   var world = plain(2)
   world.prepare(person)
