@@ -171,6 +171,21 @@ fn Layer.invalidate(edit self, terrain: Terrain, cell: Cell, lines: Int) {
   low_z = cell.z - @creature.width + 1
   low = chunk_of(cell.x - @creature.width + 1, low_z)
   high = chunk_of(cell.x, cell.z)
+
+  // A very wide body reaches over more chunks than are loaded.
+  if (high.x - low.x + 1) * (high.z - low.z + 1) > terrain.chunks.size {
+    for position in 0..terrain.chunks.size {
+      invariant every done in 0..position { @has_noted(terrain, done, cell, lines) }
+
+      key = terrain.chunks.key_at(position)
+      if not (low.x <= key.x <= high.x and low.z <= key.z <= high.z) { continue }
+      back = chunk_side * key.z
+      @spoil(position, max(low_z - back, 0), min(cell.z + lines - back, chunk_side))
+    }
+
+    return
+  }
+
   for chunk_z in low.z..high.z + 1 {
     // A chunk that the loops pass over is one from which no body could cover a changed cell.
     invariant every position in 0..terrain.chunks.size {
