@@ -6,6 +6,7 @@ const most = 0xffff
 fn main() {
   climb_the_tallest_tower()
   stand_the_largest_creatures()
+  walk_past_the_tallest_towers()
 }
 
 // Every other level is a floor, and neighboring columns take turns, so the chunk has as many spots
@@ -53,4 +54,19 @@ fn stand_the_largest_creatures() {
   }
 
   if world.can_reach(giant, route[0], route[4]) { panic("the giant's head went through a block") }
+}
+
+// Each chunk is flat, apart from one column with as many floors as can be. If every column on the
+// way were that deep, there would be more than 2^32 spots.
+fn walk_past_the_tallest_towers() {
+  var slabs = List.filled(1024, [u64(0); 256]), world = World(most)
+  slabs[0].fill(1)
+  for edit slab in slabs { slab[255] = 0x5555_5555_5555_5555 }
+  slabs[1023][255] >>= 2
+  chunks = 513
+  for x in 0..chunks { world.load_packed(x, 0, slabs) }
+
+  mouse = Creature { width: 1, height: 1, max_jump: most, max_drop: most }
+  route = world.route(mouse, Cell(0, 1, 0), Cell(16 * chunks - 1, 1, 0))
+  if route != List.filled_by(16 * chunks, x => Cell(x, 1, 0)) { panic("the mouse went astray") }
 }
