@@ -22,6 +22,9 @@ import ./terrain { Neighbors, Terrain, nowhere }
 pub const pending: u16 = 0x7777
 pub const closed: u16 = 0x6666
 
+// This is enough for any two chunks, since a column has at most one spot for every two levels.
+pub const most_planes = 1 << 16
+
 // `left` and `back` are how far the goal is from the chunk's low corner, along x and z. `stages`
 // counts the chunk's groups that are in the corridor.
 pub data Tile {
@@ -55,6 +58,9 @@ pub type Board {
   tile_of_area: List<u32> = [],
   stage_of_node: List<u32> = [],
 }
+  // However long the route and however deep its chunks, the squares take at most 48 MB, and their
+  // numbers and the offsets between them fit in 32 bits.
+  claim @tile_of_plane.size <= most_planes
 
 pub fn Board.new() -> Board { Board {} }
 
