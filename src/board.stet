@@ -25,6 +25,8 @@ pub const closed: u16 = 0x6666
 // This is enough for any two chunks, since a column has at most one spot for every two levels.
 pub const most_planes = 1 << 16
 
+pub type PlaneCount = Int where 0 <= it <= most_planes
+
 // `left` and `back` are how far the goal is from the chunk's low corner, along x and z. `stages`
 // counts the chunk's groups that are in the corridor.
 pub data Tile {
@@ -47,8 +49,9 @@ type Slot { tile: u32, node: u32, is_open: Bool = false }
 // Each square has a word and an order. The order is 4 times the Side that faces the goal along the
 // longer axis, plus 64 times that along the shorter, plus 1 if the shorter distance is 0. Each tile
 // has the guide with its index. A stage is a group's place in the corridor, from 1, and other nodes
-// have 0. The lists are kept between searches, to save allocating them.
+// have 0. The capacity is in planes. The lists are kept between searches, to save allocating them.
 pub type Board {
+  capacity: PlaneCount,
   pub words: List<u16> = [],
   pub readonly orders: List<u8> = [],
   pub readonly tile_of_plane: List<u32> = [],
@@ -62,9 +65,10 @@ pub type Board {
   // numbers and the offsets between them fit in 32 bits.
   claim @tile_of_plane.size <= most_planes
 
-pub fn Board.new() -> Board { Board {} }
+pub fn Board.new(capacity: PlaneCount) -> Board { Board { capacity } }
 
-// Leaves every square pending.
+// Takes as many of a corridor's first stages as there are planes for, and leaves every square
+// pending.
 pub fn Board.lay_out(edit self, layer: Layer, corridor: [Stage], goal: Cell) {
   for stage in corridor { layer.areas.prefetch(layer.network.nodes[stage.node].area) }
   for tile in @tiles { @tile_of_area[tile.area] = nowhere }
@@ -77,10 +81,12 @@ pub fn Board.lay_out(edit self, layer: Layer, corridor: [Stage], goal: Cell) {
   for stage in corridor {
     area = layer.network.nodes[stage.node].area
     if @tile_of_area[area] == nowhere {
+      planes = layer.areas[area].room.deepest()
+      if @tile_of_plane.size + planes > @capacity { break }
       corner = stage.chunk.cell(0, 0)
       first = u32(chunk_columns * @tile_of_plane.size)
       @tile_of_area[area] = u32(@tiles.size)
-      @tile_of_plane.grow_by(layer.areas[area].room.deepest(), u32(@tiles.size))
+      @tile_of_plane.grow_by(planes, u32(@tiles.size))
       end = u32(chunk_columns * @tile_of_plane.size)
       @tiles.push(Tile { left: goal.x - corner.x, back: goal.z - corner.z, area, first, end })
     }
@@ -104,6 +110,8 @@ inline fn Board.prefetch(self, areas: [Area], stage: Int) {
   slot = @slots.get(stage - 1) else return
   areas[@tiles[slot.tile].area].room.prefetch_moves()
 }
+
+pub inline fn Board.stage_count(self) -> Size { @slots.size }
 
 pub inline fn Board.stage_of(self, node: u32) -> Int { @stage_of_node[node] }
 

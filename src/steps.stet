@@ -3,7 +3,7 @@
 // Each step goes either one column toward the goal or one away, so the shortest route is the one
 // with the fewest steps away. That needs no heap. It follows steps toward the goal depth first, and
 // puts off the others until there are none of those left (Hadlock's algorithm).
-import ./board { Board, Guide, closed }
+import ./board { Board, Guide, PlaneCount, closed, most_planes }
 import ./corridor { Stage }
 import ./geometry { Cell, Side, chunk_columns, chunk_side }
 import ./layer { Layer, Spot, fresh_line_is_true }
@@ -28,7 +28,7 @@ type Stack { visits: List<Visit> = [], size: Size = 0 }
 // Visiting a square closes it, and the stages before `oldest` have been dropped. The lists are kept
 // between searches, to save allocating them.
 pub type StepSearch {
-  board: Board = Board.new(),
+  board: Board,
   trail: Stack = Stack {},
   toward: Stack = Stack {},
   away: Stack = Stack {},
@@ -36,9 +36,12 @@ pub type StepSearch {
   squares: List<u32> = [],
 }
 
-pub fn StepSearch.new() -> StepSearch { StepSearch {} }
+pub fn StepSearch.new(planes: PlaneCount = most_planes) -> StepSearch {
+  StepSearch { board: Board.new(planes) }
+}
 
-// The corridor has to lead from the start's node to the goal's.
+// The corridor has to lead from the start's node to the goal's. If it doesn't all fit on the board,
+// it's taken a stretch at a time. Each starts where the one before entered its last group.
 pub fn StepSearch.find(
   edit self,
   terrain: Terrain,
@@ -51,10 +54,42 @@ pub fn StepSearch.find(
   proved require layer.is_true_to(terrain), layer.is_fresh()
   claim are_good(terrain, layer.creature, result, 0, result.size)
 
-  @board.lay_out(layer, corridor, to)
+  var route = List<Cell>(), from = start, done = 0
+  loop {
+    invariant are_good(terrain, layer.creature, route, 0, route.size)
+
+    @board.lay_out(layer, corridor[done..], to)
+    is_last = done + @board.stage_count() == corridor.size
+    if not is_last and @board.stage_count() < 2 { panic("any two chunks fit on the board") }
+    from = @search(terrain, layer, from, if is_last { some(goal) } else { none })
+    route = joined(route, @route(terrain, layer), proof_only(terrain), proof_only(layer.creature))
+    if is_last { return route }
+    done += @board.stage_count() - 1
+  }
+}
+
+// Joins a route to one that starts where it ends.
+fn joined(
+  take route: List<Cell>,
+  take rest: List<Cell>,
+  terrain: ProofOnly<Terrain>,
+  creature: ProofOnly<Creature>,
+) -> List<Cell> {
+  proved require are_good(terrain, creature, route, 0, route.size)
+  proved require are_good(terrain, creature, rest, 0, rest.size)
+  claim are_good(terrain, creature, result, 0, result.size)
+
+  if route.is_empty() { return rest }
+  if route.last() != rest.first() { panic("a stretch starts where the one before ended") }
+  route.extend(rest[1..])
+  route
+}
+
+// Leaves a trail to the goal, or with none to any spot of the board's last stage, and returns the
+// spot where it ends.
+fn StepSearch.search(edit self, terrain: Terrain, layer: Layer, start: Spot, goal: Spot?) -> Spot {
   (@trail.size, @toward.size, @away.size, @oldest) = (0, 0, 0, 1)
   @toward.push(@board.square_of(start) else panic("the corridor has the start"), 0)
-  last = @board.square_of(goal) else panic("the corridor has the goal")
   loop {
     visit = @advance() else {
       if @away.size == 0 { panic("each group of a corridor leads to the next") }
@@ -62,7 +97,13 @@ pub fn StepSearch.find(
       continue
     }
 
-    stage = @board.stage_of(layer.node_of(@board.spot_at(visit.square)))
+    spot = @board.spot_at(visit.square)
+    stage = @board.stage_of(layer.node_of(spot))
+    if stage == @board.stage_count() and (goal is none or goal == spot) {
+      @trail.push(visit.square, visit.parent)
+      return spot
+    }
+
     while @oldest + look_back < stage {
       @board.close(layer.areas, @oldest)
       @oldest += 1
@@ -76,7 +117,6 @@ pub fn StepSearch.find(
     @board.words[visit.square] = closed
     if stage < @oldest { continue }
     @trail.push(visit.square, visit.parent)
-    if visit.square == last { return @route(terrain, layer) }
     @expand(terrain, layer, visit.square)
   }
 }

@@ -1,0 +1,27 @@
+import random
+import ./tests/scenes { Scene, random_creature }
+
+// With the real board, only a route past many very deep columns needs more than one stretch.
+test "a route is found a stretch at a time on a board that only just fits two chunks" (seed: u64) {
+  set_time_limit(120s)
+  var rng = random.new(seed)
+  creature = Creature { ..random_creature(edit rng), max_jump: 1, max_drop: rng.between(1, 4) }
+  var scene = if rng.chance(0.5) {
+    Scene(edit rng, radius: 18)
+  } else {
+    Scene.warren(edit rng, creature)
+  }
+
+  scene.world.prepare(creature)
+  deepest = scene.world.layers[creature].areas.map(area => area.room.deepest()).max() else return
+  scene.world.steps = StepSearch.new(planes: 2 * deepest)
+
+  from = rng.choice(scene.model.spots(creature)) else return
+  reached = scene.model.distances(creature, from).keys()
+  for to in rng.sample(reached, min(reached.size, 10)) {
+    route = scene.world.route(creature, from, to)
+    expect route.first() == from and route.last() == to
+    expect scene.model.first_fault(creature, route) is none
+    expect Set.of(route).size == route.size
+  }
+}
