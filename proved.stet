@@ -1,6 +1,6 @@
 // What a caller relies on, in terms of the public calls alone and not of src/rules.stet. Nothing
 // calls these.
-import ./walkers { Cell, ChunkCoordinate, Creature, Fault, World }
+import ./walkers { Cell, ChunkCoordinate, Creature, Extent, Fault, World }
 
 // A claim on a function that takes a closure is proved only for those that the package passes. This
 // one can stand for any contents of a chunk.
@@ -19,6 +19,19 @@ pub fn load_any_cells(
   }
 
   world.load(chunk_x, chunk_z, cell => solid.has(cell))
+}
+
+// A world has just the levels that I asked for, so my creature never meets a ceiling that's too
+// low.
+pub fn new_world(height: Extent, chunk_x: ChunkCoordinate, chunk_z: ChunkCoordinate) -> World {
+  claim every cell: Cell {
+    (result.is_solid(cell) is not none)
+      == (cell.x >> 4 == chunk_x and cell.z >> 4 == chunk_z and 0 <= cell.y < height)
+  }
+
+  var world = World(height)
+  world.load(chunk_x, chunk_z, _ => false)
+  world
 }
 
 spec fn is_in_body(creature: Creature, spot: Cell, cell: Cell) -> Bool {

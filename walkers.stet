@@ -65,9 +65,11 @@ pub type World {
   claim every creature, layer in @layers {
     layer.creature == creature and layer.is_true_to(@terrain)
   }
+  claim every method { @terrain.height == old @terrain.height }
 
 // Makes a world with no chunks loaded. Its levels are 0..height.
 pub fn World.new(height: Extent) -> World {
+  claim result.terrain.height == height
   claim every cell: Cell { result.is_solid(cell) is none }
 
   World {
@@ -196,6 +198,7 @@ pub fn World.is_solid(self, cell: Cell) -> Bool? { @terrain.is_solid(cell) }
 // Places a block, or digs one out. It fails if the cell is outside the loaded world.
 pub fn World.set_solid(edit self, cell: Cell, is_solid: Bool) fails TerrainError {
   claim fails == ((old self).is_solid(cell) is none)
+  claim if fails { (fails :not_loaded) and identical(self, old self) }
   claim if succeeds { @is_solid(cell) == is_solid }
   claim every other: Cell {
     other == cell or @is_solid(other) == (old self).is_solid(other)
