@@ -7,8 +7,10 @@
   that it's shown which step is the first that can't be taken, and why. What it remembers of the
   routes that it found only makes that quicker.
 - **Must a route be the shortest?** The spec asks for a quick answer and for a route whenever there
-  is one, so a route may be somewhat longer than the shortest. Tuning has kept the choice among good
-  routes exactly as it was. If any good route would do, long queries could be quicker still.
+  is one, so a route's length has no bound. To a near goal it can be many times the shortest, such as
+  32 steps around a fence where 4 do. A plain search of the spots for near goals would mend that, but
+  take longer and change which routes are chosen. Tuning has kept that choice as it was. If any good
+  route would do, long queries could be quicker still.
 - **What's outside the loaded world?** It's taken to be unknown: no body goes there, and nothing
   stands on it. That includes all that's above the world's height and below its lowest level.
 

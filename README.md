@@ -55,8 +55,8 @@ demo/main.stet draws some routes through a cave. Build it with `stet build demo/
 | `prepare(creature)` | Rebuilds now what the next question would have to. The first time, that's every chunk. A large rebuild uses all cores. |
 | `forget(creature)` | Frees what's kept for that kind of creature. |
 
-The world keeps a graph for each distinct `Creature` value that it has routed or prepared, so give
-creatures of one kind the same numbers.
+The world keeps a graph for each distinct `Creature` value that you pass to `prepare`, `route`,
+`can_reach`, `spots_in_column` or `steps_from`, so give creatures of one kind the same numbers.
 
 ## How it works
 | In src/ | Its job |
@@ -95,13 +95,22 @@ bench/game.stet loads it, prepares four kinds of creature, and plays 2,000 ticks
 No bound is promised on a route's length. Long routes sampled there are 1% longer than the shortest,
 and about 10% at worst. A short route can be far worse, since one detour counts for more. Of 100,000
 goals within 24 steps, 99.5% got a shortest route and about 1 in 1,000 got one that's over 25%
-longer, and wider creatures fare a little worse. The worst that we've seen are about four times as
-long. For instance, a creature of 1 by 2 that jumps 1 and drops 3 takes 52 steps from
+longer, and wider creatures fare a little worse. The worst that we've seen there are about four times
+as long. For instance, a creature of 1 by 2 that jumps 1 and drops 3 takes 52 steps from
 (420, 73, 1188) to (413, 75, 1181), where 14 do.
 
+Walls and mazes do worse still. Where the start and the goal can reach each other inside one chunk,
+the route stays in that chunk, however much shorter the way through the next one is. So a creature
+takes 32 steps around the far end of a fence that's 15 blocks long, where 4 steps around the near end
+would cross a border. In random worlds we've seen 232 steps where 16 do.
+
 If the start and the goal are in two large regions that aren't joined, a refusal may search all of
-the start's, unless the goal's is far smaller. The layout suits columns with a few floors. With
-dozens or more in each, steps take several times as long to find.
+the start's, unless the goal's is far smaller. That takes 2 ms for half of the landscape, and 12 ms
+for as much very rough ground.
+
+The layout suits columns with a few floors. A route pays for the deepest column of each chunk that it
+crosses, so one column of 120 floors in each makes it over ten times as slow. An edit may regroup its
+whole chunk, which took 2 to 5 ms with 64 floors in every column.
 
 ## What's proved and what's tested
 src/rules.stet states the rules of movement, in terms of what `is_solid` says of single cells.

@@ -254,7 +254,7 @@ pub fn World.steps_from(edit self, creature: Creature, from: Cell) -> List<Cell>
   @layers[creature].steps_from(@terrain, from)
 }
 
-// Returns each spot along a route, including both ends. It's short, but may not be the shortest.
+// Returns each spot along a route, including both ends. It may be far from the shortest.
 pub fn World.route(edit self, creature: Creature, from: Cell, to: Cell) -> List<Cell>
     fails NoRoute {
   spec has_start = rules.can_stand(old @terrain, creature, from)

@@ -87,3 +87,17 @@ test "a near goal can get a long detour" {
 
   expect reached.has(to)
 }
+
+// README.md gives this one too.
+test "a route that can stay in its chunk does, though the way through the next is far shorter" {
+  var world = World(8)
+  for z in -1..1 {
+    world.load(0, z, cell => cell.y == 0 or cell.y < 3 and cell.x == 8 and 0 <= cell.z < 15)
+  }
+
+  from = Cell(7, 1, 0)
+  to = Cell(9, 1, 0)
+  expect world.route(person, from, to).size - 1 == 32
+  around = [from, Cell(7, 1, -1), Cell(8, 1, -1), Cell(9, 1, -1), to]
+  expect world.first_fault(person, around) is none
+}
