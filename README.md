@@ -67,7 +67,7 @@ The world keeps a graph for each distinct `Creature` value that you pass to `pre
 | patches, groups | Group the spots of a chunk that can all reach each other. |
 | links, area, layer | Keep the directed graph of groups. An edit redoes just the lines from which a body could cover the cell. It regroups a chunk only if its moves change, and relinks only the borders that change. |
 | corridor, queue, catchment | Search that graph from the start, and backward from the goal in case it's cut off. |
-| board, steps | Fill in the steps through the groups that were chosen, and check each one. |
+| board, steps | Fill in the steps through the groups that were chosen, and check each one. The board holds 65,536 floors of chunks, and a route that crosses more is filled in a stretch at a time. |
 | movement, rules | Check a route against the cells, and state what that check means. |
 | faults, traces | Spare most of that check for a prepared creature. The latest long routes are remembered, and looked at again only in chunks that have changed. Other steps are checked against the stored spots. |
 | fit, edits, proofs/ | Hold the terms and lemmas that only proofs use. |
@@ -118,12 +118,14 @@ proved.stet restates the harms that they rule out, in terms of the public calls.
 
 ### Proved
 These hold for every call that returns, after any edits, loads and unloads.
+- A world has the height that you gave it, and no call changes that.
 - `load_packed` stores exactly the cells that you give it. It's refused exactly when it has the wrong
   number of slabs or a solid cell above the top, and then changes nothing. `load` stores what its
   function says, which is proved for a function that looks in any set of cells.
 - Loading or unloading a chunk leaves the other chunks' cells alone, and an unloaded chunk's cells
   are outside the world. No question changes a cell.
-- `set_solid` sets the cell that you name and no other, and fails exactly when it isn't loaded.
+- `set_solid` sets the cell that you name and no other, and fails exactly when it isn't loaded. It
+  then changes nothing.
 - `can_stand` is true exactly where the whole body has room and a block is under it, and
   `spots_in_column` lists exactly those spots, lowest first.
 - `first_fault` passes a route exactly when every spot and step follows the rules. Otherwise it names
@@ -152,11 +154,13 @@ Indexes and sums that aren't proved safe are checked at run time too. No call is
   filled, loaded and unloaded between questions. Those are small caves, towers of shelves (for
   `steps_from`) and tunnels through dozens of chunks (for the other two), with widths up to 18 in the
   tunnels.
-- `route` chooses the same route as a plain version that keeps nothing between questions.
+- `route` chooses the same route as a plain version that keeps nothing between questions, if it fits
+  on the board. One that takes several stretches is compared with the model, on a small board.
 - The moves, groups and links that are kept after edits are those of a fresh build. A rebuild on
   several cores gives the same ones as rebuilding after each change, with tens to thousands of chunks
   of a prepared world changed at once.
-- Digging rebuilds only nearby chunks, in some examples and throughout the benchmark.
+- Digging, loading and unloading rebuild just the chunks from which a body could cover the change,
+  for creatures of any width.
 
 The scripts in test/ run the landscape above, the game, whose answers are pinned by a digest on one
 core and on four, and the largest sizes. Another makes thousands of changes to a prepared landscape
