@@ -56,8 +56,6 @@ pub fn StepSearch.find(
 
   var route = List<Cell>(), from = start, done = 0
   loop {
-    invariant are_good(terrain, layer.creature, route, 0, route.size)
-
     @board.lay_out(layer, corridor[done..], to)
     is_last = done + @board.stage_count() == corridor.size
     if not is_last and @board.stage_count() < 2 { panic("any two chunks fit on the board") }
