@@ -9,6 +9,7 @@ import ./src/geometry { ChunkKey, chunk_columns }
 import ./src/layer { Layer }
 import ./src/movement
 import ./src/rules
+import ./src/shortcut { ShortcutSearch }
 import ./src/steps { StepSearch }
 import ./src/terrain { Terrain, slab_levels }
 
@@ -60,6 +61,7 @@ pub type World {
   layers: Map<Creature, Layer>,
   corridors: CorridorSearch,
   steps: StepSearch,
+  shortcuts: ShortcutSearch,
 }
   // No edit, load or unload goes unnoticed by what's kept for any creature.
   claim every creature, layer in @layers {
@@ -77,6 +79,7 @@ pub fn World.new(height: Extent) -> World {
     layers: Map(),
     corridors: CorridorSearch.new(),
     steps: StepSearch.new(),
+    shortcuts: ShortcutSearch.new(),
   }
 }
 
@@ -254,7 +257,8 @@ pub fn World.steps_from(edit self, creature: Creature, from: Cell) -> List<Cell>
   @layers[creature].steps_from(@terrain, from)
 }
 
-// Returns each spot along a route, including both ends. It may be far from the shortest.
+// Returns each spot along a route, including both ends. If there's one of 64 steps or fewer, it's a
+// shortest one. Otherwise it may be far from the shortest.
 pub fn World.route(edit self, creature: Creature, from: Cell, to: Cell) -> List<Cell>
     fails NoRoute {
   spec has_start = rules.can_stand(old @terrain, creature, from)
@@ -274,7 +278,8 @@ pub fn World.route(edit self, creature: Creature, from: Cell, to: Cell) -> List<
   start = layer.find(@terrain, from) else fail :cannot_stand_at_start
   goal = layer.find(@terrain, to) else fail :cannot_stand_at_goal
   corridor = @corridors.find(@terrain, layer, layer.node_of(start), from, layer.node_of(goal), to)
-  route = @steps.find(@terrain, layer, corridor else fail :unreachable, start, goal, to)
+  known = @steps.find(@terrain, layer, corridor else fail :unreachable, start, goal, to)
+  route = @shortcuts.find(@terrain, layer, start, goal, known) else known
   if route.first() != from or route.last() != to {
     panic("the steps lead from the start to the goal")
   }

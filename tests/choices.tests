@@ -3,7 +3,7 @@ import random { Rng }
 import walkers { Cell, Creature, World }
 import /bench/landscape
 import ./plain
-import ./scenes { Scene, person, random_creature }
+import ./scenes { Scene, random_creature }
 
 fn compare(edit world: World, creature: Creature, spots: [Cell], routes: Int, edit rng: Rng) {
   for _ in 0..routes {
@@ -67,37 +67,4 @@ test "routes down a hillside of one-way steps, each a group of its own, are the 
     ((x, z)) => world.spots_in_column(slider, x, z)
   )
   compare(edit world, slider, spots, routes: 12, edit rng)
-}
-
-// README.md gives this as an example of how much longer than the shortest a route can be.
-test "a near goal can get a long detour" {
-  var world = World(landscape.height)
-  for x in 23..30 {
-    for z in 71..78 { world.load_packed(x, z, landscape.chunk(x, z)) }
-  }
-
-  from = Cell(420, 73, 1188)
-  to = Cell(413, 75, 1181)
-  expect world.route(person, from, to).size - 1 == 52
-
-  var reached = Set.of([from])
-  for _ in 0..14 {
-    reached.extend(reached.keys().flat_map(spot => world.steps_from(person, spot)))
-  }
-
-  expect reached.has(to)
-}
-
-// README.md gives this one too.
-test "a route that can stay in its chunk does, though the way through the next is far shorter" {
-  var world = World(8)
-  for z in -1..1 {
-    world.load(0, z, cell => cell.y == 0 or cell.y < 3 and cell.x == 8 and 0 <= cell.z < 15)
-  }
-
-  from = Cell(7, 1, 0)
-  to = Cell(9, 1, 0)
-  expect world.route(person, from, to).size - 1 == 32
-  around = [from, Cell(7, 1, -1), Cell(8, 1, -1), Cell(9, 1, -1), to]
-  expect world.first_fault(person, around) is none
 }

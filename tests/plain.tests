@@ -20,7 +20,22 @@ type Visit { spot: Cell, parent: Cell }
 pub fn route(edit world: World, creature: Creature, from: Cell, to: Cell) -> List<Cell>? {
   var planner = Planner { creature }
   corridor = try planner.corridor(edit world, from, to)
-  planner.steps(edit world, corridor, from, to)
+  along = planner.steps(edit world, corridor, from, to)
+  if not is_within(edit world, creature, from, to, min(along.size - 2, 64)) { return along }
+  planner.steps(edit world, none, from, to)
+}
+
+// Searches breadth first for a route of at most some number of steps.
+fn is_within(edit world: World, creature: Creature, from: Cell, to: Cell, most: Int) -> Bool {
+  var reached = Set.of([from]), done = 0
+  for _ in 0..=most {
+    if reached.has(to) { return true }
+    edge = copy reached.keys()[done..]
+    done = reached.size
+    for spot in edge { reached.extend(world.steps_from(creature, spot)) }
+  }
+
+  false
 }
 
 fn chunk_of(cell: Cell) -> Chunk { (cell.x.floor_div(16), cell.z.floor_div(16)) }
@@ -132,11 +147,12 @@ fn Planner.corridor(edit self, edit world: World, from: Cell, to: Cell) -> List<
   chain
 }
 
-// Follows steps toward the goal depth first, and takes others only when those have run out.
+// Follows steps toward the goal depth first, and takes others only when those have run out. With no
+// corridor it may go anywhere, and so finds a shortest route.
 fn Planner.steps(
   edit self,
   edit world: World,
-  corridor: [Group],
+  corridor: List<Group>?,
   from: Cell,
   to: Cell,
 ) -> List<Cell> {
@@ -145,7 +161,8 @@ fn Planner.steps(
   while not parents.has(to) {
     if toward.is_empty() { swap(edit toward, edit away) }
     Visit { spot, parent } = toward.pop() else panic("the corridor is broken")
-    stage = corridor.find(@group_of(edit world, spot)) else continue
+    group = @group_of(edit world, spot)
+    stage = if corridor is some(groups) { groups.find(group) else continue } else { 0 }
     if stage + 6 < furthest or parents.has(spot) { continue }
     parents[spot] = parent
     furthest = max(furthest, stage)

@@ -94,6 +94,7 @@ fn compare_routes(edit scene: Scene, creature: Creature, edit rng: Rng) {
       expect route.first() == from and route.last() == to
       expect scene.model.first_fault(creature, route) is none
       expect Set.of(route).size == route.size
+      if distances[to] <= 64 { expect route.size - 1 == distances[to] }
     } else {
       expect scene.world.route(creature, from, to) fails :unreachable
     }

@@ -70,6 +70,33 @@ pub fn Scene.tower(edit rng: Rng) -> Scene {
   scene
 }
 
+// Flat ground across 16 chunks, with fences, low walls to climb and beams to go under.
+pub fn Scene.village(edit rng: Rng) -> Scene {
+  var scene = Scene { model: Model { height: 6 }, world: World(6), radius: 22, bottom: 0 }
+  for x in -22..22 {
+    for z in -22..22 {
+      for y in 1..6 { scene.model.open.add(Cell(x, y, z)) }
+    }
+  }
+
+  for _ in 0..rng.between(10, 50) {
+    end = scene.random_cell(edit rng)
+    (dx, dz) = directions[rng.below(4)]
+    (low, high) = [(1, 1), (1, 2), (1, 2), (1, 5), (1, 5), (3, 3)][rng.below(6)]
+    for along in 0..rng.between(3, 24) {
+      for y in low..=high {
+        _ = scene.model.open.swap_remove(Cell(end.x + along * dx, y, end.z + along * dz))
+      }
+    }
+  }
+
+  for chunk_x in -2..2 {
+    for chunk_z in -2..2 { scene.load(chunk_x, chunk_z) }
+  }
+
+  scene
+}
+
 // Tunnels that a creature fits in, through up to 20 by 20 chunks of rock. They cross, climb and
 // drop, and some are joined to no other. A wider creature gets shorter ones, to spare the model.
 pub fn Scene.warren(edit rng: Rng, creature: Creature) -> Scene {

@@ -1,0 +1,142 @@
+// Looks for a shorter way to a near goal than the one along its corridor.
+//
+// It's Hadlock's algorithm, as in steps.stet, but over every spot and not just a corridor's. Each
+// step away from the goal makes a route two steps longer, so a limit on the length is a limit on
+// the rounds.
+import ./faults
+import ./geometry { Cell, Side, chunk_side }
+import ./layer { Layer, Spot }
+import ./rules { are_good }
+import ./terrain { Terrain, nowhere }
+
+// A goal that's within this many steps gets a shortest route.
+const near_steps = 64
+
+// The goal is dx and dz columns from the spot. The parent is an index into the trail.
+type Visit { spot: Spot, dx: i16, dz: i16, parent: u32 }
+
+// The lists are kept between searches, to save allocating them.
+pub type ShortcutSearch {
+  visited: SpotSet = SpotSet {},
+  trail: List<Visit> = [],
+  toward: List<Visit> = [],
+  away: List<Visit> = [],
+}
+
+pub fn ShortcutSearch.new() -> ShortcutSearch { ShortcutSearch {} }
+
+// Returns a shortest route, if it's near and has fewer steps than one that's known.
+pub fn ShortcutSearch.find(
+  edit self,
+  terrain: Terrain,
+  layer: Layer,
+  start: Spot,
+  goal: Spot,
+  known: [Cell],
+) -> List<Cell>? {
+  proved require layer.is_true_to(terrain)
+  claim if result is some(route) { are_good(terrain, layer.creature, route, 0, route.size) }
+
+  dx = known[known.size - 1].x - known[0].x
+  dz = known[known.size - 1].z - known[0].z
+  spare = min(known.size - 2, near_steps) - dx.abs() - dz.abs()
+  if spare < 0 { return none }
+  first = Visit { spot: start, dx: i16(dx), dz: i16(dz), parent: 0 }
+  if not @search(terrain, layer, first, goal, detours: spare / 2) { return none }
+
+  route = @route(terrain, layer)
+  if faults.first_fault(terrain, layer, route) is not none {
+    panic("a short cut follows the rules")
+  }
+
+  route
+}
+
+// Leaves a trail to the goal, or returns false if that takes more steps away from it than
+// `detours`.
+fn ShortcutSearch.search(
+  edit self,
+  terrain: Terrain,
+  layer: Layer,
+  first: Visit,
+  goal: Spot,
+  detours: Int,
+) -> Bool {
+  @visited.reset(layer)
+  @trail.clear()
+  @toward.clear()
+  @away.clear()
+  @away.push(first)
+  for _ in 0..=detours {
+    swap(edit @toward, edit @away)
+    while @toward.pop() is some(visit) {
+      if not @visited.add(layer, visit.spot) { continue }
+      @trail.push(visit)
+      if visit.spot == goal { return true }
+      @expand(terrain, layer, visit)
+    }
+  }
+
+  false
+}
+
+// Queues the steps from the last visit of the trail. Those along the longer axis are tried first.
+inline fn ShortcutSearch.expand(edit self, terrain: Terrain, layer: Layer, from: Visit) {
+  parent = u32(@trail.size - 1)
+  sides: [Side; 4] = if from.dx.abs() > from.dz.abs() {
+    [:north, :south, :west, :east]
+  } else {
+    [:west, :east, :north, :south]
+  }
+
+  for side in sides {
+    layer.each_step(terrain, from.spot, side, spot => {
+      visit = Visit { spot, dx: i16(from.dx - side.dx), dz: i16(from.dz - side.dz), parent }
+      if side.dx * from.dx + side.dz * from.dz > 0 {
+        @toward.push(visit)
+      } else {
+        @away.push(visit)
+      }
+    })
+  }
+}
+
+// Follows the parents back from the last visit of the trail.
+fn ShortcutSearch.route(self, terrain: Terrain, layer: Layer) -> List<Cell> {
+  var route = List<Cell>(), index = @trail.size - 1
+  loop {
+    route.push(layer.cell_of(terrain, @trail[index].spot))
+    if index == 0 { break }
+    index = @trail[index].parent
+  }
+
+  route.reverse()
+  route
+}
+
+// An area gets a word for each of its tiers when a spot in it is first added, and a spot is the bit
+// of its lane there.
+type SpotSet { areas: List<u32> = [], first_word: List<u32> = [], words: List<u16> = [] }
+
+fn SpotSet.reset(edit self, layer: Layer) {
+  for area in @areas { @first_word[area] = nowhere }
+  @first_word.grow_to(layer.areas.size, nowhere)
+  @areas.clear()
+  @words.clear()
+}
+
+// Returns false if it already has the spot.
+inline fn SpotSet.add(edit self, layer: Layer, spot: Spot) -> Bool {
+  room = layer.areas[spot.area].room
+  if @first_word[spot.area] == nowhere {
+    @first_word[spot.area] = u32(@words.size)
+    @areas.push(spot.area)
+    @words.grow_by(room.tier_count(), 0)
+  }
+
+  edit word = @words[@first_word[spot.area] + room.tier_of(spot.column, spot.rank)]
+  bit = u16(1) << (spot.column % chunk_side)
+  is_new = word & bit == 0
+  word |= bit
+  is_new
+}

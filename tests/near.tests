@@ -1,0 +1,143 @@
+// A goal within 64 steps gets a shortest route.
+import random { Rng }
+import walkers { Cell, Creature, Fault, World }
+import /bench/landscape
+import ./scenes { Scene, person, random_creature }
+
+const a = Cell(7, 1, 0)
+const b = Cell(9, 1, 0)
+
+// Flat ground in the chunks (0, first_z) to (0, 0), with walls that are two blocks high.
+fn yard(first_z: Int, is_wall: fn(Int, Int) -> Bool) -> World {
+  var world = World(8)
+  for z in first_z..=0 {
+    world.load(0, z, cell => cell.y == 0 or cell.y <= 2 and is_wall(cell.x, cell.z))
+  }
+
+  world
+}
+
+// The near end of the fence is at a chunk's border.
+fn fenced(last_z: Int = 14) -> World { yard(-1, (x, z) => x == 8 and 0 <= z <= last_z) }
+
+fn steps(edit world: World, creature: Creature, from: Cell, to: Cell) -> Int {
+  var cells = copy world
+  cells.forget(creature)
+  route = world.route(creature, from, to)
+  expect route.first() == from and route.last() == to
+  expect cells.first_fault(creature, route) is none
+  route.size - 1
+}
+
+test "a route goes around the near end of a fence, though that's in the next chunk" {
+  var world = fenced()
+  expect world.route(person, a, b) == [a, Cell(7, 1, -1), Cell(8, 1, -1), Cell(9, 1, -1), b]
+}
+
+test "a short cut is flagged when it's blocked, and taken again when it's dug out" {
+  var world = fenced()
+  route = world.route(person, a, b)
+  for y in 1..=2 { world.set_solid(Cell(8, y, -1), true) }
+  expect world.first_fault(person, route) == Fault { index: 2, reason: :blocked }
+  expect steps(edit world, person, a, b) == 6
+
+  for y in 1..=2 { world.set_solid(Cell(8, y, -1), false) }
+  expect steps(edit world, person, a, b) == 4
+}
+
+test "a short cut is taken only while its chunk is loaded" {
+  var world = fenced()
+  expect steps(edit world, person, a, b) == 4
+  world.unload(0, -1)
+  expect steps(edit world, person, a, b) == 32
+  world.load(0, -1, cell => cell.y == 0)
+  expect steps(edit world, person, a, b) == 4
+}
+
+test "a short cut can jump and drop, and its drop isn't a way back" {
+  var world = fenced()
+  for cell in [Cell(7, 1, -1), Cell(8, 1, -1), Cell(8, 2, -1)] { world.set_solid(cell, true) }
+  expect steps(edit world, person, a, b) == 4
+  expect steps(edit world, person, b, a) == 6
+}
+
+test "a short cut under a beam is only for a creature that's low enough" {
+  var world = fenced()
+  for z in -16..=-1 { world.set_solid(Cell(8, 2, z), true) }
+  expect steps(edit world, person, a, b) == 32
+  expect steps(edit world, Creature { ..person, height: 1 }, a, b) == 4
+}
+
+test "a wide creature takes a short cut too" {
+  var world = fenced(last_z: 13)
+  expect steps(edit world, Creature { ..person, width: 2 }, Cell(6, 1, 0), b) == 7
+}
+
+test "a short cut of exactly 64 steps is taken" {
+  var world = yard(-2, (x, z) => {
+    z == 0 and 1 <= x <= 13
+      or x == 8 and -16 <= z <= -1
+      or x is (1 | 5 | 9 | 13) and 0 <= z <= 14
+      or x is (3 | 7 | 11) and 2 <= z <= 15
+  })
+
+  expect steps(edit world, person, Cell(0, 1, 8), Cell(14, 1, 8)) == 64
+}
+
+test "a near goal in the landscape gets no detour" {
+  var world = World(landscape.height)
+  for x in 23..30 {
+    for z in 71..78 { world.load_packed(x, z, landscape.chunk(x, z)) }
+  }
+
+  expect steps(edit world, person, Cell(420, 73, 1188), Cell(413, 75, 1181)) == 14
+}
+
+test "a short cut is found at the edge of the map" {
+  chunk = each((1 << 31) - 1, 1 - (1 << 31))
+  corner = 16 * chunk
+  var world = World(8)
+  for z in chunk - 1..=chunk {
+    world.load(chunk, z, cell => {
+      cell.y == 0 or cell.y <= 2 and cell.x == corner + 8 and corner <= cell.z < corner + 15
+    })
+  }
+
+  expect steps(edit world, person, Cell(corner + 7, 1, corner), Cell(corner + 9, 1, corner)) == 4
+}
+
+// Asks for routes from one spot to others that are near, and to more that only just are.
+fn compare_lengths(edit scene: Scene, creature: Creature, edit rng: Rng) {
+  from = rng.choice(scene.model.spots(creature)) else return
+  distances = scene.model.distances(creature, from)
+  for least in [0, 63] {
+    goals = distances.keys().filter(spot => least <= distances[spot] <= 64)
+    for to in rng.sample(goals, min(goals.size, 40)) {
+      route = scene.world.route(creature, from, to)
+      expect route.size - 1 == distances[to]
+      expect route.first() == from and route.last() == to
+      expect scene.model.first_fault(creature, route) is none
+    }
+  }
+}
+
+test "near routes through a changing village are as short as the model's" (seed: u64) {
+  set_time_limit(120s)
+  var rng = random.new(seed)
+  var scene = Scene.village(edit rng)
+  creature = random_creature(edit rng)
+  for _ in 0..2 {
+    compare_lengths(edit scene, creature, edit rng)
+    scene.change(edit rng)
+  }
+}
+
+test "so are those up and down a tower of shelves" (seed: u64) {
+  var rng = random.new(seed)
+  var scene = Scene.tower(edit rng)
+  creature = Creature { ..random_creature(edit rng), width: 1, max_jump: rng.between(3, 40) }
+  for _ in 0..2 {
+    compare_lengths(edit scene, creature, edit rng)
+    scene.change(edit rng)
+  }
+}
