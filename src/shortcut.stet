@@ -17,6 +17,7 @@ type Visit { spot: Spot, dx: i16, dz: i16, parent: u32 }
 
 // The lists are kept between searches, to save allocating them.
 pub type ShortcutSearch {
+  nodes: Set<u32> = Set(),
   visited: SpotSet = SpotSet {},
   trail: List<Visit> = [],
   toward: List<Visit> = [],
@@ -37,12 +38,19 @@ pub fn ShortcutSearch.find(
   proved require layer.is_true_to(terrain)
   claim if result is some(route) { are_good(terrain, layer.creature, route, 0, route.size) }
 
-  dx = known[known.size - 1].x - known[0].x
-  dz = known[known.size - 1].z - known[0].z
+  from = known[0]
+  to = known[known.size - 1]
+  dx = to.x - from.x
+  dz = to.z - from.z
   spare = min(known.size - 2, near_steps) - dx.abs() - dz.abs()
   if spare < 0 { return none }
+  detours = spare / 2
+  if not @has_chain(terrain, layer, layer.node_of(start), from, layer.node_of(goal), to, detours) {
+    return none
+  }
+
   first = Visit { spot: start, dx: i16(dx), dz: i16(dz), parent: 0 }
-  if not @search(terrain, layer, first, goal, detours: spare / 2) { return none }
+  if not @search(terrain, layer, first, goal, detours) { return none }
 
   route = @route(terrain, layer)
   if faults.first_fault(terrain, layer, route) is not none {
@@ -50,6 +58,44 @@ pub fn ShortcutSearch.find(
   }
 
   route
+}
+
+// Whether some chain of groups stays close enough for a route with this many steps away from its
+// goal. That takes one for each column that it strays from the box between its ends. This is far
+// quicker than searching the spots, and rules out most goals that only look near, as in a tunnel
+// under the start.
+fn ShortcutSearch.has_chain(
+  edit self,
+  terrain: Terrain,
+  layer: Layer,
+  start: u32,
+  from: Cell,
+  goal: u32,
+  to: Cell,
+  detours: Int,
+) -> Bool {
+  @nodes.clear()
+  @nodes.add(start)
+  var done = 0
+  while done < @nodes.size {
+    node = copy @nodes.key_at(done)
+    if node == goal { return true }
+    corner = terrain.chunks.key_at(layer.network.nodes[node].area).cell(0, 0)
+    for link in layer.network.links(node) {
+      stray = gap(link.ends.low_x, link.ends.high_x, from.x - corner.x, to.x - corner.x)
+        + gap(link.ends.low_z, link.ends.high_z, from.z - corner.z, to.z - corner.z)
+      if stray <= detours { @nodes.add(link.to) }
+    }
+
+    done += 1
+  }
+
+  false
+}
+
+// How far the columns low..=high are from those between a and b, along one axis.
+inline fn gap(low: Int, high: Int, a: Int, b: Int) -> Int {
+  max(max(low - max(a, b), min(a, b) - high), 0)
 }
 
 // Leaves a trail to the goal, or returns false if that takes more steps away from it than

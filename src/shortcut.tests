@@ -1,0 +1,44 @@
+import ./geometry { ChunkKey }
+import ./movement { Creature }
+
+// A wall at x = 8 runs across a plain, and has a door at one z. It returns the steps of the short
+// cut from one side to the other at another z, and how many spots the search visited.
+fn search_past_wall(at: Int, door: Int, is_turned: Bool) -> (Int?, Size) {
+  var terrain = Terrain.new(4)
+  for x in -3..3 {
+    for z in -3..3 { terrain.load(ChunkKey { x, z }, [[u64(1); 256]]) }
+  }
+
+  for z in -48..48 {
+    for y in 1..3 {
+      _ = terrain.set_solid(turned(Cell(8, y, z), is_turned), z != door)
+    }
+  }
+
+  var layer = Layer(terrain, Creature { width: 1, height: 2, max_jump: 1, max_drop: 3 })
+  _ = layer.refresh(terrain)
+
+  // Only the ends and the length of the known route matter.
+  known = List.filled(200, turned(Cell(7, 1, at), is_turned)) + [turned(Cell(9, 1, at), is_turned)]
+  start = layer.find(terrain, known[0]) else panic("not a spot")
+  goal = layer.find(terrain, known[200]) else panic("not a spot")
+  var search = ShortcutSearch.new()
+  route = search.find(terrain, layer, start, goal, known)
+  (route.map(spots => spots.size - 1), search.trail.size)
+}
+
+fn turned(cell: Cell, is_turned: Bool) -> Cell {
+  if is_turned { Cell(cell.z, cell.y, cell.x) } else { cell }
+}
+
+test "a door that's only just near enough is found, in the first line of a chunk" {
+  (at, door) = each((14, -17), (1, 32))
+  (steps, _) = search_past_wall(at, door, is_turned: each(false, true))
+  expect steps == 64
+}
+
+test "one that's a column too far is ruled out without visiting a spot" {
+  (at, door) = each((15, -17), (0, 32))
+  (steps, visited) = search_past_wall(at, door, is_turned: each(false, true))
+  expect steps is none and visited == 0
+}
