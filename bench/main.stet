@@ -9,6 +9,7 @@ import ./landscape
 const queries = 1000
 const compared = 3
 const near = 24
+const near_steps = 64
 
 const creatures = [
   ("person", Creature { width: 1, height: 2, max_jump: 1, max_drop: 3 }),
@@ -41,7 +42,8 @@ fn main() -> u8 {
     time_routes(edit world, cells, creature, side, reach: side, edit rng)
     time_digging(edit world, creature, side, edit rng)
     compare_lengths(edit world, creature, side, edit rng)
-    compare_near_lengths(edit world, creature, side, edit rng)
+    compare_near_lengths(edit world, creature, side, least: 0, most: near_steps, edit rng)
+    compare_near_lengths(edit world, creature, side, least: near_steps + 1, most: 80, edit rng)
   }
 
   0
@@ -130,19 +132,28 @@ fn compare_lengths(edit world: World, creature: Creature, side: Int, edit rng: R
 }
 
 // One detour matters far more to a short route. Bad ones are rare, so this takes a larger sample.
-fn compare_near_lengths(edit world: World, creature: Creature, side: Int, edit rng: Rng) {
+fn compare_near_lengths(
+  edit world: World,
+  creature: Creature,
+  side: Int,
+  least: Int,
+  most: Int,
+  edit rng: Rng,
+) {
   var lengths = List<Length>()
   for _ in 0..queries {
     from = spot_near(edit world, creature, Cell(0, 0, 0), side, edit rng)
-    distances = plain_distances(edit world, creature, from, limit: near)
+    distances = plain_distances(edit world, creature, from, limit: most)
+    goals = distances.entry_list().filter(goal => goal.value >= least)
     for _ in 0..100 {
-      index = rng.below(distances.size)
-      taken = world.route(creature, from, distances.key_at(index)).size - 1
-      lengths.push(Length { taken, shortest: distances.value_at(index) })
+      goal = rng.choice(goals) else break
+      taken = world.route(creature, from, goal.key).size - 1
+      if goal.value <= near_steps and taken != goal.value { panic("a near goal got a detour") }
+      lengths.push(Length { taken, shortest: goal.value })
     }
   }
 
-  report_lengths("within {near} steps", lengths)
+  report_lengths("{least} to {most} steps away", lengths)
 }
 
 // The steps of a route, and of the shortest one between its ends.

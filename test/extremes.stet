@@ -7,6 +7,7 @@ fn main() {
   climb_the_tallest_tower()
   stand_the_largest_creatures()
   walk_past_the_tallest_towers()
+  cut_past_the_tallest_towers()
 }
 
 // Every other level is a floor, and neighboring columns take turns, so the chunk has as many spots
@@ -69,4 +70,33 @@ fn walk_past_the_tallest_towers() {
   mouse = Creature { width: 1, height: 1, max_jump: most, max_drop: most }
   route = world.route(mouse, Cell(0, 1, 0), Cell(16 * chunks - 1, 1, 0))
   if route != List.filled_by(16 * chunks, x => Cell(x, 1, 0)) { panic("the mouse went astray") }
+}
+
+// The short way out of a maze crosses three such chunks, which is more than the board holds. The
+// mouse can jump to every floor of their towers, and the walls go all the way up.
+fn cut_past_the_tallest_towers() {
+  var world = World(most)
+  for chunk_z in -2..=0 {
+    var slab = [u64(0); 256]
+    slab[0] = 0x5555_5555_5555_5555
+    for column in 0..256 {
+      if is_maze_wall(column % 16, 16 * chunk_z + column / 16) { slab[column] = u64.max_value() }
+    }
+
+    var slabs = List.filled(1024, slab)
+    for edit word in slabs[0] { word |= 1 }
+    for edit word in slabs[1023] { word &= u64.max_value() >> 1 }
+    world.load_packed(0, chunk_z, slabs)
+  }
+
+  mouse = Creature { width: 1, height: 1, max_jump: most, max_drop: most }
+  route = world.route(mouse, Cell(0, 1, 8), Cell(14, 1, 8))
+  if route.size - 1 != 64 { panic("the mouse took the long way") }
+}
+
+fn is_maze_wall(x: Int, z: Int) -> Bool {
+  z == 0 and 1 <= x <= 13
+    or x == 8 and -16 <= z <= -1
+    or x is (1 | 5 | 9 | 13) and 0 <= z <= 14
+    or x is (3 | 7 | 11) and 2 <= z <= 15
 }
