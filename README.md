@@ -38,6 +38,8 @@ demo/main.stet draws some routes through a cave. Build it with `stet build demo/
   `max_drop`. The creature goes straight up, then across, then straight down, and its whole body
   needs room all the way.
 - Heights, widths and limits go up to 65,535.
+- If there's a route of 64 steps or fewer, `route` returns a shortest one, wherever the chunk borders
+  lie. A jump or a drop counts as one step. A longer route has no bound on its length.
 
 ## Calls
 | On a `World` | What it does |
@@ -68,6 +70,7 @@ The world keeps a graph for each distinct `Creature` value that you pass to `pre
 | links, area, layer | Keep the directed graph of groups. An edit redoes just the lines from which a body could cover the cell. It regroups a chunk only if its moves change, and relinks only the borders that change. |
 | corridor, queue, catchment | Search that graph from the start, and backward from the goal in case it's cut off. |
 | board, steps | Fill in the steps through the groups that were chosen, and check each one. The board holds 65,536 floors of chunks, and a route that crosses more is filled in a stretch at a time. |
+| shortcut | If the goal may be within 64 steps, searches the spots around both ends for a shorter route than that, and checks it. |
 | movement, rules | Check a route against the cells, and state what that check means. |
 | faults, traces | Spare most of that check for a prepared creature. The latest long routes are remembered, and looked at again only in chunks that have changed. Other steps are checked against the stored spots. |
 | fit, edits, proofs/ | Hold the terms and lemmas that only proofs use. |
@@ -80,7 +83,7 @@ builds.
 | Job | Time |
 |-|-|
 | Preparing all 16,384 chunks | 0.05 s on four cores, and 0.15 s on one |
-| A route to a goal within 24 columns | 4 µs |
+| A route to a goal within 24 columns | 5 µs |
 | A route to anywhere, of 1,500 steps on average | 0.16 ms, and 2.5 ms for the slowest of 1,000 |
 | Checking such a route, where nothing has changed | 4 µs |
 | Refusing a goal in a sealed cave or up a tree | 2 to 4 µs |
@@ -90,19 +93,20 @@ That landscape takes 27 MB, and each kind of creature up to 45 MB more. Of that,
 chunk at most go to remembered routes, or 16 KB in a small world.
 
 bench/game.stet loads it, prepares four kinds of creature, and plays 2,000 ticks with 10,000 edits,
-24,000 requests for routes and 100,000 checks, in 1.5 s.
+24,000 requests for routes and 100,000 checks, in about 2 s. Looking for short cuts adds about 6% to
+that.
 
-No bound is promised on a route's length. Long routes sampled there are 1% longer than the shortest,
-and about 10% at worst. A short route can be far worse, since one detour counts for more. Of 100,000
-goals within 24 steps, 99.5% got a shortest route and about 1 in 1,000 got one that's over 25%
-longer, and wider creatures fare a little worse. The worst that we've seen there are about four times
-as long. For instance, a creature of 1 by 2 that jumps 1 and drops 3 takes 52 steps from
-(420, 73, 1188) to (413, 75, 1181), where 14 do.
+It costs nothing if the route is already straight, or the goal is more than 64 columns away, counting
+along x and z together. Otherwise the package has to find a short cut or rule one out, even if the
+way then turns out to be long. Among dense fences, with goals within 24 columns, that takes the mean
+from 3 to 8 µs for routes of up to 64 steps, and from 35 to 50 µs for longer ones.
 
-Walls and mazes do worse still. Where the start and the goal can reach each other inside one chunk,
-the route stays in that chunk, however much shorter the way through the next one is. So a creature
-takes 32 steps around the far end of a fence that's 15 blocks long, where 4 steps around the near end
-would cross a border. In random worlds we've seen 232 steps where 16 do.
+No bound is promised on a route's length if the shortest has more than 64 steps. Long routes sampled
+in the landscape are 1% longer than the shortest, and about 10% at worst. Just past the limit, one
+detour counts for more. Of 98,000 goals that are 65 to 80 steps away, 95% got a shortest route and
+about 1 in 500 got one that's over 25% longer. The worst had 101 steps where 65 do, and wider
+creatures fare a little worse. Walls and mazes can do worse still, since such a route stays in one
+chunk if it can, however much shorter the way through the next one is.
 
 If the start and the goal are in two large regions that aren't joined, a refusal may search all of
 the start's, unless the goal's is far smaller. That takes 2 ms for half of the landscape, and 12 ms
@@ -110,7 +114,8 @@ for as much very rough ground.
 
 The layout suits columns with a few floors. A route pays for the deepest column of each chunk that it
 crosses, so one column of 120 floors in each makes it over ten times as slow. An edit may regroup its
-whole chunk, which took 2 to 5 ms with 64 floors in every column.
+whole chunk, which took 2 to 5 ms with 64 floors in every column. With stairs between all of those, a
+route to a goal within 24 columns took up to 20 ms, and looking for a short cut was half of the mean.
 
 ## What's proved and what's tested
 src/rules.stet states the rules of movement, in terms of what `is_solid` says of single cells.
@@ -141,9 +146,9 @@ proofs cover the rebuild of spots on several cores, and stop short of the stored
 links, and of the searches that use them.
 
 ### Checked on every call
-`route` checks each step as it fills it in, and would panic rather than return a bad one. That check
-is proved, so a route that's returned goes from the start to the goal and follows the rules. That the
-search never trips it is only tested.
+`route` checks each step that it fills in, including those of a short cut, and would panic rather than
+return a bad one. Those checks are proved, so a route that's returned goes from the start to the goal
+and follows the rules. That the searches never trip them is only tested.
 
 Indexes and sums that aren't proved safe are checked at run time too. No call is proved not to panic.
 
@@ -154,6 +159,9 @@ Indexes and sums that aren't proved safe are checked at run time too. No call is
   filled, loaded and unloaded between questions. Those are small caves, towers of shelves (for
   `steps_from`) and tunnels through dozens of chunks (for the other two), with widths up to 18 in the
   tunnels.
+- A goal within 64 steps gets a shortest route. Lengths are compared with that model's in the same
+  caves, towers and tunnels, and in villages of fences, low walls and beams, where goals at 63 and 64
+  steps are picked on purpose. The benchmark checks 200,000 more against a breadth-first search.
 - `route` chooses the same route as a plain version that keeps nothing between questions, if it fits
   on the board. One that takes several stretches is compared with the model, on a small board.
 - The moves, groups and links that are kept after edits are those of a fresh build. A rebuild on
