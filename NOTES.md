@@ -16,6 +16,11 @@ None.
 7. If my creature can get there in 64 steps or fewer, it's never sent a longer way. That holds for
    every creature, wherever the chunk borders lie.
 8. A short cut obeys every rule of movement, and is flagged like any other route when I block it.
+9. A creature that's said to arrive really touches that target, and never through a wall.
+10. If it can get within reach of a target, it arrives. If not, no spot that counts is closer to one
+    than where it's sent.
+11. Within 64 steps, it's never sent further than it needs to go, whichever target that's for.
+12. The route of an approach obeys every rule of movement, and is flagged like any other.
 
 ## Other rules
 - Jumping limits are the height of a jump and the depth of a drop. Nothing leaps a gap.
@@ -23,8 +28,13 @@ None.
 - A packed chunk with the wrong number of slabs, or a solid bit above the world's height, is refused
   and changes nothing.
 - Unloading a chunk that isn't loaded does nothing, and so does setting a cell to what it already is.
-- The same question about the same cells always gets the same route, on any number of cores.
+- The same question about the same cells always gets the same route or approach, on any number of
+  cores.
 - A route from a spot to itself is that one spot. An empty route has no fault.
 - A route's length is its number of steps. A jump or a drop costs no more than a level step.
 - Among equally short routes, any will do. Which of the good routes is chosen isn't a promise.
 - Chunk coordinates fit in 32 bits with a sign. A cell can have any coordinates.
+- A target that's under level 0 or over the world's top isn't loaded. Nothing touches it, but it has
+  a gap like any other. Gaps are exact, however far off a target is.
+- A spot that touches a target beats one that doesn't, even if that has a smaller gap.
+- A target's place in the list counts from 0. The list's order only decides which target is named.
