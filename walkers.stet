@@ -2,6 +2,7 @@
 
 pub module
 
+import ./src/arm
 import ./src/corridor { CorridorSearch }
 import ./src/edits { is_edit_of, is_load_of, is_unload_of }
 import ./src/faults
@@ -21,6 +22,9 @@ pub type Extent = geometry.Extent
 
 // A difference in levels, from 0 to 65,535.
 pub type Reach = movement.Reach
+
+// How many moves an arm may make, from 0 to 16. Each crosses one face of a cell.
+pub type ArmReach = arm.ArmReach
 
 // 64 levels of a chunk. The column at (x, z) within the chunk is word 16 * z + x, and its lowest
 // level is bit 0.
@@ -224,6 +228,13 @@ pub fn World.can_stand(self, creature: Creature, spot: Cell) -> Bool {
   claim result == rules.can_stand(@terrain, creature, spot)
 
   movement.standing_fault(@terrain, creature, spot) is none
+}
+
+// Whether the creature can stand at a spot, and has the target in its body or within reach of it.
+// Its arm may bend, but passes only through open cells. The target may be solid, but has to be
+// loaded.
+pub fn World.touches(self, creature: Creature, spot: Cell, target: Cell, reach: ArmReach) -> Bool {
+  @can_stand(creature, spot) and arm.touches(@terrain, creature, spot, target, reach)
 }
 
 // Checks a route against the world as it is now. It returns the first spot that the creature can't

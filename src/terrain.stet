@@ -360,6 +360,16 @@ pub fn Terrain.is_open(self, x: Int, z: Int, low: Int, high: Int) -> Bool {
   true
 }
 
+// Returns a set bit for each loaded, open cell of a column, in one band and those on both sides of
+// it.
+pub fn Terrain.open_around(self, x: Int, z: Int, band: Size) -> u64 {
+  chunk = @chunks.get(chunk_of(x, z)) else return 0
+  column = column_of(x, z)
+  under = if band == 0 { all_solid } else { chunk.word(band - 1, column) }
+  solid = u64(under) | u64(chunk.word(band, column)) << 16 | u64(chunk.word(band + 1, column)) << 32
+  ~solid & ~(u64.max_value() <<% min(@height - band_levels * (band - 1), 48))
+}
+
 // Returns whether the cell changed.
 pub fn Terrain.set_solid(edit self, cell: Cell, is_solid: Bool) -> Bool fails TerrainError {
   claim fails == ((old self).is_solid(cell) is none)

@@ -53,6 +53,36 @@ pub fn Model.steps_from(self, creature: Creature, from: Cell) -> Set<Cell> {
   landings
 }
 
+const faces = [(1, 0, 0), (-1, 0, 0), (0, 1, 0), (0, -1, 0), (0, 0, 1), (0, 0, -1)]
+
+pub fn body(creature: Creature, spot: Cell) -> List<Cell> {
+  var cells = List<Cell>()
+  for x in spot.x..spot.x + creature.width {
+    for y in spot.y..spot.y + creature.height {
+      for z in spot.z..spot.z + creature.width { cells.push(Cell { x, y, z }) }
+    }
+  }
+
+  cells
+}
+
+// Returns the fewest moves to each cell that an arm gets to, which are the targets that it touches.
+pub fn Model.touched(self, creature: Creature, spot: Cell, reach: Int) -> Map<Cell, Int> {
+  if not @can_stand(creature, spot) { return Map() }
+  var moves = Map.of(body(creature, spot), cell => (cell, 0)), done = 0
+  while done < moves.size and moves.value_at(done) < reach {
+    hand = copy moves.key_at(done)
+    done += 1
+    if not @open.has(hand) { continue }
+    for (dx, dy, dz) in faces {
+      next = Cell(hand.x + dx, hand.y + dy, hand.z + dz)
+      if @is_loaded(next) and not moves.has(next) { moves[next] = moves[hand] + 1 }
+    }
+  }
+
+  moves
+}
+
 pub fn Model.spots(self, creature: Creature) -> List<Cell> {
   @open.keys().filter(cell => @can_stand(creature, cell))
 }

@@ -17,6 +17,24 @@ pub fn side_view(drawing: Str, left: Int = 0, depth: Int = 1) -> World {
   world
 }
 
+// Flat ground in the chunks (0, -1) and (0, 0), under 11 levels of air, with whatever is built on
+// it.
+pub fn lot(is_built: fn(Cell) -> Bool) -> World {
+  var world = World(12)
+  for z in -1..=0 { world.load(0, z, cell => cell.y == 0 or is_built(cell)) }
+  world
+}
+
+// The chest is against the inside of the house's west wall, and the doorway is in its east wall.
+pub const chest = Cell(9, 1, 8)
+pub const doorway = [Cell(12, 1, 8), Cell(12, 2, 8)]
+
+pub fn is_house(cell: Cell) -> Bool {
+  is_inside = 9 <= cell.x <= 11 and 1 <= cell.y <= 3 and 7 <= cell.z <= 9
+  is_covered = 8 <= cell.x <= 12 and 1 <= cell.y <= 4 and 6 <= cell.z <= 10
+  cell == chest or is_covered and not is_inside and not doorway.has(cell)
+}
+
 // A cave in solid rock. It lies around the corner where four chunks meet, and its levels are either
 // the whole of a low world or on both sides of the line between two slabs.
 pub data Scene { model: Model, world: World, radius: Int, bottom: Int }
