@@ -2,6 +2,7 @@
 
 pub module
 
+import ./src/approach { ApproachSearch }
 import ./src/arm
 import ./src/corridor { CorridorSearch }
 import ./src/edits { is_edit_of, is_load_of, is_unload_of }
@@ -54,6 +55,25 @@ NoRoute is Shown {
   }
 }
 
+// A limit on the steps of an approach, from 0 to 64.
+pub type StepLimit = approach.StepLimit
+
+// A route, whether it :arrives or :falls_short, and the index of the target that it ends by.
+pub type Approach = approach.Approach
+
+pub type Outcome = approach.Outcome
+
+pub type NoApproach = cannot_stand_at_start | no_targets
+
+NoApproach is Shown {
+  fn text(self) -> Text {
+    match self {
+      :cannot_stand_at_start => "the creature can't stand at the start"
+      :no_targets => "the creature has no targets to approach"
+    }
+  }
+}
+
 // Chunk (x, z) has the 16 by 16 columns that start at (16 * x, 16 * z). The range keeps distances
 // far from overflow.
 pub type ChunkCoordinate = Int where -(1 << 31) <= it < 1 << 31
@@ -66,6 +86,7 @@ pub type World {
   corridors: CorridorSearch,
   steps: StepSearch,
   shortcuts: ShortcutSearch,
+  approaches: ApproachSearch,
 }
   // No edit, load or unload goes unnoticed by what's kept for any creature.
   claim every creature, layer in @layers {
@@ -84,6 +105,7 @@ pub fn World.new(height: Extent) -> World {
     corridors: CorridorSearch.new(),
     steps: StepSearch.new(),
     shortcuts: ShortcutSearch.new(),
+    approaches: ApproachSearch.new(),
   }
 }
 
@@ -297,6 +319,26 @@ pub fn World.route(edit self, creature: Creature, from: Cell, to: Cell) -> List<
 
   @layers[creature].remember(@terrain, route, start.area)
   route
+}
+
+// Takes the creature to where it touches any of the targets, or else as close to one as it can get.
+// With a limit, only the spots within that many steps count. If it can end within 64 steps, the
+// route is a shortest one.
+pub fn World.approach(
+  edit self,
+  creature: Creature,
+  from: Cell,
+  targets: [Cell],
+  reach: ArmReach,
+  limit: StepLimit? = none,
+) -> Approach fails NoApproach {
+  @prepare(creature)
+  layer = @layers[creature]
+  start = layer.find(@terrain, from) else fail :cannot_stand_at_start
+  if targets.is_empty() { fail :no_targets }
+  route = @approaches.find(@terrain, layer, start, targets, reach, limit)
+  @layers[creature].remember(@terrain, route, start.area)
+  approach.judge(@terrain, creature, route, targets, reach)
 }
 
 // Whether there's a route. This is quicker than finding it, since it doesn't fill in the steps.

@@ -4,13 +4,14 @@
 // step away from the goal makes a route two steps longer, so a limit on the length is a limit on
 // the rounds.
 import ./faults
-import ./geometry { Cell, Side, chunk_side }
+import ./geometry { Cell, Side }
 import ./layer { Layer, Spot }
 import ./rules { are_good }
-import ./terrain { Terrain, nowhere }
+import ./spot_set { SpotSet }
+import ./terrain { Terrain }
 
 // A goal that's within this many steps gets a shortest route.
-const near_steps = 64
+pub const near_steps = 64
 
 // The goal is dx and dz columns from the spot. The parent is an index into the trail.
 type Visit { spot: Spot, dx: i16, dz: i16, parent: u32 }
@@ -18,7 +19,7 @@ type Visit { spot: Spot, dx: i16, dz: i16, parent: u32 }
 // The lists are kept between searches, to save allocating them.
 pub type ShortcutSearch {
   nodes: Set<u32> = Set(),
-  visited: SpotSet = SpotSet {},
+  visited: SpotSet = SpotSet.new(),
   trail: List<Visit> = [],
   toward: List<Visit> = [],
   away: List<Visit> = [],
@@ -158,31 +159,4 @@ fn ShortcutSearch.route(self, terrain: Terrain, layer: Layer) -> List<Cell> {
 
   route.reverse()
   route
-}
-
-// An area gets a word for each of its tiers when a spot in it is first added, and a spot is the bit
-// of its lane there.
-type SpotSet { areas: List<u32> = [], first_word: List<u32> = [], words: List<u16> = [] }
-
-fn SpotSet.reset(edit self, layer: Layer) {
-  for area in @areas { @first_word[area] = nowhere }
-  @first_word.grow_to(layer.areas.size, nowhere)
-  @areas.clear()
-  @words.clear()
-}
-
-// Returns false if it already has the spot.
-inline fn SpotSet.add(edit self, layer: Layer, spot: Spot) -> Bool {
-  room = layer.areas[spot.area].room
-  if @first_word[spot.area] == nowhere {
-    @first_word[spot.area] = u32(@words.size)
-    @areas.push(spot.area)
-    @words.grow_by(room.tier_count(), 0)
-  }
-
-  edit word = @words[@first_word[spot.area] + room.tier_of(spot.column, spot.rank)]
-  bit = u16(1) << (spot.column % chunk_side)
-  is_new = word & bit == 0
-  word |= bit
-  is_new
 }
