@@ -5,6 +5,7 @@ import ./layer { Layer, Spot }
 import ./movement { Creature }
 import ./nearest { NearestSearch }
 import ./shortcut { near_steps }
+import ./targets { Region, Targets }
 import ./terrain { Terrain }
 
 pub type StepLimit = Int where 0 <= it <= near_steps
@@ -50,8 +51,14 @@ pub fn ApproachSearch.find(
   limit: StepLimit?,
 ) -> List<Cell> {
   most_steps: Int = limit else Int.max_value()
+  tree = Targets(targets)
   @spots.find_lowest(terrain, layer, start, most_steps, spot => {
-    stay = judge(terrain, layer.creature, [spot], targets, reach)
-    if stay.outcome is :arrives { 0 } else { gap(layer.creature, spot, targets[stay.target]) }
+    body = Region.covered(layer.creature, spot, spot)
+    var score = tree.closest(body, under: Int.max_value())?.gap else panic("there's a target")
+    tree.each_within(body, reach, target => {
+      if touches(terrain, layer.creature, spot, target.cell, reach) { score = 0 }
+    })
+
+    score
   })
 }

@@ -21,7 +21,7 @@ pub fn NearestSearch.find_lowest(
   layer: Layer,
   start: Spot,
   most_steps: Int,
-  score_of: fn(Cell) -> i128,
+  score_of: fn(Cell) -> Int,
 ) -> List<Cell> {
   @visited.reset(layer)
   @trail.clear()

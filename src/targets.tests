@@ -1,0 +1,46 @@
+import random { Rng }
+import ./arm { gap }
+
+const creature = Creature { width: 2, height: 3, max_jump: 1, max_drop: 3 }
+
+fn random_cell(radius: Int, edit rng: Rng) -> Cell {
+  Cell(rng.between(-radius, radius), rng.between(0, radius), rng.between(-radius, radius))
+}
+
+test "the tree finds the same targets as a look at each one" (seed: u64) {
+  var rng = random.new(seed)
+  radius = [2, 30, 5000][rng.below(3)]
+  cells = List.filled_by(rng.between(1, 200), _ => random_cell(radius, edit rng))
+  spot = random_cell(radius, edit rng)
+  gaps = cells.map(cell => Int(gap(creature, spot, cell)))
+  least = gaps.min() else panic("there's a cell")
+
+  targets = Targets(cells)
+  body = Region.covered(creature, spot, spot)
+  expect targets.closest(body, under: least) is none
+  closest =
+    targets.closest(body, under: least + rng.between(1, radius)) else panic("none was found")
+  expect closest.gap == least and gap(creature, spot, closest.cell) == least
+
+  most = gaps[0]
+  var within = List<Cell>()
+  targets.each_within(body, most, target => within.push(target.cell))
+  expected = Set.of(cells.filter(cell => gap(creature, spot, cell) <= most))
+  expect Set.of(within) == expected and within.size == expected.size
+}
+
+test "gaps to targets that were moved differ just as the true ones do" (cells: [Cell; 3]) {
+  spots = [
+    Cell(-(1 << 35), 1, -(1 << 35)),
+    Cell((1 << 35) - 2, 0xfffc, (1 << 35) - 2),
+    Cell(0, 9, 0),
+  ]
+  targets = Targets(cells)
+  errors = spots.map(spot => {
+    closest = targets.closest(Region.covered(creature, spot, spot), under: Int.max_value())
+    (cells.map(cell => gap(creature, spot, cell)).min() else panic("there's a cell"))
+      - (closest?.gap else panic("none was found"))
+  })
+
+  expect errors.min() == errors.max()
+}
