@@ -13,6 +13,7 @@ import ./src/movement
 import ./src/rules
 import ./src/shortcut { ShortcutSearch }
 import ./src/steps { StepSearch }
+import ./src/targets { Targets }
 import ./src/terrain { Terrain, slab_levels }
 
 // A cell of the world, where y points up. Make one with Cell(x, y, z).
@@ -336,7 +337,7 @@ pub fn World.approach(
   layer = @layers[creature]
   start = layer.find(@terrain, from) else fail :cannot_stand_at_start
   if targets.is_empty() { fail :no_targets }
-  route = @approaches.find(@terrain, layer, start, targets, reach, limit)
+  route = @approaches.find(@terrain, layer, edit @steps, start, Targets(targets, reach), limit)
   @layers[creature].remember(@terrain, route, start.area)
   approach.judge(@terrain, creature, route, targets, reach)
 }

@@ -4,7 +4,9 @@ import ./geometry { Cell }
 import ./layer { Layer, Spot }
 import ./movement { Creature }
 import ./nearest { NearestSearch }
+import ./pursuit { Lead, Pursuit }
 import ./shortcut { near_steps }
+import ./steps { StepSearch }
 import ./targets { Region, Targets }
 import ./terrain { Terrain }
 
@@ -36,29 +38,49 @@ pub fn judge(
   Approach { route, outcome: :falls_short, target: closest }
 }
 
-pub type ApproachSearch { spots: NearestSearch = NearestSearch.new() }
+pub type ApproachSearch {
+  pursuit: Pursuit = Pursuit.new(),
+  spots: NearestSearch = NearestSearch.new(),
+}
 
 pub fn ApproachSearch.new() -> ApproachSearch { ApproachSearch {} }
 
-// There has to be a target.
 pub fn ApproachSearch.find(
   edit self,
   terrain: Terrain,
   layer: Layer,
+  edit steps: StepSearch,
   start: Spot,
-  targets: [Cell],
-  reach: ArmReach,
+  targets: Targets,
   limit: StepLimit?,
 ) -> List<Cell> {
-  most_steps: Int = limit else Int.max_value()
-  tree = Targets(targets)
-  @spots.find_lowest(terrain, layer, start, most_steps, spot => {
-    body = Region.covered(layer.creature, spot, spot)
-    var score = tree.closest(body, under: Int.max_value())?.gap else panic("there's a target")
-    tree.each_within(body, reach, target => {
-      if touches(terrain, layer.creature, spot, target.cell, reach) { score = 0 }
-    })
+  proved require layer.is_true_to(terrain), layer.is_fresh()
 
-    score
+  most_steps: Int = limit else near_steps
+  near = @spots.find_lowest(
+    terrain,
+    layer,
+    start,
+    most_steps,
+    spot => score_at(terrain, layer, targets, spot),
+  )
+  Lead { score, corridor, goal } = @pursuit.find(terrain, layer, targets, start, limit)
+  if limit is not none or score_at(terrain, layer, targets, near[near.size - 1]) == score {
+    return near
+  }
+
+  var route = steps.find(terrain, layer, corridor, start, goal, layer.cell_of(terrain, goal))
+  end = route.find_where(spot => score_at(terrain, layer, targets, spot) == score)
+  route.truncate((end else panic("the goal has the best score")) + 1)
+  route
+}
+
+fn score_at(terrain: Terrain, layer: Layer, targets: Targets, spot: Cell) -> Int {
+  body = Region.covered(layer.creature, spot, spot)
+  var score = targets.closest(body, under: Int.max_value())?.gap else panic("there's a target")
+  targets.each_within(body, targets.reach, target => {
+    if touches(terrain, layer.creature, spot, target.cell, targets.reach) { score = 0 }
   })
+
+  score
 }

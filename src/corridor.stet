@@ -44,40 +44,59 @@ pub fn CorridorSearch.find(
   goal: u32,
   to: Cell,
 ) -> List<Stage>? {
-  for entry in @entries[1..] { @marks[entry.node] = 0 }
-  @marks.grow_to(layer.network.nodes.size, 0)
-  @entries.truncate(1)
-  @open.clear()
+  @begin(layer, start, from)
   @catchment.reset(layer, goal)
-  @accept(layer, Entry { priority: 0, x: from.x, z: from.z, cost: 0, node: start, parent: 0 })
-  while @open.peek() is some(mark) {
-    here = @entries[mark]
-    if here.node == goal { return @chain_to(mark) }
-
-    // Most groups have at most this many links, and the queue's work hides the wait for their ends.
-    for link in layer.network.nodes[here.node].links[..4] {
-      @marks.prefetch(link.to)
-      layer.network.nodes.prefetch(link.to)
-    }
-
-    @open.remove_first()
-    if here.priority == expanded { continue }
-    @entries[mark].priority = expanded
+  while @next(layer) is some(mark) {
+    if @entries[mark].node == goal { return @chain_to(mark) }
     if @catchment.rules_out(terrain, layer, @marks) { return none }
-    @expand(layer, here, mark, to.x, to.z)
+    @expand(layer, mark, to.x, to.z)
   }
 
   none
 }
 
-inline fn CorridorSearch.expand(
+pub inline fn CorridorSearch.begin(edit self, layer: Layer, start: u32, from: Cell) {
+  for entry in @entries[1..] { @marks[entry.node] = 0 }
+  @marks.grow_to(layer.network.nodes.size, 0)
+  @entries.truncate(1)
+  @open.clear()
+  @accept(layer, Entry { priority: 0, x: from.x, z: from.z, cost: 0, node: start, parent: 0 })
+}
+
+// Returns the mark of the group to expand next. No group comes up twice.
+pub inline fn CorridorSearch.next(edit self, layer: Layer) -> u32? {
+  while @open.peek() is some(mark) {
+    // Most groups have at most this many links, and the queue's work hides the wait for their ends.
+    for link in layer.network.nodes[@entries[mark].node].links[..4] {
+      @marks.prefetch(link.to)
+      layer.network.nodes.prefetch(link.to)
+    }
+
+    @open.remove_first()
+    if replace(edit @entries[mark].priority, expanded) != expanded { return mark }
+  }
+
+  none
+}
+
+pub inline fn CorridorSearch.stage_at(self, mark: u32) -> Stage {
+  Stage { node: @entries[mark].node, chunk: chunk_of(@entries[mark].x, @entries[mark].z) }
+}
+
+// Returns about where the creature would enter a group, as x and z.
+pub fn CorridorSearch.entrance_at(self, mark: u32) -> (Int, Int) {
+  (@entries[mark].x, @entries[mark].z)
+}
+
+// Follows a group's links, and favors those that lead toward a column.
+pub inline fn CorridorSearch.expand(
   edit self,
   layer: Layer,
-  here: Entry,
   mark: u32,
   to_x: Distance,
   to_z: Distance,
 ) {
+  here = copy @entries[mark]
   x = here.x & (chunk_side - 1)
   z = here.z & (chunk_side - 1)
   for link in layer.network.links(here.node) {
@@ -114,12 +133,11 @@ inline fn priority_of(cost: Int, left_x: Int, left_z: Int) -> Int {
   8 * (cost + left_x + left_z) + max(left_x, left_z)
 }
 
-fn CorridorSearch.chain_to(self, last: u32) -> List<Stage> {
+pub fn CorridorSearch.chain_to(self, last: u32) -> List<Stage> {
   var mark = last, chain = List<Stage>()
   while mark != 0 {
-    entry = @entries[mark]
-    chain.push(Stage { node: entry.node, chunk: chunk_of(entry.x, entry.z) })
-    mark = entry.parent
+    chain.push(@stage_at(mark))
+    mark = @entries[mark].parent
   }
 
   chain.reverse()

@@ -29,6 +29,18 @@ pub inline fn ChunkKey.cell(self, column: Column, y: Int) -> Cell {
   Cell { x: chunk_side * @x + column % chunk_side, y, z: chunk_side * @z + column / chunk_side }
 }
 
+// How far apart the ranges low..=high and first..=last are.
+pub inline fn gap_between(low: Int, high: Int, first: Int, last: Int) -> Int {
+  max(max(low - last, first - high), 0)
+}
+
+// How far a cell is from the chunk's nearest column, along x and z together.
+pub inline fn ChunkKey.columns_from(self, cell: Cell) -> Int {
+  low = @cell(0, 0)
+  gap_between(low.x, low.x + chunk_side - 1, cell.x, cell.x)
+    + gap_between(low.z, low.z + chunk_side - 1, cell.z, cell.z)
+}
+
 pub table Side | dx: Int | dz: Int {
   west         | -1      | 0
   east         | 1       | 0

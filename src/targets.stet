@@ -1,6 +1,7 @@
 // The targets of an approach, in a tree of boxes, so that a search pays little for those that are
 // far from where it's looking.
-import ./geometry { Cell }
+import ./arm { ArmReach }
+import ./geometry { Cell, gap_between }
 import ./movement { Creature }
 
 // A box of cells. It includes both of its corners.
@@ -10,11 +11,6 @@ pub data Region { low: Cell, high: Cell }
 pub inline fn Region.covered(creature: Creature, low: Cell, high: Cell) -> Region {
   across = creature.width - 1
   Region { low, high: Cell(high.x + across, high.y + creature.height - 1, high.z + across) }
-}
-
-// How far apart the ranges low..=high and first..=last are.
-pub inline fn gap_between(low: Int, high: Int, first: Int, last: Int) -> Int {
-  max(max(low - last, first - high), 0)
 }
 
 // A target that's outside this box is moved onto it, so that gaps fit in an Int. Its faces can
@@ -43,10 +39,10 @@ inline fn Branch.gap(self, other: Region) -> Int {
     + gap_between(@region.low.z, @region.high.z, other.low.z, other.high.z)
 }
 
-pub type Targets { branches: List<Branch> }
+pub type Targets { pub readonly reach: ArmReach, branches: List<Branch> }
 
 // There has to be a cell.
-pub fn Targets.new(cells: [Cell]) -> Targets {
+pub fn Targets.new(cells: [Cell], reach: ArmReach) -> Targets {
   var least = moved(cells[0]).1, kept = List<Target>()
   for cell in cells { least = min(least, moved(cell).1) }
   for cell in cells {
@@ -58,7 +54,7 @@ pub fn Targets.new(cells: [Cell]) -> Targets {
     }
   }
 
-  var targets = Targets { branches: [] }
+  var targets = Targets { reach, branches: [] }
   targets.branches.reserve(2 * kept.size)
   targets.add_branch(edit kept)
   targets

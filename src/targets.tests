@@ -15,7 +15,7 @@ test "the tree finds the same targets as a look at each one" (seed: u64) {
   gaps = cells.map(cell => Int(gap(creature, spot, cell)))
   least = gaps.min() else panic("there's a cell")
 
-  targets = Targets(cells)
+  targets = Targets(cells, reach: 0)
   body = Region.covered(creature, spot, spot)
   expect targets.closest(body, under: least) is none
   closest =
@@ -35,7 +35,7 @@ test "gaps to targets that were moved differ just as the true ones do" (cells: [
     Cell((1 << 35) - 2, 0xfffc, (1 << 35) - 2),
     Cell(0, 9, 0),
   ]
-  targets = Targets(cells)
+  targets = Targets(cells, reach: 0)
   errors = spots.map(spot => {
     closest = targets.closest(Region.covered(creature, spot, spot), under: Int.max_value())
     (cells.map(cell => gap(creature, spot, cell)).min() else panic("there's a cell"))

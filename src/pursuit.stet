@@ -1,0 +1,109 @@
+// The first half of an approach. It searches the groups as a corridor search does, but heads for
+// whichever target is closest, and looks for the group with the best score.
+import ./corridor { CorridorSearch, Stage }
+import ./layer { Layer, Spot }
+import ./queue { Queue }
+import ./ratings { Ratings }
+import ./targets { Region, Targets }
+import ./terrain { Terrain }
+
+// Rating an area takes as long as expanding dozens of groups, and is wasted if a closer one comes
+// next. So those that are out of reach wait until the search has gone this many turns without
+// getting closer.
+const patience = 8
+
+// The best score that can be had, and a corridor to the first group that was found to have it. The
+// goal is one of its spots with that score.
+pub data Lead { score: Int, corridor: List<Stage>, goal: Spot }
+
+// `held` has the marks of the groups that might have the best score, in the order they were found.
+// `waiting` has the indexes of those that haven't been rated, by the least gap that they could
+// have, and `best` is the index of the first with the lowest score.
+pub type Pursuit {
+  pub readonly ratings: Ratings = Ratings.new(),
+  corridors: CorridorSearch = CorridorSearch.new(),
+  held: List<Held> = [],
+  waiting: Queue = Queue.new(),
+  best: u32 = 0,
+  score: Int = 0,
+}
+
+type Held { mark: u32, gap: Int }
+
+pub fn Pursuit.new() -> Pursuit { Pursuit {} }
+
+// With a limit, it stays in the chunks within that many columns. So no spot within that many steps
+// has a better score, but the lead may be further.
+pub fn Pursuit.find(
+  edit self,
+  terrain: Terrain,
+  layer: Layer,
+  targets: Targets,
+  start: Spot,
+  limit: Int?,
+) -> Lead {
+  from = layer.cell_of(terrain, start)
+  @ratings.reset(layer)
+  @held.clear()
+  @waiting.clear()
+  @best = 0
+  @score = targets.closest(Region.covered(layer.creature, from, from), under: Int.max_value())?.gap
+    else panic("there's a target")
+
+  var least_gap = Int.max_value(), idle = 0
+  @corridors.begin(layer, layer.node_of(start), from)
+  while @corridors.next(layer) is some(mark) {
+    Stage { node, chunk } = @corridors.stage_at(mark)
+    if limit is some(columns) and chunk.columns_from(from) > columns { continue }
+    closest = @ratings.closest(terrain, layer, targets, layer.network.nodes[node].area, chunk)
+    if closest.gap <= max(@score, targets.reach) {
+      @waiting.push(closest.gap, u32(@held.size))
+      @held.push(Held { mark, gap: closest.gap })
+    }
+
+    idle = if closest.gap < least_gap { 0 } else { idle + 1 }
+    least_gap = min(least_gap, closest.gap)
+    @rate_waiting(terrain, layer, targets, is_hurried: idle < patience)
+    if @score == 0 { break }
+    middle = layer.creature.width / 2
+    @corridors.expand(layer, mark, closest.cell.x - middle, closest.cell.z - middle)
+  }
+
+  @rate_waiting(terrain, layer, targets, is_hurried: false)
+  @lead(terrain, layer)
+}
+
+// Rates the waiting groups that could have the best score, or in a hurry just those that could
+// touch.
+inline fn Pursuit.rate_waiting(
+  edit self,
+  terrain: Terrain,
+  layer: Layer,
+  targets: Targets,
+  is_hurried: Bool,
+) {
+  while @waiting.peek() is some(index) {
+    Held { mark, gap } = @held[index]
+    if gap > targets.reach and (is_hurried or gap > @score) { return }
+    @waiting.remove_first()
+    score = @ratings.score_of(terrain, layer, targets, @corridors.stage_at(mark).node, @score)
+    if (score, index) < (@score, @best) { (@score, @best) = (score, index) }
+  }
+}
+
+fn Pursuit.lead(self, terrain: Terrain, layer: Layer) -> Lead {
+  mark = @held[@best].mark
+  node = @corridors.stage_at(mark).node
+  (x, z) = @corridors.entrance_at(mark)
+  ends = @ratings.candidates.filter(end => end.node == node and end.score == @score)
+  goal = ends.min_by(end => {
+    cell = layer.cell_of(terrain, end.spot)
+    (cell.x - x).abs() + (cell.z - z).abs()
+  })
+
+  Lead {
+    score: @score,
+    corridor: @corridors.chain_to(mark),
+    goal: goal?.spot else panic("a group's score is that of a candidate"),
+  }
+}

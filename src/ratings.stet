@@ -1,0 +1,188 @@
+// Rates spots as ends for an approach, an area at a time. A spot's score is 0 if it touches a
+// target, and otherwise its smallest gap to one, which is at least 1. A group has its best spot's
+// score.
+import masks { bitmask_x16, clear_first_set_bit, first_set_bit }
+import ./arm { ArmReach, Surroundings }
+import ./geometry { Cell, ChunkKey, chunk_columns, chunk_side, gap_between }
+import ./layer { Layer, Spot }
+import ./movement { Creature }
+import ./room { Room }
+import ./targets { Closest, Region, Target, Targets }
+import ./terrain { Terrain, nowhere }
+
+// A spot that may be the best of its group.
+pub data Candidate { spot: Spot, node: u32, score: Int }
+
+// Once an area has been rated, its groups have the scores from `first_score` on.
+type Sheet { area: u32, closest: Closest, first_score: u32 = nowhere }
+
+// Stands for any score that was too high to matter.
+const poor = Int.max_value()
+
+type Scores = [Int; chunk_side]
+
+// An area gets a sheet when it's first looked at. `tiers` has the scores of the spots of the one
+// that's being rated. The lists are kept between searches, to save allocating them.
+pub type Ratings {
+  pub readonly candidates: List<Candidate> = [],
+  sheet_of_area: List<u32> = [],
+  sheets: List<Sheet> = [],
+  scores: List<Int> = [],
+  tiers: List<Scores> = [],
+}
+
+pub fn Ratings.new() -> Ratings { Ratings {} }
+
+pub fn Ratings.reset(edit self, layer: Layer) {
+  for sheet in @sheets { @sheet_of_area[sheet.area] = nowhere }
+  @sheet_of_area.grow_to(layer.areas.size, nowhere)
+  @sheets.clear()
+  @scores.clear()
+  @candidates.clear()
+}
+
+// The cells that a body could cover from a chunk.
+inline fn covered_from(terrain: Terrain, creature: Creature, key: ChunkKey) -> Region {
+  Region.covered(
+    creature,
+    key.cell(0, 0),
+    key.cell(chunk_columns - 1, terrain.height - creature.height),
+  )
+}
+
+// Returns the target that's closest to an area. None of its spots has a smaller gap.
+pub inline fn Ratings.closest(
+  edit self,
+  terrain: Terrain,
+  layer: Layer,
+  targets: Targets,
+  area: u32,
+  key: ChunkKey,
+) -> Closest {
+  if @sheet_of_area[area] == nowhere {
+    closest = targets.closest(covered_from(terrain, layer.creature, key), under: poor)
+    @sheet_of_area[area] = u32(@sheets.size)
+    @sheets.push(Sheet { area, closest: closest else panic("there's a target") })
+  }
+
+  @sheets[@sheet_of_area[area]].closest
+}
+
+// Returns a group's score, or a higher number if that's over `most`. That mustn't rise between
+// calls, since an area is rated only once.
+pub fn Ratings.score_of(
+  edit self,
+  terrain: Terrain,
+  layer: Layer,
+  targets: Targets,
+  node: u32,
+  most: Int,
+) -> Int {
+  area = layer.network.nodes[node].area
+  first = @rate(terrain, layer, targets, area, most)
+  @scores[first + (node - layer.areas[area].first_node)]
+}
+
+// Rates an area unless that's been done, and returns the index of its first group's score.
+fn Ratings.rate(
+  edit self,
+  terrain: Terrain,
+  layer: Layer,
+  targets: Targets,
+  area: u32,
+  most: Int,
+) -> u32 {
+  key = terrain.chunks.key_at(area)
+  _ = @closest(terrain, layer, targets, area, key)
+  edit sheet = @sheets[@sheet_of_area[area]]
+  if sheet.first_score != nowhere { return sheet.first_score }
+  first = u32(@scores.size)
+  sheet.first_score = first
+  @scores.grow_by(layer.areas[area].node_count, poor)
+
+  room = layer.areas[area].room
+  room.prefetch_all()
+  @tiers.clear()
+  @tiers.grow_by(room.tier_count(), [poor; chunk_side])
+  widest = max(most, targets.reach)
+  targets.each_within(covered_from(terrain, layer.creature, key), widest, target => {
+    score_spots(
+      edit @tiers,
+      terrain,
+      layer.creature,
+      room,
+      key.cell(0, 0),
+      target,
+      targets.reach,
+      widest,
+    )
+  })
+
+  @score_groups(layer, area, first, most)
+  first
+}
+
+// Lowers the scores of a room's spots by one target. It may leave those whose gap is over `widest`.
+simd fn score_spots(
+  edit tiers: [Scores],
+  terrain: Terrain,
+  creature: Creature,
+  room: Room,
+  corner: Cell,
+  target: Target,
+  reach: ArmReach,
+  widest: Int,
+) {
+  Cell { x: target_x, y: target_y, z: target_z } = target.cell
+  across = creature.width - 1
+  var along_x = [0; chunk_side], surroundings: Surroundings? = none
+  for x in 0..chunk_side {
+    along_x[x] = gap_between(corner.x + x, corner.x + x + across, target_x, target_x)
+  }
+
+  least_x = gap_between(corner.x, corner.x + chunk_side - 1 + across, target_x, target_x)
+  for z in 0..chunk_side {
+    rest = target.extra + gap_between(corner.z + z, corner.z + z + across, target_z, target_z)
+    if least_x + rest > widest { continue }
+    for tier in room.starts[z]..room.starts[z + 1] {
+      spans = room.spans(tier)
+      edit scores = tiers[tier]
+      var gaps = [0; chunk_side]
+      for x in 0..chunk_side {
+        floor = Int(spans.floors[x])
+        along_y = gap_between(floor, floor + creature.height - 1, target_y, target_y)
+        gaps[x] = if spans.tops[x] == 0 { poor } else { along_x[x] +% along_y +% rest }
+        scores[x] = min(scores[x], gaps[x])
+      }
+
+      var close = u64(bitmask_x16(x => (gaps[x] <= reach) & (scores[x] != 0)))
+      while close != 0 {
+        x = first_set_bit(close)
+        close = clear_first_set_bit(close)
+        if surroundings is none { surroundings = Surroundings.of(terrain, target.cell, reach) }
+        spot = Cell(corner.x + x, spans.floors[x], corner.z + z)
+        if surroundings is some(cells) and cells.meet(creature, spot) { scores[x] = 0 }
+      }
+    }
+  }
+}
+
+// Gives an area's groups the scores of their best spots, and lists those as candidates.
+simd fn Ratings.score_groups(edit self, layer: Layer, position: u32, first: u32, most: Int) {
+  area = layer.areas[position]
+  for z in 0..chunk_side {
+    for rank in 0..area.room.depth(z) {
+      scores = @tiers[area.room.starts[z] + rank]
+      var good = u64(bitmask_x16(x => scores[x] <= most))
+      while good != 0 {
+        x = first_set_bit(good)
+        good = clear_first_set_bit(good)
+        spot = Spot { area: position, column: u8(chunk_side * z + x), rank: u16(rank) }
+        group = area.group_of(spot.column, rank)
+        if scores[x] > @scores[first + group] { continue }
+        @scores[first + group] = scores[x]
+        @candidates.push(Candidate { spot, node: area.first_node + group, score: scores[x] })
+      }
+    }
+  }
+}
