@@ -1,13 +1,14 @@
 // Gets a creature within reach of a target, or as close to one as it can.
 import ./arm { ArmReach, gap, touches }
-import ./geometry { Cell }
+import ./ends { Ends }
+import ./geometry { Cell, chunk_of }
 import ./layer { Layer, Spot }
 import ./movement { Creature }
 import ./nearest { NearestSearch }
 import ./pursuit { Lead, Pursuit }
 import ./shortcut { near_steps }
 import ./steps { StepSearch }
-import ./targets { Region, Targets }
+import ./targets { Targets }
 import ./terrain { Terrain }
 
 pub type StepLimit = Int where 0 <= it <= near_steps
@@ -40,6 +41,7 @@ pub fn judge(
 
 pub type ApproachSearch {
   pursuit: Pursuit = Pursuit.new(),
+  ends: Ends = Ends.new(),
   spots: NearestSearch = NearestSearch.new(),
 }
 
@@ -56,31 +58,27 @@ pub fn ApproachSearch.find(
 ) -> List<Cell> {
   proved require layer.is_true_to(terrain), layer.is_fresh()
 
-  most_steps: Int = limit else near_steps
-  near = @spots.find_lowest(
-    terrain,
-    layer,
-    start,
-    most_steps,
-    spot => score_at(terrain, layer, targets, spot),
-  )
-  Lead { score, corridor, goal } = @pursuit.find(terrain, layer, targets, start, limit)
-  if limit is not none or score_at(terrain, layer, targets, near[near.size - 1]) == score {
-    return near
-  }
+  from = layer.cell_of(terrain, start)
+  most_steps = limit else near_steps
+  Lead { corridor, goal } = @pursuit.find(terrain, layer, targets, start, limit)
+  to = layer.cell_of(terrain, goal)
+  var known = steps.find(terrain, layer, corridor, start, goal, to)
+  @pursuit.list_ends(terrain, layer, targets, from, min(known.size - 1, most_steps), edit @ends)
 
-  var route = steps.find(terrain, layer, corridor, start, goal, layer.cell_of(terrain, goal))
-  end = route.find_where(spot => score_at(terrain, layer, targets, spot) == score)
-  route.truncate((end else panic("the goal has the best score")) + 1)
-  route
-}
-
-fn score_at(terrain: Terrain, layer: Layer, targets: Targets, spot: Cell) -> Int {
-  body = Region.covered(layer.creature, spot, spot)
-  var score = targets.closest(body, under: Int.max_value())?.gap else panic("there's a target")
-  targets.each_within(body, targets.reach, target => {
-    if touches(terrain, layer.creature, spot, target.cell, targets.reach) { score = 0 }
+  // The corridor's other groups have worse scores, so the first end on the way is in the goal's
+  // chunk.
+  first_end = known.find_where(cell => {
+    chunk_of(cell.x, cell.z) == chunk_of(to.x, to.z)
+      and layer.find(terrain, cell) is some(spot)
+      and @ends.spots.has(layer, spot)
   })
 
-  score
+  known.truncate((first_end else panic("the goal is an end")) + 1)
+  shorter = @spots.find_end(terrain, layer, start, @ends, min(known.size - 2, most_steps))
+  if shorter is some(route) { return route }
+  if limit is none or known.size - 1 <= most_steps { return known }
+
+  // All the best ends are past the limit. Any spot that touches would be one, so only gaps matter
+  // now.
+  @spots.find_closest(terrain, layer, start, targets, most_steps)
 }

@@ -1,6 +1,8 @@
 // The first half of an approach. It searches the groups as a corridor search does, but heads for
 // whichever target is closest, and looks for the group with the best score.
 import ./corridor { CorridorSearch, Stage }
+import ./ends { Ends }
+import ./geometry { Cell }
 import ./layer { Layer, Spot }
 import ./queue { Queue }
 import ./ratings { Ratings }
@@ -12,15 +14,15 @@ import ./terrain { Terrain }
 // getting closer.
 const patience = 8
 
-// The best score that can be had, and a corridor to the first group that was found to have it. The
-// goal is one of its spots with that score.
-pub data Lead { score: Int, corridor: List<Stage>, goal: Spot }
+// A corridor to the first group that was found to have the best score that can be had, and one of
+// its spots with that score.
+pub data Lead { corridor: List<Stage>, goal: Spot }
 
 // `held` has the marks of the groups that might have the best score, in the order they were found.
 // `waiting` has the indexes of those that haven't been rated, by the least gap that they could
 // have, and `best` is the index of the first with the lowest score.
 pub type Pursuit {
-  pub readonly ratings: Ratings = Ratings.new(),
+  ratings: Ratings = Ratings.new(),
   corridors: CorridorSearch = CorridorSearch.new(),
   held: List<Held> = [],
   waiting: Queue = Queue.new(),
@@ -102,8 +104,27 @@ fn Pursuit.lead(self, terrain: Terrain, layer: Layer) -> Lead {
   })
 
   Lead {
-    score: @score,
     corridor: @corridors.chain_to(mark),
     goal: goal?.spot else panic("a group's score is that of a candidate"),
+  }
+}
+
+// Lists spots that are as good as the last lead's goal. That includes all those in its group, and
+// all that are within some steps of the start.
+pub fn Pursuit.list_ends(
+  edit self,
+  terrain: Terrain,
+  layer: Layer,
+  targets: Targets,
+  from: Cell,
+  most_steps: Int,
+  edit ends: Ends,
+) {
+  @ratings.rate_around(terrain, layer, targets, from, most_steps, @score)
+  ends.reset(layer)
+  for end in @ratings.candidates {
+    if end.score != @score { continue }
+    cell = layer.cell_of(terrain, end.spot)
+    ends.add(layer, end.spot, cell.x - from.x, cell.z - from.z, most_steps)
   }
 }

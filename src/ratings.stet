@@ -3,7 +3,7 @@
 // score.
 import masks { bitmask_x16, clear_first_set_bit, first_set_bit }
 import ./arm { ArmReach, Surroundings }
-import ./geometry { Cell, ChunkKey, chunk_columns, chunk_side, gap_between }
+import ./geometry { Cell, ChunkKey, chunk_columns, chunk_of, chunk_side, gap_between }
 import ./layer { Layer, Spot }
 import ./movement { Creature }
 import ./room { Room }
@@ -81,6 +81,41 @@ pub fn Ratings.score_of(
   area = layer.network.nodes[node].area
   first = @rate(terrain, layer, targets, area, most)
   @scores[first + (node - layer.areas[area].first_node)]
+}
+
+// Rates the areas within some columns of a cell, if they could have a score of at most `most`.
+pub fn Ratings.rate_around(
+  edit self,
+  terrain: Terrain,
+  layer: Layer,
+  targets: Targets,
+  center: Cell,
+  columns: Int,
+  most: Int,
+) {
+  low = chunk_of(center.x - columns, center.z - columns)
+  high = chunk_of(center.x + columns, center.z + columns)
+  for z in low.z..=high.z {
+    for x in low.x..=high.x {
+      key = ChunkKey { x, z }
+      if key.columns_from(center) <= columns { @rate_chunk(terrain, layer, targets, key, most) }
+    }
+  }
+}
+
+// Rates a chunk's area, if it's loaded and could have a score of at most `most`.
+inline fn Ratings.rate_chunk(
+  edit self,
+  terrain: Terrain,
+  layer: Layer,
+  targets: Targets,
+  key: ChunkKey,
+  most: Int,
+) {
+  region = covered_from(terrain, layer.creature, key)
+  if targets.closest(region, under: max(most, targets.reach) + 1) is none { return }
+  area = terrain.chunks.position(key) else return
+  _ = @rate(terrain, layer, targets, u32(area), most)
 }
 
 // Rates an area unless that's been done, and returns the index of its first group's score.

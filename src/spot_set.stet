@@ -1,4 +1,4 @@
-// The spots that a search has been to.
+// A set of spots that lasts for one search.
 import ./geometry { chunk_side }
 import ./layer { Layer, Spot }
 import ./terrain { nowhere }
@@ -30,4 +30,11 @@ pub inline fn SpotSet.add(edit self, layer: Layer, spot: Spot) -> Bool {
   is_new = word & bit == 0
   word |= bit
   is_new
+}
+
+pub inline fn SpotSet.has(self, layer: Layer, spot: Spot) -> Bool {
+  first = @first_word[spot.area]
+  if first == nowhere { return false }
+  word = @words[first + layer.areas[spot.area].room.tier_of(spot.column, spot.rank)]
+  word & u16(1) << (spot.column % chunk_side) != 0
 }

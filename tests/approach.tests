@@ -112,6 +112,26 @@ test "a target outside the loaded world is never touched, and its gap is exact" 
   expect ask(edit world, targets, reach: 16) == falls_short(edge, 13, target: 1)
 }
 
+test "an end at exactly 64 steps is found, though it's by the target that looks further" {
+  // The first target is just over a wall, whose end is 32 columns away.
+  var world = World(8)
+  for n in 0..50 {
+    world.load(n % 10 - 5, n / 10 - 2, cell => {
+      cell.y == 0 or cell.x == 1 and cell.y <= 2 and cell.z.abs() < 32
+    })
+  }
+
+  from = Cell(0, 1, 0)
+  over = Cell(2, 1, 0)
+  for far in [Cell(-64, 1, 0), Cell(-30, 1, 34), Cell(-40, 1, -24)] {
+    expect ask(edit world, [over, far], reach: 0, from: from) == arrives(far, 64, target: 1)
+    expect ask(edit world, [over, far], reach: 0, limit: 64, from: from)
+      == arrives(far, 64, target: 1)
+    limited = ask(edit world, [over, far], reach: 0, limit: 63, from: from)
+    expect limited.outcome is :falls_short and limited.steps == 63 and limited.target == 1
+  }
+}
+
 test "a bad start is reported before an empty list" {
   var world = lot(_ => false)
   expect world.approach(person, start, [], reach: 16) fails :no_targets
