@@ -1,4 +1,4 @@
-// Finds the groups that lead to a goal, by working backward from it.
+// Finds the groups that lead to any of some goals, by working backward from them.
 //
 // A goal that can't be reached is usually somewhere small, such as a sealed cave or a treetop. A
 // forward search would have to visit the whole world to learn that, but this runs out of groups at
@@ -15,7 +15,7 @@ const turns_per_node = 4
 // The first `scanned` areas of the queue are done. `turns` counts the forward search's expansions,
 // and the next scan is due when that reaches `due`.
 pub type Catchment {
-  goal: u32 = 0,
+  goals: List<u32> = [],
   is_found: List<Bool> = [],
   found: List<u32> = [],
   is_queued: List<Bool> = [],
@@ -27,14 +27,15 @@ pub type Catchment {
 
 pub fn Catchment.new() -> Catchment { Catchment {} }
 
-pub fn Catchment.reset(edit self, layer: Layer, goal: u32) {
+pub fn Catchment.reset(edit self, layer: Layer, goals: [u32]) {
   for node in @found { @is_found[node] = false }
   for area in @queue[@scanned..] { @is_queued[area] = false }
   @is_found.grow_to(layer.network.nodes.size, false)
   @is_queued.grow_to(layer.areas.size, false)
   @found.clear()
   @queue.clear()
-  @goal = goal
+  @goals.clear()
+  @goals.extend(goals)
   @scanned = 0
   @turns = 0
   @due = head_start
@@ -55,10 +56,14 @@ pub inline fn Catchment.rules_out(
 fn Catchment.scan(edit self, terrain: Terrain, layer: Layer, reached: [u32]) -> Bool {
   if @found.is_empty() {
     @due -= first_nodes * turns_per_node
-    @add(@goal, reached)
-    home = layer.network.nodes[@goal].area
-    @enqueue([home])
-    @enqueue(terrain.neighbors[home])
+    for index in 0..@goals.size {
+      goal = copy @goals[index]
+      if @is_found[goal] { continue }
+      @add(goal, reached)
+      home = layer.network.nodes[goal].area
+      @enqueue([home])
+      @enqueue(terrain.neighbors[home])
+    }
   }
 
   while @turns >= @due {

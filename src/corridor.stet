@@ -26,7 +26,7 @@ const unreached = Entry { priority: Int.max_value(), x: 0, z: 0, cost: 0, node: 
 
 // Its lists are kept between searches, to save allocating them. A node's mark is its entry's index.
 pub type CorridorSearch {
-  marks: List<u32> = [],
+  pub readonly marks: List<u32> = [],
   entries: List<Entry> = [unreached],
   open: Queue = Queue.new(),
   catchment: Catchment = Catchment.new(),
@@ -45,10 +45,10 @@ pub fn CorridorSearch.find(
   to: Cell,
 ) -> List<Stage>? {
   @begin(layer, start, from)
-  @catchment.reset(layer, goal)
+  @set_goals(layer, [goal])
   while @next(layer) is some(mark) {
     if @entries[mark].node == goal { return @chain_to(mark) }
-    if @catchment.rules_out(terrain, layer, @marks) { return none }
+    if @is_cut_off(terrain, layer) { return none }
     @expand(layer, mark, to.x, to.z)
   }
 
@@ -61,6 +61,16 @@ pub inline fn CorridorSearch.begin(edit self, layer: Layer, start: u32, from: Ce
   @entries.truncate(1)
   @open.clear()
   @accept(layer, Entry { priority: 0, x: from.x, z: from.z, cost: 0, node: start, parent: 0 })
+}
+
+// Starts to search backward from some groups, in case the start leads to none of them.
+pub inline fn CorridorSearch.set_goals(edit self, layer: Layer, goals: [u32]) {
+  @catchment.reset(layer, goals)
+}
+
+// Gives that search a turn, and returns true once it's certain that no goal can be reached.
+pub inline fn CorridorSearch.is_cut_off(edit self, terrain: Terrain, layer: Layer) -> Bool {
+  @catchment.rules_out(terrain, layer, @marks)
 }
 
 // Returns the mark of the group to expand next. No group comes up twice.

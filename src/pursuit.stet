@@ -14,13 +14,18 @@ import ./terrain { Terrain }
 // getting closer.
 const patience = 8
 
+// A turn takes about as long as a look at this many chunks.
+const chunks_a_turn = 4
+
 // A corridor to the first group that was found to have the best score that can be had, and one of
 // its spots with that score.
 pub data Lead { corridor: List<Stage>, goal: Spot }
 
 // `held` has the marks of the groups that might have the best score, in the order they were found.
 // `waiting` has the indexes of those that haven't been rated, by the least gap that they could
-// have, and `best` is the index of the first with the lowest score.
+// have, and `best` is the index of the first with the lowest score. `turns` counts the calls of
+// is_unbeatable, and once that has begun to search backward, it's from the groups that are better
+// than `score_to_beat`.
 pub type Pursuit {
   ratings: Ratings = Ratings.new(),
   corridors: CorridorSearch = CorridorSearch.new(),
@@ -28,6 +33,8 @@ pub type Pursuit {
   waiting: Queue = Queue.new(),
   best: u32 = 0,
   score: Int = 0,
+  turns: Int = 0,
+  score_to_beat: Int? = none,
 }
 
 type Held { mark: u32, gap: Int }
@@ -48,7 +55,7 @@ pub fn Pursuit.find(
   @ratings.reset(layer)
   @held.clear()
   @waiting.clear()
-  @best = 0
+  (@best, @turns, @score_to_beat) = (0, 0, none)
   @score = targets.closest(Region.covered(layer.creature, from, from), under: Int.max_value())?.gap
     else panic("there's a target")
 
@@ -67,6 +74,7 @@ pub fn Pursuit.find(
     least_gap = min(least_gap, closest.gap)
     @rate_waiting(terrain, layer, targets, is_hurried: idle < patience)
     if @score == 0 { break }
+    if limit is none and idle >= patience and @is_unbeatable(terrain, layer, targets) { break }
     middle = layer.creature.width / 2
     @corridors.expand(layer, mark, closest.cell.x - middle, closest.cell.z - middle)
   }
@@ -91,6 +99,31 @@ inline fn Pursuit.rate_waiting(
     score = @ratings.score_of(terrain, layer, targets, @corridors.stage_at(mark).node, @score)
     if (score, index) < (@score, @best) { (@score, @best) = (score, index) }
   }
+}
+
+// Takes a turn, and returns true once it's certain that no group with a better score can be
+// reached. Those are usually few and small, such as a treetop, so this saves searching the whole
+// world. Finding them takes a look at every chunk near a target, which waits until the search has
+// taken about as long.
+inline fn Pursuit.is_unbeatable(
+  edit self,
+  terrain: Terrain,
+  layer: Layer,
+  targets: Targets,
+) -> Bool {
+  @turns += 1
+  if @score_to_beat is none {
+    cost = ratings.cost_of_rating_all(terrain, layer.creature, targets, @score)
+    if chunks_a_turn * @turns < cost { return false }
+    @ratings.rate_all(terrain, layer, targets, @score)
+  }
+
+  if @score_to_beat != @score {
+    @score_to_beat = @score
+    @corridors.set_goals(layer, @ratings.groups_under(@score))
+  }
+
+  @corridors.is_cut_off(terrain, layer)
 }
 
 fn Pursuit.lead(self, terrain: Terrain, layer: Layer) -> Lead {

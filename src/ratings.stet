@@ -103,6 +103,49 @@ pub fn Ratings.rate_around(
   }
 }
 
+// About how many chunks rate_all would look at.
+pub fn cost_of_rating_all(
+  terrain: Terrain,
+  creature: Creature,
+  targets: Targets,
+  most: Int,
+) -> Size {
+  side = (2 * max(most, targets.reach) + creature.width) / chunk_side + 1
+  Int(min(i128(targets.count()) * side * side, terrain.chunks.size))
+}
+
+// Rates every area that could have a score of at most `most`.
+pub fn Ratings.rate_all(edit self, terrain: Terrain, layer: Layer, targets: Targets, most: Int) {
+  if cost_of_rating_all(terrain, layer.creature, targets, most) == terrain.chunks.size {
+    for key, _ in terrain.chunks { @rate_chunk(terrain, layer, targets, key, most) }
+    return
+  }
+
+  widest = max(most, targets.reach)
+  behind = widest + layer.creature.width - 1
+  targets.each(target => {
+    low = chunk_of(target.cell.x - behind, target.cell.z - behind)
+    high = chunk_of(target.cell.x + widest, target.cell.z + widest)
+    for z in low.z..=high.z {
+      for x in low.x..=high.x {
+        @rate_chunk(terrain, layer, targets, ChunkKey { x, z }, most)
+      }
+    }
+  })
+}
+
+// Returns the groups that are known to have a score under some number, and forgets the candidates
+// that have one over it.
+pub fn Ratings.groups_under(edit self, score: Int) -> List<u32> {
+  @candidates.retain(candidate => candidate.score <= score)
+  var nodes = List<u32>()
+  for candidate in @candidates {
+    if candidate.score < score and nodes.last() != candidate.node { nodes.push(candidate.node) }
+  }
+
+  nodes
+}
+
 // Rates a chunk's area, if it's loaded and could have a score of at most `most`.
 inline fn Ratings.rate_chunk(
   edit self,

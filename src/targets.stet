@@ -68,7 +68,7 @@ inline fn moved(cell: Cell) -> (Cell, i128) {
   (Cell { x, y, z }, i128((cell.x - x).abs()) + i128((cell.y - y).abs()) + i128((cell.z - z).abs()))
 }
 
-// Each level halves the longest side of a box, so there are fewer than 100.
+// allow(may-not-terminate): each level halves the longest side of a box, so there are under 100.
 fn Targets.add_branch(edit self, edit targets: [Target]) {
   var low = targets[0].cell, high = low, extra = targets[0].extra
   for target in targets {
@@ -97,6 +97,11 @@ fn Targets.add_branch(edit self, edit targets: [Target]) {
   @branches[index].end = @branches.size
 }
 
+// How many cells have a target.
+pub fn Targets.count(self) -> Size { (@branches.size + 1) / 2 }
+
+pub inline fn Targets.each(self, visit: fn(Target)) { @each_within(bounds, span, visit) }
+
 pub data Closest { cell: Cell, gap: Int }
 
 // Returns a target with the smallest gap to a region, if that's under a limit.
@@ -106,6 +111,7 @@ pub inline fn Targets.closest(self, region: Region, under: Int) -> Closest? {
   if best.gap < under { best } else { none }
 }
 
+// allow(may-not-terminate): it only goes down the tree.
 fn Targets.improve(self, edit best: Closest, region: Region, index: Size, gap: Int) {
   if gap >= best.gap { return }
   if @branches[index].is_leaf() {

@@ -1,0 +1,47 @@
+import ./geometry { ChunkKey }
+import ./movement { Creature }
+
+// Searches a plain of 1,600 chunks, with some pillars that are too high to climb. It returns where
+// the lead ends, and how many groups the search looked at.
+fn pursue(from: Cell, pillars: [Cell], cells: [Cell], limit: Int? = none) -> (Cell, Size) {
+  var terrain = Terrain.new(12)
+  for x in 0..40 {
+    for z in 0..40 { terrain.load(ChunkKey { x, z }, [[u64(1); 256]]) }
+  }
+
+  for top in pillars {
+    for y in 1..top.y { _ = terrain.set_solid(Cell { ..top, y }, true) }
+  }
+
+  var layer = Layer(terrain, Creature { width: 1, height: 2, max_jump: 1, max_drop: 3 })
+  _ = layer.refresh(terrain)
+
+  var pursuit = Pursuit.new()
+  start = layer.find(terrain, from) else panic("not a spot")
+  lead = pursuit.find(terrain, layer, Targets(cells, reach: 3), start, limit)
+  (layer.cell_of(terrain, lead.goal), pursuit.corridors.marks.count(mark => mark != 0))
+}
+
+const middle = Cell(300, 1, 300)
+
+test "a target on a pillar is given up without searching the world" {
+  top = Cell(320, 8, 300)
+  (end, reached) = pursue(middle, [top], [top])
+  expect end == Cell(319, 1, 300) and reached < 60
+}
+
+test "so are a hundred of them" {
+  tops = List.filled_by(100, n => Cell(280 + 5 * (n % 10), 8 + Int(n != 99), 280 + 5 * (n / 10)))
+  (end, reached) = pursue(Cell(302, 1, 302), tops, tops)
+  expect (end.x - 325).abs() + (end.z - 325).abs() == 1 and reached < 400
+}
+
+test "so is one that's far outside it" {
+  (end, reached) = pursue(middle, [], [Cell(Int.max_value(), 1, 100)])
+  expect end == Cell(639, 1, 100) and reached < 600
+}
+
+test "with a limit, the search stays near the start" {
+  (end, reached) = pursue(middle, [], [Cell(600, 1, 300)], limit: 20)
+  expect end == Cell(335, 1, 300) and reached < 30
+}
