@@ -19,7 +19,7 @@ pub fn chunk(chunk_x: Int, chunk_z: Int) -> [Slab; 2] {
     set_levels(edit slabs, column, 0, ground, true)
 
     // Each tree has a trunk in the middle of a 3 by 3 crown.
-    if scaled(x / 8 * 8, z / 8 * 8, 3, 100) > 65 and x % 8 < 3 and z % 8 < 3 {
+    if has_tree(x, z) {
       is_trunk = x % 8 == 1 and z % 8 == 1
       set_levels(edit slabs, column, if is_trunk { ground } else { ground + 3 }, ground + 6, true)
     }
@@ -34,6 +34,10 @@ pub fn chunk(chunk_x: Int, chunk_z: Int) -> [Slab; 2] {
   }
 
   slabs
+}
+
+pub fn has_tree(x: Int, z: Int) -> Bool {
+  scaled(x / 8 * 8, z / 8 * 8, 3, 100) > 65 and x % 8 < 3 and z % 8 < 3
 }
 
 // Returns smooth noise from 0 to most, whose bumps are about size apart.

@@ -1,0 +1,176 @@
+// chase [CHUNKS]
+//
+// Times approaches on a square landscape that's CHUNKS chunks on a side, beside routes to goals
+// that are as far off.
+import random { Rng }
+import walkers { Cell, Creature, StepLimit, World }
+import ./landscape
+
+const queries = 2000
+const near = 24
+const reach = 3
+
+const person = Creature { width: 1, height: 2, max_jump: 1, max_drop: 3 }
+
+const creatures = [
+  ("person", person),
+  ("ogre", Creature { width: 2, height: 3, max_jump: 1, max_drop: 4 }),
+  ("golem", Creature { width: 3, height: 4, max_jump: 1, max_drop: 4 }),
+]
+
+// Where a player is. One who's `anywhere` is at any spot, on the surface or in a tunnel. One who's
+// `sealed_in` is in the rock, up to 20 levels under the surface.
+type Player = anywhere | on_top | jumping | up_a_tree | sealed_in
+
+type Bench { world: World, side: Int, rng: Rng }
+
+fn main() -> u8 {
+  chunks = chunks_asked() else {
+    Log.line("usage: chase [CHUNKS], where CHUNKS is at least 4")
+    return 2
+  }
+
+  var bench = Bench { world: World(landscape.height), side: 16 * chunks, rng: random.new(1) }
+  for x in 0..chunks {
+    for z in 0..chunks { bench.world.load_packed(x, z, landscape.chunk(x, z)) }
+  }
+
+  for (name, creature) in creatures {
+    Console.print(name)
+    bench.world.prepare(creature)
+    bench.time_routes(creature)
+    for player in Player.all {
+      bench.time_approaches(creature, player, count: 1, limit: none)
+    }
+
+    for player in Player.all {
+      bench.time_approaches(creature, player, count: 100, limit: none)
+    }
+
+    for player in Player.all { bench.time_approaches(creature, player, count: 1, limit: 64) }
+    bench.time_approaches(creature, :anywhere, count: 1, limit: 16)
+    bench.time_far_targets(creature)
+  }
+
+  0
+}
+
+fn chunks_asked() -> Int? {
+  [word] = Env.args() else return if Env.args().is_empty() { 128 } else { none }
+  count = try word.to_int()
+  if count >= 4 { count } else { none }
+}
+
+// Picks a spot that's at most some columns from a center, or anywhere if there's none.
+fn Bench.spot_near(edit self, creature: Creature, center: Cell?) -> Cell {
+  loop {
+    (x, z) = if center is some(cell) {
+      (cell.x + @rng.between(-near, near), cell.z + @rng.between(-near, near))
+    } else {
+      (@rng.below(@side), @rng.below(@side))
+    }
+
+    if @rng.choice(@world.spots_in_column(creature, x, z)) is some(spot) { return spot }
+  }
+}
+
+// Returns none if it finds no tree.
+fn Bench.place(edit self, player: Player, center: Cell) -> Cell? {
+  for _ in 0..1000 {
+    spot = @spot_near(person, center)
+    top = @world.spots_in_column(person, spot.x, spot.z).last() else panic("it has a spot")
+    match player {
+      :anywhere => return spot
+      :on_top => return top
+      :jumping => return Cell { ..spot, y: spot.y + 1 }
+      :up_a_tree => if landscape.has_tree(top.x, top.z) { return top }
+      :sealed_in => return Cell { ..top, y: top.y - @rng.between(4, 20) }
+    }
+  }
+
+  none
+}
+
+fn Bench.time_routes(edit self, creature: Creature) {
+  var times = List<Duration>()
+  for _ in 0..queries {
+    from = @spot_near(creature, none)
+    to = @spot_near(creature, from)
+    start = Clock.monotonic()
+    _ = @world.route(creature, from, to) catch :unreachable { [] }
+    times.push(Clock.monotonic() - start)
+  }
+
+  report("route", times)
+}
+
+fn Bench.time_approaches(
+  edit self,
+  creature: Creature,
+  player: Player,
+  count: Size,
+  limit: StepLimit?,
+) {
+  var times = List<Duration>(), arrivals = 0
+  while times.size < queries {
+    from = @spot_near(creature, none)
+    var targets = List<Cell>()
+    while targets.size < count { targets.push(@place(player, from) else break) }
+    if targets.size < count { continue }
+
+    // A player who's sealed in has a cell to stand in.
+    dug = if player is :sealed_in {
+      targets.flat_map(feet => [feet, Cell { ..feet, y: feet.y + 1 }])
+    } else {
+      []
+    }
+
+    rock = dug.filter(cell => @world.is_solid(cell) == true)
+    for cell in rock { @world.set_solid(cell, false) }
+    @world.prepare(creature)
+
+    if @world.can_stand(creature, from) {
+      start = Clock.monotonic()
+      approach = @world.approach(creature, from, targets, reach, limit)
+      times.push(Clock.monotonic() - start)
+      arrivals += Int(approach.outcome is :arrives)
+    }
+
+    for cell in rock { @world.set_solid(cell, true) }
+  }
+
+  within = if limit is some(steps) { " within {steps}" } else { "" }
+  report("{count} {player}{within}, {100 * arrivals / queries}% arrive", times)
+}
+
+// These can be anywhere, and the last two kinds make it fall short of something far larger than a
+// tree.
+fn Bench.time_far_targets(edit self, creature: Creature) {
+  for count in [1, 100] {
+    for (kind, rise, shift) in [("far", 0, 0), ("in the sky", 1000, 0), ("outside", 0, 1 << 60)] {
+      var times = List<Duration>()
+      for _ in 0..queries / 20 {
+        from = @spot_near(creature, none)
+        targets = List.filled_by(count, _ => {
+          spot = @spot_near(person, none)
+          Cell(spot.x + shift, spot.y + rise, spot.z)
+        })
+
+        start = Clock.monotonic()
+        _ = @world.approach(creature, from, targets, reach)
+        times.push(Clock.monotonic() - start)
+      }
+
+      report("{count} {kind}", times)
+    }
+  }
+}
+
+fn report(label: Str, times: [Duration]) {
+  micros = times.map(time => time.micros()).sorted()
+  mean = micros.sum() / micros.size
+  Console.print(
+    "  {label.pad_end(38)}median {micros[micros.size / 2]} us, "
+      + "mean {mean} us, slowest {micros[micros.size - 1]} us"
+  )
+}
