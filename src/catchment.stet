@@ -41,15 +41,16 @@ pub fn Catchment.reset(edit self, layer: Layer, goals: [u32]) {
   @due = head_start
 }
 
-// Takes a turn, and returns true once it's certain that there's no route. `reached` isn't 0 for the
-// start, or for any node that it's known to lead to.
+// Takes some turns, and returns true once it's certain that there's no route. `reached` isn't 0 for
+// the start, or for any node that it's known to lead to.
 pub inline fn Catchment.rules_out(
   edit self,
   terrain: Terrain,
   layer: Layer,
   reached: [u32],
+  turns: Size,
 ) -> Bool {
-  @turns += 1
+  @turns += turns
   @turns >= @due and @scan(terrain, layer, reached)
 }
 

@@ -48,7 +48,7 @@ pub fn CorridorSearch.find(
   @set_goals(layer, [goal])
   while @next(layer) is some(mark) {
     if @entries[mark].node == goal { return @chain_to(mark) }
-    if @is_cut_off(terrain, layer) { return none }
+    if @is_cut_off(terrain, layer, turns: 1) { return none }
     @expand(layer, mark, to.x, to.z)
   }
 
@@ -68,9 +68,14 @@ pub inline fn CorridorSearch.set_goals(edit self, layer: Layer, goals: [u32]) {
   @catchment.reset(layer, goals)
 }
 
-// Gives that search a turn, and returns true once it's certain that no goal can be reached.
-pub inline fn CorridorSearch.is_cut_off(edit self, terrain: Terrain, layer: Layer) -> Bool {
-  @catchment.rules_out(terrain, layer, @marks)
+// Gives that search some turns, and returns true once it's certain that no goal can be reached.
+pub inline fn CorridorSearch.is_cut_off(
+  edit self,
+  terrain: Terrain,
+  layer: Layer,
+  turns: Size,
+) -> Bool {
+  @catchment.rules_out(terrain, layer, @marks, turns)
 }
 
 // Returns the mark of the group to expand next. No group comes up twice.

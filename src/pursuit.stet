@@ -17,6 +17,10 @@ const patience = 8
 // A turn takes about as long as a look at this many chunks.
 const chunks_a_turn = 4
 
+// A route's goal can usually be reached, but the groups that would beat an approach's best usually
+// can't. So here the backward search gets this many times the share that it has for a route.
+const backward_turns = 8
+
 // A corridor to the first group that was found to have the best score that can be had, and one of
 // its spots with that score.
 pub data Lead { corridor: List<Stage>, goal: Spot }
@@ -123,7 +127,7 @@ inline fn Pursuit.is_unbeatable(
     @corridors.set_goals(layer, @ratings.groups_under(@score))
   }
 
-  @corridors.is_cut_off(terrain, layer)
+  @corridors.is_cut_off(terrain, layer, backward_turns)
 }
 
 fn Pursuit.lead(self, terrain: Terrain, layer: Layer) -> Lead {

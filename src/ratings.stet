@@ -2,6 +2,7 @@
 // target, and otherwise its smallest gap to one, which is at least 1. A group has its best spot's
 // score.
 import masks { bitmask_x16, clear_first_set_bit, first_set_bit }
+import ./area { Area }
 import ./arm { ArmReach, Surroundings }
 import ./geometry { Cell, ChunkKey, chunk_columns, chunk_of, chunk_side, gap_between }
 import ./layer { Layer, Spot }
@@ -79,7 +80,7 @@ pub fn Ratings.score_of(
   most: Int,
 ) -> Int {
   area = layer.network.nodes[node].area
-  first = @rate(terrain, layer, targets, area, most)
+  first = @rate(terrain, layer, targets, area, most, reached: node)
   @scores[first + (node - layer.areas[area].first_node)]
 }
 
@@ -158,10 +159,11 @@ inline fn Ratings.rate_chunk(
   region = covered_from(terrain, layer.creature, key)
   if targets.closest(region, under: max(most, targets.reach) + 1) is none { return }
   area = terrain.chunks.position(key) else return
-  _ = @rate(terrain, layer, targets, u32(area), most)
+  _ = @rate(terrain, layer, targets, u32(area), most, reached: none)
 }
 
-// Rates an area unless that's been done, and returns the index of its first group's score.
+// Rates an area unless that's been done, and returns the index of its first group's score. If one
+// of its groups has been reached, no spot that's worse than that matters.
 fn Ratings.rate(
   edit self,
   terrain: Terrain,
@@ -169,6 +171,7 @@ fn Ratings.rate(
   targets: Targets,
   area: u32,
   most: Int,
+  reached: u32?,
 ) -> u32 {
   key = terrain.chunks.key_at(area)
   _ = @closest(terrain, layer, targets, area, key)
@@ -196,8 +199,21 @@ fn Ratings.rate(
     )
   })
 
-  @score_groups(layer, area, first, most)
+  best = if reached is some(node) { best_of_group(@tiers, layer.areas[area], node) } else { poor }
+  @score_groups(layer, area, first, min(most, best))
   first
+}
+
+simd fn best_of_group(tiers: [Scores], area: Area, node: u32) -> Int {
+  var best = [poor; chunk_side]
+  for tier, scores in tiers {
+    members = area.groups.members(area.room, tier, node - area.first_node)
+    for x in 0..chunk_side {
+      best[x] = min(best[x], if members[x] == 0 { poor } else { scores[x] })
+    }
+  }
+
+  best.min() else poor
 }
 
 // Lowers the scores of a room's spots by one target. It may leave those whose gap is over `widest`.
