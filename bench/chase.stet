@@ -52,6 +52,10 @@ fn main() -> u8 {
     bench.time_far_targets(creature)
   }
 
+  Console.print("person, with the middle row of chunks unloaded")
+  for x in 0..chunks { bench.world.unload(x, chunks / 2) }
+  bench.time_crossings()
+
   0
 }
 
@@ -164,6 +168,26 @@ fn Bench.time_far_targets(edit self, creature: Creature) {
       report("{count} {kind}", times)
     }
   }
+}
+
+// The start and the target are in two halves that aren't joined, which makes the slowest refusals.
+fn Bench.time_crossings(edit self) {
+  var refusals = List<Duration>(), approaches = List<Duration>()
+  @world.prepare(person)
+  while refusals.size < queries / 20 {
+    from = @spot_near(person, none)
+    to = @spot_near(person, none)
+    if from.z > @side / 2 or to.z < @side / 2 { continue }
+    start = Clock.monotonic()
+    _ = @world.route(person, from, to) catch :unreachable { [] }
+    refused = Clock.monotonic()
+    _ = @world.approach(person, from, [to], reach)
+    refusals.push(refused - start)
+    approaches.push(Clock.monotonic() - refused)
+  }
+
+  report("no route", refusals)
+  report("falling short", approaches)
 }
 
 fn report(label: Str, times: [Duration]) {

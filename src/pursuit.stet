@@ -6,6 +6,7 @@ import ./geometry { Cell }
 import ./layer { Layer, Spot }
 import ./queue { Queue }
 import ./ratings { Ratings }
+import ./rivals { Rivals }
 import ./targets { Region, Targets }
 import ./terrain { Terrain }
 
@@ -14,22 +15,13 @@ import ./terrain { Terrain }
 // getting closer.
 const patience = 8
 
-// A turn takes about as long as a look at this many chunks.
-const chunks_a_turn = 4
-
-// A route's goal can usually be reached, but the groups that would beat an approach's best usually
-// can't. So here the backward search gets this many times the share that it has for a route.
-const backward_turns = 8
-
 // A corridor to the first group that was found to have the best score that can be had, and one of
 // its spots with that score.
 pub data Lead { corridor: List<Stage>, goal: Spot }
 
 // `held` has the marks of the groups that might have the best score, in the order they were found.
 // `waiting` has the indexes of those that haven't been rated, by the least gap that they could
-// have, and `best` is the index of the first with the lowest score. `turns` counts the calls of
-// is_unbeatable, and once that has begun to search backward, it's from the groups that are better
-// than `score_to_beat`.
+// have, and `best` is the index of the first with the lowest score.
 pub type Pursuit {
   ratings: Ratings = Ratings.new(),
   corridors: CorridorSearch = CorridorSearch.new(),
@@ -37,8 +29,6 @@ pub type Pursuit {
   waiting: Queue = Queue.new(),
   best: u32 = 0,
   score: Int = 0,
-  turns: Int = 0,
-  score_to_beat: Int? = none,
 }
 
 type Held { mark: u32, gap: Int }
@@ -59,11 +49,11 @@ pub fn Pursuit.find(
   @ratings.reset(layer)
   @held.clear()
   @waiting.clear()
-  (@best, @turns, @score_to_beat) = (0, 0, none)
+  @best = 0
   @score = targets.closest(Region.covered(layer.creature, from, from), under: Int.max_value())?.gap
     else panic("there's a target")
 
-  var least_gap = Int.max_value(), idle = 0
+  var least_gap = Int.max_value(), idle = 0, rivals = Rivals.new()
   @corridors.begin(layer, layer.node_of(start), from)
   while @corridors.next(layer) is some(mark) {
     Stage { node, chunk } = @corridors.stage_at(mark)
@@ -78,7 +68,12 @@ pub fn Pursuit.find(
     least_gap = min(least_gap, closest.gap)
     @rate_waiting(terrain, layer, targets, is_hurried: idle < patience)
     if @score == 0 { break }
-    if limit is none and idle >= patience and @is_unbeatable(terrain, layer, targets) { break }
+    if limit is none
+        and idle >= patience
+        and rivals.are_cut_off(terrain, layer, targets, @score, edit @ratings, edit @corridors) {
+      break
+    }
+
     middle = layer.creature.width / 2
     @corridors.expand(layer, mark, closest.cell.x - middle, closest.cell.z - middle)
   }
@@ -103,31 +98,6 @@ inline fn Pursuit.rate_waiting(
     score = @ratings.score_of(terrain, layer, targets, @corridors.stage_at(mark).node, @score)
     if (score, index) < (@score, @best) { (@score, @best) = (score, index) }
   }
-}
-
-// Takes a turn, and returns true once it's certain that no group with a better score can be
-// reached. Those are usually few and small, such as a treetop, so this saves searching the whole
-// world. Finding them takes a look at every chunk near a target, which waits until the search has
-// taken about as long.
-inline fn Pursuit.is_unbeatable(
-  edit self,
-  terrain: Terrain,
-  layer: Layer,
-  targets: Targets,
-) -> Bool {
-  @turns += 1
-  if @score_to_beat is none {
-    cost = ratings.cost_of_rating_all(terrain, layer.creature, targets, @score)
-    if chunks_a_turn * @turns < cost { return false }
-    @ratings.rate_all(terrain, layer, targets, @score)
-  }
-
-  if @score_to_beat != @score {
-    @score_to_beat = @score
-    @corridors.set_goals(layer, @ratings.groups_under(@score))
-  }
-
-  @corridors.is_cut_off(terrain, layer, backward_turns)
 }
 
 fn Pursuit.lead(self, terrain: Terrain, layer: Layer) -> Lead {

@@ -23,9 +23,11 @@ const poor = Int.max_value()
 type Scores = [Int; chunk_side]
 
 // An area gets a sheet when it's first looked at. `tiers` has the scores of the spots of the one
-// that's being rated. The lists are kept between searches, to save allocating them.
+// that's being rated, and `work` counts the tiers and the spots that have been gone through. The
+// lists are kept between searches, to save allocating them.
 pub type Ratings {
   pub readonly candidates: List<Candidate> = [],
+  pub readonly work: Int = 0,
   sheet_of_area: List<u32> = [],
   sheets: List<Sheet> = [],
   scores: List<Int> = [],
@@ -40,6 +42,7 @@ pub fn Ratings.reset(edit self, layer: Layer) {
   @sheets.clear()
   @scores.clear()
   @candidates.clear()
+  @work = 0
 }
 
 // The cells that a body could cover from a chunk.
@@ -104,37 +107,6 @@ pub fn Ratings.rate_around(
   }
 }
 
-// About how many chunks rate_all would look at.
-pub fn cost_of_rating_all(
-  terrain: Terrain,
-  creature: Creature,
-  targets: Targets,
-  most: Int,
-) -> Size {
-  side = (2 * max(most, targets.reach) + creature.width) / chunk_side + 1
-  Int(min(i128(targets.count()) * side * side, terrain.chunks.size))
-}
-
-// Rates every area that could have a score of at most `most`.
-pub fn Ratings.rate_all(edit self, terrain: Terrain, layer: Layer, targets: Targets, most: Int) {
-  if cost_of_rating_all(terrain, layer.creature, targets, most) == terrain.chunks.size {
-    for key, _ in terrain.chunks { @rate_chunk(terrain, layer, targets, key, most) }
-    return
-  }
-
-  widest = max(most, targets.reach)
-  behind = widest + layer.creature.width - 1
-  targets.each(target => {
-    low = chunk_of(target.cell.x - behind, target.cell.z - behind)
-    high = chunk_of(target.cell.x + widest, target.cell.z + widest)
-    for z in low.z..=high.z {
-      for x in low.x..=high.x {
-        @rate_chunk(terrain, layer, targets, ChunkKey { x, z }, most)
-      }
-    }
-  })
-}
-
 // Returns the groups that are known to have a score under some number, and forgets the candidates
 // that have one over it.
 pub fn Ratings.groups_under(edit self, score: Int) -> List<u32> {
@@ -148,7 +120,7 @@ pub fn Ratings.groups_under(edit self, score: Int) -> List<u32> {
 }
 
 // Rates a chunk's area, if it's loaded and could have a score of at most `most`.
-inline fn Ratings.rate_chunk(
+pub inline fn Ratings.rate_chunk(
   edit self,
   terrain: Terrain,
   layer: Layer,
@@ -268,6 +240,7 @@ simd fn Ratings.score_groups(edit self, layer: Layer, position: u32, first: u32,
     for rank in 0..area.room.depth(z) {
       scores = @tiers[area.room.starts[z] + rank]
       var good = u64(bitmask_x16(x => scores[x] <= most))
+      @work += 1 + good.count_ones()
       while good != 0 {
         x = first_set_bit(good)
         good = clear_first_set_bit(good)
