@@ -1,5 +1,5 @@
 import random
-import ./tests/scenes { Scene, random_creature }
+import ./tests/scenes { Scene, person, random_creature }
 
 // With the real board, only a route past many very deep columns needs more than one stretch.
 test "a route is found a stretch at a time on a board that only just fits two chunks" (seed: u64) {
@@ -24,4 +24,12 @@ test "a route is found a stretch at a time on a board that only just fits two ch
     expect scene.model.first_fault(creature, route) is none
     expect Set.of(route).size == route.size
   }
+}
+
+test "a long approach is remembered, so that checking it looks at none of its spots" {
+  var world = World(8)
+  for x in 0..4 { world.load_packed(x, 0, [[u64(1); 256]]) }
+  limit: StepLimit? = each(none, some(30))
+  route = world.approach(person, Cell(0, 1, 0), [Cell(60, 6, 9)], reach: 3, limit: limit).route
+  expect world.layers[person].traces.doubts(route).is_empty()
 }

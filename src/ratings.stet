@@ -206,6 +206,8 @@ simd fn score_spots(
     along_x[x] = gap_between(corner.x + x, corner.x + x + across, target_x, target_x)
   }
 
+  // This saves following an arm from each of many blocks that are deep in the rock.
+  longest = if is_buried(terrain, target.cell) { 0 } else { reach }
   least_x = gap_between(corner.x, corner.x + chunk_side - 1 + across, target_x, target_x)
   for z in 0..chunk_side {
     rest = target.extra + gap_between(corner.z + z, corner.z + z + across, target_z, target_z)
@@ -221,7 +223,7 @@ simd fn score_spots(
         scores[x] = min(scores[x], gaps[x])
       }
 
-      var close = u64(bitmask_x16(x => (gaps[x] <= reach) & (scores[x] != 0)))
+      var close = u64(bitmask_x16(x => (gaps[x] <= longest) & (scores[x] != 0)))
       while close != 0 {
         x = first_set_bit(close)
         close = clear_first_set_bit(close)
@@ -231,6 +233,14 @@ simd fn score_spots(
       }
     }
   }
+}
+
+// Whether no open cell shares a face with this one.
+fn is_buried(terrain: Terrain, cell: Cell) -> Bool {
+  faces = [(0, 1, 0), (0, -1, 0), (1, 0, 0), (-1, 0, 0), (0, 0, 1), (0, 0, -1)]
+  faces.all(
+    ((dx, dy, dz)) => terrain.is_solid(Cell(cell.x + dx, cell.y + dy, cell.z + dz)) != false
+  )
 }
 
 // Gives an area's groups the scores of their best spots, and lists those as candidates.

@@ -8,6 +8,7 @@ fn main() {
   stand_the_largest_creatures()
   walk_past_the_tallest_towers()
   cut_past_the_tallest_towers()
+  approach_a_million_targets()
 }
 
 // Every other level is a floor, and neighboring columns take turns, so the chunk has as many spots
@@ -31,6 +32,16 @@ fn climb_the_tallest_tower() {
   for y in 1..most { world.set_solid(Cell(0, y, 0), false) }
   if world.route(mouse, bottom, top) != [bottom, top] { panic("the mouse didn't jump") }
   if world.route(mouse, top, bottom) != [top, bottom] { panic("the mouse didn't drop") }
+  for limit in [none, some(64)] {
+    if world.approach(mouse, bottom, [top], reach: 0, limit: limit).route != [bottom, top] {
+      panic("the mouse didn't jump to its target")
+    }
+  }
+
+  over_the_top = Cell(1, Int.max_value(), 0)
+  if world.approach(mouse, bottom, [over_the_top], reach: 16).route != [bottom, top] {
+    panic("the mouse didn't get as high as it could")
+  }
 }
 
 fn stand_the_largest_creatures() {
@@ -45,6 +56,12 @@ fn stand_the_largest_creatures() {
   route = world.route(giant, Cell(0, 1, 0), Cell(2, 1, 2))
   if route.size != 5 or [world, cells].any(each => each.first_fault(giant, route) is not none) {
     panic("the giant is stuck")
+  }
+
+  corner = Cell(31, most - 1, 31)
+  approach = world.approach(giant, route[0], [Cell(-1, 1, -9), corner], reach: 1)
+  if approach.route.size != 4 or approach.outcome is :falls_short or approach.target != 1 {
+    panic("the giant didn't reach for the far corner")
   }
 
   widest = Creature { ..giant, width: most }
@@ -99,4 +116,32 @@ fn is_maze_wall(x: Int, z: Int) -> Bool {
     or x == 8 and -16 <= z <= -1
     or x is (1 | 5 | 9 | 13) and 0 <= z <= 14
     or x is (3 | 7 | 11) and 2 <= z <= 15
+}
+
+// Every cell of a buried block is a target, and so within the longest reach of the ground over it.
+fn approach_a_million_targets() {
+  var world = World(64)
+  for n in 0..20 * 20 {
+    world.load_packed(n % 20, n / 20, [[u64.max_value() >> 32; 256]])
+  }
+
+  mouse = Creature { width: 1, height: 1, max_jump: 1, max_drop: 1 }
+  from = Cell(0, 32, 0)
+  targets =
+    List.filled_by(256 * 256 * 16, n => Cell(60 + n % 256, 15 + n / 65536, 60 + n / 256 % 256))
+  buried = world.approach(mouse, from, targets, reach: 16)
+  if buried.outcome is :arrives or buried.route.last() != Cell(60, 32, 60) {
+    panic("the mouse didn't stop over the nearest target")
+  }
+
+  limited = world.approach(mouse, from, targets, reach: 16, limit: 64)
+  if limited.route.size != 65 or targets[limited.target].y != 30 {
+    panic("the mouse stopped short")
+  }
+
+  world.set_solid(Cell(300, 31, 300), false)
+  dug = world.approach(mouse, from, targets, reach: 16)
+  if dug.outcome is :falls_short or targets[dug.target] != Cell(300, 30, 300) {
+    panic("the mouse didn't find the hole")
+  }
 }

@@ -132,6 +132,36 @@ test "an end at exactly 64 steps is found, though it's by the target that looks 
   }
 }
 
+test "of two ends that are both far off, the one that only looks nearer isn't taken" {
+  // The target over the wall is 4 columns away, but over 300 steps.
+  var world = World(8)
+  for n in 0..21 * 21 { world.load_packed(n % 21 - 10, n / 21 - 10, [[u64(1); 256]]) }
+
+  for z in -150..150 {
+    for y in 1..=2 { world.set_solid(Cell(4, y, z), true) }
+  }
+
+  over = Cell(6, 1, 8)
+  far = Cell(-98, 1, 8)
+  expect ask(edit world, [over, far], reach: 0) == arrives(far, 100, target: 1)
+  expect ask(edit world, [far, over], reach: 0) == arrives(far, 100, target: 0)
+}
+
+test "a target is approached at the edge of the map, and one that's past it is never touched" {
+  (chunk, outward) = each(((1 << 31) - 1, 1), (-(1 << 31), -1))
+  var world = World(0xffff)
+  world.load_packed(chunk, chunk, List.filled_by(1024, slab => [u64(Int(slab == 0)); 256]))
+  middle = Cell(16 * chunk + 8, 1, 16 * chunk + 8)
+  last = 16 * chunk + if outward > 0 { 15 } else { 0 }
+  corner = Cell(last, 1, last)
+  steps = 2 * (last - middle.x).abs()
+  expect ask(edit world, [corner], reach: 0, from: middle) == arrives(corner, steps)
+  for past in [1, 2, 1 << 40] {
+    target = Cell(last + outward * past, 1, last + outward * past)
+    expect ask(edit world, [target], reach: 16, from: middle) == falls_short(corner, steps)
+  }
+}
+
 test "a bad start is reported before an empty list" {
   var world = lot(_ => false)
   expect world.approach(person, start, [], reach: 16) fails :no_targets

@@ -1,0 +1,114 @@
+// Approaches targets in the landscape, and judges each answer by trying every spot that can be
+// reached. That's far more groups than the tests' worlds have, so the searches have to stop early.
+import random { Rng }
+import walkers { ArmReach, Cell, Creature, StepLimit, World }
+import /bench/landscape
+
+const chunks = 20
+const side = 16 * chunks
+
+const creatures = [
+  Creature { width: 1, height: 2, max_jump: 1, max_drop: 3 },
+  Creature { width: 2, height: 1, max_jump: 3, max_drop: 8 },
+  Creature { width: 3, height: 4, max_jump: 1, max_drop: 4 },
+]
+
+type Question { creature: Creature, targets: List<Cell>, reach: ArmReach, limit: StepLimit? }
+
+fn main() {
+  var rng = random.new(1), taken = 0, shortest = 0
+  for creature in creatures {
+    var world = World(landscape.height)
+    for n in 0..chunks * chunks {
+      if rng.chance(0.05) { continue }
+      world.load_packed(n % chunks, n / chunks, landscape.chunk(n % chunks, n / chunks))
+    }
+
+    for _ in 0..12 {
+      from = any_spot(edit world, creature, edit rng)
+      distances = plain_distances(edit world, creature, from)
+      for _ in 0..200 {
+        (steps, fewest) = check(edit world, ask(edit world, creature, from, edit rng), distances)
+        if fewest > 64 { (taken, shortest) = (taken + steps, shortest + fewest) }
+      }
+    }
+  }
+
+  excess = 100.0 * F64(taken - shortest) / F64(shortest)
+  Console.print("far approaches are {excess.to_fixed(1)}% longer than the way to the nearest end")
+  if excess > 10.0 { panic("far approaches don't favor nearer ends") }
+}
+
+fn any_spot(edit world: World, creature: Creature, edit rng: Rng) -> Cell {
+  loop {
+    spots = world.spots_in_column(creature, rng.below(side), rng.below(side))
+    if rng.choice(spots) is some(spot) { return spot }
+  }
+}
+
+// The targets are all near the ground, all buried or all in the air, so that one kind doesn't hide
+// the others.
+fn ask(edit world: World, creature: Creature, from: Cell, edit rng: Rng) -> Question {
+  columns = [24, 24, 70, side][rng.below(4)]
+  rise = [0, 0, 0, -8, -25, 8, 40][rng.below(7)]
+  targets = List.filled_by([1, 1, 2, 5, 30][rng.below(5)], _ => {
+    x = from.x + rng.between(-columns, columns)
+    z = from.z + rng.between(-columns, columns)
+    level = rng.choice(world.spots_in_column(creatures[0], x, z))?.y else from.y
+    Cell(x, level + rise + rng.between(-1, 2), z)
+  })
+
+  limit: StepLimit? = if rng.chance(0.7) { none } else { rng.between(0, 64) }
+  Question { creature, targets, reach: [0, 1, 3, 3, 6, 16][rng.below(6)], limit }
+}
+
+// Returns the fewest steps to each spot that can be reached, nearest first.
+fn plain_distances(edit world: World, creature: Creature, from: Cell) -> Map<Cell, Int> {
+  var distances = Map.of_pairs([(from, 0)]), done = 0
+  while done < distances.size {
+    steps = distances.value_at(done) + 1
+    for next in world.steps_from(creature, distances.key_at(done)) {
+      if not distances.has(next) { distances[next] = steps }
+    }
+
+    done += 1
+  }
+
+  distances
+}
+
+// Returns 0 if the spot touches a target, and otherwise its smallest gap.
+fn plain_score(world: World, question: Question, spot: Cell) -> Int {
+  Question { creature, targets, reach, .. } = question
+  var least = Int.max_value()
+  for target in targets {
+    gap = (target.x - target.x.clamp(spot.x, spot.x + creature.width - 1)).abs()
+      + (target.y - target.y.clamp(spot.y, spot.y + creature.height - 1)).abs()
+      + (target.z - target.z.clamp(spot.z, spot.z + creature.width - 1)).abs()
+    if gap <= reach and world.touches(creature, spot, target, reach) { return 0 }
+    least = min(least, gap)
+  }
+
+  least
+}
+
+// Returns the steps of the approach, and the fewest that would do.
+fn check(edit world: World, question: Question, distances: Map<Cell, Int>) -> (Int, Int) {
+  var lowest = Int.max_value(), fewest = 0
+  for spot, steps in distances {
+    if lowest == 0 or question.limit is some(most) and steps > most { break }
+    score = plain_score(world, question, spot)
+    if score < lowest { (lowest, fewest) = (score, steps) }
+  }
+
+  Question { creature, targets, reach, limit } = question
+  approach = world.approach(creature, distances.key_at(0), targets, reach, limit)
+  steps = approach.route.size - 1
+  if approach.route.find_where(spot => plain_score(world, question, spot) == lowest) != steps {
+    panic("an approach doesn't stop at the first of the best ends on its way")
+  }
+
+  if (approach.outcome is :arrives) != (lowest == 0) { panic("an approach has the wrong outcome") }
+  if fewest <= 64 and steps != fewest { panic("a near end got a detour") }
+  (steps, fewest)
+}
