@@ -1,6 +1,8 @@
 // What a caller relies on, in terms of the public calls alone and not of src/rules.stet. Nothing
 // calls these.
-import ./walkers { Cell, ChunkCoordinate, Creature, Extent, Fault, World }
+import ./walkers {
+  Approach, ArmReach, Cell, ChunkCoordinate, Creature, Extent, Fault, StepLimit, World,
+}
 
 // A claim on a function that takes a closure is proved only for those that the package passes. This
 // one can stand for any contents of a chunk.
@@ -77,4 +79,34 @@ pub fn block_route(edit world: World, creature: Creature, route: [Cell], block: 
 
   world.set_solid(block, true)
   world.first_fault(creature, route)
+}
+
+// A creature that's said to arrive really touches that target, and one that's said to fall short
+// touches none. Either way, it's never in a block or on air, and its route isn't flagged as soon as
+// it's found.
+pub fn chase(
+  edit world: World,
+  creature: Creature,
+  from: Cell,
+  targets: [Cell],
+  reach: ArmReach,
+  limit: StepLimit?,
+) -> Approach? {
+  claim (result is none) == (targets.is_empty() or not world.can_stand(creature, from))
+  claim if result is some(approach) {
+    approach.route.last() is some(end)
+      and approach.target < targets.size
+      and if approach.outcome is :arrives {
+        world.touches(creature, end, targets[approach.target], reach)
+      } else {
+        every target in targets { not world.touches(creature, end, target, reach) }
+      }
+  }
+
+  claim if result is some(approach) {
+    world.first_fault(creature, approach.route) is none
+      and every spot in approach.route { world.can_stand(creature, spot) }
+  }
+
+  world.approach(creature, from, targets, reach, limit) catch _ { return none }
 }

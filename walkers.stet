@@ -257,6 +257,31 @@ pub fn World.can_stand(self, creature: Creature, spot: Cell) -> Bool {
 // Its arm may bend, but passes only through open cells. The target may be solid, but has to be
 // loaded.
 pub fn World.touches(self, creature: Creature, spot: Cell, target: Cell, reach: ArmReach) -> Bool {
+  claim result
+    == (rules.can_stand(@terrain, creature, spot)
+      and rules.can_touch(@terrain, creature, spot, target, reach))
+
+  // From inside any sealed room, it touches nothing past the blocks that line it.
+  claim every room: Set<Cell> {
+    if result
+        and rules.is_sealed(@terrain, room)
+        and every cell: Cell { not rules.is_in_body(creature, spot, cell) or room.has(cell) } {
+      any inside in room { rules.distance(inside, target) <= 1 }
+    }
+  }
+
+  prove every room: Set<Cell> {
+    every cell: Cell {
+      if rules.is_sealed(@terrain, room)
+          and room.has(cell)
+          and rules.arm_gets_to(@terrain, cell, target, reach) {
+        any inside in room { rules.distance(inside, target) <= 1 }
+      }
+    }
+  } by {
+    arm.arm_stays_in(@terrain, room, cell, target, reach)
+  }
+
   @can_stand(creature, spot) and arm.touches(@terrain, creature, spot, target, reach)
 }
 
@@ -333,11 +358,24 @@ pub fn World.approach(
   reach: ArmReach,
   limit: StepLimit? = none,
 ) -> Approach fails NoApproach {
+  spec has_start = rules.can_stand(old @terrain, creature, from)
+
+  claim identical(@terrain, old @terrain)
+  claim (fails :cannot_stand_at_start) == not has_start
+  claim (fails :no_targets) == (has_start and targets.is_empty())
+  claim if succeeds {
+    result.route.first() == from
+      and rules.are_good(@terrain, creature, result.route, 0, result.route.size)
+      and (if limit is some(steps) { result.route.size - 1 <= steps } else { true })
+      and approach.is_judged(@terrain, creature, targets, reach, result)
+  }
+
   @prepare(creature)
   layer = @layers[creature]
   start = layer.find(@terrain, from) else fail :cannot_stand_at_start
   if targets.is_empty() { fail :no_targets }
   route = @approaches.find(@terrain, layer, edit @steps, start, Targets(targets, reach), limit)
+  if route.first() != from { panic("an approach begins at the start") }
   @layers[creature].remember(@terrain, route, start.area)
   approach.judge(@terrain, creature, route, targets, reach)
 }

@@ -6,6 +6,7 @@ import ./layer { Layer, Spot }
 import ./movement { Creature }
 import ./nearest { NearestSearch }
 import ./pursuit { Lead, Pursuit }
+import ./rules { are_good, can_touch }
 import ./shortcut { near_steps }
 import ./steps { StepSearch }
 import ./targets { Targets }
@@ -17,6 +18,30 @@ pub type Outcome = arrives | falls_short
 
 pub data Approach { route: List<Cell>, outcome: Outcome, target: Size }
 
+// Whether an approach arrives exactly when its end touches a target, and names the first target
+// that's touched from there, or else the first with the smallest gap.
+pub spec fn is_judged(
+  terrain: Terrain,
+  creature: Creature,
+  targets: [Cell],
+  reach: Int,
+  approach: Approach,
+) -> Bool {
+  end = approach.route.last() else return false
+  named = targets.get(approach.target) else return false
+  match approach.outcome {
+    :arrives => can_touch(terrain, creature, end, named, reach)
+      and every index in 0..approach.target {
+        not can_touch(terrain, creature, end, targets[index], reach)
+      }
+    :falls_short => every index, target in targets {
+      not can_touch(terrain, creature, end, target, reach)
+        and rules.gap(creature, end, named) + Int(index < approach.target)
+          <= rules.gap(creature, end, target)
+    }
+  }
+}
+
 // Works out from the cells what a route achieves, without relying on the search that found it.
 pub fn judge(
   terrain: Terrain,
@@ -25,9 +50,16 @@ pub fn judge(
   targets: [Cell],
   reach: ArmReach,
 ) -> Approach {
+  claim result.route == old route and is_judged(terrain, creature, targets, reach, result)
+
   end = copy route[route.size - 1]
   var closest = 0, least = gap(creature, end, targets[0])
   for index, target in targets {
+    invariant closest < targets.size and least == rules.gap(creature, end, targets[closest])
+    invariant every done in 0..index {
+      least + Int(done < closest) <= rules.gap(creature, end, targets[done])
+    }
+
     if touches(terrain, creature, end, target, reach) {
       return Approach { route, outcome: :arrives, target: index }
     }
@@ -57,6 +89,8 @@ pub fn ApproachSearch.find(
   limit: StepLimit?,
 ) -> List<Cell> {
   proved require layer.is_true_to(terrain), layer.is_fresh()
+  claim are_good(terrain, layer.creature, result, 0, result.size)
+  claim if limit is some(steps_allowed) { result.size - 1 <= steps_allowed }
 
   from = layer.cell_of(terrain, start)
   most_steps = limit else near_steps

@@ -3,6 +3,7 @@ import ./ends { Ends, Interval }
 import ./faults
 import ./geometry { Cell, Side, gap_between }
 import ./layer { Layer, Spot }
+import ./rules { are_good }
 import ./spot_set { SpotSet }
 import ./targets { Region, Targets }
 import ./terrain { Terrain }
@@ -32,6 +33,11 @@ pub fn NearestSearch.find_end(
   ends: Ends,
   most_steps: Int,
 ) -> List<Cell>? {
+  proved require layer.is_true_to(terrain)
+  claim if result is some(route) {
+    are_good(terrain, layer.creature, route, 0, route.size) and route.size - 1 <= most_steps
+  }
+
   least_steps = ends.outline.distance_from(0, 0)
   if least_steps > most_steps or not @has_chain(terrain, layer, start, ends, most_steps) {
     return none
@@ -47,7 +53,10 @@ pub fn NearestSearch.find_end(
       parent = u32(@trail.size)
       @trail.push(visit)
       left = ends.outline.distance_from(visit.dx, visit.dz)
-      if left == 0 and ends.spots.has(layer, visit.spot) { return @route(terrain, layer, parent) }
+      if left == 0 and ends.spots.has(layer, visit.spot) {
+        return @route(terrain, layer, parent, most_steps)
+      }
+
       for side in Side.all {
         (dx, dz) = (i16(visit.dx + side.dx), i16(visit.dz + side.dz))
         longer = length + 1 + ends.outline.distance_from(dx, dz) - left
@@ -104,6 +113,9 @@ pub fn NearestSearch.find_closest(
   targets: Targets,
   most_steps: Int,
 ) -> List<Cell> {
+  proved require layer.is_true_to(terrain)
+  claim are_good(terrain, layer.creature, result, 0, result.size) and result.size - 1 <= most_steps
+
   @visited.reset(layer)
   @trail.clear()
   _ = @visited.add(layer, start)
@@ -129,11 +141,20 @@ pub fn NearestSearch.find_closest(
     }
   }
 
-  @route(terrain, layer, best)
+  @route(terrain, layer, best, most_steps)
 }
 
 // Follows the parents back from a visit of the trail, and checks the steps.
-fn NearestSearch.route(self, terrain: Terrain, layer: Layer, last: Size) -> List<Cell> {
+fn NearestSearch.route(
+  self,
+  terrain: Terrain,
+  layer: Layer,
+  last: Size,
+  most_steps: Int,
+) -> List<Cell> {
+  proved require layer.is_true_to(terrain)
+  claim are_good(terrain, layer.creature, result, 0, result.size) and result.size - 1 <= most_steps
+
   var route = List<Cell>(), index = last
   loop {
     route.push(layer.cell_of(terrain, @trail[index].spot))
@@ -142,8 +163,8 @@ fn NearestSearch.route(self, terrain: Terrain, layer: Layer, last: Size) -> List
   }
 
   route.reverse()
-  if faults.first_fault(terrain, layer, route) is not none {
-    panic("an approach follows the rules")
+  if route.size - 1 > most_steps or faults.first_fault(terrain, layer, route) is not none {
+    panic("an approach follows the rules, and keeps to its limit")
   }
 
   route

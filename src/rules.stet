@@ -1,4 +1,5 @@
-// The rules of movement, in terms of single cells. Claims use these, and they're never compiled.
+// The rules of movement and of touching, in terms of single cells. Claims use these, and they're
+// never compiled.
 import ./geometry { Cell }
 import ./movement { Creature, Fault, FaultReason }
 import ./terrain { Terrain }
@@ -109,4 +110,65 @@ pub spec fn is_first_fault(
     } else {
       true
     }
+}
+
+pub spec fn is_in_body(creature: Creature, spot: Cell, cell: Cell) -> Bool {
+  is_swept(creature, spot, spot.y, cell)
+}
+
+// Whether an arm that's at a cell gets to a target in at most some moves, through open cells.
+pub spec fn arm_gets_to(terrain: Terrain, cell: Cell, target: Cell, moves: Int) -> Bool {
+  cell == target
+    or moves > 0
+      and terrain.is_solid(cell) == false
+      and (arm_gets_to(terrain, Cell { ..cell, x: cell.x - 1 }, target, moves - 1)
+        or arm_gets_to(terrain, Cell { ..cell, x: cell.x + 1 }, target, moves - 1)
+        or arm_gets_to(terrain, Cell { ..cell, y: cell.y - 1 }, target, moves - 1)
+        or arm_gets_to(terrain, Cell { ..cell, y: cell.y + 1 }, target, moves - 1)
+        or arm_gets_to(terrain, Cell { ..cell, z: cell.z - 1 }, target, moves - 1)
+        or arm_gets_to(terrain, Cell { ..cell, z: cell.z + 1 }, target, moves - 1))
+}
+
+// Whether a creature that stands at a spot touches a target.
+pub spec fn can_touch(
+  terrain: Terrain,
+  creature: Creature,
+  spot: Cell,
+  target: Cell,
+  reach: Int,
+) -> Bool {
+  terrain.is_solid(target) is not none and any cell: Cell {
+    is_in_body(creature, spot, cell) and arm_gets_to(terrain, cell, target, reach)
+  }
+}
+
+pub spec fn distance(a: Cell, b: Cell) -> Int {
+  max(a.x - b.x, b.x - a.x) + max(a.y - b.y, b.y - a.y) + max(a.z - b.z, b.z - a.z)
+}
+
+// The distance from a target to the body's nearest cell.
+pub spec fn gap(creature: Creature, spot: Cell, target: Cell) -> Int {
+  claim every cell: Cell {
+    if is_in_body(creature, spot, cell) { result <= distance(cell, target) }
+  }
+
+  claim if spot.x < 1 << 62 and spot.y < 1 << 62 and spot.z < 1 << 62 {
+    x = min(max(target.x, spot.x), spot.x + creature.width - 1)
+    y = min(max(target.y, spot.y), spot.y + creature.height - 1)
+    z = min(max(target.z, spot.z), spot.z + creature.width - 1)
+    is_in_body(creature, spot, Cell { x, y, z }) and result == distance(Cell { x, y, z }, target)
+  }
+
+  max(max(spot.x - target.x, target.x - (spot.x + creature.width - 1)), 0)
+    + max(max(spot.y - target.y, target.y - (spot.y + creature.height - 1)), 0)
+    + max(max(spot.z - target.z, target.z - (spot.z + creature.width - 1)), 0)
+}
+
+// Whether no open cell outside a room shares a face with one inside it.
+pub spec fn is_sealed(terrain: Terrain, room: Set<Cell>) -> Bool {
+  every inside in room {
+    every cell: Cell {
+      if distance(inside, cell) == 1 and terrain.is_solid(cell) == false { room.has(cell) }
+    }
+  }
 }

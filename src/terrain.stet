@@ -363,6 +363,13 @@ pub fn Terrain.is_open(self, x: Int, z: Int, low: Int, high: Int) -> Bool {
 // Returns a set bit for each loaded, open cell of a column, in one band and those on both sides of
 // it.
 pub fn Terrain.open_around(self, x: Int, z: Int, band: Size) -> u64 {
+  require band_levels * band < @height
+  claim every bit in 0..64 {
+    has_bit(result, bit)
+      == (bit < 3 * band_levels
+        and @is_solid(Cell { x, y: band_levels * (band - 1) + bit, z }) == false)
+  }
+
   chunk = @chunks.get(chunk_of(x, z)) else return 0
   column = column_of(x, z)
   under = if band == 0 { all_solid } else { chunk.word(band - 1, column) }
