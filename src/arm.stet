@@ -35,6 +35,7 @@ pub fn Surroundings.of(terrain: Terrain, target: Cell, reach: ArmReach) -> Surro
   var rows = List.filled(open.size, empty_row)
   add_target(edit rows, target)
   for moves in 0..reach {
+    // Each pass lets the arm make one more move.
     invariant rows.size == open.size and are_within(rows, terrain, target, moves)
 
     spec before = rows
@@ -93,8 +94,6 @@ simd fn spread(rows: [Row], open: [Row]) -> List<Row> {
 
   var next = List.filled(rows.size, empty_row)
   for z in 1..rows.size - 1 {
-    invariant is_spread(rows, open, next, 0, z)
-
     for x in 1..2 * middle {
       invariant is_spread(rows, open, next, x, z)
 

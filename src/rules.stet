@@ -152,6 +152,7 @@ pub spec fn gap(creature: Creature, spot: Cell, target: Cell) -> Int {
     if is_in_body(creature, spot, cell) { result <= distance(cell, target) }
   }
 
+  // Every loaded spot meets this condition, which keeps the body's cells within an Int.
   claim if spot.x < 1 << 62 and spot.y < 1 << 62 and spot.z < 1 << 62 {
     x = min(max(target.x, spot.x), spot.x + creature.width - 1)
     y = min(max(target.y, spot.y), spot.y + creature.height - 1)
