@@ -219,7 +219,7 @@ simd fn score_spots(
       for x in 0..chunk_side {
         floor = Int(spans.floors[x])
         along_y = gap_between(floor, floor + creature.height - 1, target_y, target_y)
-        gaps[x] = if spans.tops[x] == 0 { poor } else { along_x[x] +% along_y +% rest }
+        gaps[x] = if spans.tops[x] == 0 { poor } else { along_x[x] + along_y + rest }
         scores[x] = min(scores[x], gaps[x])
       }
 
