@@ -41,6 +41,50 @@ demo/main.stet draws some routes through a cave. Build it with `stet build demo/
 - If there's a route of 64 steps or fewer, `route` returns a shortest one, wherever the chunk borders
   lie. A jump or a drop counts as one step. A longer route has no bound on its length.
 
+## Chasing
+`route` needs a spot where the creature can stand. To go after a player or to a chest, use `approach`,
+which takes any cells as targets.
+
+```stet
+import game/walkers { Cell, Creature, World }
+
+fn main() {
+  // Flat ground, with a pillar at x = 12 that's five blocks high.
+  var world = World(16)
+  world.load(0, 0, cell => cell.y == 0 or cell.x == 12 and cell.z == 8 and cell.y <= 5)
+
+  zombie = Creature { width: 1, height: 2, max_jump: 1, max_drop: 3 }
+  var at = Cell(2, 1, 8)
+
+  // The player jumps, lands, and climbs the pillar. The zombie takes up to six steps each time.
+  for player in [Cell(10, 2, 8), Cell(10, 1, 8), Cell(12, 6, 8)] {
+    chase = world.approach(zombie, at, [player], reach: 1, limit: 6)
+    at = chase.route[chase.route.size - 1]
+    Console.print("{chase.outcome.name} at x = {at.x}")
+  }
+  // falls_short at x = 8
+  // arrives at x = 9
+  // falls_short at x = 11
+
+  Console.print("{world.touches(zombie, at, Cell(12, 6, 8), reach: 5)}")  // true
+}
+```
+
+- A standing creature *touches* a target that's in its body, or that an arm gets to from its body in
+  at most `reach` moves, from 0 to 16. Each move crosses one face of a cell. The arm may bend, but
+  passes only through loaded, open cells. The target may be solid, but has to be loaded.
+- The spots that count are all that the creature can get to, or with a `limit` of 0 to 64, those
+  within that many steps.
+- If any of them touches a target, the `outcome` is `:arrives` and the `route` ends at one. `target`
+  is the index of the first target that's touched from there.
+- Otherwise it's `:falls_short`, and the route ends at one with the smallest *gap* to any target.
+  That's the distance from the body's nearest cell, along x, y and z together, ignoring blocks.
+  `target` is the first with that gap.
+- If such an end is within 64 steps, the route is the shortest to any of them, so a creature that can
+  do no better stays put. Further off, it favors nearer ends, and stops at the first on its way.
+- With no limit, a creature will go a long way round to get one cell closer, as through a tunnel to
+  just under a player. Give a limit if it shouldn't.
+
 ## Calls
 | On a `World` | What it does |
 |-|-|
@@ -49,6 +93,8 @@ demo/main.stet draws some routes through a cave. Build it with `stet build demo/
 | `unload(x, z)` | Removes a chunk. |
 | `set_solid(cell, is_solid)`, `is_solid(cell)` | Places, digs or reads a block. |
 | `route(creature, from, to)` | Returns each spot from start to goal, or fails with `:cannot_stand_at_start`, `:cannot_stand_at_goal` or `:unreachable`. |
+| `approach(creature, from, targets, reach, limit)` | Gets within reach of any target, or as close as it can. The limit is optional. It fails with `:cannot_stand_at_start`, or else `:no_targets`. |
+| `touches(creature, spot, target, reach)` | Says whether it can stand there and touch the target. |
 | `can_reach(creature, from, to)` | Says whether there's a route, without filling in its steps. |
 | `first_fault(creature, route)` | Flags the first spot that's now `:blocked`, has `:no_floor` or is `:out_of_reach`. Call it after edits, on the part of the route that's left, which is the quickest to check. |
 | `can_stand(creature, spot)` | Says whether it can stand there. |
@@ -58,7 +104,8 @@ demo/main.stet draws some routes through a cave. Build it with `stet build demo/
 | `forget(creature)` | Frees what's kept for that kind of creature. |
 
 The world keeps a graph for each distinct `Creature` value that you pass to `prepare`, `route`,
-`can_reach`, `spots_in_column` or `steps_from`, so give creatures of one kind the same numbers.
+`approach`, `can_reach`, `spots_in_column` or `steps_from`, so give creatures of one kind the same
+numbers.
 
 ## How it works
 | In src/ | Its job |
@@ -70,7 +117,11 @@ The world keeps a graph for each distinct `Creature` value that you pass to `pre
 | links, area, layer | Keep the directed graph of groups. An edit redoes just the lines from which a body could cover the cell. It regroups a chunk only if its moves change, and relinks only the borders that change. |
 | corridor, queue, catchment | Search that graph from the start, and backward from the goal in case it's cut off. |
 | board, steps | Fill in the steps through the groups that were chosen, and check each one. The board holds 65,536 floors of chunks, and a route that crosses more is filled in a stretch at a time. |
-| shortcut | If the goal may be within 64 steps, searches the spots around both ends for a shorter route than that, and checks it. |
+| shortcut, spot_set | If the goal may be within 64 steps, searches the spots around both ends for a shorter route than that, and checks it. |
+| arm | Follows an arm outward from a target, a column of bits at a time. |
+| targets, ratings | Keep an approach's targets in a tree of boxes, and score a chunk's spots and groups by those near it. |
+| pursuit, rivals | Search the graph for the group with the best score, and backward from any better ones in case they're cut off. |
+| approach, ends, nearest | Fill in the steps to that group, and search the spots for a nearer end that's as good. If none is within the limit, try every spot that is. |
 | movement, rules | Check a route against the cells, and state what that check means. |
 | faults, traces | Spare most of that check for a prepared creature. The latest long routes are remembered, and looked at again only in chunks that have changed. Other steps are checked against the stored spots. |
 | fit, edits, proofs/ | Hold the terms and lemmas that only proofs use. |
@@ -117,9 +168,37 @@ crosses, so one column of 120 floors in each makes it over ten times as slow. An
 whole chunk, which took 2 to 5 ms with 64 floors in every column. With stairs between all of those, a
 route to a goal within 24 columns took up to 20 ms, and looking for a short cut was half of the mean.
 
+### Approaches
+These are mean times from bench/chase.stet, in the same landscape, for players within 24 columns and
+a reach of 3. The start is any spot, on the surface or in a tunnel. They were taken on a faster
+machine than those above, so compare them with the first row.
+
+| Job | 1 by 2 | 2 by 3 | 3 by 4 |
+|-|-|-|-|
+| A route to any spot that far off | 25 µs | 23 µs | 4 µs |
+| Approaching a player who's at any spot, or jumping from it | 45 µs | 44 µs | 15 µs |
+| One who's on the surface | 26 µs | 19 µs | 9 µs |
+| One who's up a tree | 29 µs | 24 µs | 15 µs |
+| One who's sealed in the rock | 41 µs | 39 µs | 13 µs |
+| Any of those, with a limit of 64 | 21 to 36 µs | 18 to 38 µs | 10 to 17 µs |
+| A hundred players of one of those kinds | 37 to 193 µs | 37 to 134 µs | 34 to 88 µs |
+
+The median for one player is about 8 µs, and the long ways through tunnels make up the rest. The
+slowest with a limit take about 0.6 ms, in a world of 256 chunks or of 65,536.
+
+Without a limit, falling short of a target that's high in the sky or far outside the world takes about
+0.5 ms. If the start and the target are in two large regions that aren't joined, it takes twice as
+long as a refusal, which is 2.6 ms at worst for half of the landscape, where a refusal takes 1.4. The
+slowest are those that leave thousands of chunks about equally close. A hundred targets in the sky all
+over the landscape take 5 ms, and 9 at worst. One that's 1,000 levels over a plain of that size takes
+up to 7.
+
+In a landscape of 20 by 20 chunks, approaches whose nearest end is over 64 steps away are 0.5% longer
+in all than the ways to those ends. As for routes, no bound is promised.
+
 ## What's proved and what's tested
-src/rules.stet states the rules of movement, in terms of what `is_solid` says of single cells.
-proved.stet restates the harms that they rule out, in terms of the public calls.
+src/rules.stet states the rules of movement and of touching, in terms of what `is_solid` says of
+single cells. proved.stet restates the harms that they rule out, in terms of the public calls.
 
 ### Proved
 These hold for every call that returns, after any edits, loads and unloads.
@@ -139,6 +218,13 @@ These hold for every call that returns, after any edits, loads and unloads.
   prepared, a route that the world remembers, and edits that haven't been rebuilt yet.
 - `route` says that the creature can't stand at the start, or else at the goal, exactly when that's
   so.
+- `touches` is true exactly when the creature can stand at the spot, and the target is loaded and
+  within reach of an arm. From inside a sealed room, it touches nothing past the blocks that line it.
+- `approach` says that it arrives exactly when its route ends where it touches a target. It names the
+  first target that's touched from there, or else the first with the smallest gap from there. That
+  it's the best place to end is only tested.
+- `approach` fails exactly when the creature can't stand at the start, or else there's no target, and
+  says which.
 
 So none of those answers is ever out of date. They rest on a claim that every call has to keep:
 each stored spot and remembered route is either true to the cells or marked as out of date. The
@@ -148,7 +234,8 @@ links, and of the searches that use them.
 ### Checked on every call
 `route` checks each step that it fills in, including those of a short cut, and would panic rather than
 return a bad one. Those checks are proved, so a route that's returned goes from the start to the goal
-and follows the rules. That the searches never trip them is only tested.
+and follows the rules. `approach` checks its steps in the same way, and that its route begins at the
+start and keeps to the limit. That the searches never trip those checks is only tested.
 
 Indexes and sums that aren't proved safe are checked at run time too. No call is proved not to panic.
 
@@ -162,6 +249,10 @@ Indexes and sums that aren't proved safe are checked at run time too. No call is
 - A goal within 64 steps gets a shortest route. Lengths are compared with that model's in the same
   caves, towers and tunnels, and in villages of fences, low walls and beams, where goals at 63 and 64
   steps are picked on purpose. The benchmark checks 200,000 more against a breadth-first search.
+- `approach` arrives if it can, and otherwise ends at the smallest gap. It takes the fewest steps if
+  such an end is within 64, and stops at the first on its way. It's compared with the model, which
+  tries every spot, in caves, towers, villages and tunnels, with up to 12 targets and widths up to 17.
+  The caves and tunnels change between questions, and each answer has to be that of a fresh world.
 - `route` chooses the same route as a plain version that keeps nothing between questions, if it fits
   on the board. One that takes several stretches is compared with the model, on a small board.
 - The moves, groups and links that are kept after edits are those of a fresh build. A rebuild on
@@ -172,4 +263,6 @@ Indexes and sums that aren't proved safe are checked at run time too. No call is
 
 The scripts in test/ run the landscape above, the game, whose answers are pinned by a digest on one
 core and on four, and the largest sizes. Another makes thousands of changes to a prepared landscape
-of 56 by 56 chunks, and compares its answers with a fresh world's and a breadth-first search's.
+of 56 by 56 chunks, and compares its answers with a fresh world's and a breadth-first search's. One
+more judges 7,200 approaches in a landscape of 20 by 20 chunks, by trying every spot that can be
+reached. The largest sizes include a million targets.
