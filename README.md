@@ -42,8 +42,8 @@ demo/main.stet draws some routes through a cave. Build it with `stet build demo/
   lie. A jump or a drop counts as one step. A longer route has no bound on its length.
 
 ## Chasing
-`route` needs a spot where the creature can stand. To go after a player or to a chest, use `approach`,
-which takes any cells as targets.
+`route` needs a spot where the creature can stand. To go after a player or to a chest, use
+`approach`, which takes any cells as targets.
 
 ```stet
 import game/walkers { Cell, Creature, World }
@@ -186,12 +186,12 @@ machine than those above, so compare them with the first row.
 The median for one player is about 8 µs, and the long ways through tunnels make up the rest. The
 slowest with a limit take about 0.6 ms, in a world of 256 chunks or of 65,536.
 
-Without a limit, falling short of a target that's high in the sky or far outside the world takes about
-0.5 ms. If the start and the target are in two large regions that aren't joined, it takes twice as
-long as a refusal, which is 2.6 ms at worst for half of the landscape, where a refusal takes 1.4. The
-slowest are those that leave thousands of chunks about equally close. A hundred targets in the sky all
-over the landscape take 5 ms, and 9 at worst. One that's 1,000 levels over a plain of that size takes
-up to 7.
+Without a limit, falling short of a target that's high in the sky or far outside the world takes
+about 0.5 ms. If the start and the target are in two large regions that aren't joined, it takes
+twice as long as a refusal, which is 2.6 ms at worst for half of the landscape, where a refusal
+takes 1.4. The slowest are those that leave thousands of chunks about equally close. A hundred
+targets in the sky all over the landscape take 5 ms, and 9 at worst. One that's 1,000 levels over a
+plain of that size takes up to 7.
 
 In a landscape of 20 by 20 chunks, approaches whose nearest end is over 64 steps away are 0.5% longer
 in all than the ways to those ends. As for routes, no bound is promised.
@@ -232,10 +232,11 @@ proofs cover the rebuild of spots on several cores, and stop short of the stored
 links, and of the searches that use them.
 
 ### Checked on every call
-`route` checks each step that it fills in, including those of a short cut, and would panic rather than
-return a bad one. Those checks are proved, so a route that's returned goes from the start to the goal
-and follows the rules. `approach` checks its steps in the same way, and that its route begins at the
-start and keeps to the limit. That the searches never trip those checks is only tested.
+`route` checks each step that it fills in, including those of a short cut, and would panic rather
+than return a bad one. Those checks are proved, so a route that's returned goes from the start to
+the goal and follows the rules. `approach` checks its steps in the same way, and that its route
+begins at the start and keeps to the limit. That the searches never trip those checks is only
+tested.
 
 Indexes and sums that aren't proved safe are checked at run time too. No call is proved not to panic.
 
@@ -251,8 +252,9 @@ Indexes and sums that aren't proved safe are checked at run time too. No call is
   steps are picked on purpose. The benchmark checks 200,000 more against a breadth-first search.
 - `approach` arrives if it can, and otherwise ends at the smallest gap. It takes the fewest steps if
   such an end is within 64, and stops at the first on its way. It's compared with the model, which
-  tries every spot, in caves, towers, villages and tunnels, with up to 12 targets and widths up to 17.
-  The caves and tunnels change between questions, and each answer has to be that of a fresh world.
+  tries every spot, in caves, towers, villages and tunnels, with up to 12 targets and creatures up
+  to 17 wide. The caves and tunnels change between questions, and each answer has to be that of a
+  fresh world.
 - `route` chooses the same route as a plain version that keeps nothing between questions, if it fits
   on the board. One that takes several stretches is compared with the model, on a small board.
 - The moves, groups and links that are kept after edits are those of a fresh build. A rebuild on
