@@ -1,11 +1,15 @@
 # Notes
 
 ## Open questions about the spec
-None.
+- Should a corner be cut where a block stands inside the turn? The ticket "Cut the corners of a
+  route" cuts every corner, and names only a diagonal step's floor. But a body that goes straight
+  across passes over both of the columns beside its way, so it would go through that block, against
+  rule 1 and SPEC.md. The rule wins: such a corner keeps its middle spot, and the check calls such a
+  diagonal step blocked. Every other corner is cut as the ticket says.
 
 ## Rules that must always hold
 1. My creature never passes through a block. Its whole body has room on every step, including the
-   headroom for a jump and the shaft that it drops down.
+   headroom for a jump, the shaft that it drops down and both sides of a diagonal step.
 2. My creature never stands on air, and never jumps higher or drops further than it can. In
    particular, it isn't sent back up a ledge just because it could come down.
 3. If there's a way through the loaded world, however long, I get a route.
@@ -21,6 +25,9 @@ None.
     than where it's sent.
 11. Within 64 steps, it's never sent further than it needs to go, whichever target that's for.
 12. The route of an approach obeys every rule of movement, and is flagged like any other.
+13. A cut route starts and ends where the original does, and has only the original's spots, in their
+    order.
+14. A route that passes the check still passes once it's cut, and cutting it again changes nothing.
 
 ## Other rules
 - Jumping limits are the height of a jump and the depth of a drop. Nothing leaps a gap.
@@ -38,3 +45,7 @@ None.
   a gap like any other. Gaps are exact, however far off a target is.
 - A spot that touches a target beats one that doesn't, even if that has a smaller gap.
 - A target's place in the list counts from 0. The list's order only decides which target is named.
+- A diagonal step with a block or an unloaded chunk on either side is blocked at the spot that it
+  leads to. A fault in that spot itself comes first.
+- After a corner that has no room to be cut, cutting goes on from its middle spot, which may begin
+  another.
