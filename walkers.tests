@@ -1,4 +1,5 @@
 import random
+import ./tests/model { is_along_axes }
 import ./tests/scenes { Scene, person, random_creature }
 
 // With the real board, only a route past many very deep columns needs more than one stretch.
@@ -21,7 +22,7 @@ test "a route is found a stretch at a time on a board that only just fits two ch
   for to in rng.sample(reached, min(reached.size, 10)) {
     route = scene.world.route(creature, from, to)
     expect route.first() == from and route.last() == to
-    expect scene.model.first_fault(creature, route) is none
+    expect scene.model.first_fault(creature, route) is none and is_along_axes(route)
     expect Set.of(route).size == route.size
   }
 }

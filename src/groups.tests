@@ -68,7 +68,10 @@ test "spots share a group exactly when each can be reached from the other" (seed
   creature = Creature { ..person, max_jump: rng.below(4), max_drop: rng.below(4) }
   (groups, of_spot) = group(terrain, creature)
   spots = of_spot.keys()
-  can_step = spots.map(a => spots.map(b => movement.first_fault(terrain, creature, [a, b]) is none))
+  can_step = spots.map(a => spots.map(b => {
+    (a.x == b.x or a.z == b.z) and movement.first_fault(terrain, creature, [a, b]) is none
+  }))
+
   var reaches = copy can_step
   for via in 0..spots.size {
     reaches[via][via] = true

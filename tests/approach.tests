@@ -1,5 +1,6 @@
 // Getting within reach of a target, or as close as possible, in worlds that are built by hand.
 import walkers { Approach, ArmReach, Cell, Creature, Fault, Outcome, StepLimit, World }
+import ./model { is_along_axes }
 import ./scenes { chest, doorway, is_house, lot, person }
 
 const start = Cell(2, 1, 8)
@@ -26,7 +27,7 @@ fn ask(
   Approach { route, outcome, target } = world.approach(creature, from, targets, reach, limit)
   var cells = copy world
   cells.forget(creature)
-  expect route[0] == from and cells.first_fault(creature, route) is none
+  expect route[0] == from and cells.first_fault(creature, route) is none and is_along_axes(route)
   Summary { outcome, end: route[route.size - 1], steps: route.size - 1, target }
 }
 

@@ -1,7 +1,7 @@
 // Approaches in random worlds that change, judged by trying every spot of the model.
 import random { Rng }
 import walkers { ArmReach, Cell, Creature, Outcome, StepLimit, World }
-import ./model { Model, body }
+import ./model { Model, body, is_along_axes }
 import ./scenes { Scene, random_creature }
 
 type Question {
@@ -49,6 +49,7 @@ fn check(edit scene: Scene, question: Question, distances: Map<Cell, Int>) {
   answer = scene.world.approach(creature, from, targets, reach, limit)
   steps = answer.route.size - 1
   expect answer.route[0] == from and scene.model.first_fault(creature, answer.route) is none
+  expect is_along_axes(answer.route)
   expect verdict_at(scene.model, question, answer.route[steps])
     == Verdict { outcome: answer.outcome, gap: lowest, target: answer.target }
   expect answer.route[..steps].all(spot => verdict_at(scene.model, question, spot).gap > lowest)

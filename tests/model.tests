@@ -102,6 +102,16 @@ pub fn Model.distances(self, creature: Creature, from: Cell) -> Map<Cell, Int> {
   distances
 }
 
+// Whether each step goes one column along x or z, as those of a route that's found have to.
+pub fn is_along_axes(route: [Cell]) -> Bool {
+  for index in 1..route.size {
+    (from, to) = (route[index - 1], route[index])
+    if not directions.has((to.x - from.x, to.z - from.z)) { return false }
+  }
+
+  true
+}
+
 // Returns the index of the first spot in a route that the creature can't get to.
 pub fn Model.first_fault(self, creature: Creature, route: [Cell]) -> Int? {
   for index, spot in route {

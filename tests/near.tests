@@ -2,6 +2,7 @@
 import random { Rng }
 import walkers { Cell, Creature, Fault, World }
 import /bench/landscape
+import ./model { is_along_axes }
 import ./scenes { Scene, person, random_creature }
 
 const a = Cell(7, 1, 0)
@@ -25,7 +26,7 @@ fn steps(edit world: World, creature: Creature, from: Cell, to: Cell) -> Int {
   cells.forget(creature)
   route = world.route(creature, from, to)
   expect route.first() == from and route.last() == to
-  expect cells.first_fault(creature, route) is none
+  expect cells.first_fault(creature, route) is none and is_along_axes(route)
   route.size - 1
 }
 
@@ -116,7 +117,7 @@ fn compare_lengths(edit scene: Scene, creature: Creature, edit rng: Rng) {
       route = scene.world.route(creature, from, to)
       expect route.size - 1 == distances[to]
       expect route.first() == from and route.last() == to
-      expect scene.model.first_fault(creature, route) is none
+      expect scene.model.first_fault(creature, route) is none and is_along_axes(route)
     }
   }
 }

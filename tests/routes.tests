@@ -1,5 +1,6 @@
 import random { Rng }
 import walkers { Cell, Creature, World }
+import ./model { is_along_axes }
 import ./scenes { Scene, person, random_creature, side_view }
 
 const ledge = """
@@ -92,7 +93,7 @@ fn compare_routes(edit scene: Scene, creature: Creature, edit rng: Rng) {
     if distances.has(to) {
       route = scene.world.route(creature, from, to)
       expect route.first() == from and route.last() == to
-      expect scene.model.first_fault(creature, route) is none
+      expect scene.model.first_fault(creature, route) is none and is_along_axes(route)
       expect Set.of(route).size == route.size
       if distances[to] <= 64 { expect route.size - 1 == distances[to] }
     } else {
