@@ -286,7 +286,8 @@ pub fn World.touches(self, creature: Creature, spot: Cell, target: Cell, reach: 
 }
 
 // Checks a route against the world as it is now. It returns the first spot that the creature can't
-// stand on or can't reach from the one before, or none if the whole route is good.
+// stand on or can't reach from the one before, or none if the whole route is good. A diagonal step
+// has to stay on its level, and needs room on both sides.
 pub fn World.first_fault(self, creature: Creature, route: [Cell]) -> Fault? {
   claim rules.is_first_fault(@terrain, creature, route, result)
 
@@ -329,7 +330,7 @@ pub fn World.route(edit self, creature: Creature, from: Cell, to: Cell) -> List<
   claim if succeeds {
     result.first() == from
       and result.last() == to
-      and rules.are_good(@terrain, creature, result, 0, result.size)
+      and rules.is_good_walk(@terrain, creature, result)
   }
 
   @prepare(creature)
@@ -365,7 +366,7 @@ pub fn World.approach(
   claim (fails :no_targets) == (has_start and targets.is_empty())
   claim if succeeds {
     result.route.first() == from
-      and rules.are_good(@terrain, creature, result.route, 0, result.route.size)
+      and rules.is_good_walk(@terrain, creature, result.route)
       and (if limit is some(steps) { result.route.size - 1 <= steps } else { true })
       and approach.is_judged(@terrain, creature, targets, reach, result)
   }

@@ -6,7 +6,7 @@ import ./layer { Layer, Spot }
 import ./movement { Creature }
 import ./nearest { NearestSearch }
 import ./pursuit { Lead, Pursuit }
-import ./rules { are_good, can_touch }
+import ./rules { is_good_walk, can_touch }
 import ./shortcut { near_steps }
 import ./steps { StepSearch }
 import ./targets { Targets }
@@ -89,7 +89,7 @@ pub fn ApproachSearch.find(
   limit: StepLimit?,
 ) -> List<Cell> {
   proved require layer.is_true_to(terrain), layer.is_fresh()
-  claim are_good(terrain, layer.creature, result, 0, result.size)
+  claim is_good_walk(terrain, layer.creature, result)
   claim if limit is some(steps_allowed) { result.size - 1 <= steps_allowed }
 
   from = layer.cell_of(terrain, start)

@@ -41,6 +41,20 @@ pub fn first_fault(terrain: Terrain, layer: Layer, route: [Cell]) -> Fault? {
   none
 }
 
+// Checks what a search has found, which mustn't have a diagonal step.
+pub fn is_good_walk(terrain: Terrain, layer: Layer, route: [Cell]) -> Bool {
+  proved require layer.is_true_to(terrain)
+  claim if result { rules.is_good_walk(terrain, layer.creature, route) }
+
+  for index in 1..route.size {
+    if route[index].x != route[index - 1].x and route[index].z != route[index - 1].z {
+      return false
+    }
+  }
+
+  first_fault(terrain, layer, route) is none
+}
+
 fn check(terrain: Terrain, layer: Layer, route: [Cell]) -> Fault? {
   claim if layer.is_true_to(terrain) { is_first_fault(terrain, layer.creature, route, result) }
 

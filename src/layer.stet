@@ -8,7 +8,7 @@ import ./lanes { Lane }
 import ./links { Exit, Network, Places, every_place, merge, place_bit }
 import ./movement { Creature }
 import ./moves { each_landing }
-import ./rules { are_good, can_stand }
+import ./rules { can_stand, is_good_walk }
 import ./spans { is_true_line, line_has_standing_room }
 import ./terrain { Terrain, nowhere }
 import ./traces { Traces, good_route_is_walk, traces_stay_true }
@@ -417,7 +417,7 @@ fn Layer.unlink(edit self, position: u32, places: Places) {
 pub fn Layer.remember(edit self, terrain: Terrain, route: [Cell], position: u32) {
   proved require route.size > 0,
     terrain.chunks.position(chunk_of(route[0].x, route[0].z)) == Int(position)
-  proved require @is_true_to(terrain), are_good(terrain, @creature, route, 0, route.size)
+  proved require @is_true_to(terrain), is_good_walk(terrain, @creature, route)
   claim @creature == old @creature and @is_true_to(terrain)
 
   proof good_route_is_walk(terrain, @creature, route)

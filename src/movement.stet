@@ -1,8 +1,8 @@
 // The rules of standing and stepping, read straight from the cells. Nothing here is cached.
-import ./geometry { Cell, Extent }
+import ./geometry { Cell, Extent, chunk_of }
 import ./rules {
-  can_get_to, can_stand, can_step, is_clear, is_first_fault, is_in_reach, is_supported, is_swept,
-  is_under, reason_at,
+  are_diagonal, can_get_to, can_stand, can_step, has_clear_sides, is_clear, is_first_fault,
+  is_in_reach, is_supported, is_swept, is_under, reason_at,
 }
 import ./terrain { Terrain }
 
@@ -14,7 +14,7 @@ pub data Creature { width: Extent, height: Extent, max_jump: Reach, max_drop: Re
 pub type FaultReason =
   | blocked  // The body would touch a solid cell, or leave the loaded world.
   | no_floor
-  | out_of_reach  // It isn't in the next column, or it's too far up or down.
+  | out_of_reach  // It's neither in the next column nor a diagonal step, or is too far up or down.
 
 pub data Fault { index: Size, reason: FaultReason }
 
@@ -71,11 +71,43 @@ fn step_fault(terrain: Terrain, creature: Creature, from: Cell, to: Cell) -> Fau
     reason == if is_in_reach(creature, from, to) { FaultReason.blocked } else { :out_of_reach }
   }
 
+  if is_diagonal(from, to) {
+    return if has_room_at_sides(terrain, creature, from, to) { none } else { :blocked }
+  }
+
   is_beside = (to.x - from.x).abs() + (to.z - from.z).abs() == 1
   if not is_beside or not creature.can_rise(to.y - from.y) { return :out_of_reach }
   if from.y < to.y and not has_room(terrain, creature, from, to.y) { return :blocked }
   if to.y < from.y and not has_room(terrain, creature, to, from.y) { return :blocked }
   none
+}
+
+// The first spot has to be loaded.
+pub inline fn is_diagonal(from: Cell, to: Cell) -> Bool {
+  claim if chunk_of(from.x, from.z).is_in_range() { result == are_diagonal(from, to) }
+
+  // A difference that wraps is far from any that's allowed.
+  to.y == from.y and (to.x -% from.x) is (-1 | 1) and (to.z -% from.z) is (-1 | 1)
+}
+
+// A diagonal step sweeps a square that's one column wider than the body. Its two ends cover all of
+// that but two corners, however wide the body is, so this looks at just those.
+pub fn has_room_at_sides(terrain: Terrain, creature: Creature, from: Cell, to: Cell) -> Bool {
+  claim if are_diagonal(from, to)
+      and can_stand(terrain, creature, from)
+      and can_stand(terrain, creature, to) {
+    result == has_clear_sides(terrain, creature, from, to)
+  }
+
+  (from_x, to_x) = outer_edges(from.x, to.x, creature.width)
+  (from_z, to_z) = outer_edges(from.z, to.z, creature.width)
+  terrain.is_open(to_x, from_z, from.y, from.y + creature.height)
+    and terrain.is_open(from_x, to_z, from.y, from.y + creature.height)
+}
+
+// Along one axis, returns the line that the body leaves in a step, and the one that it enters.
+inline fn outer_edges(from: Int, to: Int, width: Extent) -> (Int, Int) {
+  if from < to { (from, from + width) } else { (to + width, to) }
 }
 
 // Whether the body fits at a spot, and at each level above it until its feet are at top.

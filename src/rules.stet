@@ -39,19 +39,35 @@ pub spec fn are_side_by_side(from: Cell, to: Cell) -> Bool {
     or (to.z == from.z and (to.x == from.x + 1 or to.x == from.x - 1))
 }
 
-// Whether a spot is in the next column, and not too far up or down.
-pub spec fn is_in_reach(creature: Creature, from: Cell, to: Cell) -> Bool {
-  are_side_by_side(from, to)
-    and to.y - from.y <= creature.max_jump
-    and from.y - to.y <= creature.max_drop
+// Whether two spots are on one level, and one column apart along both x and z.
+pub spec fn are_diagonal(from: Cell, to: Cell) -> Bool {
+  to.y == from.y
+    and (to.x == from.x + 1 or to.x == from.x - 1)
+    and (to.z == from.z + 1 or to.z == from.z - 1)
 }
 
-// A step goes straight up, one column across, and straight down.
+// Whether a spot is a diagonal step away, or in the next column and not too far up or down.
+pub spec fn is_in_reach(creature: Creature, from: Cell, to: Cell) -> Bool {
+  are_diagonal(from, to)
+    or are_side_by_side(from, to)
+      and to.y - from.y <= creature.max_jump
+      and from.y - to.y <= creature.max_drop
+}
+
+// During a diagonal step, the body covers part of each cell that it would at the spots on both
+// sides of its way. Those need no floor.
+pub spec fn has_clear_sides(terrain: Terrain, creature: Creature, from: Cell, to: Cell) -> Bool {
+  is_clear(terrain, creature, Cell { ..from, x: to.x }, from.y)
+    and is_clear(terrain, creature, Cell { ..from, z: to.z }, from.y)
+}
+
+// A step goes straight up, one column across or diagonally, and straight down.
 pub spec fn can_step(terrain: Terrain, creature: Creature, from: Cell, to: Cell) -> Bool {
   top = max(from.y, to.y)
   is_in_reach(creature, from, to)
     and is_clear(terrain, creature, from, top)
     and is_clear(terrain, creature, to, top)
+    and (not are_diagonal(from, to) or has_clear_sides(terrain, creature, from, to))
 }
 
 // Whether the creature can stand at one spot of a route, and step there from the spot before.
@@ -72,6 +88,12 @@ pub spec fn are_good(
   end: Int,
 ) -> Bool {
   every index in start..end { can_get_to(terrain, creature, route, index) }
+}
+
+// Whether a whole route is good and has no diagonal step, as one that a search finds has to be.
+pub spec fn is_good_walk(terrain: Terrain, creature: Creature, route: [Cell]) -> Bool {
+  are_good(terrain, creature, route, 0, route.size)
+    and every index in 1..route.size { are_side_by_side(route[index - 1], route[index]) }
 }
 
 // Why the creature can't get to a spot of a route, given that it can't. A fault in the spot itself

@@ -6,7 +6,7 @@
 import ./faults
 import ./geometry { Cell, Side }
 import ./layer { Layer, Spot }
-import ./rules { are_good }
+import ./rules { is_good_walk }
 import ./spot_set { SpotSet }
 import ./terrain { Terrain }
 
@@ -37,7 +37,7 @@ pub fn ShortcutSearch.find(
   known: [Cell],
 ) -> List<Cell>? {
   proved require layer.is_true_to(terrain)
-  claim if result is some(route) { are_good(terrain, layer.creature, route, 0, route.size) }
+  claim if result is some(route) { is_good_walk(terrain, layer.creature, route) }
 
   from = known[0]
   to = known[known.size - 1]
@@ -54,9 +54,7 @@ pub fn ShortcutSearch.find(
   if not @search(terrain, layer, first, goal, detours) { return none }
 
   route = @route(terrain, layer)
-  if faults.first_fault(terrain, layer, route) is not none {
-    panic("a short cut follows the rules")
-  }
+  if not faults.is_good_walk(terrain, layer, route) { panic("a short cut follows the rules") }
 
   route
 }

@@ -9,7 +9,7 @@ import ./geometry { Cell, Side, chunk_columns, chunk_side }
 import ./layer { Layer, Spot, fresh_line_is_true }
 import ./movement { Creature }
 import ./moves { unusual_bits }
-import ./rules { are_good, can_get_to, is_clear }
+import ./rules { are_good, can_get_to, is_clear, is_good_walk }
 import ./spans { line_has_standing_room }
 import ./terrain { Terrain, neighbor_is_beside }
 
@@ -52,7 +52,7 @@ pub fn StepSearch.find(
   to: Cell,
 ) -> List<Cell> {
   proved require layer.is_true_to(terrain), layer.is_fresh()
-  claim are_good(terrain, layer.creature, result, 0, result.size)
+  claim is_good_walk(terrain, layer.creature, result)
 
   var route = List<Cell>(), from = start, done = 0
   loop {
@@ -73,9 +73,9 @@ fn joined(
   terrain: ProofOnly<Terrain>,
   creature: ProofOnly<Creature>,
 ) -> List<Cell> {
-  proved require are_good(terrain, creature, route, 0, route.size)
-  proved require are_good(terrain, creature, rest, 0, rest.size)
-  claim are_good(terrain, creature, result, 0, result.size)
+  proved require is_good_walk(terrain, creature, route)
+  proved require is_good_walk(terrain, creature, rest)
+  claim is_good_walk(terrain, creature, result)
 
   if route.is_empty() { return rest }
   if route.last() != rest.first() { panic("a stretch starts where the one before ended") }
@@ -219,7 +219,7 @@ fn StepSearch.expand(edit self, terrain: Terrain, layer: Layer, square: u32) {
 // Follows the parents back from the last square of the trail.
 fn StepSearch.route(edit self, terrain: Terrain, layer: Layer) -> List<Cell> {
   proved require layer.is_true_to(terrain), layer.is_fresh()
-  claim are_good(terrain, layer.creature, result, 0, result.size)
+  claim is_good_walk(terrain, layer.creature, result)
 
   @squares.clear()
   var index = @trail.size - 1
@@ -240,7 +240,7 @@ fn checked_route(terrain: Terrain, layer: Layer, board: Board, squares: [u32]) -
   spec creature = layer.creature
 
   proved require layer.is_true_to(terrain), layer.is_fresh()
-  claim are_good(terrain, creature, result, 0, result.size)
+  claim is_good_walk(terrain, creature, result)
 
   var route = List<Cell>(), last = Cell(0, 0, 0), roof = 0
   route.reserve_exact(squares.size)
@@ -295,7 +295,7 @@ spec fn is_good_so_far(
   last: Cell,
   roof: Int,
 ) -> Bool {
-  are_good(terrain, creature, route, 0, route.size)
+  is_good_walk(terrain, creature, route)
     and (route.size == 0
       or last == route[route.size - 1] and is_clear(terrain, creature, last, roof))
 }

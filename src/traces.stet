@@ -9,7 +9,7 @@ import ./edits { differ_only_in, is_touched }
 import ./geometry { Cell, Side, chunk_of, chunk_side }
 import ./movement { Creature }
 import ./rules {
-  are_good, are_side_by_side, can_get_to, can_stand, is_clear, is_in_reach, is_supported,
+  are_side_by_side, can_get_to, can_stand, is_clear, is_good_walk, is_in_reach, is_supported,
 }
 import ./tables { tabulate }
 import ./terrain { Terrain, neighbor_is_beside }
@@ -73,7 +73,9 @@ spec fn is_true_path(
 
   path.homes.size == path.spots.size and every index, spot in path.spots {
     home = path.homes[index]
-    (index == 0 or is_in_reach(creature, path.spots[index - 1], spot))
+    (index == 0
+        or are_side_by_side(path.spots[index - 1], spot)
+          and is_in_reach(creature, path.spots[index - 1], spot))
       and (has_changed(changed, home, found)
         or 0 <= home < terrain.chunks.size
           and terrain.chunks.key_at(home) == chunk_of(spot.x, spot.z)
@@ -132,14 +134,14 @@ pub fn Traces.spoil(edit self, position: Size) {
   @changed[position] = @now
 }
 
-// The route has to be good now, and its first spot has to be in the chunk at this position.
+// The route has to be good now, with no diagonal step, and its first spot has to be in the chunk at
+// this position.
 pub fn Traces.record(edit self, terrain: Terrain, route: [Cell], position: u32) {
   proved require route.size == 0
     or terrain.chunks.position(chunk_of(route[0].x, route[0].z)) == Int(position)
   proved require is_walk(terrain, route)
   claim every creature: Creature {
-    if (old self).are_true_to(terrain, creature)
-        and are_good(terrain, creature, route, 0, route.size) {
+    if (old self).are_true_to(terrain, creature) and is_good_walk(terrain, creature, route) {
       @are_true_to(terrain, creature)
     }
   }
@@ -150,7 +152,7 @@ pub fn Traces.record(edit self, terrain: Terrain, route: [Cell], position: u32) 
   bytes = bytes_per_trace + trace.steps.size + 8 * trace.legs.size
   @receipts.push_back(Receipt { goal: route[route.size - 1], found: @now, bytes })
   prove every creature: Creature {
-    if are_good(terrain, creature, route, 0, route.size) {
+    if is_good_walk(terrain, creature, route) {
       is_true_path(trace.path, trace.found, @changed, terrain, creature)
     }
   } by {

@@ -1,6 +1,6 @@
 import random { Rng }
 import walkers { Cell, Creature, Fault, World }
-import ./model { directions }
+import ./model { diagonals, directions }
 import ./scenes { Scene, person, random_creature, side_view }
 
 const stairs = """
@@ -97,6 +97,23 @@ test "standing and stepping agree with the model" (seed: u64) {
       for y in scene.bottom..scene.model.height {
         to = Cell(from.x + dx, y, from.z + dz)
         expect (scene.world.first_fault(creature, [from, to]) is none) == landings.has(to)
+      }
+    }
+  }
+}
+
+test "diagonal steps agree with the model" (seed: u64) {
+  var rng = random.new(seed)
+  var scene = Scene(edit rng, radius: 4)
+  creature = random_creature(edit rng)
+  if rng.chance(0.7) { scene.world.prepare(creature) }
+  if rng.chance(0.5) { scene.change(edit rng) }
+  for from in scene.model.spots(creature) {
+    for (dx, dz) in diagonals {
+      for y in from.y - 1..=from.y + 1 {
+        to = Cell(from.x + dx, y, from.z + dz)
+        expect (scene.world.first_fault(creature, [from, to]) is none)
+          == scene.model.can_step_diagonally(creature, from, to)
       }
     }
   }

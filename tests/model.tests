@@ -53,6 +53,24 @@ pub fn Model.steps_from(self, creature: Creature, from: Cell) -> Set<Cell> {
   landings
 }
 
+pub const diagonals = [(1, 1), (1, -1), (-1, 1), (-1, -1)]
+
+// Acts out a diagonal step, an eighth of a cell at a time. The body mustn't overlap any block.
+pub fn Model.can_step_diagonally(self, creature: Creature, from: Cell, to: Cell) -> Bool {
+  (dx, dz) = (to.x - from.x, to.z - from.z)
+  if to.y != from.y or not diagonals.has((dx, dz)) { return false }
+  for eighths in 0..=8 {
+    (left, back) = (8 * from.x + eighths * dx, 8 * from.z + eighths * dz)
+    for x in left.floor_div(8)..(left + 8 * creature.width).ceil_div(8) {
+      for z in back.floor_div(8)..(back + 8 * creature.width).ceil_div(8) {
+        if not @fits(Creature { ..creature, width: 1 }, Cell(x, from.y, z)) { return false }
+      }
+    }
+  }
+
+  @can_stand(creature, from) and @can_stand(creature, to)
+}
+
 const faces = [(1, 0, 0), (-1, 0, 0), (0, 1, 0), (0, -1, 0), (0, 0, 1), (0, 0, -1)]
 
 pub fn body(creature: Creature, spot: Cell) -> List<Cell> {
@@ -116,7 +134,8 @@ pub fn is_along_axes(route: [Cell]) -> Bool {
 pub fn Model.first_fault(self, creature: Creature, route: [Cell]) -> Int? {
   for index, spot in route {
     if not @can_stand(creature, spot) { return index }
-    if index > 0 and not @steps_from(creature, route[index - 1]).has(spot) { return index }
+    if index == 0 or @can_step_diagonally(creature, route[index - 1], spot) { continue }
+    if not @steps_from(creature, route[index - 1]).has(spot) { return index }
   }
 
   none

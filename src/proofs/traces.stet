@@ -90,7 +90,7 @@ proof fn still_passes(
 }
 
 pub proof fn good_route_is_walk(terrain: Terrain, creature: Creature, route: [Cell]) {
-  require are_good(terrain, creature, route, 0, route.size)
+  require is_good_walk(terrain, creature, route)
   claim is_walk(terrain, route)
 }
 
@@ -108,8 +108,7 @@ proof fn good_path_is_true(
   terrain: Terrain,
   creature: Creature,
 ) {
-  require are_good(terrain, creature, path.spots, 0, path.spots.size),
-    identical(path, path_of(terrain, path.spots))
+  require is_good_walk(terrain, creature, path.spots), identical(path, path_of(terrain, path.spots))
   claim is_true_path(path, found, changed, terrain, creature)
 
   good_route_is_walk(terrain, creature, path.spots)
