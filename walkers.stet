@@ -4,6 +4,7 @@ pub module
 
 import ./src/approach { ApproachSearch }
 import ./src/arm
+import ./src/corners
 import ./src/corridor { CorridorSearch }
 import ./src/edits { is_edit_of, is_load_of, is_unload_of }
 import ./src/faults
@@ -293,6 +294,14 @@ pub fn World.first_fault(self, creature: Creature, route: [Cell]) -> Fault? {
 
   layer = @layers.get(creature) else return movement.first_fault(@terrain, creature, route)
   faults.first_fault(@terrain, layer, route)
+}
+
+// Returns a route with its corners cut, working from its start. A corner is a level step along x
+// and one along z, which become one diagonal step if the body has room for that. A route that has a
+// fault comes back as it is.
+pub fn World.cut_corners(self, creature: Creature, route: [Cell]) -> List<Cell> {
+  if @first_fault(creature, route) is not none { return route }
+  corners.cut(@terrain, creature, route)
 }
 
 // Returns the spots at (x, z) where the creature can stand, lowest first.

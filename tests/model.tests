@@ -140,3 +140,24 @@ pub fn Model.first_fault(self, creature: Creature, route: [Cell]) -> Int? {
 
   none
 }
+
+pub fn Model.cut_corners(self, creature: Creature, route: [Cell]) -> List<Cell> {
+  var spots = copy route
+  if @first_fault(creature, route) is not none { return spots }
+  var at = 0
+  while at + 2 < spots.size {
+    if is_corner(spots[at], spots[at + 1], spots[at + 2])
+        and @can_step_diagonally(creature, spots[at], spots[at + 2]) {
+      _ = spots.remove(at + 1)
+    }
+
+    at += 1
+  }
+
+  spots
+}
+
+fn is_corner(a: Cell, b: Cell, c: Cell) -> Bool {
+  steps = ((b.x - a.x).abs(), (b.z - a.z).abs(), (c.x - b.x).abs(), (c.z - b.z).abs())
+  a.y == b.y == c.y and (steps == (1, 0, 0, 1) or steps == (0, 1, 1, 0))
+}
