@@ -1,0 +1,100 @@
+// corners [CHUNKS]
+//
+// Times cutting long routes and checking the cut ones, beside finding them, on a square landscape
+// that's CHUNKS chunks on a side. It panics if an answer isn't that of a world with only the cells.
+import random { Rng }
+import walkers { Cell, Creature, World }
+import ./landscape
+
+const queries = 1000
+const least_steps = 200
+
+const creatures = [
+  ("person", Creature { width: 1, height: 2, max_jump: 1, max_drop: 3 }),
+  ("spider", Creature { width: 2, height: 1, max_jump: 3, max_drop: 8 }),
+  ("ogre", Creature { width: 2, height: 3, max_jump: 1, max_drop: 4 }),
+  ("golem", Creature { width: 3, height: 4, max_jump: 1, max_drop: 4 }),
+]
+
+// The later jobs come after all the routes are found, when few are remembered or in the cache.
+type Job = finding | cutting | checking | cutting_later | checking_later
+
+type Trip { route: List<Cell>, cut: List<Cell> = [], times: [Duration; 5] = [0s; 5] }
+
+fn main() -> u8 {
+  chunks = chunks_asked() else {
+    Log.line("usage: corners [CHUNKS], where CHUNKS is at least 32")
+    return 2
+  }
+
+  var world = World(landscape.height), rng = random.new(1)
+  for x in 0..chunks {
+    for z in 0..chunks { world.load_packed(x, z, landscape.chunk(x, z)) }
+  }
+
+  cells = copy world
+  for (name, creature) in creatures {
+    var trips = List<Trip>()
+    while trips.size < queries {
+      var trip = find_trip(edit world, creature, 16 * chunks, edit rng) else continue
+      trip.cut_route(world, creature, :cutting)
+      trip.check_cut(world, creature, :checking)
+      trips.push(trip)
+    }
+
+    for edit trip in trips { trip.cut_route(world, creature, :cutting_later) }
+    for edit trip in trips { trip.check_cut(world, creature, :checking_later) }
+    for trip in trips { trip.compare(cells, creature) }
+    report(name, trips)
+  }
+
+  0
+}
+
+fn chunks_asked() -> Int? {
+  [word] = Env.args() else return if Env.args().is_empty() { 128 } else { none }
+  count = try word.to_int()
+  if count >= 32 { count } else { none }
+}
+
+// Returns none unless there's a long route between two spots that it picks.
+fn find_trip(edit world: World, creature: Creature, side: Int, edit rng: Rng) -> Trip? {
+  from = try rng.choice(world.spots_in_column(creature, rng.below(side), rng.below(side)))
+  to = try rng.choice(world.spots_in_column(creature, rng.below(side), rng.below(side)))
+  start = Clock.monotonic()
+  var trip = Trip { route: world.route(creature, from, to) catch _ { return none } }
+  trip.times[Int(Job.finding)] = Clock.monotonic() - start
+  if trip.route.size > least_steps { trip } else { none }
+}
+
+fn Trip.cut_route(edit self, world: World, creature: Creature, job: Job) {
+  start = Clock.monotonic()
+  @cut = world.cut_corners(creature, @route)
+  @times[Int(job)] = Clock.monotonic() - start
+}
+
+fn Trip.check_cut(edit self, world: World, creature: Creature, job: Job) {
+  start = Clock.monotonic()
+  if world.first_fault(creature, @cut) is not none { panic("a cut route has a fault") }
+  @times[Int(job)] = Clock.monotonic() - start
+}
+
+fn Trip.compare(self, cells: World, creature: Creature) {
+  if cells.first_fault(creature, @cut) is not none { panic("a cut route breaks the rules") }
+  if cells.cut_corners(creature, @route) != @cut { panic("a route was cut in two ways") }
+  if cells.cut_corners(creature, @cut) != @cut { panic("a cut route still had a corner") }
+}
+
+fn report(name: Str, trips: [Trip]) {
+  steps = trips.sum(trip => trip.route.size - 1) / trips.size
+  corners = trips.sum(trip => trip.route.size - trip.cut.size) / trips.size
+  Console.print("{name}: {trips.size} routes, at {steps} steps and {corners} cut corners a route")
+  for job in Job.all {
+    micros = trips.map(trip => trip.times[Int(job)].micros()).sorted()
+    slower = trips.count(trip => trip.times[Int(job)] > trip.times[Int(Job.finding)])
+    Console.print(
+      "  {job.name.pad_end(16)}median {micros[micros.size / 2]} us, "
+        + "mean {micros.sum() / micros.size} us, {slower} slower than finding"
+    )
+  }
+}
