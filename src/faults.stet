@@ -4,11 +4,11 @@
 import ./area { Area }
 import ./geometry { Cell, ChunkKey, Side, chunk_of, chunk_side }
 import ./layer { Layer, fresh_line_is_true }
-import ./movement { Creature, Fault, fault_at }
+import ./movement { Creature, Fault, fault_at, has_room_at_sides, is_diagonal }
 import ./room { Room }
 import ./rules {
-  are_good, are_side_by_side, can_get_to, can_stand, can_step, is_clear, is_first_fault,
-  is_in_reach,
+  are_diagonal, are_good, are_side_by_side, can_get_to, can_stand, can_step, has_clear_sides,
+  is_clear, is_first_fault, is_in_reach,
 }
 import ./spans { is_true_line, line_has_standing_room }
 import ./tables { tabulate }
@@ -89,7 +89,8 @@ proof fn part_is_alike(terrain: Terrain, creature: Creature, route: [Cell], star
         or start > 0 and can_stand(terrain, creature, route[start]))
 }
 
-// Returns how many spots at the start of a route the layer shows to be good.
+// Returns how many spots at the start of a route the layer shows to be good. The sides of a
+// diagonal step needn't be spots, so those are read from the cells.
 simd fn count_good(terrain: Terrain, layer: Layer, route: [Cell]) -> Size {
   claim result <= route.size
   claim if layer.is_true_to(terrain) { are_good(terrain, layer.creature, route, 0, result) }
@@ -106,7 +107,8 @@ simd fn count_good(terrain: Terrain, layer: Layer, route: [Cell]) -> Size {
       and 0 <= position < terrain.chunks.size
       and terrain.chunks.key_at(position) == key
     invariant if layer.is_true_to(terrain) {
-      walk.is_true(terrain, layer.creature, route) and walk.is_beside_next(route)
+      walk.is_true(terrain, layer.creature, route)
+        and walk.can_cross_to_next(terrain, layer.creature, route)
     }
 
     area = layer.areas[position]
@@ -124,11 +126,18 @@ simd fn count_good(terrain: Terrain, layer: Layer, route: [Cell]) -> Size {
     walk = walk.through(area.room, key, layer.creature, route, proof_only(terrain))
     if walk.good == before { return walk.good }
     next = route.get(walk.good) else return walk.good
-    side = side_between(route[walk.good - 1], next) else return walk.good
-    proof neighbor_is_beside(terrain, position, side)
-    key = key.beside(side)
-    position = terrain.neighbors[position][Int(side)]
-    if position == nowhere { return walk.good }
+    last = route[walk.good - 1]
+    if side_between(last, next) is some(side) {
+      proof neighbor_is_beside(terrain, position, side)
+      key = key.beside(side)
+      position = terrain.neighbors[position][Int(side)]
+      if position == nowhere { return walk.good }
+    } else if is_diagonal(last, next) and has_room_at_sides(terrain, layer.creature, last, next) {
+      key = chunk_of(next.x, next.z)
+      position = terrain.chunks.position(key) else return walk.good
+    } else {
+      return walk.good
+    }
   }
 }
 
@@ -164,8 +173,15 @@ spec fn Walk.is_true(self, terrain: Terrain, creature: Creature, route: [Cell]) 
     }
 }
 
-spec fn Walk.is_beside_next(self, route: [Cell]) -> Bool {
-  not 0 < @good < route.size or are_side_by_side(route[@good - 1], route[@good])
+// Whether the next spot is beside the last, or is a diagonal step that only its own room or floor
+// could spoil.
+spec fn Walk.can_cross_to_next(self, terrain: Terrain, creature: Creature, route: [Cell]) -> Bool {
+  if not 0 < @good < route.size { return true }
+  last = route[@good - 1]
+  next = route[@good]
+  are_side_by_side(last, next)
+    or are_diagonal(last, next)
+      and (not can_stand(terrain, creature, next) or has_clear_sides(terrain, creature, last, next))
 }
 
 spec fn is_true_room(room: Room, terrain: Terrain, creature: Creature, key: ChunkKey) -> Bool {
@@ -174,8 +190,8 @@ spec fn is_true_room(room: Room, terrain: Terrain, creature: Creature, key: Chun
   every z in 0..chunk_side { is_true_line(terrain, creature, key, z, room.line(z)) }
 }
 
-// Goes on while the route is good and stays in one chunk. The next spot's column has to be beside
-// the last one's.
+// Goes on while the route is good, stays in one chunk and has no diagonal step. The next spot's
+// column has to be beside the last one's, or diagonal to it with room at the sides.
 fn Walk.through(
   self,
   room: Room,
@@ -186,7 +202,7 @@ fn Walk.through(
 ) -> Walk {
   spec is_ready = is_true_room(room, terrain, creature, key)
     and @is_true(terrain, creature, route)
-    and @is_beside_next(route)
+    and @can_cross_to_next(terrain, creature, route)
 
   proved require key.is_in_range(), @good < route.size
   claim @good <= result.good <= route.size

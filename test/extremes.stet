@@ -9,6 +9,7 @@ fn main() {
   walk_past_the_tallest_towers()
   cut_past_the_tallest_towers()
   approach_a_million_targets()
+  cut_a_million_corners()
 }
 
 // Every other level is a floor, and neighboring columns take turns, so the chunk has as many spots
@@ -56,6 +57,11 @@ fn stand_the_largest_creatures() {
   route = world.route(giant, Cell(0, 1, 0), Cell(2, 1, 2))
   if route.size != 5 or [world, cells].any(each => each.first_fault(giant, route) is not none) {
     panic("the giant is stuck")
+  }
+
+  slant = [route[0], Cell(1, 1, 1), route[4]]
+  if world.cut_corners(giant, route) != slant or world.first_fault(giant, slant) is not none {
+    panic("the giant didn't go straight there")
   }
 
   corner = Cell(31, most - 1, 31)
@@ -143,5 +149,24 @@ fn approach_a_million_targets() {
   dug = world.approach(mouse, from, targets, reach: 16)
   if dug.outcome is :falls_short or targets[dug.target] != Cell(300, 30, 300) {
     panic("the mouse didn't find the hole")
+  }
+}
+
+// The route goes round and round the point where the four furthest chunks meet.
+fn cut_a_million_corners() {
+  var world = World(8)
+  last = (1 << 31) - 1
+  for n in 0..4 {
+    world.load_packed(last - n % 2, last - n / 2, [[u64(1); 256]])
+  }
+
+  mouse = Creature { width: 1, height: 1, max_jump: 0, max_drop: 0 }
+  route =
+    List.filled_by(2_000_001, n => Cell(16 * last - (n + 1) / 2 % 2, 1, 16 * last - n / 2 % 2))
+  for is_prepared in [false, true] {
+    if is_prepared { world.prepare(mouse) }
+    cut = world.cut_corners(mouse, route)
+    if cut != List.filled_by(1_000_001, n => route[2 * n]) { panic("the mouse missed a corner") }
+    if world.first_fault(mouse, cut) is not none { panic("the mouse's cut route has a fault") }
   }
 }

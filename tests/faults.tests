@@ -159,6 +159,7 @@ test "what's left of a long route is flagged as the cells say, as chunks change 
   seed: u64,
 ) {
   var rng = random.new(seed), world = World(8), routes = List<List<Cell>>()
+  var cuts = List<List<Cell>>()
   creature = Creature { ..person, width: rng.between(1, 2) }
   for chunk in 0..6 { load_bumps(edit world, chunk, edit rng) }
   for _ in 0..12 {
@@ -166,6 +167,7 @@ test "what's left of a long route is flagged as the cells say, as chunks change 
     to = rng.choice(world.spots_in_column(creature, rng.between(16, 30), rng.between(-16, 14)))
     if from is some(start) and to is some(goal) and world.can_reach(creature, start, goal) {
       routes.push(world.route(creature, start, goal))
+      cuts.push(world.cut_corners(creature, routes[routes.size - 1]))
     }
 
     chunk = rng.below(6)
@@ -182,6 +184,11 @@ test "what's left of a long route is flagged as the cells say, as chunks change 
     unprepared.forget(creature)
     for route in routes.last_items(4) {
       left = route[rng.below(route.size / 2)..]
+      expect world.first_fault(creature, left) == unprepared.first_fault(creature, left)
+    }
+
+    for cut in cuts.last_items(4) {
+      left = cut[rng.below(cut.size / 2)..]
       expect world.first_fault(creature, left) == unprepared.first_fault(creature, left)
     }
   }
