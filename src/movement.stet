@@ -1,5 +1,5 @@
 // The rules of standing and stepping, read straight from the cells. Nothing here is cached.
-import ./geometry { Cell, Extent, chunk_of }
+import ./geometry { Cell, Extent }
 import ./rules {
   are_diagonal, can_get_to, can_stand, can_step, has_clear_sides, is_clear, is_first_fault,
   is_in_reach, is_supported, is_swept, is_under, reason_at,
@@ -82,12 +82,13 @@ fn step_fault(terrain: Terrain, creature: Creature, from: Cell, to: Cell) -> Fau
   none
 }
 
-// The first spot has to be loaded.
+// The first spot has to be loaded, which keeps these sums from overflowing.
 pub inline fn is_diagonal(from: Cell, to: Cell) -> Bool {
-  claim if chunk_of(from.x, from.z).is_in_range() { result == are_diagonal(from, to) }
+  claim result == are_diagonal(from, to)
 
-  // A difference that wraps is far from any that's allowed.
-  to.y == from.y and (to.x -% from.x) is (-1 | 1) and (to.z -% from.z) is (-1 | 1)
+  to.y == from.y
+    and (to.x == from.x - 1 or to.x == from.x + 1)
+    and (to.z == from.z - 1 or to.z == from.z + 1)
 }
 
 // A diagonal step sweeps a square that's one column wider than the body. Its two ends cover all of

@@ -92,8 +92,13 @@ pub spec fn are_good(
 
 // Whether a whole route is good and has no diagonal step, as one that a search finds has to be.
 pub spec fn is_good_walk(terrain: Terrain, creature: Creature, route: [Cell]) -> Bool {
-  are_good(terrain, creature, route, 0, route.size)
-    and every index in 1..route.size { are_side_by_side(route[index - 1], route[index]) }
+  are_good(terrain, creature, route, 0, route.size) and is_along_axes(route)
+}
+
+pub spec fn is_along_axes(route: [Cell]) -> Bool {
+  opaque
+
+  every index in 1..route.size { are_side_by_side(route[index - 1], route[index]) }
 }
 
 // Why the creature can't get to a spot of a route, given that it can't. A fault in the spot itself
