@@ -68,6 +68,40 @@ spec fn is_safe(world: World, creature: Creature, spot: Cell) -> Bool {
     }
 }
 
+// A creature that follows a route that passes the check is in no block halfway across a step, where
+// a diagonal one brings it over the most columns. It crosses at the higher of the two levels.
+pub fn pass_route(world: World, creature: Creature, route: [Cell]) -> Bool {
+  claim if result {
+    every index in 1..route.size {
+      every cell: Cell {
+        if is_in_body_halfway(creature, route[index - 1], route[index], cell) {
+          world.is_solid(cell) == false
+        }
+      }
+    }
+  }
+
+  world.first_fault(creature, route) is none
+}
+
+// Along x and z, this measures in half cells.
+spec fn is_in_body_halfway(creature: Creature, from: Cell, to: Cell, cell: Cell) -> Bool {
+  from.x + to.x - 2 < 2 * cell.x < from.x + to.x + 2 * creature.width
+    and from.z + to.z - 2 < 2 * cell.z < from.z + to.z + 2 * creature.width
+    and max(from.y, to.y) <= cell.y < max(from.y, to.y) + creature.height
+}
+
+// Cutting corners never spoils a route or hides its fault, and a second cut changes nothing.
+pub fn cut_twice(world: World, creature: Creature, route: [Cell]) -> (List<Cell>, List<Cell>) {
+  claim (world.first_fault(creature, result.0) is none)
+    == (world.first_fault(creature, route) is none)
+  claim result.1 == result.0
+
+  once = world.cut_corners(creature, route)
+  twice = world.cut_corners(creature, once)
+  (once, twice)
+}
+
 // A block that's placed in the body's way is flagged before the creature gets to it, whatever the
 // world has been through.
 pub fn block_route(edit world: World, creature: Creature, route: [Cell], block: Cell) -> Fault? {

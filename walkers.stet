@@ -300,6 +300,19 @@ pub fn World.first_fault(self, creature: Creature, route: [Cell]) -> Fault? {
 // and one along z, which become one diagonal step if the body has room for that. A route that has a
 // fault comes back as it is.
 pub fn World.cut_corners(self, creature: Creature, route: [Cell]) -> List<Cell> {
+  spec is_good = rules.are_good(@terrain, creature, route, 0, route.size)
+
+  claim result
+    == if is_good { rules.kept_spots(@terrain, creature, route, route.size) } else { route }
+  claim result.first() == route.first() and result.last() == route.last()
+  claim if is_good {
+    rules.are_taken_from(result, route, route.size)
+      and rules.are_good(@terrain, creature, result, 0, result.size)
+      and rules.is_fully_cut(@terrain, creature, result)
+  }
+
+  claim if rules.is_fully_cut(@terrain, creature, route) { result == route }
+
   if @first_fault(creature, route) is not none { return route }
   corners.cut(@terrain, creature, route)
 }

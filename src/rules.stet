@@ -1,5 +1,5 @@
-// The rules of movement and of touching, in terms of single cells. Claims use these, and they're
-// never compiled.
+// The rules of movement, of cutting corners and of touching, in terms of single cells. Claims use
+// these, and they're never compiled.
 import ./geometry { Cell }
 import ./movement { Creature, Fault, FaultReason }
 import ./terrain { Terrain }
@@ -137,6 +137,50 @@ pub spec fn is_first_fault(
     } else {
       true
     }
+}
+
+// Whether three spots are on one level, with a step along x and one along z, in either order.
+spec fn is_corner(from: Cell, middle: Cell, to: Cell) -> Bool {
+  from.y == middle.y == to.y
+    and are_side_by_side(from, middle)
+    and are_side_by_side(middle, to)
+    and (from.x == middle.x) != (middle.x == to.x)
+}
+
+// Whether a corner begins at a spot of a route, and the body has room to cut it.
+pub spec fn can_cut(terrain: Terrain, creature: Creature, route: [Cell], index: Int) -> Bool {
+  opaque
+
+  0 <= index < route.size - 2
+    and is_corner(route[index], route[index + 1], route[index + 2])
+    and has_clear_sides(terrain, creature, route[index], route[index + 2])
+}
+
+// Working from the start, a spot is left out if it's the middle of such a corner, whose first spot
+// was kept.
+pub spec fn is_left_out(terrain: Terrain, creature: Creature, route: [Cell], index: Int) -> Bool {
+  index > 0
+    and can_cut(terrain, creature, route, index - 1)
+    and not is_left_out(terrain, creature, route, index - 1)
+}
+
+// The spots before `end` that aren't left out.
+pub spec fn kept_spots(terrain: Terrain, creature: Creature, route: [Cell], end: Int) -> [Cell] {
+  if not 0 < end <= route.size { return [] }
+  before = kept_spots(terrain, creature, route, end - 1)
+  if is_left_out(terrain, creature, route, end - 1) { before } else { before + [route[end - 1]] }
+}
+
+pub spec fn is_fully_cut(terrain: Terrain, creature: Creature, route: [Cell]) -> Bool {
+  every index in 0..route.size { not can_cut(terrain, creature, route, index) }
+}
+
+// Whether some spots are all among a route's first `end`, and in the same order.
+pub spec fn are_taken_from(spots: [Cell], route: [Cell], end: Int) -> Bool {
+  last = spots.last() else return true
+  0 < end <= route.size
+    and (are_taken_from(spots, route, end - 1)
+      or last == route[end - 1] and are_taken_from(spots[..spots.size - 1], route, end - 1))
 }
 
 pub spec fn is_in_body(creature: Creature, spot: Cell, cell: Cell) -> Bool {
