@@ -21,10 +21,11 @@ pub fn cut(terrain: Terrain, creature: Creature, route: [Cell]) -> List<Cell> {
     invariant 0 <= index <= route.size and not is_left_out(terrain, creature, route, index)
     invariant spots == kept_spots(terrain, creature, route, index)
     invariant are_taken_from(spots, route, index)
-    invariant if is_fully_cut(terrain, creature, route) { spots == route[..index] }
+
+    // The spots so far are a good route with nothing left to cut, and the next one keeps them so.
     invariant are_good(terrain, creature, spots, 0, spots.size)
-    invariant is_fully_cut(terrain, creature, spots)
-    invariant leads_to(terrain, creature, spots, route, index)
+      and is_fully_cut(terrain, creature, spots)
+      and leads_to(terrain, creature, spots, route, index)
 
     spec before = spots
     spots.push(route[index])
