@@ -71,12 +71,13 @@ fn step_fault(terrain: Terrain, creature: Creature, from: Cell, to: Cell) -> Fau
     reason == if is_in_reach(creature, from, to) { FaultReason.blocked } else { :out_of_reach }
   }
 
-  if is_diagonal(from, to) {
+  is_beside = (to.x - from.x).abs() + (to.z - from.z).abs() == 1
+  if not is_beside {
+    if not is_diagonal(from, to) { return :out_of_reach }
     return if has_room_at_sides(terrain, creature, from, to) { none } else { :blocked }
   }
 
-  is_beside = (to.x - from.x).abs() + (to.z - from.z).abs() == 1
-  if not is_beside or not creature.can_rise(to.y - from.y) { return :out_of_reach }
+  if not creature.can_rise(to.y - from.y) { return :out_of_reach }
   if from.y < to.y and not has_room(terrain, creature, from, to.y) { return :blocked }
   if to.y < from.y and not has_room(terrain, creature, to, from.y) { return :blocked }
   none
