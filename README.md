@@ -41,6 +41,40 @@ demo/main.stet draws some routes through a cave. Build it with `stet build demo/
 - If there's a route of 64 steps or fewer, `route` returns a shortest one, wherever the chunk borders
   lie. A jump or a drop counts as one step. A longer route has no bound on its length.
 
+## Cutting corners
+A route that's found has only steps along x and z, so it zigzags across open ground. `cut_corners`
+smooths that out, for any route, including one of your own.
+
+```stet
+import game/walkers { Cell, Creature, World }
+
+fn main() {
+  var world = World(12)
+  world.load(0, 0, cell => cell.y == 0)
+
+  zombie = Creature { width: 1, height: 2, max_jump: 1, max_drop: 3 }
+  route = world.route(zombie, Cell(2, 1, 2), Cell(12, 1, 12))
+  cut = world.cut_corners(zombie, route)
+  Console.print("{route.size - 1} steps are cut to {cut.size - 1}")  // 20 steps are cut to 10
+
+  // This block is beside the way from (5, 1, 5) to (6, 1, 6), so the body would clip it.
+  world.set_solid(Cell(6, 1, 5), true)
+  if world.first_fault(zombie, cut) is some(fault) {
+    Console.print("step {fault.index} is {fault.reason.name}")  // step 4 is blocked
+  }
+}
+```
+
+- A *diagonal step* goes straight to the column that's one away along both x and z, and stays on its
+  level. It needs a floor only at its ends. The body needs room in the whole square that it sweeps,
+  so it can't slip past the edge of a block.
+- A *corner* is three spots in a row on one level, with one step along x and one along z. Working
+  from the start, each corner that has room for a diagonal step loses its middle spot, and cutting
+  goes on from its third. So a turn around a block stays as it is.
+- A route that has a fault comes back as it is.
+- `first_fault` accepts diagonal steps, and its index counts the spots of the route that you give
+  it. `route`, `approach`, `can_reach` and `steps_from` never use or count one.
+
 ## Chasing
 `route` needs a spot where the creature can stand. To go after a player or to a chest, use
 `approach`, which takes any cells as targets.
@@ -97,6 +131,7 @@ fn main() {
 | `touches(creature, spot, target, reach)` | Says whether it can stand there and touch the target. |
 | `can_reach(creature, from, to)` | Says whether there's a route, without filling in its steps. |
 | `first_fault(creature, route)` | Flags the first spot that's now `:blocked`, has `:no_floor` or is `:out_of_reach`. Call it after edits, on the part of the route that's left, which is the quickest to check. |
+| `cut_corners(creature, route)` | Returns the route with a diagonal step in place of each corner that has room for one. |
 | `can_stand(creature, spot)` | Says whether it can stand there. |
 | `spots_in_column(creature, x, z)` | Lists where it can stand, as for choosing a goal. |
 | `steps_from(creature, spot)` | Lists where it can walk, jump or drop next. |
@@ -124,6 +159,7 @@ numbers.
 | approach, ends, nearest | Fill in the steps to that group, and search the spots for a nearer end that's as good. If none is within the limit, try every spot that is. |
 | movement, rules | Check a route against the cells, and state what that check means. |
 | faults, traces | Spare most of that check for a prepared creature. The latest long routes are remembered, and looked at again only in chunks that have changed. Other steps are checked against the stored spots. |
+| corners | Cuts a route that has passed the check. However wide the body is, a corner takes a look at two columns. |
 | fit, edits, proofs/ | Hold the terms and lemmas that only proofs use. |
 
 ## Speed and memory
@@ -168,10 +204,26 @@ crosses, so one column of 120 floors in each makes it over ten times as slow. An
 whole chunk, which took 2 to 5 ms with 64 floors in every column. With stairs between all of those, a
 route to a goal within 24 columns took up to 20 ms, and looking for a short cut was half of the mean.
 
+### Cut routes
+These are median times from bench/corners.stet, in the same landscape, for routes of about 1,500
+steps with 170 to 190 corners to cut. They were taken on a slower machine than those above, so
+compare them with the first row.
+
+| Job | 1 by 2 | 2 by 3 | 3 by 4 |
+|-|-|-|-|
+| Finding the route | 330 µs | 270 µs | 210 µs |
+| Cutting it | 80 µs | 70 µs | 70 µs |
+| Checking the cut route | 40 µs | 40 µs | 40 µs |
+| Either of those, once a thousand other routes have been found | 75 µs | 65 to 75 µs | 70 to 75 µs |
+
+The world doesn't remember a cut route, so checking one takes about six times as long as checking
+the route that it found. Both jobs are slower for a creature that hasn't been routed or prepared,
+since every spot is then checked against the cells.
+
 ### Approaches
 These are mean times from bench/chase.stet, in the same landscape, for players within 24 columns and
 a reach of 3. The start is any spot, on the surface or in a tunnel. They were taken on a faster
-machine than those above, so compare them with the first row.
+machine than any above, so compare them with the first row.
 
 | Job | 1 by 2 | 2 by 3 | 3 by 4 |
 |-|-|-|-|
@@ -197,8 +249,9 @@ In a landscape of 20 by 20 chunks, approaches whose nearest end is over 64 steps
 in all than the ways to those ends. As for routes, no bound is promised.
 
 ## What's proved and what's tested
-src/rules.stet states the rules of movement and of touching, in terms of what `is_solid` says of
-single cells. proved.stet restates the harms that they rule out, in terms of the public calls.
+src/rules.stet states the rules of movement, of cutting corners and of touching, in terms of what
+`is_solid` says of single cells. proved.stet restates the harms that they rule out, in terms of the
+public calls.
 
 ### Proved
 These hold for every call that returns, after any edits, loads and unloads.
@@ -214,8 +267,12 @@ These hold for every call that returns, after any edits, loads and unloads.
   `spots_in_column` lists exactly those spots, lowest first.
 - `first_fault` passes a route exactly when every spot and step follows the rules. Otherwise it names
   the first spot that doesn't, with the right reason. So a block anywhere in the body's way is
-  flagged, including the headroom for a jump. That covers a creature that has been routed or
-  prepared, a route that the world remembers, and edits that haven't been rebuilt yet.
+  flagged, including the headroom for a jump and both sides of a diagonal step. That covers a
+  creature that has been routed or prepared, a route that the world remembers, and edits that haven't
+  been rebuilt yet.
+- `cut_corners` leaves out exactly the spots that the rule above says, and none if the route has a
+  fault. A cut route starts and ends where the original does, and has only its spots, in their order.
+  It passes the check exactly when the original does, and cutting it again changes nothing.
 - `route` says that the creature can't stand at the start, or else at the goal, exactly when that's
   so.
 - `touches` is true exactly when the creature can stand at the spot, and the target is loaded and
@@ -234,19 +291,19 @@ links, and of the searches that use them.
 ### Checked on every call
 `route` checks each step that it fills in, including those of a short cut, and would panic rather
 than return a bad one. Those checks are proved, so a route that's returned goes from the start to
-the goal and follows the rules. `approach` checks its steps in the same way, and that its route
-begins at the start and keeps to the limit. That the searches never trip those checks is only
-tested.
+the goal, follows the rules and has no diagonal step. `approach` checks its steps in the same way,
+and that its route begins at the start and keeps to the limit. That the searches never trip those
+checks is only tested.
 
 Indexes and sums that aren't proved safe are checked at run time too. No call is proved not to panic.
 
 ### Only tested
 - `route` finds a route whenever there is one, `can_reach` agrees with it, and `steps_from` lists
-  just the steps that the rules allow. So it's only tested that those answers are never out of date.
-  They're compared with a model that acts out each step cell by cell, in random worlds that are dug,
-  filled, loaded and unloaded between questions. Those are small caves, towers of shelves (for
-  `steps_from`) and tunnels through dozens of chunks (for the other two), with widths up to 18 in the
-  tunnels.
+  just the steps along x and z that the rules allow. So it's only tested that those answers are never
+  out of date. They're compared with a model that acts out each step cell by cell, in random worlds
+  that are dug, filled, loaded and unloaded between questions. Those are small caves, towers of
+  shelves (for `steps_from`) and tunnels through dozens of chunks (for the other two), with widths up
+  to 18 in the tunnels.
 - A goal within 64 steps gets a shortest route. Lengths are compared with that model's in the same
   caves, towers and tunnels, and in villages of fences, low walls and beams, where goals at 63 and 64
   steps are picked on purpose. The benchmark checks 200,000 more against a breadth-first search.
@@ -267,4 +324,5 @@ The scripts in test/ run the landscape above, the game, whose answers are pinned
 core and on four, and the largest sizes. Another makes thousands of changes to a prepared landscape
 of 56 by 56 chunks, and compares its answers with a fresh world's and a breadth-first search's. One
 more judges 7,200 approaches in a landscape of 20 by 20 chunks, by trying every spot that can be
-reached. The largest sizes include a million targets.
+reached, and the last cuts and checks 4,000 long routes. The largest sizes include a million targets
+and a million corners.
