@@ -257,8 +257,8 @@ public calls.
 These hold for every call that returns, after any edits, loads and unloads.
 - A world has the height that you gave it, and no call changes that.
 - `load_packed` stores exactly the cells that you give it. It's refused exactly when it has the wrong
-  number of slabs or a solid cell above the top, and then changes nothing. `load` stores what its
-  function says, which is proved for a function that looks in any set of cells.
+  number of slabs or a solid cell above the top, and then changes nothing. `load` stores what your
+  function says. That's proved for one whose answer depends only on the cell.
 - Loading or unloading a chunk leaves the other chunks' cells alone, and an unloaded chunk's cells
   are outside the world. No question changes a cell.
 - `set_solid` sets the cell that you name and no other, and fails exactly when it isn't loaded. It
@@ -270,23 +270,24 @@ These hold for every call that returns, after any edits, loads and unloads.
   flagged, including the headroom for a jump and both sides of a diagonal step. That covers a
   creature that has been routed or prepared, a route that the world remembers, and edits that haven't
   been rebuilt yet.
-- `cut_corners` leaves out exactly the spots that the rule above says, and none if the route has a
+- `cut_corners` leaves out exactly the spots that "Cutting corners" says, and none if the route has a
   fault. A cut route starts and ends where the original does, and has only its spots, in their order.
-  It passes the check exactly when the original does, and cutting it again changes nothing.
+  It passes `first_fault` exactly when the original does, and cutting it again changes nothing.
 - `route` says that the creature can't stand at the start, or else at the goal, exactly when that's
   so.
 - `touches` is true exactly when the creature can stand at the spot, and the target is loaded and
   within reach of an arm. From inside a sealed room, it touches nothing past the blocks that line it.
 - `approach` says that it arrives exactly when its route ends where it touches a target. It names the
-  first target that's touched from there, or else the first with the smallest gap from there. That
-  it's the best place to end is only tested.
+  first target that's touched from there, or else the first with the smallest gap from there.
 - `approach` fails exactly when the creature can't stand at the start, or else there's no target, and
   says which.
 
-So none of those answers is ever out of date. They rest on a claim that every call has to keep:
-each stored spot and remembered route is either true to the cells or marked as out of date. The
-proofs cover the rebuild of spots on several cores, and stop short of the stored moves, groups and
-links, and of the searches that use them.
+All of that is about the cells as they are now, so it's never out of date, even after a rebuild on
+several cores.
+
+The searches aren't proved. So it's only tested that `:unreachable` means there's no way, that
+`:falls_short` means the creature couldn't have arrived, and that an approach ends in the best place.
+Nothing is proved about how long a call takes.
 
 ### Checked on every call
 `route` checks each step that it fills in, including those of a short cut, and would panic rather
