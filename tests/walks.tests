@@ -1,7 +1,9 @@
 // A creature that walks a little and asks again gets there, if nothing changes.
+import random
 import walkers { Cell, Creature, World }
 import /bench/landscape
-import ./scenes { person }
+import ./pacing { find_repeat }
+import ./scenes { Scene, person, random_creature }
 
 const golem = Creature { width: 3, height: 4, max_jump: 1, max_drop: 4 }
 
@@ -81,4 +83,23 @@ test "so does one in the landscape" {
   ] {
     expect walk(from, 1, at => world.route(person, at, to)) == to
   }
+}
+
+test "no way of walking and asking leads back to a spot, in a village or a warren" (seed: u64) {
+  set_time_limit(120s)
+  var rng = random.new(seed)
+  creature = Creature { ..random_creature(edit rng), max_jump: 1, max_drop: rng.between(1, 4) }
+  var scene = if rng.chance(0.5) {
+    Scene.village(edit rng)
+  } else {
+    Scene.warren(edit rng, creature)
+  }
+
+  from = rng.choice(scene.model.spots(creature)) else return
+  to = scene.model.distances(creature, from).keys().last() else panic("it has the start")
+  expect find_repeat(from, at => scene.world.route(creature, at, to)) is none
+
+  targets = [to, scene.random_cell(edit rng)][..rng.between(1, 2)]
+  reach = rng.below(3)
+  expect find_repeat(from, at => scene.world.approach(creature, at, targets, reach).route) is none
 }
