@@ -1,12 +1,5 @@
 # Notes
 
-## Open questions about the spec
-- Should a corner be cut where a block stands inside the turn? The ticket "Cut the corners of a
-  route" cuts every corner, and names only a diagonal step's floor. But a body that goes straight
-  across passes over both of the columns beside its way, so it would go through that block, against
-  rule 1 and SPEC.md. The rule wins: such a corner keeps its middle spot, and the check calls such a
-  diagonal step blocked. Every other corner is cut as the ticket says.
-
 ## Rules that must always hold
 1. My creature never passes through a block. Its whole body has room on every step, including the
    headroom for a jump, the shaft that it drops down and both sides of a diagonal step.
@@ -28,18 +21,22 @@
 13. A cut route starts and ends where the original does, and has only the original's spots, in their
     order.
 14. A route that passes the check still passes once it's cut, and cutting it again changes nothing.
+15. If nothing changes, a creature that keeps asking as it walks always gets there, however often it
+    asks. It never asks twice from the same spot, until it has an answer with no steps.
+16. The same question about the same cells always gets the same route or approach, whatever was asked
+    before, and on any number of cores.
 
 ## Other rules
-- Jumping limits are the height of a jump and the depth of a drop. Nothing leaps a gap.
+- Jumping limits are the height of a jump and the depth of a drop. Nothing leaps a gap, which means
+  that no step skips a column. A diagonal step may join floors that meet only at a corner.
 - All that's outside the loaded world is closed: no body goes there, and nothing stands on it.
 - A packed chunk with the wrong number of slabs, or a solid bit above the world's height, is refused
   and changes nothing.
 - Unloading a chunk that isn't loaded does nothing, and so does setting a cell to what it already is.
-- The same question about the same cells always gets the same route or approach, on any number of
-  cores.
 - A route from a spot to itself is that one spot. An empty route has no fault.
 - A route's length is its number of steps. A jump or a drop costs no more than a level step.
 - Among equally short routes, any will do. Which of the good routes is chosen isn't a promise.
+- In the benchmarks' landscape, long routes average within 5% of the shortest.
 - Chunk coordinates fit in 32 bits with a sign. A cell can have any coordinates.
 - A target that's under level 0 or over the world's top isn't loaded. Nothing touches it, but it has
   a gap like any other. Gaps are exact, however far off a target is.

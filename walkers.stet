@@ -340,7 +340,8 @@ pub fn World.steps_from(edit self, creature: Creature, from: Cell) -> List<Cell>
 }
 
 // Returns each spot along a route, including both ends. If there's one of 64 steps or fewer, it's a
-// shortest one. Otherwise it may be far from the shortest.
+// shortest one. Otherwise it may be far from the shortest. If nothing changes, a creature that asks
+// again as it walks never comes back to a spot where it has asked.
 pub fn World.route(edit self, creature: Creature, from: Cell, to: Cell) -> List<Cell>
     fails NoRoute {
   spec has_start = rules.can_stand(old @terrain, creature, from)
@@ -359,7 +360,7 @@ pub fn World.route(edit self, creature: Creature, from: Cell, to: Cell) -> List<
   layer = @layers[creature]
   start = layer.find(@terrain, from) else fail :cannot_stand_at_start
   goal = layer.find(@terrain, to) else fail :cannot_stand_at_goal
-  corridor = @corridors.find(@terrain, layer, layer.node_of(start), from, layer.node_of(goal), to)
+  corridor = @corridors.find(@terrain, layer, layer.node_of(start), layer.node_of(goal), to)
   known = @steps.find(@terrain, layer, corridor else fail :unreachable, start, goal, to)
   route = @shortcuts.find(@terrain, layer, start, goal, known) else known
   if route.first() != from or route.last() != to {
@@ -372,7 +373,7 @@ pub fn World.route(edit self, creature: Creature, from: Cell, to: Cell) -> List<
 
 // Takes the creature to where it touches any of the targets, or else as close to one as it can get.
 // With a limit, only the spots within that many steps count. If it can end within 64 steps, the
-// route is a shortest one.
+// route is a shortest one. As with a route, asking again on the way never leads back.
 pub fn World.approach(
   edit self,
   creature: Creature,
@@ -412,7 +413,7 @@ pub fn World.can_reach(edit self, creature: Creature, from: Cell, to: Cell) -> B
   layer = @layers[creature]
   start = layer.find(@terrain, from) else return false
   goal = layer.find(@terrain, to) else return false
-  @corridors.find(@terrain, layer, layer.node_of(start), from, layer.node_of(goal), to) is not none
+  @corridors.has_chain(@terrain, layer, layer.node_of(start), layer.node_of(goal), to)
 }
 
 // Does now the work that the next question about this creature would start with, and returns how

@@ -173,6 +173,7 @@ fn report_lengths(goals: Str, lengths: [Length]) {
       + "{lengths.count(length => length.excess_percent() > 25)} are over 25% longer, "
       + "and the worst has {worst.taken} steps where {worst.shortest} do"
   )
+  if excess > 5.0 { panic("routes don't average within 5% of the shortest") }
 }
 
 // Returns the fewest steps to each spot that's within a limit.

@@ -1,6 +1,14 @@
 // The first half of a search, which finds a chain of groups from the start to the goal by A*.
+//
+// A creature may ask again from any spot of its route, so the answers have to agree on what counts
+// as progress. Two things see to that, and steps.stet does the rest.
+// - A chain has the fewest detours, which are links into a chunk that's further from the goal's. So
+//   each later group needs fewer detours than the first, or as many from a nearer chunk, or has a
+//   lower number in the same chunk. Estimates of distance only choose among such chains.
+// - The search isn't told where in its group the creature is, so the chain stays the same until the
+//   creature leaves that group.
 import ./catchment { Catchment }
-import ./geometry { Cell, ChunkKey, chunk_of, chunk_side }
+import ./geometry { Cell, ChunkKey, chunk_of, chunk_side, column_of }
 import ./layer { Layer }
 import ./queue { Queue }
 import ./terrain { Terrain }
@@ -15,20 +23,38 @@ type Distance = Int where -(1 << 37) < it < 1 << 37
 // The best way into a group so far. A group can be as wide as its chunk, so distances are measured
 // from the column (x, z) where the creature would enter it. The parent is an index into the
 // entries.
-type Entry { priority: Int, x: Distance, z: Distance, cost: Distance, node: u32, parent: u32 }
+type Entry {
+  priority: Int,
+  x: Distance,
+  z: Distance,
+  cost: Distance,
+  detours: u32,
+  node: u32,
+  parent: u32,
+}
 
-// No way in is better than this priority. So an expanded group is never reopened, and the parents
-// can't form a cycle.
+// No later way in has fewer detours, or is better than this priority. So an expanded group is never
+// reopened, and the parents can't form a cycle.
 const expanded = Int.min_value()
 
 // The first entry stands for every group that hasn't been reached, and any way in is better.
-const unreached = Entry { priority: Int.max_value(), x: 0, z: 0, cost: 0, node: 0, parent: 0 }
+const unreached = Entry {
+  priority: 0,
+  x: 0,
+  z: 0,
+  cost: 0,
+  detours: u32.max_value(),
+  node: 0,
+  parent: 0,
+}
 
 // Its lists are kept between searches, to save allocating them. A node's mark is its entry's index.
+// The groups in `open` all take the same number of detours, and those in `put_off` take one more.
 pub type CorridorSearch {
   pub readonly marks: List<u32> = [],
   entries: List<Entry> = [unreached],
   open: Queue = Queue.new(),
+  put_off: List<u32> = [],
   catchment: Catchment = Catchment.new(),
 }
 
@@ -40,27 +66,56 @@ pub fn CorridorSearch.find(
   terrain: Terrain,
   layer: Layer,
   start: u32,
-  from: Cell,
   goal: u32,
   to: Cell,
 ) -> List<Stage>? {
-  @begin(layer, start, from)
+  @chain_to(try @search(terrain, layer, start, goal, to, counts_detours: true))
+}
+
+// Whether there's such a chain. Any will do, which saves ruling out those with fewer detours.
+pub fn CorridorSearch.has_chain(
+  edit self,
+  terrain: Terrain,
+  layer: Layer,
+  start: u32,
+  goal: u32,
+  to: Cell,
+) -> Bool {
+  @search(terrain, layer, start, goal, to, counts_detours: false) is not none
+}
+
+// Returns the goal's mark.
+inline fn CorridorSearch.search(
+  edit self,
+  terrain: Terrain,
+  layer: Layer,
+  start: u32,
+  goal: u32,
+  to: Cell,
+  counts_detours: Bool,
+) -> u32? {
+  @begin(terrain, layer, start)
   @set_goals(layer, [goal])
   while @next(layer) is some(mark) {
-    if @entries[mark].node == goal { return @chain_to(mark) }
+    if @entries[mark].node == goal { return mark }
     if @is_cut_off(terrain, layer, turns: 1) { return none }
-    @expand(layer, mark, to.x, to.z)
+    @expand(layer, mark, to.x, to.z, counts_detours)
   }
 
   none
 }
 
-pub inline fn CorridorSearch.begin(edit self, layer: Layer, start: u32, from: Cell) {
+// Distances are measured from the middle of the start's chunk.
+pub inline fn CorridorSearch.begin(edit self, terrain: Terrain, layer: Layer, start: u32) {
   for entry in @entries[1..] { @marks[entry.node] = 0 }
   @marks.grow_to(layer.network.nodes.size, 0)
   @entries.truncate(1)
   @open.clear()
-  @accept(layer, Entry { priority: 0, x: from.x, z: from.z, cost: 0, node: start, parent: 0 })
+  @put_off.clear()
+  chunk = terrain.chunks.key_at(layer.network.nodes[start].area)
+  Cell { x, z, .. } = chunk.cell(column_of(chunk_side / 2, chunk_side / 2), 0)
+  first = Entry { priority: 0, x, z, cost: 0, detours: 0, node: start, parent: 0 }
+  @open.push(first.priority, @accept(layer, first))
 }
 
 // Starts to search backward from some groups, in case the start leads to none of them.
@@ -78,9 +133,16 @@ pub inline fn CorridorSearch.is_cut_off(
   @catchment.rules_out(terrain, layer, @marks, turns)
 }
 
-// Returns the mark of the group to expand next. No group comes up twice.
+// Returns the mark of the group to expand next. No group comes up twice, or before one that takes
+// fewer detours.
 pub inline fn CorridorSearch.next(edit self, layer: Layer) -> u32? {
-  while @open.peek() is some(mark) {
+  loop {
+    mark = @open.peek() else {
+      if @put_off.is_empty() { return none }
+      @allow_another_detour()
+      continue
+    }
+
     // Most groups have at most this many links, and the queue's work hides the wait for their ends.
     for link in layer.network.nodes[@entries[mark].node].links[..4] {
       @marks.prefetch(link.to)
@@ -90,8 +152,14 @@ pub inline fn CorridorSearch.next(edit self, layer: Layer) -> u32? {
     @open.remove_first()
     if replace(edit @entries[mark].priority, expanded) != expanded { return mark }
   }
+}
 
-  none
+fn CorridorSearch.allow_another_detour(edit self) {
+  for mark in @put_off {
+    if @entries[mark].priority != expanded { @open.push(@entries[mark].priority, mark) }
+  }
+
+  @put_off.clear()
 }
 
 pub inline fn CorridorSearch.stage_at(self, mark: u32) -> Stage {
@@ -110,8 +178,11 @@ pub inline fn CorridorSearch.expand(
   mark: u32,
   to_x: Distance,
   to_z: Distance,
+  counts_detours: Bool,
 ) {
   here = copy @entries[mark]
+  goal = chunk_of(to_x, to_z)
+  chunks_left = goal.chunks_from(chunk_of(here.x, here.z))
   x = here.x & (chunk_side - 1)
   z = here.z & (chunk_side - 1)
   for link in layer.network.links(here.node) {
@@ -121,13 +192,18 @@ pub inline fn CorridorSearch.expand(
     next_x = here.x + dx
     next_z = here.z + dz
     priority = priority_of(cost, (to_x - next_x).abs(), (to_z - next_z).abs())
-    if @entries[@marks[link.to]].priority <= priority { continue }
-    @accept(layer, Entry { priority, x: next_x, z: next_z, cost, node: link.to, parent: mark })
+    is_detour = counts_detours and goal.chunks_from(chunk_of(next_x, next_z)) > chunks_left
+    detours = here.detours + u32(Int(is_detour))
+    known = @entries[@marks[link.to]]
+    if (known.detours, known.priority) <= (detours, priority) { continue }
+    entry = Entry { priority, x: next_x, z: next_z, cost, detours, node: link.to, parent: mark }
+    next = @accept(layer, entry)
+    if is_detour { @put_off.push(next) } else { @open.push(priority, next) }
   }
 }
 
-// Records a way into a group that's better than any before.
-inline fn CorridorSearch.accept(edit self, layer: Layer, entry: Entry) {
+// Records a way into a group that's better than any before, and returns its mark.
+inline fn CorridorSearch.accept(edit self, layer: Layer, entry: Entry) -> u32 {
   var mark = @marks[entry.node]
   if mark == 0 {
     layer.network.nodes.prefetch(entry.node)
@@ -138,7 +214,7 @@ inline fn CorridorSearch.accept(edit self, layer: Layer, entry: Entry) {
     @entries[mark] = entry
   }
 
-  @open.push(entry.priority, mark)
+  mark
 }
 
 // The usual sum of the distance so far and the distance that's left, plus an eighth of what's left

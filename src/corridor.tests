@@ -12,15 +12,21 @@ fn search_plain(from: Cell, to: Cell) -> (Size?, Size) {
   search(terrain, from, to)
 }
 
-// Returns the corridor's length, and how many groups the search reached.
-fn search(terrain: Terrain, from: Cell, to: Cell) -> (Size?, Size) {
+// Returns a layer, with the nodes of two spots.
+fn prepare(terrain: Terrain, from: Cell, to: Cell) -> (Layer, u32, u32) {
   var layer = Layer(terrain, Creature { width: 1, height: 2, max_jump: 1, max_drop: 3 })
   _ = layer.refresh(terrain)
 
   start = layer.node_of(layer.find(terrain, from) else panic("not a spot"))
   goal = layer.node_of(layer.find(terrain, to) else panic("not a spot"))
+  (layer, start, goal)
+}
+
+// Returns the corridor's length, and how many groups the search reached.
+fn search(terrain: Terrain, from: Cell, to: Cell) -> (Size?, Size) {
+  (layer, start, goal) = prepare(terrain, from, to)
   var corridors = CorridorSearch.new()
-  corridor = corridors.find(terrain, layer, start, from, goal, to)
+  corridor = corridors.find(terrain, layer, start, goal, to)
   (corridor?.size, corridors.entries.size - 1)
 }
 
@@ -45,4 +51,21 @@ test "a goal in a walled yard of nine chunks is refused without searching the wo
 
   (length, reached) = search(terrain, Cell(5, 1, 5), Cell(560, 1, 560))
   expect length is none and reached < 30
+}
+
+test "a goal that takes a detour is known to have a chain without ruling out one that takes none" {
+  // The goal's chunk is walled off on its west and north sides.
+  var terrain = Terrain.new(8)
+  for x in 0..40 {
+    for z in 0..40 {
+      is_wall = (x, z) == (34, 35) or (x, z) == (35, 34)
+      terrain.load(ChunkKey { x, z }, [[u64(if is_wall { 0xff } else { 1 }); 256]])
+    }
+  }
+
+  to = Cell(568, 1, 568)
+  (layer, start, goal) = prepare(terrain, Cell(5, 1, 5), to)
+  var corridors = CorridorSearch.new()
+  expect corridors.has_chain(terrain, layer, start, goal, to) and corridors.entries.size < 900
+  expect corridors.find(terrain, layer, start, goal, to)?.size == 70 + 2 + 1
 }

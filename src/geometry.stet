@@ -41,6 +41,11 @@ pub inline fn ChunkKey.columns_from(self, cell: Cell) -> Int {
     + gap_between(low.z, low.z + chunk_side - 1, cell.z, cell.z)
 }
 
+// How many borders lie between two chunks, along x and z together.
+pub inline fn ChunkKey.chunks_from(self, other: ChunkKey) -> Int {
+  (@x - other.x).abs() + (@z - other.z).abs()
+}
+
 pub table Side | dx: Int | dz: Int {
   west         | -1      | 0
   east         | 1       | 0

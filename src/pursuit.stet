@@ -1,8 +1,12 @@
 // The first half of an approach. It searches the groups as a corridor search does, but heads for
 // whichever target is closest, and looks for the group with the best score.
+//
+// Of those, it takes the first that comes up, so none has a chain with fewer detours. A link that
+// isn't a detour leads to a chunk with a smaller gap, or stays in its chunk. So chains make
+// progress as a route's do, even if the closest target changes on the way.
 import ./corridor { CorridorSearch, Stage }
 import ./ends { Ends }
-import ./geometry { Cell }
+import ./geometry { Cell, Extent, chunk_side }
 import ./layer { Layer, Spot }
 import ./queue { Queue }
 import ./ratings { Ratings }
@@ -54,7 +58,7 @@ pub fn Pursuit.find(
     else panic("there's a target")
 
   var least_gap = Int.max_value(), idle = 0, rivals = Rivals.new()
-  @corridors.begin(layer, layer.node_of(start), from)
+  @corridors.begin(terrain, layer, layer.node_of(start))
   while @corridors.next(layer) is some(mark) {
     Stage { node, chunk } = @corridors.stage_at(mark)
     if limit is some(columns) and chunk.columns_from(from) > columns { continue }
@@ -74,12 +78,25 @@ pub fn Pursuit.find(
       break
     }
 
-    middle = layer.creature.width / 2
-    @corridors.expand(layer, mark, closest.cell.x - middle, closest.cell.z - middle)
+    corner = chunk.cell(0, 0)
+    to_x = aim(closest.cell.x, corner.x, layer.creature.width)
+    to_z = aim(closest.cell.z, corner.z, layer.creature.width)
+    @corridors.expand(layer, mark, to_x, to_z, counts_detours: true)
   }
 
   @rate_waiting(terrain, layer, targets, is_hurried: false)
   @lead(terrain, layer)
+}
+
+// Along one axis, returns where to head from the chunk that begins at `first`, to get the middle of
+// a body over a target. That's outside the chunk only if leaving it would narrow the gap.
+inline fn aim(target: Int, first: Int, width: Extent) -> Int {
+  claim (result < first) == (target < first)
+  claim (result >= first + chunk_side) == (target >= first + chunk_side + width - 1)
+
+  middle = target - width / 2
+  last = first + chunk_side - 1
+  if first <= target < last + width { middle.clamp(first, last) } else { middle }
 }
 
 // Rates the waiting groups that could have the best score, or in a hurry just those that could

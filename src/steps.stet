@@ -3,6 +3,11 @@
 // Each step goes either one column toward the goal or one away, so the shortest route is the one
 // with the fewest steps away. That needs no heap. It follows steps toward the goal depth first, and
 // puts off the others until there are none of those left (Hadlock's algorithm).
+//
+// Until a creature leaves its group, it gets the same corridor each time that it asks. So a route's
+// first leg has to be the best by a measure that's the same for the whole group, or the next answer
+// could undo it. That leg ends at the goal, or where the search first drops or runs out of groups.
+// No way there has fewer steps away, and the rest of the route keeps out of the first group.
 import ./board { Board, Guide, PlaneCount, closed, most_planes }
 import ./corridor { Stage }
 import ./geometry { Cell, Side, chunk_columns, chunk_side }
@@ -102,6 +107,8 @@ fn StepSearch.search(edit self, terrain: Terrain, layer: Layer, start: Spot, goa
       return spot
     }
 
+    // The first leg ends here, so no other way out of the first group may win later.
+    if @oldest == 1 and @oldest + look_back < stage { (@toward.size, @away.size) = (0, 0) }
     while @oldest + look_back < stage {
       @board.close(layer.areas, @oldest)
       @oldest += 1

@@ -12,7 +12,7 @@ type Survey { steps: Map<Cell, List<Cell>>, groups: List<Int> }
 type Planner { creature: Creature, surveys: Map<Chunk, Survey> = Map() }
 
 // A group, and the column where it's entered.
-type Entry { group: Group, x: Int, z: Int, cost: Int, parent: Group }
+type Entry { group: Group, x: Int, z: Int, cost: Int, detours: Int, parent: Group }
 
 type Visit { spot: Cell, parent: Cell }
 
@@ -117,14 +117,33 @@ fn nearest(value: Int, ends: [Int]) -> Int {
   value.clamp(ends.min() else panic("no ends"), ends.max() else panic("no ends"))
 }
 
-// Searches the groups by A*.
+fn borders_between(a: Chunk, b: Chunk) -> Int { (a.0 - b.0).abs() + (a.1 - b.1).abs() }
+
+// Searches the groups by A*, from the middle of the start's chunk. It takes a link into a chunk
+// that's further from the goal's only when the others have run out.
 fn Planner.corridor(edit self, edit world: World, from: Cell, to: Cell) -> List<Group>? {
   start = @group_of(edit world, from)
   goal = @group_of(edit world, to)
   var entries = Map<Group, Entry>(), expanded = Set<Group>(), open = Heap<(Int, Group)>()
-  entries[start] = Entry { group: start, x: from.x, z: from.z, cost: 0, parent: start }
+  var put_off = List<Group>()
+  (middle_x, middle_z) = (16 * start.0.0 + 8, 16 * start.0.1 + 8)
+  entries[start] = Entry {
+    group: start,
+    x: middle_x,
+    z: middle_z,
+    cost: 0,
+    detours: 0,
+    parent: start,
+  }
+
   open.push((0, start), is_sooner)
   loop {
+    if open.is_empty() {
+      for group in replace(edit put_off, []) {
+        if not expanded.has(group) { open.push((entries[group].priority(to), group), is_sooner) }
+      }
+    }
+
     (_, group) = try open.pop(is_sooner)
     if group == goal { break }
     if expanded.has(group) { continue }
@@ -134,11 +153,17 @@ fn Planner.corridor(edit self, edit world: World, from: Cell, to: Cell) -> List<
       x = nearest(here.x, ends.map(end => end.x))
       z = nearest(here.z, ends.map(end => end.z))
       cost = here.cost + max((x - here.x).abs() + (z - here.z).abs(), 1)
-      entry = Entry { group: next, x, z, cost, parent: group }
+      is_detour = borders_between(next.0, goal.0) > borders_between(group.0, goal.0)
+      detours = here.detours + Int(is_detour)
+      entry = Entry { group: next, x, z, cost, detours, parent: group }
       if expanded.has(next) { continue }
-      if entries.get(next) is some(known) and known.priority(to) <= entry.priority(to) { continue }
+      if entries.get(next) is some(known)
+          and (known.detours, known.priority(to)) <= (detours, entry.priority(to)) {
+        continue
+      }
+
       entries[next] = entry
-      open.push((entry.priority(to), next), is_sooner)
+      if is_detour { put_off.push(next) } else { open.push((entry.priority(to), next), is_sooner) }
     }
   }
 
@@ -165,6 +190,9 @@ fn Planner.steps(
     stage = if corridor is some(groups) { groups.find(group) else continue } else { 0 }
     if stage + 6 < furthest or parents.has(spot) { continue }
     parents[spot] = parent
+
+    // The route so far is settled when the first group is left behind.
+    if furthest <= 6 < stage { (toward, away) = ([], []) }
     furthest = max(furthest, stage)
 
     is_x_longer = (to.x - spot.x).abs() > (to.z - spot.z).abs()
