@@ -1,9 +1,12 @@
 // Times approaches to very many targets. Where those lie mustn't make one far slower.
+import random { Rng }
 import walkers { Approach, Cell, Creature, StepLimit, World }
 
 const person = Creature { width: 1, height: 2, max_jump: 1, max_drop: 3 }
 
 fn main() {
+  var rng = random.new(1)
+  for _ in 0..30 { compare_with_low(edit rng) }
   walk_toward_a_million((_, _) => 2010)
   stay_under_a_platform()
 }
@@ -32,6 +35,31 @@ fn timed(
   start = Clock.monotonic()
   approach = world.approach(person, from, targets, reach: 3, limit: limit)
   (approach, Clock.monotonic() - start)
+}
+
+// Draws a question about up to 90,000 targets, which fill a square or are scattered over it, and
+// are blocks or open cells. It's timed beside the same one with the targets only just out of reach.
+fn compare_with_low(edit rng: Rng) {
+  (height, level) = ([256, 2048][rng.below(2)], rng.between(50, 2500))
+  (share, are_blocks) = ([1.0, 1.0, 0.3, 0.05][rng.below(4)], rng.chance(0.5))
+  from = Cell(rng.below(400), 1, rng.below(400))
+  limit: StepLimit? = if rng.chance(0.7) { none } else { 64 }
+  high = sheet(50, 300, (_, _) => level).filter(_ => rng.chance(share))
+  times = [high.map(target => Cell { ..target, y: 6 }), high].map(targets => {
+    var world = plain(height, 25)
+    for target in targets {
+      if are_blocks and world.is_solid(target) == false { world.set_solid(target, true) }
+    }
+
+    world.prepare(person)
+    timed(edit world, from, targets, limit).1
+  })
+
+  // The extra second is for a machine that's busy with other scripts.
+  if times[1] > times[0] * 5 + 1s {
+    Log.line("{high.size} targets from level {high[0].y} took {times[1]}, against {times[0]}")
+    panic("where the targets lie made an approach far slower")
+  }
 }
 
 fn walk_toward_a_million(level: fn(Int, Int) -> Int) {
