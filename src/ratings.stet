@@ -20,6 +20,10 @@ type Sheet { area: u32, closest: Closest, first_score: u32 = nowhere }
 // Stands for any score that was too high to matter.
 const poor = Int.max_value()
 
+// Scoring an area by each target that could matter is quickest for up to about this many. A wide
+// gap can take in any number, and then each spot looks up its closest instead.
+const few_targets = 400
+
 type Scores = [Int; chunk_side]
 
 // An area gets a sheet when it's first looked at. `tiers` has the scores of the spots of the one
@@ -51,6 +55,32 @@ inline fn covered_from(terrain: Terrain, creature: Creature, key: ChunkKey) -> R
     creature,
     key.cell(0, 0),
     key.cell(chunk_columns - 1, terrain.height - creature.height),
+  )
+}
+
+// The cells that a body could cover from the tiers first..end, which are in some lines from a
+// corner's on. With no tiers, the box is inside out, and there's nothing to score.
+simd fn covered_by(
+  room: Room,
+  creature: Creature,
+  corner: Cell,
+  first: Int,
+  end: Int,
+  lines: Int,
+) -> Region {
+  var low = u16.max_value(), high = u16(0)
+  for tier in first..end {
+    spans = room.spans(tier)
+    for x in 0..chunk_side {
+      low = min(low, if spans.tops[x] == 0 { u16.max_value() } else { spans.floors[x] })
+      high = max(high, if spans.tops[x] == 0 { 0 } else { spans.floors[x] })
+    }
+  }
+
+  Region.covered(
+    creature,
+    Cell { ..corner, y: low },
+    Cell(corner.x + chunk_side - 1, high, corner.z + lines - 1),
   )
 }
 
@@ -157,19 +187,17 @@ fn Ratings.rate(
   room.prefetch_all()
   @tiers.clear()
   @tiers.grow_by(room.tier_count(), [poor; chunk_side])
-  widest = max(most, targets.reach)
-  targets.each_within(covered_from(terrain, layer.creature, key), widest, target => {
-    score_spots(
-      edit @tiers,
-      terrain,
-      layer.creature,
-      room,
-      key.cell(0, 0),
-      target,
-      targets.reach,
-      widest,
-    )
+  corner = key.cell(0, 0)
+  region = covered_by(room, layer.creature, corner, 0, room.tier_count(), lines: chunk_side)
+  is_crowded = most > targets.reach and not targets.has_few_within(region, most, few_targets)
+  widest = if is_crowded { targets.reach } else { max(most, targets.reach) }
+  targets.each_within(region, widest, target => {
+    score_spots(edit @tiers, terrain, layer.creature, room, corner, target, targets.reach, widest)
   })
+
+  if is_crowded {
+    look_up_gaps(edit @tiers, layer.creature, room, corner, targets, most)
+  }
 
   best = if reached is some(node) { best_of_group(@tiers, layer.areas[area], node) } else { poor }
   @score_groups(layer, area, first, min(most, best))
@@ -230,6 +258,31 @@ simd fn score_spots(
         if surroundings is none { surroundings = Surroundings.of(terrain, target.cell, reach) }
         spot = Cell(corner.x + x, spans.floors[x], corner.z + z)
         if surroundings is some(cells) and cells.meet(creature, spot) { scores[x] = 0 }
+      }
+    }
+  }
+}
+
+// Scores the spots of a room that have no target within reach, if their gap is at most `most`.
+fn look_up_gaps(
+  edit tiers: [Scores],
+  creature: Creature,
+  room: Room,
+  corner: Cell,
+  targets: Targets,
+  most: Int,
+) {
+  for z in 0..chunk_side {
+    first = Cell { ..corner, z: corner.z + z }
+    for tier in room.starts[z]..room.starts[z + 1] {
+      line = covered_by(room, creature, first, tier, tier + 1, lines: 1)
+      if targets.closest(line, under: most + 1) is none { continue }
+      spans = room.spans(tier)
+      for x, edit score in tiers[tier] {
+        if spans.tops[x] == 0 or score <= targets.reach { continue }
+        spot = Cell(first.x + x, spans.floors[x], first.z)
+        body = Region.covered(creature, spot, spot)
+        if targets.closest(body, under: most + 1) is some(closest) { score = closest.gap }
       }
     }
   }

@@ -132,6 +132,22 @@ fn Targets.improve(self, edit best: Closest, region: Region, index: Size, gap: I
 // Visits the targets whose gap to a region is at most `most`. Of several in one cell, it visits
 // only the closest.
 pub inline fn Targets.each_within(self, region: Region, most: Int, visit: fn(Target)) {
+  _ = @all_within(region, most, target => {
+    visit(target)
+    true
+  })
+}
+
+// Whether it would visit no more than some number. It stops counting there.
+pub fn Targets.has_few_within(self, region: Region, most: Int, few: Size) -> Bool {
+  var count = 0
+  @count() <= few or @all_within(region, most, _ => {
+    count += 1
+    count <= few
+  })
+}
+
+inline fn Targets.all_within(self, region: Region, most: Int, test: fn(Target) -> Bool) -> Bool {
   var index = 0
   while @branches.get(index) is some(branch) {
     if branch.gap(region) > most {
@@ -139,10 +155,12 @@ pub inline fn Targets.each_within(self, region: Region, most: Int, visit: fn(Tar
       continue
     }
 
-    if branch.is_leaf() {
-      visit(Target { cell: branch.region.low, extra: branch.extra })
+    if branch.is_leaf() and not test(Target { cell: branch.region.low, extra: branch.extra }) {
+      return false
     }
 
     index += 1
   }
+
+  true
 }

@@ -27,6 +27,8 @@ test "the tree finds the same targets as a look at each one" (seed: u64) {
   targets.each_within(body, most, target => within.push(target.cell))
   expected = Set.of(cells.filter(cell => gap(creature, spot, cell) <= most))
   expect Set.of(within) == expected and within.size == expected.size
+  expect targets.has_few_within(body, most, few: within.size)
+  expect not targets.has_few_within(body, most, few: within.size - 1)
 }
 
 test "gaps to targets that were moved differ just as the true ones do" (cells: [Cell; 3]) {
