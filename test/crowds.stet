@@ -8,6 +8,7 @@ fn main() {
   var rng = random.new(1)
   for _ in 0..30 { compare_with_low(edit rng) }
   walk_toward_a_million((_, _) => 2010)
+  walk_toward_a_million((a, b) => 2010 - a - b)
   stay_under_a_platform()
 }
 
