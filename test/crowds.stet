@@ -6,7 +6,16 @@ const person = Creature { width: 1, height: 2, max_jump: 1, max_drop: 3 }
 
 fn main() {
   var rng = random.new(1)
-  for _ in 0..30 { compare_with_low(edit rng) }
+  for _ in 0..30 {
+    level = rng.between(50, 2500)
+    compare_with_low((_, _) => level, edit rng)
+  }
+
+  for _ in 0..60 {
+    (level, along_x, along_z) = (rng.between(1250, 2000), Slope(edit rng), Slope(edit rng))
+    compare_with_low((a, b) => level + along_x.rise(a) + along_z.rise(b), edit rng)
+  }
+
   walk_toward_a_million((_, _) => 2010)
   walk_toward_a_million((a, b) => 2010 - a - b)
   stay_under_a_platform()
@@ -38,14 +47,26 @@ fn timed(
   (approach, Clock.monotonic() - start)
 }
 
+// It rises by some quarters of a level for each column, on both sides of a fold. Most have a level
+// a column, since that gives the most targets the same gap.
+type Slope { quarters: Int, fold: Int }
+
+fn Slope.new(edit rng: Rng) -> Slope {
+  quarters = if rng.chance(0.7) { 4 * rng.between(-1, 1) } else { rng.between(-8, 8) }
+  Slope { quarters, fold: [0, 150, 299][rng.below(3)] }
+}
+
+fn Slope.rise(self, along: Int) -> Int { @quarters * (along - @fold).abs() / 4 }
+
 // Draws a question about up to 90,000 targets, which fill a square or are scattered over it, and
-// are blocks or open cells. It's timed beside the same one with the targets only just out of reach.
-fn compare_with_low(edit rng: Rng) {
-  (height, level) = ([256, 2048][rng.below(2)], rng.between(50, 2500))
+// are blocks or open cells. It's timed beside the same one with the targets level, and only just
+// out of reach.
+fn compare_with_low(level: fn(Int, Int) -> Int, edit rng: Rng) {
+  height = [256, 2048][rng.below(2)]
   (share, are_blocks) = ([1.0, 1.0, 0.3, 0.05][rng.below(4)], rng.chance(0.5))
   from = Cell(rng.below(400), 1, rng.below(400))
   limit: StepLimit? = if rng.chance(0.7) { none } else { 64 }
-  high = sheet(50, 300, (_, _) => level).filter(_ => rng.chance(share))
+  high = sheet(50, 300, level).filter(_ => rng.chance(share))
   times = [high.map(target => Cell { ..target, y: 6 }), high].map(targets => {
     var world = plain(height, 25)
     for target in targets {
