@@ -1,4 +1,4 @@
-// The targets of an approach, in a tree of boxes, so that a search pays little for those that are
+// The targets of an approach, in a tree, so that a search pays little for those that are
 // far from where it's looking.
 import ./arm { ArmReach }
 import ./geometry { Cell, gap_between }
@@ -25,21 +25,51 @@ const span = 1 << 38
 // toward the target's gaps, so those differ from the true ones by the same amount for all targets.
 pub data Target { cell: Cell, extra: Int }
 
-// A box around some targets, with the least of their extras. A leaf's is one cell. Any other branch
-// is followed by its two halves, and `end` is the index after all that's under it.
-type Branch { region: Region, extra: Int, end: Size }
-
-inline fn Branch.is_leaf(self) -> Bool { @region.low == @region.high }
-
-// None of its targets has a smaller gap to a cell of the region.
-inline fn Branch.gap(self, other: Region) -> Int {
+inline fn Target.gap(self, region: Region) -> Int {
   @extra
-    + gap_between(@region.low.x, @region.high.x, other.low.x, other.high.x)
-    + gap_between(@region.low.y, @region.high.y, other.low.y, other.high.y)
-    + gap_between(@region.low.z, @region.high.z, other.low.z, other.high.z)
+    + gap_between(@cell.x, @cell.x, region.low.x, region.high.x)
+    + gap_between(@cell.y, @cell.y, region.low.y, region.high.y)
+    + gap_between(@cell.z, @cell.z, region.low.z, region.high.z)
 }
 
-pub type Targets { pub readonly reach: ArmReach, branches: List<Branch> }
+// A number for each way to sum x, y and z, where each is subtracted, left out or added. The gap
+// from a target to a region is the most by which one of its sums exceeds any in the region.
+type Sums = [Sum; ways]
+
+const ways = 27
+
+// Three coordinates and an extra are each under `span`.
+type Sum = Int where -4 * span <= it <= 4 * span
+
+inline fn Region.greatest_sums(self) -> Sums {
+  xs = [-@low.x, 0, @high.x]
+  ys = [-@low.y, 0, @high.y]
+  zs = [-@low.z, 0, @high.z]
+  var sums: Sums = [0; ways]
+  for way in 0..ways { sums[way] = xs[way % 3] + ys[way / 3 % 3] + zs[way / 9] }
+  sums
+}
+
+// A branch has the least of each sum of its targets, with their extras. A box around them wouldn't
+// do, since on a slope its corner is far closer than any of them, and a search would have to try
+// them all. A leaf's targets are first..last of the list. Any other branch has none of its own, and
+// is followed by its two halves. `end` is the index after all that's under it.
+type Branch { least_sums: Sums, first: Size, last: Size, end: Size }
+
+inline fn Branch.is_leaf(self) -> Bool { @first < @last }
+
+// None of its targets has a smaller gap to a region that has these sums. One has just this gap, if
+// along each axis they're all before the region, all after it or all within it.
+inline fn Branch.gap(self, greatest_sums: Sums) -> Int {
+  var gap = 0
+  for way in 0..ways { gap = max(gap, @least_sums[way] - greatest_sums[way]) }
+  gap
+}
+
+const leaf_size = 16
+
+// The list has one target for each cell, and neither it nor the tree depends on their order.
+pub type Targets { pub readonly reach: ArmReach, list: List<Target>, branches: List<Branch> }
 
 // There has to be a cell.
 pub fn Targets.new(cells: [Cell], reach: ArmReach) -> Targets {
@@ -54,8 +84,8 @@ pub fn Targets.new(cells: [Cell], reach: ArmReach) -> Targets {
     }
   }
 
-  var targets = Targets { reach, branches: [] }
-  targets.branches.reserve(2 * kept.size)
+  var targets = Targets { reach, list: [], branches: [] }
+  targets.list.reserve(kept.size)
   targets.add_branch(edit kept)
   targets
 }
@@ -70,17 +100,14 @@ inline fn moved(cell: Cell) -> (Cell, i128) {
 
 // allow(may-not-terminate): each level halves the longest side of a box, so there are under 100.
 fn Targets.add_branch(edit self, edit targets: [Target]) {
-  var low = targets[0].cell, high = low, extra = targets[0].extra
+  var low = targets[0].cell, high = low
   for target in targets {
     cell = target.cell
     low = Cell(min(low.x, cell.x), min(low.y, cell.y), min(low.z, cell.z))
     high = Cell(max(high.x, cell.x), max(high.y, cell.y), max(high.z, cell.z))
-    extra = min(extra, target.extra)
   }
 
-  index = @branches.size
-  @branches.push(Branch { region: Region { low, high }, extra, end: index + 1 })
-  if low == high { return }
+  if targets.size <= leaf_size or low == high { return @add_leaf(edit targets) }
 
   sides = [high.x - low.x, high.y - low.y, high.z - low.z]
   axis = sides.find_max_by(side => side) else panic("there are three")
@@ -92,41 +119,86 @@ fn Targets.add_branch(edit self, edit targets: [Target]) {
     lower += Int([cell.x, cell.y, cell.z][axis] <= middle)
   }
 
+  index = @branches.size
+  @branches.push(Branch { least_sums: [0; ways], first: 0, last: 0, end: 0 })
   @add_branch(edit targets[..lower])
+  second = @branches.size
   @add_branch(edit targets[lower..])
   @branches[index].end = @branches.size
+  for way in 0..ways {
+    @branches[index].least_sums[way] =
+      min(@branches[index + 1].least_sums[way], @branches[second].least_sums[way])
+  }
+}
+
+fn Targets.add_leaf(edit self, edit targets: [Target]) {
+  targets.sort_by(target => (target.cell.z, target.cell.x, target.cell.y, target.extra))
+  first = @list.size
+  var least_sums: Sums = [4 * span; ways]
+  for index, target in targets {
+    if index > 0 and targets[index - 1].cell == target.cell { continue }
+    @list.push(target)
+    sums = Region { low: target.cell, high: target.cell }.greatest_sums()
+    for way in 0..ways {
+      least_sums[way] = min(least_sums[way], sums[way] + target.extra)
+    }
+  }
+
+  @branches.push(Branch { least_sums, first, last: @list.size, end: @branches.size + 1 })
 }
 
 // How many cells have a target.
-pub fn Targets.count(self) -> Size { (@branches.size + 1) / 2 }
+pub fn Targets.count(self) -> Size { @list.size }
 
-pub inline fn Targets.each(self, visit: fn(Target)) { @each_within(bounds, span, visit) }
+pub inline fn Targets.each(self, visit: fn(Target)) {
+  for target in @list { visit(target) }
+}
 
 pub data Closest { cell: Cell, gap: Int }
 
 // Returns a target with the smallest gap to a region, if that's under a limit.
 pub inline fn Targets.closest(self, region: Region, under: Int) -> Closest? {
-  var best = Closest { cell: @branches[0].region.low, gap: under }
-  @improve(edit best, region, 0, @branches[0].gap(region))
+  var best = Closest { cell: region.low, gap: under }
+  if @branches[0].is_leaf() {
+    best.improve(@list, region)
+  } else {
+    sums = region.greatest_sums()
+    @descend(edit best, region, sums, 0, @branches[0].gap(sums))
+  }
+
   if best.gap < under { best } else { none }
 }
 
+inline fn Closest.improve(edit self, targets: [Target], region: Region) {
+  for target in targets {
+    gap = target.gap(region)
+    if gap < @gap { self = Closest { cell: target.cell, gap } }
+  }
+}
+
 // allow(may-not-terminate): it only goes down the tree.
-fn Targets.improve(self, edit best: Closest, region: Region, index: Size, gap: Int) {
+simd fn Targets.descend(
+  self,
+  edit best: Closest,
+  region: Region,
+  sums: Sums,
+  index: Size,
+  gap: Int,
+) {
   if gap >= best.gap { return }
-  if @branches[index].is_leaf() {
-    best = Closest { cell: @branches[index].region.low, gap }
-    return
+  branch = @branches[index]
+  if branch.is_leaf() {
+    return best.improve(@list[branch.first..branch.last], region)
   }
 
   var near = index + 1, far = @branches[near].end
-  var near_gap = @branches[near].gap(region), far_gap = @branches[far].gap(region)
+  var near_gap = @branches[near].gap(sums), far_gap = @branches[far].gap(sums)
   if far_gap < near_gap {
     (near, near_gap, far, far_gap) = (far, far_gap, near, near_gap)
   }
 
-  @improve(edit best, region, near, near_gap)
-  @improve(edit best, region, far, far_gap)
+  @descend(edit best, region, sums, near, near_gap)
+  @descend(edit best, region, sums, far, far_gap)
 }
 
 // Visits the targets whose gap to a region is at most `most`. Of several in one cell, it visits
@@ -148,15 +220,16 @@ pub fn Targets.has_few_within(self, region: Region, most: Int, few: Size) -> Boo
 }
 
 inline fn Targets.all_within(self, region: Region, most: Int, test: fn(Target) -> Bool) -> Bool {
+  sums = region.greatest_sums()
   var index = 0
   while @branches.get(index) is some(branch) {
-    if branch.gap(region) > most {
+    if branch.gap(sums) > most {
       index = branch.end
       continue
     }
 
-    if branch.is_leaf() and not test(Target { cell: branch.region.low, extra: branch.extra }) {
-      return false
+    for target in @list[branch.first..branch.last] {
+      if target.gap(region) <= most and not test(target) { return false }
     }
 
     index += 1

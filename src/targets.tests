@@ -46,3 +46,28 @@ test "gaps to targets that were moved differ just as the true ones do" (cells: [
 
   expect errors.min() == errors.max()
 }
+
+test "the order of the targets doesn't decide which of the closest is found" (seed: u64) {
+  var rng = random.new(seed)
+  var cells = List.filled_by(rng.between(1, 200), _ => random_cell(3, edit rng))
+  targets = Targets(cells, reach: 0)
+  rng.shuffle(edit cells)
+  spot = random_cell(6, edit rng)
+  body = Region.covered(creature, spot, spot)
+  expect Targets(cells, reach: 0).closest(body, under: 99) == targets.closest(body, under: 99)
+}
+
+// This is what lets a search pass over a slope, where all the targets may have the same gap.
+test "a branch's gap is exact if no side of the body runs between its targets" (seed: u64) {
+  var rng = random.new(seed)
+  spot = Cell(0, 100, 0)
+  sides = List.filled_by(3, _ => rng.between(-1, 1))
+  cells = List.filled_by(rng.between(1, 200), _ => {
+    [x, y, z] = sides.map(side => rng.below(2) + side * rng.between(2, 40)) else panic("three")
+    Cell(spot.x + x, spot.y + y, spot.z + z)
+  })
+
+  sums = Region.covered(creature, spot, spot).greatest_sums()
+  expect Targets(cells, reach: 0).branches[0].gap(sums)
+    == cells.map(cell => Int(gap(creature, spot, cell))).min()
+}
