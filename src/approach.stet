@@ -97,10 +97,10 @@ pub fn ApproachSearch.find(
   Lead { corridor, goal } = @pursuit.find(terrain, layer, targets, start, limit)
   to = layer.cell_of(terrain, goal)
   var known = steps.find(terrain, layer, corridor, start, goal, to)
-  @pursuit.list_ends(terrain, layer, targets, from, min(known.size - 1, most_steps), edit @ends)
 
   // The corridor's other groups have worse scores, so the first end on the way is in the goal's
-  // chunk.
+  // chunk. Stopping there first leaves fewer chunks to rate for a nearer one.
+  @pursuit.list_ends(terrain, layer, targets, from, most_steps: 0, edit @ends)
   first_end = known.find_where(cell => {
     chunk_of(cell.x, cell.z) == chunk_of(to.x, to.z)
       and layer.find(terrain, cell) is some(spot)
@@ -108,6 +108,7 @@ pub fn ApproachSearch.find(
   })
 
   known.truncate((first_end else panic("the goal is an end")) + 1)
+  @pursuit.list_ends(terrain, layer, targets, from, min(known.size - 1, most_steps), edit @ends)
   shorter = @spots.find_end(terrain, layer, start, @ends, min(known.size - 2, most_steps))
   if shorter is some(route) { return route }
   if limit is none or known.size - 1 <= most_steps { return known }
