@@ -270,6 +270,10 @@ inline fn Scout.keep_ahead(
   areas: [Area],
   route: [Cell],
 ) {
+  // A check starts a new scout after each stale spot, so one that ran far ahead would make a long
+  // route take quadratic time.
+  claim @index <= max(old @index, checked + most_lead + stride)
+
   var lead = most_lead
   while @index < min(checked + lead, route.size) {
     @cross_chunk(neighbors, areas, route)

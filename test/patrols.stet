@@ -1,10 +1,15 @@
 // Times checking and cutting long routes after edits, which has to be in proportion to their
 // length.
+import random { Rng }
 import walkers { Cell, Creature, Fault, World }
 
 const person = Creature { width: 1, height: 2, max_jump: 1, max_drop: 3 }
 
-fn main() { circle_four_chunks() }
+fn main() {
+  var rng = random.new(1)
+  for _ in 0..100 { compare_with_cells(edit rng) }
+  circle_four_chunks()
+}
 
 // Flat ground in four chunks, which meet at (16, 16).
 fn square() -> World {
@@ -17,6 +22,51 @@ fn timed<T>(work: fn() -> T) -> (T, Duration) {
   start = Clock.monotonic()
   result = work()
   (result, Clock.monotonic() - start)
+}
+
+// Wanders from near where the chunks meet, with some diagonal steps, and then retraces its steps.
+fn random_lap(edit rng: Rng) -> List<Cell> {
+  var way: List<Cell> = [Cell(rng.between(14, 17), 1, rng.between(14, 17))]
+  for _ in 0..rng.between(1, [2, 12][rng.below(2)]) {
+    (dx, dz) = [(1, 0), (-1, 0), (0, 1), (0, -1), (1, 1), (-1, 1)][rng.below(6)]
+    last = way[way.size - 1]
+    way.push(Cell(last.x + dx, 1, last.z + dz))
+  }
+
+  way + way[1..way.size - 1].reversed()
+}
+
+// Draws a patrol, and changes some chunks without blocking it. It's timed beside a world that has
+// only the cells, which checks each spot once.
+fn compare_with_cells(edit rng: Rng) {
+  lap = random_lap(edit rng)
+  patrol = List.filled_by(400_000, n => lap[n % lap.size])
+  creature = Creature { ..person, width: rng.between(1, 2) }
+  var world = square()
+  world.prepare(creature)
+  for _ in 0..rng.between(1, 3) {
+    if rng.chance(0.7) {
+      world.set_solid(Cell(rng.below(32), 5, rng.below(32)), true)
+    } else {
+      (x, z) = (rng.below(2), rng.below(2))
+      if rng.chance(0.5) { world.unload(x, z) }
+      world.load_packed(x, z, [[u64(1); 256]])
+    }
+  }
+
+  var cells = copy world
+  cells.forget(creature)
+  times = [cells, world].map(each => {
+    (fault, time) = timed(() => each.first_fault(creature, each.cut_corners(creature, patrol)))
+    if fault is not none { panic("a good patrol was flagged") }
+    time
+  })
+
+  // The extra second is for a machine that's busy with other scripts.
+  if times[1] > times[0] * 10 + 1s {
+    Log.line("a lap of {lap.size} steps took {times[1]}, against {times[0]}")
+    panic("an edit made a patrol far slower")
+  }
 }
 
 fn circle_four_chunks() {
