@@ -260,6 +260,7 @@ const most_lead = 80
 const stride = 4
 
 // It has dealt with the route up to `index`, and has asked for the area of the chunk that it's in.
+// It stops for good at one that isn't loaded.
 type Scout { index: Int = 0, position: Int, key: ChunkKey }
 
 // It takes one chunk at a time if it can, so that each area has time to arrive.
@@ -275,8 +276,8 @@ inline fn Scout.keep_ahead(
   claim @index <= max(old @index, checked + most_lead + stride)
 
   var lead = most_lead
-  while @index < min(checked + lead, route.size) {
-    @cross_chunk(neighbors, areas, route)
+  while @index < min(checked + lead, route.size) and @position != nowhere {
+    @cross_chunk(neighbors, areas, route.first_items(checked + most_lead))
     lead = least_lead
   }
 }
@@ -293,7 +294,6 @@ inline fn Scout.cross_chunk(edit self, neighbors: [Neighbors], areas: [Area], ro
       @key = @key.beside(side)
       @position = neighbors[@position][Int(side)]
       areas.prefetch(@position)
-      if @position == nowhere { @index = route.size }
       break
     }
 
