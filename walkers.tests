@@ -1,5 +1,6 @@
 import random
 import ./tests/model { is_along_axes }
+import ./tests/pacing { find_repeat }
 import ./tests/scenes { Scene, person, random_creature }
 
 // With the real board, only a route past many very deep columns needs more than one stretch.
@@ -25,6 +26,9 @@ test "a route is found a stretch at a time on a board that only just fits two ch
     expect scene.model.first_fault(creature, route) is none and is_along_axes(route)
     expect Set.of(route).size == route.size
   }
+
+  furthest = reached[reached.size - 1]
+  expect find_repeat(from, at => scene.world.route(creature, at, furthest)) is none
 }
 
 test "a long approach is remembered, so that checking it looks at none of its spots" {
