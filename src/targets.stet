@@ -1,5 +1,5 @@
-// The targets of an approach, in a tree, so that a search pays little for those that are
-// far from where it's looking.
+// The targets of an approach, in a tree, so that a search pays little for those that are far from
+// where it's looking.
 import ./arm { ArmReach }
 import ./geometry { Cell, gap_between }
 import ./movement { Creature }
@@ -68,7 +68,7 @@ inline fn Branch.gap(self, greatest_sums: Sums) -> Int {
 
 const leaf_size = 16
 
-// The list has one target for each cell, and neither it nor the tree depends on their order.
+// The list has one target for each cell, in the order of the leaves.
 pub type Targets { pub readonly reach: ArmReach, list: List<Target>, branches: List<Branch> }
 
 // There has to be a cell.
@@ -131,6 +131,7 @@ fn Targets.add_branch(edit self, edit targets: [Target]) {
   }
 }
 
+// Sorting makes the choice among equally close targets the same for any order of the caller's.
 fn Targets.add_leaf(edit self, edit targets: [Target]) {
   targets.sort_by(target => (target.cell.z, target.cell.x, target.cell.y, target.extra))
   first = @list.size
