@@ -23,8 +23,8 @@
 14. A route that passes the check still passes once it's cut, and cutting it again changes nothing.
 15. If nothing changes, a creature that keeps asking as it walks always gets there, however often it
     asks. It never asks twice from the same spot, until it has an answer with no steps.
-16. The same question about the same cells always gets the same route or approach, whatever was asked
-    before, and on any number of cores.
+16. The same question about the same cells always gets the same route or approach, whatever was
+    asked before, and on any number of cores.
 
 ## Other rules
 - Jumping limits are the height of a jump and the depth of a drop. Nothing leaps a gap, which means

@@ -40,6 +40,9 @@ demo/main.stet draws some routes through a cave. Build it with `stet build demo/
 - Heights, widths and limits go up to 65,535.
 - If there's a route of 64 steps or fewer, `route` returns a shortest one, wherever the chunk borders
   lie. A jump or a drop counts as one step. A longer route has no bound on its length.
+- A creature may take any number of a route's steps and ask again. If nothing else changes, it never
+  asks twice from the same spot, so it gets there. The same goes for approaches. The new answer
+  needn't be the rest of the old one.
 
 ## Cutting corners
 A route that's found has only steps along x and z, so it zigzags across open ground. `cut_corners`
@@ -150,11 +153,11 @@ numbers.
 | moves | Works out where a step to each side leads from each spot. |
 | patches, groups | Group the spots of a chunk that can all reach each other. |
 | links, area, layer | Keep the directed graph of groups. An edit redoes just the lines from which a body could cover the cell. It regroups a chunk only if its moves change, and relinks only the borders that change. |
-| corridor, queue, catchment | Search that graph from the start, and backward from the goal in case it's cut off. |
+| corridor, queue, catchment | Search that graph for a chain that crosses the fewest chunk borders, and backward from the goal in case it's cut off. That measure is the same wherever the creature asks from, which keeps it from pacing. |
 | board, steps | Fill in the steps through the groups that were chosen, and check each one. The board holds 65,536 floors of chunks, and a route that crosses more is filled in a stretch at a time. |
 | shortcut, spot_set | If the goal may be within 64 steps, searches the spots around both ends for a shorter route than that, and checks it. |
 | arm | Follows an arm outward from a target, a column of bits at a time. |
-| targets, ratings | Keep an approach's targets in a tree of boxes, and score a chunk's spots and groups by those near it. |
+| targets, ratings | Keep an approach's targets in a tree that bounds them along the axes and the diagonals, and score a chunk's spots and groups by the closest. |
 | pursuit, rivals | Search the graph for the group with the best score, and backward from any better ones in case they're cut off. |
 | approach, ends, nearest | Fill in the steps to that group, and search the spots for a nearer end that's as good. If none is within the limit, try every spot that is. |
 | movement, rules | Check a route against the cells, and state what that check means. |
@@ -165,13 +168,13 @@ numbers.
 ## Speed and memory
 These are median times for a creature of 1 by 2 in a landscape of 2048 by 128 by 2048 cells with
 hills, trees and tunnels. To measure your own, run what `stet build bench/main.stet -o tmp/bench`
-builds.
+builds. The times on this page vary by about a third from run to run.
 
 | Job | Time |
 |-|-|
-| Preparing all 16,384 chunks | 0.05 s on four cores, and 0.15 s on one |
+| Preparing all 16,384 chunks | 0.05 s on four cores, and 0.2 s on one |
 | A route to a goal within 24 columns | 5 µs |
-| A route to anywhere, of 1,500 steps on average | 0.16 ms, and 2.5 ms for the slowest of 1,000 |
+| A route to anywhere, of 1,500 steps on average | 0.15 ms, and 2 to 3 ms for the slowest of 1,000 |
 | Checking such a route, where nothing has changed | 4 µs |
 | Refusing a goal in a sealed cave or up a tree | 2 to 4 µs |
 | Digging a block and rebuilding | 3 µs |
@@ -180,20 +183,25 @@ That landscape takes 27 MB, and each kind of creature up to 45 MB more. Of that,
 chunk at most go to remembered routes, or 16 KB in a small world.
 
 bench/game.stet loads it, prepares four kinds of creature, and plays 2,000 ticks with 10,000 edits,
-24,000 requests for routes and 100,000 checks, in about 2 s. Looking for short cuts adds about 6% to
-that.
+24,000 requests for routes and 100,000 checks, in about 2 s.
 
-It costs nothing if the route is already straight, or the goal is more than 64 columns away, counting
-along x and z together. Otherwise the package has to find a short cut or rule one out, even if the
-way then turns out to be long. Among dense fences, with goals within 24 columns, that takes the mean
-from 3 to 8 µs for routes of up to 64 steps, and from 35 to 50 µs for longer ones.
+Looking for a short cut costs nothing if the route is already straight, or the goal is more than 64
+columns away, counting along x and z together. Otherwise the package has to find a short cut or rule
+one out, even if the way then turns out to be long. Among dense fences, with goals within 24
+columns, that takes the mean from 5 to 13 µs for routes of up to 64 steps, and from 40 to 60 µs for
+longer ones.
 
 No bound is promised on a route's length if the shortest has more than 64 steps. Long routes sampled
-in the landscape are 1% longer than the shortest, and about 10% at worst. Just past the limit, one
-detour counts for more. Of 98,000 goals that are 65 to 80 steps away, 95% got a shortest route and
-about 1 in 500 got one that's over 25% longer. The worst had 101 steps where 65 do, and wider
-creatures fare a little worse. Walls and mazes can do worse still, since such a route stays in one
-chunk if it can, however much shorter the way through the next one is.
+in the landscape average about 1% longer than the shortest, and so do the walks of a creature that
+asks again after each step. Of 1,900 to goals anywhere, the worst was 10% longer, but one detour counts
+for more on a shorter route. Of 98,000 goals that are 65 to 80 steps away, 94% got a shortest route
+and about 1 in 500 got one that's over 25% longer. The worst had 140 steps where 76 do, and wider
+creatures get the shortest a little less often. Walls and mazes can do worse still, since such a
+route crosses as few chunk borders as it can, however much shorter the way through another chunk is.
+
+If a route has to turn away from its goal near the end, the search first rules out every more direct
+way. From corner to corner of a plain that's the size of the landscape, that takes about 1 ms.
+`can_reach` doesn't need to, and takes 0.1 ms.
 
 If the start and the goal are in two large regions that aren't joined, a refusal may search all of
 the start's, unless the goal's is far smaller. That takes 2 ms for half of the landscape, and 12 ms
@@ -206,47 +214,62 @@ route to a goal within 24 columns took up to 20 ms, and looking for a short cut 
 
 ### Cut routes
 These are median times from bench/corners.stet, in the same landscape, for routes of about 1,500
-steps with 170 to 190 corners to cut. They were taken on a slower machine than those above, so
-compare them with the first row.
+steps with 170 to 190 corners to cut.
 
 | Job | 1 by 2 | 2 by 3 | 3 by 4 |
 |-|-|-|-|
-| Finding the route | 330 µs | 270 µs | 210 µs |
-| Cutting it | 80 µs | 70 µs | 70 µs |
-| Checking the cut route | 40 µs | 40 µs | 40 µs |
-| Either of those, once a thousand other routes have been found | 75 µs | 65 to 75 µs | 70 to 75 µs |
+| Finding the route | 190 µs | 160 µs | 130 µs |
+| Cutting it | 55 µs | 55 µs | 50 µs |
+| Checking the cut route | 25 µs | 30 µs | 25 µs |
+| Either of those, once a thousand other routes have been found | 45 µs | 45 µs | 45 µs |
 
-The world doesn't remember a cut route, so checking one takes about six times as long as checking
+The world doesn't remember a cut route, so checking one takes about seven times as long as checking
 the route that it found. Both jobs are slower for a creature that hasn't been routed or prepared,
-since every spot is then checked against the cells.
+since every spot is then checked against the cells. So are the spots in a chunk that has changed
+since it was last rebuilt. Either way, the time is in proportion to the route's length: a patrol of
+two million spots takes 0.1 s to check after an edit, and 0.15 s to cut.
 
 ### Approaches
 These are mean times from bench/chase.stet, in the same landscape, for players within 24 columns and
-a reach of 3. The start is any spot, on the surface or in a tunnel. They were taken on a faster
-machine than any above, so compare them with the first row.
+a reach of 3. The start is any spot, on the surface or in a tunnel.
 
 | Job | 1 by 2 | 2 by 3 | 3 by 4 |
 |-|-|-|-|
-| A route to any spot that far off | 25 µs | 23 µs | 4 µs |
-| Approaching a player who's at any spot, or jumping from it | 45 µs | 44 µs | 15 µs |
-| One who's on the surface | 26 µs | 19 µs | 9 µs |
-| One who's up a tree | 29 µs | 24 µs | 15 µs |
-| One who's sealed in the rock | 41 µs | 39 µs | 13 µs |
-| Any of those, with a limit of 64 | 21 to 36 µs | 18 to 38 µs | 10 to 17 µs |
-| A hundred players of one of those kinds | 37 to 193 µs | 37 to 134 µs | 34 to 88 µs |
+| A route to any spot that far off | 45 µs | 34 µs | 7 µs |
+| Approaching a player who's at any spot, or jumping from it | 80 µs | 80 µs | 28 µs |
+| One who's on the surface | 48 µs | 28 µs | 17 µs |
+| One who's up a tree | 52 µs | 48 µs | 26 µs |
+| One who's sealed in the rock | 74 µs | 58 µs | 23 µs |
+| Any of those, with a limit of 64 | 38 to 66 µs | 29 to 59 µs | 14 to 25 µs |
+| A hundred players of one of those kinds | 77 to 400 µs | 57 to 230 µs | 72 to 125 µs |
 
-The median for one player is about 8 µs, and the long ways through tunnels make up the rest. The
-slowest with a limit take about 0.6 ms, in a world of 256 chunks or of 65,536.
+The median for one player is about 15 µs, and the long ways through tunnels make up the rest. The
+slowest for one player with a limit take about 1 ms.
 
 Without a limit, falling short of a target that's high in the sky or far outside the world takes
-about 0.5 ms. If the start and the target are in two large regions that aren't joined, it takes
-twice as long as a refusal, which is 2.6 ms at worst for half of the landscape, where a refusal
-takes 1.4. The slowest are those that leave thousands of chunks about equally close. A hundred
-targets in the sky all over the landscape take 5 ms, and 9 at worst. One that's 1,000 levels over a
-plain of that size takes up to 7.
+about 0.9 ms. If the start and the target are in two large regions that aren't joined, it takes
+twice as long as a refusal, which is 5 ms at worst for half of the landscape, where a refusal takes
+2.4. It's slower where thousands of chunks are about equally close. A hundred targets in the sky all
+over the landscape take 9 ms, and 17 at worst. One that's 1,000 levels over a plain of that size
+takes 7.
 
-In a landscape of 20 by 20 chunks, approaches whose nearest end is over 64 steps away are 0.5% longer
-in all than the ways to those ends. As for routes, no bound is promised.
+A million targets overhead take about 0.3 s with a limit, and up to about 1 s without one, however
+high they are and whichever way they slope. If they're the blocks of a platform, whose top has a
+million spots that touch them, it takes 3 s with a reach of 3, and five times that with a reach of
+16.
+
+In a landscape of 20 by 20 chunks, approaches whose nearest end is over 64 steps away are 0.7%
+longer in all than the ways to those ends. As for routes, no bound is promised.
+
+### Two things that can stall a game
+- **A long reach for thousands of targets behind a wall.** An arm is followed from each one in turn.
+  For the open cells of a sealed cave under the creature's feet, a reach of 16 takes 0.8 s for 9,000
+  targets, 7 s for 100,000 and a minute and a half for 900,000. A reach of 3 takes 12 ms, 0.1 s and
+  1 s.
+- **An edit near a creature that's hundreds wide.** It spoils every chunk from which the body could
+  cover the cell. For a width of 256, one block over a route of 2,000 steps makes checking the route
+  take 0.4 s, and rebuilding 0.05 s. For 1,024, those take 28 s and 9 s. Prepare such a creature
+  before you check its route.
 
 ## What's proved and what's tested
 src/rules.stet states the rules of movement, of cutting corners and of touching, in terms of what
@@ -286,8 +309,8 @@ All of that is about the cells as they are now, so it's never out of date, even 
 several cores.
 
 The searches aren't proved. So it's only tested that `:unreachable` means there's no way, that
-`:falls_short` means the creature couldn't have arrived, and that an approach ends in the best place.
-Nothing is proved about how long a call takes.
+`:falls_short` means the creature couldn't have arrived, that an approach ends in the best place,
+and that a creature that keeps asking gets there. Nothing is proved about how long a call takes.
 
 ### Checked on every call
 `route` checks each step that it fills in, including those of a short cut, and would panic rather
@@ -313,6 +336,13 @@ Indexes and sums that aren't proved safe are checked at run time too. No call is
   tries every spot, in caves, towers, villages and tunnels, with up to 12 targets and creatures up
   to 17 wide. The caves and tunnels change between questions, and each answer has to be that of a
   fresh world.
+- A creature that keeps asking never comes back to a spot where it has asked. From each start, the
+  tests try every way to take some steps and ask again. They do that for routes and approaches, in
+  villages, tunnels, fields of walls and the landscape, with up to 40 targets and widths up to 20.
+- Long routes in the landscape average within 5% of the shortest.
+- Neither the height nor the slope of its targets makes an approach far slower, and no edit makes
+  checking or cutting a long patrol far slower. Scripts time those on inputs that are drawn at
+  random.
 - `route` chooses the same route as a plain version that keeps nothing between questions, if it fits
   on the board. One that takes several stretches is compared with the model, on a small board.
 - The moves, groups and links that are kept after edits are those of a fresh build. A rebuild on
@@ -325,5 +355,5 @@ The scripts in test/ run the landscape above, the game, whose answers are pinned
 core and on four, and the largest sizes. Another makes thousands of changes to a prepared landscape
 of 56 by 56 chunks, and compares its answers with a fresh world's and a breadth-first search's. One
 more judges 7,200 approaches in a landscape of 20 by 20 chunks, by trying every spot that can be
-reached, and the last cuts and checks 4,000 long routes. The largest sizes include a million targets
+reached, and another cuts and checks 4,000 long routes. The largest sizes include a million targets
 and a million corners.
