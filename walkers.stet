@@ -353,7 +353,7 @@ pub fn World.route(edit self, creature: Creature, from: Cell, to: Cell) -> List<
   claim if succeeds {
     result.first() == from
       and result.last() == to
-      and rules.is_good_walk(@terrain, creature, result)
+      and rules.is_good_along_axes(@terrain, creature, result)
   }
 
   @prepare(creature)
@@ -389,7 +389,7 @@ pub fn World.approach(
   claim (fails :no_targets) == (has_start and targets.is_empty())
   claim if succeeds {
     result.route.first() == from
-      and rules.is_good_walk(@terrain, creature, result.route)
+      and rules.is_good_along_axes(@terrain, creature, result.route)
       and (if limit is some(steps) { result.route.size - 1 <= steps } else { true })
       and approach.is_judged(@terrain, creature, targets, reach, result)
   }

@@ -131,7 +131,8 @@ fn compare_lengths(edit world: World, creature: Creature, side: Int, edit rng: R
   report_lengths("anywhere", lengths)
 }
 
-// One detour matters far more to a short route. Bad ones are rare, so this takes a larger sample.
+// One long way round matters far more to a short route. Those are rare, so this takes a larger
+// sample.
 fn compare_near_lengths(
   edit world: World,
   creature: Creature,
@@ -148,7 +149,10 @@ fn compare_near_lengths(
     for _ in 0..100 {
       goal = rng.choice(goals) else break
       taken = world.route(creature, from, goal.key).size - 1
-      if goal.value <= near_steps and taken != goal.value { panic("a near goal got a detour") }
+      if goal.value <= near_steps and taken != goal.value {
+        panic("a near goal didn't get a shortest route")
+      }
+
       lengths.push(Length { taken, shortest: goal.value })
     }
   }

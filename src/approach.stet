@@ -5,8 +5,8 @@ import ./geometry { Cell, chunk_of }
 import ./layer { Layer, Spot }
 import ./movement { Creature }
 import ./nearest { NearestSearch }
-import ./pursuit { Lead, Pursuit }
-import ./rules { is_good_walk, can_touch }
+import ./pursuit { Destination, Pursuit }
+import ./rules { is_good_along_axes, can_touch }
 import ./shortcut { near_steps }
 import ./steps { StepSearch }
 import ./targets { Targets }
@@ -89,12 +89,12 @@ pub fn ApproachSearch.find(
   limit: StepLimit?,
 ) -> List<Cell> {
   proved require layer.is_true_to(terrain), layer.is_fresh()
-  claim is_good_walk(terrain, layer.creature, result)
+  claim is_good_along_axes(terrain, layer.creature, result)
   claim if limit is some(steps_allowed) { result.size - 1 <= steps_allowed }
 
   from = layer.cell_of(terrain, start)
   most_steps = limit else near_steps
-  Lead { corridor, goal } = @pursuit.find(terrain, layer, targets, start, limit)
+  Destination { corridor, goal } = @pursuit.find(terrain, layer, targets, start, limit)
   to = layer.cell_of(terrain, goal)
   var known = steps.find(terrain, layer, corridor, start, goal, to)
 

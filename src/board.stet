@@ -96,7 +96,7 @@ pub fn Board.lay_out(edit self, layer: Layer, corridor: [Stage], goal: Cell) {
     @stage_of_node[stage.node] = u32(@slots.size)
   }
 
-  for stage in 1..=lead { @prefetch(layer.areas, stage) }
+  for stage in 1..=stages_ahead { @prefetch(layer.areas, stage) }
   @guides.grow_to(@tiles.size, Guide { offsets: [0; 64] })
   @orders.grow_to(chunk_columns * @tile_of_plane.size, 0)
   @words.clear()
@@ -104,7 +104,7 @@ pub fn Board.lay_out(edit self, layer: Layer, corridor: [Stage], goal: Cell) {
 }
 
 // How many stages ahead of the search their words are asked for.
-const lead = 2
+const stages_ahead = 2
 
 inline fn Board.prefetch(self, areas: [Area], stage: Int) {
   slot = @slots.get(stage - 1) else return
@@ -157,7 +157,7 @@ pub simd fn Board.open(edit self, terrain: Terrain, areas: [Area], stage: Int) -
     }
   }
 
-  @prefetch(areas, stage + lead)
+  @prefetch(areas, stage + stages_ahead)
   true
 }
 

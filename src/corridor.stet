@@ -218,7 +218,7 @@ inline fn CorridorSearch.accept(edit self, layer: Layer, entry: Entry) -> u32 {
 }
 
 // The usual sum of the distance so far and the distance that's left, plus an eighth of what's left
-// along the longer axis. Without that, one small detour would make the search try every other way
+// along the longer axis. Without that, one small obstacle would make the search try every other way
 // that's as short. It also steers toward the diagonal, where the most choices stay open.
 inline fn priority_of(cost: Int, left_x: Int, left_z: Int) -> Int {
   8 * (cost + left_x + left_z) + max(left_x, left_z)

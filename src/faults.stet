@@ -42,9 +42,9 @@ pub fn first_fault(terrain: Terrain, layer: Layer, route: [Cell]) -> Fault? {
 }
 
 // Checks what a search has found, which mustn't have a diagonal step.
-pub fn is_good_walk(terrain: Terrain, layer: Layer, route: [Cell]) -> Bool {
+pub fn is_good_along_axes(terrain: Terrain, layer: Layer, route: [Cell]) -> Bool {
   proved require layer.is_true_to(terrain)
-  claim if result { rules.is_good_walk(terrain, layer.creature, route) }
+  claim if result { rules.is_good_along_axes(terrain, layer.creature, route) }
 
   for index in 1..route.size {
     if route[index].x != route[index - 1].x and route[index].z != route[index - 1].z {
@@ -101,18 +101,18 @@ simd fn count_good(terrain: Terrain, layer: Layer, route: [Cell]) -> Size {
   var scout = Scout { position, key }
 
   // The start has no step before it. No floor is under level 1, so a start that is won't pass.
-  var walk = Walk { good: 0, level: max(start.y, 1), top: start.y }
+  var checked = Checked { good: 0, level: max(start.y, 1), top: start.y }
   loop {
-    invariant walk.good < route.size
+    invariant checked.good < route.size
       and 0 <= position < terrain.chunks.size
       and terrain.chunks.key_at(position) == key
     invariant if layer.is_true_to(terrain) {
-      walk.is_true(terrain, layer.creature, route)
-        and walk.can_cross_to_next(terrain, layer.creature, route)
+      checked.is_true(terrain, layer.creature, route)
+        and checked.can_cross_to_next(terrain, layer.creature, route)
     }
 
     area = layer.areas[position]
-    if area.is_stale() { return walk.good }
+    if area.is_stale() { return checked.good }
     prove if layer.is_true_to(terrain) {
       is_true_room(area.room, terrain, layer.creature, key)
     } by {
@@ -121,22 +121,22 @@ simd fn count_good(terrain: Terrain, layer: Layer, route: [Cell]) -> Size {
       }
     }
 
-    scout.keep_ahead(walk.good, terrain.neighbors, layer.areas, route)
-    before = walk.good
-    walk = walk.through(area.room, key, layer.creature, route, proof_only(terrain))
-    if walk.good == before { return walk.good }
-    next = route.get(walk.good) else return walk.good
-    last = route[walk.good - 1]
+    scout.keep_ahead(checked.good, terrain.neighbors, layer.areas, route)
+    before = checked.good
+    checked = checked.through(area.room, key, layer.creature, route, proof_only(terrain))
+    if checked.good == before { return checked.good }
+    next = route.get(checked.good) else return checked.good
+    last = route[checked.good - 1]
     if side_between(last, next) is some(side) {
       proof neighbor_is_beside(terrain, position, side)
       key = key.beside(side)
       position = terrain.neighbors[position][Int(side)]
-      if position == nowhere { return walk.good }
+      if position == nowhere { return checked.good }
     } else if is_diagonal(last, next) and has_room_at_sides(terrain, layer.creature, last, next) {
       key = chunk_of(next.x, next.z)
-      position = terrain.chunks.position(key) else return walk.good
+      position = terrain.chunks.position(key) else return checked.good
     } else {
-      return walk.good
+      return checked.good
     }
   }
 }
@@ -156,11 +156,11 @@ inline fn side_between(from: Cell, to: Cell) -> Side? {
 const sides: [Side?; 16] =
   tabulate(index => Side.all.first_where(side => side.dx + 4 * side.dz + 5 == index))
 
-// The first `good` spots of a route are good. The last of them is at `level`, with room up to
-// `top`.
-type Walk { good: Size, level: Int, top: Int }
+// How far a check has got. The first `good` spots of a route are good, and the last of them is at
+// `level`, with room up to `top`.
+type Checked { good: Size, level: Int, top: Int }
 
-spec fn Walk.is_true(self, terrain: Terrain, creature: Creature, route: [Cell]) -> Bool {
+spec fn Checked.is_true(self, terrain: Terrain, creature: Creature, route: [Cell]) -> Bool {
   @good <= route.size
     and 0 < route.size
     and are_good(terrain, creature, route, 0, @good)
@@ -175,7 +175,12 @@ spec fn Walk.is_true(self, terrain: Terrain, creature: Creature, route: [Cell]) 
 
 // Whether the next spot is beside the last, or is a diagonal step that only its own room or floor
 // could spoil.
-spec fn Walk.can_cross_to_next(self, terrain: Terrain, creature: Creature, route: [Cell]) -> Bool {
+spec fn Checked.can_cross_to_next(
+  self,
+  terrain: Terrain,
+  creature: Creature,
+  route: [Cell],
+) -> Bool {
   if not 0 < @good < route.size { return true }
   last = route[@good - 1]
   next = route[@good]
@@ -192,14 +197,14 @@ spec fn is_true_room(room: Room, terrain: Terrain, creature: Creature, key: Chun
 
 // Goes on while the route is good, stays in one chunk and has no diagonal step. The next spot's
 // column has to be beside the last one's, or diagonal to it with room at the sides.
-fn Walk.through(
+fn Checked.through(
   self,
   room: Room,
   key: ChunkKey,
   creature: Creature,
   route: [Cell],
   terrain: ProofOnly<Terrain>,
-) -> Walk {
+) -> Checked {
   spec is_ready = is_true_room(room, terrain, creature, key)
     and @is_true(terrain, creature, route)
     and @can_cross_to_next(terrain, creature, route)
@@ -222,7 +227,7 @@ fn Walk.through(
       or chunk_of(route[good - 1].x, route[good - 1].z) == key
         and last == (route[good - 1].x & 15) + 17 * (route[good - 1].z & 15)
     invariant if is_ready {
-      Walk { good, level, top: roof }.is_true(terrain, creature, route)
+      Checked { good, level, top: roof }.is_true(terrain, creature, route)
     }
 
     // A difference that wraps is far from any that's allowed.
@@ -250,13 +255,14 @@ fn Walk.through(
     (good, level, roof, last) = (good + 1, spot.y, top, column)
   }
 
-  Walk { good, level, top: roof }
+  Checked { good, level, top: roof }
 }
 
 // A long route is mostly waiting for memory, so a scout goes ahead to ask for what the check will
-// read. It looks at one spot in every `stride`, and a wrong guess only costs time.
-const least_lead = 24
-const most_lead = 80
+// read. It stays between these numbers of spots ahead, and looks at one in every `stride`. A wrong
+// guess only costs time.
+const least_ahead = 24
+const most_ahead = 80
 const stride = 4
 
 // It has dealt with the route up to `index`, and has asked for the area of the chunk that it's in.
@@ -273,12 +279,12 @@ inline fn Scout.keep_ahead(
 ) {
   // A check starts a new scout after each stale spot, so one that ran far ahead would make a long
   // route take quadratic time.
-  claim @index <= max(old @index, checked + most_lead + stride)
+  claim @index <= max(old @index, checked + most_ahead + stride)
 
-  var lead = most_lead
-  while @index < min(checked + lead, route.size) and @position != nowhere {
-    @cross_chunk(neighbors, areas, route.first_items(checked + most_lead))
-    lead = least_lead
+  var ahead = most_ahead
+  while @index < min(checked + ahead, route.size) and @position != nowhere {
+    @cross_chunk(neighbors, areas, route.first_items(checked + most_ahead))
+    ahead = least_ahead
   }
 }
 

@@ -8,10 +8,10 @@ import ./lanes { Lane }
 import ./links { Exit, Network, Places, every_place, merge, place_bit }
 import ./movement { Creature }
 import ./moves { each_landing }
-import ./rules { can_stand, is_good_walk }
+import ./rules { can_stand, is_good_along_axes }
 import ./spans { is_true_line, line_has_standing_room }
 import ./terrain { Terrain, nowhere }
-import ./traces { Traces, good_route_is_walk, traces_stay_true }
+import ./traces { Traces, good_route_joins_loaded_columns, traces_stay_true }
 
 // This names an area by its position, so it lasts only until the next change.
 pub data Spot { area: u32, column: u8, rank: u16 }
@@ -417,10 +417,10 @@ fn Layer.unlink(edit self, position: u32, places: Places) {
 pub fn Layer.remember(edit self, terrain: Terrain, route: [Cell], position: u32) {
   proved require route.size > 0,
     terrain.chunks.position(chunk_of(route[0].x, route[0].z)) == Int(position)
-  proved require @is_true_to(terrain), is_good_walk(terrain, @creature, route)
+  proved require @is_true_to(terrain), is_good_along_axes(terrain, @creature, route)
   claim @creature == old @creature and @is_true_to(terrain)
 
-  proof good_route_is_walk(terrain, @creature, route)
+  proof good_route_joins_loaded_columns(terrain, @creature, route)
   @traces.record(terrain, route, position)
 }
 

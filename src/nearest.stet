@@ -3,7 +3,7 @@ import ./ends { Ends, Interval }
 import ./faults
 import ./geometry { Cell, Side, gap_between }
 import ./layer { Layer, Spot }
-import ./rules { is_good_walk }
+import ./rules { is_good_along_axes }
 import ./spot_set { SpotSet }
 import ./targets { Region, Targets }
 import ./terrain { Terrain }
@@ -35,7 +35,7 @@ pub fn NearestSearch.find_end(
 ) -> List<Cell>? {
   proved require layer.is_true_to(terrain)
   claim if result is some(route) {
-    is_good_walk(terrain, layer.creature, route) and route.size - 1 <= most_steps
+    is_good_along_axes(terrain, layer.creature, route) and route.size - 1 <= most_steps
   }
 
   least_steps = ends.outline.distance_from(0, 0)
@@ -114,7 +114,7 @@ pub fn NearestSearch.find_closest(
   most_steps: Int,
 ) -> List<Cell> {
   proved require layer.is_true_to(terrain)
-  claim is_good_walk(terrain, layer.creature, result) and result.size - 1 <= most_steps
+  claim is_good_along_axes(terrain, layer.creature, result) and result.size - 1 <= most_steps
 
   @visited.reset(layer)
   @trail.clear()
@@ -153,7 +153,7 @@ fn NearestSearch.route(
   most_steps: Int,
 ) -> List<Cell> {
   proved require layer.is_true_to(terrain)
-  claim is_good_walk(terrain, layer.creature, result) and result.size - 1 <= most_steps
+  claim is_good_along_axes(terrain, layer.creature, result) and result.size - 1 <= most_steps
 
   var route = List<Cell>(), index = last
   loop {
@@ -163,7 +163,7 @@ fn NearestSearch.route(
   }
 
   route.reverse()
-  if route.size - 1 > most_steps or not faults.is_good_walk(terrain, layer, route) {
+  if route.size - 1 > most_steps or not faults.is_good_along_axes(terrain, layer, route) {
     panic("an approach follows the rules, and keeps to its limit")
   }
 

@@ -21,7 +21,7 @@ const patience = 8
 
 // A corridor to the first group that was found to have the best score that can be had, and one of
 // its spots with that score.
-pub data Lead { corridor: List<Stage>, goal: Spot }
+pub data Destination { corridor: List<Stage>, goal: Spot }
 
 // `held` has the marks of the groups that might have the best score, in the order they were found.
 // `waiting` has the indexes of those that haven't been rated, by the least gap that they could
@@ -40,7 +40,7 @@ type Held { mark: u32, gap: Int }
 pub fn Pursuit.new() -> Pursuit { Pursuit {} }
 
 // With a limit, it stays in the chunks within that many columns. So no spot within that many steps
-// has a better score, but the lead may be further.
+// has a better score, but the destination may be further.
 pub fn Pursuit.find(
   edit self,
   terrain: Terrain,
@@ -48,7 +48,7 @@ pub fn Pursuit.find(
   targets: Targets,
   start: Spot,
   limit: Int?,
-) -> Lead {
+) -> Destination {
   from = layer.cell_of(terrain, start)
   @ratings.reset(layer)
   @held.clear()
@@ -85,7 +85,7 @@ pub fn Pursuit.find(
   }
 
   @rate_waiting(terrain, layer, targets, is_hurried: false)
-  @lead(terrain, layer)
+  @destination(terrain, layer)
 }
 
 // Along one axis, returns where to head from the chunk that begins at `first`, to get the middle of
@@ -117,7 +117,7 @@ inline fn Pursuit.rate_waiting(
   }
 }
 
-fn Pursuit.lead(self, terrain: Terrain, layer: Layer) -> Lead {
+fn Pursuit.destination(self, terrain: Terrain, layer: Layer) -> Destination {
   mark = @held[@best].mark
   node = @corridors.stage_at(mark).node
   (x, z) = @corridors.entrance_at(mark)
@@ -127,14 +127,14 @@ fn Pursuit.lead(self, terrain: Terrain, layer: Layer) -> Lead {
     (cell.x - x).abs() + (cell.z - z).abs()
   })
 
-  Lead {
+  Destination {
     corridor: @corridors.chain_to(mark),
     goal: goal?.spot else panic("a group's score is that of a candidate"),
   }
 }
 
-// Lists spots that are as good as the last lead's goal. That includes all those in its group, and
-// all that are within some steps of the start.
+// Lists spots that are as good as the last destination's goal. That includes all those in its
+// group, and all that are within some steps of the start.
 pub fn Pursuit.list_ends(
   edit self,
   terrain: Terrain,

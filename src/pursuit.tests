@@ -2,7 +2,7 @@ import ./geometry { ChunkKey }
 import ./movement { Creature }
 
 // Searches a plain of 1,600 chunks, with some pillars that are too high to climb. It returns where
-// the lead ends, and how many groups the search looked at.
+// its destination is, and how many groups the search looked at.
 fn pursue(from: Cell, pillars: [Cell], cells: [Cell], limit: Int? = none) -> (Cell, Size) {
   var terrain = Terrain.new(12)
   for x in 0..40 {
@@ -18,8 +18,8 @@ fn pursue(from: Cell, pillars: [Cell], cells: [Cell], limit: Int? = none) -> (Ce
 
   var pursuit = Pursuit.new()
   start = layer.find(terrain, from) else panic("not a spot")
-  lead = pursuit.find(terrain, layer, Targets(cells, reach: 3), start, limit)
-  (layer.cell_of(terrain, lead.goal), pursuit.corridors.marks.count(mark => mark != 0))
+  destination = pursuit.find(terrain, layer, Targets(cells, reach: 3), start, limit)
+  (layer.cell_of(terrain, destination.goal), pursuit.corridors.marks.count(mark => mark != 0))
 }
 
 const middle = Cell(300, 1, 300)

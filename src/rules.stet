@@ -91,7 +91,7 @@ pub spec fn are_good(
 }
 
 // Whether a whole route is good and has no diagonal step, as one that a search finds has to be.
-pub spec fn is_good_walk(terrain: Terrain, creature: Creature, route: [Cell]) -> Bool {
+pub spec fn is_good_along_axes(terrain: Terrain, creature: Creature, route: [Cell]) -> Bool {
   are_good(terrain, creature, route, 0, route.size) and is_along_axes(route)
 }
 

@@ -6,7 +6,7 @@
 import ./faults
 import ./geometry { Cell, Side }
 import ./layer { Layer, Spot }
-import ./rules { is_good_walk }
+import ./rules { is_good_along_axes }
 import ./spot_set { SpotSet }
 import ./terrain { Terrain }
 
@@ -37,7 +37,7 @@ pub fn ShortcutSearch.find(
   known: [Cell],
 ) -> List<Cell>? {
   proved require layer.is_true_to(terrain)
-  claim if result is some(route) { is_good_walk(terrain, layer.creature, route) }
+  claim if result is some(route) { is_good_along_axes(terrain, layer.creature, route) }
 
   from = known[0]
   to = known[known.size - 1]
@@ -45,16 +45,24 @@ pub fn ShortcutSearch.find(
   dz = to.z - from.z
   spare = min(known.size - 2, near_steps) - dx.abs() - dz.abs()
   if spare < 0 { return none }
-  detours = spare / 2
-  if not @has_chain(terrain, layer, layer.node_of(start), from, layer.node_of(goal), to, detours) {
+  most_away = spare / 2
+  if not @has_chain(
+    terrain,
+    layer,
+    layer.node_of(start),
+    from,
+    layer.node_of(goal),
+    to,
+    most_away,
+  ) {
     return none
   }
 
   first = Visit { spot: start, dx: i16(dx), dz: i16(dz), parent: 0 }
-  if not @search(terrain, layer, first, goal, detours) { return none }
+  if not @search(terrain, layer, first, goal, most_away) { return none }
 
   route = @route(terrain, layer)
-  if not faults.is_good_walk(terrain, layer, route) { panic("a short cut follows the rules") }
+  if not faults.is_good_along_axes(terrain, layer, route) { panic("a short cut follows the rules") }
 
   route
 }
@@ -71,7 +79,7 @@ fn ShortcutSearch.has_chain(
   from: Cell,
   goal: u32,
   to: Cell,
-  detours: Int,
+  most_away: Int,
 ) -> Bool {
   @nodes.clear()
   @nodes.add(start)
@@ -83,7 +91,7 @@ fn ShortcutSearch.has_chain(
     for link in layer.network.links(node) {
       stray = gap(link.ends.low_x, link.ends.high_x, from.x - corner.x, to.x - corner.x)
         + gap(link.ends.low_z, link.ends.high_z, from.z - corner.z, to.z - corner.z)
-      if stray <= detours { @nodes.add(link.to) }
+      if stray <= most_away { @nodes.add(link.to) }
     }
 
     done += 1
@@ -98,21 +106,21 @@ inline fn gap(low: Int, high: Int, a: Int, b: Int) -> Int {
 }
 
 // Leaves a trail to the goal, or returns false if that takes more steps away from it than
-// `detours`.
+// `most_away`.
 fn ShortcutSearch.search(
   edit self,
   terrain: Terrain,
   layer: Layer,
   first: Visit,
   goal: Spot,
-  detours: Int,
+  most_away: Int,
 ) -> Bool {
   @visited.reset(layer)
   @trail.clear()
   @toward.clear()
   @away.clear()
   @away.push(first)
-  for _ in 0..=detours {
+  for _ in 0..=most_away {
     swap(edit @toward, edit @away)
     while @toward.pop() is some(visit) {
       if not @visited.add(layer, visit.spot) { continue }

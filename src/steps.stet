@@ -14,7 +14,7 @@ import ./geometry { Cell, Side, chunk_columns, chunk_side }
 import ./layer { Layer, Spot, fresh_line_is_true }
 import ./movement { Creature }
 import ./moves { unusual_bits }
-import ./rules { are_good, can_get_to, is_clear, is_good_walk }
+import ./rules { are_good, can_get_to, is_clear, is_good_along_axes }
 import ./spans { line_has_standing_room }
 import ./terrain { Terrain, neighbor_is_beside }
 
@@ -57,7 +57,7 @@ pub fn StepSearch.find(
   to: Cell,
 ) -> List<Cell> {
   proved require layer.is_true_to(terrain), layer.is_fresh()
-  claim is_good_walk(terrain, layer.creature, result)
+  claim is_good_along_axes(terrain, layer.creature, result)
 
   var route = List<Cell>(), from = start, done = 0
   loop {
@@ -78,9 +78,9 @@ fn joined(
   terrain: ProofOnly<Terrain>,
   creature: ProofOnly<Creature>,
 ) -> List<Cell> {
-  proved require is_good_walk(terrain, creature, route)
-  proved require is_good_walk(terrain, creature, rest)
-  claim is_good_walk(terrain, creature, result)
+  proved require is_good_along_axes(terrain, creature, route)
+  proved require is_good_along_axes(terrain, creature, rest)
+  claim is_good_along_axes(terrain, creature, result)
 
   if route.is_empty() { return rest }
   if route.last() != rest.first() { panic("a stretch starts where the one before ended") }
@@ -226,7 +226,7 @@ fn StepSearch.expand(edit self, terrain: Terrain, layer: Layer, square: u32) {
 // Follows the parents back from the last square of the trail.
 fn StepSearch.route(edit self, terrain: Terrain, layer: Layer) -> List<Cell> {
   proved require layer.is_true_to(terrain), layer.is_fresh()
-  claim is_good_walk(terrain, layer.creature, result)
+  claim is_good_along_axes(terrain, layer.creature, result)
 
   @squares.clear()
   var index = @trail.size - 1
@@ -247,7 +247,7 @@ fn checked_route(terrain: Terrain, layer: Layer, board: Board, squares: [u32]) -
   spec creature = layer.creature
 
   proved require layer.is_true_to(terrain), layer.is_fresh()
-  claim is_good_walk(terrain, creature, result)
+  claim is_good_along_axes(terrain, creature, result)
 
   var route = List<Cell>(), last = Cell(0, 0, 0), roof = 0
   route.reserve_exact(squares.size)
@@ -302,7 +302,7 @@ spec fn is_good_so_far(
   last: Cell,
   roof: Int,
 ) -> Bool {
-  is_good_walk(terrain, creature, route)
+  is_good_along_axes(terrain, creature, route)
     and (route.size == 0
       or last == route[route.size - 1] and is_clear(terrain, creature, last, roof))
 }

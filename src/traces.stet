@@ -9,7 +9,7 @@ import ./edits { differ_only_in, is_touched }
 import ./geometry { Cell, Side, chunk_of, chunk_side }
 import ./movement { Creature }
 import ./rules {
-  are_side_by_side, can_get_to, can_stand, is_clear, is_good_walk, is_in_reach, is_supported,
+  are_side_by_side, can_get_to, can_stand, is_clear, is_good_along_axes, is_in_reach, is_supported,
 }
 import ./tables { tabulate }
 import ./terrain { Terrain, neighbor_is_beside }
@@ -139,9 +139,9 @@ pub fn Traces.spoil(edit self, position: Size) {
 pub fn Traces.record(edit self, terrain: Terrain, route: [Cell], position: u32) {
   proved require route.size == 0
     or terrain.chunks.position(chunk_of(route[0].x, route[0].z)) == Int(position)
-  proved require is_walk(terrain, route)
+  proved require joins_loaded_columns(terrain, route)
   claim every creature: Creature {
-    if (old self).are_true_to(terrain, creature) and is_good_walk(terrain, creature, route) {
+    if (old self).are_true_to(terrain, creature) and is_good_along_axes(terrain, creature, route) {
       @are_true_to(terrain, creature)
     }
   }
@@ -152,7 +152,7 @@ pub fn Traces.record(edit self, terrain: Terrain, route: [Cell], position: u32) 
   bytes = bytes_per_trace + trace.steps.size + 8 * trace.legs.size
   @receipts.push_back(Receipt { goal: route[route.size - 1], found: @now, bytes })
   prove every creature: Creature {
-    if is_good_walk(terrain, creature, route) {
+    if is_good_along_axes(terrain, creature, route) {
       is_true_path(trace.path, trace.found, @changed, terrain, creature)
     }
   } by {
@@ -172,7 +172,7 @@ pub fn Traces.record(edit self, terrain: Terrain, route: [Cell], position: u32) 
 }
 
 // Whether a route goes from column to column, in loaded chunks.
-pub spec fn is_walk(terrain: Terrain, route: [Cell]) -> Bool {
+pub spec fn joins_loaded_columns(terrain: Terrain, route: [Cell]) -> Bool {
   every index, spot in route {
     terrain.chunks.has(chunk_of(spot.x, spot.z))
       and (index == 0 or are_side_by_side(route[index - 1], spot))
@@ -183,7 +183,7 @@ pub spec fn is_walk(terrain: Terrain, route: [Cell]) -> Bool {
 fn trace_of(terrain: Terrain, route: [Cell], start: u32, found: Int) -> Trace? {
   spec path = path_of(terrain, route)
 
-  proved require route.size > 0, is_walk(terrain, route), path.homes[0] == start
+  proved require route.size > 0, joins_loaded_columns(terrain, route), path.homes[0] == start
   claim if result is some(trace) { trace.found == found and identical(trace.path, path) }
 
   var traced = List.filled(route.size - 1, u8(0)), legs = List<Leg>(), position = start

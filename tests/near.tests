@@ -85,7 +85,7 @@ test "a short cut of exactly 64 steps is taken" {
   expect steps(edit world, person, Cell(0, 1, 8), Cell(14, 1, 8)) == 64
 }
 
-test "a near goal in the landscape gets no detour" {
+test "a near goal in the landscape gets a shortest route" {
   var world = World(landscape.height)
   for x in 23..30 {
     for z in 71..78 { world.load_packed(x, z, landscape.chunk(x, z)) }

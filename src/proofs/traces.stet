@@ -89,9 +89,9 @@ proof fn still_passes(
   claim can_pass(after, creature, spot, top)
 }
 
-pub proof fn good_route_is_walk(terrain: Terrain, creature: Creature, route: [Cell]) {
-  require is_good_walk(terrain, creature, route)
-  claim is_walk(terrain, route)
+pub proof fn good_route_joins_loaded_columns(terrain: Terrain, creature: Creature, route: [Cell]) {
+  require is_good_along_axes(terrain, creature, route)
+  claim joins_loaded_columns(terrain, route)
 }
 
 spec fn path_of(terrain: Terrain, route: [Cell]) -> Path {
@@ -108,10 +108,11 @@ proof fn good_path_is_true(
   terrain: Terrain,
   creature: Creature,
 ) {
-  require is_good_walk(terrain, creature, path.spots), identical(path, path_of(terrain, path.spots))
+  require is_good_along_axes(terrain, creature, path.spots),
+    identical(path, path_of(terrain, path.spots))
   claim is_true_path(path, found, changed, terrain, creature)
 
-  good_route_is_walk(terrain, creature, path.spots)
+  good_route_joins_loaded_columns(terrain, creature, path.spots)
 }
 
 pub proof fn vouched_is_good(

@@ -109,6 +109,6 @@ fn check(edit world: World, question: Question, distances: Map<Cell, Int>) -> (I
   }
 
   if (approach.outcome is :arrives) != (lowest == 0) { panic("an approach has the wrong outcome") }
-  if fewest <= 64 and steps != fewest { panic("a near end got a detour") }
+  if fewest <= 64 and steps != fewest { panic("a near end didn't get a shortest route") }
   (steps, fewest)
 }
