@@ -1,18 +1,9 @@
 // The spots where an approach may end, and an estimate of how far it is to the nearest.
-import ./geometry { gap_between }
+import ./geometry { Interval }
 import ./layer { Layer, Spot }
 import ./spot_set { SpotSet }
 
-// The numbers low..=high.
-pub data Interval { low: Int, high: Int }
-
 const empty = Interval { low: 1 << 40, high: -(1 << 40) }
-
-inline fn Interval.include(edit self, value: Int) {
-  (@low, @high) = (min(@low, value), max(@high, value))
-}
-
-inline fn Interval.gap(self, low: Int, high: Int) -> Int { gap_between(@low, @high, low, high) }
 
 // An octagon around some columns, as the values that they have of x, z, x + z and x - z. It's a
 // close fit for the ends around one target, and takes no longer to measure from if there are many.

@@ -34,6 +34,15 @@ pub inline fn gap_between(low: Int, high: Int, first: Int, last: Int) -> Int {
   max(max(low - last, first - high), 0)
 }
 
+// The numbers low..=high.
+pub data Interval { low: Int, high: Int }
+
+pub inline fn Interval.include(edit self, value: Int) {
+  (@low, @high) = (min(@low, value), max(@high, value))
+}
+
+pub inline fn Interval.gap(self, low: Int, high: Int) -> Int { gap_between(@low, @high, low, high) }
+
 // How far a cell is from the chunk's nearest column, along x and z together.
 pub inline fn ChunkKey.columns_from(self, cell: Cell) -> Int {
   low = @cell(0, 0)
@@ -54,6 +63,16 @@ pub table Side | dx: Int | dz: Int {
 }
 
 pub inline fn Side.opposite(self) -> Side { Side.all[Int(self) ^ 1] }
+
+// Whether a step to this side goes toward a goal that's dx and dz columns away.
+pub inline fn Side.faces(self, dx: Int, dz: Int) -> Bool { @dx * dx + @dz * dz > 0 }
+
+// The order in which a search stacks up the steps from a spot, when its goal is dx and dz columns
+// away. Those along the longer axis go on last, so they're tried first. This decides which of two
+// equally short routes is taken.
+pub inline fn sides_to_stack(dx: Int, dz: Int) -> [Side; 4] {
+  if dx.abs() > dz.abs() { [:north, :south, :west, :east] } else { [:west, :east, :north, :south] }
+}
 
 pub inline fn ChunkKey.beside(self, side: Side) -> ChunkKey {
   ChunkKey { x: @x + side.dx, z: @z + side.dz }

@@ -1,21 +1,17 @@
 // Searches the spots around the start of an approach, for the nearest that will do as its end.
-import ./ends { Ends, Interval }
-import ./faults
-import ./geometry { Cell, Side, gap_between }
+import ./ends { Ends }
+import ./geometry { Cell, Side }
 import ./layer { Layer, Spot }
 import ./rules { is_good_along_axes }
-import ./spot_set { SpotSet }
 import ./targets { Region, Targets }
 import ./terrain { Terrain }
-
-// The spot is dx and dz columns from the start. The parent is an index into the trail.
-type Visit { spot: Spot, dx: i16, dz: i16, parent: u32 }
+import ./trail { Trail, Visit }
+import ./vicinity { Vicinity }
 
 // The lists are kept between searches, to save allocating them.
 pub type NearestSearch {
-  nodes: Set<u32> = Set(),
-  visited: SpotSet = SpotSet.new(),
-  trail: List<Visit> = [],
+  vicinity: Vicinity = Vicinity.new(),
+  trail: Trail = Trail.new(),
   stacks: [List<Visit>; 3] = [[], [], []],
 }
 
@@ -39,31 +35,26 @@ pub fn NearestSearch.find_end(
   }
 
   least_steps = ends.outline.distance_from(0, 0)
-  if least_steps > most_steps or not @has_chain(terrain, layer, start, ends, most_steps) {
+  if least_steps > most_steps or not @may_reach(terrain, layer, start, ends, most_steps) {
     return none
   }
 
-  @visited.reset(layer)
-  @trail.clear()
+  @trail.reset(layer)
   for edit stack in @stacks { stack.clear() }
-  @stacks[least_steps % 3].push(Visit { spot: start, dx: 0, dz: 0, parent: 0 })
+  @stacks[least_steps % 3].push(Visit { spot: start })
   for length in least_steps..=most_steps {
     while @stacks[length % 3].pop() is some(visit) {
-      if not @visited.add(layer, visit.spot) { continue }
-      parent = u32(@trail.size)
-      @trail.push(visit)
+      index = @trail.add(layer, visit) else continue
       left = ends.outline.distance_from(visit.dx, visit.dz)
       if left == 0 and ends.spots.has(layer, visit.spot) {
-        return @route(terrain, layer, parent, most_steps)
+        return @trail.route_to(terrain, layer, index, most_steps)
       }
 
       for side in Side.all {
-        (dx, dz) = (i16(visit.dx + side.dx), i16(visit.dz + side.dz))
-        longer = length + 1 + ends.outline.distance_from(dx, dz) - left
+        left_after = ends.outline.distance_from(visit.dx + side.dx, visit.dz + side.dz)
+        longer = length + 1 + left_after - left
         if longer > most_steps { continue }
-        layer.each_step(terrain, visit.spot, side, spot => {
-          @stacks[longer % 3].push(Visit { spot, dx, dz, parent })
-        })
+        visit.each_step(terrain, layer, index, side, next => @stacks[longer % 3].push(next))
       }
     }
   }
@@ -71,10 +62,9 @@ pub fn NearestSearch.find_end(
   none
 }
 
-// Whether some chain of groups to an end stays close enough for a route of some steps. As for a
-// short cut, this is far quicker than searching the spots, and rules out most ends that only look
-// near.
-fn NearestSearch.has_chain(
+// Whether some chain of groups stays close enough. A route has to get from the start to where each
+// link lands, and from there to the outline.
+fn NearestSearch.may_reach(
   edit self,
   terrain: Terrain,
   layer: Layer,
@@ -82,29 +72,20 @@ fn NearestSearch.has_chain(
   ends: Ends,
   most_steps: Int,
 ) -> Bool {
-  from = layer.cell_of(terrain, start)
-  @nodes.clear()
-  @nodes.add(layer.node_of(start))
-  var done = 0
-  while done < @nodes.size {
-    node = copy @nodes.key_at(done)
-    if ends.nodes.has(node) { return true }
-    corner = terrain.chunks.key_at(layer.network.nodes[node].area).cell(0, 0)
-    (dx, dz) = (corner.x - from.x, corner.z - from.z)
-    for link in layer.network.links(node) {
-      xs = Interval { low: dx + link.ends.low_x, high: dx + link.ends.high_x }
-      zs = Interval { low: dz + link.ends.low_z, high: dz + link.ends.high_z }
-      before = gap_between(xs.low, xs.high, 0, 0) + gap_between(zs.low, zs.high, 0, 0)
-      if before + ends.outline.distance(xs, zs) <= most_steps { @nodes.add(link.to) }
-    }
-
-    done += 1
-  }
-
-  false
+  @vicinity.has_chain(
+    terrain,
+    layer,
+    start,
+    node => ends.nodes.has(node),
+    (xs, zs) => {
+      xs.gap(0, 0) + zs.gap(0, 0) + ends.outline.distance(xs, zs) <= most_steps
+    },
+  )
 }
 
 // Returns a shortest route to a spot with the smallest gap to a target, of those within some steps.
+//
+// It searches breadth first, with the trail as its queue.
 pub fn NearestSearch.find_closest(
   edit self,
   terrain: Terrain,
@@ -116,15 +97,13 @@ pub fn NearestSearch.find_closest(
   proved require layer.is_true_to(terrain)
   claim is_good_along_axes(terrain, layer.creature, result) and result.size - 1 <= most_steps
 
-  @visited.reset(layer)
-  @trail.clear()
-  _ = @visited.add(layer, start)
-  @trail.push(Visit { spot: start, dx: 0, dz: 0, parent: 0 })
+  @trail.reset(layer)
+  _ = @trail.add(layer, Visit { spot: start })
   var best = 0, least_gap = Int.max_value(), done = 0
   for steps in 0..=most_steps {
-    first = replace(edit done, @trail.size)
+    first = replace(edit done, @trail.visits.size)
     for index in first..done {
-      visit = copy @trail[index]
+      visit = copy @trail.visits[index]
       cell = layer.cell_of(terrain, visit.spot)
       if targets.closest(Region.covered(layer.creature, cell, cell), under: least_gap)
           is some(closest) {
@@ -133,39 +112,10 @@ pub fn NearestSearch.find_closest(
 
       if steps == most_steps { continue }
       for side in Side.all {
-        (dx, dz) = (i16(visit.dx + side.dx), i16(visit.dz + side.dz))
-        layer.each_step(terrain, visit.spot, side, spot => {
-          if @visited.add(layer, spot) { @trail.push(Visit { spot, dx, dz, parent: u32(index) }) }
-        })
+        visit.each_step(terrain, layer, u32(index), side, next => { _ = @trail.add(layer, next) })
       }
     }
   }
 
-  @route(terrain, layer, best, most_steps)
-}
-
-// Follows the parents back from a visit of the trail, and checks the steps.
-fn NearestSearch.route(
-  self,
-  terrain: Terrain,
-  layer: Layer,
-  last: Size,
-  most_steps: Int,
-) -> List<Cell> {
-  proved require layer.is_true_to(terrain)
-  claim is_good_along_axes(terrain, layer.creature, result) and result.size - 1 <= most_steps
-
-  var route = List<Cell>(), index = last
-  loop {
-    route.push(layer.cell_of(terrain, @trail[index].spot))
-    if index == 0 { break }
-    index = @trail[index].parent
-  }
-
-  route.reverse()
-  if route.size - 1 > most_steps or not faults.is_good_along_axes(terrain, layer, route) {
-    panic("an approach follows the rules, and keeps to its limit")
-  }
-
-  route
+  @trail.route_to(terrain, layer, best, most_steps)
 }

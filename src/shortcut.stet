@@ -3,24 +3,23 @@
 // It's Hadlock's algorithm, as in steps.stet, but over every spot and not just a corridor's. Each
 // step away from the goal makes a route two steps longer, so a limit on the length is a limit on
 // the rounds.
-import ./faults
-import ./geometry { Cell, Side }
+import ./geometry { Cell, sides_to_stack }
 import ./layer { Layer, Spot }
 import ./rules { is_good_along_axes }
-import ./spot_set { SpotSet }
 import ./terrain { Terrain }
+import ./trail { Trail, Visit }
+import ./vicinity { Vicinity }
 
 // A goal that's within this many steps gets a shortest route.
 pub const near_steps = 64
 
-// The goal is dx and dz columns from the spot. The parent is an index into the trail.
-type Visit { spot: Spot, dx: i16, dz: i16, parent: u32 }
+// The spot is dx and dz columns from the start, as a visit's is.
+type Goal { spot: Spot, dx: i16, dz: i16 }
 
 // The lists are kept between searches, to save allocating them.
 pub type ShortcutSearch {
-  nodes: Set<u32> = Set(),
-  visited: SpotSet = SpotSet.new(),
-  trail: List<Visit> = [],
+  vicinity: Vicinity = Vicinity.new(),
+  trail: Trail = Trail.new(),
   toward: List<Visit> = [],
   away: List<Visit> = [],
 }
@@ -33,136 +32,75 @@ pub fn ShortcutSearch.find(
   terrain: Terrain,
   layer: Layer,
   start: Spot,
-  goal: Spot,
+  end: Spot,
   known: [Cell],
 ) -> List<Cell>? {
   proved require layer.is_true_to(terrain)
   claim if result is some(route) { is_good_along_axes(terrain, layer.creature, route) }
 
-  from = known[0]
-  to = known[known.size - 1]
-  dx = to.x - from.x
-  dz = to.z - from.z
-  spare = min(known.size - 2, near_steps) - dx.abs() - dz.abs()
-  if spare < 0 { return none }
-  most_away = spare / 2
-  if not @has_chain(
-    terrain,
-    layer,
-    layer.node_of(start),
-    from,
-    layer.node_of(goal),
-    to,
-    most_away,
-  ) {
-    return none
-  }
-
-  first = Visit { spot: start, dx: i16(dx), dz: i16(dz), parent: 0 }
-  if not @search(terrain, layer, first, goal, most_away) { return none }
-
-  route = @route(terrain, layer)
-  if not faults.is_good_along_axes(terrain, layer, route) { panic("a short cut follows the rules") }
-
-  route
+  known_steps = known.size - 1
+  (from, to) = (known[0], known[known_steps])
+  (dx, dz) = (to.x - from.x, to.z - from.z)
+  most_steps = min(known_steps - 1, near_steps)
+  spare_steps = most_steps - dx.abs() - dz.abs()
+  if spare_steps < 0 { return none }
+  most_away = spare_steps / 2
+  goal = Goal { spot: end, dx: i16(dx), dz: i16(dz) }
+  if not @may_reach(terrain, layer, start, goal, most_away) { return none }
+  last = try @search(terrain, layer, start, goal, most_away)
+  @trail.route_to(terrain, layer, last, most_steps)
 }
 
-// Whether some chain of groups stays close enough for a route with this many steps away from its
-// goal. That takes one for each column that it strays from the box between its ends. This is far
-// quicker than searching the spots, and rules out most goals that only look near, as in a tunnel
-// under the start.
-fn ShortcutSearch.has_chain(
+// Whether some chain of groups stays close enough. A route takes a step away from its goal for each
+// column that it strays from the box between its ends.
+fn ShortcutSearch.may_reach(
   edit self,
   terrain: Terrain,
   layer: Layer,
-  start: u32,
-  from: Cell,
-  goal: u32,
-  to: Cell,
+  start: Spot,
+  goal: Goal,
   most_away: Int,
 ) -> Bool {
-  @nodes.clear()
-  @nodes.add(start)
-  var done = 0
-  while done < @nodes.size {
-    node = copy @nodes.key_at(done)
-    if node == goal { return true }
-    corner = terrain.chunks.key_at(layer.network.nodes[node].area).cell(0, 0)
-    for link in layer.network.links(node) {
-      stray = gap(link.ends.low_x, link.ends.high_x, from.x - corner.x, to.x - corner.x)
-        + gap(link.ends.low_z, link.ends.high_z, from.z - corner.z, to.z - corner.z)
-      if stray <= most_away { @nodes.add(link.to) }
-    }
-
-    done += 1
-  }
-
-  false
+  goal_node = layer.node_of(goal.spot)
+  @vicinity.has_chain(
+    terrain,
+    layer,
+    start,
+    node => node == goal_node,
+    (xs, zs) => {
+      stray_x = xs.gap(min(goal.dx, 0), max(goal.dx, 0))
+      stray_z = zs.gap(min(goal.dz, 0), max(goal.dz, 0))
+      stray_x + stray_z <= most_away
+    },
+  )
 }
 
-// How far the columns low..=high are from those between a and b, along one axis.
-inline fn gap(low: Int, high: Int, a: Int, b: Int) -> Int {
-  max(max(low - max(a, b), min(a, b) - high), 0)
-}
-
-// Leaves a trail to the goal, or returns false if that takes more steps away from it than
-// `most_away`.
+// Returns the goal's index in the trail, or none if it takes more steps away than `most_away`.
 fn ShortcutSearch.search(
   edit self,
   terrain: Terrain,
   layer: Layer,
-  first: Visit,
-  goal: Spot,
+  start: Spot,
+  goal: Goal,
   most_away: Int,
-) -> Bool {
-  @visited.reset(layer)
-  @trail.clear()
+) -> u32? {
+  @trail.reset(layer)
   @toward.clear()
   @away.clear()
-  @away.push(first)
+  @away.push(Visit { spot: start })
   for _ in 0..=most_away {
     swap(edit @toward, edit @away)
     while @toward.pop() is some(visit) {
-      if not @visited.add(layer, visit.spot) { continue }
-      @trail.push(visit)
-      if visit.spot == goal { return true }
-      @expand(terrain, layer, visit)
+      index = @trail.add(layer, visit) else continue
+      if visit.spot == goal.spot { return index }
+      (left_x, left_z) = (Int(goal.dx) - visit.dx, Int(goal.dz) - visit.dz)
+      for side in sides_to_stack(left_x, left_z) {
+        visit.each_step(terrain, layer, index, side, next => {
+          if side.faces(left_x, left_z) { @toward.push(next) } else { @away.push(next) }
+        })
+      }
     }
   }
 
-  false
-}
-
-// Queues the steps from the last visit of the trail. Those along the longer axis are tried first.
-inline fn ShortcutSearch.expand(edit self, terrain: Terrain, layer: Layer, from: Visit) {
-  parent = u32(@trail.size - 1)
-  sides: [Side; 4] = if from.dx.abs() > from.dz.abs() {
-    [:north, :south, :west, :east]
-  } else {
-    [:west, :east, :north, :south]
-  }
-
-  for side in sides {
-    layer.each_step(terrain, from.spot, side, spot => {
-      visit = Visit { spot, dx: i16(from.dx - side.dx), dz: i16(from.dz - side.dz), parent }
-      if side.dx * from.dx + side.dz * from.dz > 0 {
-        @toward.push(visit)
-      } else {
-        @away.push(visit)
-      }
-    })
-  }
-}
-
-// Follows the parents back from the last visit of the trail.
-fn ShortcutSearch.route(self, terrain: Terrain, layer: Layer) -> List<Cell> {
-  var route = List<Cell>(), index = @trail.size - 1
-  loop {
-    route.push(layer.cell_of(terrain, @trail[index].spot))
-    if index == 0 { break }
-    index = @trail[index].parent
-  }
-
-  route.reverse()
-  route
+  none
 }

@@ -24,7 +24,7 @@ fn search_past_wall(at: Int, door: Int, is_turned: Bool) -> (Int?, Size) {
   goal = layer.find(terrain, known[200]) else panic("not a spot")
   var search = ShortcutSearch.new()
   route = search.find(terrain, layer, start, goal, known)
-  (route.map(spots => spots.size - 1), search.trail.size)
+  (route.map(spots => spots.size - 1), search.trail.visits.size)
 }
 
 fn turned(cell: Cell, is_turned: Bool) -> Cell {

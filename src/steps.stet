@@ -10,7 +10,7 @@
 // No way there has fewer steps away, and the rest of the route keeps out of the first group.
 import ./board { Board, Guide, PlaneCount, closed, most_planes }
 import ./corridor { Stage }
-import ./geometry { Cell, Side, chunk_columns, chunk_side }
+import ./geometry { Cell, Side, chunk_columns, chunk_side, sides_to_stack }
 import ./layer { Layer, Spot, fresh_line_is_true }
 import ./movement { Creature }
 import ./moves { unusual_bits }
@@ -197,28 +197,17 @@ inline fn beside(guide: Guide, square: Int, word: u16, shift: Int) -> Int {
   square + guide.offsets[4 * shift + ((Int(word) >> shift) & 15)]
 }
 
-// Queues the steps from the last square of the trail, whatever its moves are. The last step to be
-// pushed is the first to be tried, and that's along the longer axis.
+// Queues the steps from the last square of the trail, whatever its moves are.
 fn StepSearch.expand(edit self, terrain: Terrain, layer: Layer, square: u32) {
   spot = @board.spot_at(square)
   dx = @board.tile_at(square).left - spot.column % chunk_side
   dz = @board.tile_at(square).back - spot.column / chunk_side
-  sides: [Side; 4] = if dx.abs() > dz.abs() {
-    [:north, :south, :west, :east]
-  } else {
-    [:west, :east, :north, :south]
-  }
-
   parent = u32(@trail.size - 1)
-  for side in sides {
+  for side in sides_to_stack(dx, dz) {
     layer.each_step(terrain, spot, side, landing => {
       next = @board.square_of(landing) else return
       if @board.words[next] == closed { return }
-      if side.dx * dx + side.dz * dz > 0 {
-        @toward.push(next, parent)
-      } else {
-        @away.push(next, parent)
-      }
+      if side.faces(dx, dz) { @toward.push(next, parent) } else { @away.push(next, parent) }
     })
   }
 }
