@@ -8,6 +8,7 @@ import ./nearest { NearestSearch }
 import ./pursuit { Destination, Pursuit }
 import ./rules { is_good_along_axes, can_touch }
 import ./shortcut { near_steps }
+import ./spot_set { SpotSet }
 import ./steps { StepSearch }
 import ./targets { Targets }
 import ./terrain { Terrain }
@@ -71,14 +72,18 @@ pub fn judge(
   Approach { route, outcome: :falls_short, target: closest }
 }
 
+// Its sets and lists are kept between searches, to save allocating them.
 pub type ApproachSearch {
   pursuit: Pursuit = Pursuit.new(),
+  ends_by_goal: SpotSet = SpotSet.new(),
   ends: Ends = Ends.new(),
   spots: NearestSearch = NearestSearch.new(),
 }
 
 pub fn ApproachSearch.new() -> ApproachSearch { ApproachSearch {} }
 
+// An end is a spot with the best score that the pursuit can find. The pursuit's corridor gives a
+// route to one, and a search of the spots then looks for a shorter route to any.
 pub fn ApproachSearch.find(
   edit self,
   terrain: Terrain,
@@ -92,28 +97,68 @@ pub fn ApproachSearch.find(
   claim is_good_along_axes(terrain, layer.creature, result)
   claim if limit is some(steps_allowed) { result.size - 1 <= steps_allowed }
 
-  from = layer.cell_of(terrain, start)
   most_steps = limit else near_steps
   Destination { corridor, goal } = @pursuit.find(terrain, layer, targets, start, limit)
-  to = layer.cell_of(terrain, goal)
-  var known = steps.find(terrain, layer, corridor, start, goal, to)
+  var known = steps.find(terrain, layer, corridor, start, goal, layer.cell_of(terrain, goal))
 
-  // The corridor's other groups have worse scores, so the first end on the way is in the goal's
-  // chunk. Stopping there first leaves fewer chunks to rate for a nearer one.
-  @pursuit.list_ends(terrain, layer, targets, from, most_steps: 0, edit @ends)
-  first_end = known.find_where(cell => {
-    chunk_of(cell.x, cell.z) == chunk_of(to.x, to.z)
-      and layer.find(terrain, cell) is some(spot)
-      and @ends.spots.has(layer, spot)
+  // Stopping at the first end leaves fewer chunks to rate for a nearer one.
+  known_steps = @first_end_on(terrain, layer, known, goal)
+  known.truncate(known_steps + 1)
+  if @find_shorter(terrain, layer, start, targets, known_steps, most_steps) is some(route) {
+    return route
+  }
+
+  if limit is none or known_steps <= most_steps { return known }
+
+  // All the ends are past the limit. Any spot that touches would be one, so only gaps matter now.
+  @spots.find_closest(terrain, layer, start, targets, most_steps)
+}
+
+// Returns the index of the first end on the route along the pursuit's corridor. The corridor's
+// other groups have worse scores than the goal's, so only the goal's chunk has to be looked at.
+fn ApproachSearch.first_end_on(
+  edit self,
+  terrain: Terrain,
+  layer: Layer,
+  route: [Cell],
+  goal: Spot,
+) -> Size {
+  proved require layer.is_true_to(terrain), layer.is_fresh()
+  claim result < route.size
+
+  @ends_by_goal.reset(layer)
+  @pursuit.each_end(spot => {
+    if spot.area == goal.area { _ = @ends_by_goal.add(layer, spot) }
   })
 
-  known.truncate((first_end else panic("the goal is an end")) + 1)
-  @pursuit.list_ends(terrain, layer, targets, from, min(known.size - 1, most_steps), edit @ends)
-  shorter = @spots.find_end(terrain, layer, start, @ends, min(known.size - 2, most_steps))
-  if shorter is some(route) { return route }
-  if limit is none or known.size - 1 <= most_steps { return known }
+  goal_chunk = terrain.chunks.key_at(goal.area)
+  first = route.find_where(cell => {
+    chunk_of(cell.x, cell.z) == goal_chunk
+      and layer.find(terrain, cell) is some(spot)
+      and @ends_by_goal.has(layer, spot)
+  })
 
-  // All the best ends are past the limit. Any spot that touches would be one, so only gaps matter
-  // now.
-  @spots.find_closest(terrain, layer, start, targets, most_steps)
+  first else panic("the goal is an end")
+}
+
+// Returns a shortest route to any end, if it's within `most_steps` and beats the one that's known.
+fn ApproachSearch.find_shorter(
+  edit self,
+  terrain: Terrain,
+  layer: Layer,
+  start: Spot,
+  targets: Targets,
+  known_steps: Int,
+  most_steps: Int,
+) -> List<Cell>? {
+  proved require layer.is_true_to(terrain)
+  claim if result is some(route) {
+    is_good_along_axes(terrain, layer.creature, route) and route.size - 1 <= most_steps
+  }
+
+  // This takes in the ends that are as far as the known one. Those can't win, but they shape the
+  // outline that the search heads for, so leaving them out would change how it breaks ties.
+  from = layer.cell_of(terrain, start)
+  @pursuit.list_ends(terrain, layer, targets, from, min(known_steps, most_steps), edit @ends)
+  @spots.find_end(terrain, layer, start, @ends, min(known_steps - 1, most_steps))
 }

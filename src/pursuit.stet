@@ -133,8 +133,15 @@ fn Pursuit.destination(self, terrain: Terrain, layer: Layer) -> Destination {
   }
 }
 
-// Lists spots that are as good as the last destination's goal. That includes all those in its
-// group, and all that are within some steps of the start.
+// Visits the spots that are known to be as good as the last destination's goal. That includes all
+// those in its group.
+pub inline fn Pursuit.each_end(self, visit: fn(Spot)) {
+  for candidate in @ratings.candidates {
+    if candidate.score == @score { visit(candidate.spot) }
+  }
+}
+
+// Lists those ends, after looking for all that are within some steps of the start.
 pub fn Pursuit.list_ends(
   edit self,
   terrain: Terrain,
@@ -146,9 +153,8 @@ pub fn Pursuit.list_ends(
 ) {
   @ratings.rate_around(terrain, layer, targets, from, most_steps, @score)
   ends.reset(layer)
-  for end in @ratings.candidates {
-    if end.score != @score { continue }
-    cell = layer.cell_of(terrain, end.spot)
-    ends.add(layer, end.spot, cell.x - from.x, cell.z - from.z, most_steps)
-  }
+  @each_end(spot => {
+    cell = layer.cell_of(terrain, spot)
+    ends.add(layer, spot, cell.x - from.x, cell.z - from.z, most_steps)
+  })
 }
