@@ -1,5 +1,6 @@
 import random
 import ./arm { gap, touches }
+import ./scores { few_targets }
 
 // The targets are a few, or so many that each spot looks up its closest. They're in a layer at some
 // level, which may be among the spots, and a few stray from it.
