@@ -83,7 +83,8 @@ pub type ApproachSearch {
 pub fn ApproachSearch.new() -> ApproachSearch { ApproachSearch {} }
 
 // An end is a spot with the best score that the pursuit can find. The pursuit's corridor gives a
-// route to one, and a search of the spots then looks for a shorter route to any.
+// route to one, and a search of the spots then looks for a shorter route to any. pacing.stet says
+// why asking again on the way never leads back.
 pub fn ApproachSearch.find(
   edit self,
   terrain: Terrain,

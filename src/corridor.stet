@@ -1,15 +1,11 @@
 // The first half of a search, which finds a chain of groups from the start to the goal by A*.
 //
-// A creature may ask again from any spot of its route, so the answers have to agree on what counts
-// as progress. Two things see to that, and steps.stet does the rest.
-// - A chain has the fewest detours, which are links into a chunk that's further from the goal's. So
-//   each later group needs fewer detours than the first, or as many from a nearer chunk, or has a
-//   lower number in the same chunk. Estimates of distance only choose among such chains.
-// - The search isn't told where in its group the creature is, so the chain stays the same until the
-//   creature leaves that group.
+// The chain has the fewest detours, and is the same from anywhere in the start's group. pacing.stet
+// says what a detour is, and why both of those matter.
 import ./catchment { Catchment }
 import ./geometry { Cell, ChunkKey, chunk_of, chunk_side, column_of }
 import ./layer { Layer }
+import ./pacing { is_detour }
 import ./queue { Queue }
 import ./terrain { Terrain }
 
@@ -105,7 +101,8 @@ inline fn CorridorSearch.search(
   none
 }
 
-// Distances are measured from the middle of the start's chunk.
+// Distances are measured from the middle of the start's chunk, and not from the creature's own spot
+// (pacing.stet).
 pub inline fn CorridorSearch.begin(edit self, terrain: Terrain, layer: Layer, start: u32) {
   for entry in @entries[1..] { @marks[entry.node] = 0 }
   @marks.grow_to(layer.network.nodes.size, 0)
@@ -182,7 +179,7 @@ pub inline fn CorridorSearch.expand(
 ) {
   here = copy @entries[mark]
   goal = chunk_of(to_x, to_z)
-  chunks_left = goal.chunks_from(chunk_of(here.x, here.z))
+  chunk = chunk_of(here.x, here.z)
   x = here.x & (chunk_side - 1)
   z = here.z & (chunk_side - 1)
   for link in layer.network.links(here.node) {
@@ -192,13 +189,13 @@ pub inline fn CorridorSearch.expand(
     next_x = here.x + dx
     next_z = here.z + dz
     priority = priority_of(cost, (to_x - next_x).abs(), (to_z - next_z).abs())
-    is_detour = counts_detours and goal.chunks_from(chunk_of(next_x, next_z)) > chunks_left
-    detours = here.detours + u32(Int(is_detour))
+    is_put_off = counts_detours and is_detour(chunk, chunk_of(next_x, next_z), goal)
+    detours = here.detours + u32(Int(is_put_off))
     known = @entries[@marks[link.to]]
     if (known.detours, known.priority) <= (detours, priority) { continue }
     entry = Entry { priority, x: next_x, z: next_z, cost, detours, node: link.to, parent: mark }
     next = @accept(layer, entry)
-    if is_detour { @put_off.push(next) } else { @open.push(priority, next) }
+    if is_put_off { @put_off.push(next) } else { @open.push(priority, next) }
   }
 }
 

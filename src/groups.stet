@@ -3,7 +3,8 @@
 //
 // A search breaks ties by the groups' numbers, so those mustn't depend on how they were worked out.
 // Patches are numbered by their first spots, and a depth-first search of the ledges in the order of
-// their keys numbers the groups. So a ledge always leads to a lower number.
+// their keys numbers the groups. So a ledge always leads to a lower number, which pacing.stet and
+// catchment.stet rely on.
 import graph { Graph }
 import masks { bitmask_x16 }
 import ./geometry { chunk_side }

@@ -1,13 +1,12 @@
 // The first half of an approach. It searches the groups as a corridor search does, but heads for
 // whichever target is closest, and looks for the group with the best score.
 //
-// Of those, it takes the first that comes up, so none has a chain with fewer detours. A link that
-// isn't a detour leads to a chunk with a smaller gap, or stays in its chunk. So chains make
-// progress as a route's do, even if the closest target changes on the way.
+// Which of those it takes, and its goal there, both matter to the argument in pacing.stet.
 import ./corridor { CorridorSearch, Stage }
 import ./ends { Ends }
-import ./geometry { Cell, Extent, chunk_side }
+import ./geometry { Cell }
 import ./layer { Layer, Spot }
+import ./pacing { aim }
 import ./queue { Queue }
 import ./ratings { Ratings }
 import ./rivals { Rivals }
@@ -88,17 +87,6 @@ pub fn Pursuit.find(
   @destination(terrain, layer)
 }
 
-// Along one axis, returns where to head from the chunk that begins at `first`, to get the middle of
-// a body over a target. That's outside the chunk only if leaving it would narrow the gap.
-inline fn aim(target: Int, first: Int, width: Extent) -> Int {
-  claim (result < first) == (target < first)
-  claim (result >= first + chunk_side) == (target >= first + chunk_side + width - 1)
-
-  middle = target - width / 2
-  last = first + chunk_side - 1
-  if first <= target < last + width { middle.clamp(first, last) } else { middle }
-}
-
 // Rates the waiting groups that could have the best score, or in a hurry just those that could
 // touch.
 inline fn Pursuit.rate_waiting(
@@ -117,6 +105,8 @@ inline fn Pursuit.rate_waiting(
   }
 }
 
+// The goal is the end that's nearest to where the corridor enters its last group. It mustn't depend
+// on the creature's own spot (pacing.stet).
 fn Pursuit.destination(self, terrain: Terrain, layer: Layer) -> Destination {
   mark = @held[@best].mark
   node = @corridors.stage_at(mark).node

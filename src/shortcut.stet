@@ -10,7 +10,7 @@ import ./terrain { Terrain }
 import ./trail { Trail, Visit }
 import ./vicinity { Vicinity }
 
-// A goal that's within this many steps gets a shortest route.
+// A goal that's within this many steps gets a shortest route. pacing.stet relies on that too.
 pub const near_steps = 64
 
 // The spot is dx and dz columns from the start, as a visit's is.

@@ -4,10 +4,7 @@
 // with the fewest steps away. That needs no heap. It follows steps toward the goal depth first, and
 // puts off the others until there are none of those left (Hadlock's algorithm).
 //
-// Until a creature leaves its group, it gets the same corridor each time that it asks. So a route's
-// first leg has to be the best by a measure that's the same for the whole group, or the next answer
-// could undo it. That leg ends at the goal, or where the search first drops or runs out of groups.
-// No way there has fewer steps away, and the rest of the route keeps out of the first group.
+// pacing.stet says why the first leg of a route is searched apart from the rest.
 import ./board { Board, Guide, PlaneCount, closed, most_planes }
 import ./corridor { Stage }
 import ./geometry { Cell, Side, chunk_columns, chunk_side, sides_to_stack }
@@ -25,6 +22,9 @@ const look_back = 6
 
 // The parent is an index into the trail.
 type Visit { square: u32, parent: u32 }
+
+// A visit that `advance` couldn't make, with its spot and the stage of that spot's group.
+type Unmade { square: u32, parent: u32, spot: Spot, stage: Int }
 
 // The first `size` visits are in use. There's room after them, so that a visit can be written
 // before it's known whether it counts, which saves a branch that's hard to predict.
@@ -93,37 +93,62 @@ fn joined(
 fn StepSearch.search(edit self, terrain: Terrain, layer: Layer, start: Spot, goal: Spot?) -> Spot {
   (@trail.size, @toward.size, @away.size, @oldest) = (0, 0, 0, 1)
   @toward.push(@board.square_of(start) else panic("the corridor has the start"), 0)
-  loop {
-    visit = @advance() else {
-      if @away.size == 0 { panic("each group of a corridor leads to the next") }
-      swap(edit @toward, edit @away)
-      continue
-    }
 
-    spot = @board.spot_at(visit.square)
-    stage = @board.stage_of(layer.node_of(spot))
-    if stage == @board.stage_count() and (goal is none or goal == spot) {
-      @trail.push(visit.square, visit.parent)
-      return spot
-    }
-
-    // The first leg ends here, so no other way out of the first group may win later.
-    if @oldest == 1 and @oldest + look_back < stage { (@toward.size, @away.size) = (0, 0) }
-    while @oldest + look_back < stage {
-      @board.close(layer.areas, @oldest)
-      @oldest += 1
-    }
-
-    if stage >= @oldest and @board.open(terrain, layer.areas, stage) {
-      @toward.push(visit.square, visit.parent)
-      continue
-    }
-
-    @board.words[visit.square] = closed
-    if stage < @oldest { continue }
-    @trail.push(visit.square, visit.parent)
-    @expand(terrain, layer, visit.square)
+  // The first leg goes on for as long as the first group can be kept.
+  var next = @next_unmade(layer)
+  while not @is_end(next, goal) and next.stage <= 1 + look_back {
+    @visit(terrain, layer, next)
+    next = @next_unmade(layer)
   }
+
+  // This settles it, so that no other way out of the first group can win later.
+  (@toward.size, @away.size) = (0, 0)
+  while not @is_end(next, goal) {
+    @drop_stages_before(layer, next.stage - look_back)
+    @visit(terrain, layer, next)
+    next = @next_unmade(layer)
+  }
+
+  @trail.push(next.square, next.parent)
+  next.spot
+}
+
+// Runs `advance` until it leaves a visit unmade. The steps away get their turn whenever those
+// toward the goal run out.
+inline fn StepSearch.next_unmade(edit self, layer: Layer) -> Unmade {
+  loop {
+    if @advance() is some(Visit { square, parent }) {
+      spot = @board.spot_at(square)
+      return Unmade { square, parent, spot, stage: @board.stage_of(layer.node_of(spot)) }
+    }
+
+    if @away.size == 0 { panic("each group of a corridor leads to the next") }
+    swap(edit @toward, edit @away)
+  }
+}
+
+inline fn StepSearch.is_end(self, next: Unmade, goal: Spot?) -> Bool {
+  next.stage == @board.stage_count() and (goal is none or goal == next.spot)
+}
+
+inline fn StepSearch.drop_stages_before(edit self, layer: Layer, stage: Int) {
+  while @oldest < stage {
+    @board.close(layer.areas, @oldest)
+    @oldest += 1
+  }
+}
+
+// If the visit's group can be opened, it's handed back to `advance`.
+inline fn StepSearch.visit(edit self, terrain: Terrain, layer: Layer, next: Unmade) {
+  is_kept = next.stage >= @oldest
+  if is_kept and @board.open(terrain, layer.areas, next.stage) {
+    return @toward.push(next.square, next.parent)
+  }
+
+  @board.words[next.square] = closed
+  if not is_kept { return }
+  @trail.push(next.square, next.parent)
+  @expand(terrain, layer, next.square)
 }
 
 // Visits squares until there's no step toward the goal left. If a square is pending or has an
