@@ -12,15 +12,12 @@ import ./corridor { Stage }
 import ./geometry { Cell, Side, chunk_columns, chunk_side }
 import ./lanes { Lane, Lanes, lanes }
 import ./layer { Layer, Spot }
-import ./moves { level, most_change, move_bits }
 import ./tables { tabulate }
 import ./terrain { Neighbors, Terrain, nowhere }
-
-// A square's word is one of these, or else has its spot's moves. The spare bit beside each of those
-// says whether it leaves the tile. A pending square has to be looked up in its area, as one with an
-// unusual move does.
-pub const pending: u16 = 0x7777
-pub const closed: u16 = 0x6666
+import ./words {
+  Shift, closed, field_at, field_values, is_usual, leaving_bits, level, pending, shift_of, spare,
+  with_spare,
+}
 
 // This is enough for any two chunks, since a column has at most one spot for every two levels.
 pub const most_planes = 1 << 16
@@ -39,17 +36,41 @@ pub data Tile {
   has_guide: Bool = false,
 }
 
-// How to step from a tile's squares. There's an offset for each side and each value of its four
-// bits, which is 0 if the move leads nowhere.
+// How to step from a tile's squares. There's an offset for each side and each value of its field,
+// which is 0 if the move leads nowhere.
 pub data Guide { offsets: [i32; 64] }
+
+// Each side has 16 offsets, and its shift is 4 times its number.
+inline fn first_offset(shift: Shift) -> Int { field_values / 4 * shift }
+
+// Returns the square that a usual move leads to, which is the same square if it leads nowhere.
+pub inline fn Guide.beside(self, square: Int, word: u16, shift: Shift) -> Int {
+  square + @offsets[first_offset(shift) + field_at(word, shift)]
+}
+
+// A square's order says which ways its goal lies, as `sides_to_stack` does for any spot. Its low
+// four bits are the shift of the side that faces the goal along the longer axis, and its high four
+// are that along the shorter. A shift is a multiple of 4, which leaves bit 0 to say that the
+// shorter distance is 0.
+inline fn order_for(dx: i8, dz: i8) -> u8 {
+  along_x = if dx > 0 { u8(shift_of(:east)) } else { u8(shift_of(:west)) }
+  along_z = if dz > 0 { u8(shift_of(:south)) } else { u8(shift_of(:north)) }
+  sides = if dx.abs() > dz.abs() { along_x | along_z << 4 } else { along_z | along_x << 4 }
+  sides | if (dx == 0) | (dz == 0) { 1 } else { 0 }
+}
+
+pub inline fn longer_shift(order: u8) -> Shift { Int(order) & 12 }
+
+pub inline fn shorter_shift(order: u8) -> Shift { (Int(order) >> 4) & 12 }
+
+pub inline fn is_in_line(order: u8) -> Bool { order & 1 != 0 }
 
 // A group of the corridor, whose words are on the board if it's open.
 type Slot { tile: u32, node: u32, is_open: Bool = false }
 
-// Each square has a word and an order. The order is 4 times the Side that faces the goal along the
-// longer axis, plus 64 times that along the shorter, plus 1 if the shorter distance is 0. Each tile
-// has the guide with its index. A stage is a group's place in the corridor, from 1, and other nodes
-// have 0. The capacity is in planes. The lists are kept between searches, to save allocating them.
+// Each square has a word, which words.stet lays out, and an order. Each tile has the guide with its
+// index. A stage is a group's place in the corridor, from 1, and other nodes have 0. The capacity
+// is in planes. The lists are kept between searches, to save allocating them.
 pub type Board {
   capacity: PlaneCount,
   pub words: List<u16> = [],
@@ -137,7 +158,7 @@ pub simd fn Board.open(edit self, terrain: Terrain, areas: [Area], stage: Int) -
       edit words,
       area,
       slot.node,
-      (stored, z, x) => stored & move_bits | leaving[z][x],
+      (stored, z, x) => with_spare(stored, leaving[z][x]),
       _ => closed,
     )
   } else {
@@ -145,7 +166,7 @@ pub simd fn Board.open(edit self, terrain: Terrain, areas: [Area], stage: Int) -
       edit words,
       area,
       slot.node,
-      (stored, z, x) => stored & move_bits | leaving[z][x],
+      (stored, z, x) => with_spare(stored, leaving[z][x]),
       word => word,
     )
   }
@@ -175,10 +196,7 @@ pub simd fn Board.close(edit self, areas: [Area], stage: Int) {
 }
 
 // For each line, the spare bits of the moves that leave the chunk.
-const leaving: [Lanes; chunk_side] = tabulate(z => lanes(x => {
-  last = chunk_side - 1
-  u16(Int(x == 0) << 3 | Int(x == last) << 7 | Int(z == 0) << 11 | Int(z == last) << 15)
-}))
+const leaving: [Lanes; chunk_side] = tabulate(z => lanes(x => leaving_bits(x, z)))
 
 // Sets the squares of one group, from each spot's stored word and its z and x, and sets the tile's
 // other squares from what they are now.
@@ -226,13 +244,7 @@ inline fn Board.make_guide(edit self, index: u32, nearby: Neighbors) {
   edit orders = @orders[tile.first..tile.end]
   edit plane = orders[..chunk_columns]
   for column in 0..chunk_columns {
-    dx = left - column_x[column]
-    dz = back - column_z[column]
-    along_x: u8 = if dx > 0 { 4 } else { 0 }
-    along_z: u8 = if dz > 0 { 12 } else { 8 }
-    is_x_longer = dx.abs() > dz.abs()
-    sides = if is_x_longer { along_x | along_z << 4 } else { along_z | along_x << 4 }
-    plane[column] = sides | if (dx == 0) | (dz == 0) { 1 } else { 0 }
+    plane[column] = order_for(left - column_x[column], back - column_z[column])
   }
 
   for first in chunk_columns..orders.size by chunk_columns {
@@ -248,19 +260,20 @@ inline fn set_offsets(edit offsets: [i32; 64], side: Side, gap: i32) {
   step = i32(side.dx + chunk_side * side.dz)
   across = gap - (chunk_side - 1) * step
   kept: i32 = if gap == 0 { 0 } else { -1 }
-  for move in 0..8 {
-    offsets[16 * Int(side) + move] = (rises[move] + step) & is_usual[move]
+  first = first_offset(shift_of(side))
+  for move in 0..spare {
+    offsets[first + move] = (rises[move] + step) & if_usual[move]
   }
 
-  for move in 0..8 {
-    offsets[16 * Int(side) + 8 + move] = (rises[move] + across) & is_usual[move] & kept
+  for move in 0..spare {
+    offsets[first + spare + move] = (rises[move] + across) & if_usual[move] & kept
   }
 }
 
-const rises: [i32; 8] = tabulate(move => i32(chunk_columns * (move - level)))
-
-const is_usual: [i32; 8] =
-  tabulate(move => i32(if (move - level).abs() <= most_change { -1 } else { 0 }))
+// For each move, the offset between the planes that it joins, and a mask that's all ones if it's
+// usual.
+const rises: [i32; spare] = tabulate(move => i32(chunk_columns * (move - level)))
+const if_usual: [i32; spare] = tabulate(move => i32(if is_usual(move) { -1 } else { 0 }))
 
 // Returns none if the spot's chunk isn't on the board.
 pub fn Board.square_of(self, spot: Spot) -> u32? {

@@ -11,15 +11,12 @@ import ./geometry { chunk_side }
 import ./lanes { Lane, Lanes, lanes, zeros }
 import ./links { Exit, Places, add_step, every_place, inside, merge, place_bit, sides_touching }
 import ./movement { Creature }
-import ./moves { move_bits }
 import ./patches { Ledge, Patches }
 import ./room { Room }
+import ./words { few_groups, group_bits, group_in, spare_of, with_spare }
 
-// Up to this many groups, each spot's is in the four spare bits of its word.
-const few_groups = 16
-
-// The exits are those from one group to another. With more than a few groups, `numbers` has those
-// of each tier's spots.
+// The exits are those from one group to another. With a few groups, each spot's is in its word.
+// With more, `numbers` has those of each tier's spots.
 pub type Groups {
   pub readonly count: Size = 0,
   pub readonly exits: List<Exit> = [],
@@ -27,16 +24,6 @@ pub type Groups {
 }
 
 pub fn Groups.empty() -> Groups { Groups {} }
-
-// Spreads a group's number over the bits of a word that moves don't use.
-inline fn group_bits(group: Int) -> u16 {
-  require 0 <= group < few_groups
-  claim result & move_bits == 0 and group_in(result) == group
-
-  u16((group & 1) << 3 | (group & 2) << 6 | (group & 4) << 9 | (group & 8) << 12)
-}
-
-inline fn group_in(word: u16) -> Int { (((Int(word) & 0x8888) * 0x249) >> 12) & 15 }
 
 pub inline fn Groups.of(self, room: Room, tier: Int, x: Lane) -> u32 {
   if @count <= few_groups { u32(group_in(room.words[tier][x])) } else { @numbers[tier][x] }
@@ -50,7 +37,7 @@ pub inline fn Groups.members(self, room: Room, tier: Int, group: u32) -> Lanes {
   }
 
   bits = group_bits(group)
-  lanes(x => if room.words[tier][x] & ~move_bits == bits { 0xffff } else { 0 })
+  lanes(x => if spare_of(room.words[tier][x]) == bits { 0xffff } else { 0 })
 }
 
 // Its lists are kept from chunk to chunk. `labels` has each run's patch, and later its group.
@@ -163,7 +150,7 @@ simd fn Grouper.mark_spots(edit self, edit room: Room) -> Places {
   for z in 0..chunk_side {
     for tier in room.starts[z]..room.starts[z + 1] {
       before = room.words[tier]
-      words = lanes(x => before[x] & move_bits | @bits[tier][x])
+      words = lanes(x => with_spare(before[x], @bits[tier][x]))
       room.set_words(tier, words)
       sides |= sides_touching(bitmask_x16(x => words[x] != before[x]), z)
     }
@@ -176,7 +163,7 @@ fn Grouper.list_spots(self, edit room: Room) -> List<[u32; chunk_side]> {
   claim identical(room.spots(), (old room).spots())
 
   for tier in 0..room.tier_count() {
-    room.set_words(tier, lanes(x => room.words[tier][x] & move_bits))
+    room.set_words(tier, lanes(x => with_spare(room.words[tier][x], 0)))
   }
 
   var numbers = List.filled(room.tier_count(), [u32(0); chunk_side])

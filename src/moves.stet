@@ -1,29 +1,18 @@
 // Works out where a step to each side leads from each spot, for 16 spots at a time.
-//
-// A spot's word has four bits for each Side. Three of them are its move to that side, and the
-// fourth is left for its group.
+// Each such move is stored in its word, as words.stet lays that out.
 import ./geometry { Column, Side, chunk_side, column_beside }
 import ./lanes { Lane, Lanes, from_east, from_west, is_zero, lanes, zeros }
 import ./movement { Creature }
 import ./room { Room }
 import ./spans { Spans }
-
-// A move is `level` plus the change in rank, if there's one landing and that change is at most 2.
-// Otherwise it's `blocked`, or `unusual` if the next column has to be searched.
-pub type Move = Int where 0 <= it <= 7
-
-pub const blocked = 0
-pub const level = 3
-pub const unusual = 7
-pub const most_change = 2
-
-pub const move_bits: u16 = 0x7777
+import ./tables { tabulate }
+import ./words {
+  blocked, inner_bits, level, move_for, move_in, move_mask, on_side, unusual, unusual_bits,
+}
 
 // Every tier is compared with every tier beside it, so in a line that's deeper than this it's
 // quicker to call each move unusual.
 const deepest_compared = 32
-
-pub inline fn move_in(word: u16, side: Side) -> Move { Int(word >> (4 * Int(side))) & 7 }
 
 // Visits the rank of each spot that a step to one side lands on. `there` has the next column.
 pub inline fn each_landing(
@@ -74,8 +63,12 @@ pub simd fn find_inner_moves(edit room: Room, low: Lane, high: Int, creature: Cr
       )
       south =
         moves_onto(here, rank, creature, south_depth, other => room.spans(first + depth + other))
-      inner = inner_bits(z)
-      moves = lanes(x => (west[x] | east[x] <<% 4 | north[x] <<% 8 | south[x] <<% 12) & inner[x])
+      inner = inner_of_line[z]
+      moves = lanes(x => {
+        along_x = on_side(:west, west[x]) | on_side(:east, east[x])
+        (along_x | on_side(:north, north[x]) | on_side(:south, south[x])) & inner[x]
+      })
+
       words = room.words[first + rank]
       room.set_words(first + rank, lanes(x => words[x] & ~inner[x] | moves[x]))
       news = lanes(x => news[x] | (words[x] & inner[x] ^ moves[x]) | unusual_bits(moves[x]))
@@ -85,17 +78,8 @@ pub simd fn find_inner_moves(edit room: Room, low: Lane, high: Int, creature: Cr
   not is_zero(news)
 }
 
-// This isn't 0 if any of a word's moves is unusual.
-pub inline fn unusual_bits(word: u16) -> u16 { word & word >> 1 & 0x2222 }
-
-// The bits of a line's words that are moves within the chunk.
-inline fn inner_bits(z: Lane) -> Lanes {
-  along_z: u16 = (if z > 0 { 0x0700 } else { 0 }) | (if z < chunk_side - 1 { 0x7000 } else { 0 })
-  lanes(x => along_x[x] | along_z)
-}
-
-const along_x =
-  lanes(x => (if x > 0 { 0x07 } else { 0 }) | (if x < chunk_side - 1 { 0x70 } else { 0 }))
+// For each line, the bits of its words that are moves within the chunk.
+const inner_of_line: [Lanes; chunk_side] = tabulate(z => lanes(x => inner_bits(x, z)))
 
 // Finds the moves that leave the chunk by one side. `there` is the room beyond it, which is empty
 // if that chunk isn't loaded.
@@ -119,9 +103,9 @@ pub simd fn find_border_moves(edit here: Room, there: Room, side: Side, creature
   }
 }
 
-const west_lane = lanes(x => if x == 0 { 7 } else { 0 })
-const east_lane = lanes(x => if x == chunk_side - 1 { 7 } else { 0 })
-const every_lane = lanes(_ => 7)
+const west_lane = lanes(x => if x == 0 { move_mask } else { 0 })
+const east_lane = lanes(x => if x == chunk_side - 1 { move_mask } else { 0 })
+const every_lane = lanes(_ => move_mask)
 
 // Sets the moves to one side from some lanes of line z, which lead to a line of another room.
 inline fn set_moves(
@@ -134,7 +118,6 @@ inline fn set_moves(
   far_z: Lane,
   align: fn(Spans) -> Spans,
 ) {
-  shift = 4 * Int(side)
   for rank in 0..here.depth(z) {
     tier = Int(here.starts[z]) + rank
     moves = moves_onto(here.spans(tier), rank, creature, there.depth(far_z), other => {
@@ -144,7 +127,7 @@ inline fn set_moves(
     words = here.words[tier]
     here.set_words(
       tier,
-      lanes(x => words[x] & ~(chosen[x] <<% shift) | (moves[x] & chosen[x]) <<% shift),
+      lanes(x => words[x] & ~on_side(side, chosen[x]) | on_side(side, moves[x] & chosen[x])),
     )
   }
 }
@@ -176,7 +159,7 @@ inline fn moves_onto(
   var moves = [u16(blocked); chunk_side]
   for other in 0..depth {
     next = there(other)
-    move = u16(if (other - rank).abs() <= most_change { level + other - rank } else { unusual })
+    move = u16(move_for(other - rank))
     moves = lanes(x => {
       lands = (lowest[x] <= next.floors[x])
         & (next.floors[x] <= highest[x])

@@ -6,8 +6,9 @@ import masks { bitmask_x16 }
 import ./geometry { Column, Side, chunk_side }
 import ./lanes { Lane }
 import ./movement { Creature }
-import ./moves { blocked, each_landing, level, move_in, unusual }
+import ./moves { each_landing }
 import ./room { Room }
+import ./words { blocked, has_move, level, move_at, move_back, opposite_shift, shift_of, unusual }
 
 // The spots first..=last of a tier. Its key orders first spots by column, and then by rank.
 pub data Run { tier: u32, key: u32, first: u8, last: u8 }
@@ -52,8 +53,7 @@ pub simd fn Patches.find(edit self, room: Room, creature: Creature) {
 
 // The spots of a tier whose move to one side is, or isn't, a given one.
 inline fn with_move(room: Room, tier: Int, side: Side, move: u16) -> u16 {
-  shift = 4 * Int(side)
-  bitmask_x16(x => room.words[tier][x] & (7 <<% shift) == move <<% shift)
+  bitmask_x16(x => has_move(room.words[tier][x], side, move))
 }
 
 // Visits the set bits of two masks, in one loop.
@@ -107,11 +107,12 @@ inline fn Patches.join_back(edit self, room: Room, z: Lane, rank: Int, creature:
   }
 
   each_bit(west, north, (x, is_north) => {
-    shift = 8 * Int(is_north)
-    move = Int(room.words[tier][x] >> shift) & 7
+    shift = shift_of(if is_north { :north } else { :west })
+    move = move_at(room.words[tier][x], shift)
     next_x = x - 1 + Int(is_north)
     next = (if is_north { north_start + rank } else { tier }) + move - level
-    if move != unusual and Int(room.words[next][next_x] >> (shift + 4)) & 7 == 2 * level - move {
+    if move != unusual
+        and move_at(room.words[next][next_x], opposite_shift(shift)) == move_back(move) {
       @join(@run_at(tier, x), @run_at(next, next_x))
       bit = u32(1) << (next_x + chunk_side * Int(is_north))
       @cuts[next].east &= ~u16.wrap(bit)

@@ -14,7 +14,7 @@ pub data Span { floor: Int, top: Int }
 // A tier is the spots of one rank along one line, and line z has the tiers starts[z]..starts[z +
 // 1], from the bottom up. `words` is in parts, which each have an item for every tier, so that one
 // allocation holds all that a route needs from a chunk:
-// - each spot's moves and its group
+// - each spot's moves and its group, as words.stet lays them out
 // - the low bytes of its floor and its top, in that order
 // - their high bytes, if the world's levels need those
 pub type Room {

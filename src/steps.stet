@@ -5,15 +5,15 @@
 // puts off the others until there are none of those left (Hadlock's algorithm).
 //
 // pacing.stet says why the first leg of a route is searched apart from the rest.
-import ./board { Board, Guide, PlaneCount, closed, most_planes }
+import ./board { Board, PlaneCount, is_in_line, longer_shift, most_planes, shorter_shift }
 import ./corridor { Stage }
 import ./geometry { Cell, Side, chunk_columns, chunk_side, sides_to_stack }
 import ./layer { Layer, Spot, fresh_line_is_true }
 import ./movement { Creature }
-import ./moves { unusual_bits }
 import ./rules { are_good, can_get_to, is_clear, is_good_along_axes }
 import ./spans { line_has_standing_room }
 import ./terrain { Terrain, neighbor_is_beside }
+import ./words { closed, opposite_shift, unusual_bits }
 
 // A spot is dropped once the search is this many groups past it, so that an obstacle near the end
 // of a long corridor doesn't flood all of it. No route is lost, since the furthest group's spots
@@ -181,20 +181,20 @@ simd fn StepSearch.advance(edit self) -> Visit? {
       visited += 1
 
       guide = @board.guides[@board.tile_of_plane[square >> 8]]
-      order = Int(orders[square])
-      long = order & 12
-      short = (order >> 4) & 12
-      ahead = beside(guide, square, word, long)
-      sidestep = beside(guide, square, word, short)
-      aside = beside(guide, square, word, short ^ 4)
-      behind = beside(guide, square, word, long ^ 4)
+      order = orders[square]
+      long = longer_shift(order)
+      short = shorter_shift(order)
+      ahead = guide.beside(square, word, long)
+      sidestep = guide.beside(square, word, short)
+      aside = guide.beside(square, word, opposite_shift(short))
+      behind = guide.beside(square, word, opposite_shift(long))
 
       // These loads come before the stores, or each would wait to learn where the last store went.
       word = words[ahead]
       has_sidestep = Int(words[sidestep] != closed)
       has_aside = Int(words[aside] != closed)
       has_behind = Int(words[behind] != closed)
-      if order & 1 == 0 {
+      if not is_in_line(order) {
         toward[towards] = Visit { square: u32(sidestep), parent }
         towards += has_sidestep
       } else {
@@ -212,14 +212,6 @@ simd fn StepSearch.advance(edit self) -> Visit? {
 
   (@trail.size, @toward.size, @away.size) = (visited, 0, aways)
   none
-}
-
-// Returns the square that a usual move leads to, which is the same square if it leads nowhere. The
-// shift is 4 times its Side.
-inline fn beside(guide: Guide, square: Int, word: u16, shift: Int) -> Int {
-  require 0 <= shift <= 12
-
-  square + guide.offsets[4 * shift + ((Int(word) >> shift) & 15)]
 }
 
 // Queues the steps from the last square of the trail, whatever its moves are.
