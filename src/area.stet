@@ -1,7 +1,7 @@
 // What's been worked out for one kind of creature in one chunk. A rebuild redoes only the lines
 // that edits have touched, and goes on to groups and links only if those could have changed.
-import ./edits { differ_only_in, is_touched }
-import ./fit { none_fits_beside_gap }
+import ./proofs/edits { differ_only_in, is_touched }
+import ./proofs/fit { none_fits_beside_gap }
 import ./geometry { Cell, ChunkKey, Column, Side, chunk_side, column_beside }
 import ./groups { Grouper, Groups }
 import ./links { Exit, Places, add_step, inside, place_bit }

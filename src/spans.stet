@@ -1,7 +1,7 @@
 // Turns a line's marks into spots, and says what it means for those to be right.
 part proofs/spans
 
-import ./fit { fits, is_open_box }
+import ./proofs/fit { fits, is_open_box }
 import ./geometry { Cell, ChunkKey, chunk_of, chunk_side }
 import ./lanes { Lane, Lanes, is_zero, lanes, zeros }
 import ./marks { are_marks, is_held, is_marked, lowest_bit, solid }

@@ -1,5 +1,5 @@
 // Finds a creature's standing room, from the levels that are marked in each line.
-import ./fit { has_no_room }
+import ./proofs/fit { has_no_room }
 import ./geometry { ChunkKey, chunk_side }
 import ./lanes { Lane, Lanes, zeros }
 import ./marks { are_sources, chunks_across, mark_line }

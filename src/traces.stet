@@ -5,7 +5,7 @@
 // since it was found. A trace is only a shortcut, so losing one changes no answer.
 part proofs/traces
 
-import ./edits { differ_only_in, is_touched }
+import ./proofs/edits { differ_only_in, is_touched }
 import ./geometry { Cell, Side, chunk_of, chunk_side }
 import ./movement { Creature }
 import ./rules {

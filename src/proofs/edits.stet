@@ -1,9 +1,9 @@
 // Says which spots an edit can affect. Only proofs use this.
 import ./fit { fits, is_open_box }
-import ./geometry { Cell, ChunkKey, chunk_side }
-import ./movement { Creature }
-import ./spans { Spans, is_true_column, is_true_line }
-import ./terrain { Terrain }
+import ../geometry { Cell, ChunkKey, chunk_side }
+import ../movement { Creature }
+import ../spans { Spans, is_true_column, is_true_line }
+import ../terrain { Terrain }
 
 // Whether two terrains differ only in some lines of one chunk, from a corner to its east side.
 pub spec fn differ_only_in(before: Terrain, after: Terrain, corner: Cell, lines: Int) -> Bool {

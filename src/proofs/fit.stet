@@ -1,7 +1,7 @@
 // Where a body fits, a level at a time, which is how a survey sees the rules. Only proofs use this.
-import ./geometry { Cell, ChunkKey, Extent }
-import ./movement { Creature }
-import ./terrain { Terrain }
+import ../geometry { Cell, ChunkKey, Extent }
+import ../movement { Creature }
+import ../terrain { Terrain }
 
 // Whether a box of cells from (x, y, z) is all loaded and open.
 pub spec fn is_open_box(terrain: Terrain, x: Int, y: Int, z: Int, width: Int, height: Int) -> Bool {
