@@ -6,11 +6,11 @@ import ./src/approach { ApproachSearch }
 import ./src/arm
 import ./src/corners
 import ./src/corridor { CorridorSearch }
-import ./src/proofs/edits { is_edit_of, is_load_of, is_unload_of }
 import ./src/faults
 import ./src/geometry { ChunkKey, chunk_columns }
 import ./src/layer { Layer }
 import ./src/movement
+import ./src/proofs/edits { is_edit_of, is_load_of, is_unload_of }
 import ./src/rules
 import ./src/shortcut { ShortcutSearch }
 import ./src/steps { StepSearch }

@@ -1,12 +1,12 @@
 // What's been worked out for one kind of creature in one chunk. A rebuild redoes only the lines
 // that edits have touched, and goes on to groups and links only if those could have changed.
-import ./proofs/edits { differ_only_in, is_touched }
-import ./proofs/fit { none_fits_beside_gap }
 import ./geometry { Cell, ChunkKey, Column, Side, chunk_side, column_beside }
 import ./groups { Grouper, Groups }
 import ./links { Exit, Places, add_step, inside, place_bit }
 import ./movement { Creature }
 import ./moves { each_landing, find_border_moves, find_inner_moves }
+import ./proofs/edits { differ_only_in, is_touched }
+import ./proofs/fit { none_fits_beside_gap }
 import ./room { Room, are_bytes }
 import ./spans { Spans, is_true_line }
 import ./survey { Survey }

@@ -2,12 +2,12 @@
 part layer/changes, layer/refresh, layer/cores, layer/spots, proofs/layer
 
 import ./area { Area, Workshop, area_stays_true, blank_is_true }
-import ./proofs/edits { differ_only_in, is_edit_of, is_load_of, is_touched, is_unload_of }
 import ./geometry { Cell, ChunkKey, Side, chunk_of, chunk_side, column_beside, column_of }
 import ./lanes { Lane }
 import ./links { Exit, Network, Places, every_place, merge, place_bit }
 import ./movement { Creature }
 import ./moves { each_landing }
+import ./proofs/edits { differ_only_in, is_edit_of, is_load_of, is_touched, is_unload_of }
 import ./rules { can_stand, is_good_along_axes }
 import ./spans { is_true_line, line_has_standing_room }
 import ./terrain { Terrain, nowhere }

@@ -1,8 +1,8 @@
 // Marks the levels where a body can't be, by shifting and ORing the masks of 16 columns at a time.
-import ./proofs/fit { fits, is_open_box, strip, strips }
 import ./geometry { ChunkKey, Extent, chunk_side }
 import ./lanes { Lane, Lanes, from_east, is_zero, lanes, zeros }
 import ./movement { Creature }
+import ./proofs/fit { fits, is_open_box, strip, strips }
 import ./terrain { Terrain, all_solid, band_levels }
 
 pub const solid = [all_solid; chunk_side]

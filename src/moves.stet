@@ -1,5 +1,5 @@
-// Works out where a step to each side leads from each spot, for 16 spots at a time.
-// Each such move is stored in its word, as words.stet lays that out.
+// Works out where a step to each side leads from each spot, for 16 spots at a time. Those moves are
+// stored in the spot's word, which words.stet lays out.
 import ./geometry { Column, Side, chunk_side, column_beside }
 import ./lanes { Lane, Lanes, from_east, from_west, is_zero, lanes, zeros }
 import ./movement { Creature }

@@ -1,11 +1,11 @@
 // Turns a line's marks into spots, and says what it means for those to be right.
 part proofs/spans
 
-import ./proofs/fit { fits, is_open_box }
 import ./geometry { Cell, ChunkKey, chunk_of, chunk_side }
 import ./lanes { Lane, Lanes, is_zero, lanes, zeros }
 import ./marks { are_marks, is_held, is_marked, lowest_bit, solid }
 import ./movement { Creature }
+import ./proofs/fit { fits, is_open_box }
 import ./rules { can_stand, is_clear, is_swept, is_under }
 import ./terrain { Terrain, band_levels }
 

@@ -1,9 +1,9 @@
 // Finds a creature's standing room, from the levels that are marked in each line.
-import ./proofs/fit { has_no_room }
 import ./geometry { ChunkKey, chunk_side }
 import ./lanes { Lane, Lanes, zeros }
 import ./marks { are_sources, chunks_across, mark_line }
 import ./movement { Creature }
+import ./proofs/fit { has_no_room }
 import ./spans { Spans, add_spans, is_true_line }
 import ./terrain { Terrain, band_levels }
 

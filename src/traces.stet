@@ -5,9 +5,9 @@
 // since it was found. A trace is only a shortcut, so losing one changes no answer.
 part proofs/traces
 
-import ./proofs/edits { differ_only_in, is_touched }
 import ./geometry { Cell, Side, chunk_of, chunk_side }
 import ./movement { Creature }
+import ./proofs/edits { differ_only_in, is_touched }
 import ./rules {
   are_side_by_side, can_get_to, can_stand, is_clear, is_good_along_axes, is_in_reach, is_supported,
 }
