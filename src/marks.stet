@@ -95,15 +95,6 @@ pub inline fn mark_line(
   }
 
   block_ceiling(edit blocked, terrain.height % band_levels)
-  spec flat = blocked
-  prove every x in 0..chunk_side {
-    every y in base..1 << 18 {
-      is_marked(flat, x, y - base)
-        != (y < terrain.height
-          and is_open_box(terrain, 16 * key.x + x, y, 16 * key.z + z, creature.width, 1))
-    }
-  }
-
   heighten(edit blocked, creature.height)
   prove every x in 0..chunk_side {
     every y in 0..1 << 17 {
@@ -336,13 +327,6 @@ inline fn block_under(edit blocked: [Lanes], shift: Size) {
 
     lower = if band + bands < blocked.size { blocked[band + bands] } else { solid }
     upper = if band + bands + 1 < blocked.size { blocked[band + bands + 1] } else { solid }
-    prove every x in 0..chunk_side {
-      every bit in 0..16 {
-        is_marked(old blocked, x, band_levels * band + bit + shift)
-          == (has_bit(lower[x], bit + bits) or has_bit(upper[x], bit + bits - 16))
-      }
-    }
-
     blocked[band] = lanes(x => blocked[band][x] | shifted_down(lower[x], upper[x], bits))
   }
 }

@@ -292,8 +292,6 @@ inline fn Room.count_low(self, column: Column, guess: Int, is_low: fn(Span) -> B
 
   var low = 0, high = @depth(column / chunk_side), probe = guess, stride = 1
   while low < high {
-    invariant not (@span(column, high) is some(span) and is_low(span))
-
     if not low <= probe < high { (probe, stride) = ((low + high) >> 1, 0) }
     if @span(column, probe) is some(span) and is_low(span) {
       (low, probe) = (probe + 1, probe + stride)

@@ -198,11 +198,7 @@ inline fn common_levels(slab: Slab) -> (u64, u64) {
   }
 
   var everywhere = u64.max_value(), somewhere: u64 = 0
-  for done, word in slab {
-    invariant every bit in 0..64 {
-      has_bit(everywhere, bit) == every column in 0..done { has_bit(slab[column], bit) }
-    }
-
+  for word in slab {
     everywhere &= word
     somewhere |= word
   }

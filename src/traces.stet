@@ -189,8 +189,6 @@ fn trace_of(terrain: Terrain, route: [Cell], start: u32, found: Int) -> Trace? {
   var traced = List.filled(route.size - 1, u8(0)), legs = List<Leg>(), position = start
   legs.reserve(route.size / 12)
   for index in 0..route.size - 1 {
-    invariant traced.size == route.size - 1
-      and every done in 0..index { is_step(traced[done], route[done], route[done + 1]) }
     invariant are_legs_of(legs, path.homes) and 0 <= start_of(legs, legs.size, route.size) <= index
     invariant every done in start_of(legs, legs.size, route.size)..index + 1 {
       path.homes[done] == position

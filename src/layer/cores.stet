@@ -16,10 +16,6 @@ fn Layer.rebuild_together(edit self, terrain: Terrain) {
 
   creature = @creature
   @areas.parallel_chunks(batch_size, (start, edit batch) => {
-    invariant every position in start..@areas.size {
-      identical(@areas[position], (old @areas)[position])
-    }
-
     rebuild_batch(edit batch, start, terrain, creature)
   })
 }

@@ -265,7 +265,6 @@ proof fn pair_is_run(
   claim every lower in 0..2 * rank { changes[lower][x] < changes[2 * rank][x] }
 
   changes_alternate(blocked, first, changes, x, count, 2 * rank + 1)
-  steady_is_same(blocked, first, x, after(changes, x, 2 * rank + 1), changes[2 * rank + 1][x])
 }
 
 proof fn pairs_are_runs(

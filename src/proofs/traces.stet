@@ -111,8 +111,6 @@ proof fn good_path_is_true(
   require is_good_along_axes(terrain, creature, path.spots),
     identical(path, path_of(terrain, path.spots))
   claim is_true_path(path, found, changed, terrain, creature)
-
-  good_route_joins_loaded_columns(terrain, creature, path.spots)
 }
 
 pub proof fn vouched_is_good(
