@@ -1,7 +1,8 @@
 import random
+import ./support/creatures { person }
 import ./tests/model { is_along_axes }
 import ./tests/pacing { find_repeat }
-import ./tests/scenes { Scene, person, random_creature }
+import ./tests/scenes { Scene, random_creature }
 
 // With the real board, only a route past many very deep columns needs more than one stretch.
 test "a route is found a stretch at a time on a board that only just fits two chunks" (seed: u64) {

@@ -4,19 +4,14 @@
 // that are as far off.
 import random { Rng }
 import walkers { Cell, Creature, StepLimit, World }
+import /support/creatures { golem, ogre, person }
 import ./landscape
 
 const queries = 2000
 const near = 24
 const reach = 3
 
-const person = Creature { width: 1, height: 2, max_jump: 1, max_drop: 3 }
-
-const creatures = [
-  ("person", person),
-  ("ogre", Creature { width: 2, height: 3, max_jump: 1, max_drop: 4 }),
-  ("golem", Creature { width: 3, height: 4, max_jump: 1, max_drop: 4 }),
-]
+const kinds = [("person", person), ("ogre", ogre), ("golem", golem)]
 
 // Where a player is. One who's `anywhere` is at any spot, on the surface or in a tunnel. One who's
 // `sealed_in` is in the rock, up to 20 levels under the surface.
@@ -35,7 +30,7 @@ fn main() -> u8 {
     for z in 0..chunks { bench.world.load_packed(x, z, landscape.chunk(x, z)) }
   }
 
-  for (name, creature) in creatures {
+  for (name, creature) in kinds {
     Console.print(name)
     bench.world.prepare(creature)
     bench.time_routes(creature)

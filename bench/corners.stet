@@ -4,17 +4,13 @@
 // that's CHUNKS chunks on a side. It panics if an answer isn't that of a world with only the cells.
 import random { Rng }
 import walkers { Cell, Creature, World }
+import /support/creatures { golem, ogre, person, spider }
 import ./landscape
 
 const queries = 1000
 const least_steps = 200
 
-const creatures = [
-  ("person", Creature { width: 1, height: 2, max_jump: 1, max_drop: 3 }),
-  ("spider", Creature { width: 2, height: 1, max_jump: 3, max_drop: 8 }),
-  ("ogre", Creature { width: 2, height: 3, max_jump: 1, max_drop: 4 }),
-  ("golem", Creature { width: 3, height: 4, max_jump: 1, max_drop: 4 }),
-]
+const kinds = [("person", person), ("spider", spider), ("ogre", ogre), ("golem", golem)]
 
 // The later jobs come after all the routes are found, when few are remembered or in the cache.
 type Job = finding | cutting | checking | cutting_later | checking_later
@@ -33,7 +29,7 @@ fn main() -> u8 {
   }
 
   cells = copy world
-  for (name, creature) in creatures {
+  for (name, creature) in kinds {
     var trips = List<Trip>()
     while trips.size < queries {
       var trip = find_trip(edit world, creature, 16 * chunks, edit rng) else continue

@@ -5,14 +5,10 @@
 // digest of every answer, by which two builds can be compared, and logs where the time went.
 import random { Rng }
 import walkers { Cell, Creature, Slab, World }
+import /support/creatures { chicken, golem, person, spider }
 import ./landscape
 
-const kinds = [
-  Creature { width: 1, height: 2, max_jump: 1, max_drop: 3 },
-  Creature { width: 1, height: 1, max_jump: 1, max_drop: 3 },
-  Creature { width: 2, height: 1, max_jump: 3, max_drop: 8 },
-  Creature { width: 3, height: 4, max_jump: 1, max_drop: 4 },
-]
+const kinds = [person, chicken, spider, golem]
 
 const edits_a_tick = 5
 const near_routes_a_tick = 10
@@ -96,7 +92,7 @@ fn Game.prepare(edit self) {
 }
 
 fn Game.dig_or_place(edit self) {
-  spot = @spot_near(kinds[0], Cell(0, 0, 0), 16 * @chunks)
+  spot = @spot_near(person, Cell(0, 0, 0), 16 * @chunks)
   is_placed = @rng.chance(0.5)
   @world.set_solid(Cell(spot.x, if is_placed { spot.y } else { spot.y - 1 }, spot.z), is_placed)
 }

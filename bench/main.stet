@@ -4,6 +4,7 @@
 // route, and compares some with a breadth-first search. It panics if they disagree.
 import random { Rng }
 import walkers { Cell, Creature, World }
+import /support/creatures { ogre, person }
 import ./landscape
 
 const queries = 1000
@@ -11,10 +12,7 @@ const compared = 3
 const near = 24
 const near_steps = 64
 
-const creatures = [
-  ("person", Creature { width: 1, height: 2, max_jump: 1, max_drop: 3 }),
-  ("ogre", Creature { width: 2, height: 3, max_jump: 1, max_drop: 4 }),
-]
+const kinds = [("person", person), ("ogre", ogre)]
 
 fn main() -> u8 {
   chunks = chunks_asked() else {
@@ -29,7 +27,7 @@ fn main() -> u8 {
 
   side = 16 * chunks
   Console.print("{side} by {landscape.height} by {side} cells")
-  for (name, creature) in creatures {
+  for (name, creature) in kinds {
     // The world trusts the routes that it has just found, so they're also checked in one that has
     // only its cells.
     var cells = copy world

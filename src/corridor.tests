@@ -1,5 +1,5 @@
+import /support/creatures { person }
 import ./geometry { ChunkKey }
-import ./movement { Creature }
 
 // Searches a plain of 400 chunks, with a pillar in the far corner that's too high to climb.
 fn search_plain(from: Cell, to: Cell) -> (Size?, Size) {
@@ -14,7 +14,7 @@ fn search_plain(from: Cell, to: Cell) -> (Size?, Size) {
 
 // Returns a layer, with the nodes of two spots.
 fn prepare(terrain: Terrain, from: Cell, to: Cell) -> (Layer, u32, u32) {
-  var layer = Layer(terrain, Creature { width: 1, height: 2, max_jump: 1, max_drop: 3 })
+  var layer = Layer(terrain, person)
   _ = layer.refresh(terrain)
 
   start = layer.node_of(layer.find(terrain, from) else panic("not a spot"))

@@ -1,11 +1,11 @@
 import random
+import /support/creatures { person }
 import ./area { Area, Workshop }
 import ./geometry { Cell, ChunkKey }
 import ./links { Bounds }
 import ./terrain { Terrain }
 
 const origin = ChunkKey { x: 0, z: 0 }
-const person = Creature { width: 1, height: 2, max_jump: 1, max_drop: 3 }
 
 // Makes a solid chunk, and opens its first few columns from the given levels up.
 fn dug(floors: [List<Int>]) -> Terrain {

@@ -1,5 +1,5 @@
+import /support/creatures { person }
 import ./geometry { ChunkKey }
-import ./movement { Creature }
 
 // Searches a plain of 1,600 chunks, with some pillars that are too high to climb. It returns where
 // its destination is, and how many groups the search looked at.
@@ -13,7 +13,7 @@ fn pursue(from: Cell, pillars: [Cell], cells: [Cell], limit: Int? = none) -> (Ce
     for y in 1..top.y { _ = terrain.set_solid(Cell { ..top, y }, true) }
   }
 
-  var layer = Layer(terrain, Creature { width: 1, height: 2, max_jump: 1, max_drop: 3 })
+  var layer = Layer(terrain, person)
   _ = layer.refresh(terrain)
 
   var pursuit = Pursuit.new()

@@ -1,4 +1,5 @@
 import random
+import /support/creatures { person }
 import ./arm { gap, touches }
 import ./scores { few_targets }
 
@@ -17,7 +18,7 @@ test "the candidates with the best score are the spots that a look at every targ
   }
 
   terrain.load(key, [slab])
-  creature = Creature { width: rng.between(1, 2), height: 2, max_jump: 1, max_drop: 3 }
+  creature = Creature { ..person, width: rng.between(1, 2) }
   var layer = Layer(terrain, creature)
   _ = layer.refresh(terrain)
 

@@ -1,4 +1,5 @@
 import random { Rng }
+import /support/creatures { mouse }
 import ./geometry { Cell, ChunkKey }
 import ./terrain { Terrain }
 
@@ -80,7 +81,6 @@ test "the tallest world has a spot at its very top" {
   var terrain = Terrain.new(0xffff)
   terrain.load(origin, List.filled(1024, [u64(0); 256]))
   _ = terrain.set_solid(Cell(0, 0xfffd, 0), true)
-  mouse = Creature { width: 1, height: 1, max_jump: 1, max_drop: 1 }
   room = room_of(terrain, mouse)
   expect List.filled_by(256, column => spans_in(room, column)).flatten()
     == [Span { floor: 0xfffe, top: 0xfffe }]
@@ -90,6 +90,6 @@ test "the tallest world has a spot at its very top" {
 test "the widest creature has no room in a small world" {
   var terrain = Terrain.new(8)
   terrain.load(origin, [[u64(1); 256]])
-  widest = Creature { width: 0xffff, height: 1, max_jump: 1, max_drop: 1 }
+  widest = Creature { ..mouse, width: 0xffff }
   expect room_of(terrain, widest).words.is_empty()
 }

@@ -1,5 +1,5 @@
+import /support/creatures { person }
 import ./geometry { ChunkKey }
-import ./movement { Creature }
 
 // A wall at x = 8 runs across a plain, and has a door at one z. It returns the steps of the short
 // cut from one side to the other at another z, and how many spots the search visited.
@@ -15,7 +15,7 @@ fn search_past_wall(at: Int, door: Int, is_turned: Bool) -> (Int?, Size) {
     }
   }
 
-  var layer = Layer(terrain, Creature { width: 1, height: 2, max_jump: 1, max_drop: 3 })
+  var layer = Layer(terrain, person)
   _ = layer.refresh(terrain)
 
   // Only the ends and the length of the known route matter.

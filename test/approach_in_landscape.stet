@@ -3,21 +3,18 @@
 import random { Rng }
 import walkers { ArmReach, Cell, Creature, StepLimit, World }
 import /bench/landscape
+import /support/creatures { golem, person, spider }
 
 const chunks = 20
 const side = 16 * chunks
 
-const creatures = [
-  Creature { width: 1, height: 2, max_jump: 1, max_drop: 3 },
-  Creature { width: 2, height: 1, max_jump: 3, max_drop: 8 },
-  Creature { width: 3, height: 4, max_jump: 1, max_drop: 4 },
-]
+const kinds = [person, spider, golem]
 
 type Question { creature: Creature, targets: List<Cell>, reach: ArmReach, limit: StepLimit? }
 
 fn main() {
   var rng = random.new(1), taken = 0, shortest = 0
-  for creature in creatures {
+  for creature in kinds {
     var world = World(landscape.height)
     for n in 0..chunks * chunks {
       if rng.chance(0.05) { continue }
@@ -54,7 +51,7 @@ fn ask(edit world: World, creature: Creature, from: Cell, edit rng: Rng) -> Ques
   targets = List.filled_by([1, 1, 2, 5, 30][rng.below(5)], _ => {
     x = from.x + rng.between(-columns, columns)
     z = from.z + rng.between(-columns, columns)
-    level = rng.choice(world.spots_in_column(creatures[0], x, z))?.y else from.y
+    level = rng.choice(world.spots_in_column(person, x, z))?.y else from.y
     Cell(x, level + rise + rng.between(-1, 2), z)
   })
 

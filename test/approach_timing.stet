@@ -1,8 +1,7 @@
 // Times approaches to very many targets. Where those lie mustn't make one far slower.
 import random { Rng }
-import walkers { Approach, Cell, Creature, StepLimit, World }
-
-const person = Creature { width: 1, height: 2, max_jump: 1, max_drop: 3 }
+import walkers { Approach, Cell, StepLimit, World }
+import /support/creatures { person }
 
 fn main() {
   var rng = random.new(1)

@@ -1,5 +1,6 @@
 // Runs the largest sizes that the types allow.
 import walkers { Cell, Creature, World }
+import /support/creatures { flea, mouse }
 
 const most = 0xffff
 
@@ -13,7 +14,7 @@ fn main() {
 }
 
 // Every other level is a floor, and neighboring columns take turns, so the chunk has as many spots
-// as one can. A mouse has no headroom for a jump there, so each spot is a group of its own.
+// as one can. A flea has no headroom for a jump there, so each spot is a group of its own.
 fn climb_the_tallest_tower() {
   var slab = [u64(0); 256]
   for column in 0..256 {
@@ -24,24 +25,23 @@ fn climb_the_tallest_tower() {
   for edit word in slabs[1023] { word &= u64.max_value() >> 1 }
   world.load_packed(0, 0, slabs)
 
-  mouse = Creature { width: 1, height: 1, max_jump: most, max_drop: most }
   bottom = Cell(0, 1, 0)
   top = Cell(1, most - 1, 0)
-  if world.can_reach(mouse, bottom, top) { panic("the mouse got out of its cell") }
+  if world.can_reach(flea, bottom, top) { panic("the flea got out of its cell") }
 
   // From the bottom of a shaft, it can jump to any floor.
   for y in 1..most { world.set_solid(Cell(0, y, 0), false) }
-  if world.route(mouse, bottom, top) != [bottom, top] { panic("the mouse didn't jump") }
-  if world.route(mouse, top, bottom) != [top, bottom] { panic("the mouse didn't drop") }
+  if world.route(flea, bottom, top) != [bottom, top] { panic("the flea didn't jump") }
+  if world.route(flea, top, bottom) != [top, bottom] { panic("the flea didn't drop") }
   for limit in [none, some(64)] {
-    if world.approach(mouse, bottom, [top], reach: 0, limit: limit).route != [bottom, top] {
-      panic("the mouse didn't jump to its target")
+    if world.approach(flea, bottom, [top], reach: 0, limit: limit).route != [bottom, top] {
+      panic("the flea didn't jump to its target")
     }
   }
 
   over_the_top = Cell(1, Int.max_value(), 0)
-  if world.approach(mouse, bottom, [over_the_top], reach: 16).route != [bottom, top] {
-    panic("the mouse didn't get as high as it could")
+  if world.approach(flea, bottom, [over_the_top], reach: 16).route != [bottom, top] {
+    panic("the flea didn't get as high as it could")
   }
 }
 
@@ -90,13 +90,12 @@ fn walk_past_the_tallest_towers() {
   chunks = 513
   for x in 0..chunks { world.load_packed(x, 0, slabs) }
 
-  mouse = Creature { width: 1, height: 1, max_jump: most, max_drop: most }
-  route = world.route(mouse, Cell(0, 1, 0), Cell(16 * chunks - 1, 1, 0))
-  if route != List.filled_by(16 * chunks, x => Cell(x, 1, 0)) { panic("the mouse went astray") }
+  route = world.route(flea, Cell(0, 1, 0), Cell(16 * chunks - 1, 1, 0))
+  if route != List.filled_by(16 * chunks, x => Cell(x, 1, 0)) { panic("the flea went astray") }
 }
 
 // The short way out of a maze crosses three such chunks, which is more than the board holds. The
-// mouse can jump to every floor of their towers, and the walls go all the way up.
+// flea can jump to every floor of their towers, and the walls go all the way up.
 fn cut_past_the_tallest_towers() {
   var world = World(most)
   for chunk_z in -2..=0 {
@@ -112,9 +111,8 @@ fn cut_past_the_tallest_towers() {
     world.load_packed(0, chunk_z, slabs)
   }
 
-  mouse = Creature { width: 1, height: 1, max_jump: most, max_drop: most }
-  route = world.route(mouse, Cell(0, 1, 8), Cell(14, 1, 8))
-  if route.size - 1 != 64 { panic("the mouse took the long way") }
+  route = world.route(flea, Cell(0, 1, 8), Cell(14, 1, 8))
+  if route.size - 1 != 64 { panic("the flea took the long way") }
 }
 
 fn is_maze_wall(x: Int, z: Int) -> Bool {
@@ -131,7 +129,6 @@ fn approach_a_million_targets() {
     world.load_packed(n % 20, n / 20, [[u64.max_value() >> 32; 256]])
   }
 
-  mouse = Creature { width: 1, height: 1, max_jump: 1, max_drop: 1 }
   from = Cell(0, 32, 0)
   targets =
     List.filled_by(256 * 256 * 16, n => Cell(60 + n % 256, 15 + n / 65536, 60 + n / 256 % 256))
@@ -160,13 +157,13 @@ fn cut_a_million_corners() {
     world.load_packed(last - n % 2, last - n / 2, [[u64(1); 256]])
   }
 
-  mouse = Creature { width: 1, height: 1, max_jump: 0, max_drop: 0 }
+  snail = Creature { ..mouse, max_jump: 0, max_drop: 0 }
   route =
     List.filled_by(2_000_001, n => Cell(16 * last - (n + 1) / 2 % 2, 1, 16 * last - n / 2 % 2))
   for is_prepared in [false, true] {
-    if is_prepared { world.prepare(mouse) }
-    cut = world.cut_corners(mouse, route)
-    if cut != List.filled_by(1_000_001, n => route[2 * n]) { panic("the mouse missed a corner") }
-    if world.first_fault(mouse, cut) is not none { panic("the mouse's cut route has a fault") }
+    if is_prepared { world.prepare(snail) }
+    cut = world.cut_corners(snail, route)
+    if cut != List.filled_by(1_000_001, n => route[2 * n]) { panic("the snail missed a corner") }
+    if world.first_fault(snail, cut) is not none { panic("the snail's cut route has a fault") }
   }
 }

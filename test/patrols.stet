@@ -2,8 +2,7 @@
 // length.
 import random { Rng }
 import walkers { Cell, Creature, Fault, World }
-
-const person = Creature { width: 1, height: 2, max_jump: 1, max_drop: 3 }
+import /support/creatures { person }
 
 fn main() {
   var rng = random.new(1)

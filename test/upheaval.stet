@@ -4,18 +4,15 @@
 import random { Rng }
 import walkers { Cell, Creature, World }
 import /bench/landscape
+import /support/creatures { person, spider }
 
-const creatures = [
-  Creature { width: 1, height: 2, max_jump: 1, max_drop: 3 },
-  Creature { width: 2, height: 1, max_jump: 3, max_drop: 8 },
-  Creature { width: 6, height: 3, max_jump: 2, max_drop: 2 },
-]
+const kinds = [person, spider, Creature { width: 6, height: 3, max_jump: 2, max_drop: 2 }]
 
 const wide = Creature { width: 19, height: 2, max_jump: 3, max_drop: 5 }
 
 fn main() {
   var rng = random.new(1)
-  for creature in creatures { shake(creature, chunks: 56, [3000, 150, 60], edit rng) }
+  for creature in kinds { shake(creature, chunks: 56, [3000, 150, 60], edit rng) }
   shake(wide, chunks: 14, [150, 20], edit rng)
 }
 

@@ -1,6 +1,6 @@
 // Exact answers on one small piece of ground, which a change to the package's insides mustn't move.
-import walkers { Approach, ArmReach, Cell, Creature, Fault, StepLimit, World }
-import ./scenes { person }
+import walkers { Approach, Cell, Creature, Fault, World }
+import /support/creatures { person }
 
 const start = Cell(2, 1, 8)
 

@@ -1,7 +1,8 @@
 // Getting within reach of a target, or as close as possible, in worlds that are built by hand.
 import walkers { Approach, ArmReach, Cell, Creature, Fault, Outcome, StepLimit, World }
+import /support/creatures { golem, person }
 import ./model { is_along_axes }
-import ./scenes { chest, doorway, is_house, lot, person }
+import ./scenes { chest, doorway, is_house, lot }
 
 const start = Cell(2, 1, 8)
 
@@ -64,9 +65,8 @@ test "filling the doorway flags the route, and digging through the wall gives an
 
 test "a creature that's too big for the doorway reaches in" {
   var world = lot(is_house)
-  creature = Creature { ..person, width: 3, height: 4 }
-  expect ask(edit world, [chest], reach: 4, creature: creature) == arrives(Cell(13, 1, 8), 17)
-  expect ask(edit world, [chest], reach: 3, creature: creature) == falls_short(Cell(5, 1, 8), 3)
+  expect ask(edit world, [chest], reach: 4, creature: golem) == arrives(Cell(13, 1, 8), 17)
+  expect ask(edit world, [chest], reach: 3, creature: golem) == falls_short(Cell(5, 1, 8), 3)
 }
 
 test "the target that takes the fewest steps wins, and the first that's touched is named" {

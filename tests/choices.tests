@@ -2,6 +2,7 @@
 import random { Rng }
 import walkers { Cell, Creature, World }
 import /bench/landscape
+import /support/creatures { chicken, golem, person, spider }
 import ./plain
 import ./scenes { Scene, random_creature }
 
@@ -38,9 +39,10 @@ test "routes up and down a tower of shelves are the plain version's" (seed: u64)
 }
 
 test "routes over the landscape are the plain version's" {
-  (width, height, max_jump, max_drop) = each((1, 2, 1, 3), (1, 1, 1, 3), (2, 1, 3, 8), (3, 4, 1, 4))
-  creature = Creature { width, height, max_jump, max_drop }
-  var world = World(landscape.height), rng = random.new(width + height), spots = List<Cell>()
+  creature = each(person, chicken, spider, golem)
+  var world = World(landscape.height)
+  var rng = random.new(creature.width + creature.height)
+  var spots = List<Cell>()
   for x in 0..8 {
     for z in 0..6 { world.load_packed(x, z, landscape.chunk(x, z)) }
   }

@@ -1,9 +1,8 @@
 import random { Rng }
 import walkers { Cell, Creature, Fault, World }
+import /support/creatures { golem, person }
 import ./model { Model, diagonals }
-import ./scenes { Scene, person, random_creature }
-
-const golem = Creature { ..person, width: 3, height: 4 }
+import ./scenes { Scene, random_creature }
 
 // Flat ground in four chunks. It runs a test with the creature prepared, and without.
 fn field(creature: Creature = person) -> World {

@@ -1,7 +1,8 @@
 import random { Rng }
 import walkers { Cell, Creature, Fault, World }
+import /support/creatures { person }
 import ./model { diagonals, directions }
-import ./scenes { Scene, person, random_creature, side_view }
+import ./scenes { Scene, random_creature, side_view }
 
 const stairs = """
   ....

@@ -2,8 +2,9 @@
 import random { Rng }
 import walkers { Cell, Creature, Fault, World }
 import /bench/landscape
+import /support/creatures { person }
 import ./model { is_along_axes }
-import ./scenes { Scene, person, random_creature }
+import ./scenes { Scene, random_creature }
 
 const a = Cell(7, 1, 0)
 const b = Cell(9, 1, 0)

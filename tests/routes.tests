@@ -1,7 +1,8 @@
 import random { Rng }
 import walkers { Cell, Creature, World }
+import /support/creatures { person }
 import ./model { is_along_axes }
-import ./scenes { Scene, person, random_creature, side_view }
+import ./scenes { Scene, random_creature, side_view }
 
 const ledge = """
   ......

@@ -3,8 +3,6 @@ import random { Rng }
 import walkers { Cell, Creature, World }
 import ./model { Model, directions }
 
-pub const person = Creature { width: 1, height: 2, max_jump: 1, max_drop: 3 }
-
 // Builds a world from a side view in which # is a block. The bottom row is y = 0, the first column
 // is x = left, and the view fills z = 0..depth. The rest of its chunks is solid.
 pub fn side_view(drawing: Str, left: Int = 0, depth: Int = 1) -> World {

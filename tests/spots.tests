@@ -1,8 +1,7 @@
 import random { Rng }
 import walkers { Cell, Creature, World }
-import ./scenes { Scene, person, random_creature, side_view }
-
-const ogre = Creature { ..person, width: 2, height: 3 }
+import /support/creatures { flea, ogre, person }
+import ./scenes { Scene, random_creature, side_view }
 
 test "a column has a spot under an overhang only for those who fit" {
   var world = side_view(
@@ -32,7 +31,6 @@ test "a good jumper can choose a shelf" {
 
 test "so can one with the largest limits" {
   var world = side_view("..\n.#\n..\n.#\n..\n##")
-  flea = Creature { width: 1, height: 1, max_jump: 0xffff, max_drop: 0xffff }
   expect world.steps_from(flea, Cell(0, 1, 0)) == [Cell(1, 1, 0), Cell(1, 3, 0), Cell(1, 5, 0)]
   expect world.steps_from(flea, Cell(1, 5, 0)) == [Cell(0, 1, 0)]
 }

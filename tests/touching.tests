@@ -1,6 +1,7 @@
 import random
 import walkers { Cell, Creature, World }
-import ./scenes { Scene, chest, is_house, lot, person, random_creature }
+import /support/creatures { person }
+import ./scenes { Scene, chest, is_house, lot, random_creature }
 
 test "a chest isn't touched through a wall, but is through a hole in it" {
   var world = lot(is_house)

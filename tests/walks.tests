@@ -2,10 +2,9 @@
 import random
 import walkers { Cell, Creature, World }
 import /bench/landscape
+import /support/creatures { golem, person }
 import ./pacing { find_repeat }
-import ./scenes { Scene, person, random_creature }
-
-const golem = Creature { width: 3, height: 4, max_jump: 1, max_drop: 4 }
+import ./scenes { Scene, random_creature }
 
 // A plain of 6 by 4 chunks, with one wall that's two blocks high.
 fn walled(x: Int, first_z: Int, last_z: Int) -> World {
