@@ -1,5 +1,7 @@
 import random
 import ./support/creatures { person }
+import ./support/ground { flat_ground }
+import ./support/plots { Plot }
 import ./tests/model { is_along_axes }
 import ./tests/pacing { find_repeat }
 import ./tests/scenes { Scene, random_creature }
@@ -33,8 +35,7 @@ test "a route is found a stretch at a time on a board that only just fits two ch
 }
 
 test "a long approach is remembered, so that checking it looks at none of its spots" {
-  var world = World(8)
-  for x in 0..4 { world.load_packed(x, 0, [[u64(1); 256]]) }
+  var world = flat_ground(Plot(4, 1), height: 8)
   limit: StepLimit? = each(none, some(30))
   route = world.approach(person, Cell(0, 1, 0), [Cell(60, 6, 9)], reach: 3, limit: limit).route
   expect world.layers[person].traces.doubts(route).is_empty()

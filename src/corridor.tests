@@ -1,24 +1,20 @@
 import /support/creatures { person }
+import /support/plots { Plot }
+import ./fixtures { flat_terrain, fresh_layer, spot_at }
 import ./geometry { ChunkKey }
 
 // Searches a plain of 400 chunks, with a pillar in the far corner that's too high to climb.
 fn search_plain(from: Cell, to: Cell) -> (Size?, Size) {
-  var terrain = Terrain.new(8)
-  for x in 0..20 {
-    for z in 0..20 { terrain.load(ChunkKey { x, z }, [[u64(1); 256]]) }
-  }
-
+  var terrain = flat_terrain(Plot(20, 20), height: 8)
   for y in 1..3 { _ = terrain.set_solid(Cell(310, y, 310), true) }
   search(terrain, from, to)
 }
 
 // Returns a layer, with the nodes of two spots.
 fn prepare(terrain: Terrain, from: Cell, to: Cell) -> (Layer, u32, u32) {
-  var layer = Layer(terrain, person)
-  _ = layer.refresh(terrain)
-
-  start = layer.node_of(layer.find(terrain, from) else panic("not a spot"))
-  goal = layer.node_of(layer.find(terrain, to) else panic("not a spot"))
+  layer = fresh_layer(terrain, person)
+  start = layer.node_of(spot_at(terrain, layer, from))
+  goal = layer.node_of(spot_at(terrain, layer, to))
   (layer, start, goal)
 }
 

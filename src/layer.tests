@@ -1,4 +1,5 @@
 import random { Rng }
+import ./fixtures { fresh_layer }
 import ./groups { Groups }
 import ./lanes { Lanes }
 import ./links { Bounds }
@@ -14,8 +15,7 @@ fn load_hills(edit terrain: Terrain, edit layer: Layer, key: ChunkKey, edit rng:
 
 // Whether each chunk has an area that's either stale or has the spots that a rebuild would find.
 fn Layer.agrees_with_rebuild(self, terrain: Terrain) -> Bool {
-  var fresh = Layer(terrain, @creature)
-  _ = fresh.refresh(terrain)
+  fresh = fresh_layer(terrain, @creature)
   @areas.size == fresh.areas.size and every position, area in @areas {
     area.is_stale() or levels_of(area.room) == levels_of(fresh.areas[position].room)
   }
@@ -132,8 +132,7 @@ test "after any edits, a layer is as it would be if it were built afresh" (seed:
 
     expect layer.agrees_with_rebuild(terrain)
     _ = layer.refresh(terrain)
-    var fresh = Layer(terrain, creature)
-    _ = fresh.refresh(terrain)
+    fresh = fresh_layer(terrain, creature)
     expect layer.contents(terrain) == fresh.contents(terrain)
   }
 }
@@ -161,8 +160,7 @@ test "so it is where a column has dozens of floors" (seed: u64) {
     }
 
     _ = layer.refresh(terrain)
-    var fresh = Layer(terrain, creature)
-    _ = fresh.refresh(terrain)
+    fresh = fresh_layer(terrain, creature)
     expect layer.contents(terrain) == fresh.contents(terrain)
   }
 }

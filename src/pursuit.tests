@@ -1,23 +1,18 @@
 import /support/creatures { person }
-import ./geometry { ChunkKey }
+import /support/plots { Plot }
+import ./fixtures { flat_terrain, fresh_layer, spot_at }
 
 // Searches a plain of 1,600 chunks, with some pillars that are too high to climb. It returns where
 // its destination is, and how many groups the search looked at.
 fn pursue(from: Cell, pillars: [Cell], cells: [Cell], limit: Int? = none) -> (Cell, Size) {
-  var terrain = Terrain.new(12)
-  for x in 0..40 {
-    for z in 0..40 { terrain.load(ChunkKey { x, z }, [[u64(1); 256]]) }
-  }
-
+  var terrain = flat_terrain(Plot(40, 40), height: 12)
   for top in pillars {
     for y in 1..top.y { _ = terrain.set_solid(Cell { ..top, y }, true) }
   }
 
-  var layer = Layer(terrain, person)
-  _ = layer.refresh(terrain)
-
+  layer = fresh_layer(terrain, person)
   var pursuit = Pursuit.new()
-  start = layer.find(terrain, from) else panic("not a spot")
+  start = spot_at(terrain, layer, from)
   destination = pursuit.find(terrain, layer, Targets(cells, reach: 3), start, limit)
   (layer.cell_of(terrain, destination.goal), pursuit.corridors.marks.count(mark => mark != 0))
 }

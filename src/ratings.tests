@@ -1,6 +1,7 @@
 import random
 import /support/creatures { person }
 import ./arm { gap, touches }
+import ./fixtures { fresh_layer, spot_at }
 import ./scores { few_targets }
 
 // The targets are a few, or so many that each spot looks up its closest. They're in a layer at some
@@ -19,8 +20,7 @@ test "the candidates with the best score are the spots that a look at every targ
 
   terrain.load(key, [slab])
   creature = Creature { ..person, width: rng.between(1, 2) }
-  var layer = Layer(terrain, creature)
-  _ = layer.refresh(terrain)
+  layer = fresh_layer(terrain, creature)
 
   (level, reach) = ([-30, 2, 20, 36, 300][rng.below(5)], rng.below(4))
   cells = List.filled_by([5, 2 * few_targets][rng.below(2)], _ => {
@@ -41,7 +41,7 @@ test "the candidates with the best score are the spots that a look at every targ
         least <= reach and cells.any(cell => touches(terrain, creature, spot, cell, reach))
       score = if is_touching { 0 } else { least - shift }
       if score > most { continue }
-      node = layer.node_of(layer.find(terrain, spot) else panic("not a spot"))
+      node = layer.node_of(spot_at(terrain, layer, spot))
       edit best = expected.get_or_insert(node, (score, Set()))
       if score < best.0 { best = (score, Set()) }
       if score == best.0 { best.1.add(spot) }

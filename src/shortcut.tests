@@ -1,27 +1,23 @@
 import /support/creatures { person }
-import ./geometry { ChunkKey }
+import /support/plots { Plot }
+import ./fixtures { flat_terrain, fresh_layer, spot_at }
 
 // A wall at x = 8 runs across a plain, and has a door at one z. It returns the steps of the short
 // cut from one side to the other at another z, and how many spots the search visited.
 fn search_past_wall(at: Int, door: Int, is_turned: Bool) -> (Int?, Size) {
-  var terrain = Terrain.new(4)
-  for x in -3..3 {
-    for z in -3..3 { terrain.load(ChunkKey { x, z }, [[u64(1); 256]]) }
-  }
-
+  var terrain = flat_terrain(Plot(6, 6, first: (-3, -3)), height: 4)
   for z in -48..48 {
     for y in 1..3 {
       _ = terrain.set_solid(turned(Cell(8, y, z), is_turned), z != door)
     }
   }
 
-  var layer = Layer(terrain, person)
-  _ = layer.refresh(terrain)
+  layer = fresh_layer(terrain, person)
 
   // Only the ends and the length of the known route matter.
   known = List.filled(200, turned(Cell(7, 1, at), is_turned)) + [turned(Cell(9, 1, at), is_turned)]
-  start = layer.find(terrain, known[0]) else panic("not a spot")
-  goal = layer.find(terrain, known[200]) else panic("not a spot")
+  start = spot_at(terrain, layer, known[0])
+  goal = spot_at(terrain, layer, known[200])
   var search = ShortcutSearch.new()
   route = search.find(terrain, layer, start, goal, known)
   (route.map(spots => spots.size - 1), search.trail.visits.size)

@@ -1,10 +1,7 @@
-import ./geometry { ChunkKey }
+import /support/plots { Plot }
+import ./fixtures { flat_terrain }
 
-fn strip() -> Terrain {
-  var terrain = Terrain.new(8)
-  for x in 0..4 { terrain.load(ChunkKey { x, z: 0 }, [[u64(1); 256]]) }
-  terrain
-}
+fn strip() -> Terrain { flat_terrain(Plot(4, 1), height: 8) }
 
 fn line(size: Int, z: Int = 0) -> List<Cell> { List.filled_by(size, x => Cell(x, 1, z)) }
 

@@ -2,6 +2,8 @@
 import random { Rng }
 import walkers { Approach, Cell, StepLimit, World }
 import /support/creatures { person }
+import /support/ground { flat_ground }
+import /support/plots { Plot }
 
 fn main() {
   var rng = random.new(1)
@@ -18,13 +20,6 @@ fn main() {
   walk_toward_a_million((_, _) => 2010)
   walk_toward_a_million((a, b) => 2010 - a - b)
   stay_under_a_platform()
-}
-
-fn plain(height: Int, chunks: Int) -> World {
-  var world = World(height), slabs = List.filled(height.ceil_div(64), [u64(0); 256])
-  slabs[0].fill(1)
-  for n in 0..chunks * chunks { world.load_packed(n % chunks, n / chunks, slabs) }
-  world
 }
 
 // A target over each column of a square, at a level that depends on where in the square that is.
@@ -67,7 +62,7 @@ fn compare_with_low(level: fn(Int, Int) -> Int, edit rng: Rng) {
   limit: StepLimit? = if rng.chance(0.7) { none } else { 64 }
   high = sheet(50, 300, level).filter(_ => rng.chance(share))
   times = [high.map(target => Cell { ..target, y: 6 }), high].map(targets => {
-    var world = plain(height, 25)
+    var world = flat_ground(Plot(25, 25), height)
     for target in targets {
       if are_blocks and world.is_solid(target) == false { world.set_solid(target, true) }
     }
@@ -84,7 +79,7 @@ fn compare_with_low(level: fn(Int, Int) -> Int, edit rng: Rng) {
 }
 
 fn walk_toward_a_million(level: fn(Int, Int) -> Int) {
-  var world = plain(2048, 80)
+  var world = flat_ground(Plot(80, 80), height: 2048)
   (approach, time) = timed(edit world, Cell(100, 1, 100), sheet(200, 1000, level), limit: 64)
   Approach { route, outcome, target } = approach
   if route.size != 65 or route[64].x + route[64].z != 264 or outcome is :arrives or target != 0 {
@@ -96,7 +91,7 @@ fn walk_toward_a_million(level: fn(Int, Int) -> Int) {
 }
 
 fn stay_under_a_platform() {
-  var world = plain(256, 64)
+  var world = flat_ground(Plot(64, 64), height: 256)
   targets = sheet(0, 1000, (_, _) => 200)
   for block in targets { world.set_solid(block, true) }
   from = Cell(10, 1, 10)

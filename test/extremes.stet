@@ -1,6 +1,8 @@
 // Runs the largest sizes that the types allow.
 import walkers { Cell, Creature, World }
 import /support/creatures { flea, mouse }
+import /support/ground { flat_chunk, flat_ground, is_maze_wall }
+import /support/plots { Plot }
 
 const most = 0xffff
 
@@ -46,12 +48,7 @@ fn climb_the_tallest_tower() {
 }
 
 fn stand_the_largest_creatures() {
-  var slabs = List.filled(1024, [u64(0); 256]), world = World(most)
-  slabs[0].fill(1)
-  for x in 0..2 {
-    for z in 0..2 { world.load_packed(x, z, slabs) }
-  }
-
+  var world = flat_ground(Plot(2, 2), height: most)
   giant = Creature { width: 30, height: most - 1, max_jump: 0, max_drop: 0 }
   cells = copy world
   route = world.route(giant, Cell(0, 1, 0), Cell(2, 1, 2))
@@ -83,8 +80,7 @@ fn stand_the_largest_creatures() {
 // Each chunk is flat, apart from one column with as many floors as can be. If every column on the
 // way were that deep, there would be more than 2^32 spots.
 fn walk_past_the_tallest_towers() {
-  var slabs = List.filled(1024, [u64(0); 256]), world = World(most)
-  slabs[0].fill(1)
+  var slabs = flat_chunk(height: most), world = World(most)
   for edit slab in slabs { slab[255] = 0x5555_5555_5555_5555 }
   slabs[1023][255] >>= 2
   chunks = 513
@@ -115,20 +111,9 @@ fn cut_past_the_tallest_towers() {
   if route.size - 1 != 64 { panic("the flea took the long way") }
 }
 
-fn is_maze_wall(x: Int, z: Int) -> Bool {
-  z == 0 and 1 <= x <= 13
-    or x == 8 and -16 <= z <= -1
-    or x is (1 | 5 | 9 | 13) and 0 <= z <= 14
-    or x is (3 | 7 | 11) and 2 <= z <= 15
-}
-
 // Every cell of a buried block is a target, and so within the longest reach of the ground over it.
 fn approach_a_million_targets() {
-  var world = World(64)
-  for n in 0..20 * 20 {
-    world.load_packed(n % 20, n / 20, [[u64.max_value() >> 32; 256]])
-  }
-
+  var world = flat_ground(Plot(20, 20), height: 64, depth: 32)
   from = Cell(0, 32, 0)
   targets =
     List.filled_by(256 * 256 * 16, n => Cell(60 + n % 256, 15 + n / 65536, 60 + n / 256 % 256))
@@ -151,12 +136,8 @@ fn approach_a_million_targets() {
 
 // The route goes round and round the point where the four furthest chunks meet.
 fn cut_a_million_corners() {
-  var world = World(8)
   last = (1 << 31) - 1
-  for n in 0..4 {
-    world.load_packed(last - n % 2, last - n / 2, [[u64(1); 256]])
-  }
-
+  var world = flat_ground(Plot(2, 2, first: (last - 1, last - 1)), height: 8)
   snail = Creature { ..mouse, max_jump: 0, max_drop: 0 }
   route =
     List.filled_by(2_000_001, n => Cell(16 * last - (n + 1) / 2 % 2, 1, 16 * last - n / 2 % 2))

@@ -1,20 +1,18 @@
 // Times checking and cutting long routes after edits, which has to be in proportion to their
 // length.
 import random { Rng }
-import walkers { Cell, Creature, Fault, World }
+import walkers { Cell, Creature, Fault }
 import /support/creatures { person }
+import /support/ground { flat_chunk, flat_ground }
+import /support/plots { Plot }
+
+// These meet at (16, 16).
+const four_chunks = Plot(2, 2)
 
 fn main() {
   var rng = random.new(1)
   for _ in 0..100 { compare_with_cells(edit rng) }
   circle_four_chunks()
-}
-
-// Flat ground in four chunks, which meet at (16, 16).
-fn square() -> World {
-  var world = World(12)
-  for n in 0..4 { world.load_packed(n % 2, n / 2, [[u64(1); 256]]) }
-  world
 }
 
 fn timed<T>(work: fn() -> T) -> (T, Duration) {
@@ -41,7 +39,7 @@ fn compare_with_cells(edit rng: Rng) {
   lap = random_lap(edit rng)
   patrol = List.filled_by(400_000, n => lap[n % lap.size])
   creature = Creature { ..person, width: rng.between(1, 2) }
-  var world = square()
+  var world = flat_ground(four_chunks, height: 12)
   world.prepare(creature)
   for _ in 0..rng.between(1, 3) {
     if rng.chance(0.7) {
@@ -49,7 +47,7 @@ fn compare_with_cells(edit rng: Rng) {
     } else {
       (x, z) = (rng.below(2), rng.below(2))
       if rng.chance(0.5) { world.unload(x, z) }
-      world.load_packed(x, z, [[u64(1); 256]])
+      world.load_packed(x, z, flat_chunk(height: 12))
     }
   }
 
@@ -73,7 +71,7 @@ fn circle_four_chunks() {
   for is_blocked in [false, true] {
     block = if is_blocked { Cell(15, 2, 15) } else { Cell(2, 5, 2) }
     expected: Fault? = if is_blocked { Fault { index: 2, reason: :blocked } } else { none }
-    var world = square()
+    var world = flat_ground(four_chunks, height: 12)
     world.prepare(person)
     world.set_solid(block, true)
     (fault, checking) = timed(() => world.first_fault(person, patrol))

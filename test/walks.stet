@@ -3,6 +3,8 @@
 import random { Rng }
 import walkers { Cell, Creature, StepLimit, World }
 import /bench/landscape
+import /support/ground { flat_ground }
+import /support/plots { Plot }
 import /tests/pacing { find_repeat }
 
 // The chunks that are loaded, which are `across` by `along` from the origin.
@@ -31,8 +33,7 @@ fn random_creature(widths: [Int], edit rng: Rng) -> Creature {
 // A plain with walls, ledges that can't be climbed, steps that can, and roofs.
 fn fields(edit rng: Rng) -> Ground {
   (across, along) = [(16, 3), (3, 16), (8, 8)][rng.below(3)]
-  var world = World(10)
-  for n in 0..across * along { world.load_packed(n % across, n / across, [[u64(1); 256]]) }
+  var world = flat_ground(Plot(across, along), height: 10)
   for _ in 0..[3, 30, 200][rng.below(3)] {
     (left, back) = (rng.below(16 * across), rng.below(16 * along))
     (long, short) = (rng.between(3, 30), if rng.chance(0.8) { 1 } else { rng.between(2, 12) })

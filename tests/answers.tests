@@ -1,14 +1,11 @@
 // Exact answers on one small piece of ground, which a change to the package's insides mustn't move.
-import walkers { Approach, Cell, Creature, Fault, World }
+import walkers { Approach, Cell, Creature, Fault }
 import /support/creatures { person }
+import /support/ground { add_wall, flat_ground }
+import /support/plots { Plot }
 
+const two_chunks = Plot(2, 1)
 const start = Cell(2, 1, 8)
-
-fn two_chunks() -> World {
-  var world = World(12)
-  for x in 0..2 { world.load(x, 0, cell => cell.y == 0) }
-  world
-}
 
 fn failure_of<T, E: Shown>(call: fn() -> T fails E) -> Text {
   _ = call() catch problem { return "{problem}" }
@@ -16,7 +13,7 @@ fn failure_of<T, E: Shown>(call: fn() -> T fails E) -> Text {
 }
 
 test "each failure is printed as a sentence that says what's wrong" {
-  var world = two_chunks(), too_high = [u64(0); 256]
+  var world = flat_ground(two_chunks, height: 12), too_high = [u64(0); 256]
   too_high[0] = 1 << 12
   in_the_air = Cell(2, 2, 8)
   expect failure_of(() => world.route(person, in_the_air, start))
@@ -36,7 +33,7 @@ test "each failure is printed as a sentence that says what's wrong" {
 }
 
 test "unloading a chunk or forgetting a creature that the world doesn't have rebuilds nothing" {
-  var world = two_chunks()
+  var world = flat_ground(two_chunks, height: 12)
   expect world.prepare(person) == 2
   world.unload(5, 5)
   world.forget(Creature { ..person, width: 2 })
@@ -44,7 +41,7 @@ test "unloading a chunk or forgetting a creature that the world doesn't have reb
 }
 
 test "floors that meet only at corners pass the check, but no search steps between them" {
-  var world = two_chunks()
+  var world = flat_ground(two_chunks, height: 12)
   for x in 0..32 {
     for z in 0..16 {
       if (x + z) % 2 == 1 { world.set_solid(Cell(x, 0, z), false) }
@@ -60,7 +57,7 @@ test "floors that meet only at corners pass the check, but no search steps betwe
 }
 
 test "an approach to a target in the floor or under the world ends on top of it" {
-  var world = two_chunks()
+  var world = flat_ground(two_chunks, height: 12)
   (floor, under, outside) = (Cell(12, 0, 8), Cell(12, -1, 8), Cell(40, 1, 8))
   route = List.filled_by(11, n => Cell(2 + n, 1, 8))
   expect world.approach(person, start, [floor], reach: 0)
@@ -74,7 +71,7 @@ test "an approach to a target in the floor or under the world ends on top of it"
 }
 
 test "a block in a copy of a world changes the copy's answers, and not the original's" {
-  var world = two_chunks()
+  var world = flat_ground(two_chunks, height: 12)
   (from, to) = (Cell(0, 1, 8), Cell(31, 1, 8))
   route = world.route(person, from, to)
   expect route.size - 1 == 31
@@ -88,11 +85,8 @@ test "a block in a copy of a world changes the copy's answers, and not the origi
 }
 
 test "an approach with a limit goes round a wall only if that brings it closer" {
-  var world = two_chunks()
-  for z in 0..=14 {
-    for y in 1..=2 { world.set_solid(Cell(8, y, z), true) }
-  }
-
+  var world = flat_ground(two_chunks, height: 12)
+  add_wall(edit world, x: 8, first_z: 0, last_z: 14)
   (from, beside, target) = (Cell(7, 1, 0), Cell(9, 1, 1), Cell(9, 1, 0))
   expect world.approach(person, from, [target], reach: 0, limit: 30)
     == Approach { route: [from], outcome: :falls_short, target: 0 }
@@ -105,7 +99,7 @@ test "an approach with a limit goes round a wall only if that brings it closer" 
 
 // Users aren't promised these. They're here to show when a change moves one.
 test "an approach chooses the same one of several ends that are equally good" {
-  var world = two_chunks()
+  var world = flat_ground(two_chunks, height: 12)
   corner = Cell(2, 1, 2)
   near = world.approach(person, corner, [Cell(12, 1, 12)], reach: 3)
   expect near.outcome is :arrives and near.route.size - 1 == 17

@@ -1,6 +1,8 @@
 // Getting within reach of a target, or as close as possible, in worlds that are built by hand.
 import walkers { Approach, ArmReach, Cell, Creature, Fault, Outcome, StepLimit, World }
 import /support/creatures { golem, person }
+import /support/ground { add_wall, flat_ground, ground_with }
+import /support/plots { Plot }
 import ./model { is_along_axes }
 import ./scenes { chest, doorway, is_house, lot }
 
@@ -33,7 +35,7 @@ fn ask(
 }
 
 test "a target in mid-air is approached until it's within reach, or the limit is" {
-  var world = lot(_ => false)
+  var world = flat_ground(lot, height: 12)
   player = [Cell(12, 3, 8)]
   expect ask(edit world, player, reach: 1) == arrives(Cell(12, 1, 8), 10)
   expect ask(edit world, player, reach: 3) == arrives(Cell(10, 1, 8), 8)
@@ -44,13 +46,13 @@ test "a target in mid-air is approached until it's within reach, or the limit is
 }
 
 test "a chest is approached through the door, unless that's too far" {
-  var world = lot(is_house)
+  var world = ground_with(lot, height: 12, is_house)
   expect ask(edit world, [chest], reach: 2) == arrives(Cell(11, 1, 8), 19)
   expect ask(edit world, [chest], reach: 2, limit: 10) == falls_short(Cell(7, 1, 8), 5)
 }
 
 test "filling the doorway flags the route, and digging through the wall gives another" {
-  var world = lot(is_house)
+  var world = ground_with(lot, height: 12, is_house)
   outside = Cell(7, 1, 8)
   route = world.approach(person, start, [chest], reach: 2).route
   for cell in doorway { world.set_solid(cell, true) }
@@ -64,13 +66,14 @@ test "filling the doorway flags the route, and digging through the wall gives an
 }
 
 test "a creature that's too big for the doorway reaches in" {
-  var world = lot(is_house)
+  var world = ground_with(lot, height: 12, is_house)
   expect ask(edit world, [chest], reach: 4, creature: golem) == arrives(Cell(13, 1, 8), 17)
   expect ask(edit world, [chest], reach: 3, creature: golem) == falls_short(Cell(5, 1, 8), 3)
 }
 
 test "the target that takes the fewest steps wins, and the first that's touched is named" {
-  var world = lot(cell => cell.x == 8 and cell.y <= 2 and 0 <= cell.z <= 14)
+  var world =
+    ground_with(lot, height: 12, cell => cell.x == 8 and cell.y <= 2 and 0 <= cell.z <= 14)
   expect ask(edit world, [Cell(9, 1, 7), Cell(1, 1, 7)], reach: 1, from: Cell(7, 1, 7))
     == arrives(Cell(2, 1, 7), 5, target: 1)
   expect ask(edit world, [Cell(1, 1, 0), Cell(9, 1, 0)], reach: 0, from: Cell(7, 1, 0))
@@ -81,18 +84,15 @@ test "the target that takes the fewest steps wins, and the first that's touched 
 }
 
 test "a creature drops from a ledge to a target, but can only reach up to one" {
-  var world = lot(cell => cell.x >= 8 and cell.y <= 2)
+  var world = ground_with(lot, height: 12, cell => cell.x >= 8 and cell.y <= 2)
   expect ask(edit world, [start], reach: 1, from: Cell(12, 3, 8)) == arrives(Cell(3, 1, 8), 9)
   expect ask(edit world, [Cell(9, 3, 8)], reach: 2) == falls_short(Cell(7, 1, 8), 5)
   expect ask(edit world, [Cell(9, 3, 8)], reach: 3) == arrives(Cell(7, 1, 8), 5)
 }
 
 test "a distant pillar is approached as far as the loaded chunks go" {
-  var world = World(12)
-  for x in 0..40 {
-    world.load(x, 0, cell => cell.y == 0 or cell.x == 600 and cell.z == 8 and cell.y <= 6)
-  }
-
+  var world =
+    ground_with(Plot(40, 1), height: 12, cell => cell.x == 600 and cell.z == 8 and cell.y <= 6)
   top = [Cell(600, 7, 8)]
   beside = [Cell(599, 1, 8), Cell(601, 1, 8), Cell(600, 1, 7), Cell(600, 1, 9)]
   long = ask(edit world, top, reach: 6)
@@ -106,7 +106,7 @@ test "a distant pillar is approached as far as the loaded chunks go" {
 }
 
 test "a target outside the loaded world is never touched, and its gap is exact" {
-  var world = lot(_ => false)
+  var world = flat_ground(lot, height: 12)
   edge = Cell(15, 1, 8)
   expect ask(edit world, [Cell(16, 1, 8)], reach: 16) == falls_short(edge, 13)
   targets = [Cell(Int.min_value(), 1, 8), Cell(Int.max_value(), 1, 8)]
@@ -115,13 +115,8 @@ test "a target outside the loaded world is never touched, and its gap is exact" 
 
 test "an end at exactly 64 steps is found, though it's by the target that looks further" {
   // The first target is just over a wall, whose end is 32 columns away.
-  var world = World(8)
-  for n in 0..50 {
-    world.load(n % 10 - 5, n / 10 - 2, cell => {
-      cell.y == 0 or cell.x == 1 and cell.y <= 2 and cell.z.abs() < 32
-    })
-  }
-
+  var world = flat_ground(Plot(10, 5, first: (-5, -2)), height: 8)
+  add_wall(edit world, x: 1, first_z: -31, last_z: 31)
   from = Cell(0, 1, 0)
   over = Cell(2, 1, 0)
   for far in [Cell(-64, 1, 0), Cell(-30, 1, 34), Cell(-40, 1, -24)] {
@@ -135,13 +130,8 @@ test "an end at exactly 64 steps is found, though it's by the target that looks 
 
 test "of two ends that are both far off, the one that only looks nearer isn't taken" {
   // The target over the wall is 4 columns away, but over 300 steps.
-  var world = World(8)
-  for n in 0..21 * 21 { world.load_packed(n % 21 - 10, n / 21 - 10, [[u64(1); 256]]) }
-
-  for z in -150..150 {
-    for y in 1..=2 { world.set_solid(Cell(4, y, z), true) }
-  }
-
+  var world = flat_ground(Plot(21, 21, first: (-10, -10)), height: 8)
+  add_wall(edit world, x: 4, first_z: -150, last_z: 149)
   over = Cell(6, 1, 8)
   far = Cell(-98, 1, 8)
   expect ask(edit world, [over, far], reach: 0) == arrives(far, 100, target: 1)
@@ -150,8 +140,7 @@ test "of two ends that are both far off, the one that only looks nearer isn't ta
 
 test "a target is approached at the edge of the map, and one that's past it is never touched" {
   (chunk, outward) = each(((1 << 31) - 1, 1), (-(1 << 31), -1))
-  var world = World(0xffff)
-  world.load_packed(chunk, chunk, List.filled_by(1024, slab => [u64(Int(slab == 0)); 256]))
+  var world = flat_ground(Plot(1, 1, first: (chunk, chunk)), height: 0xffff)
   middle = Cell(16 * chunk + 8, 1, 16 * chunk + 8)
   last = 16 * chunk + if outward > 0 { 15 } else { 0 }
   corner = Cell(last, 1, last)
@@ -164,7 +153,7 @@ test "a target is approached at the edge of the map, and one that's past it is n
 }
 
 test "a bad start is reported before an empty list" {
-  var world = lot(_ => false)
+  var world = flat_ground(lot, height: 12)
   expect world.approach(person, start, [], reach: 16) fails :no_targets
   expect world.approach(person, Cell(2, 2, 8), [], reach: 16) fails :cannot_stand_at_start
   expect world.approach(person, Cell(2, 2, 8), [start], reach: 16) fails :cannot_stand_at_start

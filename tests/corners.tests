@@ -1,13 +1,14 @@
 import random { Rng }
 import walkers { Cell, Creature, Fault, World }
 import /support/creatures { golem, person }
+import /support/ground { flat_ground }
+import /support/plots { Plot }
 import ./model { Model, diagonals }
 import ./scenes { Scene, random_creature }
 
-// Flat ground in four chunks. It runs a test with the creature prepared, and without.
-fn field(creature: Creature = person) -> World {
-  var world = World(12)
-  for chunk in 0..4 { world.load(chunk % 2, chunk / 2, cell => cell.y == 0) }
+// Runs a test on four chunks with the creature prepared, and without.
+fn maybe_prepared(creature: Creature = person) -> World {
+  var world = flat_ground(Plot(2, 2), height: 12)
   if each(false, true) { world.prepare(creature) }
   world
 }
@@ -17,13 +18,13 @@ fn on_ground(columns: [(Int, Int)]) -> List<Cell> { columns.map(((x, z)) => Cell
 const slant = on_ground([(2, 2), (3, 3), (4, 4), (5, 4)])
 
 test "a diagonal step passes the check, even where four chunks meet" {
-  expect field().first_fault(person, slant) is none
+  expect maybe_prepared().first_fault(person, slant) is none
   creature = each(person, golem)
-  expect field(creature).first_fault(creature, on_ground([(15, 15), (16, 16)])) is none
+  expect maybe_prepared(creature).first_fault(creature, on_ground([(15, 15), (16, 16)])) is none
 }
 
 test "one that's too long, or also goes up or down, is out of reach" {
-  var world = field()
+  var world = maybe_prepared()
   too_far = Fault { index: 1, reason: :out_of_reach }
   expect world.first_fault(person, on_ground([(2, 2), each((4, 4), (3, 4), (4, 3))])) == too_far
   world.set_solid(Cell(3, 1, 3), true)
@@ -32,7 +33,7 @@ test "one that's too long, or also goes up or down, is out of reach" {
 }
 
 test "a diagonal step needs room and a floor at its ends, and no floor beside it" {
-  var world = field()
+  var world = maybe_prepared()
   (cell, is_solid, fault) = each<(Cell, Bool, Fault?)>(
     (Cell(4, 2, 4), true, Fault { index: 2, reason: :blocked }),
     (Cell(3, 0, 3), false, Fault { index: 1, reason: :no_floor }),
@@ -44,7 +45,7 @@ test "a diagonal step needs room and a floor at its ends, and no floor beside it
 
 test "a block flags a diagonal step exactly when it's in the square that the body sweeps" {
   creature = each(person, golem)
-  var world = field(creature)
+  var world = maybe_prepared(creature)
   (dx, dz) = diagonals[each(0..4)]
   step = on_ground([(15, 16), (15 + dx, 16 + dz)])
   (left, back) = (min(15, 15 + dx), min(16, 16 + dz))
@@ -64,7 +65,7 @@ test "a block flags a diagonal step exactly when it's in the square that the bod
 }
 
 test "so does a chunk beside it that isn't loaded, but a fault in the spot itself comes first" {
-  var world = field()
+  var world = maybe_prepared()
   step = on_ground([(15, 15), (16, 16)])
   (x, z) = each((0, 1), (1, 0))
   world.unload(x, z)
@@ -76,13 +77,13 @@ test "so does a chunk beside it that isn't loaded, but a fault in the spot itsel
 const zigzag = on_ground([(2, 2), (2, 3), (3, 3), (3, 4), (4, 4), (5, 4)])
 
 test "a zigzag is cut to diagonal steps, and cutting those changes nothing" {
-  world = field()
+  world = maybe_prepared()
   expect world.cut_corners(person, zigzag) == slant
   expect world.cut_corners(person, slant) == slant
 }
 
 test "corners are cut from the start of a route" {
-  world = field()
+  world = maybe_prepared()
   expect world.cut_corners(person, on_ground([(2, 2), (3, 2), (3, 3), (4, 3)]))
     == on_ground([(2, 2), (3, 3), (4, 3)])
   expect world.cut_corners(person, on_ground([(4, 4), (4, 3), (4, 2), (3, 2), (2, 2)]))
@@ -96,17 +97,17 @@ test "a route with no corner comes back as it is" {
     on_ground([(2, 2)]),
     on_ground([]),
   )
-  expect field().cut_corners(person, route) == route
+  expect maybe_prepared().cut_corners(person, route) == route
 }
 
 test "a corner is cut where four chunks meet" {
   creature = each(person, golem)
-  expect field(creature).cut_corners(creature, on_ground([(15, 15), (16, 15), (16, 16)]))
+  expect maybe_prepared(creature).cut_corners(creature, on_ground([(15, 15), (16, 15), (16, 16)]))
     == on_ground([(15, 15), (16, 16)])
 }
 
 test "a turn that isn't all on one level stays" {
-  var world = field()
+  var world = maybe_prepared()
   world.set_solid(Cell(3, 1, 3), true)
   route = each(
     [Cell(2, 1, 2), Cell(3, 1, 2), Cell(3, 2, 3)],
@@ -124,7 +125,7 @@ test "so does one that dips into a pit, though there's room to step across" {
 }
 
 test "a route with a fault comes back as it is, even if cutting it would mend it" {
-  var world = field()
+  var world = maybe_prepared()
   world.set_solid(Cell(2, 0, 3), false)
   expect world.first_fault(person, zigzag) == Fault { index: 1, reason: :no_floor }
   expect world.cut_corners(person, zigzag) == zigzag
@@ -135,7 +136,7 @@ test "a route with a fault comes back as it is, even if cutting it would mend it
 }
 
 test "a corner isn't cut through a block, but the next one may be, and one is cut over a pit" {
-  var world = field()
+  var world = maybe_prepared()
   world.set_solid(Cell(3, each(1, 2), 2), true)
   world.set_solid(Cell(2, 0, 4), false)
   cut = world.cut_corners(person, zigzag)
@@ -144,14 +145,14 @@ test "a corner isn't cut through a block, but the next one may be, and one is cu
 }
 
 test "nor is it cut through a chunk that isn't loaded" {
-  var world = field()
+  var world = maybe_prepared()
   world.unload(0, 1)
   route = on_ground([(15, 15), (16, 15), (16, 16)])
   expect world.cut_corners(person, route) == route
 }
 
 test "a route across open ground is found as before, and is cut to a straight line" {
-  var world = field()
+  var world = maybe_prepared()
   route = world.route(person, Cell(2, 1, 2), Cell(12, 1, 12))
   expect route.size - 1 == 20
   expect world.cut_corners(person, route) == List.filled_by(11, n => Cell(2 + n, 1, 2 + n))

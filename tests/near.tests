@@ -3,24 +3,20 @@ import random { Rng }
 import walkers { Cell, Creature, Fault, World }
 import /bench/landscape
 import /support/creatures { person }
+import /support/ground { add_wall, flat_ground, ground_with, is_maze_wall }
+import /support/plots { Plot }
 import ./model { is_along_axes }
 import ./scenes { Scene, random_creature }
 
 const a = Cell(7, 1, 0)
 const b = Cell(9, 1, 0)
 
-// Flat ground in the chunks (0, first_z) to (0, 0), with walls that are two blocks high.
-fn yard(first_z: Int, is_wall: fn(Int, Int) -> Bool) -> World {
-  var world = World(8)
-  for z in first_z..=0 {
-    world.load(0, z, cell => cell.y == 0 or cell.y <= 2 and is_wall(cell.x, cell.z))
-  }
-
+// The near end of the fence is at a chunk's border.
+fn fenced(last_z: Int = 14) -> World {
+  var world = flat_ground(Plot(1, 2, first: (0, -1)), height: 8)
+  add_wall(edit world, x: 8, first_z: 0, last_z: last_z)
   world
 }
-
-// The near end of the fence is at a chunk's border.
-fn fenced(last_z: Int = 14) -> World { yard(-1, (x, z) => x == 8 and 0 <= z <= last_z) }
 
 fn steps(edit world: World, creature: Creature, from: Cell, to: Cell) -> Int {
   var cells = copy world
@@ -76,13 +72,8 @@ test "a wide creature takes a short cut too" {
 }
 
 test "a short cut of exactly 64 steps is taken" {
-  var world = yard(-2, (x, z) => {
-    z == 0 and 1 <= x <= 13
-      or x == 8 and -16 <= z <= -1
-      or x is (1 | 5 | 9 | 13) and 0 <= z <= 14
-      or x is (3 | 7 | 11) and 2 <= z <= 15
-  })
-
+  maze = Plot(1, 3, first: (0, -2))
+  var world = ground_with(maze, height: 8, cell => cell.y <= 2 and is_maze_wall(cell.x, cell.z))
   expect steps(edit world, person, Cell(0, 1, 8), Cell(14, 1, 8)) == 64
 }
 
@@ -98,13 +89,8 @@ test "a near goal in the landscape gets a shortest route" {
 test "a short cut is found at the edge of the map" {
   chunk = each((1 << 31) - 1, 1 - (1 << 31))
   corner = 16 * chunk
-  var world = World(8)
-  for z in chunk - 1..=chunk {
-    world.load(chunk, z, cell => {
-      cell.y == 0 or cell.y <= 2 and cell.x == corner + 8 and corner <= cell.z < corner + 15
-    })
-  }
-
+  var world = flat_ground(Plot(1, 2, first: (chunk, chunk - 1)), height: 8)
+  add_wall(edit world, x: corner + 8, first_z: corner, last_z: corner + 14)
   expect steps(edit world, person, Cell(corner + 7, 1, corner), Cell(corner + 9, 1, corner)) == 4
 }
 

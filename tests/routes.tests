@@ -1,6 +1,8 @@
 import random { Rng }
-import walkers { Cell, Creature, World }
+import walkers { Cell, Creature }
 import /support/creatures { person }
+import /support/ground { flat_ground, ground_with }
+import /support/plots { Plot }
 import ./model { is_along_axes }
 import ./scenes { Scene, random_creature, side_view }
 
@@ -50,8 +52,8 @@ test "a jump needs headroom over the spot that it starts from" {
 }
 
 test "a wide creature goes past the narrow door, and walks over a hole" {
-  var world = World(4)
-  world.load(0, 0, cell => cell.y == 0 or cell.x == 8 and cell.z is not (0 | 10 | 11))
+  var world =
+    ground_with(Plot(1, 1), height: 4, cell => cell.x == 8 and cell.z is not (0 | 10 | 11))
   world.set_solid(Cell(8, 0, 10), false)
   from = Cell(4, 1, 0)
   to = Cell(12, 1, 0)
@@ -62,24 +64,17 @@ test "a wide creature goes past the narrow door, and walks over a hole" {
 
 test "a route across open ground is as short as can be, even at the edge of the map" {
   first = each(-3, (1 << 31) - 12, -(1 << 31))
-  var world = World(4)
-  for x in first..first + 12 {
-    for z in first..first + 12 { world.load_packed(x, z, [[u64(1); 256]]) }
-  }
-
+  var world = flat_ground(Plot(12, 12, first: (first, first)), height: 4)
   from = Cell(16 * first + 3, 1, 16 * first + 191)
   expect world.route(person, from, Cell(from.x + 188, 1, from.z - 150)).size == 188 + 150 + 1
 }
 
 test "a route may wind through the same chunks many times" {
   // Each wall has its gap at the other end from the one before.
-  var world = World(3)
-  for x in 0..3 {
-    world.load(x, 0, cell => {
-      gap = if cell.z % 4 == 1 { 47 } else { 0 }
-      cell.y == 0 or cell.z % 2 == 1 and cell.x != gap
-    })
-  }
+  var world = ground_with(Plot(3, 1), height: 3, cell => {
+    gap = if cell.z % 4 == 1 { 47 } else { 0 }
+    cell.z % 2 == 1 and cell.x != gap
+  })
 
   expect world.route(person, Cell(0, 1, 0), Cell(0, 1, 14)).size == 8 * 47 + 14 + 1
 }

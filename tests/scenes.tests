@@ -1,6 +1,7 @@
 // Worlds for the tests, either drawn by hand or made at random beside a model.
 import random { Rng }
 import walkers { Cell, Creature, World }
+import /support/plots { Plot }
 import ./model { Model, directions }
 
 // Builds a world from a side view in which # is a block. The bottom row is y = 0, the first column
@@ -15,13 +16,8 @@ pub fn side_view(drawing: Str, left: Int = 0, depth: Int = 1) -> World {
   world
 }
 
-// Flat ground in the chunks (0, -1) and (0, 0), under 11 levels of air, with whatever is built on
-// it.
-pub fn lot(is_built: fn(Cell) -> Bool) -> World {
-  var world = World(12)
-  for z in -1..=0 { world.load(0, z, cell => cell.y == 0 or is_built(cell)) }
-  world
-}
+// The chunks (0, -1) and (0, 0), which have the house and room to walk round it.
+pub const lot = Plot(1, 2, first: (0, -1))
 
 // The chest is against the inside of the house's west wall, and the doorway is in its east wall.
 pub const chest = Cell(9, 1, 8)

@@ -1,6 +1,8 @@
 import random { Rng }
 import walkers { Cell, Creature, World }
 import /support/creatures { flea, ogre, person }
+import /support/ground { flat_ground }
+import /support/plots { Plot }
 import ./scenes { Scene, random_creature, side_view }
 
 test "a column has a spot under an overhang only for those who fit" {
@@ -64,17 +66,8 @@ fn compare_steps(take scene: Scene, rounds: Int, edit rng: Rng) {
   }
 }
 
-fn plain(chunks: Int) -> World {
-  var world = World(8)
-  for x in 0..chunks {
-    for z in 0..chunks { world.load_packed(x, z, [[u64(0b11); 256]]) }
-  }
-
-  world
-}
-
 test "digging rebuilds only the chunks from which a body can cover the hole" {
-  var world = plain(6)
+  var world = flat_ground(Plot(6, 6), height: 8, depth: 2)
   expect world.prepare(person) == 36 and world.prepare(ogre) == 36
   (x, z, for_ogre) =
     each((40, 40, 1), (47, 47, 1), (33, 33, 1), (32, 40, 2), (32, 32, 4), (0, 0, 1))
@@ -86,7 +79,7 @@ test "digging rebuilds only the chunks from which a body can cover the hole" {
 }
 
 test "a creature that's wider than a chunk notices a change two chunks away" {
-  var world = plain(3)
+  var world = flat_ground(Plot(3, 3), height: 8, depth: 2)
   titan = Creature { ..person, width: 18 }
   expect world.spots_in_column(titan, 15, 15) == [Cell(15, 2, 15)]
   world.set_solid(Cell(32, 2, 32), true)
@@ -97,7 +90,7 @@ test "a creature that's wider than a chunk notices a change two chunks away" {
 
 // At a few microseconds an edit, this is far inside a test's time limit.
 test "a question about the widest creature doesn't slow the edits after it" {
-  var world = plain(2)
+  var world = flat_ground(Plot(2, 2), height: 8, depth: 2)
   widest = Creature { ..person, width: 0xffff }
   expect not world.can_reach(widest, Cell(0, 2, 0), Cell(1, 2, 0))
   for edits in 0..5000 { world.set_solid(Cell(20, 5, 20), edits % 2 == 0) }
@@ -142,7 +135,7 @@ fn count_in_reach(chunks: Set<(Int, Int)>, creature: Creature, cell: Cell) -> In
 }
 
 test "a creature that's been forgotten is worked out again" {
-  var world = plain(2)
+  var world = flat_ground(Plot(2, 2), height: 8, depth: 2)
   world.prepare(person)
   world.forget(person)
   expect world.prepare(person) == 4

@@ -1,10 +1,11 @@
 import random
 import walkers { Cell, Creature, World }
 import /support/creatures { person }
+import /support/ground { flat_ground, ground_with }
 import ./scenes { Scene, chest, is_house, lot, random_creature }
 
 test "a chest isn't touched through a wall, but is through a hole in it" {
-  var world = lot(is_house)
+  var world = ground_with(lot, height: 12, is_house)
   outside = Cell(7, 1, 8)
   expect not world.touches(person, outside, chest, 2)
   world.set_solid(Cell(8, 1, 8), false)
@@ -12,13 +13,13 @@ test "a chest isn't touched through a wall, but is through a hole in it" {
 }
 
 test "an arm bends around a house and in at its door" {
-  world = lot(is_house)
+  world = ground_with(lot, height: 12, is_house)
   corner = Cell(12, 1, 5)
   expect world.touches(person, corner, chest, 8) and not world.touches(person, corner, chest, 7)
 }
 
 test "a creature touches what's in its body with no reach, but only where it can stand" {
-  world = lot(_ => false)
+  world = flat_ground(lot, height: 12)
   expect world.touches(person, Cell(2, 1, 8), Cell(2, 2, 8), 0)
   expect not world.touches(person, Cell(2, 1, 8), Cell(2, 3, 8), 0)
   spot = each(Cell(2, 2, 8), Cell(2, 0, 8), Cell(Int.max_value(), Int.min_value(), 8))
@@ -28,7 +29,7 @@ test "a creature touches what's in its body with no reach, but only where it can
 test "nothing outside the loaded world is touched" {
   far = each(Int.min_value(), Int.max_value())
   target = each(Cell(16, 1, 8), Cell(15, 12, 8), Cell(15, -1, 8), Cell(far, far, far))
-  expect not lot(_ => false).touches(person, Cell(15, 1, 8), target, 16)
+  expect not flat_ground(lot, height: 12).touches(person, Cell(15, 1, 8), target, 16)
 }
 
 test "an arm doesn't go over the top of the world, or through a chunk that isn't loaded" {

@@ -3,19 +3,12 @@ import random
 import walkers { Cell, Creature, World }
 import /bench/landscape
 import /support/creatures { golem, person }
+import /support/ground { add_wall, flat_ground }
+import /support/plots { Plot }
 import ./pacing { find_repeat }
 import ./scenes { Scene, random_creature }
 
-// A plain of 6 by 4 chunks, with one wall that's two blocks high.
-fn walled(x: Int, first_z: Int, last_z: Int) -> World {
-  var world = World(8)
-  for n in 0..24 { world.load_packed(n % 6, n / 6, [[u64(1); 256]]) }
-  for z in first_z..=last_z {
-    for y in 1..=2 { world.set_solid(Cell(x, y, z), true) }
-  }
-
-  world
-}
+const six_by_four = Plot(6, 4)
 
 // Takes some steps of each answer until one has none, and returns where that is. It returns none if
 // it asks twice from the same spot.
@@ -32,21 +25,24 @@ fn walk<E>(from: Cell, steps: Int, ask: fn(Cell) -> List<Cell> fails E) -> Cell?
 }
 
 test "a creature that asks for a route again and again gets past the end of a wall" {
-  var world = walled(56, 45, 50)
+  var world = flat_ground(six_by_four, height: 8)
+  add_wall(edit world, x: 56, first_z: 45, last_z: 50)
   (creature, x, steps) = each((person, 94, 1), (golem, 92, 1), (golem, 92, 2))
   goal = Cell(x, 1, 11)
   expect walk(Cell(0, 1, 50), steps, at => world.route(creature, at, goal)) == goal
 }
 
 test "so does one that asks for an approach, and it ends where it touches a target" {
-  var world = walled(56, 45, 50)
+  var world = flat_ground(six_by_four, height: 8)
+  add_wall(edit world, x: 56, first_z: 45, last_z: 50)
   targets = [Cell(95, 1, 2), Cell(94, 1, 11)][each(1, 0)..]
   end = walk(Cell(0, 1, 50), 1, at => world.approach(person, at, targets, reach: 1).route)
   expect end is some(spot) and targets.any(target => world.touches(person, spot, target, 1))
 }
 
 test "so does one that falls short" {
-  var world = walled(56, 45, 50)
+  var world = flat_ground(six_by_four, height: 8)
+  add_wall(edit world, x: 56, first_z: 45, last_z: 50)
   (targets, under) = ([Cell(94, 7, 11)], Cell(94, 1, 11))
   expect walk(Cell(0, 1, 50), 1, at => world.approach(person, at, targets, reach: 1).route) == under
   expect world.approach(person, under, targets, reach: 1).outcome is :falls_short
@@ -54,10 +50,12 @@ test "so does one that falls short" {
 
 test "so does one that takes up to 20 steps between questions, from any spot on the ground" {
   set_time_limit(120s)
-  var world = walled(54, 6, 16), routes = Map<Cell, List<Cell>>()
+  var world = flat_ground(six_by_four, height: 8)
+  add_wall(edit world, x: 54, first_z: 6, last_z: 16)
   goal = Cell(84, 1, 47)
   expect walk(Cell(15, 1, 10), 6, at => world.route(person, at, goal)) == goal
 
+  var routes = Map<Cell, List<Cell>>()
   for n in 0..96 * 64 {
     spot = Cell(n % 96, 1, n / 96)
     if world.can_stand(person, spot) { routes[spot] = world.route(person, spot, goal) }
