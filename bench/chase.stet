@@ -5,6 +5,7 @@
 import random { Rng }
 import walkers { Cell, Creature, StepLimit, World }
 import /support/creatures { golem, ogre, person }
+import /support/plots { Plot }
 import ./landscape
 
 const queries = 2000
@@ -17,7 +18,7 @@ const kinds = [("person", person), ("ogre", ogre), ("golem", golem)]
 // `sealed_in` is in the rock, up to 20 levels under the surface.
 type Player = anywhere | on_top | jumping | up_a_tree | sealed_in
 
-type Bench { world: World, side: Int, rng: Rng }
+type Bench { world: World, plot: Plot, rng: Rng }
 
 fn main() -> u8 {
   chunks = chunks_asked() else {
@@ -25,11 +26,8 @@ fn main() -> u8 {
     return 2
   }
 
-  var bench = Bench { world: World(landscape.height), side: 16 * chunks, rng: random.new(1) }
-  for x in 0..chunks {
-    for z in 0..chunks { bench.world.load_packed(x, z, landscape.chunk(x, z)) }
-  }
-
+  plot = Plot(chunks, chunks)
+  var bench = Bench { world: landscape.world(plot), plot, rng: random.new(1) }
   for (name, creature) in kinds {
     Console.print(name)
     bench.world.prepare(creature)
@@ -60,23 +58,10 @@ fn chunks_asked() -> Int? {
   if count >= 4 { count } else { none }
 }
 
-// Picks a spot that's at most some columns from a center, or anywhere if there's none.
-fn Bench.spot_near(edit self, creature: Creature, center: Cell?) -> Cell {
-  loop {
-    (x, z) = if center is some(cell) {
-      (cell.x + @rng.between(-near, near), cell.z + @rng.between(-near, near))
-    } else {
-      (@rng.below(@side), @rng.below(@side))
-    }
-
-    if @rng.choice(@world.spots_in_column(creature, x, z)) is some(spot) { return spot }
-  }
-}
-
 // Returns none if it finds no tree.
 fn Bench.place(edit self, player: Player, center: Cell) -> Cell? {
   for _ in 0..1000 {
-    spot = @spot_near(person, center)
+    spot = Plot.around(center, near).any_spot(edit @world, person, edit @rng)
     top = @world.spots_in_column(person, spot.x, spot.z).last() else panic("it has a spot")
     match player {
       :anywhere => return spot
@@ -93,8 +78,8 @@ fn Bench.place(edit self, player: Player, center: Cell) -> Cell? {
 fn Bench.time_routes(edit self, creature: Creature) {
   var times = List<Duration>()
   for _ in 0..queries {
-    from = @spot_near(creature, none)
-    to = @spot_near(creature, from)
+    from = @plot.any_spot(edit @world, creature, edit @rng)
+    to = Plot.around(from, near).any_spot(edit @world, creature, edit @rng)
     start = Clock.monotonic()
     _ = @world.route(creature, from, to) catch :unreachable { [] }
     times.push(Clock.monotonic() - start)
@@ -112,7 +97,7 @@ fn Bench.time_approaches(
 ) {
   var times = List<Duration>(), arrivals = 0
   while times.size < queries {
-    from = @spot_near(creature, none)
+    from = @plot.any_spot(edit @world, creature, edit @rng)
     var targets = List<Cell>()
     while targets.size < count { targets.push(@place(player, from) else break) }
     if targets.size < count { continue }
@@ -149,9 +134,9 @@ fn Bench.time_far_targets(edit self, creature: Creature) {
     for (kind, rise, shift) in [("far", 0, 0), ("in the sky", 1000, 0), ("outside", 0, 1 << 60)] {
       var times = List<Duration>()
       for _ in 0..queries / 20 {
-        from = @spot_near(creature, none)
+        from = @plot.any_spot(edit @world, creature, edit @rng)
         targets = List.filled_by(count, _ => {
-          spot = @spot_near(person, none)
+          spot = @plot.any_spot(edit @world, person, edit @rng)
           Cell(spot.x + shift, spot.y + rise, spot.z)
         })
 
@@ -168,11 +153,12 @@ fn Bench.time_far_targets(edit self, creature: Creature) {
 // The start and the target are in two halves that aren't joined, which makes the slowest refusals.
 fn Bench.time_crossings(edit self) {
   var refusals = List<Duration>(), approaches = List<Duration>()
+  middle = (@plot.high_z + 1) / 2
   @world.prepare(person)
   while refusals.size < queries / 20 {
-    from = @spot_near(person, none)
-    to = @spot_near(person, none)
-    if from.z > @side / 2 or to.z < @side / 2 { continue }
+    from = @plot.any_spot(edit @world, person, edit @rng)
+    to = @plot.any_spot(edit @world, person, edit @rng)
+    if from.z > middle or to.z < middle { continue }
     start = Clock.monotonic()
     _ = @world.route(person, from, to) catch :unreachable { [] }
     refused = Clock.monotonic()

@@ -5,6 +5,7 @@
 import random { Rng }
 import walkers { Cell, Creature, World }
 import /support/creatures { golem, ogre, person, spider }
+import /support/plots { Plot }
 import ./landscape
 
 const queries = 1000
@@ -23,16 +24,13 @@ fn main() -> u8 {
     return 2
   }
 
-  var world = World(landscape.height), rng = random.new(1)
-  for x in 0..chunks {
-    for z in 0..chunks { world.load_packed(x, z, landscape.chunk(x, z)) }
-  }
-
+  plot = Plot(chunks, chunks)
+  var world = landscape.world(plot), rng = random.new(1)
   cells = copy world
   for (name, creature) in kinds {
     var trips = List<Trip>()
     while trips.size < queries {
-      var trip = find_trip(edit world, creature, 16 * chunks, edit rng) else continue
+      var trip = find_trip(edit world, creature, plot, edit rng) else continue
       trip.cut_route(world, creature, :cutting)
       trip.check_cut(world, creature, :checking)
       trips.push(trip)
@@ -54,9 +52,9 @@ fn chunks_asked() -> Int? {
 }
 
 // Returns none unless there's a long route between two spots that it picks.
-fn find_trip(edit world: World, creature: Creature, side: Int, edit rng: Rng) -> Trip? {
-  from = try rng.choice(world.spots_in_column(creature, rng.below(side), rng.below(side)))
-  to = try rng.choice(world.spots_in_column(creature, rng.below(side), rng.below(side)))
+fn find_trip(edit world: World, creature: Creature, plot: Plot, edit rng: Rng) -> Trip? {
+  from = try plot.try_spot(edit world, creature, edit rng)
+  to = try plot.try_spot(edit world, creature, edit rng)
   start = Clock.monotonic()
   var trip = Trip { route: world.route(creature, from, to) catch _ { return none } }
   trip.times[Int(Job.finding)] = Clock.monotonic() - start

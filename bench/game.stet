@@ -6,6 +6,7 @@
 import random { Rng }
 import walkers { Cell, Creature, Slab, World }
 import /support/creatures { chicken, golem, person, spider }
+import /support/plots { Plot }
 import ./landscape
 
 const kinds = [person, chicken, spider, golem]
@@ -25,6 +26,7 @@ type Walker { creature: Creature, route: List<Cell>, done: Size = 0 }
 type Game {
   world: World,
   chunks: Int,
+  plot: Plot,
   rng: Rng,
   walkers: Deque<Walker> = Deque(),
   unloaded: Int = 0,
@@ -41,8 +43,10 @@ fn main() -> u8 {
     return 2
   }
 
+  // The chunks are made first, so that only loading them is timed.
   packed = List.filled_by(chunks * chunks, n => landscape.chunk(n % chunks, n / chunks))
-  var game = Game { world: World(landscape.height), chunks, rng: random.new(1) }
+  plot = Plot(chunks, chunks)
+  var game = Game { world: World(landscape.height), chunks, plot, rng: random.new(1) }
   var times = [0s; 6]
   timed(edit times, :loading, () => {
     for n, slabs in packed { game.world.load_packed(n % chunks, n / chunks, slabs) }
@@ -92,7 +96,7 @@ fn Game.prepare(edit self) {
 }
 
 fn Game.dig_or_place(edit self) {
-  spot = @spot_near(person, Cell(0, 0, 0), 16 * @chunks)
+  spot = @plot.any_spot(edit @world, person, edit @rng)
   is_placed = @rng.chance(0.5)
   @world.set_solid(Cell(spot.x, if is_placed { spot.y } else { spot.y - 1 }, spot.z), is_placed)
 }
@@ -108,8 +112,8 @@ fn Game.swap_chunks(edit self, packed: [[Slab; 2]]) {
 // Routes a creature to a goal within reach. It takes the place of the walker that set out first.
 fn Game.send_walker(edit self, reach: Int) {
   creature = kinds[@rng.below(kinds.size)]
-  from = @spot_near(creature, Cell(0, 0, 0), 16 * @chunks)
-  to = @spot_near(creature, from, reach)
+  from = @plot.any_spot(edit @world, creature, edit @rng)
+  to = Plot.around(from, reach).overlap(@plot).any_spot(edit @world, creature, edit @rng)
   route = @world.route(creature, from, to) catch :unreachable {
     @refusals += 1
     return
@@ -134,16 +138,6 @@ fn Game.walk(edit self) {
       @faults += 1
       @note(4 * found.index + Int(found.reason))
     }
-  }
-}
-
-// Picks a spot that's at most reach columns from a center, on the surface or in a tunnel.
-fn Game.spot_near(edit self, creature: Creature, center: Cell, reach: Int) -> Cell {
-  last = 16 * @chunks - 1
-  loop {
-    x = @rng.between(max(center.x - reach, 0), min(center.x + reach, last))
-    z = @rng.between(max(center.z - reach, 0), min(center.z + reach, last))
-    if @rng.choice(@world.spots_in_column(creature, x, z)) is some(spot) { return spot }
   }
 }
 

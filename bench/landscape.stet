@@ -2,9 +2,16 @@
 // the surface.
 import shading { noise }
 import vectors { Vec2 }
-import walkers { Slab }
+import walkers { Slab, World }
+import /support/plots { Plot }
 
 pub const height = 128
+
+pub fn world(plot: Plot) -> World {
+  var loaded = World(height)
+  for (x, z) in plot.chunks() { loaded.load_packed(x, z, chunk(x, z)) }
+  loaded
+}
 
 pub fn chunk(chunk_x: Int, chunk_z: Int) -> [Slab; 2] {
   var slabs = [[u64(0); 256]; 2]

@@ -5,12 +5,14 @@
 import random { Rng }
 import walkers { Cell, Creature, World }
 import /support/creatures { ogre, person }
+import /support/plots { Plot }
 import ./landscape
 
 const queries = 1000
 const compared = 3
 const near = 24
 const near_steps = 64
+const origin = Cell(0, 0, 0)
 
 const kinds = [("person", person), ("ogre", ogre)]
 
@@ -20,11 +22,7 @@ fn main() -> u8 {
     return 2
   }
 
-  var world = World(landscape.height), rng = random.new(1)
-  for x in 0..chunks {
-    for z in 0..chunks { world.load_packed(x, z, landscape.chunk(x, z)) }
-  }
-
+  var world = landscape.world(Plot(chunks, chunks)), rng = random.new(1)
   side = 16 * chunks
   Console.print("{side} by {landscape.height} by {side} cells")
   for (name, creature) in kinds {
@@ -53,21 +51,6 @@ fn chunks_asked() -> Int? {
   if count >= 2 { count } else { none }
 }
 
-// Picks a spot that's at most reach columns from a center, on the surface or in a tunnel.
-fn spot_near(
-  edit world: World,
-  creature: Creature,
-  center: Cell,
-  reach: Int,
-  edit rng: Rng,
-) -> Cell {
-  loop {
-    x = center.x + rng.between(-reach, reach)
-    z = center.z + rng.between(-reach, reach)
-    if rng.choice(world.spots_in_column(creature, x, z)) is some(spot) { return spot }
-  }
-}
-
 fn time_routes(
   edit world: World,
   cells: World,
@@ -78,8 +61,8 @@ fn time_routes(
 ) {
   var found = List<Duration>(), refused = List<Duration>(), checks = List<Duration>(), steps = 0
   for _ in 0..queries {
-    from = spot_near(edit world, creature, Cell(0, 0, 0), side, edit rng)
-    to = spot_near(edit world, creature, from, reach, edit rng)
+    from = Plot.around(origin, side).any_spot(edit world, creature, edit rng)
+    to = Plot.around(from, reach).any_spot(edit world, creature, edit rng)
     start = Clock.monotonic()
     route = world.route(creature, from, to) catch :unreachable {
       refused.push(Clock.monotonic() - start)
@@ -103,7 +86,7 @@ fn time_routes(
 fn time_digging(edit world: World, creature: Creature, side: Int, edit rng: Rng) {
   var times = List<Duration>()
   for _ in 0..queries {
-    spot = spot_near(edit world, creature, Cell(0, 0, 0), side, edit rng)
+    spot = Plot.around(origin, side).any_spot(edit world, creature, edit rng)
     start = Clock.monotonic()
     world.set_solid(Cell(spot.x, spot.y - 1, spot.z), false)
     if world.prepare(creature) > 4 { panic("digging rebuilt a distant chunk") }
@@ -116,10 +99,10 @@ fn time_digging(edit world: World, creature: Creature, side: Int, edit rng: Rng)
 fn compare_lengths(edit world: World, creature: Creature, side: Int, edit rng: Rng) {
   var lengths = List<Length>()
   for _ in 0..compared {
-    from = spot_near(edit world, creature, Cell(0, 0, 0), side, edit rng)
+    from = Plot.around(origin, side).any_spot(edit world, creature, edit rng)
     distances = plain_distances(edit world, creature, from, limit: Int.max_value())
     for _ in 0..queries / compared {
-      to = spot_near(edit world, creature, from, side, edit rng)
+      to = Plot.around(from, side).any_spot(edit world, creature, edit rng)
       if world.can_reach(creature, from, to) != distances.has(to) { panic("a wrong answer") }
       shortest = distances.get(to) else continue
       lengths.push(Length { taken: world.route(creature, from, to).size - 1, shortest })
@@ -141,7 +124,7 @@ fn compare_near_lengths(
 ) {
   var lengths = List<Length>()
   for _ in 0..queries {
-    from = spot_near(edit world, creature, Cell(0, 0, 0), side, edit rng)
+    from = Plot.around(origin, side).any_spot(edit world, creature, edit rng)
     distances = plain_distances(edit world, creature, from, limit: most)
     goals = distances.entry_list().filter(goal => goal.value >= least)
     for _ in 0..100 {

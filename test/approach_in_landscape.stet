@@ -4,9 +4,10 @@ import random { Rng }
 import walkers { ArmReach, Cell, Creature, StepLimit, World }
 import /bench/landscape
 import /support/creatures { golem, person, spider }
+import /support/plots { Plot }
 
 const chunks = 20
-const side = 16 * chunks
+const plot = Plot(chunks, chunks)
 
 const kinds = [person, spider, golem]
 
@@ -15,14 +16,13 @@ type Question { creature: Creature, targets: List<Cell>, reach: ArmReach, limit:
 fn main() {
   var rng = random.new(1), taken = 0, shortest = 0
   for creature in kinds {
-    var world = World(landscape.height)
+    var world = landscape.world(plot)
     for n in 0..chunks * chunks {
-      if rng.chance(0.05) { continue }
-      world.load_packed(n % chunks, n / chunks, landscape.chunk(n % chunks, n / chunks))
+      if rng.chance(0.05) { world.unload(n % chunks, n / chunks) }
     }
 
     for _ in 0..12 {
-      from = any_spot(edit world, creature, edit rng)
+      from = plot.any_spot(edit world, creature, edit rng)
       distances = plain_distances(edit world, creature, from)
       for _ in 0..200 {
         (steps, fewest) = check(edit world, ask(edit world, creature, from, edit rng), distances)
@@ -36,17 +36,10 @@ fn main() {
   if excess > 10.0 { panic("far approaches don't favor nearer ends") }
 }
 
-fn any_spot(edit world: World, creature: Creature, edit rng: Rng) -> Cell {
-  loop {
-    spots = world.spots_in_column(creature, rng.below(side), rng.below(side))
-    if rng.choice(spots) is some(spot) { return spot }
-  }
-}
-
 // The targets are all near the ground, all buried or all in the air, so that one kind doesn't hide
 // the others.
 fn ask(edit world: World, creature: Creature, from: Cell, edit rng: Rng) -> Question {
-  columns = [24, 24, 70, side][rng.below(4)]
+  columns = [24, 24, 70, 16 * chunks][rng.below(4)]
   rise = [0, 0, 0, -8, -25, 8, 40][rng.below(7)]
   targets = List.filled_by([1, 1, 2, 5, 30][rng.below(5)], _ => {
     x = from.x + rng.between(-columns, columns)

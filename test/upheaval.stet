@@ -5,6 +5,7 @@ import random { Rng }
 import walkers { Cell, Creature, World }
 import /bench/landscape
 import /support/creatures { person, spider }
+import /support/plots { Plot }
 
 const kinds = [person, spider, Creature { width: 6, height: 3, max_jump: 2, max_drop: 2 }]
 
@@ -18,11 +19,8 @@ fn main() {
 
 // The landscape is `chunks` chunks on a side. Each round changes one of the counts of them.
 fn shake(creature: Creature, chunks: Int, counts: [Int], edit rng: Rng) {
-  var world = World(landscape.height)
-  for n in 0..chunks * chunks {
-    world.load_packed(n % chunks, n / chunks, landscape.chunk(n % chunks, n / chunks))
-  }
-
+  plot = Plot(chunks, chunks)
+  var world = landscape.world(plot)
   world.prepare(creature)
   for count in counts {
     for _ in 0..count {
@@ -31,8 +29,8 @@ fn shake(creature: Creature, chunks: Int, counts: [Int], edit rng: Rng) {
 
     var cells = copy world
     cells.forget(creature)
-    compare_with_fresh(edit world, cells, creature, 16 * chunks, edit rng)
-    compare_with_cells(edit world, cells, creature, 16 * chunks, edit rng)
+    compare_with_fresh(edit world, cells, creature, plot, edit rng)
+    compare_with_cells(edit world, cells, creature, plot, edit rng)
   }
 }
 
@@ -54,23 +52,16 @@ fn change_chunk(edit world: World, x: Int, z: Int, edit rng: Rng) {
   }
 }
 
-fn any_spot(edit world: World, creature: Creature, side: Int, edit rng: Rng) -> Cell {
-  loop {
-    spots = world.spots_in_column(creature, rng.below(side), rng.below(side))
-    if rng.choice(spots) is some(spot) { return spot }
-  }
-}
-
 fn compare_with_fresh(
   edit world: World,
   take fresh: World,
   creature: Creature,
-  side: Int,
+  plot: Plot,
   edit rng: Rng,
 ) {
   for _ in 0..300 {
-    from = any_spot(edit world, creature, side, edit rng)
-    to = any_spot(edit world, creature, side, edit rng)
+    from = plot.any_spot(edit world, creature, edit rng)
+    to = plot.any_spot(edit world, creature, edit rng)
     route = world.route(creature, from, to) catch :unreachable { [] }
     expected = fresh.route(creature, from, to) catch :unreachable { [] }
     if route != expected { panic("a route differs from a fresh world's") }
@@ -83,10 +74,10 @@ fn compare_with_cells(
   edit world: World,
   cells: World,
   creature: Creature,
-  side: Int,
+  plot: Plot,
   edit rng: Rng,
 ) {
-  start = any_spot(edit world, creature, side, edit rng)
+  start = plot.any_spot(edit world, creature, edit rng)
   var reached = Set.of([start]), done = 0
   while done < reached.size {
     from = copy reached.key_at(done)
@@ -100,7 +91,7 @@ fn compare_with_cells(
   }
 
   for _ in 0..1000 {
-    to = any_spot(edit world, creature, side, edit rng)
+    to = plot.any_spot(edit world, creature, edit rng)
     if world.can_reach(creature, start, to) != reached.has(to) { panic("can_reach is wrong") }
   }
 }

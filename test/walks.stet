@@ -7,25 +7,21 @@ import /support/ground { flat_ground }
 import /support/plots { Plot }
 import /tests/pacing { find_repeat }
 
-// The chunks that are loaded, which are `across` by `along` from the origin.
-type Ground { world: World, across: Int, along: Int }
+// The plot has the chunks that are loaded.
+type Ground { world: World, plot: Plot }
 
 fn main() {
   var rng = random.new(1)
-  var hills = Ground { world: World(landscape.height), across: 16, along: 16 }
-  for n in 0..16 * 16 {
-    hills.world.load_packed(n % 16, n / 16, landscape.chunk(n % 16, n / 16))
-  }
-
-  for _ in 0..150 { hills.ask(random_creature([1, 1, 2, 3], edit rng), edit rng) }
+  var hills = Ground { world: landscape.world(Plot(16, 16)), plot: Plot(16, 16) }
+  for _ in 0..150 { hills.ask(random_jumper([1, 1, 2, 3], edit rng), edit rng) }
   for _ in 0..200 {
     var ground = fields(edit rng)
-    creature = random_creature([1, 1, 1, 2, 3, 6, 20], edit rng)
+    creature = random_jumper([1, 1, 1, 2, 3, 6, 20], edit rng)
     for _ in 0..4 { ground.ask(creature, edit rng) }
   }
 }
 
-fn random_creature(widths: [Int], edit rng: Rng) -> Creature {
+fn random_jumper(widths: [Int], edit rng: Rng) -> Creature {
   width = widths[rng.below(widths.size)]
   Creature { width, height: rng.between(1, 3), max_jump: 1, max_drop: rng.between(2, 4) }
 }
@@ -33,7 +29,8 @@ fn random_creature(widths: [Int], edit rng: Rng) -> Creature {
 // A plain with walls, ledges that can't be climbed, steps that can, and roofs.
 fn fields(edit rng: Rng) -> Ground {
   (across, along) = [(16, 3), (3, 16), (8, 8)][rng.below(3)]
-  var world = flat_ground(Plot(across, along), height: 10)
+  plot = Plot(across, along)
+  var world = flat_ground(plot, height: 10)
   for _ in 0..[3, 30, 200][rng.below(3)] {
     (left, back) = (rng.below(16 * across), rng.below(16 * along))
     (long, short) = (rng.between(3, 30), if rng.chance(0.8) { 1 } else { rng.between(2, 12) })
@@ -46,14 +43,13 @@ fn fields(edit rng: Rng) -> Ground {
     }
   }
 
-  Ground { world, across, along }
+  Ground { world, plot }
 }
 
 // Returns none if it finds no room for the creature.
-fn Ground.any_spot(edit self, creature: Creature, edit rng: Rng) -> Cell? {
+fn Ground.look_for_room(edit self, creature: Creature, edit rng: Rng) -> Cell? {
   for _ in 0..100 {
-    spots = @world.spots_in_column(creature, rng.below(16 * @across), rng.below(16 * @along))
-    if rng.choice(spots) is some(spot) { return spot }
+    if @plot.try_spot(edit @world, creature, edit rng) is some(spot) { return spot }
   }
 
   none
@@ -61,8 +57,8 @@ fn Ground.any_spot(edit self, creature: Creature, edit rng: Rng) -> Cell? {
 
 // Tries a route, and an approach to targets that are near the ground, overhead or out of the world.
 fn Ground.ask(edit self, creature: Creature, edit rng: Rng) {
-  from = @any_spot(creature, edit rng) else return
-  to = @any_spot(creature, edit rng) else return
+  from = @look_for_room(creature, edit rng) else return
+  to = @look_for_room(creature, edit rng) else return
   if @world.can_reach(creature, from, to)
       and find_repeat(from, at => @world.route(creature, at, to)) is some(spot) {
     panic("a creature can keep coming back to {spot} on its routes to {to}")

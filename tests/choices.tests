@@ -3,6 +3,7 @@ import random { Rng }
 import walkers { Cell, Creature, World }
 import /bench/landscape
 import /support/creatures { chicken, golem, person, spider }
+import /support/plots { Plot }
 import ./plain
 import ./scenes { Scene, random_creature }
 
@@ -40,13 +41,8 @@ test "routes up and down a tower of shelves are the plain version's" (seed: u64)
 
 test "routes over the landscape are the plain version's" {
   creature = each(person, chicken, spider, golem)
-  var world = World(landscape.height)
+  var world = landscape.world(Plot(8, 6)), spots = List<Cell>()
   var rng = random.new(creature.width + creature.height)
-  var spots = List<Cell>()
-  for x in 0..8 {
-    for z in 0..6 { world.load_packed(x, z, landscape.chunk(x, z)) }
-  }
-
   for _ in 0..100 {
     spots.append(world.spots_in_column(creature, rng.below(128), rng.below(96)))
   }

@@ -78,11 +78,7 @@ test "a short cut of exactly 64 steps is taken" {
 }
 
 test "a near goal in the landscape gets a shortest route" {
-  var world = World(landscape.height)
-  for x in 23..30 {
-    for z in 71..78 { world.load_packed(x, z, landscape.chunk(x, z)) }
-  }
-
+  var world = landscape.world(Plot(7, 7, first: (23, 71)))
   expect steps(edit world, person, Cell(420, 73, 1188), Cell(413, 75, 1181)) == 14
 }
 

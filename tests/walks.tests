@@ -1,6 +1,6 @@
 // A creature that walks a little and asks again gets there, if nothing changes.
 import random
-import walkers { Cell, Creature, World }
+import walkers { Cell, Creature }
 import /bench/landscape
 import /support/creatures { golem, person }
 import /support/ground { add_wall, flat_ground }
@@ -69,11 +69,7 @@ test "so does one that takes up to 20 steps between questions, from any spot on 
 }
 
 test "so does one in the landscape" {
-  var world = World(landscape.height)
-  for x in 16..28 {
-    for z in 16..28 { world.load_packed(x, z, landscape.chunk(x, z)) }
-  }
-
+  var world = landscape.world(Plot(12, 12, first: (16, 16)))
   for (from, to) in [
     (Cell(389, 65, 318), Cell(331, 67, 387)),
     (Cell(352, 60, 398), Cell(306, 70, 344)),
