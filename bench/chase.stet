@@ -6,6 +6,8 @@ import random { Rng }
 import walkers { Cell, Creature, StepLimit, World }
 import /support/creatures { golem, ogre, person }
 import /support/plots { Plot }
+import /support/timing { summary }
+import ./arguments { chunks_asked }
 import ./landscape
 
 const queries = 2000
@@ -21,11 +23,7 @@ type Player = anywhere | on_top | jumping | up_a_tree | sealed_in
 type Bench { world: World, plot: Plot, rng: Rng }
 
 fn main() -> u8 {
-  chunks = chunks_asked() else {
-    Log.line("usage: chase [CHUNKS], where CHUNKS is at least 4")
-    return 2
-  }
-
+  chunks = chunks_asked("chase", least: 4) else return 2
   plot = Plot(chunks, chunks)
   var bench = Bench { world: landscape.world(plot), plot, rng: random.new(1) }
   for (name, creature) in kinds {
@@ -50,12 +48,6 @@ fn main() -> u8 {
   bench.time_crossings()
 
   0
-}
-
-fn chunks_asked() -> Int? {
-  [word] = Env.args() else return if Env.args().is_empty() { 128 } else { none }
-  count = try word.to_int()
-  if count >= 4 { count } else { none }
 }
 
 // Returns none if it finds no tree.
@@ -171,11 +163,4 @@ fn Bench.time_crossings(edit self) {
   report("falling short", approaches)
 }
 
-fn report(label: Str, times: [Duration]) {
-  micros = times.map(time => time.micros()).sorted()
-  mean = micros.sum() / micros.size
-  Console.print(
-    "  {label.pad_end(38)}median {micros[micros.size / 2]} us, "
-      + "mean {mean} us, slowest {micros[micros.size - 1]} us"
-  )
-}
+fn report(label: Str, times: [Duration]) { Console.print("  {label.pad_end(38)}{summary(times)}") }

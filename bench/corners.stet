@@ -6,6 +6,7 @@ import random { Rng }
 import walkers { Cell, Creature, World }
 import /support/creatures { golem, ogre, person, spider }
 import /support/plots { Plot }
+import ./arguments { chunks_asked }
 import ./landscape
 
 const queries = 1000
@@ -19,11 +20,7 @@ type Job = finding | cutting | checking | cutting_later | checking_later
 type Trip { route: List<Cell>, cut: List<Cell> = [], times: [Duration; 5] = [0s; 5] }
 
 fn main() -> u8 {
-  chunks = chunks_asked() else {
-    Log.line("usage: corners [CHUNKS], where CHUNKS is at least 32")
-    return 2
-  }
-
+  chunks = chunks_asked("corners", least: 32) else return 2
   plot = Plot(chunks, chunks)
   var world = landscape.world(plot), rng = random.new(1)
   cells = copy world
@@ -43,12 +40,6 @@ fn main() -> u8 {
   }
 
   0
-}
-
-fn chunks_asked() -> Int? {
-  [word] = Env.args() else return if Env.args().is_empty() { 128 } else { none }
-  count = try word.to_int()
-  if count >= 32 { count } else { none }
 }
 
 // Returns none unless there's a long route between two spots that it picks.

@@ -48,27 +48,27 @@ fn main() -> u8 {
   plot = Plot(chunks, chunks)
   var game = Game { world: World(landscape.height), chunks, plot, rng: random.new(1) }
   var times = [0s; 6]
-  timed(edit times, :loading, () => {
+  add_time(edit times, :loading, () => {
     for n, slabs in packed { game.world.load_packed(n % chunks, n / chunks, slabs) }
   })
 
-  timed(edit times, :preparing, () => game.prepare())
+  add_time(edit times, :preparing, () => game.prepare())
   for tick in 1..=ticks {
-    timed(edit times, :editing, () => {
+    add_time(edit times, :editing, () => {
       for _ in 0..edits_a_tick { game.dig_or_place() }
       if tick % ticks_between_loads == 0 { game.swap_chunks(packed) }
       game.prepare()
     })
 
-    timed(edit times, :near_routes, () => {
+    add_time(edit times, :near_routes, () => {
       for _ in 0..near_routes_a_tick { game.send_walker(near) }
     })
 
-    timed(edit times, :far_routes, () => {
+    add_time(edit times, :far_routes, () => {
       for _ in 0..far_routes_a_tick { game.send_walker(16 * chunks) }
     })
 
-    timed(edit times, :checking, () => game.walk())
+    add_time(edit times, :checking, () => game.walk())
   }
 
   Console.print("{game.routes} routes of {game.steps} steps, {game.refusals} refusals")
@@ -85,7 +85,7 @@ fn sizes_asked() -> (Int, Int)? {
   if sizes[0] >= 2 { (sizes[0], sizes[1]) } else { none }
 }
 
-fn timed<E>(edit times: [Duration; 6], part: Part, work: fn() fails E) fails E {
+fn add_time<E>(edit times: [Duration; 6], part: Part, work: fn() fails E) fails E {
   start = Clock.monotonic()
   work()
   times[Int(part)] += Clock.monotonic() - start

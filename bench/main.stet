@@ -5,7 +5,10 @@
 import random { Rng }
 import walkers { Cell, Creature, World }
 import /support/creatures { ogre, person }
+import /support/distances { plain_distances }
 import /support/plots { Plot }
+import /support/timing { summary }
+import ./arguments { chunks_asked }
 import ./landscape
 
 const queries = 1000
@@ -17,11 +20,7 @@ const origin = Cell(0, 0, 0)
 const kinds = [("person", person), ("ogre", ogre)]
 
 fn main() -> u8 {
-  chunks = chunks_asked() else {
-    Log.line("usage: bench [CHUNKS], where CHUNKS is at least 2")
-    return 2
-  }
-
+  chunks = chunks_asked("bench", least: 2) else return 2
   var world = landscape.world(Plot(chunks, chunks)), rng = random.new(1)
   side = 16 * chunks
   Console.print("{side} by {landscape.height} by {side} cells")
@@ -43,12 +42,6 @@ fn main() -> u8 {
   }
 
   0
-}
-
-fn chunks_asked() -> Int? {
-  [word] = Env.args() else return if Env.args().is_empty() { 128 } else { none }
-  count = try word.to_int()
-  if count >= 2 { count } else { none }
 }
 
 fn time_routes(
@@ -100,7 +93,7 @@ fn compare_lengths(edit world: World, creature: Creature, side: Int, edit rng: R
   var lengths = List<Length>()
   for _ in 0..compared {
     from = Plot.around(origin, side).any_spot(edit world, creature, edit rng)
-    distances = plain_distances(edit world, creature, from, limit: Int.max_value())
+    distances = plain_distances(edit world, creature, from)
     for _ in 0..queries / compared {
       to = Plot.around(from, side).any_spot(edit world, creature, edit rng)
       if world.can_reach(creature, from, to) != distances.has(to) { panic("a wrong answer") }
@@ -161,31 +154,7 @@ fn report_lengths(goals: Str, lengths: [Length]) {
   if excess > 5.0 { panic("routes don't average within 5% of the shortest") }
 }
 
-// Returns the fewest steps to each spot that's within a limit.
-fn plain_distances(
-  edit world: World,
-  creature: Creature,
-  from: Cell,
-  limit: Int,
-) -> Map<Cell, Int> {
-  var distances = Map.of_pairs([(from, 0)]), done = 0
-  while done < distances.size and distances.value_at(done) < limit {
-    steps = distances.value_at(done) + 1
-    for next in world.steps_from(creature, distances.key_at(done)) {
-      if not distances.has(next) { distances[next] = steps }
-    }
-
-    done += 1
-  }
-
-  distances
-}
-
 fn report(label: Str, times: [Duration]) {
   if times.is_empty() { return }
-  micros = times.map(time => time.micros()).sorted()
-  Console.print(
-    "{label.pad_end(18)}{micros.size} times, median {micros[micros.size / 2]} us, "
-      + "mean {micros.sum() / micros.size} us, slowest {micros[micros.size - 1]} us"
-  )
+  Console.print("{label.pad_end(18)}{times.size} times, {summary(times)}")
 }

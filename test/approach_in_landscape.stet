@@ -4,6 +4,7 @@ import random { Rng }
 import walkers { ArmReach, Cell, Creature, StepLimit, World }
 import /bench/landscape
 import /support/creatures { golem, person, spider }
+import /support/distances { plain_distances }
 import /support/plots { Plot }
 
 const chunks = 20
@@ -50,21 +51,6 @@ fn ask(edit world: World, creature: Creature, from: Cell, edit rng: Rng) -> Ques
 
   limit: StepLimit? = if rng.chance(0.7) { none } else { rng.between(0, 64) }
   Question { creature, targets, reach: [0, 1, 3, 3, 6, 16][rng.below(6)], limit }
-}
-
-// Returns the fewest steps to each spot that can be reached, nearest first.
-fn plain_distances(edit world: World, creature: Creature, from: Cell) -> Map<Cell, Int> {
-  var distances = Map.of_pairs([(from, 0)]), done = 0
-  while done < distances.size {
-    steps = distances.value_at(done) + 1
-    for next in world.steps_from(creature, distances.key_at(done)) {
-      if not distances.has(next) { distances[next] = steps }
-    }
-
-    done += 1
-  }
-
-  distances
 }
 
 // Returns 0 if the spot touches a target, and otherwise its smallest gap.

@@ -1,9 +1,12 @@
 // Times approaches to very many targets. Where those lie mustn't make one far slower.
 import random { Rng }
-import walkers { Approach, Cell, StepLimit, World }
+import walkers { Approach, Cell, StepLimit }
 import /support/creatures { person }
 import /support/ground { flat_ground }
 import /support/plots { Plot }
+import /support/timing { timed }
+
+const reach = 3
 
 fn main() {
   var rng = random.new(1)
@@ -28,17 +31,6 @@ fn sheet(corner: Int, side: Int, level: fn(Int, Int) -> Int) -> List<Cell> {
     side * side,
     n => Cell(corner + n % side, level(n % side, n / side), corner + n / side),
   )
-}
-
-fn timed(
-  edit world: World,
-  from: Cell,
-  targets: [Cell],
-  limit: StepLimit?,
-) -> (Approach, Duration) {
-  start = Clock.monotonic()
-  approach = world.approach(person, from, targets, reach: 3, limit: limit)
-  (approach, Clock.monotonic() - start)
 }
 
 // It rises by some quarters of a level for each column, on both sides of a fold. Most have a level
@@ -68,7 +60,7 @@ fn compare_with_low(level: fn(Int, Int) -> Int, edit rng: Rng) {
     }
 
     world.prepare(person)
-    timed(edit world, from, targets, limit).1
+    timed(() => world.approach(person, from, targets, reach, limit)).1
   })
 
   // The extra second is for a machine that's busy with other scripts.
@@ -80,7 +72,8 @@ fn compare_with_low(level: fn(Int, Int) -> Int, edit rng: Rng) {
 
 fn walk_toward_a_million(level: fn(Int, Int) -> Int) {
   var world = flat_ground(Plot(80, 80), height: 2048)
-  (approach, time) = timed(edit world, Cell(100, 1, 100), sheet(200, 1000, level), limit: 64)
+  (from, targets) = (Cell(100, 1, 100), sheet(200, 1000, level))
+  (approach, time) = timed(() => world.approach(person, from, targets, reach, limit: 64))
   Approach { route, outcome, target } = approach
   if route.size != 65 or route[64].x + route[64].z != 264 or outcome is :arrives or target != 0 {
     panic("the creature didn't head for the nearest corner")
@@ -95,7 +88,7 @@ fn stay_under_a_platform() {
   targets = sheet(0, 1000, (_, _) => 200)
   for block in targets { world.set_solid(block, true) }
   from = Cell(10, 1, 10)
-  (approach, time) = timed(edit world, from, targets, limit: none)
+  (approach, time) = timed(() => world.approach(person, from, targets, reach))
   if approach != (Approach { route: [from], outcome: :falls_short, target: 10_010 }) {
     panic("the creature didn't stay under its target")
   }

@@ -5,6 +5,7 @@ import walkers { Cell, Creature, Fault }
 import /support/creatures { person }
 import /support/ground { flat_chunk, flat_ground }
 import /support/plots { Plot }
+import /support/timing { timed }
 
 // These meet at (16, 16).
 const four_chunks = Plot(2, 2)
@@ -13,12 +14,6 @@ fn main() {
   var rng = random.new(1)
   for _ in 0..100 { compare_with_cells(edit rng) }
   circle_four_chunks()
-}
-
-fn timed<T>(work: fn() -> T) -> (T, Duration) {
-  start = Clock.monotonic()
-  result = work()
-  (result, Clock.monotonic() - start)
 }
 
 // Wanders from near where the chunks meet, with some diagonal steps, and then retraces its steps.
