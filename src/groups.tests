@@ -46,7 +46,7 @@ test "a ledge that can't be climbed divides two groups" {
     == [(top, bottom, Bounds { low_x: 2, high_x: 2, low_z: 0, high_z: 0 })]
 }
 
-test "a ledge with stairs beside it doesn't" {
+test "a ledge with stairs beside it leaves both of its sides in one group" {
   groups = groups_of([[3, 1], [3, 2]])
   expect groups.count == 1 and groups.exits.is_empty()
 }

@@ -138,7 +138,9 @@ test "after any edits, a layer is as it would be if it were built afresh" (seed:
 }
 
 // Such a column is too deep for its moves to be stored, so the steps can change while no word does.
-test "so it is where a column has dozens of floors" (seed: u64) {
+test "after edits to columns with dozens of floors, a layer is as if it were built afresh" (
+  seed: u64,
+) {
   var rng = random.new(seed), terrain = Terrain.new(256)
   creature = Creature {
     width: 1,
@@ -261,7 +263,7 @@ test "when many chunks of a prepared layer change at once, sharing the rebuild c
   change_at_once(side: 16, [170, 70, 256], edit rng)
 }
 
-test "nor does it when the linking takes several waves" {
+test "sharing a rebuild among cores changes nothing when the linking takes several waves" {
   set_time_limit(120s)
   var rng = random.new(1)
   change_at_once(side: 50, [wave_size + 300], edit rng)

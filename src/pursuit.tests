@@ -25,18 +25,18 @@ test "a target on a pillar is given up without searching the world" {
   expect end == Cell(319, 1, 300) and reached < 60
 }
 
-test "so are a hundred of them" {
+test "a hundred targets on pillars are given up without searching the world" {
   tops = List.filled_by(100, n => Cell(280 + 5 * (n % 10), 8 + Int(n != 99), 280 + 5 * (n / 10)))
   (end, reached) = pursue(Cell(302, 1, 302), tops, tops)
   expect (end.x - 325).abs() + (end.z - 325).abs() == 1 and reached < 400
 }
 
-test "so is one that's far outside it" {
+test "a target that's far outside the world is given up without searching all of it" {
   (end, reached) = pursue(middle, [], [Cell(Int.max_value(), 1, 100)])
   expect end == Cell(639, 1, 100) and reached < 600
 }
 
-test "with a limit, the search stays near the start" {
+test "a pursuit with a limit stays near the start" {
   (end, reached) = pursue(middle, [], [Cell(600, 1, 300)], limit: 20)
   expect end == Cell(335, 1, 300) and reached < 30
 }

@@ -33,7 +33,7 @@ test "a door that's only just near enough is found, in the first line of a chunk
   expect steps == 64
 }
 
-test "one that's a column too far is ruled out without visiting a spot" {
+test "a door that's a column too far for a short cut is ruled out without visiting a spot" {
   (at, door) = each((15, -17), (0, 32))
   (steps, visited) = search_past_wall(at, door, is_turned: each(false, true))
   expect steps is none and visited == 0

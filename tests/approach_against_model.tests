@@ -109,7 +109,7 @@ test "an approach in a cave is as good as the model's best, and the same as a fr
   }
 }
 
-test "so is one in a tower of shelves" (seed: u64) {
+test "an approach in a tower of shelves is the model's best, and a fresh world's" (seed: u64) {
   set_time_limit(120s)
   var rng = random.new(seed)
   var scene = Scene.tower(edit rng)
@@ -117,14 +117,14 @@ test "so is one in a tower of shelves" (seed: u64) {
   chase(edit scene, creature, longest_reach: 16, edit rng)
 }
 
-test "so is one in a village" (seed: u64) {
+test "an approach in a village is the model's best, and a fresh world's" (seed: u64) {
   set_time_limit(120s)
   var rng = random.new(seed)
   var scene = Scene.village(edit rng)
   chase(edit scene, random_creature(edit rng), longest_reach: 4, edit rng)
 }
 
-test "so is one in tunnels that run through dozens of chunks" (seed: u64) {
+test "an approach through long tunnels is the model's best, and a fresh world's" (seed: u64) {
   set_time_limit(120s)
   var rng = random.new(seed)
   creature = Creature { ..random_creature(edit rng), max_jump: 1, max_drop: rng.between(1, 4) }
@@ -135,7 +135,7 @@ test "so is one in tunnels that run through dozens of chunks" (seed: u64) {
   }
 }
 
-test "so is one by a wide creature, or one that's wider than a chunk" {
+test "an approach by a creature of up to 17 wide is the model's best, and a fresh world's" {
   set_time_limit(120s)
   width = each(4, 7, 17)
   var rng = random.new(100 * width + each(0..3))

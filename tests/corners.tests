@@ -23,7 +23,7 @@ test "a diagonal step passes the check, even where four chunks meet" {
   expect maybe_prepared(creature).first_fault(creature, on_ground([(15, 15), (16, 16)])) is none
 }
 
-test "one that's too long, or also goes up or down, is out of reach" {
+test "a diagonal step that's too long, or also goes up or down, is out of reach" {
   var world = maybe_prepared()
   too_far = Fault { index: 1, reason: :out_of_reach }
   expect world.first_fault(person, on_ground([(2, 2), each((4, 4), (3, 4), (4, 3))])) == too_far
@@ -64,7 +64,7 @@ test "a block flags a diagonal step exactly when it's in the square that the bod
   }
 }
 
-test "so does a chunk beside it that isn't loaded, but a fault in the spot itself comes first" {
+test "an unloaded chunk beside a diagonal step flags it, but a fault in the spot comes first" {
   var world = maybe_prepared()
   step = on_ground([(15, 15), (16, 16)])
   (x, z) = each((0, 1), (1, 0))
@@ -106,7 +106,7 @@ test "a corner is cut where four chunks meet" {
     == on_ground([(15, 15), (16, 16)])
 }
 
-test "a turn that isn't all on one level stays" {
+test "a turn that isn't all on one level isn't cut" {
   var world = maybe_prepared()
   world.set_solid(Cell(3, 1, 3), true)
   route = each(
@@ -116,7 +116,7 @@ test "a turn that isn't all on one level stays" {
   expect world.first_fault(person, route) is none and world.cut_corners(person, route) == route
 }
 
-test "so does one that dips into a pit, though there's room to step across" {
+test "a turn that dips into a pit isn't cut, though there's room to step across" {
   var world = World(12)
   world.load(0, 0, cell => cell.y <= 1 and cell != Cell(3, 1, 2))
   route = [Cell(2, 2, 2), Cell(3, 1, 2), Cell(3, 2, 3)]
@@ -144,14 +144,14 @@ test "a corner isn't cut through a block, but the next one may be, and one is cu
   expect world.first_fault(person, cut) is none and world.cut_corners(person, cut) == cut
 }
 
-test "nor is it cut through a chunk that isn't loaded" {
+test "a corner isn't cut through a chunk that isn't loaded" {
   var world = maybe_prepared()
   world.unload(0, 1)
   route = on_ground([(15, 15), (16, 15), (16, 16)])
   expect world.cut_corners(person, route) == route
 }
 
-test "a route across open ground is found as before, and is cut to a straight line" {
+test "a route across open ground has no diagonal step until it's cut to a straight line" {
   var world = maybe_prepared()
   route = world.route(person, Cell(2, 1, 2), Cell(12, 1, 12))
   expect route.size - 1 == 20

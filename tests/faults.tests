@@ -69,7 +69,7 @@ test "a spot at the limits of an Int is only outside the world" {
   expect fault == Fault { index: 1, reason: :blocked }
 }
 
-test "so is a route's first spot, at any level that the world doesn't have" {
+test "a route's first spot is blocked at any level that the world doesn't have" {
   y = each(Int.min_value(), -255, -1, 5, 257, Int.max_value())
   expect staircase().first_fault(person, [Cell(0, y, 0)]) == Fault { index: 0, reason: :blocked }
 }

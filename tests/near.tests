@@ -116,7 +116,7 @@ test "near routes through a changing village are as short as the model's" (seed:
   }
 }
 
-test "so are those up and down a tower of shelves" (seed: u64) {
+test "near routes up and down a tower of shelves are as short as the model's" (seed: u64) {
   var rng = random.new(seed)
   var scene = Scene.tower(edit rng)
   creature = Creature { ..random_creature(edit rng), width: 1, max_jump: rng.between(3, 40) }

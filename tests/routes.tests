@@ -116,7 +116,7 @@ fn compare_in_warren(creature: Creature, rounds: Int, edit rng: Rng) {
   }
 }
 
-test "so it is in tunnels that run through dozens of chunks" (seed: u64) {
+test "a good route through long tunnels is found exactly when the model has one" (seed: u64) {
   set_time_limit(120s)
   var rng = random.new(seed)
   creature = Creature {
@@ -128,7 +128,7 @@ test "so it is in tunnels that run through dozens of chunks" (seed: u64) {
   compare_in_warren(creature, rounds: 3, edit rng)
 }
 
-test "so it is for wide creatures, and those that are wider than a chunk" {
+test "a good route for a creature of up to 18 wide is found exactly when the model has one" {
   set_time_limit(120s)
   width = each(4, 5, 7, 8, 15, 16, 17, 18)
   var rng = random.new(100 * width + each(0..3))

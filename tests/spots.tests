@@ -31,7 +31,7 @@ test "a good jumper can choose a shelf" {
   expect world.steps_from(frog, Cell(0, 2, 0)).is_empty()
 }
 
-test "so can one with the largest limits" {
+test "a creature with the largest jump and drop can choose any shelf" {
   var world = side_view("..\n.#\n..\n.#\n..\n##")
   expect world.steps_from(flea, Cell(0, 1, 0)) == [Cell(1, 1, 0), Cell(1, 3, 0), Cell(1, 5, 0)]
   expect world.steps_from(flea, Cell(1, 5, 0)) == [Cell(0, 1, 0)]
@@ -42,7 +42,7 @@ test "spots and steps agree with the model as the world changes" (seed: u64) {
   compare_steps(Scene(edit rng, radius: 3), rounds: 8, edit rng)
 }
 
-test "they agree in a tower of shelves too" (seed: u64) {
+test "spots and steps agree with the model in a tower of shelves" (seed: u64) {
   var rng = random.new(seed)
   compare_steps(Scene.tower(edit rng), rounds: 2, edit rng)
 }

@@ -32,7 +32,7 @@ test "a creature that asks for a route again and again gets past the end of a wa
   expect walk(Cell(0, 1, 50), steps, at => world.route(creature, at, goal)) == goal
 }
 
-test "so does one that asks for an approach, and it ends where it touches a target" {
+test "a creature that keeps asking for an approach gets past a wall, and touches a target" {
   var world = flat_ground(six_by_four, height: 8)
   add_wall(edit world, x: 56, first_z: 45, last_z: 50)
   targets = [Cell(95, 1, 2), Cell(94, 1, 11)][each(1, 0)..]
@@ -40,7 +40,7 @@ test "so does one that asks for an approach, and it ends where it touches a targ
   expect end is some(spot) and targets.any(target => world.touches(person, spot, target, 1))
 }
 
-test "so does one that falls short" {
+test "a creature that keeps asking for an approach gets past a wall, to where it falls short" {
   var world = flat_ground(six_by_four, height: 8)
   add_wall(edit world, x: 56, first_z: 45, last_z: 50)
   (targets, under) = ([Cell(94, 7, 11)], Cell(94, 1, 11))
@@ -48,7 +48,7 @@ test "so does one that falls short" {
   expect world.approach(person, under, targets, reach: 1).outcome is :falls_short
 }
 
-test "so does one that takes up to 20 steps between questions, from any spot on the ground" {
+test "a creature that takes up to 20 steps between questions gets past a wall, from any spot" {
   set_time_limit(120s)
   var world = flat_ground(six_by_four, height: 8)
   add_wall(edit world, x: 54, first_z: 6, last_z: 16)
@@ -68,7 +68,7 @@ test "so does one that takes up to 20 steps between questions, from any spot on 
   }
 }
 
-test "so does one in the landscape" {
+test "a creature that asks for a route after each step gets to its goal in the landscape" {
   var world = landscape.world(Plot(12, 12, first: (16, 16)))
   for (from, to) in [
     (Cell(389, 65, 318), Cell(331, 67, 387)),
