@@ -81,7 +81,7 @@ NoApproach is Shown {
 pub type ChunkCoordinate = Int where -(1 << 31) <= it < 1 << 31
 
 // The loaded cells, and what's been worked out from them for each creature that's been asked about.
-// A question about a creature first rebuilds whatever edits have spoiled, so it takes `edit self`.
+// A question about a creature first rebuilds whatever is out of date, so it takes `edit self`.
 pub type World {
   terrain: Terrain,
   layers: Map<Creature, Layer>,
